@@ -1,17 +1,26 @@
-// Enrolling devices.
+// Enrolling devices, and giving them tokens.
 import codec
 import error
-import json { Json }
 import server/auth
 import server/http { Created, Reply, Request, Response }
 import server/verbs { Verbs }
-import ./access { Administrator }
-import ./names { Name }
+import ./access { Administrator, Sender }
+import ./names { Name, Named }
+import ./paging { Listing, Wanted }
 import ./state { database, Device }
 
-pub fn add_routes(edit router: http.Router<Text>) { router.write("POST /devices", enroll) }
+pub fn add_routes(edit router: http.Router<Text>) {
+  router.read("GET /devices", list)
+  router.write("POST /devices", enroll)
+  router.write("POST /devices/:name/token", replace_token)
+}
 
-data Named is Json { name: Name }
+fn list(_: Sender, request: Request, wanted: Wanted) -> Listing<Text> {
+  database.read(request, state => {
+    page = state.devices.all().page(wanted.from, wanted.limit, (name, _) => some(copy name))
+    Listing { items: page.items, next: page.next }
+  })
+}
 
 fn enroll(administrator: Administrator, request: Request, new: Named) -> Response {
   database.write(request, administrator.caller, (state, _) => {
@@ -22,5 +31,16 @@ fn enroll(administrator: Administrator, request: Request, new: Named) -> Respons
     token = auth.new_token()
     state.devices.insert(new.name, Device { token_hash: codec.hex(token.hash) })
     Created(new).respond().with_token("token", token)
+  })
+}
+
+// For a token that has leaked, or that a factory reset has wiped. The backlog stays as it is.
+fn replace_token(administrator: Administrator, request: Request, name: Name) -> Response {
+  database.write(request, administrator.caller, (state, _) => {
+    token = auth.new_token()
+    is_enrolled =
+      state.devices.update(name, device => { device.token_hash = codec.hex(token.hash) })
+    if not is_enrolled { fail error.not_found() }
+    http.json_of(200, Named { name }).with_token("token", token)
   })
 }

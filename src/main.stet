@@ -9,10 +9,12 @@ import server/http
 import server/saved_state
 import ./access
 import ./devices
+import ./staff
 import ./state { database }
 
 fn add_routes(edit router: http.Router<Text>) {
   devices.add_routes(edit router)
+  staff.add_routes(edit router)
   router.health("/healthz", () => true)
 }
 

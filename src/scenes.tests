@@ -15,3 +15,11 @@ pub fn administrator() -> TestClient {
 }
 
 pub fn named(name: Str) -> Text { json.object().put("name", name).finish() }
+
+pub fn add_staff(name: Str) -> TestClient {
+  as_user(name).with_login(administrator().post("/staff", named(name)))
+}
+
+pub fn add_device(name: Str) -> TestClient {
+  as_user(name).with_login(administrator().post("/devices", named(name)))
+}

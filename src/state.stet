@@ -2,11 +2,13 @@
 import error
 import server/saved_state { Tx }
 import server/store
+import ./command_type { CommandType }
 
 pub data Device { token_hash: Text }
 pub data StaffMember { token_hash: Text }
 
 pub type State {
+  pub types: store.Table<Text, CommandType> = store.Table(),                           // by name
   pub devices: store.Table<Text, Device, store.InMemory, ByToken> = store.Table(),     // by name
   pub staff: store.Table<Text, StaffMember, store.InMemory, ByToken> = store.Table(),  // by name
 }
@@ -42,8 +44,14 @@ pub State is saved_state.Stored {
     if @holder_of(token_hash) is none { fail error.new(401, code: "token_revoked") }
   }
 
-  fn rules(_before: State, after: State, edit _tx: Tx) {
+  fn rules(before: State, after: State, edit tx: Tx) {
     // A new table won't compile until it's listed here.
-    State { devices: _, staff: _ } = after
+    State { types, devices: _, staff: _ } = after
+
+    types_last = types.all_changes(before.types, (_, was, now) => {
+      was is none or now?.is_barrier == was?.is_barrier
+    })
+
+    tx.guard_rule("a type is never removed, and a barrier stays one", types_last)
   }
 }

@@ -12,6 +12,8 @@ import ./state { database, State }
 pub fn add_routes(edit router: http.Router<Text>) {
   router.read("GET /command-types", list)
   router.read("GET /command-types/:name", show)
+
+  // allow(mass-assignment): an administrator sets every field of a type
   router.write("PUT /command-types/:name", define)
 }
 

@@ -9,12 +9,14 @@ import server/http
 import server/saved_state
 import ./access
 import ./catalog
+import ./commands
 import ./devices
 import ./staff
 import ./state { database }
 
 fn add_routes(edit router: http.Router<Text>) {
   catalog.add_routes(edit router)
+  commands.add_routes(edit router)
   devices.add_routes(edit router)
   staff.add_routes(edit router)
   router.health("/healthz", () => true)

@@ -2,7 +2,7 @@
 import json { Json }
 import server/http
 
-type PageSize = Int where 1 <= it <= 200
+pub type PageSize = Int where 1 <= it <= 200
 
 pub data Wanted { from: Text = "", limit: PageSize = 50 }
 pub Wanted is http.Query

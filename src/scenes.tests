@@ -23,3 +23,23 @@ pub fn add_staff(name: Str) -> TestClient {
 pub fn add_device(name: Str) -> TestClient {
   as_user(name).with_login(administrator().post("/devices", named(name)))
 }
+
+pub fn define_type(name: Str, definition: Str) {
+  expect administrator().put("/command-types/{name}", definition).status() is 200 | 201
+}
+
+// Defines the types that most scenes use, and returns a member of staff and a device.
+pub fn set_up() -> (TestClient, TestClient) {
+  define_type("reset", `{"barrier":true}`)
+  define_type("restart", `{"replaces":{"restart":"any_target"}}`)
+  define_type("install", `{"needs_target":true,"replaces":{"install":"same_target"}}`)
+  define_type("remove", `{"needs_target":true,"cancels":{"install":"same_target"}}`)
+  (add_staff("ann"), add_device("tablet"))
+}
+
+// Queues a command such as "install maps" or "restart" for the tablet, and returns its id.
+pub fn send(sender: TestClient, command: Str) -> Text {
+  (type_name, target) = command.cut(' ')
+  body = json.object().put("type", type_name).put("target", target else "").finish()
+  sender.post("/devices/tablet/commands", body).text_at("id")
+}

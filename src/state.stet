@@ -2,15 +2,18 @@
 import error
 import server/saved_state { Tx }
 import server/store
+import ./command { Command, StatusName }
 import ./command_type { CommandType }
 
-pub data Device { token_hash: Text }
+pub data Device { token_hash: Text, barrier_count: Int = 0 }
 pub data StaffMember { token_hash: Text }
 
 pub type State {
   pub types: store.Table<Text, CommandType> = store.Table(),                           // by name
   pub devices: store.Table<Text, Device, store.InMemory, ByToken> = store.Table(),     // by name
   pub staff: store.Table<Text, StaffMember, store.InMemory, ByToken> = store.Table(),  // by name
+  // By id. Ids sort in the order that their commands were queued.
+  pub commands: store.Table<Text, Command, store.InMemory, CommandIndexes> = store.Table(),
 }
 
 pub State is store.Tables
@@ -27,6 +30,33 @@ ByToken is store.Indexes<Text, StaffMember> {
   fn add_keys(edit self, _name: Text, member: StaffMember) {
     @token_hash.add_unique(member.token_hash)
   }
+}
+
+pub data CommandIndexes {
+  device: store.Index<Text>,
+  device_status: store.Index<(Text, Text)>,
+  sender: store.Index<Text>,
+  sender_status: store.Index<(Text, Text)>,
+}
+
+CommandIndexes is store.Indexes<Text, Command> {
+  fn add_keys(edit self, _id: Text, command: Command) {
+    (content, status) = (command.content, command.status_name().name)
+    @device.add(content.device)
+    @device_status.add((content.device, status))
+    @sender.add(content.sender)
+    @sender_status.add((content.sender, status))
+  }
+}
+
+// For an id that came from this State. One from a caller may be missing.
+pub fn State.command(self, id: Str) -> Command {
+  @commands.get(id) else panic("commands are never removed")
+}
+
+// The device's commands that have this status, oldest first.
+pub fn State.ids_with_status(self, device: Str, status: StatusName) -> List<Text> {
+  @commands.all_with_key(it => it.device_status, (device, status.name)).keys()
 }
 
 pub type TokenHolder = device(Text) | staff_member(Text)
@@ -46,12 +76,36 @@ pub State is saved_state.Stored {
 
   fn rules(before: State, after: State, edit tx: Tx) {
     // A new table won't compile until it's listed here.
-    State { types, devices: _, staff: _ } = after
+    State { types, devices, staff: _, commands } = after
 
     types_last = types.all_changes(before.types, (_, was, now) => {
       was is none or now?.is_barrier == was?.is_barrier
     })
 
     tx.guard_rule("a type is never removed, and a barrier stays one", types_last)
+
+    content_is_fixed = commands.all_changes(before.commands, (_, was, now) => {
+      was is none or now?.content == was?.content
+    })
+
+    tx.guard_rule("a command is never removed or rewritten", content_is_fixed)
+
+    // These two make a command's stretch mean what it says.
+    counts_only_grow = devices.all_changes(before.devices, (_, was, now) => {
+      old_device = was else return true
+      now is some(device) and device.barrier_count >= old_device.barrier_count
+    })
+
+    in_latest_stretch = commands.all_changes(before.commands, (_, was, now) => {
+      if was is not none { return true }
+      content = now?.content else return true
+      old_device = before.devices.get(content.device) else return false
+      device = devices.get(content.device) else return false
+      content.stretch == old_device.barrier_count
+        and content.is_barrier == types.get(content.type_name)?.is_barrier
+        and (not content.is_barrier or device.barrier_count > content.stretch)
+    })
+
+    tx.guard_rule("a barrier ends its stretch", counts_only_grow and in_latest_stretch)
   }
 }

@@ -1,5 +1,6 @@
 // These tests break each rule in `State.rules` on purpose. The routes never do, so nothing else
 // would notice if a rule were weakened or removed.
+import ./command { Content }
 
 fn is_allowed(before: State, user_id: Str, make_edit: fn(edit State)) -> Bool {
   var after = copy before, tx = saved_state.fake_tx(user_id, Moment.epoch())
@@ -14,4 +15,59 @@ test "a type is never removed, and a barrier stays one" {
   expect is_allowed(before, "root", state => state.types.put("lock", CommandType {}))
   expect not is_allowed(before, "root", state => state.types.put("reset", CommandType {}))
   expect not is_allowed(before, "root", state => state.types.remove("reset"))
+}
+
+// A command for the tablet. The type "reset" is a barrier.
+fn command_of(type_name: Str, stretch: Int) -> Command {
+  content = Content {
+    device: "tablet",
+    type_name,
+    target: "",
+    payload: "null",
+    sender: "staff:ann",
+    queued_at: Moment.epoch(),
+    is_barrier: type_name == "reset",
+    stretch,
+  }
+
+  Command { content }
+}
+
+// The tablet's backlog is: restart 1, restart 2, reset 3, restart 4.
+fn with_backlog() -> State {
+  var state = State {}
+  state.types.insert("restart", CommandType {})
+  state.types.insert("reset", CommandType { is_barrier: true })
+  state.devices.insert("tablet", Device { token_hash: "t", barrier_count: 1 })
+  state.commands.insert("1", command_of("restart", 0))
+  state.commands.insert("2", command_of("restart", 0))
+  state.commands.insert("3", command_of("reset", 0))
+  state.commands.insert("4", command_of("restart", 1))
+  state
+}
+
+fn staff_may(make_edit: fn(edit State)) -> Bool {
+  is_allowed(with_backlog(), "staff:ann", make_edit)
+}
+
+fn set_barrier_count(edit state: State, count: Int) {
+  _ = state.devices.update("tablet", device => { device.barrier_count = count })
+}
+
+test "a command is never removed or rewritten" {
+  expect not staff_may(state => state.commands.remove("1"))
+  expect not staff_may(state => {
+    _ = state.commands.update("1", it => { it.content.target = "x" })
+  })
+}
+
+test "a barrier ends its stretch" {
+  expect staff_may(state => state.commands.insert("5", command_of("restart", 1)))
+  expect not staff_may(state => state.commands.insert("5", command_of("restart", 0)))
+  expect not staff_may(state => state.commands.insert("5", command_of("reset", 1)))
+  expect not staff_may(state => set_barrier_count(edit state, 0))
+  expect staff_may(state => {
+    state.commands.insert("5", command_of("reset", 1))
+    set_barrier_count(edit state, 2)
+  })
 }

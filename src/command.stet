@@ -1,0 +1,33 @@
+// A command that was queued for a device, and what has become of it.
+import json
+
+// What the sender asked for. It never changes once it's queued.
+pub data Content {
+  device: Text,
+  type_name: Text,
+  target: Text,
+  payload: Text,  // JSON, which is only passed on
+  sender: Text,
+  queued_at: Moment,
+  is_barrier: Bool,
+  // How many barriers had been queued for the device before this command. So a barrier is the last
+  // command of its stretch, and two commands in one stretch have no barrier between them.
+  stretch: Int,
+}
+
+pub fn Content.payload_json(self) -> json.RawJson {
+  json.RawJson.read_json(@payload) else panic("a stored payload is JSON")
+}
+
+pub type Status = queued
+
+pub data Command { content: Content, status: Status = :queued }
+
+// A status as callers see it.
+pub type StatusName = queued
+
+pub fn Command.status_name(self) -> StatusName {
+  match @status {
+    :queued => :queued
+  }
+}

@@ -1,0 +1,107 @@
+// The routes by which staff queue commands, and see what became of them.
+import error
+import json { Json }
+import server/http { Created, Reply, Request, Response }
+import server/verbs { Verbs }
+import ./access { Sender }
+import ./backlog { Draft }
+import ./command { Command, StatusName }
+import ./names { Name }
+import ./paging { Listing, PageSize }
+import ./state { database }
+
+pub fn add_routes(edit router: http.Router<Text>) {
+  router.write("POST /devices/:name/commands", queue)
+  router.read("GET /devices/:name/commands", list_for_device)
+  router.read("GET /commands", list_own)
+  router.read("GET /commands/:id", show)
+}
+
+const max_payload_bytes = 8_192
+
+// A payload that a device's parser gives up on would hold up all the steps that are sent with it.
+const max_payload_levels = 32
+
+type Target = Text where it.size <= 255
+
+data NewCommand { type_name: Name, target: Target = "", payload: json.Tree = :null }
+NewCommand is Json { type_name as "type" }
+
+data CommandView {
+  id: Text,
+  device: Text,
+  type_name: Text,
+  target: Text,
+  payload: json.RawJson,
+  sender: Text,
+  queued_at: Moment,
+  status: StatusName,
+}
+
+CommandView is Json { type_name as "type" }
+
+fn view(id: Str, command: Command) -> CommandView {
+  content = command.content
+  CommandView {
+    id,
+    device: content.device,
+    type_name: content.type_name,
+    target: content.target,
+    payload: content.payload_json(),
+    sender: content.sender,
+    queued_at: content.queued_at,
+    status: command.status_name(),
+  }
+}
+
+fn queue(sender: Sender, request: Request, name: Name, new: NewCommand) -> Response {
+  if not new.payload.is_within(max_payload_bytes, max_payload_levels) {
+    fail error.bad_request(
+      "A payload may have {max_payload_bytes} bytes and {max_payload_levels} levels.",
+      "payload_too_large",
+    )
+  }
+
+  draft = Draft { type_name: new.type_name, target: new.target, payload: new.payload.json() }
+  database.write(request, sender.caller, (state, tx) => {
+    id = backlog.queue(edit state, edit tx, name, draft)
+    Created(view(id, state.command(id))).respond()
+  })
+}
+
+fn show(_: Sender, request: Request, id: Str) -> CommandView {
+  view(id, error.found(database.read(request, state => state.commands.get(id))))
+}
+
+data Wanted is http.Query { status: StatusName?, from: Text = "", limit: PageSize = 50 }
+
+fn list_for_device(
+  _: Sender,
+  request: Request,
+  name: Name,
+  wanted: Wanted,
+) -> Listing<CommandView> {
+  database.read(request, state => {
+    if not state.devices.has(name) { fail error.not_found() }
+    rows = match wanted.status {
+      some(status) => state.commands.all_with_key(it => it.device_status, (name, status.name))
+      none => state.commands.all_with_key(it => it.device, name)
+    }
+
+    page = rows.page(wanted.from, wanted.limit, (id, command) => some(view(id, command)))
+    Listing { items: page.items, next: page.next }
+  })
+}
+
+fn list_own(sender: Sender, request: Request, wanted: Wanted) -> Listing<CommandView> {
+  database.read(request, state => {
+    own_id = sender.caller.id
+    rows = match wanted.status {
+      some(status) => state.commands.all_with_key(it => it.sender_status, (own_id, status.name))
+      none => state.commands.all_with_key(it => it.sender, own_id)
+    }
+
+    page = rows.page(wanted.from, wanted.limit, (id, command) => some(view(id, command)))
+    Listing { items: page.items, next: page.next }
+  })
+}

@@ -1,0 +1,64 @@
+import server/scenarios
+import ./scenes { add_device, add_staff, administrator, send, set_up, with_server }
+
+with scenarios
+
+test "a queued command is shown as it was sent" {
+  with_server(() => {
+    (ann, _) = set_up()
+    payload = `{"version":1.10,"size":123456789012345678901234567890}`
+    body = `{"type":"install","target":"maps","payload":` + payload + "}"
+    queued = ann.post("/devices/tablet/commands", body)
+    expect queued.status() == 201 and queued.body.contains(payload)
+    expect queued.text_at("status") == "queued" and queued.text_at("sender") == "staff:ann"
+    expect ann.get("/commands/{queued.text_at("id")}").body == queued.body
+    expect ann.get("/commands/nothing").status() == 404
+  })
+}
+
+test "a command is refused if it couldn't be delivered as meant" {
+  with_server(() => {
+    (ann, _) = set_up()
+    expect ann.post("/devices/phone/commands", `{"type":"restart"}`).status() == 404
+
+    with_payload = `{"type":"restart","payload":`
+    for (body, code) in [
+      (copy `{"type":"explode"}`, "unknown_type"),
+      (copy `{"type":"install"}`, "target_needed"),
+      (with_payload + json.quote("a".repeat(8_191)) + "}", "payload_too_large"),
+      (with_payload + "[".repeat(33) + "]".repeat(33) + "}", "payload_too_large"),
+    ] {
+      expect ann.post("/devices/tablet/commands", body).text_at("error") == code
+    }
+
+    expect ann.get("/commands").int_at("items.size") == 0
+  })
+}
+
+test "commands are listed by device and by sender, oldest first" {
+  with_server(() => {
+    (ann, _) = set_up()
+    _ = add_device("phone")
+    (first, second) = (send(ann, "restart"), send(add_staff("bo"), "restart"))
+    third = ann.post("/devices/phone/commands", `{"type":"restart"}`).text_at("id")
+
+    expect ids_in(ann.get("/commands")) == [copy first, third]
+    expect ids_in(administrator().get("/devices/tablet/commands?status=queued")) == [first, second]
+    expect ann.get("/commands?status=lost").status() == 400
+    expect ann.get("/devices/watch/commands").status() == 404
+  })
+}
+
+fn ids_in(reply: scenarios.Reply) -> List<Text> {
+  List.filled_by(reply.int_at("items.size"), at => reply.text_at("items.{at}.id"))
+}
+
+test "a device can't queue or read commands" {
+  with_server(() => {
+    (ann, tablet) = set_up()
+    id = send(ann, "restart")
+    expect tablet.post("/devices/tablet/commands", `{"type":"restart"}`).status() == 403
+    expect tablet.get(each("/commands", "/commands/{id}", "/devices/tablet/commands")).status()
+      == 403
+  })
+}

@@ -1,5 +1,6 @@
 // Who is calling. A handler's first parameter is one of the callers here.
 import codec
+import error
 import server/auth
 import server/config
 import server/http
@@ -15,8 +16,21 @@ pub type Administrator = verbs.HasRole<Text, administrator_role>
 // A member of the support staff, or an administrator.
 pub type Sender = verbs.HasRole<Text, staff_role>
 
+pub check DeviceCaller { pub caller: http.SignedIn<Text>, pub readonly name: Text }
+
+pub DeviceCaller is verbs.Caller<Text> {
+  checks = ["device"]
+
+  fn admit(take by: http.SignedIn<Text>, _given: (), edit _tx: verbs.NoDatabase) -> DeviceCaller {
+    if by.role != device_role { fail error.forbidden() }
+    name: Text = by.id.strip_prefix(device_prefix) else panic("only devices have this role")
+    DeviceCaller { caller: by, name }
+  }
+}
+
 // All callers share one set of ids, so each kind that's stored has its own prefix.
-pub fn device_id(name: Str) -> Text { "device:{name}" }
+const device_prefix = "device:"
+pub fn device_id(name: Str) -> Text { device_prefix + name }
 pub fn staff_id(name: Str) -> Text { "staff:{name}" }
 
 pub fn sign_in(administrators: config.Tokens, request: http.SignInRequest) -> auth.SignIn<Text> {

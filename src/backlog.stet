@@ -1,7 +1,7 @@
 // The changes to a device's backlog. Each runs inside one change to the store.
 import error
 import server/saved_state { Tx }
-import ./command { Command, Content }
+import ./command { Command, Content, Delivery, Report, Status }
 import ./state { State }
 
 // A check-in compares every pair of queued commands, and other writers wait for it.
@@ -42,4 +42,50 @@ pub fn queue(edit state: State, edit tx: Tx, device_name: Str, draft: Draft) -> 
   }
 
   id
+}
+
+pub type Refusal = unknown_command | not_delivered | already_reported
+
+// Saves what a device says about one of its steps. Repeating an outcome changes nothing.
+pub fn record(edit state: State, device: Str, id: Str, report: Report) -> Refusal? {
+  command = state.commands.get(id) else return :unknown_command
+  if command.content.device != device { return :unknown_command }
+
+  match command.status {
+    :queued => return :not_delivered
+    :delivered(delivery) => set_status(edit state, id, :reported(delivery, report))
+    :reported(_, earlier) => if earlier.outcome != report.outcome { return :already_reported }
+  }
+
+  none
+}
+
+// Returns the ids of the steps that the device should take now, in order. The reply to a check-in
+// can be lost, so they're the same steps until it has reported on them all.
+pub fn next_steps(edit state: State, device: Str, now: Moment) -> List<Text> {
+  if state.ids_with_status(device, :delivered).is_empty() { hand_over(edit state, device, now) }
+
+  var steps = state.ids_with_status(device, :delivered).map(id => {
+    delivery = state.command(id).delivery() else panic("a delivered command has a delivery")
+    (delivery.position, copy id)
+  })
+
+  steps.sort()
+  steps.map(((_, id)) => copy id)
+}
+
+// Delivers the commands before the next barrier, or that barrier alone if it comes first.
+fn hand_over(edit state: State, device: Str, now: Moment) {
+  queued = state.ids_with_status(device, :queued).map(id => (copy id, state.command(id).content))
+  for batch in queued.chunks_by(((_, content)) => (content.stretch, content.is_barrier)) {
+    for position, (id, _) in batch {
+      set_status(edit state, id, :delivered(Delivery { at: now, position }))
+    }
+
+    return
+  }
+}
+
+fn set_status(edit state: State, id: Str, status: Status) {
+  state.commands.put(id, Command { ..state.command(id), status })
 }

@@ -36,13 +36,16 @@ data CommandView {
   sender: Text,
   queued_at: Moment,
   status: StatusName,
+  delivered_at: Moment?,
+  finished_at: Moment? = none,
+  detail: Text? = none,
 }
 
 CommandView is Json { type_name as "type" }
 
 fn view(id: Str, command: Command) -> CommandView {
   content = command.content
-  CommandView {
+  shown = CommandView {
     id,
     device: content.device,
     type_name: content.type_name,
@@ -51,6 +54,12 @@ fn view(id: Str, command: Command) -> CommandView {
     sender: content.sender,
     queued_at: content.queued_at,
     status: command.status_name(),
+    delivered_at: command.delivery()?.at,
+  }
+
+  match command.status {
+    :queued | :delivered(_) => shown
+    :reported(_, report) => CommandView { ..shown, finished_at: report.at, detail: report.detail }
   }
 }
 

@@ -9,6 +9,7 @@ import server/http
 import server/saved_state
 import ./access
 import ./catalog
+import ./check_in
 import ./commands
 import ./devices
 import ./staff
@@ -16,6 +17,7 @@ import ./state { database }
 
 fn add_routes(edit router: http.Router<Text>) {
   catalog.add_routes(edit router)
+  check_in.add_routes(edit router)
   commands.add_routes(edit router)
   devices.add_routes(edit router)
   staff.add_routes(edit router)

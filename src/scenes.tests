@@ -1,7 +1,7 @@
 // Steps that the scenario tests share. Those run the real server on a simulated network, disk and
 // clock.
-import json
-import server/scenarios { TestClient, as_user }
+import json { Json }
+import server/scenarios { Reply, TestClient, as_user }
 import ./main
 
 const administrator_token = "a-token-for-tests-only"
@@ -42,4 +42,39 @@ pub fn send(sender: TestClient, command: Str) -> Text {
   (type_name, target) = command.cut(' ')
   body = json.object().put("type", type_name).put("target", target else "").finish()
   sender.post("/devices/tablet/commands", body).text_at("id")
+}
+
+pub fn status_of(id: Str) -> Text { administrator().get("/commands/{id}").text_at("status") }
+
+// The steps in the reply to a check-in, written as `send` takes them.
+pub fn steps_in(reply: Reply) -> List<Text> {
+  List.filled_by(reply.int_at("steps.size"), at => {
+    copy "{reply.text_at("steps.{at}.type")} {reply.text_at("steps.{at}.target")}".trim()
+  })
+}
+
+data StepResult is Json { id: Text, outcome: Text }
+
+fn report_all(device: TestClient, results: List<StepResult>) -> Reply {
+  device.post("/check-in", json.object().put("results", results).finish())
+}
+
+pub fn report(device: TestClient, id: Str, outcome: Str) -> Reply {
+  report_all(device, [StepResult { id, outcome }])
+}
+
+// Checks in and runs steps until there are none. Returns them, with a bar between check-ins.
+pub fn run_steps(device: TestClient) -> Text {
+  var batches = List<Text>(), reply = device.post("/check-in", `{}`)
+  while reply.int_at("steps.size") > 0 {
+    batches.push(steps_in(reply).join(", "))
+    results = List.filled_by(reply.int_at("steps.size"), at => {
+      StepResult { id: reply.text_at("steps.{at}.id"), outcome: "ran" }
+    })
+
+    reply = report_all(device, results)
+  }
+
+  expect reply.json_at("more") == "false"
+  batches.join(" | ")
 }

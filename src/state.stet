@@ -2,7 +2,8 @@
 import error
 import server/saved_state { Tx }
 import server/store
-import ./command { Command, StatusName }
+import ./access
+import ./command { Command, Status, StatusName }
 import ./command_type { CommandType }
 
 pub data Device { token_hash: Text, barrier_count: Int = 0 }
@@ -90,6 +91,23 @@ pub State is saved_state.Stored {
 
     tx.guard_rule("a command is never removed or rewritten", content_is_fixed)
 
+    status_moves_on = commands.all_changes(before.commands, (_, was, now) => {
+      command = now else return true
+      old_command = was else return command.status is :queued
+      may_become(old_command.status, command.status)
+    })
+
+    tx.guard_rule("a status only moves forward", status_moves_on)
+
+    by_its_device = commands.all_changes(before.commands, (_, was, now) => {
+      command = now else return true
+      was?.status == command.status
+        or command.delivery() is none
+        or tx.user_id == access.device_id(command.content.device)
+    })
+
+    tx.guard_rule("only its own device takes a command or reports on it", by_its_device)
+
     // These two make a command's stretch mean what it says.
     counts_only_grow = devices.all_changes(before.devices, (_, was, now) => {
       old_device = was else return true
@@ -107,5 +125,13 @@ pub State is saved_state.Stored {
     })
 
     tx.guard_rule("a barrier ends its stretch", counts_only_grow and in_latest_stretch)
+  }
+}
+
+fn may_become(before: Status, after: Status) -> Bool {
+  match (before, after) {
+    (:queued, :delivered(_)) => true
+    (:delivered(delivery), :reported(same_delivery, _)) => delivery == same_delivery
+    else => before == after
   }
 }

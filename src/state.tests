@@ -1,6 +1,6 @@
 // These tests break each rule in `State.rules` on purpose. The routes never do, so nothing else
 // would notice if a rule were weakened or removed.
-import ./command { Content }
+import ./command { Content, Delivery, Report }
 
 fn is_allowed(before: State, user_id: Str, make_edit: fn(edit State)) -> Bool {
   var after = copy before, tx = saved_state.fake_tx(user_id, Moment.epoch())
@@ -70,4 +70,34 @@ test "a barrier ends its stretch" {
     state.commands.insert("5", command_of("reset", 1))
     set_barrier_count(edit state, 2)
   })
+}
+
+fn delivered(position: Int = 0) -> Status { :delivered(Delivery { at: Moment.epoch(), position }) }
+
+fn reported(outcome: command.Outcome, position: Int = 0) -> Status {
+  at = Moment.epoch()
+  :reported(Delivery { at, position }, Report { outcome, detail: none, at })
+}
+
+fn set_status(edit state: State, id: Str, status: Status) {
+  _ = state.commands.update(id, it => { it.status = status })
+}
+
+fn may_move(from: Status, to: Status, user_id: Str = "device:tablet") -> Bool {
+  var before = with_backlog()
+  set_status(edit before, "1", from)
+  is_allowed(before, user_id, state => set_status(edit state, "1", to))
+}
+
+test "a status only moves forward" {
+  expect may_move(:queued, delivered()) and may_move(delivered(), reported(:ran))
+  expect not may_move(:queued, reported(:ran))
+  expect not may_move(delivered(), each(:queued, delivered(1), reported(:ran, 1)))
+  expect not may_move(reported(:ran), each(:queued, delivered(), reported(:failed)))
+}
+
+test "only its own device takes a command or reports on it" {
+  other = each("device:phone", "staff:ann", "")
+  expect not may_move(:queued, delivered(), other)
+  expect not may_move(delivered(), reported(:ran), other)
 }

@@ -1,0 +1,58 @@
+// The one route that a device calls. It reports on its last steps, and gets its next ones.
+import json { Json }
+import server/http { Request, Response }
+import server/rules
+import server/verbs { Verbs }
+import ./access { DeviceCaller }
+import ./backlog { Refusal }
+import ./command { Content, Detail, Outcome }
+import ./state { database }
+
+pub fn add_routes(edit router: http.Router<Text>) {
+  // These allow for a full backlog, and for a result on each of its steps.
+  router.with(http.Options { max_body: 4 << 20, cpu: 2s }, group => {
+    group.write("POST /check-in", check_in)
+  })
+}
+
+data StepResult { id: Text, outcome: Outcome, detail: Detail? }
+data CheckIn is Json { results: List<StepResult> = [] }
+
+data Step { id: Text, type_name: Text, target: Text, payload: json.RawJson, is_barrier: Bool }
+
+Step is Json {
+  type_name as "type"
+  is_barrier as "barrier"
+}
+
+data RefusedResult { id: Text, reason: Refusal }
+data NextSteps is Json { steps: List<Step>, more: Bool, refused: List<RefusedResult> }
+
+fn step_for(id: Str, content: Content) -> Step {
+  Step {
+    id,
+    type_name: content.type_name,
+    target: content.target,
+    payload: content.payload_json(),
+    is_barrier: content.is_barrier,
+  }
+}
+
+fn check_in(device: DeviceCaller, request: Request, sent: CheckIn) -> Response {
+  // A check-in is safe to repeat, and a stored reply could hold steps that are long done.
+  database.write(request, rules.caller(device.caller).ignore_idempotency_key(), (state, tx) => {
+    // One bad result doesn't fail the request, since nobody may be there to help the device.
+    var refused = List<RefusedResult>()
+    for reported in sent.results {
+      report = command.Report { outcome: reported.outcome, detail: reported.detail, at: tx.now }
+      if backlog.record(edit state, device.name, reported.id, report) is some(reason) {
+        refused.push(RefusedResult { id: reported.id, reason })
+      }
+    }
+
+    ids = backlog.next_steps(edit state, device.name, tx.now)
+    steps = ids.map(id => step_for(id, state.command(id).content))
+    more = not state.ids_with_status(device.name, :queued).is_empty()
+    http.json_of(200, NextSteps { steps, more, refused })
+  })
+}

@@ -1,0 +1,73 @@
+import server/scenarios { kill, start }
+import ./scenes {
+  add_device, administrator, report, run_steps, send, set_up, status_of, steps_in, with_server,
+}
+
+with scenarios
+
+test "a device gets its commands in order, and senders see how each ended" {
+  with_server(() => {
+    (ann, tablet) = set_up()
+    (maps, mail) = (send(ann, "install maps"), send(ann, "install mail"))
+    expect steps_in(tablet.post("/check-in", `{}`)) == ["install maps", "install mail"]
+    expect status_of(maps) == "delivered"
+
+    _ = report(tablet, maps, "ran")
+    failure = `{"results":[{"outcome":"failed","detail":"no space","id":"` + mail + `"}]}`
+    expect tablet.post("/check-in", failure).body == `{"steps":[],"more":false,"refused":[]}`
+    expect status_of(maps) == "ran" and status_of(mail) == "failed"
+    expect ann.get("/commands?status=failed").text_at("items.0.detail") == "no space"
+  })
+}
+
+test "steps are sent again, and nothing new is, until the device has reported on them" {
+  with_server(() => {
+    (ann, tablet) = set_up()
+    (maps, mail) = (send(ann, "install maps"), send(ann, "install mail"))
+    first = tablet.post("/check-in", `{}`)
+    _ = send(ann, "restart")
+    kill()
+    start([])
+
+    again = tablet.post("/check-in", `{}`)
+    expect again.json_at("steps") == first.json_at("steps") and again.json_at("more") == "true"
+    expect steps_in(report(tablet, maps, "ran")) == ["install mail"]
+    expect steps_in(report(tablet, mail, "failed")) == ["restart"]
+  })
+}
+
+test "a barrier is handed over alone, between the commands on either side" {
+  with_server(() => {
+    (ann, tablet) = set_up()
+    for command in ["restart", "reset", "reset", "restart"] { _ = send(ann, command) }
+    expect run_steps(tablet) == "restart | reset | reset | restart"
+  })
+}
+
+test "a result may be repeated, but not changed, early or for another device" {
+  with_server(() => {
+    (ann, tablet) = set_up()
+    (restart, reset) = (send(ann, "restart"), send(ann, "reset"))
+    phone = add_device("phone")
+    expect steps_in(phone.post("/check-in", `{}`)).is_empty()
+    _ = tablet.post("/check-in", `{}`)
+
+    expect report(phone, restart, "ran").text_at("refused.0.reason") == "unknown_command"
+    expect report(tablet, "nothing", "ran").text_at("refused.0.reason") == "unknown_command"
+    expect report(tablet, reset, "ran").text_at("refused.0.reason") == "not_delivered"
+    for _ in 0..2 {
+      expect report(tablet, restart, "ran").int_at("refused.size") == 0
+    }
+
+    expect report(tablet, restart, "failed").text_at("refused.0.reason") == "already_reported"
+    expect status_of(restart) == "ran" and status_of(reset) == "delivered"
+  })
+}
+
+test "only a device checks in" {
+  with_server(() => {
+    (ann, _) = set_up()
+    expect ann.post("/check-in", `{}`).status() == 403
+    expect administrator().post("/check-in", `{}`).status() == 403
+  })
+}

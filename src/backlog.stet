@@ -7,7 +7,7 @@ import ./state { State }
 // A check-in compares every pair of queued commands, and other writers wait for it.
 pub const max_queued = 1_000
 
-pub data Draft { type_name: Text, target: Text, payload: Text }
+pub data Draft { type_name: Text, target: Text, payload: Text, expires_at: Moment? }
 
 // Returns the new command's id.
 pub fn queue(edit state: State, edit tx: Tx, device_name: Str, draft: Draft) -> Text {
@@ -17,6 +17,10 @@ pub fn queue(edit state: State, edit tx: Tx, device_name: Str, draft: Draft) -> 
 
   if definition.needs_target and draft.target.is_empty() {
     fail error.new(422, "This type of command needs a target.", "target_needed")
+  }
+
+  if draft.expires_at is some(deadline) and deadline <= tx.now {
+    fail error.new(422, "The command would have expired already.", "already_expired")
   }
 
   if state.ids_with_status(device_name, :queued).size >= max_queued {
@@ -31,6 +35,7 @@ pub fn queue(edit state: State, edit tx: Tx, device_name: Str, draft: Draft) -> 
     payload: draft.payload,
     sender: tx.user_id,
     queued_at: tx.now,
+    expires_at: draft.expires_at,
     is_barrier: definition.is_barrier,
     stretch: device.barrier_count,
   }
@@ -44,15 +49,25 @@ pub fn queue(edit state: State, edit tx: Tx, device_name: Str, draft: Draft) -> 
   id
 }
 
-pub type Refusal = unknown_command | not_delivered | already_reported
+pub fn expire_if_due(edit state: State, id: Str, now: Moment) {
+  command = state.command(id)
+  if command.status is :queued and command.content.has_expired(now) {
+    set_status(edit state, id, :expired)
+  }
+}
+
+pub type Refusal = unknown_command | not_delivered | has_no_expiry | already_reported
 
 // Saves what a device says about one of its steps. Repeating an outcome changes nothing.
 pub fn record(edit state: State, device: Str, id: Str, report: Report) -> Refusal? {
   command = state.commands.get(id) else return :unknown_command
   if command.content.device != device { return :unknown_command }
 
+  // The device's clock decides when the time is up, so only the presence of an expiry is checked.
+  if report.outcome is :expired and command.content.expires_at is none { return :has_no_expiry }
+
   match command.status {
-    :queued => return :not_delivered
+    :queued | :expired => return :not_delivered
     :delivered(delivery) => set_status(edit state, id, :reported(delivery, report))
     :reported(_, earlier) => if earlier.outcome != report.outcome { return :already_reported }
   }
@@ -76,6 +91,9 @@ pub fn next_steps(edit state: State, device: Str, now: Moment) -> List<Text> {
 
 // Delivers the commands before the next barrier, or that barrier alone if it comes first.
 fn hand_over(edit state: State, device: Str, now: Moment) {
+  // The background job may be late, as after a restart.
+  for id in state.ids_with_status(device, :queued) { expire_if_due(edit state, id, now) }
+
   queued = state.ids_with_status(device, :queued).map(id => (copy id, state.command(id).content))
   for batch in queued.chunks_by(((_, content)) => (content.stretch, content.is_barrier)) {
     for position, (id, _) in batch {

@@ -18,7 +18,14 @@ pub fn add_routes(edit router: http.Router<Text>) {
 data StepResult { id: Text, outcome: Outcome, detail: Detail? }
 data CheckIn is Json { results: List<StepResult> = [] }
 
-data Step { id: Text, type_name: Text, target: Text, payload: json.RawJson, is_barrier: Bool }
+data Step {
+  id: Text,
+  type_name: Text,
+  target: Text,
+  payload: json.RawJson,
+  expires_at: Moment?,
+  is_barrier: Bool,
+}
 
 Step is Json {
   type_name as "type"
@@ -34,6 +41,7 @@ fn step_for(id: Str, content: Content) -> Step {
     type_name: content.type_name,
     target: content.target,
     payload: content.payload_json(),
+    expires_at: content.expires_at,
     is_barrier: content.is_barrier,
   }
 }

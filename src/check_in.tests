@@ -1,4 +1,4 @@
-import server/scenarios { kill, start }
+import server/scenarios { kill, move_clock, start, wait }
 import ./scenes {
   add_device, administrator, report, run_steps, send, set_up, status_of, steps_in, with_server,
 }
@@ -69,5 +69,30 @@ test "only a device checks in" {
     (ann, _) = set_up()
     expect ann.post("/check-in", `{}`).status() == 403
     expect administrator().post("/check-in", `{}`).status() == 403
+  })
+}
+
+test "an expired command isn't delivered, even before the background job has noticed" {
+  with_server(() => {
+    (ann, tablet) = set_up()
+    maps = send(ann, "install maps", 1h)
+    _ = send(ann, "install mail", 2h)
+    move_clock(1h)
+    expect run_steps(tablet) == "install mail" and status_of(maps) == "expired"
+  })
+}
+
+test "once a command is delivered, only its device can call it expired" {
+  with_server(() => {
+    (ann, tablet) = set_up()
+    (maps, mail) = (send(ann, "install maps", 1m), send(ann, "install mail"))
+    steps = tablet.post("/check-in", `{}`).json_at("steps")
+    expect steps.contains("expires_at")
+    wait(2m)
+    expect tablet.post("/check-in", `{}`).json_at("steps") == steps
+
+    expect report(tablet, mail, "expired").text_at("refused.0.reason") == "has_no_expiry"
+    _ = report(tablet, maps, "expired")
+    expect status_of(maps) == "expired" and status_of(mail) == "delivered"
   })
 }

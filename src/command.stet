@@ -9,10 +9,15 @@ pub data Content {
   payload: Text,  // JSON, which is only passed on
   sender: Text,
   queued_at: Moment,
+  expires_at: Moment?,
   is_barrier: Bool,
   // How many barriers had been queued for the device before this command. So a barrier is the last
   // command of its stretch, and two commands in one stretch have no barrier between them.
   stretch: Int,
+}
+
+pub fn Content.has_expired(self, now: Moment) -> Bool {
+  @expires_at is some(deadline) and deadline <= now
 }
 
 pub fn Content.payload_json(self) -> json.RawJson {
@@ -22,16 +27,17 @@ pub fn Content.payload_json(self) -> json.RawJson {
 // `position` is the command's place among the steps that were handed over with it.
 pub data Delivery { at: Moment, position: Int }
 
-pub type Outcome = ran | failed
+// A device says `expired` of a step whose time ran out before it could start it.
+pub type Outcome = ran | failed | expired
 pub type Detail = Text where it.size <= 500
 pub data Report { outcome: Outcome, detail: Detail?, at: Moment }
 
-pub type Status = queued | delivered(Delivery) | reported(Delivery, Report)
+pub type Status = queued | delivered(Delivery) | reported(Delivery, Report) | expired
 
 pub data Command { content: Content, status: Status = :queued }
 
 // A status as callers see it.
-pub type StatusName = queued | delivered | ran | failed
+pub type StatusName = queued | delivered | ran | failed | expired
 
 pub fn Command.status_name(self) -> StatusName {
   match @status {
@@ -40,13 +46,15 @@ pub fn Command.status_name(self) -> StatusName {
     :reported(_, report) => match report.outcome {
       :ran => :ran
       :failed => :failed
+      :expired => :expired
     }
+    :expired => :expired
   }
 }
 
 pub fn Command.delivery(self) -> Delivery? {
   match @status {
     :delivered(delivery) | :reported(delivery, _) => delivery
-    :queued => none
+    :queued | :expired => none
   }
 }

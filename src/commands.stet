@@ -2,20 +2,27 @@
 import error
 import json { Json }
 import server/http { Created, Reply, Request, Response }
+import server/jobs
+import server/saved_state { Tx }
 import server/verbs { Verbs }
 import ./access { Sender }
 import ./backlog { Draft }
 import ./command { Command, StatusName }
 import ./names { Name }
 import ./paging { Listing, PageSize }
-import ./state { database }
+import ./state { database, State }
 
 pub fn add_routes(edit router: http.Router<Text>) {
   router.write("POST /devices/:name/commands", queue)
   router.read("GET /devices/:name/commands", list_for_device)
   router.read("GET /commands", list_own)
   router.read("GET /commands/:id", show)
+
+  // So that a sender sees a command expire while its device is still away.
+  router.background(() => jobs.when_due(database, s => s.commands.times(it => it.expires), expire))
 }
+
+fn expire(edit state: State, edit tx: Tx, id: Str) { backlog.expire_if_due(edit state, id, tx.now) }
 
 const max_payload_bytes = 8_192
 
@@ -24,7 +31,13 @@ const max_payload_levels = 32
 
 type Target = Text where it.size <= 255
 
-data NewCommand { type_name: Name, target: Target = "", payload: json.Tree = :null }
+data NewCommand {
+  type_name: Name,
+  target: Target = "",
+  payload: json.Tree = :null,
+  expires_at: Moment?,
+}
+
 NewCommand is Json { type_name as "type" }
 
 data CommandView {
@@ -35,6 +48,7 @@ data CommandView {
   payload: json.RawJson,
   sender: Text,
   queued_at: Moment,
+  expires_at: Moment?,
   status: StatusName,
   delivered_at: Moment?,
   finished_at: Moment? = none,
@@ -53,6 +67,7 @@ fn view(id: Str, command: Command) -> CommandView {
     payload: content.payload_json(),
     sender: content.sender,
     queued_at: content.queued_at,
+    expires_at: content.expires_at,
     status: command.status_name(),
     delivered_at: command.delivery()?.at,
   }
@@ -60,6 +75,7 @@ fn view(id: Str, command: Command) -> CommandView {
   match command.status {
     :queued | :delivered(_) => shown
     :reported(_, report) => CommandView { ..shown, finished_at: report.at, detail: report.detail }
+    :expired => CommandView { ..shown, finished_at: content.expires_at }
   }
 }
 
@@ -71,7 +87,13 @@ fn queue(sender: Sender, request: Request, name: Name, new: NewCommand) -> Respo
     )
   }
 
-  draft = Draft { type_name: new.type_name, target: new.target, payload: new.payload.json() }
+  draft = Draft {
+    type_name: new.type_name,
+    target: new.target,
+    payload: new.payload.json(),
+    expires_at: new.expires_at,
+  }
+
   database.write(request, sender.caller, (state, tx) => {
     id = backlog.queue(edit state, edit tx, name, draft)
     Created(view(id, state.command(id))).respond()

@@ -1,5 +1,5 @@
-import server/scenarios
-import ./scenes { add_device, add_staff, administrator, send, set_up, with_server }
+import server/scenarios { wait }
+import ./scenes { add_device, add_staff, administrator, send, set_up, status_of, with_server }
 
 with scenarios
 
@@ -25,6 +25,7 @@ test "a command is refused if it couldn't be delivered as meant" {
     for (body, code) in [
       (copy `{"type":"explode"}`, "unknown_type"),
       (copy `{"type":"install"}`, "target_needed"),
+      (copy `{"type":"restart","expires_at":"2027-03-01T09:00:00Z"}`, "already_expired"),
       (with_payload + json.quote("a".repeat(8_191)) + "}", "payload_too_large"),
       (with_payload + "[".repeat(33) + "]".repeat(33) + "}", "payload_too_large"),
     ] {
@@ -60,5 +61,16 @@ test "a device can't queue or read commands" {
     expect tablet.post("/devices/tablet/commands", `{"type":"restart"}`).status() == 403
     expect tablet.get(each("/commands", "/commands/{id}", "/devices/tablet/commands")).status()
       == 403
+  })
+}
+
+test "a sender sees a command expire while its device is away" {
+  with_server(() => {
+    (ann, _) = set_up()
+    (soon, late) = (send(ann, "restart", 1m), send(ann, "restart", 24h * 365 * 7_000))
+    wait(58s)
+    expect status_of(soon) == "queued"
+    wait(4s)
+    expect status_of(soon) == "expired" and status_of(late) == "queued"
   })
 }

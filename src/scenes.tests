@@ -37,10 +37,14 @@ pub fn set_up() -> (TestClient, TestClient) {
   (add_staff("ann"), add_device("tablet"))
 }
 
+data NewCommand { type_name: Text, target: Text, expires_at: Moment? }
+NewCommand is Json { type_name as "type" }
+
 // Queues a command such as "install maps" or "restart" for the tablet, and returns its id.
-pub fn send(sender: TestClient, command: Str) -> Text {
+pub fn send(sender: TestClient, command: Str, lifetime: Duration? = none) -> Text {
   (type_name, target) = command.cut(' ')
-  body = json.object().put("type", type_name).put("target", target else "").finish()
+  expires_at = lifetime.map(span => Moment.from_ms(scenarios.checkpoint().at) + span)
+  body = json.encode(NewCommand { type_name, target: target else "", expires_at })
   sender.post("/devices/tablet/commands", body).text_at("id")
 }
 

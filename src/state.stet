@@ -38,6 +38,7 @@ pub data CommandIndexes {
   device_status: store.Index<(Text, Text)>,
   sender: store.Index<Text>,
   sender_status: store.Index<(Text, Text)>,
+  expires: store.Due,
 }
 
 CommandIndexes is store.Indexes<Text, Command> {
@@ -47,6 +48,7 @@ CommandIndexes is store.Indexes<Text, Command> {
     @device_status.add((content.device, status))
     @sender.add(content.sender)
     @sender_status.add((content.sender, status))
+    if command.status is :queued { @expires.add(content.expires_at) }
   }
 }
 
@@ -108,6 +110,15 @@ pub State is saved_state.Stored {
 
     tx.guard_rule("only its own device takes a command or reports on it", by_its_device)
 
+    expires_on_time = commands.all_changes(before.commands, (_, was, now) => {
+      command = now else return true
+      was?.status != some(:queued)
+        or command.status is :queued
+        or (command.status is :expired) == command.content.has_expired(tx.now)
+    })
+
+    tx.guard_rule("a queued command expires when its time is up, and only then", expires_on_time)
+
     // These two make a command's stretch mean what it says.
     counts_only_grow = devices.all_changes(before.devices, (_, was, now) => {
       old_device = was else return true
@@ -130,7 +141,7 @@ pub State is saved_state.Stored {
 
 fn may_become(before: Status, after: Status) -> Bool {
   match (before, after) {
-    (:queued, :delivered(_)) => true
+    (:queued, :delivered(_) | :expired) => true
     (:delivered(delivery), :reported(same_delivery, _)) => delivery == same_delivery
     else => before == after
   }

@@ -26,6 +26,7 @@ fn command_of(type_name: Str, stretch: Int) -> Command {
     payload: "null",
     sender: "staff:ann",
     queued_at: Moment.epoch(),
+    expires_at: none,
     is_barrier: type_name == "reset",
     stretch,
   }
@@ -92,7 +93,8 @@ fn may_move(from: Status, to: Status, user_id: Str = "device:tablet") -> Bool {
 test "a status only moves forward" {
   expect may_move(:queued, delivered()) and may_move(delivered(), reported(:ran))
   expect not may_move(:queued, reported(:ran))
-  expect not may_move(delivered(), each(:queued, delivered(1), reported(:ran, 1)))
+  expect not may_move(delivered(), each(:queued, delivered(1), reported(:ran, 1), :expired))
+  expect not may_move(:expired, each(:queued, delivered()))
   expect not may_move(reported(:ran), each(:queued, delivered(), reported(:failed)))
 }
 
@@ -100,4 +102,13 @@ test "only its own device takes a command or reports on it" {
   other = each("device:phone", "staff:ann", "")
   expect not may_move(:queued, delivered(), other)
   expect not may_move(delivered(), reported(:ran), other)
+}
+
+test "a queued command expires when its time is up, and only then" {
+  expect not may_move(:queued, :expired)
+
+  var before = with_backlog()
+  _ = before.commands.update("1", it => { it.content.expires_at = Moment.epoch() })
+  expect is_allowed(before, "", state => set_status(edit state, "1", :expired))
+  expect not is_allowed(before, "device:tablet", state => set_status(edit state, "1", delivered()))
 }

@@ -1,7 +1,10 @@
 // The changes to a device's backlog. Each runs inside one change to the store.
 import error
 import server/saved_state { Tx }
-import ./command { Command, Content, Delivery, Report, Status }
+import ./command { Absorption, Command, Content, Delivery, Report, Status }
+import ./command_type { CommandType }
+import ./entry { Entry }
+import ./simplify
 import ./state { State }
 
 // A check-in compares every pair of queued commands, and other writers wait for it.
@@ -67,7 +70,7 @@ pub fn record(edit state: State, device: Str, id: Str, report: Report) -> Refusa
   if report.outcome is :expired and command.content.expires_at is none { return :has_no_expiry }
 
   match command.status {
-    :queued | :expired => return :not_delivered
+    :queued | :expired | :absorbed(_) => return :not_delivered
     :delivered(delivery) => set_status(edit state, id, :reported(delivery, report))
     :reported(_, earlier) => if earlier.outcome != report.outcome { return :already_reported }
   }
@@ -89,19 +92,44 @@ pub fn next_steps(edit state: State, device: Str, now: Moment) -> List<Text> {
   steps.map(((_, id)) => copy id)
 }
 
-// Delivers the commands before the next barrier, or that barrier alone if it comes first.
+data Queued { id: Text, content: Content }
+
+// Delivers the commands before the next barrier, or that barrier alone if it comes first. Those
+// further on are left as they are, since a command that would absorb another may yet expire.
 fn hand_over(edit state: State, device: Str, now: Moment) {
   // The background job may be late, as after a restart.
   for id in state.ids_with_status(device, :queued) { expire_if_due(edit state, id, now) }
 
-  queued = state.ids_with_status(device, :queued).map(id => (copy id, state.command(id).content))
-  for batch in queued.chunks_by(((_, content)) => (content.stretch, content.is_barrier)) {
-    for position, (id, _) in batch {
-      set_status(edit state, id, :delivered(Delivery { at: now, position }))
+  queued = state.ids_with_status(device, :queued)
+    .map(id => Queued { id, content: state.command(id).content })
+  batches = queued.chunks_by(it => (it.content.stretch, it.content.is_barrier))
+  if batches.first() is some(batch) { simplify_and_deliver(edit state, batch, now) }
+}
+
+fn simplify_and_deliver(edit state: State, batch: [Queued], now: Moment) {
+  var position = 0
+  for at, fate in simplify.fates_of(entries_for(state, batch)) {
+    status: Status = match fate {
+      :runs => :delivered(Delivery { at: now, position })
+      :replaced(by) => :absorbed(Absorption { by: batch[by].id, reason: :replaced, at: now })
     }
 
-    return
+    set_status(edit state, batch[at].id, status)
+    if fate is :runs { position += 1 }
   }
+}
+
+fn entries_for(state: State, batch: [Queued]) -> List<Entry> {
+  var definitions = Map<Text, Frozen<CommandType>>(), entries = List<Entry>()
+  for Queued { content, .. } in batch {
+    definition = definitions.get_or_insert_by(content.type_name, () => {
+      Frozen.of(state.types.get(content.type_name) else panic("types are never removed"))
+    })
+
+    entries.push(Entry { type_name: content.type_name, target: content.target, definition })
+  }
+
+  entries
 }
 
 fn set_status(edit state: State, id: Str, status: Status) {

@@ -96,3 +96,37 @@ test "once a command is delivered, only its device can call it expired" {
     expect status_of(maps) == "expired" and status_of(mail) == "delivered"
   })
 }
+
+test "five restarts become one, which the others name" {
+  with_server(() => {
+    (ann, tablet) = set_up()
+    ids = List.filled_by(5, _ => send(ann, "restart"))
+    expect run_steps(tablet) == "restart" and status_of(ids[4]) == "ran"
+    for id in ids[..4] {
+      shown = ann.get("/commands/{id}")
+      expect shown.text_at("status") == "absorbed" and shown.text_at("absorbed_by") == ids[4]
+      expect shown.text_at("absorbed_because") == "replaced"
+    }
+  })
+}
+
+test "nothing is combined across a barrier, even one that has expired" {
+  with_server(() => {
+    (ann, tablet) = set_up()
+    for _ in 0..2 { _ = send(ann, "restart") }
+    _ = send(ann, "reset", 1m)
+    for _ in 0..2 { _ = send(ann, "restart") }
+    move_clock(1m)
+    expect run_steps(tablet) == "restart | restart"
+  })
+}
+
+test "a command that has expired absorbs nothing" {
+  with_server(() => {
+    (ann, tablet) = set_up()
+    (lasting, brief) = (send(ann, "restart"), send(ann, "restart", 1m))
+    move_clock(1m)
+    expect run_steps(tablet) == "restart"
+    expect status_of(lasting) == "ran" and status_of(brief) == "expired"
+  })
+}

@@ -32,12 +32,22 @@ pub type Outcome = ran | failed | expired
 pub type Detail = Text where it.size <= 500
 pub data Report { outcome: Outcome, detail: Detail?, at: Moment }
 
-pub type Status = queued | delivered(Delivery) | reported(Delivery, Report) | expired
+pub type AbsorptionReason = replaced
+
+// `by` is the id of the command that absorbed this one.
+pub data Absorption { by: Text, reason: AbsorptionReason, at: Moment }
+
+pub type Status =
+  | queued
+  | delivered(Delivery)
+  | reported(Delivery, Report)
+  | expired
+  | absorbed(Absorption)
 
 pub data Command { content: Content, status: Status = :queued }
 
 // A status as callers see it.
-pub type StatusName = queued | delivered | ran | failed | expired
+pub type StatusName = queued | delivered | ran | failed | expired | absorbed
 
 pub fn Command.status_name(self) -> StatusName {
   match @status {
@@ -49,12 +59,13 @@ pub fn Command.status_name(self) -> StatusName {
       :expired => :expired
     }
     :expired => :expired
+    :absorbed(_) => :absorbed
   }
 }
 
 pub fn Command.delivery(self) -> Delivery? {
   match @status {
     :delivered(delivery) | :reported(delivery, _) => delivery
-    :queued | :expired => none
+    :queued | :expired | :absorbed(_) => none
   }
 }

@@ -7,7 +7,7 @@ import server/saved_state { Tx }
 import server/verbs { Verbs }
 import ./access { Sender }
 import ./backlog { Draft }
-import ./command { Command, StatusName }
+import ./command { AbsorptionReason, Command, StatusName }
 import ./names { Name }
 import ./paging { Listing, PageSize }
 import ./state { database, State }
@@ -53,6 +53,8 @@ data CommandView {
   delivered_at: Moment?,
   finished_at: Moment? = none,
   detail: Text? = none,
+  absorbed_by: Text? = none,
+  absorbed_because: AbsorptionReason? = none,
 }
 
 CommandView is Json { type_name as "type" }
@@ -76,6 +78,12 @@ fn view(id: Str, command: Command) -> CommandView {
     :queued | :delivered(_) => shown
     :reported(_, report) => CommandView { ..shown, finished_at: report.at, detail: report.detail }
     :expired => CommandView { ..shown, finished_at: content.expires_at }
+    :absorbed(absorption) => CommandView {
+      ..shown,
+      finished_at: absorption.at,
+      absorbed_by: absorption.by,
+      absorbed_because: absorption.reason,
+    }
   }
 }
 

@@ -3,7 +3,7 @@ import error
 import server/saved_state { Tx }
 import server/store
 import ./access
-import ./command { Command, Status, StatusName }
+import ./command { Command, Content, Status, StatusName }
 import ./command_type { CommandType }
 
 pub data Device { token_hash: Text, barrier_count: Int = 0 }
@@ -119,6 +119,20 @@ pub State is saved_state.Stored {
 
     tx.guard_rule("a queued command expires when its time is up, and only then", expires_on_time)
 
+    absorbed_nearby = commands.all_changes(before.commands, (id, _, now) => {
+      command = now else return true
+      :absorbed(absorption) = command.status else return true
+      absorber = before.commands.get(absorption.by) else return false
+      absorption.by != id
+        and absorber.status is :queued
+        and may_combine(command.content, absorber.content)
+    })
+
+    tx.guard_rule(
+      "a command is absorbed by another that's queued on its side of every barrier",
+      absorbed_nearby,
+    )
+
     // These two make a command's stretch mean what it says.
     counts_only_grow = devices.all_changes(before.devices, (_, was, now) => {
       old_device = was else return true
@@ -141,8 +155,15 @@ pub State is saved_state.Stored {
 
 fn may_become(before: Status, after: Status) -> Bool {
   match (before, after) {
-    (:queued, :delivered(_) | :expired) => true
+    (:queued, :delivered(_) | :expired | :absorbed(_)) => true
     (:delivered(delivery), :reported(same_delivery, _)) => delivery == same_delivery
     else => before == after
   }
+}
+
+fn may_combine(one: Content, other: Content) -> Bool {
+  one.device == other.device
+    and one.stretch == other.stretch
+    and not one.is_barrier
+    and not other.is_barrier
 }

@@ -1,6 +1,6 @@
 // These tests break each rule in `State.rules` on purpose. The routes never do, so nothing else
 // would notice if a rule were weakened or removed.
-import ./command { Content, Delivery, Report }
+import ./command { Absorption, Delivery, Report }
 
 fn is_allowed(before: State, user_id: Str, make_edit: fn(edit State)) -> Bool {
   var after = copy before, tx = saved_state.fake_tx(user_id, Moment.epoch())
@@ -111,4 +111,22 @@ test "a queued command expires when its time is up, and only then" {
   _ = before.commands.update("1", it => { it.content.expires_at = Moment.epoch() })
   expect is_allowed(before, "", state => set_status(edit state, "1", :expired))
   expect not is_allowed(before, "device:tablet", state => set_status(edit state, "1", delivered()))
+}
+
+fn absorbed_by(id: Str) -> Status {
+  :absorbed(Absorption { by: id, reason: :replaced, at: Moment.epoch() })
+}
+
+test "a command is absorbed by another that's queued on its side of every barrier" {
+  expect may_move(:queued, absorbed_by("2"))
+  expect not may_move(:queued, absorbed_by(each("1", "3", "4", "5")))
+  expect not may_move(delivered(), absorbed_by("2"))
+  expect not staff_may(state => set_status(edit state, "3", absorbed_by("2")))
+
+  var before = with_backlog()
+  _ = before.commands.update("2", it => {
+    if each(true, false) { it.content.device = "phone" } else { it.status = delivered() }
+  })
+
+  expect not is_allowed(before, "", state => set_status(edit state, "1", absorbed_by("2")))
 }

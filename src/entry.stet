@@ -1,0 +1,16 @@
+// A queued command as the rules see it, and how the rules relate two of them.
+import ./command_type { CommandType, Scope }
+
+pub data Entry { type_name: Text, target: Text, definition: Frozen<CommandType> }
+
+pub fn Entry.replaces(self, other: Entry) -> Bool {
+  @reaches(@definition.replaces.get(other.type_name), other)
+}
+
+fn Entry.reaches(self, rule: Scope?, other: Entry) -> Bool {
+  match rule {
+    some(:same_target) => @target == other.target
+    some(:any_target) => true
+    none => false
+  }
+}

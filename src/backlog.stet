@@ -1,7 +1,7 @@
 // The changes to a device's backlog. Each runs inside one change to the store.
 import error
 import server/saved_state { Tx }
-import ./command { Absorption, Command, Content, Delivery, Report, Status }
+import ./command { Absorption, AbsorptionReason, Command, Content, Delivery, Report, Status }
 import ./command_type { CommandType }
 import ./entry { Entry }
 import ./simplify
@@ -102,21 +102,33 @@ fn hand_over(edit state: State, device: Str, now: Moment) {
 
   queued = state.ids_with_status(device, :queued)
     .map(id => Queued { id, content: state.command(id).content })
-  batches = queued.chunks_by(it => (it.content.stretch, it.content.is_barrier))
-  if batches.first() is some(batch) { simplify_and_deliver(edit state, batch, now) }
+
+  // A batch may cancel out entirely, and then it's the next one's turn.
+  for batch in queued.chunks_by(it => (it.content.stretch, it.content.is_barrier)) {
+    if simplify_and_deliver(edit state, batch, now) > 0 { return }
+  }
 }
 
-fn simplify_and_deliver(edit state: State, batch: [Queued], now: Moment) {
+// Returns how many commands were delivered.
+fn simplify_and_deliver(edit state: State, batch: [Queued], now: Moment) -> Int {
   var position = 0
   for at, fate in simplify.fates_of(entries_for(state, batch)) {
     status: Status = match fate {
       :runs => :delivered(Delivery { at: now, position })
-      :replaced(by) => :absorbed(Absorption { by: batch[by].id, reason: :replaced, at: now })
+      :replaced(by) => absorbed(batch[by].id, :replaced, now)
+      :canceled(by) => absorbed(batch[by].id, :canceled, now)
+      :spent(by) => absorbed(batch[by].id, :nothing_left_to_undo, now)
     }
 
     set_status(edit state, batch[at].id, status)
     if fate is :runs { position += 1 }
   }
+
+  position
+}
+
+fn absorbed(by: Str, reason: AbsorptionReason, at: Moment) -> Status {
+  :absorbed(Absorption { by, reason, at })
 }
 
 fn entries_for(state: State, batch: [Queued]) -> List<Entry> {
@@ -126,7 +138,17 @@ fn entries_for(state: State, batch: [Queued]) -> List<Entry> {
       Frozen.of(state.types.get(content.type_name) else panic("types are never removed"))
     })
 
-    entries.push(Entry { type_name: content.type_name, target: content.target, definition })
+    undoes_delivered = definition.cancels.any((canceled, scope) => match scope {
+      :same_target => state.was_ever_delivered(content.device, canceled, content.target)
+      :any_target => state.was_ever_delivered(content.device, canceled, none)
+    })
+
+    entries.push(Entry {
+      type_name: content.type_name,
+      target: content.target,
+      definition,
+      undoes_delivered,
+    })
   }
 
   entries

@@ -1,6 +1,7 @@
 import server/scenarios { kill, move_clock, start, wait }
 import ./scenes {
-  add_device, administrator, report, run_steps, send, set_up, status_of, steps_in, with_server,
+  add_device, define_type, administrator, report, run_steps, send, set_up, status_of, steps_in,
+  with_server,
 }
 
 with scenarios
@@ -128,5 +129,50 @@ test "a command that has expired absorbs nothing" {
     move_clock(1m)
     expect run_steps(tablet) == "restart"
     expect status_of(lasting) == "ran" and status_of(brief) == "expired"
+  })
+}
+
+test "an install and its removal absorb each other, and the next barrier is handed over" {
+  with_server(() => {
+    (ann, tablet) = set_up()
+    (install, remove) = (send(ann, "install maps"), send(ann, "remove maps"))
+    _ = send(ann, "reset")
+    expect run_steps(tablet) == "reset"
+
+    for (id, other, reason) in [
+      (copy install, copy remove, "canceled"),
+      (copy remove, copy install, "nothing_left_to_undo"),
+    ] {
+      shown = ann.get("/commands/{id}")
+      expect shown.text_at("absorbed_by") == other and shown.text_at("absorbed_because") == reason
+    }
+  })
+}
+
+test "a removal still runs if the device was ever handed the app" {
+  with_server(() => {
+    (ann, tablet) = set_up()
+    first = send(ann, "install maps")
+    _ = tablet.post("/check-in", `{}`)
+    for command in ["install maps", "install mail", "remove maps", "remove mail"] {
+      _ = send(ann, command)
+    }
+
+    expect steps_in(report(tablet, first, each("ran", "failed"))) == ["remove maps"]
+  })
+}
+
+test "so does a command that cancels the installs of any app" {
+  with_server(() => {
+    (ann, tablet) = set_up()
+    define_type("remove_all", `{"cancels":{"install":"any_target"}}`)
+    for command in ["install maps", "remove_all", "reset", "install mail"] {
+      _ = send(ann, command)
+    }
+
+    expect run_steps(tablet) == "reset | install mail"
+
+    for command in ["install maps", "remove_all"] { _ = send(ann, command) }
+    expect run_steps(tablet) == "remove_all"
   })
 }

@@ -32,7 +32,7 @@ pub type Outcome = ran | failed | expired
 pub type Detail = Text where it.size <= 500
 pub data Report { outcome: Outcome, detail: Detail?, at: Moment }
 
-pub type AbsorptionReason = replaced
+pub type AbsorptionReason = replaced | canceled | nothing_left_to_undo
 
 // `by` is the id of the command that absorbed this one.
 pub data Absorption { by: Text, reason: AbsorptionReason, at: Moment }

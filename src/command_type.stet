@@ -5,18 +5,20 @@ import ./names { Name }
 // Whether a rule relates only commands that have the same target, such as one app, or any two.
 pub type Scope = same_target | any_target
 
-// Each map's keys are the names of types.
+// By the name of the other type. The limit bounds the work of a check-in.
+pub type Rules = Map<Name, Scope> where it.size <= 100, "may name at most 100 types"
+
 pub data CommandType {
   // Nothing is combined with a barrier or across one, and it's handed over alone.
   is_barrier: Bool = false,
   // Without this, installs that were sent with no target would all count as the same app.
   needs_target: Bool = false,
   // This command makes an earlier one of these pointless.
-  replaces: Map<Name, Scope> = Map(),
+  replaces: Rules = Map(),
   // This command undoes all earlier ones of these, and does nothing else.
-  cancels: Map<Name, Scope> = Map(),
+  cancels: Rules = Map(),
   // This command runs after these, even if it was queued first.
-  follows: Map<Name, Scope> = Map(),
+  follows: Rules = Map(),
 }
 
 pub CommandType is Json { is_barrier as "barrier" }

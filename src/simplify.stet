@@ -2,21 +2,44 @@
 // were queued, and have no barrier among them.
 import ./entry { Entry }
 
-// A number is the position of the entry that absorbed this one.
-pub type Fate = runs | replaced(Int)
+// A number is the position of the entry that absorbed this one. A `spent` entry has canceled that
+// one, and has nothing else to undo, so the two absorb each other.
+pub type Fate = runs | replaced(Int) | canceled(Int) | spent(Int)
 
 pub fn fates_of(entries: [Entry]) -> List<Fate> {
-  // This goes from the newest to the oldest, so that a command that's absorbed absorbs nothing.
+  // This goes from the newest to the oldest, so that a command that's absorbed takes no others with
+  // it. In "remove, install, remove", an install that's canceled mustn't replace the first removal.
   var fates = List.filled(entries.size, Fate.runs)
   for at in reverse 0..entries.size { fates[at] = fate_at(entries, fates, at) }
+
+  for at in 0..entries.size {
+    if spent_on(entries, fates, at) is some(canceled) { fates[at] = :spent(canceled) }
+  }
+
   fates
 }
 
 // The fates of the later entries have been decided.
 fn fate_at(entries: [Entry], fates: [Fate], at: Int) -> Fate {
   for later in at + 1..entries.size {
-    if fates[later] is :runs and entries[later].replaces(entries[at]) { return :replaced(later) }
+    if fates[later] is not :runs { continue }
+    if entries[later].replaces(entries[at]) { return :replaced(later) }
+    if entries[later].cancels(entries[at]) { return :canceled(later) }
   }
 
   :runs
+}
+
+// Returns the last entry that this one canceled, unless this one still has work to do.
+fn spent_on(entries: [Entry], fates: [Fate], at: Int) -> Int? {
+  if entries[at].undoes_delivered { return none }
+
+  var last_canceled: Int? = none
+  for earlier in 0..at {
+    if fates[earlier] == :replaced(at) { return none }
+    if fates[earlier] is :runs and entries[at].cancels(entries[earlier]) { return none }
+    if fates[earlier] == :canceled(at) { last_canceled = earlier }
+  }
+
+  last_canceled
 }

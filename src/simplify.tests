@@ -19,3 +19,33 @@ test "a command replaces only earlier ones, and only if it runs itself" {
   expect fates_of(backlog_of(types, "b, a")) == [:runs, :runs]
   expect fates_of(backlog_of(types, "a, b, c")) == [:runs, :replaced(2), :runs]
 }
+
+const apps = """
+  \{"install": \{"replaces": \{"remove": "same_target"}},
+   "remove": \{"cancels": \{"install": "same_target"}, "replaces": \{"update": "same_target"}}}
+  """
+
+test "installing an app and removing it leaves nothing" {
+  expect fates_of(backlog_of(apps, "install maps, install mail, remove maps"))
+    == [:canceled(2), :runs, :spent(0)]
+}
+
+test "a removal cancels every earlier install" {
+  expect fates_of(backlog_of(apps, "install maps, install maps, remove maps"))
+    == [:canceled(2), :canceled(2), :spent(1)]
+}
+
+test "a removal runs if it has anything else to do" {
+  expect fates_of(backlog_of(apps, "remove maps")) == [:runs]
+  expect fates_of(backlog_of(apps, "update maps, install maps, remove maps"))
+    == [:replaced(2), :canceled(2), :runs]
+
+  var entries = backlog_of(apps, "install maps, remove maps")
+  entries[1].undoes_delivered = true
+  expect fates_of(entries) == [:canceled(1), :runs]
+}
+
+test "an install that's canceled doesn't take an earlier removal with it" {
+  expect fates_of(backlog_of(apps, "remove maps, install maps, remove maps"))
+    == [:runs, :canceled(2), :spent(1)]
+}

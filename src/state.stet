@@ -39,6 +39,7 @@ pub data CommandIndexes {
   sender: store.Index<Text>,
   sender_status: store.Index<(Text, Text)>,
   expires: store.Due,
+  ever_delivered: store.Index<(Text, Text, Text)>,  // by device, type and target
 }
 
 CommandIndexes is store.Indexes<Text, Command> {
@@ -49,6 +50,9 @@ CommandIndexes is store.Indexes<Text, Command> {
     @sender.add(content.sender)
     @sender_status.add((content.sender, status))
     if command.status is :queued { @expires.add(content.expires_at) }
+    if command.delivery() is not none {
+      @ever_delivered.add((content.device, content.type_name, content.target))
+    }
   }
 }
 
@@ -60,6 +64,15 @@ pub fn State.command(self, id: Str) -> Command {
 // The device's commands that have this status, oldest first.
 pub fn State.ids_with_status(self, device: Str, status: StatusName) -> List<Text> {
   @commands.all_with_key(it => it.device_status, (device, status.name)).keys()
+}
+
+// A command that failed counts too, since it may have run in part. With no target, any will do.
+pub fn State.was_ever_delivered(self, device: Str, type_name: Str, target: Str?) -> Bool {
+  match target {
+    some(exact) => @commands.count_by(it => it.ever_delivered, (device, type_name, exact)) > 0
+    none =>
+      @commands.all_by(it => it.ever_delivered).under((device, type_name)).limit(1).count() > 0
+  }
 }
 
 pub type TokenHolder = device(Text) | staff_member(Text)

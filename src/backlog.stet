@@ -4,6 +4,7 @@ import server/saved_state { Tx }
 import ./command { Absorption, AbsorptionReason, Command, Content, Delivery, Report, Status }
 import ./command_type { CommandType }
 import ./entry { Entry }
+import ./ordering
 import ./simplify
 import ./state { State }
 
@@ -111,24 +112,26 @@ fn hand_over(edit state: State, device: Str, now: Moment) {
 
 // Returns how many commands were delivered.
 fn simplify_and_deliver(edit state: State, batch: [Queued], now: Moment) -> Int {
-  var position = 0
-  for at, fate in simplify.fates_of(entries_for(state, batch)) {
-    status: Status = match fate {
-      :runs => :delivered(Delivery { at: now, position })
-      :replaced(by) => absorbed(batch[by].id, :replaced, now)
-      :canceled(by) => absorbed(batch[by].id, :canceled, now)
-      :spent(by) => absorbed(batch[by].id, :nothing_left_to_undo, now)
+  entries = entries_for(state, batch)
+  var running = List<Int>()
+  for at, fate in simplify.fates_of(entries) {
+    match fate {
+      :runs => running.push(at)
+      :replaced(by) => absorb(edit state, batch[at].id, batch[by].id, :replaced, now)
+      :canceled(by) => absorb(edit state, batch[at].id, batch[by].id, :canceled, now)
+      :spent(by) => absorb(edit state, batch[at].id, batch[by].id, :nothing_left_to_undo, now)
     }
-
-    set_status(edit state, batch[at].id, status)
-    if fate is :runs { position += 1 }
   }
 
-  position
+  for position, next in ordering.run_order(running.map(at => copy entries[at])) {
+    set_status(edit state, batch[running[next]].id, :delivered(Delivery { at: now, position }))
+  }
+
+  running.size
 }
 
-fn absorbed(by: Str, reason: AbsorptionReason, at: Moment) -> Status {
-  :absorbed(Absorption { by, reason, at })
+fn absorb(edit state: State, id: Str, by: Str, reason: AbsorptionReason, now: Moment) {
+  set_status(edit state, id, :absorbed(Absorption { by, reason, at: now }))
 }
 
 fn entries_for(state: State, batch: [Queued]) -> List<Entry> {

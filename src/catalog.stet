@@ -64,8 +64,9 @@ fn check_definition(state: State, name: Str, new: CommandType) {
     fail error.new(422, "A type can't cancel itself.", "cancels_itself")
   }
 
-  if new.cancels.any((other, _) => new.replaces.has(other)) {
-    fail error.new(422, "A type can't both replace and cancel another.", "replaces_and_cancels")
+  // If a removal had to follow the installs that it cancels, an old one would undo a newer install.
+  if Set.of(new.named_types()).size < new.named_types().size {
+    fail error.new(422, "Only one of a type's rules may name another type.", "conflicting_rules")
   }
 
   if would_follow_itself(state, name, new) {

@@ -36,7 +36,12 @@ test "rules that make no sense are refused, and change nothing" {
       (
         "remove",
         `{"replaces":{"install":"any_target"},"cancels":{"install":"same_target"}}`,
-        "replaces_and_cancels",
+        "conflicting_rules",
+      ),
+      (
+        "remove",
+        `{"follows":{"install":"any_target"},"cancels":{"install":"same_target"}}`,
+        "conflicting_rules",
       ),
     ] {
       expect put_type(name, definition).text_at("error") == code

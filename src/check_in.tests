@@ -176,3 +176,16 @@ test "so does a command that cancels the installs of any app" {
     expect run_steps(tablet) == "remove_all"
   })
 }
+
+test "a command is moved behind those that it must follow, but not across a barrier" {
+  with_server(() => {
+    (ann, tablet) = set_up()
+    define_type("restart", `{"follows":{"install":"any_target"}}`)
+    for command in ["restart", "install maps", "reset", "install mail"] { _ = send(ann, command) }
+    expect steps_in(tablet.post("/check-in", `{}`)) == ["install maps", "restart"]
+
+    // New rules don't touch what has been delivered.
+    define_type("restart", `{}`)
+    expect run_steps(tablet) == "install maps, restart | reset | install mail"
+  })
+}

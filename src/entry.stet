@@ -17,6 +17,12 @@ pub fn Entry.cancels(self, other: Entry) -> Bool {
   @reaches(@definition.cancels.get(other.type_name), other)
 }
 
+pub fn Entry.overrides(self, other: Entry) -> Bool { @replaces(other) or @cancels(other) }
+
+pub fn Entry.follows(self, other: Entry) -> Bool {
+  @reaches(@definition.follows.get(other.type_name), other)
+}
+
 fn Entry.reaches(self, rule: Scope?, other: Entry) -> Bool {
   match rule {
     some(:same_target) => @target == other.target

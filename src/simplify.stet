@@ -22,12 +22,27 @@ pub fn fates_of(entries: [Entry]) -> List<Fate> {
 // The fates of the later entries have been decided.
 fn fate_at(entries: [Entry], fates: [Fate], at: Int) -> Fate {
   for later in at + 1..entries.size {
-    if fates[later] is not :runs { continue }
-    if entries[later].replaces(entries[at]) { return :replaced(later) }
-    if entries[later].cancels(entries[at]) { return :canceled(later) }
+    if fates[later] is not :runs or not entries[later].overrides(entries[at]) { continue }
+    if is_needed_until(entries, fates, at, later) { return :runs }
+    return if entries[later].replaces(entries[at]) { :replaced(later) } else { :canceled(later) }
   }
 
   :runs
+}
+
+// In "install, configure, remove", the install has to stay for the sake of the configure. But a
+// command that must follow both, as a restart may, runs after the later one in any case.
+fn is_needed_until(entries: [Entry], fates: [Fate], at: Int, later: Int) -> Bool {
+  for between in at + 1..later {
+    follower = entries[between]
+    if fates[between] is :runs
+        and follower.follows(entries[at])
+        and not follower.follows(entries[later]) {
+      return true
+    }
+  }
+
+  false
 }
 
 // Returns the last entry that this one canceled, unless this one still has work to do.

@@ -49,3 +49,27 @@ test "an install that's canceled doesn't take an earlier removal with it" {
   expect fates_of(backlog_of(apps, "remove maps, install maps, remove maps"))
     == [:runs, :canceled(2), :spent(1)]
 }
+
+const with_followers = """
+  \{"install": \{"replaces": \{"install": "same_target"}},
+   "remove": \{"cancels": \{"install": "same_target"}},
+   "configure": \{"follows": \{"install": "same_target"}},
+   "restart": \{"follows": \{"install": "any_target", "remove": "any_target"}}}
+  """
+
+test "an install stays for a command that must follow it, and so does its removal" {
+  expect fates_of(backlog_of(with_followers, "install maps, configure maps, remove maps"))
+    == [:runs, :runs, :runs]
+
+  expect fates_of(
+    backlog_of(with_followers, "install maps, configure maps, install maps, remove maps")
+  ) == [:runs, :runs, :canceled(3), :runs]
+}
+
+test "it doesn't stay for one that must follow its absorber too" {
+  expect fates_of(backlog_of(with_followers, "install maps, configure maps, install maps"))
+    == [:replaced(2), :runs, :runs]
+
+  expect fates_of(backlog_of(with_followers, "install maps, restart, remove maps"))
+    == [:canceled(2), :runs, :spent(0)]
+}

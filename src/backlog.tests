@@ -1,0 +1,204 @@
+// A model of a tablet, which knows nothing of the rules. Whatever is queued, and whenever the
+// tablet checks in, it has to end up as it would have if it had run every command in turn.
+import ./command_type { Scope }
+import ./state { Device }
+import ./names
+
+type App = maps | mail
+type Action = install(App) | remove(App) | configure(App) | wifi | backup | restart | reset
+
+fn Action.draft(self, expires_at: Moment?) -> Draft {
+  (type_name, target) = match self {
+    :install(app) => ("install", app.name)
+    :remove(app) => ("remove", app.name)
+    :configure(app) => ("configure", app.name)
+    :wifi => ("wifi", "")
+    :backup => ("backup", "")
+    :restart => ("restart", "")
+    :reset => ("reset", "")
+  }
+
+  Draft { type_name, target, payload: "null", expires_at }
+}
+
+// `configured` has the commands that found their app installed.
+data Tablet {
+  apps: Set<App> = Set(),
+  configured: Set<Text> = Set(),
+  apps_at_resets: List<Set<App>> = [],
+}
+
+fn Tablet.run(edit self, id: Str, action: Action) {
+  match action {
+    :install(app) => @apps.add(app)
+    :remove(app) => @apps.retain(other => other != app)
+    :configure(app) => if @apps.has(app) { @configured.add(id) }
+    :reset => @apps_at_resets.push(replace(edit @apps, Set()))
+    :wifi | :backup | :restart => {}
+  }
+}
+
+// Each choice is one that an administrator could rightly make about such a tablet.
+data Choices {
+  remove_cancels: Bool,
+  repeats_replace: Bool,
+  install_replaces_remove: Bool,
+  needs_wifi_and_backup: Bool,
+  restart_comes_last: Bool,
+}
+
+fn state_for(choices: Choices) -> State {
+  var install = CommandType {}, remove = CommandType {}, restart = CommandType {}
+  if choices.remove_cancels {
+    remove.cancels = rule("install", :same_target)
+  } else {
+    remove.replaces = rule("install", :same_target)
+  }
+
+  if choices.repeats_replace {
+    install.replaces["install"] = :same_target
+    remove.replaces["remove"] = :same_target
+    restart.replaces["restart"] = :same_target
+  }
+
+  if choices.install_replaces_remove { install.replaces["remove"] = :same_target }
+  if choices.needs_wifi_and_backup {
+    install.follows = rule("wifi", :any_target)
+    remove.follows = rule("backup", :any_target)
+  }
+
+  if choices.restart_comes_last {
+    for leader in ["install", "remove"] { restart.follows[leader] = :any_target }
+  }
+
+  var state = State {}
+  state.devices.insert("tablet", Device { token_hash: "t" })
+  state.types.insert("install", install)
+  state.types.insert("remove", remove)
+  state.types.insert("restart", restart)
+  state.types.insert("configure", CommandType { follows: rule("install", :same_target) })
+  state.types.insert("reset", CommandType { is_barrier: true })
+  for plain in ["wifi", "backup"] { state.types.insert(plain, CommandType {}) }
+  state
+}
+
+fn rule(other: Str, scope: Scope) -> Map<names.Name, Scope> {
+  var rules = Map<names.Name, Scope>()
+  rules[other] = scope
+  rules
+}
+
+type World {
+  state: State,
+  now: Moment = Moment.epoch(),
+  sent: Map<Text, Action> = Map(),
+  unreported: List<Text> = [],
+  ran: List<Text> = [],
+  tablet: Tablet = Tablet {},
+}
+
+// Makes a change as the server would, a second after the last, and tests it against the rules.
+fn World.change<T: Owned, E>(
+  edit self,
+  user_id: Str,
+  f: fn(edit State, edit Tx) -> T fails E,
+) -> T {
+  @now += 1s
+  before = copy @state
+  var tx = saved_state.fake_tx(user_id, @now)
+  outcome = f(edit @state, edit tx)
+  saved_state.run_rules(before, @state, edit tx)
+  expect tx.broken_rule is none
+  outcome
+}
+
+fn World.send(edit self, action: Action, lifetime: Duration? = none) {
+  draft = action.draft(lifetime.map(span => @now + span))
+  id = @change("staff:ann", (state, tx) => queue(edit state, edit tx, "tablet", draft))
+  @sent[id] = action
+}
+
+// The tablet runs up to `count` of the steps that it has, and checks in.
+fn World.check_in(edit self, count: Size) {
+  done = copy @unreported.first_items(count)
+  left = copy @unreported[done.size..]
+  for id in done { @tablet.run(id, @sent.get(id) else panic("it was sent")) }
+  @ran.extend(done)
+
+  @unreported = @change("device:tablet", (state, tx) => {
+    report = Report { outcome: :ran, detail: none, at: tx.now }
+    for id in done { expect record(edit state, "tablet", id, report) is none }
+    next_steps(edit state, "tablet", tx.now)
+  })
+
+  if not left.is_empty() { expect @unreported == left }
+}
+
+fn World.finish_and_compare(edit self) {
+  @check_in(0)
+  while not @unreported.is_empty() { @check_in(@unreported.size) }
+
+  var expected = Tablet {}, resets_before = Map<Text, Int>(), reset_count = 0
+  for id, action in @sent {
+    resets_before[id] = reset_count
+    if action is :reset { reset_count += 1 }
+    status = @state.command(id).status_name()
+    expect status is :ran | :expired | :absorbed
+    expect @ran.count(other => other == id) == if status is :ran { 1 } else { 0 }
+    if status is not :expired { expected.run(id, action) }
+  }
+
+  expect @tablet.apps == expected.apps and @tablet.apps_at_resets == expected.apps_at_resets
+  expect @tablet.configured.has_all(expected.configured)
+
+  // Nothing was moved or combined across a barrier.
+  expect @ran.map(id => (resets_before.get(id) else -1, @sent.get(id) == :reset)).is_sorted()
+  for id, _ in @sent {
+    :absorbed(absorption) = @state.command(id).status else continue
+    expect resets_before.get(absorption.by) == resets_before.get(id)
+    expect @state.command(absorption.by).status_name() is :ran | :absorbed
+  }
+}
+
+type Few = Int where 0 <= it <= 3
+type Event = send(Action) | send_brief(Action) | send_run(List<Action>) | check_in(Few)
+
+test "a tablet ends up as if it had run every command" (choices: Choices, events: List<Event>) {
+  var world = World { state: state_for(choices) }
+  for event in events.first_items(30) {
+    match event {
+      :send(action) => world.send(action)
+      :send_brief(action) => world.send(action, 4s)
+      :send_run(actions) => for action in actions.first_items(10) { world.send(action) }
+      :check_in(count) => world.check_in(count)
+    }
+  }
+
+  world.finish_and_compare()
+}
+
+// Generated events seldom pile up on one app, so this tries every short backlog that does.
+test "so it does after any four commands about one app" {
+  set_time_limit(120s)
+  choices = Choices {
+    remove_cancels: each(true, false),
+    repeats_replace: each(true, false),
+    install_replaces_remove: each(true, false),
+    needs_wifi_and_backup: true,
+    restart_comes_last: false,
+  }
+
+  actions: List<Action> = [:install(:maps), :remove(:maps), :configure(:maps)]
+  (has_app, last) = (each(true, false), each(Action.wifi, Action.backup))
+  for number in 0..81 {
+    var world = World { state: state_for(choices) }
+    if has_app {
+      world.send(:install(:maps))
+      world.check_in(0)
+    }
+
+    for place in [1, 3, 9, 27] { world.send(actions[number / place % 3]) }
+    world.send(last)
+    world.finish_and_compare()
+  }
+}

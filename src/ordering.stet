@@ -5,19 +5,38 @@ import ./entry { Entry }
 // those that it must follow have gone. It holds back the later ones that it clashes with, so that
 // an old removal doesn't land after a newer install, unless it has to follow them.
 pub fn run_order(entries: [Entry]) -> List<Int> {
+  // Each entry comes exactly once.
+  claim result.size == entries.size
+  claim every at in result { 0 <= at < entries.size }
+  claim every i in 0..result.size {
+    every j in 0..i { result[i] != result[j] }
+  }
+
+  // None comes before one that it must follow.
+  claim every i in 0..result.size {
+    every j in 0..i { not entries[result[j]].follows(entries[result[i]]) }
+  }
+
   var leaders = List.filled_by(entries.size, at => leaders_of(entries, at))
   var clashes = List.filled_by(entries.size, at => earlier_clashes_of(entries, at))
   var is_placed = List.filled(entries.size, false), order = List<Int>()
   while order.size < entries.size {
-    var chosen: Int? = none
-    for at in 0..entries.size {
-      if is_placed[at] or is_held(edit leaders[at], is_placed) { continue }
-      is_free = not is_held(edit clashes[at], is_placed)
-      if is_free or chosen is none { chosen = at }
-      if is_free { break }
+    invariant is_placed.size == entries.size
+      and leaders.size == entries.size
+      and order.size <= entries.size
+    invariant knows_leaders(entries, leaders, is_placed)
+    invariant every i in 0..order.size { 0 <= order[i] < entries.size and is_placed[order[i]] }
+    invariant every i in 0..order.size { is_ready(entries, is_placed, order[i]) }
+    invariant every i in 0..order.size {
+      every j in 0..i { order[i] != order[j] }
     }
 
-    next = chosen else panic("no type follows itself, even by way of others")
+    invariant every i in 0..order.size {
+      every j in 0..i { not entries[order[j]].follows(entries[order[i]]) }
+    }
+
+    next = choose(entries, edit leaders, edit clashes, is_placed)
+      else panic("no type follows itself, even by way of others")
     is_placed[next] = true
     order.push(next)
   }
@@ -25,9 +44,47 @@ pub fn run_order(entries: [Entry]) -> List<Int> {
   order
 }
 
+// Returns the first entry that nothing holds back, or else the first that only a clash does.
+fn choose(
+  entries: [Entry],
+  edit leaders: List<List<Int>>,
+  edit clashes: List<List<Int>>,
+  is_placed: [Bool],
+) -> Int? {
+  require is_placed.size == entries.size, leaders.size == entries.size
+  proved require knows_leaders(entries, leaders, is_placed)
+  claim leaders.size == entries.size and knows_leaders(entries, leaders, is_placed)
+  claim if result is some(at) {
+    0 <= at < entries.size and not is_placed[at] and is_ready(entries, is_placed, at)
+  }
+
+  var first_ready: Int? = none
+  for at in 0..entries.size {
+    invariant leaders.size == entries.size and knows_leaders(entries, leaders, is_placed)
+    invariant if first_ready is some(ready) {
+      0 <= ready < entries.size and not is_placed[ready] and is_ready(entries, is_placed, ready)
+    }
+
+    if is_placed[at] or is_held(edit leaders[at], is_placed) { continue }
+    if not is_held(edit clashes[at], is_placed) { return at }
+    if first_ready is none { first_ready = at }
+  }
+
+  first_ready
+}
+
 fn leaders_of(entries: [Entry], at: Int) -> List<Int> {
+  require 0 <= at < entries.size
+  claim every other in 0..entries.size {
+    if entries[at].follows(entries[other]) { result.has(other) }
+  }
+
   var found = List<Int>()
   for other in 0..entries.size {
+    invariant every seen in 0..other {
+      if entries[at].follows(entries[seen]) { found.has(seen) }
+    }
+
     if entries[at].follows(entries[other]) { found.push(other) }
   }
 
@@ -47,10 +104,34 @@ fn earlier_clashes_of(entries: [Entry], at: Int) -> List<Int> {
 
 // Forgets the blockers that it finds placed, so that no later call looks at them again.
 fn is_held(edit blockers: List<Int>, is_placed: [Bool]) -> Bool {
+  claim result == not blockers.is_empty()
+  claim every at in 0..is_placed.size {
+    if (old blockers).has(at) { is_placed[at] or blockers.has(at) }
+  }
+
   while blockers.last() is some(blocker) {
+    invariant every at in 0..is_placed.size {
+      if (old blockers).has(at) { is_placed[at] or blockers.has(at) }
+    }
+
     if not is_placed[blocker] { return true }
     _ = blockers.pop()
   }
 
   false
+}
+
+// Each entry that another must follow has been placed, or is still on that one's list.
+spec fn knows_leaders(entries: [Entry], leaders: [List<Int>], is_placed: [Bool]) -> Bool {
+  every at in 0..entries.size {
+    every other in 0..entries.size {
+      if entries[at].follows(entries[other]) { is_placed[other] or leaders[at].has(other) }
+    }
+  }
+}
+
+spec fn is_ready(entries: [Entry], is_placed: [Bool], at: Int) -> Bool {
+  every other in 0..entries.size {
+    if entries[at].follows(entries[other]) { is_placed[other] }
+  }
 }

@@ -98,6 +98,8 @@ data Queued { id: Text, content: Content }
 // Delivers the commands before the next barrier, or that barrier alone if it comes first. Those
 // further on are left as they are, since a command that would absorb another may yet expire.
 fn hand_over(edit state: State, device: Str, now: Moment) {
+  claim only_settles_queued(old state, state)
+
   // The background job may be late, as after a restart.
   for id in state.ids_with_status(device, :queued) { expire_if_due(edit state, id, now) }
 
@@ -112,6 +114,14 @@ fn hand_over(edit state: State, device: Str, now: Moment) {
 
 // Returns how many commands were delivered.
 fn simplify_and_deliver(edit state: State, batch: [Queued], now: Moment) -> Int {
+  claim every id: Text {
+    if batch.any(it => it.id == id) {
+      is_same_or_settled((old state).commands.row(id), state.commands.row(id))
+    } else {
+      state.commands.row(id) == (old state).commands.row(id)
+    }
+  }
+
   entries = entries_for(state, batch)
   var running = List<Int>()
   for at, fate in simplify.fates_of(entries) {
@@ -159,4 +169,20 @@ fn entries_for(state: State, batch: [Queued]) -> List<Entry> {
 
 fn set_status(edit state: State, id: Str, status: Status) {
   state.commands.put(id, Command { ..state.command(id), status })
+}
+
+spec fn is_same_or_settled(was: Command?, now: Command?) -> Bool {
+  now == was
+    or (now?.content == was?.content
+      and now?.status is some(:delivered(_) | :expired | :absorbed(_)))
+}
+
+spec fn only_settles_queued(before: State, after: State) -> Bool {
+  every id: Text {
+    if before.commands.row(id)?.status == some(:queued) {
+      is_same_or_settled(before.commands.row(id), after.commands.row(id))
+    } else {
+      after.commands.row(id) == before.commands.row(id)
+    }
+  }
 }

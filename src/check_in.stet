@@ -5,8 +5,8 @@ import server/rules
 import server/verbs { Verbs }
 import ./access { DeviceCaller }
 import ./backlog { Refusal }
-import ./command { Content, Detail, Outcome }
-import ./state { database }
+import ./command { Content, Detail, Outcome, Report }
+import ./state { database, State }
 
 pub fn add_routes(edit router: http.Router<Text>) {
   // These allow for a full backlog, and for a result on each of its steps.
@@ -49,18 +49,46 @@ fn step_for(id: Str, content: Content) -> Step {
 fn check_in(device: DeviceCaller, request: Request, sent: CheckIn) -> Response {
   // A check-in is safe to repeat, and a stored reply could hold steps that are long done.
   database.write(request, rules.caller(device.caller).ignore_idempotency_key(), (state, tx) => {
-    // One bad result doesn't fail the request, since nobody may be there to help the device.
-    var refused = List<RefusedResult>()
-    for reported in sent.results {
-      report = command.Report { outcome: reported.outcome, detail: reported.detail, at: tx.now }
-      if backlog.record(edit state, device.name, reported.id, report) is some(reason) {
-        refused.push(RefusedResult { id: reported.id, reason })
-      }
-    }
-
+    refused = record_all(edit state, device.name, sent.results, tx.now)
     ids = backlog.next_steps(edit state, device.name, tx.now)
     steps = ids.map(id => step_for(id, state.command(id).content))
     more = not state.ids_with_status(device.name, :queued).is_empty()
     http.json_of(200, NextSteps { steps, more, refused })
   })
+}
+
+// One bad result doesn't fail the request, since nobody may be there to help the device.
+fn record_all(
+  edit state: State,
+  device: Str,
+  results: [StepResult],
+  now: Moment,
+) -> List<RefusedResult> {
+  claim only_adds_reports(old state, state, device)
+
+  var refused = List<RefusedResult>()
+  for sent in results {
+    invariant only_adds_reports(old state, state, device)
+
+    report = Report { outcome: sent.outcome, detail: sent.detail, at: now }
+    if backlog.record(edit state, device, sent.id, report) is some(reason) {
+      refused.push(RefusedResult { id: sent.id, reason })
+    }
+  }
+
+  refused
+}
+
+// The only commands that changed had been delivered to this device, and now have a report.
+spec fn only_adds_reports(before: State, after: State, device: Str) -> Bool {
+  every id: Text {
+    before.commands.row(id) == after.commands.row(id)
+      or (before.commands.row(id) is some(was)
+        and after.commands.row(id) is some(now)
+        and was.content.device == device
+        and now.content == was.content
+        and was.status is :delivered(_)
+        and now.status is :reported(_, _)
+        and now.delivery() == was.delivery())
+  }
 }

@@ -63,6 +63,8 @@ pub fn State.command(self, id: Str) -> Command {
 
 // The device's commands that have this status, oldest first.
 pub fn State.ids_with_status(self, device: Str, status: StatusName) -> List<Text> {
+  claim every id in result { @commands.row(id)?.status_name() == status }
+
   @commands.all_with_key(it => it.device_status, (device, status.name)).keys()
 }
 
@@ -98,13 +100,15 @@ pub State is saved_state.Stored {
       was is none or now?.is_barrier == was?.is_barrier
     })
 
-    tx.guard_rule("a type is never removed, and a barrier stays one", types_last)
+    kept_types = tx.keeps_rule("a type is never removed, and a barrier stays one", types_last)
+    proved require kept_types
 
     content_is_fixed = commands.all_changes(before.commands, (_, was, now) => {
       was is none or now?.content == was?.content
     })
 
-    tx.guard_rule("a command is never removed or rewritten", content_is_fixed)
+    kept_content = tx.keeps_rule("a command is never removed or rewritten", content_is_fixed)
+    proved require kept_content
 
     status_moves_on = commands.all_changes(before.commands, (_, was, now) => {
       command = now else return true
@@ -112,7 +116,8 @@ pub State is saved_state.Stored {
       may_become(old_command.status, command.status)
     })
 
-    tx.guard_rule("a status only moves forward", status_moves_on)
+    kept_status = tx.keeps_rule("a status only moves forward", status_moves_on)
+    proved require kept_status
 
     by_its_device = commands.all_changes(before.commands, (_, was, now) => {
       command = now else return true
@@ -162,7 +167,9 @@ pub State is saved_state.Stored {
         and (not content.is_barrier or device.barrier_count > content.stretch)
     })
 
-    tx.guard_rule("a barrier ends its stretch", counts_only_grow and in_latest_stretch)
+    kept_stretches =
+      tx.keeps_rule("a barrier ends its stretch", counts_only_grow and in_latest_stretch)
+    proved require kept_stretches
   }
 }
 

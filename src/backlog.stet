@@ -99,6 +99,7 @@ data Queued { id: Text, content: Content }
 // further on are left as they are, since a command that would absorb another may yet expire.
 fn hand_over(edit state: State, device: Str, now: Moment) {
   claim only_settles_queued(old state, state)
+  claim absorbs_within_batches(old state, state)
 
   // The background job may be late, as after a restart.
   for id in state.ids_with_status(device, :queued) { expire_if_due(edit state, id, now) }
@@ -107,7 +108,7 @@ fn hand_over(edit state: State, device: Str, now: Moment) {
     .map(id => Queued { id, content: state.command(id).content })
 
   // A batch may cancel out entirely, and then it's the next one's turn.
-  for batch in queued.chunks_by(it => (it.content.stretch, it.content.is_barrier)) {
+  for batch in queued.chunks_by(it => it.content.batch()) {
     if simplify_and_deliver(edit state, batch, now) > 0 { return }
   }
 }
@@ -119,6 +120,14 @@ fn simplify_and_deliver(edit state: State, batch: [Queued], now: Moment) -> Int 
       is_same_or_settled((old state).commands.row(id), state.commands.row(id))
     } else {
       state.commands.row(id) == (old state).commands.row(id)
+    }
+  }
+
+  claim every id: Text {
+    if batch.any(it => it.id == id)
+        and state.commands.row(id)?.status is some(:absorbed(absorption)) {
+      state.commands.row(id) == (old state).commands.row(id)
+        or batch.any(it => it.id == absorption.by)
     }
   }
 
@@ -183,6 +192,17 @@ spec fn only_settles_queued(before: State, after: State) -> Bool {
       is_same_or_settled(before.commands.row(id), after.commands.row(id))
     } else {
       after.commands.row(id) == before.commands.row(id)
+    }
+  }
+}
+
+spec fn absorbs_within_batches(before: State, after: State) -> Bool {
+  every id: Text {
+    if after.commands.row(id) is some(command) and command.status is :absorbed(absorption) {
+      after.commands.row(id) == before.commands.row(id)
+        or (before.commands.row(absorption.by) is some(absorber)
+          and absorber.status is :queued
+          and absorber.content.batch() == command.content.batch())
     }
   }
 }

@@ -16,6 +16,9 @@ pub data Content {
   stretch: Int,
 }
 
+// Commands are combined, reordered and handed over only with others of the same batch.
+pub fn Content.batch(self) -> (Str, Int, Bool) { (@device, @stretch, @is_barrier) }
+
 pub fn Content.has_expired(self, now: Moment) -> Bool {
   @expires_at is some(deadline) and deadline <= now
 }

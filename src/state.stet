@@ -3,7 +3,7 @@ import error
 import server/saved_state { Tx }
 import server/store
 import ./access
-import ./command { Command, Content, Status, StatusName }
+import ./command { Command, Status, StatusName }
 import ./command_type { CommandType }
 
 pub data Device { token_hash: Text, barrier_count: Int = 0 }
@@ -63,7 +63,11 @@ pub fn State.command(self, id: Str) -> Command {
 
 // The device's commands that have this status, oldest first.
 pub fn State.ids_with_status(self, device: Str, status: StatusName) -> List<Text> {
-  claim every id in result { @commands.row(id)?.status_name() == status }
+  claim every id in result {
+    @commands.row(id) is some(command)
+      and command.status_name() == status
+      and command.content.device == device
+  }
 
   @commands.all_with_key(it => it.device_status, (device, status.name)).keys()
 }
@@ -137,19 +141,25 @@ pub State is saved_state.Stored {
 
     tx.guard_rule("a queued command expires when its time is up, and only then", expires_on_time)
 
-    absorbed_nearby = commands.all_changes(before.commands, (id, _, now) => {
+    absorbed_nearby = commands.all_changes(before.commands, (_, _, now) => {
       command = now else return true
       :absorbed(absorption) = command.status else return true
       absorber = before.commands.get(absorption.by) else return false
-      absorption.by != id
-        and absorber.status is :queued
-        and may_combine(command.content, absorber.content)
+      absorber.status is :queued and command.content.batch() == absorber.content.batch()
     })
 
-    tx.guard_rule(
-      "a command is absorbed by another that's queued on its side of every barrier",
+    kept_batches = tx.keeps_rule(
+      "a command is absorbed only by one that's queued on its side of every barrier",
       absorbed_nearby,
     )
+    proved require kept_batches
+
+    absorbed_by_another = commands.all_changes(before.commands, (id, _, now) => {
+      some(:absorbed(absorption)) = now?.status else return true
+      absorption.by != id
+    })
+
+    tx.guard_rule("no command absorbs itself", absorbed_by_another)
 
     // These two make a command's stretch mean what it says.
     counts_only_grow = devices.all_changes(before.devices, (_, was, now) => {
@@ -179,11 +189,4 @@ fn may_become(before: Status, after: Status) -> Bool {
     (:delivered(delivery), :reported(same_delivery, _)) => delivery == same_delivery
     else => before == after
   }
-}
-
-fn may_combine(one: Content, other: Content) -> Bool {
-  one.device == other.device
-    and one.stretch == other.stretch
-    and not one.is_barrier
-    and not other.is_barrier
 }

@@ -1,6 +1,6 @@
 // These tests break each rule in `State.rules` on purpose. The routes never do, so nothing else
 // would notice if a rule were weakened or removed.
-import ./command { Absorption, Delivery, Report }
+import ./command { Absorption, Content, Delivery, Report }
 
 fn is_allowed(before: State, user_id: Str, make_edit: fn(edit State)) -> Bool {
   var after = copy before, tx = saved_state.fake_tx(user_id, Moment.epoch())
@@ -117,7 +117,7 @@ fn absorbed_by(id: Str) -> Status {
   :absorbed(Absorption { by: id, reason: :replaced, at: Moment.epoch() })
 }
 
-test "a command is absorbed by another that's queued on its side of every barrier" {
+test "a command is absorbed only by another that's queued on its side of every barrier" {
   expect may_move(:queued, absorbed_by("2"))
   expect not may_move(:queued, absorbed_by(each("1", "3", "4", "5")))
   expect not may_move(delivered(), absorbed_by("2"))

@@ -1,0 +1,110 @@
+// Races, failures and access, across all of the routes.
+import json
+import tasks
+import server/access_test { Customer }
+import server/request_search
+import server/scenarios { Reply, TestClient }
+import ./scenes {
+  add_device, add_staff, administrator, define_type, report, run_steps, send, set_up, status_of,
+  steps_in, with_server,
+}
+
+with scenarios
+
+test "check-ins at the same time get the same steps" {
+  with_server(() => {
+    (ann, tablet) = set_up()
+    for command in ["restart", "install maps", "restart", "reset"] { _ = send(ann, command) }
+    replies = simulate(only: [], () => tasks.map_index(3, _ => tablet.post("/check-in", `{}`)))
+    expect replies.all(reply => steps_in(reply) == ["install maps", "restart"])
+  })
+}
+
+test "a removal that races a check-in either cancels the install or follows it" {
+  with_server(() => {
+    (ann, tablet) = set_up()
+    _ = send(ann, "install maps")
+    (_, reply) = simulate(only: [], () => {
+      tasks.all(() => send(ann, "remove maps"), () => tablet.post("/check-in", `{}`))
+    })
+
+    expect run_steps(tablet)
+      == if steps_in(reply).is_empty() { "" } else { "install maps | remove maps" }
+  })
+}
+
+test "of two results for one step, only one is kept" {
+  with_server(() => {
+    (ann, tablet) = set_up()
+    id = send(ann, "restart")
+    _ = tablet.post("/check-in", `{}`)
+    outcomes = ["ran", "failed"]
+    replies = simulate(only: [], () => tasks.map_index(2, at => report(tablet, id, outcomes[at])))
+    for at, reply in replies {
+      expect (reply.int_at("refused.size") == 0) == (status_of(id) == outcomes[at])
+    }
+  })
+}
+
+fn queue_reset(sender: TestClient, number: Int) -> Reply {
+  sender.with_header("idempotency-key", "key-{number}")
+    .post("/devices/tablet/commands", `{"type":"reset"}`)
+}
+
+test "whatever fails, an acknowledged command is kept, and a retry doesn't queue it twice" {
+  with_server(() => {
+    (ann, tablet) = set_up()
+    replies = simulate(() => tasks.map_index(2, number => queue_reset(ann, number)))
+    for reply in replies {
+      if reply.end is :status(201) { expect status_of(reply.text_at("id")) == "queued" }
+    }
+
+    for number in 0..2 { expect queue_reset(ann, number).status() == 201 }
+    expect run_steps(tablet) == "reset | reset"
+  })
+}
+
+test "whatever fails in a check-in, steps that the device has seen aren't rewritten" {
+  with_server(() => {
+    (ann, tablet) = set_up()
+    ids = ["restart", "restart", "install maps"].map(command => send(ann, command))
+    reply = simulate(() => tablet.post("/check-in", `{}`))
+
+    // A check-in that got no reply was saved whole, or not at all.
+    was_saved = status_of(ids[0]) == "absorbed"
+    expect was_saved or reply.end is not :status(200)
+    _ = send(ann, "remove maps")
+    expect run_steps(tablet)
+      == if was_saved { "restart, install maps | remove maps" } else { "restart" }
+  })
+}
+
+// The customers that are kept apart are devices. Staff serve them all.
+fn set_up_customer(name: Str) -> Customer {
+  define_type("reset", `{"barrier":true}`)
+  for plain in ["wifi", "configure", "update"] { define_type(plain, `{"barrier":false}`) }
+  define_type("install", `{"replaces":{"install":"same_target","update":"same_target"}}`)
+  define_type("remove", `{"cancels":{"install":"same_target","configure":"same_target"}}`)
+  define_type("restart", `{"follows":{"install":"any_target","wifi":"any_target"}}`)
+  (sender, device) = (add_staff(name), add_device(name))
+  for type_name in ["restart", "install", "install", "reset", "install", "remove"] {
+    body = json.object().put("type", type_name).put("target", "app of {name}").finish()
+    expect sender.post("/devices/{name}/commands", body).status() == 201
+  }
+
+  _ = report(device, device.post("/check-in", `{}`).text_at("steps.0.id"), "ran")
+  Customer {
+    people: [device],
+    staff: [administrator(), sender],
+    staff_only: ["/command-types/*", "/commands/*", "/devices/*", "/staff/*"],
+  }
+}
+
+test "a device reaches nothing but its own commands" {
+  set_time_limit(5m)
+  access_test.run(with_server, set_up_customer)
+}
+
+test "no sequence of requests breaks a rule" (seed: request_search.Seed) {
+  request_search.run(with_server, seed, set_up_customer)
+}

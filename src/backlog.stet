@@ -3,7 +3,7 @@ import error
 import server/saved_state { Tx }
 import ./command { Absorption, AbsorptionReason, Command, Content, Delivery, Report, Status }
 import ./command_type { CommandType }
-import ./entry { Entry }
+import ./entry { Described, Entry }
 import ./ordering
 import ./simplify
 import ./state { State }
@@ -154,10 +154,10 @@ fn absorb(edit state: State, id: Str, by: Str, reason: AbsorptionReason, now: Mo
 }
 
 fn entries_for(state: State, batch: [Queued]) -> List<Entry> {
-  var definitions = Map<Text, Frozen<CommandType>>(), entries = List<Entry>()
+  var definitions = Map<Text, CommandType>(), commands = List<Described>()
   for Queued { content, .. } in batch {
     definition = definitions.get_or_insert_by(content.type_name, () => {
-      Frozen.of(state.types.get(content.type_name) else panic("types are never removed"))
+      state.types.get(content.type_name) else panic("types are never removed")
     })
 
     undoes_delivered = definition.cancels.any((canceled, scope) => match scope {
@@ -165,15 +165,14 @@ fn entries_for(state: State, batch: [Queued]) -> List<Entry> {
       :any_target => state.was_ever_delivered(content.device, canceled, none)
     })
 
-    entries.push(Entry {
+    commands.push(Described {
       type_name: content.type_name,
       target: content.target,
-      definition,
       undoes_delivered,
     })
   }
 
-  entries
+  entry.entries_of(commands, definitions)
 }
 
 fn set_status(edit state: State, id: Str, status: Status) {

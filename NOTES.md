@@ -24,5 +24,30 @@ SPEC.md is a short brief. These are the readings that were chosen, for the owner
    allowed that.
 5. A shorter backlog leaves the device as the whole one would have: an undo is never dropped while
    there's something left for it to undo.
-6. Steps come in the order that the administrators asked for, and never start after their expiry.
+6. Steps come in the order that the administrators asked for, and none is first handed over after
+   its expiry.
 7. A device gets, and reports on, only its own commands. Only administrators define types.
+
+## Other rules
+- A check-in shortens only the commands before the next barrier. The rest stay `queued` until their
+  turn, and the rules that apply are those in force then.
+- Only a command that survives absorbs others. If C replaces B and B replaces A, then A still runs,
+  unless C replaces it too.
+- An absorbed command stays absorbed, even if its absorber then fails or expires on the device.
+- An install and the removal that cancels it name each other as their absorbers.
+- A command that's overridden still runs if one that's queued between it and its nearest absorber
+  must follow it, and needn't follow that absorber. So "install, configure, remove" all run.
+- "Was ever handed" counts commands that failed, and those from before a barrier. So a removal may
+  be sent that turns out to have nothing to remove.
+- `follows` relates only the types that it names, and not the types that those follow.
+- When a command is held back by `follows`, later ones that it replaces or cancels, or that replace
+  or cancel it, stay behind it. If the rules make that impossible, `follows` wins.
+- A definition gets 422 if it names an undefined type, names a type in two of its rules, cancels
+  itself, would follow itself, or has a rule on or about a barrier. Types are never removed, and
+  changing whether one is a barrier gets 409.
+- A command expires at the very moment of its `expires_at`, and one that's already past gets 422.
+  A device may report `expired` for any step that has an expiry, by its own clock.
+- Repeating a result is harmless. One that differs from the first is refused, and the rest of that
+  check-in goes ahead.
+- Commands outlast the member of staff who queued them. Someone who's later given the same name
+  counts as their sender.

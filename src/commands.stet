@@ -31,11 +31,14 @@ const max_payload_levels = 32
 
 type Target = Text where it.size <= 255
 
+// A zone's offset can push a time into the year 10000, which couldn't be sent on as RFC 3339.
+type Expiry = Moment where it.seconds() < 253_402_300_800, "must be before the year 10000"
+
 data NewCommand {
   type_name: Name,
   target: Target = "",
   payload: json.Tree = :null,
-  expires_at: Moment?,
+  expires_at: Expiry?,
 }
 
 NewCommand is Json { type_name as "type" }

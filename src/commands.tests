@@ -26,6 +26,7 @@ test "a command is refused if it couldn't be delivered as meant" {
       (copy `{"type":"explode"}`, "unknown_type"),
       (copy `{"type":"install"}`, "target_needed"),
       (copy `{"type":"restart","expires_at":"2027-03-01T09:00:00Z"}`, "already_expired"),
+      (copy `{"type":"restart","expires_at":"9999-12-31T23:59:59-01:00"}`, "bad_request"),
       (with_payload + json.quote("a".repeat(8_191)) + "}", "payload_too_large"),
       (with_payload + "[".repeat(33) + "]".repeat(33) + "}", "payload_too_large"),
     ] {

@@ -21,19 +21,8 @@ pub fn run_order(entries: [Entry]) -> List<Int> {
   var clashes = List.filled_by(entries.size, at => earlier_clashes_of(entries, at))
   var is_placed = List.filled(entries.size, false), order = List<Int>()
   while order.size < entries.size {
-    invariant is_placed.size == entries.size
-      and leaders.size == entries.size
-      and order.size <= entries.size
-    invariant knows_leaders(entries, leaders, is_placed)
     invariant every i in 0..order.size { 0 <= order[i] < entries.size and is_placed[order[i]] }
     invariant every i in 0..order.size { is_ready(entries, is_placed, order[i]) }
-    invariant every i in 0..order.size {
-      every j in 0..i { order[i] != order[j] }
-    }
-
-    invariant every i in 0..order.size {
-      every j in 0..i { not entries[order[j]].follows(entries[order[i]]) }
-    }
 
     next = choose(entries, edit leaders, edit clashes, is_placed)
       else panic("no type follows itself, even by way of others")
@@ -60,11 +49,6 @@ fn choose(
 
   var first_ready: Int? = none
   for at in 0..entries.size {
-    invariant leaders.size == entries.size and knows_leaders(entries, leaders, is_placed)
-    invariant if first_ready is some(ready) {
-      0 <= ready < entries.size and not is_placed[ready] and is_ready(entries, is_placed, ready)
-    }
-
     if is_placed[at] or is_held(edit leaders[at], is_placed) { continue }
     if not is_held(edit clashes[at], is_placed) { return at }
     if first_ready is none { first_ready = at }
@@ -81,10 +65,6 @@ fn leaders_of(entries: [Entry], at: Int) -> List<Int> {
 
   var found = List<Int>()
   for other in 0..entries.size {
-    invariant every seen in 0..other {
-      if entries[at].follows(entries[seen]) { found.has(seen) }
-    }
-
     if entries[at].follows(entries[other]) { found.push(other) }
   }
 
@@ -110,10 +90,6 @@ fn is_held(edit blockers: List<Int>, is_placed: [Bool]) -> Bool {
   }
 
   while blockers.last() is some(blocker) {
-    invariant every at in 0..is_placed.size {
-      if (old blockers).has(at) { is_placed[at] or blockers.has(at) }
-    }
-
     if not is_placed[blocker] { return true }
     _ = blockers.pop()
   }

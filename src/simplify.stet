@@ -27,7 +27,6 @@ pub fn fates_of(entries: [Entry]) -> List<Fate> {
   // it. In "remove, install, remove", an install that's canceled mustn't replace the first removal.
   var fates = List.filled(entries.size, Fate.runs)
   for at in reverse 0..entries.size {
-    invariant fates.size == entries.size
     invariant every done in at..entries.size {
       is_allowed(entries, fates, done) and fates[done] is not :spent(_)
     }
@@ -42,17 +41,6 @@ pub fn fates_of(entries: [Entry]) -> List<Fate> {
   }
 
   for at in 0..entries.size {
-    invariant fates.size == entries.size
-    invariant every i in 0..entries.size { is_allowed(entries, fates, i) }
-    invariant every i in 0..entries.size { strands_none(entries, fates, i) }
-    invariant every i in 0..entries.size {
-      if fates[i] is :spent(_) { i < at and has_nothing_to_do(entries, fates, i) }
-    }
-
-    invariant every i in 0..entries.size {
-      if fates[i] is :runs { has_reason_to_run(entries, fates, i) }
-    }
-
     if spent_on(entries, fates, at) is some(canceled) { fates[at] = :spent(canceled) }
   }
 

@@ -9,6 +9,10 @@ SPEC.md is a short brief. These are the readings that were chosen, for the owner
   that matters, say `replaces` and not `cancels`.
 - **Is "must follow" an order, or a dependency?** It's an order among the commands that are handed
   over together. A command still runs if the one that it follows failed, expired or was never queued.
+- **What if "must follow" would change the outcome?** Say that a removal follows a backup, and a
+  backup follows installs. For "remove, backup, install", that order would leave the app removed. So
+  the device gets "backup, remove" and, once it has reported, "install", as if it had checked in
+  before the install was queued. The backup then misses that install.
 - **Does a barrier that fails or expires still count?** Yes: nothing is combined or reordered across
   it. The commands behind it are still delivered.
 - **Who sees a command?** All support staff and administrators see every command, with its payload,
@@ -41,7 +45,8 @@ SPEC.md is a short brief. These are the readings that were chosen, for the owner
   be sent that turns out to have nothing to remove.
 - `follows` relates only the types that it names, and not the types that those follow.
 - When a command is held back by `follows`, later ones that it replaces or cancels, or that replace
-  or cancel it, stay behind it. If the rules make that impossible, `follows` wins.
+  or cancel it, stay behind it. If no order can do both, the check-in stops short of a command that
+  causes the conflict. That one and all later ones stay `queued` for the next handover.
 - A definition gets 422 if it names an undefined type, names a type in two of its rules, cancels
   itself, would follow itself, or has a rule on or about a barrier. Types are never removed, and
   changing whether one is a barrier gets 409.

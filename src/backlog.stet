@@ -4,8 +4,7 @@ import server/saved_state { Tx }
 import ./command { Absorption, AbsorptionReason, Command, Content, Delivery, Report, Status }
 import ./command_type { CommandType }
 import ./entry { Described, Entry }
-import ./ordering
-import ./simplify
+import ./plan { Plan }
 import ./state { State }
 
 // A check-in compares every pair of queued commands, and other writers wait for it.
@@ -107,14 +106,23 @@ fn hand_over(edit state: State, device: Str, now: Moment) {
   queued = state.ids_with_status(device, :queued)
     .map(id => Queued { id, content: state.command(id).content })
 
-  // A batch may cancel out entirely, and then it's the next one's turn.
-  for batch in queued.chunks_by(it => it.content.batch()) {
-    if simplify_and_deliver(edit state, batch, now) > 0 { return }
+  // What's planned may cancel out entirely, and then it's the turn of the commands behind it.
+  var start = 0
+  while start < queued.size {
+    batch = first_batch(queued[start..])
+    planned = plan.plan_for(entries_for(state, batch))
+    carry_out(edit state, batch, planned, now)
+    if not planned.steps.is_empty() { return }
+    start += planned.fates.size
   }
 }
 
-// Returns how many commands were delivered.
-fn simplify_and_deliver(edit state: State, batch: [Queued], now: Moment) -> Int {
+fn first_batch(queued: [Queued]) -> [Queued] {
+  end = queued.find_where(it => it.content.batch() != queued[0].content.batch())
+  queued[..end else queued.size]
+}
+
+fn carry_out(edit state: State, batch: [Queued], planned: Plan, now: Moment) {
   claim every id: Text {
     if batch.any(it => it.id == id) {
       is_same_or_settled((old state).commands.row(id), state.commands.row(id))
@@ -131,22 +139,18 @@ fn simplify_and_deliver(edit state: State, batch: [Queued], now: Moment) -> Int 
     }
   }
 
-  entries = entries_for(state, batch)
-  var running = List<Int>()
-  for at, fate in simplify.fates_of(entries) {
+  for at, fate in planned.fates {
     match fate {
-      :runs => running.push(at)
+      :runs => {}
       :replaced(by) => absorb(edit state, batch[at].id, batch[by].id, :replaced, now)
       :canceled(by) => absorb(edit state, batch[at].id, batch[by].id, :canceled, now)
       :spent(by) => absorb(edit state, batch[at].id, batch[by].id, :nothing_left_to_undo, now)
     }
   }
 
-  for position, next in ordering.run_order(running.map(at => copy entries[at])) {
-    set_status(edit state, batch[running[next]].id, :delivered(Delivery { at: now, position }))
+  for position, at in planned.steps {
+    set_status(edit state, batch[at].id, :delivered(Delivery { at: now, position }))
   }
-
-  running.size
 }
 
 fn absorb(edit state: State, id: Str, by: Str, reason: AbsorptionReason, now: Moment) {

@@ -38,13 +38,17 @@ fn Tablet.run(edit self, id: Str, action: Action) {
   }
 }
 
+// Ways for `follows` to pull against the order in which an install and a removal were queued.
+type Pull = no_pull | backup_follows_install | install_follows_remove
+
 // Each choice is one that an administrator could rightly make about such a tablet.
 data Choices {
-  remove_cancels: Bool,
-  repeats_replace: Bool,
-  install_replaces_remove: Bool,
-  needs_wifi_and_backup: Bool,
-  restart_comes_last: Bool,
+  remove_cancels: Bool = true,
+  repeats_replace: Bool = false,
+  install_replaces_remove: Bool = false,
+  needs_wifi_and_backup: Bool = false,
+  restart_comes_last: Bool = false,
+  pull: Pull = :no_pull,
 }
 
 fn state_for(choices: Choices) -> State {
@@ -71,6 +75,15 @@ fn state_for(choices: Choices) -> State {
     for leader in ["install", "remove"] { restart.follows[leader] = :any_target }
   }
 
+  var backup = CommandType {}
+  match choices.pull {
+    :no_pull => {}
+    :backup_follows_install => backup.follows = rule("install", :any_target)
+    :install_follows_remove => if not install.replaces.has("remove") {
+      install.follows["remove"] = :any_target
+    }
+  }
+
   var state = State {}
   state.devices.insert("tablet", Device { token_hash: "t" })
   state.types.insert("install", install)
@@ -78,7 +91,8 @@ fn state_for(choices: Choices) -> State {
   state.types.insert("restart", restart)
   state.types.insert("configure", CommandType { follows: rule("install", :same_target) })
   state.types.insert("reset", CommandType { is_barrier: true })
-  for plain in ["wifi", "backup"] { state.types.insert(plain, CommandType {}) }
+  state.types.insert("backup", backup)
+  state.types.insert("wifi", CommandType {})
   state
 }
 
@@ -96,6 +110,8 @@ type World {
   ran: List<Text> = [],
   tablet: Tablet = Tablet {},
 }
+
+fn World.new(choices: Choices) -> World { World { state: state_for(choices) } }
 
 // Makes a change as the server would, a second after the last, and tests it against the rules.
 fn World.change<T: Owned, E>(
@@ -164,7 +180,7 @@ type Few = Int where 0 <= it <= 3
 type Event = send(Action) | send_brief(Action) | send_run(List<Action>) | check_in(Few)
 
 test "a tablet ends up as if it had run every command" (choices: Choices, events: List<Event>) {
-  var world = World { state: state_for(choices) }
+  var world = World(choices)
   for event in events.first_items(30) {
     match event {
       :send(action) => world.send(action)
@@ -177,28 +193,48 @@ test "a tablet ends up as if it had run every command" (choices: Choices, events
   world.finish_and_compare()
 }
 
-// Generated events seldom pile up on one app, so this tries every short backlog that does.
+// Generated events seldom pile up on one app, so the tests below try every short backlog that does.
+fn backlogs_of(actions: [Action], size: Size) -> List<List<Action>> {
+  if size == 0 { return [[]] }
+  backlogs_of(actions, size - 1).flat_map(start => actions.map(action => start + [action]))
+}
+
+// The tablet is handed `first` by itself, and then comes back for the backlog.
+fn World.try_backlog(self, first: Action?, backlog: [Action]) {
+  var world = copy self
+  if first is some(action) {
+    world.send(action)
+    world.check_in(0)
+  }
+
+  for action in backlog { world.send(action) }
+  world.finish_and_compare()
+}
+
+const about_maps: List<Action> = [:install(:maps), :remove(:maps), :configure(:maps)]
+
 test "so it does after any four commands about one app" {
   set_time_limit(120s)
-  choices = Choices {
+  world = World(Choices {
     remove_cancels: each(true, false),
     repeats_replace: each(true, false),
     install_replaces_remove: each(true, false),
     needs_wifi_and_backup: true,
-    restart_comes_last: false,
-  }
+  })
 
-  actions: List<Action> = [:install(:maps), :remove(:maps), :configure(:maps)]
-  (has_app, last) = (each(true, false), each(Action.wifi, Action.backup))
-  for number in 0..81 {
-    var world = World { state: state_for(choices) }
-    if has_app {
-      world.send(:install(:maps))
-      world.check_in(0)
-    }
+  first: Action? = each(none, some(:install(:maps)))
+  last = each(Action.wifi, Action.backup)
+  for backlog in backlogs_of(about_maps, 4) { world.try_backlog(first, backlog + [last]) }
+}
 
-    for place in [1, 3, 9, 27] { world.send(actions[number / place % 3]) }
-    world.send(last)
-    world.finish_and_compare()
-  }
+test "so it does if `follows` would turn an install and a removal around" {
+  set_time_limit(120s)
+  world = World(Choices {
+    remove_cancels: each(true, false),
+    needs_wifi_and_backup: true,
+    pull: each(:backup_follows_install, :install_follows_remove),
+  })
+
+  first: Action? = each(none, some(:install(:maps)))
+  for backlog in backlogs_of(about_maps + [:backup], 4) { world.try_backlog(first, backlog) }
 }

@@ -189,3 +189,13 @@ test "a command is moved behind those that it must follow, but not across a barr
     expect run_steps(tablet) == "install maps, restart | reset | install mail"
   })
 }
+
+test "where `follows` would put an old removal after a newer install, the install waits" {
+  with_server(() => {
+    (ann, tablet) = set_up()
+    define_type("backup", `{"follows":{"install":"any_target"}}`)
+    define_type("remove", `{"cancels":{"install":"same_target"},"follows":{"backup":"any_target"}}`)
+    for command in ["remove maps", "backup", "install maps", "restart"] { _ = send(ann, command) }
+    expect run_steps(tablet) == "backup, remove maps | install maps, restart"
+  })
+}

@@ -3,18 +3,22 @@ import ./entry { Entry }
 
 // Returns the entries' positions, in the order that they should run. An entry is held back until
 // those that it must follow have gone. It holds back the later ones that it clashes with, so that
-// an old removal doesn't land after a newer install, unless it has to follow them.
-pub fn run_order(entries: [Entry]) -> List<Int> {
+// an old removal doesn't land after a newer install. Returns none if no order can do both.
+pub fn run_order(entries: [Entry]) -> List<Int>? {
   // Each entry comes exactly once.
-  claim result.size == entries.size
-  claim every at in result { 0 <= at < entries.size }
-  claim every i in 0..result.size {
-    every j in 0..i { result[i] != result[j] }
+  claim if result is some(order) {
+    order.size == entries.size
+      and (every at in order { 0 <= at < entries.size })
+      and every i in 0..order.size {
+        every j in 0..i { order[i] != order[j] }
+      }
   }
 
   // None comes before one that it must follow.
-  claim every i in 0..result.size {
-    every j in 0..i { not entries[result[j]].follows(entries[result[i]]) }
+  claim if result is some(order) {
+    every i in 0..order.size {
+      every j in 0..i { not entries[order[j]].follows(entries[order[i]]) }
+    }
   }
 
   var leaders = List.filled_by(entries.size, at => leaders_of(entries, at))
@@ -24,8 +28,7 @@ pub fn run_order(entries: [Entry]) -> List<Int> {
     invariant every i in 0..order.size { 0 <= order[i] < entries.size and is_placed[order[i]] }
     invariant every i in 0..order.size { is_ready(entries, is_placed, order[i]) }
 
-    next = choose(entries, edit leaders, edit clashes, is_placed)
-      else panic("no type follows itself, even by way of others")
+    next = try choose(entries, edit leaders, edit clashes, is_placed)
     is_placed[next] = true
     order.push(next)
   }
@@ -33,7 +36,7 @@ pub fn run_order(entries: [Entry]) -> List<Int> {
   order
 }
 
-// Returns the first entry that nothing holds back, or else the first that only a clash does.
+// Returns the first entry that nothing holds back.
 fn choose(
   entries: [Entry],
   edit leaders: List<List<Int>>,
@@ -47,14 +50,12 @@ fn choose(
     0 <= at < entries.size and not is_placed[at] and is_ready(entries, is_placed, at)
   }
 
-  var first_ready: Int? = none
   for at in 0..entries.size {
     if is_placed[at] or is_held(edit leaders[at], is_placed) { continue }
     if not is_held(edit clashes[at], is_placed) { return at }
-    if first_ready is none { first_ready = at }
   }
 
-  first_ready
+  none
 }
 
 fn leaders_of(entries: [Entry], at: Int) -> List<Int> {

@@ -7,7 +7,7 @@ const types = """
   """
 
 test "commands stay in the order they were queued, if no rule objects" {
-  expect run_order([]).is_empty()
+  expect run_order([]) == some([])
   expect run_order(backlog_of(types, "lock, wifi, install maps, configure maps")) == [0, 1, 2, 3]
   expect run_order(backlog_of(types, "configure maps, install mail")) == [0, 1]
 }
@@ -22,11 +22,11 @@ test "a removal that's held back isn't passed by a newer install" {
     == [2, 3, 0, 1]
 }
 
-test "where the rules pull both ways, `follows` wins" {
+test "where the rules pull both ways, there's no order" {
   contrary = """
     \{"a": \{"replaces": \{"c": "any_target"}, "follows": \{"b": "any_target"}},
      "b": \{"follows": \{"c": "any_target"}}}
     """
 
-  expect run_order(backlog_of(contrary, "a, b, c")) == [2, 1, 0]
+  expect run_order(backlog_of(contrary, "a, b, c")) is none
 }

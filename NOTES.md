@@ -41,6 +41,11 @@ SPEC.md is a short brief. These are the readings that were chosen, for the owner
 - An install and the removal that cancels it name each other as their absorbers.
 - A command that's overridden still runs if one that's queued between it and its nearest absorber
   must follow it, and needn't follow that absorber. So "install, configure, remove" all run.
+- A type that replaces another, even by way of a third, stands in for it. If an upgrade replaces an
+  install, a removal runs after an upgrade as it would after an install, and the two keep their
+  order. A command that must follow installs stays behind an earlier upgrade.
+- A command that cancels one type and replaces another still runs if the device was ever handed
+  either, or still will be.
 - "Was ever handed" counts commands that failed, and those from before a barrier. So a removal may
   be sent that turns out to have nothing to remove.
 - `follows` relates only the types that it names, and not the types that those follow.

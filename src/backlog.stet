@@ -2,9 +2,9 @@
 import error
 import server/saved_state { Tx }
 import ./command { Absorption, AbsorptionReason, Command, Content, Delivery, Report, Status }
-import ./command_type { CommandType }
 import ./entry { Described, Entry }
 import ./plan { Plan }
+import ./rulebook { Rulebook }
 import ./state { State }
 
 // A check-in compares every pair of queued commands, and other writers wait for it.
@@ -106,11 +106,14 @@ fn hand_over(edit state: State, device: Str, now: Moment) {
   queued = state.ids_with_status(device, :queued)
     .map(id => Queued { id, content: state.command(id).content })
 
+  if queued.is_empty() { return }
+  book = Rulebook(state.types.all().to_map())
+
   // What's planned may cancel out entirely, and then it's the turn of the commands behind it.
   var start = 0
   while start < queued.size {
     batch = first_batch(queued[start..])
-    planned = plan.plan_for(entries_for(state, batch))
+    planned = plan.plan_for(entries_for(state, book, device, batch))
     carry_out(edit state, batch, planned, now)
     if not planned.steps.is_empty() { return }
     start += planned.fates.size
@@ -157,26 +160,21 @@ fn absorb(edit state: State, id: Str, by: Str, reason: AbsorptionReason, now: Mo
   set_status(edit state, id, :absorbed(Absorption { by, reason, at: now }))
 }
 
-fn entries_for(state: State, batch: [Queued]) -> List<Entry> {
-  var definitions = Map<Text, CommandType>(), commands = List<Described>()
-  for Queued { content, .. } in batch {
-    definition = definitions.get_or_insert_by(content.type_name, () => {
-      state.types.get(content.type_name) else panic("types are never removed")
-    })
-
-    undoes_delivered = definition.cancels.any((canceled, scope) => match scope {
-      :same_target => state.was_ever_delivered(content.device, canceled, content.target)
-      :any_target => state.was_ever_delivered(content.device, canceled, none)
-    })
-
-    commands.push(Described {
-      type_name: content.type_name,
-      target: content.target,
-      undoes_delivered,
-    })
+fn entries_for(state: State, book: Rulebook, device: Str, batch: [Queued]) -> List<Entry> {
+  commands =
+    batch.map(it => Described { type_name: it.content.type_name, target: it.content.target })
+  var entries = entry.entries_of(commands, book)
+  for type_number, name in book.types.texts {
+    if not state.was_ever_delivered(device, name, none) { continue }
+    for at, edit next in entries {
+      scope = next.undo_scope(type_number) else continue
+      if scope is :any_target or state.was_ever_delivered(device, name, commands[at].target) {
+        next.undoes_delivered = true
+      }
+    }
   }
 
-  entry.entries_of(commands, definitions)
+  entries
 }
 
 fn set_status(edit state: State, id: Str, status: Status) {

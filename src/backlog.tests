@@ -1,15 +1,25 @@
 // A model of a tablet, which knows nothing of the rules. Whatever is queued, and whenever the
 // tablet checks in, it has to end up as it would have if it had run every command in turn.
-import ./command_type { Scope }
+import ./command_type { CommandType, Scope }
 import ./state { Device }
 import ./names
 
 type App = maps | mail
-type Action = install(App) | remove(App) | configure(App) | wifi | backup | restart | reset
+
+type Action =
+  | install(App)
+  | upgrade(App)
+  | remove(App)
+  | configure(App)
+  | wifi
+  | backup
+  | restart
+  | reset
 
 fn Action.draft(self, expires_at: Moment?) -> Draft {
   (type_name, target) = match self {
     :install(app) => ("install", app.name)
+    :upgrade(app) => ("upgrade", app.name)
     :remove(app) => ("remove", app.name)
     :configure(app) => ("configure", app.name)
     :wifi => ("wifi", "")
@@ -30,7 +40,7 @@ data Tablet {
 
 fn Tablet.run(edit self, id: Str, action: Action) {
   match action {
-    :install(app) => @apps.add(app)
+    :install(app) | :upgrade(app) => @apps.add(app)
     :remove(app) => @apps.retain(other => other != app)
     :configure(app) => if @apps.has(app) { @configured.add(id) }
     :reset => @apps_at_resets.push(replace(edit @apps, Set()))
@@ -49,6 +59,7 @@ data Choices {
   needs_wifi_and_backup: Bool = false,
   restart_comes_last: Bool = false,
   pull: Pull = :no_pull,
+  upgrade_needs_wifi: Bool = false,
 }
 
 fn state_for(choices: Choices) -> State {
@@ -84,9 +95,14 @@ fn state_for(choices: Choices) -> State {
     }
   }
 
+  // An upgrade installs its app if need be. No other rule names it.
+  var upgrade = CommandType { replaces: rule("install", :same_target) }
+  if choices.upgrade_needs_wifi { upgrade.follows = rule("wifi", :any_target) }
+
   var state = State {}
   state.devices.insert("tablet", Device { token_hash: "t" })
   state.types.insert("install", install)
+  state.types.insert("upgrade", upgrade)
   state.types.insert("remove", remove)
   state.types.insert("restart", restart)
   state.types.insert("configure", CommandType { follows: rule("install", :same_target) })
@@ -237,4 +253,20 @@ test "so it does if `follows` would turn an install and a removal around" {
 
   first: Action? = each(none, some(:install(:maps)))
   for backlog in backlogs_of(about_maps + [:backup], 4) { world.try_backlog(first, backlog) }
+}
+
+test "so it does with upgrades, which stand in for installs" {
+  set_time_limit(120s)
+  world = World(Choices {
+    remove_cancels: each(true, false),
+    install_replaces_remove: each(true, false),
+    needs_wifi_and_backup: true,
+    upgrade_needs_wifi: true,
+  })
+
+  first: Action? = each(none, some(:upgrade(:maps)))
+  last = each(Action.wifi, Action.backup)
+  for backlog in backlogs_of(about_maps + [:upgrade(:maps)], 4) {
+    world.try_backlog(first, backlog + [last])
+  }
 }

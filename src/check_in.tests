@@ -162,6 +162,21 @@ test "a removal still runs if the device was ever handed the app" {
   })
 }
 
+test "so it does after an upgrade that ran in an install's place" {
+  with_server(() => {
+    (ann, tablet) = set_up()
+    define_type("upgrade", `{"replaces":{"install":"same_target"}}`)
+    for command in ["install maps", "upgrade maps"] { _ = send(ann, command) }
+    expect run_steps(tablet) == "upgrade maps"
+
+    for command in ["install maps", "install mail", "remove maps", "remove mail"] {
+      _ = send(ann, command)
+    }
+
+    expect run_steps(tablet) == "remove maps"
+  })
+}
+
 test "so does a command that cancels the installs of any app" {
   with_server(() => {
     (ann, tablet) = set_up()

@@ -1,66 +1,53 @@
 // A queued command as the rules see it, and how the rules relate two of them.
-import ./command_type { CommandType, Scope }
-
-type Verb = replaces | cancels | follows
-data Rule { verb: Verb, scope: Scope }
+import ./command_type { Scope }
+import ./numbering { Numbering }
+import ./rulebook { Relations, Rulebook, Scopes }
 
 // A check-in compares every pair of entries, so their types and targets are numbers and not text.
 // The numbers mean something only among the entries from one call of `entries_of`.
 pub type Entry {
   type_number: Size,
   target_number: Size,
-  rules: Frozen<List<Rule?>>,  // by the other entry's type
-  pub undoes_delivered: Bool,
+  relations: Frozen<Relations>,
+  // Whether the device has ever been handed a command that this one undoes.
+  pub undoes_delivered: Bool = false,
 }
 
-pub data Described {
-  type_name: Text,
-  target: Text,
-  // Whether the device has ever been handed a command that this one cancels.
-  undoes_delivered: Bool = false,
-}
+pub data Described { type_name: Text, target: Text }
 
-// `definitions` has the type of each command.
-pub fn entries_of(commands: [Described], definitions: Map<Text, CommandType>) -> List<Entry> {
-  var type_numbers = Map<Text, Size>(), target_numbers = Map<Text, Size>()
-  for name, _ in definitions { type_numbers[name] = type_numbers.size }
-  rules = definitions.map((_, definition) => Frozen.of(numbered_rules(definition, type_numbers)))
-
-  var entries = List<Entry>()
-  for command in commands {
-    type_number = type_numbers.get(command.type_name) else panic("its type has a definition")
-    target_number = target_numbers.get_or_insert(command.target, entries.size)
-    undoes_delivered = command.undoes_delivered
-    entries.push(Entry { type_number, target_number, rules: rules[type_number], undoes_delivered })
+pub fn entries_of(commands: [Described], book: Rulebook) -> List<Entry> {
+  var known = Map<Text, Frozen<Relations>>(), targets = Numbering(), entries = List<Entry>()
+  for Described { type_name, target } in commands {
+    relations = known.get_or_insert_by(type_name, () => Frozen.of(book.relations_of(type_name)))
+    type_number = book.number_of(type_name)
+    entries.push(Entry { type_number, target_number: targets.add(target), relations })
   }
 
   entries
 }
 
-// A definition names another type in at most one of its rules.
-fn numbered_rules(definition: CommandType, type_numbers: Map<Text, Size>) -> List<Rule?> {
-  var rules = List<Rule?>.filled(type_numbers.size, none)
-  for verb in Verb.all {
-    named = match verb {
-      :replaces => definition.replaces
-      :cancels => definition.cancels
-      :follows => definition.follows
-    }
-
-    for name, scope in named {
-      if type_numbers.get(name) is some(number) { rules[number] = Rule { verb, scope } }
-    }
-  }
-
-  rules
+fn Entry.matches(self, scopes: Scopes, other: Entry) -> Bool {
+  some(some(scope)) = scopes.get(other.type_number) else return false
+  scope is :any_target or @target_number == other.target_number
 }
 
-fn Entry.verb_for(self, other: Entry) -> Verb? {
-  some(some(rule)) = @rules.get(other.type_number) else return none
-  if rule.scope is :any_target or @target_number == other.target_number { rule.verb } else { none }
-}
-
-pub fn Entry.replaces(self, other: Entry) -> Bool { @verb_for(other) == :replaces }
-pub fn Entry.cancels(self, other: Entry) -> Bool { @verb_for(other) == :cancels }
-pub fn Entry.follows(self, other: Entry) -> Bool { @verb_for(other) == :follows }
+pub fn Entry.replaces(self, other: Entry) -> Bool { @matches(@relations.replaces, other) }
+pub fn Entry.cancels(self, other: Entry) -> Bool { @matches(@relations.cancels, other) }
+pub fn Entry.follows(self, other: Entry) -> Bool { @matches(@relations.follows, other) }
 pub fn Entry.overrides(self, other: Entry) -> Bool { @replaces(other) or @cancels(other) }
+
+pub fn Entry.undoes(self, other: Entry) -> Bool {
+  @cancels(other) or @matches(@relations.undoes, other)
+}
+
+// Which commands of that type this one undoes.
+pub fn Entry.undo_scope(self, type_number: Size) -> Scope? { @relations.undoes[type_number] }
+
+// Whether the two have to run in the order that they were queued. An order that the definitions
+// only imply gives way to a `follows` that says otherwise.
+pub fn Entry.clashes_with(self, earlier: Entry) -> Bool {
+  if @overrides(earlier) or earlier.overrides(self) { return true }
+  is_implied = @matches(@relations.stays_behind, earlier)
+    or earlier.matches(earlier.relations.stays_ahead, self)
+  is_implied and not earlier.follows(self)
+}

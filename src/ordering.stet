@@ -75,9 +75,7 @@ fn leaders_of(entries: [Entry], at: Int) -> List<Int> {
 fn earlier_clashes_of(entries: [Entry], at: Int) -> List<Int> {
   var found = List<Int>()
   for earlier in 0..at {
-    if entries[at].overrides(entries[earlier]) or entries[earlier].overrides(entries[at]) {
-      found.push(earlier)
-    }
+    if entries[at].clashes_with(entries[earlier]) { found.push(earlier) }
   }
 
   found

@@ -108,7 +108,7 @@ fn spent_on(entries: [Entry], fates: [Fate], at: Int) -> Int? {
   var last_canceled: Int? = none
   for earlier in 0..at {
     if fates[earlier] == :replaced(at) { return none }
-    if fates[earlier] is :runs and entries[at].cancels(entries[earlier]) { return none }
+    if fates[earlier] is :runs and entries[at].undoes(entries[earlier]) { return none }
     if fates[earlier] == :canceled(at) { last_canceled = earlier }
   }
 
@@ -130,7 +130,7 @@ spec fn is_allowed(entries: [Entry], fates: [Fate], at: Int) -> Bool {
 spec fn has_nothing_to_do(entries: [Entry], fates: [Fate], at: Int) -> Bool {
   not entries[at].undoes_delivered and every earlier in 0..at {
     not (fates[earlier] is :replaced(by) and by == at)
-      and not (fates[earlier] is :runs and entries[at].cancels(entries[earlier]))
+      and not (fates[earlier] is :runs and entries[at].undoes(entries[earlier]))
   }
 }
 

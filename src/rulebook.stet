@@ -1,0 +1,104 @@
+// The administrators' definitions, with their types numbered, and what they imply.
+import ./command_type { CommandType, Rules, Scope }
+import ./numbering { Numbering }
+
+// By the number of the other type. None means that the two aren't related in this way.
+pub type Scopes = List<Scope?>
+
+// How one type relates to the others. The first three are just what its definition says.
+//
+// A type that replaces another, even by way of a third, *stands in* for it, as an upgrade does for
+// an install. The rest take that into account, though no rule may name the upgrade.
+pub data Relations {
+  replaces: Scopes,
+  cancels: Scopes,
+  follows: Scopes,
+  undoes: Scopes,        // other types whose effect it would take away
+  stays_behind: Scopes,  // earlier commands that it mustn't pass
+  stays_ahead: Scopes,   // later commands that mustn't pass it
+}
+
+// The type whose rule names another.
+data Link { type_number: Size, scope: Scope }
+
+pub type Rulebook {
+  pub readonly definitions: Map<Text, CommandType>,
+  pub readonly types: Numbering,
+  replacers: List<List<Link>>,  // by the type that they replace
+}
+
+pub fn Rulebook.new(take definitions: Map<Text, CommandType>) -> Rulebook {
+  var types = Numbering()
+  for name, _ in definitions { _ = types.add(name) }
+  replacers = links_to_each(definitions, types)
+  Rulebook { definitions, types, replacers }
+}
+
+fn links_to_each(definitions: Map<Text, CommandType>, types: Numbering) -> List<List<Link>> {
+  var links = List.filled(types.texts.size, List<Link>())
+  for name, definition in definitions {
+    type_number = number_in(types, name)
+    for other, scope in definition.replaces {
+      links[number_in(types, other)].push(Link { type_number, scope })
+    }
+  }
+
+  links
+}
+
+fn number_in(types: Numbering, name: Str) -> Size {
+  types.numbers.get(name) else panic("only defined types are named, and none is ever removed")
+}
+
+pub fn Rulebook.number_of(self, name: Str) -> Size { number_in(@types, name) }
+
+pub fn Rulebook.relations_of(self, name: Str) -> Relations {
+  definition = @definitions.get(name) else panic("types are never removed")
+  own = @number_of(name)
+  replaces = @numbered(definition.replaces)
+  cancels = @numbered(definition.cancels)
+  follows = @numbered(definition.follows)
+
+  // An earlier removal leaves nothing for a later one to undo.
+  var undoes = merged(replaces, cancels)
+  undoes[own] = none
+  @add_stand_ins(edit undoes)
+  undoes[own] = none
+
+  var stays_ahead = copy undoes
+  stays_ahead[own] = :same_target
+  @add_stand_ins(edit stays_ahead)
+
+  var stays_behind = merged(stays_ahead, follows)
+  @add_stand_ins(edit stays_behind)
+  Relations { replaces, cancels, follows, undoes, stays_behind, stays_ahead }
+}
+
+fn Rulebook.numbered(self, rules: Rules) -> Scopes {
+  var scopes = List<Scope?>.filled(@types.texts.size, none)
+  for name, scope in rules { scopes[@number_of(name)] = scope }
+  scopes
+}
+
+fn Rulebook.add_stand_ins(self, edit scopes: Scopes) {
+  var to_visit = List<Size>()
+  for number, scope in scopes {
+    if scope is not none { to_visit.push(number) }
+  }
+
+  while to_visit.pop() is some(replaced) {
+    for link in @replacers[replaced] {
+      scope = wider(scopes[link.type_number], wider(scopes[replaced], link.scope))
+      if scope != scopes[link.type_number] {
+        scopes[link.type_number] = scope
+        to_visit.push(link.type_number)
+      }
+    }
+  }
+}
+
+fn merged(a: Scopes, b: Scopes) -> Scopes { List.filled_by(a.size, at => wider(a[at], b[at])) }
+
+fn wider(a: Scope?, b: Scope?) -> Scope? {
+  if a is none or b == :any_target { b } else { a }
+}

@@ -52,6 +52,9 @@ SPEC.md is a short brief. These are the readings that were chosen, for the owner
 - When a command is held back by `follows`, later ones that it replaces or cancels, or that replace
   or cancel it, stay behind it. If no order can do both, the check-in stops short of a command that
   causes the conflict. That one and all later ones stay `queued` for the next handover.
+- A command that follows a type with the `same_target` also keeps its order with commands that
+  replace or cancel that type. So in "install, configure, remove, install", the configure runs before
+  the removal, and the last install comes in the next handover.
 - A definition gets 422 if it names an undefined type, names a type in two of its rules, cancels
   itself, would follow itself, or has a rule on or about a barrier. Types are never removed, and
   changing whether one is a barrier gets 409.

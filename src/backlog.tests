@@ -31,21 +31,42 @@ fn Action.draft(self, expires_at: Moment?) -> Draft {
   Draft { type_name, target, payload: "null", expires_at }
 }
 
-// `configured` has the commands that found their app installed.
+// What's on the tablet. `settings` has the ids of the configure commands that are in effect.
+data Contents { apps: Set<App> = Set(), settings: Map<Text, App> = Map() }
+
 data Tablet {
-  apps: Set<App> = Set(),
-  configured: Set<Text> = Set(),
-  apps_at_resets: List<Set<App>> = [],
+  removal_wipes_settings: Bool,
+  contents: Contents = Contents {},
+  before_resets: List<Contents> = [],
+  configured: Set<Text> = Set(),  // the commands that found their app installed
 }
 
 fn Tablet.run(edit self, id: Str, action: Action) {
   match action {
-    :install(app) | :upgrade(app) => @apps.add(app)
-    :remove(app) => @apps.retain(other => other != app)
-    :configure(app) => if @apps.has(app) { @configured.add(id) }
-    :reset => @apps_at_resets.push(replace(edit @apps, Set()))
+    :install(app) | :upgrade(app) => @contents.apps.add(app)
+    :remove(app) => {
+      @contents.apps.retain(other => other != app)
+      if @removal_wipes_settings { @contents.settings.retain((_, other) => other != app) }
+    }
+    :configure(app) => if @contents.apps.has(app) {
+      @contents.settings[id] = app
+      @configured.add(id)
+    }
+    :reset => @before_resets.push(replace(edit @contents, Contents {}))
     :wifi | :backup | :restart => {}
   }
+}
+
+fn Tablet.history(self) -> List<Contents> { @before_resets + [copy @contents] }
+
+// What a removal does to an app's settings, and what the rules say about that. An install makes an
+// earlier removal pointless only if the settings would have outlasted it.
+table Removal            | wipes: Bool | is_in_rules: Bool {
+  keeps_settings         | false       | false
+  is_replaced_by_install | false       | false
+  wipes_settings         | true        | false
+  replaces_configure     | true        | true
+  cancels_configure      | true        | true
 }
 
 // Ways for `follows` to pull against the order in which an install and a removal were queued.
@@ -55,7 +76,7 @@ type Pull = no_pull | backup_follows_install | install_follows_remove
 data Choices {
   remove_cancels: Bool = true,
   repeats_replace: Bool = false,
-  install_replaces_remove: Bool = false,
+  removal: Removal = :keeps_settings,
   needs_wifi_and_backup: Bool = false,
   restart_comes_last: Bool = false,
   pull: Pull = :no_pull,
@@ -76,7 +97,17 @@ fn state_for(choices: Choices) -> State {
     restart.replaces["restart"] = :same_target
   }
 
-  if choices.install_replaces_remove { install.replaces["remove"] = :same_target }
+  match choices.removal {
+    :keeps_settings | :wipes_settings => {}
+    :is_replaced_by_install => install.replaces["remove"] = :same_target
+    :replaces_configure => remove.replaces["configure"] = :same_target
+    :cancels_configure => if choices.remove_cancels {
+      remove.cancels["configure"] = :same_target
+    } else {
+      remove.replaces["configure"] = :same_target
+    }
+  }
+
   if choices.needs_wifi_and_backup {
     install.follows = rule("wifi", :any_target)
     remove.follows = rule("backup", :any_target)
@@ -120,14 +151,18 @@ fn rule(other: Str, scope: Scope) -> Map<names.Name, Scope> {
 
 type World {
   state: State,
+  removal: Removal,
+  tablet: Tablet,
   now: Moment = Moment.epoch(),
   sent: Map<Text, Action> = Map(),
   unreported: List<Text> = [],
   ran: List<Text> = [],
-  tablet: Tablet = Tablet {},
 }
 
-fn World.new(choices: Choices) -> World { World { state: state_for(choices) } }
+fn World.new(choices: Choices) -> World {
+  tablet = Tablet { removal_wipes_settings: choices.removal.wipes }
+  World { state: state_for(choices), removal: choices.removal, tablet }
+}
 
 // Makes a change as the server would, a second after the last, and tests it against the rules.
 fn World.change<T: Owned, E>(
@@ -150,11 +185,13 @@ fn World.send(edit self, action: Action, lifetime: Duration? = none) {
   @sent[id] = action
 }
 
+fn World.action(self, id: Str) -> Action { @sent.get(id) else panic("it was sent") }
+
 // The tablet runs up to `count` of the steps that it has, and checks in.
 fn World.check_in(edit self, count: Size) {
   done = copy @unreported.first_items(count)
   left = copy @unreported[done.size..]
-  for id in done { @tablet.run(id, @sent.get(id) else panic("it was sent")) }
+  for id in done { @tablet.run(id, @action(id)) }
   @ran.extend(done)
 
   @unreported = @change("device:tablet", (state, tx) => {
@@ -170,7 +207,8 @@ fn World.finish_and_compare(edit self) {
   @check_in(0)
   while not @unreported.is_empty() { @check_in(@unreported.size) }
 
-  var expected = Tablet {}, resets_before = Map<Text, Int>(), reset_count = 0
+  var expected = Tablet { removal_wipes_settings: @removal.wipes }
+  var resets_before = Map<Text, Int>(), reset_count = 0
   for id, action in @sent {
     resets_before[id] = reset_count
     if action is :reset { reset_count += 1 }
@@ -180,8 +218,7 @@ fn World.finish_and_compare(edit self) {
     if status is not :expired { expected.run(id, action) }
   }
 
-  expect @tablet.apps == expected.apps and @tablet.apps_at_resets == expected.apps_at_resets
-  expect @tablet.configured.has_all(expected.configured)
+  @compare(expected)
 
   // Nothing was moved or combined across a barrier.
   expect @ran.map(id => (resets_before.get(id) else -1, @sent.get(id) == :reset)).is_sorted()
@@ -190,6 +227,40 @@ fn World.finish_and_compare(edit self) {
     expect resets_before.get(absorption.by) == resets_before.get(id)
     expect @state.command(absorption.by).status_name() is :ran | :absorbed
   }
+}
+
+fn World.compare(self, expected: Tablet) {
+  for id in expected.configured {
+    was_absorbed = @state.command(id).status is :absorbed(_)
+    expect @tablet.configured.has(id) or (@removal.is_in_rules and was_absorbed)
+  }
+
+  (history, expected_history) = (@tablet.history(), expected.history())
+  expect history.size == expected_history.size
+  for at, contents in history {
+    expect contents.apps == expected_history[at].apps
+    expect expected_history[at].settings.all((id, _) => contents.settings.has(id))
+    for id, app in contents.settings {
+      expect expected_history[at].settings.has(id) or @rules_let_it_find(id, app)
+    }
+  }
+}
+
+// A configure that would have found no app may find one, if the rules ask for that. It may have
+// waited for a later install, or a removal before it may have been replaced by a command after it.
+// But it never outlasts a later removal that reached the tablet and should have wiped it.
+fn World.rules_let_it_find(self, id: Str, app: App) -> Bool {
+  var may_find = false
+  for other, action in @sent {
+    if other > id and action is :reset { break }
+    if other > id and action == :install(app) { may_find = true }
+    if action != :remove(app) { continue }
+    status = @state.command(other).status
+    if other > id and @removal.wipes and @ran.has(other) { return false }
+    if status is :absorbed(absorption) and other < id < absorption.by { may_find = true }
+  }
+
+  may_find
 }
 
 type Few = Int where 0 <= it <= 3
@@ -234,7 +305,7 @@ test "so it does after any four commands about one app" {
   world = World(Choices {
     remove_cancels: each(true, false),
     repeats_replace: each(true, false),
-    install_replaces_remove: each(true, false),
+    removal: each(Removal.all),
     needs_wifi_and_backup: true,
   })
 
@@ -247,6 +318,7 @@ test "so it does if `follows` would turn an install and a removal around" {
   set_time_limit(120s)
   world = World(Choices {
     remove_cancels: each(true, false),
+    removal: each(:keeps_settings, :wipes_settings),
     needs_wifi_and_backup: true,
     pull: each(:backup_follows_install, :install_follows_remove),
   })
@@ -259,7 +331,7 @@ test "so it does with upgrades, which stand in for installs" {
   set_time_limit(120s)
   world = World(Choices {
     remove_cancels: each(true, false),
-    install_replaces_remove: each(true, false),
+    removal: each(:is_replaced_by_install, :wipes_settings),
     needs_wifi_and_backup: true,
     upgrade_needs_wifi: true,
   })

@@ -214,3 +214,15 @@ test "where `follows` would put an old removal after a newer install, the instal
     expect run_steps(tablet) == "backup, remove maps | install maps, restart"
   })
 }
+
+test "a configure isn't carried past a removal, to the install after it" {
+  with_server(() => {
+    (ann, tablet) = set_up()
+    define_type("configure", `{"follows":{"install":"same_target"}}`)
+    for command in ["install maps", "configure maps", "remove maps", "install maps"] {
+      _ = send(ann, command)
+    }
+
+    expect run_steps(tablet) == "install maps, configure maps, remove maps | install maps"
+  })
+}

@@ -25,25 +25,26 @@ pub type Rulebook {
   pub readonly definitions: Map<Text, CommandType>,
   pub readonly types: Numbering,
   replacers: List<List<Link>>,  // by the type that they replace
+  cancelers: List<List<Link>>,  // by the type that they cancel
 }
 
 pub fn Rulebook.new(take definitions: Map<Text, CommandType>) -> Rulebook {
   var types = Numbering()
   for name, _ in definitions { _ = types.add(name) }
-  replacers = links_to_each(definitions, types)
-  Rulebook { definitions, types, replacers }
-}
-
-fn links_to_each(definitions: Map<Text, CommandType>, types: Numbering) -> List<List<Link>> {
-  var links = List.filled(types.texts.size, List<Link>())
+  var replacers = List.filled(types.texts.size, List<Link>()), cancelers = copy replacers
   for name, definition in definitions {
-    type_number = number_in(types, name)
-    for other, scope in definition.replaces {
-      links[number_in(types, other)].push(Link { type_number, scope })
-    }
+    add_links(edit replacers, types, name, definition.replaces)
+    add_links(edit cancelers, types, name, definition.cancels)
   }
 
-  links
+  Rulebook { definitions, types, replacers, cancelers }
+}
+
+fn add_links(edit links: List<List<Link>>, types: Numbering, name: Str, rules: Rules) {
+  type_number = number_in(types, name)
+  for other, scope in rules {
+    links[number_in(types, other)].push(Link { type_number, scope })
+  }
 }
 
 fn number_in(types: Numbering, name: Str) -> Size {
@@ -67,6 +68,17 @@ pub fn Rulebook.relations_of(self, name: Str) -> Relations {
 
   var stays_ahead = copy undoes
   stays_ahead[own] = :same_target
+
+  // A configure belongs to the install before it, and mustn't be carried past a removal to the
+  // next.
+  for leader, scope in follows {
+    if scope != :same_target { continue }
+    stays_ahead[leader] = wider(stays_ahead[leader], scope)
+    for link in @cancelers[leader] {
+      stays_ahead[link.type_number] = wider(stays_ahead[link.type_number], link.scope)
+    }
+  }
+
   @add_stand_ins(edit stays_ahead)
 
   var stays_behind = merged(stays_ahead, follows)

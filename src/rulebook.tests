@@ -5,6 +5,7 @@ const types = """
    "upgrade": \{"replaces": \{"install": "same_target"}},
    "sideload": \{"replaces": \{"upgrade": "same_target"}},
    "suite": \{"replaces": \{"sideload": "any_target"}},
+   "configure": \{"follows": \{"install": "same_target"}},
    "restart": \{"follows": \{"install": "any_target"}}}
   """
 
@@ -30,12 +31,17 @@ fn clashes(backlog: Str) -> Bool {
 }
 
 test clashes {
-  "remove maps, install maps"   => true
-  "remove maps, upgrade maps"   => true
-  "upgrade maps, remove maps"   => true
-  "install maps, sideload maps" => true
-  "upgrade maps, restart"       => true
-  "restart, upgrade maps"       => false
-  "restart, install maps"       => false
-  "remove maps, upgrade mail"   => false
+  "remove maps, install maps"    => true
+  "remove maps, upgrade maps"    => true
+  "upgrade maps, remove maps"    => true
+  "install maps, sideload maps"  => true
+  "upgrade maps, restart"        => true
+  "restart, upgrade maps"        => false
+  "restart, install maps"        => false
+  "remove maps, upgrade mail"    => false
+  "configure maps, remove maps"  => true
+  "remove maps, configure maps"  => true
+  "configure maps, install maps" => false
+  "configure maps, remove mail"  => false
+  "restart, remove maps"         => false
 }

@@ -1,5 +1,6 @@
 // A model of a tablet, which knows nothing of the rules. Whatever is queued, and whenever the
 // tablet checks in, it has to end up as it would have if it had run every command in turn.
+import ./command { Outcome }
 import ./command_type { CommandType, Scope }
 import ./state { Device }
 import ./names
@@ -149,6 +150,9 @@ fn rule(other: Str, scope: Scope) -> Map<names.Name, Scope> {
   rules
 }
 
+// A step that fails may have done its work all the same.
+type Mishap = fails_at_once | fails_at_the_end
+
 type World {
   state: State,
   removal: Removal,
@@ -156,7 +160,9 @@ type World {
   now: Moment = Moment.epoch(),
   sent: Map<Text, Action> = Map(),
   unreported: List<Text> = [],
-  ran: List<Text> = [],
+  mishaps: List<Mishap?> = [],  // for the next steps, in order
+  reported: Map<Text, Outcome> = Map(),
+  took_effect: List<Text> = [],
 }
 
 fn World.new(choices: Choices) -> World {
@@ -187,45 +193,91 @@ fn World.send(edit self, action: Action, lifetime: Duration? = none) {
 
 fn World.action(self, id: Str) -> Action { @sent.get(id) else panic("it was sent") }
 
-// The tablet runs up to `count` of the steps that it has, and checks in.
+fn World.attempt(edit self, id: Str) -> Outcome {
+  if @state.command(id).content.expires_at is some(deadline) and @now >= deadline {
+    return :expired
+  }
+
+  mishap = if @mishaps.is_empty() { none } else { @mishaps.remove(0) }
+  if mishap != :fails_at_once {
+    @tablet.run(id, @action(id))
+    @took_effect.push(id)
+  }
+
+  if mishap is none { :ran } else { :failed }
+}
+
+// The tablet attempts up to `count` of the steps that it has, and checks in.
 fn World.check_in(edit self, count: Size) {
   done = copy @unreported.first_items(count)
   left = copy @unreported[done.size..]
-  for id in done { @tablet.run(id, @action(id)) }
-  @ran.extend(done)
+  outcomes = done.map(id => @attempt(id))
+  for at, id in done {
+    expect not @reported.has(id)
+    @reported[id] = outcomes[at]
+  }
 
   @unreported = @change("device:tablet", (state, tx) => {
-    report = Report { outcome: :ran, detail: none, at: tx.now }
-    for id in done { expect record(edit state, "tablet", id, report) is none }
+    for at, id in done {
+      report = Report { outcome: outcomes[at], detail: none, at: tx.now }
+      expect record(edit state, "tablet", id, report) is none
+    }
+
     next_steps(edit state, "tablet", tx.now)
   })
 
   if not left.is_empty() { expect @unreported == left }
 }
 
+// An absorbed command shares the luck of the step that was handed over in its place, if one was.
+fn World.counts_as_run(self, id: Str) -> Bool {
+  :absorbed(absorption) = @state.command(id).status else return @took_effect.has(id)
+  @took_effect.has(absorption.by) or not @reported.has(absorption.by)
+}
+
 fn World.finish_and_compare(edit self) {
   @check_in(0)
   while not @unreported.is_empty() { @check_in(@unreported.size) }
+  @check_statuses()
+  @check_barriers()
 
   var expected = Tablet { removal_wipes_settings: @removal.wipes }
+  for id, action in @sent {
+    if @counts_as_run(id) { expected.run(id, action) }
+  }
+
+  @compare(expected)
+}
+
+fn World.check_statuses(self) {
+  for id, _ in @sent {
+    command = @state.command(id)
+    match command.status {
+      :queued | :delivered(_) => panic("every command is settled")
+      :reported(_, report) => expect @reported.get(id) == report.outcome
+      :expired => expect not @reported.has(id) and command.content.expires_at is not none
+      :absorbed(absorption) => {
+        expect not @reported.has(id)
+        expect @state.command(absorption.by).status is :reported(_, _) | :absorbed(_)
+      }
+    }
+  }
+}
+
+// Nothing was moved or combined across a barrier.
+fn World.check_barriers(self) {
   var resets_before = Map<Text, Int>(), reset_count = 0
   for id, action in @sent {
     resets_before[id] = reset_count
     if action is :reset { reset_count += 1 }
-    status = @state.command(id).status_name()
-    expect status is :ran | :expired | :absorbed
-    expect @ran.count(other => other == id) == if status is :ran { 1 } else { 0 }
-    if status is not :expired { expected.run(id, action) }
   }
 
-  @compare(expected)
-
-  // Nothing was moved or combined across a barrier.
-  expect @ran.map(id => (resets_before.get(id) else -1, @sent.get(id) == :reset)).is_sorted()
+  expect @reported
+    .map((id, _) => (resets_before.get(id) else -1, @action(id) is :reset))
+    .is_sorted()
   for id, _ in @sent {
     :absorbed(absorption) = @state.command(id).status else continue
     expect resets_before.get(absorption.by) == resets_before.get(id)
-    expect @state.command(absorption.by).status_name() is :ran | :absorbed
   }
 }
 
@@ -256,7 +308,7 @@ fn World.rules_let_it_find(self, id: Str, app: App) -> Bool {
     if other > id and action == :install(app) { may_find = true }
     if action != :remove(app) { continue }
     status = @state.command(other).status
-    if other > id and @removal.wipes and @ran.has(other) { return false }
+    if other > id and @removal.wipes and @took_effect.has(other) { return false }
     if status is :absorbed(absorption) and other < id < absorption.by { may_find = true }
   }
 
@@ -264,7 +316,13 @@ fn World.rules_let_it_find(self, id: Str, app: App) -> Bool {
 }
 
 type Few = Int where 0 <= it <= 3
-type Event = send(Action) | send_brief(Action) | send_run(List<Action>) | check_in(Few)
+
+type Event =
+  | send(Action)
+  | send_brief(Action)
+  | send_run(List<Action>)
+  | check_in(Few)
+  | mishap(Mishap?)
 
 test "a tablet ends up as if it had run every command" (choices: Choices, events: List<Event>) {
   var world = World(choices)
@@ -274,6 +332,7 @@ test "a tablet ends up as if it had run every command" (choices: Choices, events
       :send_brief(action) => world.send(action, 4s)
       :send_run(actions) => for action in actions.first_items(10) { world.send(action) }
       :check_in(count) => world.check_in(count)
+      :mishap(mishap) => world.mishaps.push(mishap)
     }
   }
 
@@ -340,5 +399,29 @@ test "so it does with upgrades, which stand in for installs" {
   last = each(Action.wifi, Action.backup)
   for backlog in backlogs_of(about_maps + [:upgrade(:maps)], 4) {
     world.try_backlog(first, backlog + [last])
+  }
+}
+
+test "so it does if a step fails, whether or not it had done its work" {
+  set_time_limit(120s)
+  var world = World(Choices { repeats_replace: true, removal: each(Removal.all) })
+  world.mishaps = List<Mishap?>.filled(each(0..4), none) + [some(each(Mishap.all))]
+  for backlog in backlogs_of(about_maps, 3) { world.try_backlog(:install(:maps), backlog) }
+}
+
+test "so it does if a step expires after it was delivered" {
+  set_time_limit(120s)
+  start = World(Choices { repeats_replace: true, removal: each(Removal.all) })
+  (brief_at, later_count) = (each(0..3), each(0, 2))
+  for backlog in backlogs_of(about_maps, 3) {
+    var world = copy start
+    for at, action in backlog {
+      world.send(action, if at == brief_at { some(1m) } else { none })
+    }
+
+    world.check_in(0)
+    world.now += 1m
+    for action in about_maps.first_items(later_count) { world.send(action) }
+    world.finish_and_compare()
   }
 }

@@ -44,6 +44,8 @@ SPEC.md is a short brief. These are the readings that were chosen, for the owner
 - A type that replaces another, even by way of a third, stands in for it. If an upgrade replaces an
   install, a removal runs after an upgrade as it would after an install, and the two keep their
   order. A command that must follow installs stays behind an earlier upgrade.
+- If two types cancel each other, as a lock and an unlock may, the later command always runs. The
+  service can't know which way the device started out.
 - A command that cancels one type and replaces another still runs if the device was ever handed
   either, or still will be.
 - "Was ever handed" counts commands that failed, and those from before a barrier. So a removal may

@@ -12,6 +12,8 @@ type Action =
   | upgrade(App)
   | remove(App)
   | configure(App)
+  | lock
+  | unlock
   | wifi
   | backup
   | restart
@@ -23,6 +25,8 @@ fn Action.draft(self, expires_at: Moment?) -> Draft {
     :upgrade(app) => ("upgrade", app.name)
     :remove(app) => ("remove", app.name)
     :configure(app) => ("configure", app.name)
+    :lock => ("lock", "")
+    :unlock => ("unlock", "")
     :wifi => ("wifi", "")
     :backup => ("backup", "")
     :restart => ("restart", "")
@@ -33,7 +37,7 @@ fn Action.draft(self, expires_at: Moment?) -> Draft {
 }
 
 // What's on the tablet. `settings` has the ids of the configure commands that are in effect.
-data Contents { apps: Set<App> = Set(), settings: Map<Text, App> = Map() }
+data Contents { apps: Set<App> = Set(), settings: Map<Text, App> = Map(), is_locked: Bool = false }
 
 data Tablet {
   removal_wipes_settings: Bool,
@@ -53,6 +57,8 @@ fn Tablet.run(edit self, id: Str, action: Action) {
       @contents.settings[id] = app
       @configured.add(id)
     }
+    :lock => @contents.is_locked = true
+    :unlock => @contents.is_locked = false
     :reset => @before_resets.push(replace(edit @contents, Contents {}))
     :wifi | :backup | :restart => {}
   }
@@ -138,6 +144,8 @@ fn state_for(choices: Choices) -> State {
   state.types.insert("remove", remove)
   state.types.insert("restart", restart)
   state.types.insert("configure", CommandType { follows: rule("install", :same_target) })
+  state.types.insert("lock", CommandType { cancels: rule("unlock", :any_target) })
+  state.types.insert("unlock", CommandType { cancels: rule("lock", :any_target) })
   state.types.insert("reset", CommandType { is_barrier: true })
   state.types.insert("backup", backup)
   state.types.insert("wifi", CommandType {})
@@ -291,6 +299,7 @@ fn World.compare(self, expected: Tablet) {
   expect history.size == expected_history.size
   for at, contents in history {
     expect contents.apps == expected_history[at].apps
+    expect contents.is_locked == expected_history[at].is_locked
     expect expected_history[at].settings.all((id, _) => contents.settings.has(id))
     for id, app in contents.settings {
       expect expected_history[at].settings.has(id) or @rules_let_it_find(id, app)
@@ -400,6 +409,13 @@ test "so it does with upgrades, which stand in for installs" {
   for backlog in backlogs_of(about_maps + [:upgrade(:maps)], 4) {
     world.try_backlog(first, backlog + [last])
   }
+}
+
+test "so it does with a lock and an unlock, which cancel each other" {
+  var world = World(Choices {})
+  world.mishaps = [each(none, some(Mishap.fails_at_once))]
+  first: Action? = each(none, some(:lock), some(:unlock))
+  for backlog in backlogs_of([:lock, :unlock], each(1..=4)) { world.try_backlog(first, backlog) }
 }
 
 test "so it does if a step fails, whether or not it had done its work" {

@@ -192,6 +192,18 @@ test "so does a command that cancels the installs of any app" {
   })
 }
 
+test "of a lock and an unlock that cancel each other, the later one runs" {
+  with_server(() => {
+    (ann, tablet) = set_up()
+    define_type("lock", `{}`)
+    define_type("unlock", `{"cancels":{"lock":"any_target"}}`)
+    define_type("lock", `{"cancels":{"unlock":"any_target"}}`)
+    (unlock, lock) = (send(ann, "unlock"), send(ann, "lock"))
+    expect run_steps(tablet) == "lock"
+    expect ann.get("/commands/{unlock}").text_at("absorbed_by") == lock
+  })
+}
+
 test "a command is moved behind those that it must follow, but not across a barrier" {
   with_server(() => {
     (ann, tablet) = set_up()

@@ -40,6 +40,9 @@ pub fn Entry.undoes(self, other: Entry) -> Bool {
   @cancels(other) or @matches(@relations.undoes, other)
 }
 
+// Whether it may have work to do on the device, whatever else is queued.
+pub fn Entry.matters_alone(self) -> Bool { @undoes_delivered or @relations.is_toggle }
+
 // Which commands of that type this one undoes.
 pub fn Entry.undo_scope(self, type_number: Size) -> Scope? { @relations.undoes[type_number] }
 

@@ -16,6 +16,9 @@ pub data Relations {
   undoes: Scopes,        // other types whose effect it would take away
   stays_behind: Scopes,  // earlier commands that it mustn't pass
   stays_ahead: Scopes,   // later commands that mustn't pass it
+  // Whether a type that it cancels also cancels it, as with a lock and an unlock. Neither is then
+  // just an undo, since the device may have started out either way.
+  is_toggle: Bool,
 }
 
 // The type whose rule names another.
@@ -83,7 +86,9 @@ pub fn Rulebook.relations_of(self, name: Str) -> Relations {
 
   var stays_behind = merged(stays_ahead, follows)
   @add_stand_ins(edit stays_behind)
-  Relations { replaces, cancels, follows, undoes, stays_behind, stays_ahead }
+
+  is_toggle = @cancelers[own].any(link => cancels[link.type_number] is not none)
+  Relations { replaces, cancels, follows, undoes, stays_behind, stays_ahead, is_toggle }
 }
 
 fn Rulebook.numbered(self, rules: Rules) -> Scopes {

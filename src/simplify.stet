@@ -103,7 +103,7 @@ fn spent_on(entries: [Entry], fates: [Fate], at: Int) -> Int? {
       and has_nothing_to_do(entries, fates, at)
   }
 
-  if entries[at].undoes_delivered { return none }
+  if entries[at].matters_alone() { return none }
 
   var last_canceled: Int? = none
   for earlier in 0..at {
@@ -128,7 +128,7 @@ spec fn is_allowed(entries: [Entry], fates: [Fate], at: Int) -> Bool {
 }
 
 spec fn has_nothing_to_do(entries: [Entry], fates: [Fate], at: Int) -> Bool {
-  not entries[at].undoes_delivered and every earlier in 0..at {
+  not entries[at].matters_alone() and every earlier in 0..at {
     not (fates[earlier] is :replaced(by) and by == at)
       and not (fates[earlier] is :runs and entries[at].undoes(entries[earlier]))
   }

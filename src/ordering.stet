@@ -9,26 +9,54 @@ pub fn run_order(entries: [Entry]) -> List<Int>? {
   claim if result is some(order) {
     order.size == entries.size
       and (every at in order { 0 <= at < entries.size })
-      and every i in 0..order.size {
-        every j in 0..i { order[i] != order[j] }
-      }
+      and (every at in 0..entries.size { order.has(at) })
+      and has_no_repeats(order)
   }
 
-  // None comes before one that it must follow.
+  claim if result is some(order) { keeps_rules(entries, order) }
+  claim if result is some(order) { passes_only_the_waiting(entries, order) }
+
+  // An old removal never lands after a newer install, nor an old install after a newer removal.
   claim if result is some(order) {
     every i in 0..order.size {
-      every j in 0..i { not entries[order[j]].follows(entries[order[i]]) }
+      every j in 0..i {
+        if entries[order[i]].overrides(entries[order[j]])
+            or entries[order[j]].overrides(entries[order[i]]) {
+          order[j] < order[i]
+        }
+      }
     }
   }
 
-  var leaders = List.filled_by(entries.size, at => leaders_of(entries, at))
-  var clashes = List.filled_by(entries.size, at => earlier_clashes_of(entries, at))
+  // It gives up only if some entries wait for each other.
+  claim if result is none {
+    any is_placed: List<Bool> { is_deadlocked(entries, is_placed) }
+  }
+
+  var blockers = List.filled_by(entries.size, at => blockers_of(entries, at))
   var is_placed = List.filled(entries.size, false), order = List<Int>()
   while order.size < entries.size {
+    invariant is_placed.size == entries.size and is_placed.count_of(true) == order.size
     invariant every i in 0..order.size { 0 <= order[i] < entries.size and is_placed[order[i]] }
-    invariant every i in 0..order.size { is_ready(entries, is_placed, order[i]) }
+    invariant every at in 0..entries.size {
+      if is_placed[at] { order.has(at) }
+    }
 
-    next = try choose(entries, edit leaders, edit clashes, is_placed)
+    invariant every i in 0..order.size { is_ready(entries, is_placed, order[i]) }
+    invariant keeps_rules(entries, order) and has_no_repeats(order)
+    invariant passes_only_the_waiting(entries, order)
+
+    // An entry that has been passed waits for one that hadn't gone by then.
+    invariant every i in 0..order.size {
+      every at in 0..order[i] {
+        if not is_placed[at] {
+          not is_ready(entries, is_placed, at)
+            or waits_for_one_of(entries, at, order, i, order.size)
+        }
+      }
+    }
+
+    next = try choose(entries, edit blockers, is_placed)
     is_placed[next] = true
     order.push(next)
   }
@@ -37,45 +65,38 @@ pub fn run_order(entries: [Entry]) -> List<Int>? {
 }
 
 // Returns the first entry that nothing holds back.
-fn choose(
-  entries: [Entry],
-  edit leaders: List<List<Int>>,
-  edit clashes: List<List<Int>>,
-  is_placed: [Bool],
-) -> Int? {
-  require is_placed.size == entries.size, leaders.size == entries.size
-  proved require knows_leaders(entries, leaders, is_placed)
-  claim leaders.size == entries.size and knows_leaders(entries, leaders, is_placed)
+fn choose(entries: [Entry], edit blockers: List<List<Int>>, is_placed: [Bool]) -> Int? {
+  require is_placed.size == entries.size, blockers.size == entries.size
+  proved require knows_blockers(entries, blockers, is_placed)
+  claim blockers.size == entries.size and knows_blockers(entries, blockers, is_placed)
   claim if result is some(at) {
     0 <= at < entries.size and not is_placed[at] and is_ready(entries, is_placed, at)
   }
 
+  claim every at in 0..(result else entries.size) {
+    is_placed[at] or not is_ready(entries, is_placed, at)
+  }
+
   for at in 0..entries.size {
-    if is_placed[at] or is_held(edit leaders[at], is_placed) { continue }
-    if not is_held(edit clashes[at], is_placed) { return at }
+    if not is_placed[at] and not is_held(edit blockers[at], is_placed) { return at }
   }
 
   none
 }
 
-fn leaders_of(entries: [Entry], at: Int) -> List<Int> {
+fn blockers_of(entries: [Entry], at: Int) -> List<Int> {
   require 0 <= at < entries.size
+  claim every other in result { 0 <= other < entries.size and waits_for(entries, at, other) }
   claim every other in 0..entries.size {
-    if entries[at].follows(entries[other]) { result.has(other) }
+    if waits_for(entries, at, other) { result.has(other) }
   }
 
   var found = List<Int>()
   for other in 0..entries.size {
-    if entries[at].follows(entries[other]) { found.push(other) }
-  }
-
-  found
-}
-
-fn earlier_clashes_of(entries: [Entry], at: Int) -> List<Int> {
-  var found = List<Int>()
-  for earlier in 0..at {
-    if entries[at].clashes_with(entries[earlier]) { found.push(earlier) }
+    if entries[at].follows(entries[other])
+        or (other < at and entries[at].clashes_with(entries[other])) {
+      found.push(other)
+    }
   }
 
   found
@@ -84,6 +105,8 @@ fn earlier_clashes_of(entries: [Entry], at: Int) -> List<Int> {
 // Forgets the blockers that it finds placed, so that no later call looks at them again.
 fn is_held(edit blockers: List<Int>, is_placed: [Bool]) -> Bool {
   claim result == not blockers.is_empty()
+  claim if blockers.last() is some(at) { 0 <= at < is_placed.size and not is_placed[at] }
+  claim every at in blockers { (old blockers).has(at) }
   claim every at in 0..is_placed.size {
     if (old blockers).has(at) { is_placed[at] or blockers.has(at) }
   }
@@ -96,17 +119,57 @@ fn is_held(edit blockers: List<Int>, is_placed: [Bool]) -> Bool {
   false
 }
 
-// Each entry that another must follow has been placed, or is still on that one's list.
-spec fn knows_leaders(entries: [Entry], leaders: [List<Int>], is_placed: [Bool]) -> Bool {
-  every at in 0..entries.size {
-    every other in 0..entries.size {
-      if entries[at].follows(entries[other]) { is_placed[other] or leaders[at].has(other) }
+// An entry waits for any that it must follow, and for the earlier ones that it clashes with.
+pub spec fn waits_for(entries: [Entry], at: Int, other: Int) -> Bool {
+  entries[at].follows(entries[other]) or (other < at and entries[at].clashes_with(entries[other]))
+}
+
+pub spec fn has_no_repeats(order: [Int]) -> Bool {
+  every i in 0..order.size {
+    every j in 0..i { order[i] != order[j] }
+  }
+}
+
+// None comes before one that it waits for.
+pub spec fn keeps_rules(entries: [Entry], order: [Int]) -> Bool {
+  every i in 0..order.size {
+    every j in 0..i { not waits_for(entries, order[j], order[i]) }
+  }
+}
+
+// Otherwise they keep the order that they were queued in: an entry is passed by a later one only
+// while it's still waiting for another.
+pub spec fn passes_only_the_waiting(entries: [Entry], order: [Int]) -> Bool {
+  every i in 0..order.size {
+    every j in 0..i {
+      if order[j] > order[i] { waits_for_one_of(entries, order[i], order, j, i) }
     }
+  }
+}
+
+pub spec fn waits_for_one_of(entries: [Entry], at: Int, order: [Int], from: Int, to: Int) -> Bool {
+  any k in from..to { waits_for(entries, at, order[k]) }
+}
+
+// Some entries are left, and each of them waits for one that's left.
+spec fn is_deadlocked(entries: [Entry], is_placed: [Bool]) -> Bool {
+  is_placed.size == entries.size
+    and is_placed.has(false)
+    and every at in 0..entries.size { is_placed[at] or not is_ready(entries, is_placed, at) }
+}
+
+// An entry's list has only those that it waits for, and all of them that haven't been placed.
+spec fn knows_blockers(entries: [Entry], blockers: [List<Int>], is_placed: [Bool]) -> Bool {
+  every at in 0..entries.size {
+    (every other in blockers[at] { 0 <= other < entries.size and waits_for(entries, at, other) })
+      and every other in 0..entries.size {
+        if waits_for(entries, at, other) { is_placed[other] or blockers[at].has(other) }
+      }
   }
 }
 
 spec fn is_ready(entries: [Entry], is_placed: [Bool], at: Int) -> Bool {
   every other in 0..entries.size {
-    if entries[at].follows(entries[other]) { is_placed[other] }
+    if waits_for(entries, at, other) { is_placed[other] }
   }
 }

@@ -18,9 +18,18 @@ pub fn fates_of(entries: [Entry]) -> List<Fate> {
   // No command loses one that it must follow, unless it must follow the absorber too.
   claim every at in 0..entries.size { strands_none(entries, result, at) }
 
-  // The backlog does get shorter.
-  claim every at in 0..entries.size {
-    if result[at] is :runs { has_reason_to_run(entries, result, at) }
+  // The backlog does get shorter: all that may be absorbed is, and so is an undo with nothing to
+  // do.
+  claim every at in 0..entries.size { is_absorbed_unless_needed(entries, result, at) }
+  claim every at in 0..entries.size { is_spent_unless_busy(entries, result, at) }
+
+  // The specification's example: an install and its removal both vanish.
+  claim every removal in 0..entries.size {
+    every install in 0..removal {
+      if is_lone_pair(entries, install, removal) {
+        result[install] == :canceled(removal) and result[removal] == :spent(install)
+      }
+    }
   }
 
   // This goes from the newest to the oldest, so that a command that's absorbed takes no others with
@@ -31,16 +40,15 @@ pub fn fates_of(entries: [Entry]) -> List<Fate> {
       is_allowed(entries, fates, done) and fates[done] is not :spent(_)
     }
 
-    invariant every done in at..entries.size {
-      if fates[done] is :runs { has_reason_to_run(entries, fates, done) }
-    }
-
+    invariant every done in at..entries.size { is_absorbed_unless_needed(entries, fates, done) }
     invariant every done in at..entries.size { strands_none(entries, fates, done) }
 
     fates[at] = fate_at(entries, fates, at)
   }
 
   for at in 0..entries.size {
+    invariant every done in 0..at { is_spent_unless_busy(entries, fates, done) }
+
     if spent_on(entries, fates, at) is some(canceled) { fates[at] = :spent(canceled) }
   }
 
@@ -50,10 +58,9 @@ pub fn fates_of(entries: [Entry]) -> List<Fate> {
 // The fates of the later entries have been decided.
 fn fate_at(entries: [Entry], fates: [Fate], at: Int) -> Fate {
   require fates.size == entries.size, 0 <= at < entries.size
+  proved require every later in at + 1..fates.size { fates[later] is not :spent(_) }
   claim match result {
-    :runs => (every later in at + 1..entries.size {
-      not (fates[later] is :runs and entries[later].overrides(entries[at]))
-    }) or has_follower(entries, fates, at)
+    :runs => true
     :replaced(by) =>
       at < by < entries.size and fates[by] is :runs and entries[by].replaces(entries[at])
     :canceled(by) =>
@@ -61,7 +68,12 @@ fn fate_at(entries: [Entry], fates: [Fate], at: Int) -> Fate {
     :spent(_) => false
   }
 
-  claim if result is :replaced(by) | :canceled(by) { followers_move_on(entries, fates, at, by) }
+  claim if result is :replaced(by) | :canceled(by) { not is_needed(entries, fates, at, by) }
+  claim every by in at + 1..entries.size {
+    if is_first_overrider(entries, fates, at, by) and not is_needed(entries, fates, at, by) {
+      is_absorbed_by(result, by)
+    }
+  }
 
   for later in at + 1..entries.size {
     if fates[later] is not :runs or not entries[later].overrides(entries[at]) { continue }
@@ -76,11 +88,8 @@ fn fate_at(entries: [Entry], fates: [Fate], at: Int) -> Fate {
 // command that must follow both, as a restart may, runs after the later one in any case.
 fn is_needed_until(entries: [Entry], fates: [Fate], at: Int, later: Int) -> Bool {
   require fates.size == entries.size, 0 <= at < later < entries.size
-  claim if result {
-    has_follower(entries, fates, at)
-  } else {
-    followers_move_on(entries, fates, at, later)
-  }
+  proved require every between in at + 1..later { fates[between] is not :spent(_) }
+  claim result == is_needed(entries, fates, at, later)
 
   for between in at + 1..later {
     follower = entries[between]
@@ -97,16 +106,16 @@ fn is_needed_until(entries: [Entry], fates: [Fate], at: Int, later: Int) -> Bool
 // Returns the last entry that this one canceled, unless this one still has work to do.
 fn spent_on(entries: [Entry], fates: [Fate], at: Int) -> Int? {
   require fates.size == entries.size, 0 <= at < entries.size
-  claim if result is some(canceled) {
-    0 <= canceled < at
-      and fates[canceled] == :canceled(at)
-      and has_nothing_to_do(entries, fates, at)
-  }
+  claim (result is not none) == (cancels_some(fates, at) and has_nothing_to_do(entries, fates, at))
+  claim if result is some(canceled) { 0 <= canceled < at and fates[canceled] == :canceled(at) }
 
   if entries[at].matters_alone() { return none }
 
   var last_canceled: Int? = none
   for earlier in 0..at {
+    invariant (last_canceled is not none)
+      == any done in 0..earlier { fates[done] is :canceled(by) and by == at }
+
     if fates[earlier] == :replaced(at) { return none }
     if fates[earlier] is :runs and entries[at].undoes(entries[earlier]) { return none }
     if fates[earlier] == :canceled(at) { last_canceled = earlier }
@@ -116,49 +125,86 @@ fn spent_on(entries: [Entry], fates: [Fate], at: Int) -> Int? {
 }
 
 // An absorbed entry names another, and a rule relates the two. One that replaces another runs.
-spec fn is_allowed(entries: [Entry], fates: [Fate], at: Int) -> Bool {
+pub spec fn is_allowed(entries: [Entry], fates: [Fate], at: Int) -> Bool {
   match fates[at] {
     :runs => true
     :replaced(by) =>
-      at < by < entries.size and entries[by].replaces(entries[at]) and fates[by] is :runs
-    :canceled(by) =>
-      at < by < entries.size and entries[by].cancels(entries[at]) and fates[by] is :runs | :spent(_)
+      at < by < fates.size and entries[by].replaces(entries[at]) and fates[by] is :runs
+    :canceled(by) => at < by < fates.size and entries[by].cancels(entries[at]) and stands(fates[by])
     :spent(by) => 0 <= by < at and fates[by] is :canceled(canceler) and canceler == at
   }
 }
 
-spec fn has_nothing_to_do(entries: [Entry], fates: [Fate], at: Int) -> Bool {
+pub spec fn has_nothing_to_do(entries: [Entry], fates: [Fate], at: Int) -> Bool {
   not entries[at].matters_alone() and every earlier in 0..at {
     not (fates[earlier] is :replaced(by) and by == at)
       and not (fates[earlier] is :runs and entries[at].undoes(entries[earlier]))
   }
 }
 
-spec fn strands_none(entries: [Entry], fates: [Fate], at: Int) -> Bool {
-  if fates[at] is :replaced(by) | :canceled(by) {
-    followers_move_on(entries, fates, at, by)
+// No later entry has replaced or canceled it.
+spec fn stands(fate: Fate) -> Bool { fate is :runs | :spent(_) }
+
+spec fn is_absorbed_by(fate: Fate, absorber: Int) -> Bool {
+  fate is :replaced(by) | :canceled(by) and by == absorber
+}
+
+spec fn cancels_some(fates: [Fate], at: Int) -> Bool {
+  any earlier in 0..at { fates[earlier] is :canceled(by) and by == at }
+}
+
+spec fn is_spent_unless_busy(entries: [Entry], fates: [Fate], at: Int) -> Bool {
+  if cancels_some(fates, at) and has_nothing_to_do(entries, fates, at) {
+    fates[at] is :spent(_)
   } else {
     true
   }
 }
 
-spec fn followers_move_on(entries: [Entry], fates: [Fate], at: Int, by: Int) -> Bool {
-  every between in at + 1..by {
-    if fates[between] is :runs and entries[between].follows(entries[at]) {
-      entries[between].follows(entries[by])
+// An entry between the two must follow the first, and needn't follow the second.
+spec fn is_needed(entries: [Entry], fates: [Fate], at: Int, by: Int) -> Bool {
+  any between in at + 1..by {
+    stands(fates[between])
+      and entries[between].follows(entries[at])
+      and not entries[between].follows(entries[by])
+  }
+}
+
+spec fn strands_none(entries: [Entry], fates: [Fate], at: Int) -> Bool {
+  if fates[at] is :replaced(by) | :canceled(by) {
+    not is_needed(entries, fates, at, by)
+  } else {
+    true
+  }
+}
+
+spec fn is_first_overrider(entries: [Entry], fates: [Fate], at: Int, by: Int) -> Bool {
+  stands(fates[by]) and entries[by].overrides(entries[at]) and every between in at + 1..by {
+    not (stands(fates[between]) and entries[between].overrides(entries[at]))
+  }
+}
+
+spec fn is_absorbed_unless_needed(entries: [Entry], fates: [Fate], at: Int) -> Bool {
+  every by in at + 1..fates.size {
+    if is_first_overrider(entries, fates, at, by) and not is_needed(entries, fates, at, by) {
+      is_absorbed_by(fates[at], by)
     }
   }
 }
 
-spec fn has_follower(entries: [Entry], fates: [Fate], at: Int) -> Bool {
-  any later in at + 1..entries.size {
-    entries[later].follows(entries[at]) and fates[later] is :runs | :spent(_)
-  }
-}
-
-// No later entry that runs replaces or cancels this one, or else a later one must follow it.
-spec fn has_reason_to_run(entries: [Entry], fates: [Fate], at: Int) -> Bool {
-  has_follower(entries, fates, at) or every later in at + 1..entries.size {
-    not (fates[later] is :runs and entries[later].overrides(entries[at]))
-  }
+// The removal cancels the install, and the rest of the backlog has no bearing on either.
+spec fn is_lone_pair(entries: [Entry], install: Int, removal: Int) -> Bool {
+  entries[removal].cancels(entries[install])
+    and not entries[removal].replaces(entries[install])
+    and not entries[removal].matters_alone()
+    and (every earlier in 0..removal {
+      earlier == install
+        or not (entries[removal].undoes(entries[earlier])
+          or entries[removal].replaces(entries[earlier]))
+    })
+    and (every between in install + 1..removal {
+      not entries[between].overrides(entries[install])
+        and not entries[between].follows(entries[install])
+    })
+    and every later in removal + 1..entries.size { not entries[later].overrides(entries[removal]) }
 }

@@ -5,6 +5,7 @@ import ./command { Absorption, AbsorptionReason, Command, Content, Delivery, Rep
 import ./entry { Described, Entry }
 import ./plan { Plan }
 import ./rulebook { Rulebook }
+import ./simplify
 import ./state { State }
 
 // A check-in compares every pair of queued commands, and other writers wait for it.
@@ -99,6 +100,7 @@ data Queued { id: Text, content: Content }
 fn hand_over(edit state: State, device: Str, now: Moment) {
   claim only_settles_queued(old state, state)
   claim absorbs_within_batches(old state, state)
+  claim absorbs_by_rules(old state, state)
 
   // The background job may be late, as after a restart.
   for id in state.ids_with_status(device, :queued) { expire_if_due(edit state, id, now) }
@@ -112,37 +114,68 @@ fn hand_over(edit state: State, device: Str, now: Moment) {
   // What's planned may cancel out entirely, and then it's the turn of the commands behind it.
   var start = 0
   while start < queued.size {
-    batch = first_batch(queued[start..])
-    planned = plan.plan_for(entries_for(state, book, device, batch))
-    carry_out(edit state, batch, planned, now)
+    invariant 0 <= start <= queued.size and are_queued(state, queued[start..])
+    invariant identical(state.types, (old state).types)
+    invariant only_settles_queued(old state, state)
+    invariant absorbs_within_batches(old state, state)
+    invariant absorbs_by_rules(old state, state)
+
+    planned = settle(edit state, book, device, first_batch(queued[start..]), now)
     if not planned.steps.is_empty() { return }
     start += planned.fates.size
   }
 }
 
 fn first_batch(queued: [Queued]) -> [Queued] {
+  require not queued.is_empty()
+  claim 1 <= result.size <= queued.size and identical(result, queued[..result.size])
+  claim every it in result { it.content.batch() == result[0].content.batch() }
+
   end = queued.find_where(it => it.content.batch() != queued[0].content.batch())
   queued[..end else queued.size]
 }
 
-fn carry_out(edit state: State, batch: [Queued], planned: Plan, now: Moment) {
-  claim every id: Text {
-    if batch.any(it => it.id == id) {
-      is_same_or_settled((old state).commands.row(id), state.commands.row(id))
-    } else {
-      state.commands.row(id) == (old state).commands.row(id)
+// Absorbs or delivers each of the batch's commands that the plan covers.
+fn settle(edit state: State, book: Rulebook, device: Str, batch: [Queued], now: Moment) -> Plan {
+  proved require are_queued(state, batch) and is_up_to_date(book, state)
+  proved require every it in batch { it.content.batch() == batch[0].content.batch() }
+  claim result.fates.size <= batch.size
+  claim changes_only(old state, state, batch, result.fates.size)
+  claim only_settles_queued(old state, state)
+  claim absorbs_within_batches(old state, state)
+  claim absorbs_by_rules(old state, state)
+
+  entries = entries_for(state, book, device, batch)
+  planned = plan.plan_for(entries)
+  carry_out(edit state, batch, planned, now)
+  prove every at in 0..planned.fates.size {
+    if state.commands.row(batch[at].id) is some(command)
+        and command.status is :absorbed(absorption) {
+      state.allows(batch[at].id, command.content, absorption)
     }
+  } by {
+    prove simplify.is_allowed(entries, planned.fates, at)
   }
 
-  claim every id: Text {
-    if batch.any(it => it.id == id)
-        and state.commands.row(id)?.status is some(:absorbed(absorption)) {
-      state.commands.row(id) == (old state).commands.row(id)
-        or batch.any(it => it.id == absorption.by)
-    }
-  }
+  planned
+}
+
+fn carry_out(edit state: State, batch: [Queued], planned: Plan, now: Moment) {
+  proved require are_queued(state, batch)
+  proved require planned.fates.size <= batch.size and planned.lists_those_that_run()
+  claim changes_only(old state, state, batch, planned.fates.size)
+  claim every at in 0..planned.fates.size { is_as_planned(state, batch, planned, at) }
 
   for at, fate in planned.fates {
+    invariant changes_only(old state, state, batch, planned.fates.size)
+    invariant every i in 0..batch.size {
+      state.commands.row(batch[i].id)?.content == batch[i].content
+    }
+
+    invariant every done in 0..at {
+      planned.fates[done] is :runs or is_as_planned(state, batch, planned, done)
+    }
+
     match fate {
       :runs => {}
       :replaced(by) => absorb(edit state, batch[at].id, batch[by].id, :replaced, now)
@@ -152,6 +185,19 @@ fn carry_out(edit state: State, batch: [Queued], planned: Plan, now: Moment) {
   }
 
   for position, at in planned.steps {
+    invariant changes_only(old state, state, batch, planned.fates.size)
+    invariant every i in 0..batch.size {
+      state.commands.row(batch[i].id)?.content == batch[i].content
+    }
+
+    invariant every done in 0..planned.fates.size {
+      planned.fates[done] is :runs or is_as_planned(state, batch, planned, done)
+    }
+
+    invariant every done in 0..position {
+      is_as_planned(state, batch, planned, planned.steps[done])
+    }
+
     set_status(edit state, batch[at].id, :delivered(Delivery { at: now, position }))
   }
 }
@@ -161,6 +207,16 @@ fn absorb(edit state: State, id: Str, by: Str, reason: AbsorptionReason, now: Mo
 }
 
 fn entries_for(state: State, book: Rulebook, device: Str, batch: [Queued]) -> List<Entry> {
+  proved require is_up_to_date(book, state)
+  claim result.size == batch.size
+  claim every a in 0..batch.size {
+    every b in 0..batch.size {
+      result[a].replaces(result[b]) == state.says(batch[a].content, :replaces, batch[b].content)
+        and result[a].cancels(result[b]) == state.says(batch[a].content, :cancels, batch[b].content)
+        and result[a].follows(result[b]) == state.says(batch[a].content, :follows, batch[b].content)
+    }
+  }
+
   commands =
     batch.map(it => Described { type_name: it.content.type_name, target: it.content.target })
   var entries = entry.entries_of(commands, book)
@@ -206,4 +262,50 @@ spec fn absorbs_within_batches(before: State, after: State) -> Bool {
           and absorber.content.batch() == command.content.batch())
     }
   }
+}
+
+spec fn absorbs_by_rules(before: State, after: State) -> Bool {
+  every id: Text {
+    if after.commands.row(id) is some(command) and command.status is :absorbed(absorption) {
+      after.commands.row(id) == before.commands.row(id)
+        or after.allows(id, command.content, absorption)
+    }
+  }
+}
+
+spec fn is_up_to_date(book: Rulebook, state: State) -> Bool {
+  every name: Text { identical(book.definitions.get(name), state.types.row(name)) }
+}
+
+// They're stored as queued, and are listed oldest first.
+spec fn are_queued(state: State, queued: [Queued]) -> Bool {
+  every at in 0..queued.size {
+    state.commands.row(queued[at].id) is some(command)
+      and command.status is :queued
+      and command.content == queued[at].content
+      and every earlier in 0..at { queued[earlier].id < queued[at].id }
+  }
+}
+
+// No command has changed but the batch's first `count`.
+spec fn changes_only(before: State, after: State, batch: [Queued], count: Int) -> Bool {
+  every id: Text {
+    after.commands.row(id) == before.commands.row(id) or any at in 0..count { batch[at].id == id }
+  }
+}
+
+spec fn is_as_planned(state: State, batch: [Queued], planned: Plan, at: Int) -> Bool {
+  command = state.commands.row(batch[at].id) else return false
+  command.content == batch[at].content and match (planned.fates[at], command.status) {
+    (:runs, :delivered(delivery)) =>
+      0 <= delivery.position < planned.steps.size and planned.steps[delivery.position] == at
+    (:replaced(by), :absorbed(absorption)) => names(absorption, batch, by, :replaced)
+    (:canceled(by), :absorbed(absorption)) => names(absorption, batch, by, :canceled)
+    (:spent(by), :absorbed(absorption)) => names(absorption, batch, by, :nothing_left_to_undo)
+    else => false
+  }
+}
+
+spec fn names(absorption: Absorption, batch: [Queued], by: Int, reason: AbsorptionReason) -> Bool {
+  0 <= by < batch.size and absorption.by == batch[by].id and absorption.reason == reason
 }

@@ -26,3 +26,17 @@ pub CommandType is Json { is_barrier as "barrier" }
 pub fn CommandType.named_types(self) -> List<Name> {
   @replaces.keys() + @cancels.keys() + @follows.keys()
 }
+
+pub type Verb = replaces | cancels | follows
+
+// Whether the definition says that a command of this type replaces, cancels or follows another.
+// This is what the rules and claims go by. The code that they check mustn't call it.
+pub fn CommandType.says(self, verb: Verb, target: Str, other_type: Str, other_target: Str) -> Bool {
+  scope = match verb {
+    :replaces => @replaces.get(other_type)
+    :cancels => @cancels.get(other_type)
+    :follows => @follows.get(other_type)
+  }
+
+  scope == :any_target or (scope == :same_target and target == other_target)
+}

@@ -1,5 +1,5 @@
 // A queued command as the rules see it, and how the rules relate two of them.
-import ./command_type { Scope }
+import ./command_type { Scope, Verb }
 import ./numbering { Numbering }
 import ./rulebook { Relations, Rulebook, Scopes }
 
@@ -16,8 +16,23 @@ pub type Entry {
 pub data Described { type_name: Text, target: Text }
 
 pub fn entries_of(commands: [Described], book: Rulebook) -> List<Entry> {
+  claim result.size == commands.size
+
+  // The entries relate just as the definitions say that their commands do.
+  claim every a in 0..commands.size {
+    every b in 0..commands.size {
+      result[a].replaces(result[b]) == says(book, commands[a], :replaces, commands[b])
+        and result[a].cancels(result[b]) == says(book, commands[a], :cancels, commands[b])
+        and result[a].follows(result[b]) == says(book, commands[a], :follows, commands[b])
+    }
+  }
+
   var known = Map<Text, Frozen<Relations>>(), targets = Numbering(), entries = List<Entry>()
-  for Described { type_name, target } in commands {
+  for at, Described { type_name, target } in commands {
+    invariant entries.size == at
+    invariant every name, relations in known { book.is_defined_as(name, relations) }
+    invariant every done in 0..at { entries[done].is_for(commands[done], book, targets) }
+
     relations = known.get_or_insert_by(type_name, () => Frozen.of(book.relations_of(type_name)))
     type_number = book.number_of(type_name)
     entries.push(Entry { type_number, target_number: targets.add(target), relations })
@@ -53,4 +68,15 @@ pub fn Entry.clashes_with(self, earlier: Entry) -> Bool {
   is_implied = @matches(@relations.stays_behind, earlier)
     or earlier.matches(earlier.relations.stays_ahead, self)
   is_implied and not earlier.follows(self)
+}
+
+pub spec fn says(book: Rulebook, a: Described, verb: Verb, b: Described) -> Bool {
+  book.definitions.get(a.type_name) is some(definition)
+    and definition.says(verb, a.target, b.type_name, b.target)
+}
+
+spec fn Entry.is_for(self, command: Described, book: Rulebook, targets: Numbering) -> Bool {
+  book.types.numbers.get(command.type_name) == @type_number
+    and targets.numbers.get(command.target) == @target_number
+    and book.is_defined_as(command.type_name, @relations)
 }

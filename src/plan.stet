@@ -11,11 +11,16 @@ pub data Plan { fates: List<Fate>, steps: List<Int> }
 // backup, which follows a newer install. The plan then stops short of an entry that brings that
 // about, just as if the device had checked in before it was queued.
 pub fn plan_for(entries: [Entry]) -> Plan {
+  claim result.is_sound(entries)
+  claim entries.is_empty() or not result.fates.is_empty()
+
   if plan_for_all(entries) is some(whole) { return whole }
 
   var plan = plan_for_all(entries[..1]) else panic("no type follows itself")
   var too_many = entries.size
   while plan.fates.size + 1 < too_many {
+    invariant plan.is_sound(entries) and plan.fates.size >= 1
+
     size = (plan.fates.size + too_many) / 2
     if plan_for_all(entries[..size]) is some(longer) { plan = longer } else { too_many = size }
   }
@@ -24,12 +29,40 @@ pub fn plan_for(entries: [Entry]) -> Plan {
 }
 
 fn plan_for_all(entries: [Entry]) -> Plan? {
+  claim if result is some(plan) { plan.fates.size == entries.size and plan.is_sound(entries) }
+
   fates = simplify.fates_of(entries)
   var running = List<Int>()
   for at, fate in fates {
+    invariant every done in 0..at {
+      if fates[done] is :runs { running.has(done) }
+    }
+
+    invariant every done in running { 0 <= done < at and fates[done] is :runs }
+    invariant every i in 0..running.size {
+      every j in 0..i { running[j] < running[i] }
+    }
+
     if fate is :runs { running.push(at) }
   }
 
   order = try ordering.run_order(running.map(at => copy entries[at]))
-  Plan { fates, steps: order.map(next => running[next]) }
+  steps = order.map(next => running[next])
+  prove every next in 0..running.size { steps.has(running[next]) } by { prove order.has(next) }
+
+  Plan { fates, steps }
+}
+
+pub spec fn Plan.is_sound(self, entries: [Entry]) -> Bool {
+  @fates.size <= entries.size
+    and (every at in 0..@fates.size { simplify.is_allowed(entries, @fates, at) })
+    and @lists_those_that_run()
+}
+
+pub spec fn Plan.lists_those_that_run(self) -> Bool {
+  (every at in @steps { 0 <= at < @fates.size and @fates[at] is :runs })
+    and (every at in 0..@fates.size {
+      if @fates[at] is :runs { @steps.has(at) }
+    })
+    and ordering.has_no_repeats(@steps)
 }

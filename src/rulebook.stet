@@ -32,6 +32,8 @@ pub type Rulebook {
 }
 
 pub fn Rulebook.new(take definitions: Map<Text, CommandType>) -> Rulebook {
+  claim identical(result.definitions, old definitions)
+
   var types = Numbering()
   for name, _ in definitions { _ = types.add(name) }
   var replacers = List.filled(types.texts.size, List<Link>()), cancelers = copy replacers
@@ -57,6 +59,8 @@ fn number_in(types: Numbering, name: Str) -> Size {
 pub fn Rulebook.number_of(self, name: Str) -> Size { number_in(@types, name) }
 
 pub fn Rulebook.relations_of(self, name: Str) -> Relations {
+  claim @is_defined_as(name, result)
+
   definition = @definitions.get(name) else panic("types are never removed")
   own = @number_of(name)
   replaces = @numbered(definition.replaces)
@@ -92,8 +96,17 @@ pub fn Rulebook.relations_of(self, name: Str) -> Relations {
 }
 
 fn Rulebook.numbered(self, rules: Rules) -> Scopes {
+  claim @is_numbered_as(rules, result)
+
   var scopes = List<Scope?>.filled(@types.texts.size, none)
-  for name, scope in rules { scopes[@number_of(name)] = scope }
+  for name, scope in rules {
+    invariant scopes.size == @types.texts.size and every number, text in @types.texts {
+      scopes[number] == if _rest.has(text) { none } else { rules.get(text) }
+    }
+
+    scopes[@number_of(name)] = scope
+  }
+
   scopes
 }
 
@@ -118,4 +131,16 @@ fn merged(a: Scopes, b: Scopes) -> Scopes { List.filled_by(a.size, at => wider(a
 
 fn wider(a: Scope?, b: Scope?) -> Scope? {
   if a is none or b == :any_target { b } else { a }
+}
+
+pub spec fn Rulebook.is_defined_as(self, name: Str, relations: Relations) -> Bool {
+  @definitions.get(name) is some(definition)
+    and @is_numbered_as(definition.replaces, relations.replaces)
+    and @is_numbered_as(definition.cancels, relations.cancels)
+    and @is_numbered_as(definition.follows, relations.follows)
+}
+
+pub spec fn Rulebook.is_numbered_as(self, rules: Rules, scopes: [Scope?]) -> Bool {
+  scopes.size == @types.texts.size
+    and every number in 0..scopes.size { scopes[number] == rules.get(@types.texts[number]) }
 }

@@ -3,8 +3,8 @@ import error
 import server/saved_state { Tx }
 import server/store
 import ./access
-import ./command { Command, Status, StatusName }
-import ./command_type { CommandType }
+import ./command { Absorption, Command, Content, Status, StatusName }
+import ./command_type { CommandType, Verb }
 
 pub data Device { token_hash: Text, barrier_count: Int = 0 }
 pub data StaffMember { token_hash: Text }
@@ -81,6 +81,26 @@ pub fn State.was_ever_delivered(self, device: Str, type_name: Str, target: Str?)
   }
 }
 
+// Whether the stored definition of a's type says that a replaces, cancels or follows b.
+pub fn State.says(self, a: Content, verb: Verb, b: Content) -> Bool {
+  @types.get(a.type_name) is some(definition)
+    and definition.says(verb, a.target, b.type_name, b.target)
+}
+
+// Whether a stored rule allows this absorption, for the reason given, and the absorber did its
+// part.
+pub fn State.allows(self, id: Str, content: Content, absorption: Absorption) -> Bool {
+  absorber = @commands.get(absorption.by) else return false
+  match (absorption.reason, absorber.status) {
+    (:replaced, :delivered(_)) => id < absorption.by and @says(absorber.content, :replaces, content)
+    (:canceled, :delivered(_) | :absorbed(Absorption { reason: :nothing_left_to_undo, .. })) =>
+      id < absorption.by and @says(absorber.content, :cancels, content)
+    (:nothing_left_to_undo, :absorbed(Absorption { reason: :canceled, by, .. })) =>
+      by == id and absorption.by < id and @says(content, :cancels, absorber.content)
+    else => false
+  }
+}
+
 pub type TokenHolder = device(Text) | staff_member(Text)
 
 pub fn State.holder_of(self, token_hash: Str) -> TokenHolder? {
@@ -154,12 +174,17 @@ pub State is saved_state.Stored {
     )
     proved require kept_batches
 
-    absorbed_by_another = commands.all_changes(before.commands, (id, _, now) => {
-      some(:absorbed(absorption)) = now?.status else return true
-      absorption.by != id
+    absorbed_by_rule = commands.all_changes(before.commands, (id, _, now) => {
+      command = now else return true
+      :absorbed(absorption) = command.status else return true
+      after.allows(id, command.content, absorption)
     })
 
-    tx.guard_rule("no command absorbs itself", absorbed_by_another)
+    kept_definitions = tx.keeps_rule(
+      "a command is absorbed only by another, as a stored rule allows",
+      absorbed_by_rule,
+    )
+    proved require kept_definitions
 
     // These two make a command's stretch mean what it says.
     counts_only_grow = devices.all_changes(before.devices, (_, was, now) => {

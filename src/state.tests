@@ -1,6 +1,7 @@
 // These tests break each rule in `State.rules` on purpose. The routes never do, so nothing else
 // would notice if a rule were weakened or removed.
-import ./command { Absorption, Content, Delivery, Report }
+import json
+import ./command { AbsorptionReason, Delivery, Report }
 
 fn is_allowed(before: State, user_id: Str, make_edit: fn(edit State)) -> Bool {
   var after = copy before, tx = saved_state.fake_tx(user_id, Moment.epoch())
@@ -113,20 +114,87 @@ test "a queued command expires when its time is up, and only then" {
   expect not is_allowed(before, "device:tablet", state => set_status(edit state, "1", delivered()))
 }
 
-fn absorbed_by(id: Str) -> Status {
-  :absorbed(Absorption { by: id, reason: :replaced, at: Moment.epoch() })
+fn absorbed_by(id: Str, reason: AbsorptionReason = :replaced) -> Status {
+  :absorbed(Absorption { by: id, reason, at: Moment.epoch() })
+}
+
+fn define(edit state: State, name: Str, definition: Str) {
+  state.types.put(name, json.decode<CommandType>(definition))
+}
+
+// Whether one check-in may absorb the first command, and deliver the second in its place.
+fn may_replace(before: State, id: Str, by: Str) -> Bool {
+  is_allowed(before, "device:tablet", state => {
+    set_status(edit state, by, delivered())
+    set_status(edit state, id, absorbed_by(by))
+  })
 }
 
 test "a command is absorbed only by another that's queued on its side of every barrier" {
-  expect may_move(:queued, absorbed_by("2"))
-  expect not may_move(:queued, absorbed_by(each("1", "3", "4", "5")))
-  expect not may_move(delivered(), absorbed_by("2"))
-  expect not staff_may(state => set_status(edit state, "3", absorbed_by("2")))
-
+  // These go further than the catalog would, so that no absorption here lacks a rule.
   var before = with_backlog()
-  _ = before.commands.update("2", it => {
-    if each(true, false) { it.content.device = "phone" } else { it.status = delivered() }
-  })
+  define(edit before, "restart", `{"replaces":{"restart":"any_target","reset":"any_target"}}`)
+  define(edit before, "reset", `{"barrier":true,"replaces":{"restart":"any_target"}}`)
+  expect may_replace(before, "1", "2")
+  expect not may_replace(before, "1", each("1", "3", "4", "5"))
+  expect not may_replace(before, "3", each("2", "4"))
 
-  expect not is_allowed(before, "", state => set_status(edit state, "1", absorbed_by("2")))
+  var changed = copy before
+  match each(0..3) {
+    0 => set_status(edit changed, "1", delivered())
+    1 => set_status(edit changed, "2", delivered())
+    else => _ = changed.commands.update("2", it => { it.content.device = "phone" })
+  }
+
+  expect not is_allowed(changed, each("device:tablet", "device:phone"), state => {
+    set_status(edit state, "2", delivered())
+    set_status(edit state, "1", absorbed_by("2"))
+  })
+}
+
+// Commands 1 and 2 become "install maps" and a removal, whose type has this definition.
+fn with_removal(definition: Str, target: Str = "maps") -> State {
+  var state = with_backlog()
+  define(edit state, "install", `{}`)
+  define(edit state, "remove", definition)
+  for (id, type_name, app) in [("1", "install", "maps"), ("2", "remove", target)] {
+    _ = state.commands.update(id, it => {
+      it.content.type_name = type_name
+      it.content.target = app
+    })
+  }
+
+  state
+}
+
+fn may_settle(before: State, install: Status, removal: Status) -> Bool {
+  is_allowed(before, "device:tablet", state => {
+    set_status(edit state, "1", install)
+    set_status(edit state, "2", removal)
+  })
+}
+
+const replacing = `{"replaces":{"install":"same_target"}}`
+const canceling = `{"cancels":{"install":"same_target"}}`
+
+test "a command is replaced only by a later one that's delivered, as a stored rule allows" {
+  expect may_replace(with_removal(replacing), "1", "2")
+  expect may_replace(with_removal(`{"replaces":{"install":"any_target"}}`, "mail"), "1", "2")
+  expect not may_replace(with_removal(replacing, "mail"), "1", "2")
+  expect not may_replace(with_removal(each(`{}`, canceling)), "1", "2")
+  expect not may_settle(with_removal(replacing), absorbed_by("2"), :queued)
+
+  var backwards = with_removal(`{}`)
+  define(edit backwards, "install", `{"replaces":{"remove":"any_target"}}`)
+  expect not may_replace(backwards, "1", "2") and not may_replace(backwards, "2", "1")
+}
+
+test "a command is canceled only as a stored rule allows, and an undo vanishes only with it" {
+  (canceled, spent) = (absorbed_by("2", :canceled), absorbed_by("1", :nothing_left_to_undo))
+  removal = each(delivered(), spent)
+  expect may_settle(with_removal(canceling), canceled, removal)
+  expect not may_settle(with_removal(canceling, "mail"), canceled, removal)
+  expect not may_settle(with_removal(replacing), canceled, removal)
+  expect not may_settle(with_removal(canceling), canceled, :queued)
+  expect not may_settle(with_removal(canceling), each(:queued, delivered()), spent)
 }

@@ -1,8 +1,11 @@
 // The changes to a device's backlog. Each runs inside one change to the store.
 import error
 import server/saved_state { Tx }
-import ./command { Absorption, AbsorptionReason, Command, Content, Delivery, Report, Status }
+import ./command {
+  Absorption, AbsorptionReason, Command, Content, Delivery, Report, Status, StatusName,
+}
 import ./entry { Described, Entry }
+import ./handover
 import ./plan { Plan }
 import ./rulebook { Rulebook }
 import ./simplify
@@ -82,6 +85,11 @@ pub fn record(edit state: State, device: Str, id: Str, report: Report) -> Refusa
 // Returns the ids of the steps that the device should take now, in order. The reply to a check-in
 // can be lost, so they're the same steps until it has reported on them all.
 pub fn next_steps(edit state: State, device: Str, now: Moment) -> List<Text> {
+  claim handover.waits_at_barriers(old state, state)
+
+  // A device that's given no steps has none waiting.
+  claim if result.is_empty() { has_none(state, device, :queued) }
+
   if state.ids_with_status(device, :delivered).is_empty() { hand_over(edit state, device, now) }
 
   var steps = state.ids_with_status(device, :delivered).map(id => {
@@ -98,6 +106,9 @@ data Queued { id: Text, content: Content }
 // Delivers the commands before the next barrier, or that barrier alone if it comes first. Those
 // further on are left as they are, since a command that would absorb another may yet expire.
 fn hand_over(edit state: State, device: Str, now: Moment) {
+  proved require has_none(state, device, :delivered)
+  claim handover.waits_at_barriers(old state, state)
+  claim if has_none(state, device, :delivered) { has_none(state, device, :queued) }
   claim only_settles_queued(old state, state)
   claim absorbs_within_batches(old state, state)
   claim absorbs_by_rules(old state, state)
@@ -105,9 +116,7 @@ fn hand_over(edit state: State, device: Str, now: Moment) {
   // The background job may be late, as after a restart.
   for id in state.ids_with_status(device, :queued) { expire_if_due(edit state, id, now) }
 
-  queued = state.ids_with_status(device, :queued)
-    .map(id => Queued { id, content: state.command(id).content })
-
+  queued = queue_of(state, device)
   if queued.is_empty() { return }
   book = Rulebook(state.types.all().to_map())
 
@@ -115,22 +124,42 @@ fn hand_over(edit state: State, device: Str, now: Moment) {
   var start = 0
   while start < queued.size {
     invariant 0 <= start <= queued.size and are_queued(state, queued[start..])
+    invariant lists_all_queued(state, device, queued[start..])
+      and has_none(state, device, :delivered)
+    invariant every id: Text { not handover.is_handed_over(old state, state, id) }
     invariant identical(state.types, (old state).types)
     invariant only_settles_queued(old state, state)
     invariant absorbs_within_batches(old state, state)
     invariant absorbs_by_rules(old state, state)
 
     planned = settle(edit state, book, device, first_batch(queued[start..]), now)
-    if not planned.steps.is_empty() { return }
+    if not planned.steps.is_empty() {
+      prove has_status(state, device, queued[start + planned.steps[0]].id, :delivered)
+      return
+    }
+
     start += planned.fates.size
   }
+}
+
+fn queue_of(state: State, device: Str) -> List<Queued> {
+  claim are_queued(state, result) and lists_all_queued(state, device, result)
+
+  var queued = state.ids_with_status(device, :queued)
+    .map(id => Queued { id, content: state.command(id).content })
+
+  // Ids should be in this order already. Sorting spares the barriers from depending on that.
+  queued.sort_by(it => it.content.turn())
+  queued
 }
 
 fn first_batch(queued: [Queued]) -> [Queued] {
   require not queued.is_empty()
   claim 1 <= result.size <= queued.size and identical(result, queued[..result.size])
   claim every it in result { it.content.batch() == result[0].content.batch() }
+  claim if queued[0].content.is_barrier { result.size == 1 }
 
+  if queued[0].content.is_barrier { return queued[..1] }
   end = queued.find_where(it => it.content.batch() != queued[0].content.batch())
   queued[..end else queued.size]
 }
@@ -141,6 +170,8 @@ fn settle(edit state: State, book: Rulebook, device: Str, batch: [Queued], now: 
   proved require every it in batch { it.content.batch() == batch[0].content.batch() }
   claim result.fates.size <= batch.size
   claim changes_only(old state, state, batch, result.fates.size)
+  claim every at in 0..result.fates.size { is_as_planned(state, batch, result, at) }
+  claim result.lists_those_that_run()
   claim only_settles_queued(old state, state)
   claim absorbs_within_batches(old state, state)
   claim absorbs_by_rules(old state, state)
@@ -277,14 +308,37 @@ spec fn is_up_to_date(book: Rulebook, state: State) -> Bool {
   every name: Text { identical(book.definitions.get(name), state.types.row(name)) }
 }
 
-// They're stored as queued, and are listed oldest first.
+// They're stored as queued, and are listed by their turns, and then oldest first.
 spec fn are_queued(state: State, queued: [Queued]) -> Bool {
   every at in 0..queued.size {
     state.commands.row(queued[at].id) is some(command)
       and command.status is :queued
       and command.content == queued[at].content
-      and every earlier in 0..at { queued[earlier].id < queued[at].id }
+      and every earlier in 0..at { is_ahead_of(queued[earlier], queued[at]) }
   }
+}
+
+spec fn is_ahead_of(a: Queued, b: Queued) -> Bool {
+  a.content.turn() < b.content.turn() or (a.content.turn() == b.content.turn() and a.id < b.id)
+}
+
+// The list has all of the device's queued commands, and no other device's.
+spec fn lists_all_queued(state: State, device: Str, queued: [Queued]) -> Bool {
+  (every it in queued { it.content.device == device }) and every id: Text {
+    if has_status(state, device, id, :queued) {
+      any it in queued { it.id == id }
+    }
+  }
+}
+
+pub spec fn has_status(state: State, device: Str, id: Str, status: StatusName) -> Bool {
+  state.commands.row(id) is some(command)
+    and command.content.device == device
+    and command.status_name() == status
+}
+
+spec fn has_none(state: State, device: Str, status: StatusName) -> Bool {
+  every id: Text { not has_status(state, device, id, status) }
 }
 
 // No command has changed but the batch's first `count`.

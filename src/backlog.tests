@@ -235,6 +235,7 @@ fn World.check_in(edit self, count: Size) {
   })
 
   if not left.is_empty() { expect @unreported == left }
+  if @unreported.any(id => @action(id) is :reset) { expect @unreported.size == 1 }
 }
 
 // An absorbed command shares the luck of the step that was handed over in its place, if one was.

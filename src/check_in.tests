@@ -45,6 +45,18 @@ test "a barrier is handed over alone, between the commands on either side" {
   })
 }
 
+test "nothing passes a barrier, or a step before one, until the device has reported on it" {
+  with_server(() => {
+    (ann, tablet) = set_up()
+    ids = ["install maps", "install mail", "reset", "restart"].map(command => send(ann, command))
+    _ = tablet.post("/check-in", `{}`)
+    expect steps_in(report(tablet, ids[1], "ran")) == ["install maps"]
+    expect steps_in(report(tablet, ids[0], "failed")) == ["reset"]
+    expect steps_in(tablet.post("/check-in", `{}`)) == ["reset"] and status_of(ids[3]) == "queued"
+    expect steps_in(report(tablet, ids[2], "failed")) == ["restart"]
+  })
+}
+
 test "a result may be repeated, but not changed, early or for another device" {
   with_server(() => {
     (ann, tablet) = set_up()

@@ -19,6 +19,10 @@ pub data Content {
 // Commands are combined, reordered and handed over only with others of the same batch.
 pub fn Content.batch(self) -> (Str, Int, Bool) { (@device, @stretch, @is_barrier) }
 
+// Of two commands for one device, the one with the lower turn is queued before a barrier, or is a
+// barrier, that the other has to wait for.
+pub fn Content.turn(self) -> (Int, Bool) { (@stretch, @is_barrier) }
+
 pub fn Content.has_expired(self, now: Moment) -> Bool {
   @expires_at is some(deadline) and deadline <= now
 }

@@ -5,6 +5,7 @@ import server/store
 import ./access
 import ./command { Absorption, Command, Content, Status, StatusName }
 import ./command_type { CommandType, Verb }
+import ./handover
 
 pub data Device { token_hash: Text, barrier_count: Int = 0 }
 pub data StaffMember { token_hash: Text }
@@ -67,6 +68,14 @@ pub fn State.ids_with_status(self, device: Str, status: StatusName) -> List<Text
     @commands.row(id) is some(command)
       and command.status_name() == status
       and command.content.device == device
+  }
+
+  claim every id: Text {
+    if @commands.row(id) is some(command)
+        and command.status_name() == status
+        and command.content.device == device {
+      result.has(id)
+    }
   }
 
   @commands.all_with_key(it => it.device_status, (device, status.name)).keys()
@@ -205,6 +214,11 @@ pub State is saved_state.Stored {
     kept_stretches =
       tx.keeps_rule("a barrier ends its stretch", counts_only_grow and in_latest_stretch)
     proved require kept_stretches
+
+    // Only tests skip the proof, since package.stet lets no route do so.
+    if not tx.skips_proof {
+      proved require handover.waits_at_barriers(before, after)
+    }
   }
 }
 

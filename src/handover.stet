@@ -1,0 +1,40 @@
+// What has to be true of the steps that one change hands over. These compare every two commands,
+// which is too slow to do at each change, so `State.rules` has them proved and never runs them.
+import ./command { Command }
+import ./state { State }
+
+pub spec fn is_handed_over(before: State, after: State, id: Str) -> Bool {
+  before.commands.row(id)?.status == some(:queued)
+    and after.commands.row(id)?.status is some(:delivered(_))
+}
+
+// No step is moved across a barrier.
+pub spec fn waits_at_barriers(before: State, after: State) -> Bool {
+  every id: Text {
+    every other_id: Text {
+      if is_handed_over(before, after, id)
+          and other_id != id
+          and after.commands.row(id) is some(step)
+          and after.commands.row(other_id) is some(other)
+          and other.content.device == step.content.device {
+        match other.status {
+          :queued => not is_across_a_barrier(other, step)
+          :delivered(_) => is_handed_over(before, after, other_id) and may_go_together(other, step)
+          :reported(_, _) | :expired | :absorbed(_) => true
+        }
+      }
+    }
+  }
+}
+
+// The first was queued before the second, and either one is a barrier or there's one between them.
+pub spec fn is_across_a_barrier(first: Command, second: Command) -> Bool {
+  first.content.stretch < second.content.stretch
+    or (first.content.stretch == second.content.stretch
+      and second.content.is_barrier
+      and not first.content.is_barrier)
+}
+
+pub spec fn may_go_together(a: Command, b: Command) -> Bool {
+  a.content.stretch == b.content.stretch and not a.content.is_barrier and not b.content.is_barrier
+}

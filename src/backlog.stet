@@ -86,19 +86,30 @@ pub fn record(edit state: State, device: Str, id: Str, report: Report) -> Refusa
 // can be lost, so they're the same steps until it has reported on them all.
 pub fn next_steps(edit state: State, device: Str, now: Moment) -> List<Text> {
   claim handover.waits_at_barriers(old state, state)
+  claim handover.keeps_order(old state, state)
+
+  // They're just this device's unreported steps, in the order that was saved with them.
+  claim every id: Text { result.has(id) == has_status(state, device, id, :delivered) }
+  claim every i in 0..result.size {
+    every j in 0..i {
+      handover.position_of(state, result[j]) <= handover.position_of(state, result[i])
+    }
+  }
 
   // A device that's given no steps has none waiting.
   claim if result.is_empty() { has_none(state, device, :queued) }
 
   if state.ids_with_status(device, :delivered).is_empty() { hand_over(edit state, device, now) }
 
-  var steps = state.ids_with_status(device, :delivered).map(id => {
-    delivery = state.command(id).delivery() else panic("a delivered command has a delivery")
-    (delivery.position, copy id)
-  })
+  var steps = state.ids_with_status(device, :delivered)
+  steps.sort_by(id => position_in(state, id))
+  steps
+}
 
-  steps.sort()
-  steps.map(((_, id)) => copy id)
+fn position_in(state: State, id: Str) -> Int {
+  claim result == handover.position_of(state, id)
+
+  state.command(id).delivery()?.position else panic("a delivered command has a delivery")
 }
 
 data Queued { id: Text, content: Content }
@@ -108,6 +119,7 @@ data Queued { id: Text, content: Content }
 fn hand_over(edit state: State, device: Str, now: Moment) {
   proved require has_none(state, device, :delivered)
   claim handover.waits_at_barriers(old state, state)
+  claim handover.keeps_order(old state, state)
   claim if has_none(state, device, :delivered) { has_none(state, device, :queued) }
   claim only_settles_queued(old state, state)
   claim absorbs_within_batches(old state, state)
@@ -172,6 +184,7 @@ fn settle(edit state: State, book: Rulebook, device: Str, batch: [Queued], now: 
   claim changes_only(old state, state, batch, result.fates.size)
   claim every at in 0..result.fates.size { is_as_planned(state, batch, result, at) }
   claim result.lists_those_that_run()
+  claim handover.keeps_order(old state, state)
   claim only_settles_queued(old state, state)
   claim absorbs_within_batches(old state, state)
   claim absorbs_by_rules(old state, state)

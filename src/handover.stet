@@ -1,6 +1,6 @@
 // What has to be true of the steps that one change hands over. These compare every two commands,
 // which is too slow to do at each change, so `State.rules` has them proved and never runs them.
-import ./command { Command }
+import ./command { Command, Content }
 import ./state { State }
 
 pub spec fn is_handed_over(before: State, after: State, id: Str) -> Bool {
@@ -37,4 +37,34 @@ pub spec fn is_across_a_barrier(first: Command, second: Command) -> Bool {
 
 pub spec fn may_go_together(a: Command, b: Command) -> Bool {
   a.content.stretch == b.content.stretch and not a.content.is_barrier and not b.content.is_barrier
+}
+
+// Steps come in the order that the stored definitions ask for.
+pub spec fn keeps_order(before: State, after: State) -> Bool {
+  every id: Text {
+    every other_id: Text {
+      if is_handed_over(before, after, id)
+          and is_handed_over(before, after, other_id)
+          and other_id != id
+          and after.commands.row(id) is some(step)
+          and after.commands.row(other_id) is some(other)
+          and other.content.device == step.content.device
+          and (after.says(step.content, :follows, other.content)
+            or (other_id < id and either_overrides(after, step.content, other.content))) {
+        position_of(after, other_id) < position_of(after, id)
+      }
+    }
+  }
+}
+
+pub spec fn either_overrides(state: State, a: Content, b: Content) -> Bool {
+  state.says(a, :replaces, b)
+    or state.says(a, :cancels, b)
+    or state.says(b, :replaces, a)
+    or state.says(b, :cancels, a)
+}
+
+pub spec fn position_of(state: State, id: Str) -> Int {
+  command = state.commands.row(id) else return -1
+  command.delivery()?.position else -1
 }

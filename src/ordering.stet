@@ -16,6 +16,11 @@ pub fn run_order(entries: [Entry]) -> List<Int>? {
   claim if result is some(order) { keeps_rules(entries, order) }
   claim if result is some(order) { passes_only_the_waiting(entries, order) }
 
+  // So only `follows` ever moves an entry.
+  claim if is_in_order(entries) {
+    result is some(order) and every i in 0..order.size { order[i] == i }
+  }
+
   // An old removal never lands after a newer install, nor an old install after a newer removal.
   claim if result is some(order) {
     every i in 0..order.size {
@@ -44,6 +49,11 @@ pub fn run_order(entries: [Entry]) -> List<Int>? {
 
     invariant every i in 0..order.size { is_ready(entries, is_placed, order[i]) }
     invariant keeps_rules(entries, order) and has_no_repeats(order)
+    invariant if is_in_order(entries) {
+      (every i in 0..order.size { order[i] == i })
+        and every at in 0..entries.size { is_placed[at] == (at < order.size) }
+    }
+
     invariant passes_only_the_waiting(entries, order)
 
     // An entry that has been passed waits for one that hadn't gone by then.
@@ -56,6 +66,7 @@ pub fn run_order(entries: [Entry]) -> List<Int>? {
       }
     }
 
+    prove if is_in_order(entries) { is_ready(entries, is_placed, order.size) }
     next = try choose(entries, edit blockers, is_placed)
     is_placed[next] = true
     order.push(next)
@@ -117,6 +128,13 @@ fn is_held(edit blockers: List<Int>, is_placed: [Bool]) -> Bool {
   }
 
   false
+}
+
+// No entry has to follow itself or a later one.
+pub spec fn is_in_order(entries: [Entry]) -> Bool {
+  every at in 0..entries.size {
+    every later in at..entries.size { not entries[at].follows(entries[later]) }
+  }
 }
 
 // An entry waits for any that it must follow, and for the earlier ones that it clashes with.

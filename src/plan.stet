@@ -13,6 +13,9 @@ pub data Plan { fates: List<Fate>, steps: List<Int> }
 pub fn plan_for(entries: [Entry]) -> Plan {
   claim result.is_sound(entries)
   claim entries.is_empty() or not result.fates.is_empty()
+  claim if ordering.is_in_order(entries) {
+    result.fates.size == entries.size and result.is_oldest_first()
+  }
 
   if plan_for_all(entries) is some(whole) { return whole }
 
@@ -30,6 +33,7 @@ pub fn plan_for(entries: [Entry]) -> Plan {
 
 fn plan_for_all(entries: [Entry]) -> Plan? {
   claim if result is some(plan) { plan.fates.size == entries.size and plan.is_sound(entries) }
+  claim if ordering.is_in_order(entries) { result is some(plan) and plan.is_oldest_first() }
 
   fates = simplify.fates_of(entries)
   var running = List<Int>()
@@ -46,10 +50,14 @@ fn plan_for_all(entries: [Entry]) -> Plan? {
     if fate is :runs { running.push(at) }
   }
 
-  order = try ordering.run_order(running.map(at => copy entries[at]))
+  survivors = running.map(at => copy entries[at])
+  prove if ordering.is_in_order(entries) { ordering.is_in_order(survivors) }
+  order = try ordering.run_order(survivors)
   steps = order.map(next => running[next])
   prove every next in 0..running.size { steps.has(running[next]) } by { prove order.has(next) }
 
+  prove ordering.keeps_rules(entries, steps)
+  prove ordering.passes_only_the_waiting(entries, steps)
   Plan { fates, steps }
 }
 
@@ -57,6 +65,8 @@ pub spec fn Plan.is_sound(self, entries: [Entry]) -> Bool {
   @fates.size <= entries.size
     and (every at in 0..@fates.size { simplify.is_allowed(entries, @fates, at) })
     and @lists_those_that_run()
+    and ordering.keeps_rules(entries, @steps)
+    and ordering.passes_only_the_waiting(entries, @steps)
 }
 
 pub spec fn Plan.lists_those_that_run(self) -> Bool {
@@ -65,4 +75,10 @@ pub spec fn Plan.lists_those_that_run(self) -> Bool {
       if @fates[at] is :runs { @steps.has(at) }
     })
     and ordering.has_no_repeats(@steps)
+}
+
+pub spec fn Plan.is_oldest_first(self) -> Bool {
+  every i in 0..@steps.size {
+    every j in 0..i { @steps[j] < @steps[i] }
+  }
 }

@@ -218,6 +218,7 @@ pub State is saved_state.Stored {
     // Only tests skip the proof, since package.stet lets no route do so.
     if not tx.skips_proof {
       proved require handover.waits_at_barriers(before, after)
+      proved require handover.keeps_order(before, after)
     }
   }
 }

@@ -87,6 +87,7 @@ pub fn record(edit state: State, device: Str, id: Str, report: Report) -> Refusa
 pub fn next_steps(edit state: State, device: Str, now: Moment) -> List<Text> {
   claim handover.waits_at_barriers(old state, state)
   claim handover.keeps_order(old state, state)
+  claim handover.keeps_needed_undos(old state, state)
 
   // They're just this device's unreported steps, in the order that was saved with them.
   claim every id: Text { result.has(id) == has_status(state, device, id, :delivered) }
@@ -120,6 +121,7 @@ fn hand_over(edit state: State, device: Str, now: Moment) {
   proved require has_none(state, device, :delivered)
   claim handover.waits_at_barriers(old state, state)
   claim handover.keeps_order(old state, state)
+  claim handover.keeps_needed_undos(old state, state)
   claim if has_none(state, device, :delivered) { has_none(state, device, :queued) }
   claim only_settles_queued(old state, state)
   claim absorbs_within_batches(old state, state)
@@ -143,6 +145,17 @@ fn hand_over(edit state: State, device: Str, now: Moment) {
     invariant only_settles_queued(old state, state)
     invariant absorbs_within_batches(old state, state)
     invariant absorbs_by_rules(old state, state)
+    invariant handover.keeps_needed_undos(old state, state)
+    invariant every id: Text {
+      if (old state).commands.row(id)?.status == some(:queued)
+          and state.commands.row(id)?.status is some(:absorbed(_)) {
+        any done in 0..start { queued[done].id == id }
+      }
+    }
+
+    invariant every at in 0..queued.size {
+      state.commands.row(queued[at].id)?.content == queued[at].content
+    }
 
     planned = settle(edit state, book, device, first_batch(queued[start..]), now)
     if not planned.steps.is_empty() {
@@ -180,11 +193,13 @@ fn first_batch(queued: [Queued]) -> [Queued] {
 fn settle(edit state: State, book: Rulebook, device: Str, batch: [Queued], now: Moment) -> Plan {
   proved require are_queued(state, batch) and is_up_to_date(book, state)
   proved require every it in batch { it.content.batch() == batch[0].content.batch() }
+  proved require every it in batch { it.content.device == device }
   claim result.fates.size <= batch.size
   claim changes_only(old state, state, batch, result.fates.size)
   claim every at in 0..result.fates.size { is_as_planned(state, batch, result, at) }
   claim result.lists_those_that_run()
   claim handover.keeps_order(old state, state)
+  claim handover.keeps_needed_undos(old state, state)
   claim only_settles_queued(old state, state)
   claim absorbs_within_batches(old state, state)
   claim absorbs_by_rules(old state, state)
@@ -252,7 +267,12 @@ fn absorb(edit state: State, id: Str, by: Str, reason: AbsorptionReason, now: Mo
 
 fn entries_for(state: State, book: Rulebook, device: Str, batch: [Queued]) -> List<Entry> {
   proved require is_up_to_date(book, state)
+  proved require every it in batch { it.content.device == device }
   claim result.size == batch.size
+  claim every at in 0..batch.size {
+    if cancels_delivered(state, batch[at].content) { result[at].undoes_delivered }
+  }
+
   claim every a in 0..batch.size {
     every b in 0..batch.size {
       result[a].replaces(result[b]) == state.says(batch[a].content, :replaces, batch[b].content)
@@ -264,17 +284,65 @@ fn entries_for(state: State, book: Rulebook, device: Str, batch: [Queued]) -> Li
   commands =
     batch.map(it => Described { type_name: it.content.type_name, target: it.content.target })
   var entries = entry.entries_of(commands, book)
-  for type_number, name in book.types.texts {
-    if not state.was_ever_delivered(device, name, none) { continue }
-    for at, edit next in entries {
-      scope = next.undo_scope(type_number) else continue
-      if scope is :any_target or state.was_ever_delivered(device, name, commands[at].target) {
-        next.undoes_delivered = true
-      }
+  handed = types_handed_to(state, book, device)
+  spec unmarked = entries
+  for at in 0..entries.size {
+    invariant entries.size == batch.size
+      and every i in 0..batch.size { entries[i].is_like(unmarked[i]) }
+
+    invariant every done in 0..at {
+      if cancels_delivered(state, batch[done].content) { entries[done].undoes_delivered }
     }
+
+    entries[at].undoes_delivered =
+      undoes_delivered(state, book, handed, batch[at].content, entries[at])
   }
 
   entries
+}
+
+// The numbers of the types that the device has ever been handed.
+fn types_handed_to(state: State, book: Rulebook, device: Str) -> List<Size> {
+  claim has_types_handed_to(state, book, device, result)
+
+  var handed = List<Size>()
+  for number, name in book.types.texts {
+    invariant every id: Text {
+      if state.commands.row(id) is some(command)
+          and command.content.device == device
+          and command.delivery() is not none
+          and book.types.numbers.get(command.content.type_name) is some(done)
+          and done < number {
+        handed.has(done)
+      }
+    }
+
+    if state.was_any_delivered(device, name) { handed.push(number) }
+  }
+
+  handed
+}
+
+fn undoes_delivered(
+  state: State,
+  book: Rulebook,
+  handed: [Size],
+  content: Content,
+  undo: Entry,
+) -> Bool {
+  proved require is_up_to_date(book, state) and undo.has_rules_of(content.type_name, book)
+  proved require has_types_handed_to(state, book, content.device, handed)
+  claim if cancels_delivered(state, content) { result }
+
+  for number in handed {
+    scope = undo.undo_scope(number) else continue
+    if scope is :any_target
+        or state.was_ever_delivered(content.device, book.types.texts[number], content.target) {
+      return true
+    }
+  }
+
+  false
 }
 
 fn set_status(edit state: State, id: Str, status: Status) {
@@ -375,4 +443,24 @@ spec fn is_as_planned(state: State, batch: [Queued], planned: Plan, at: Int) -> 
 
 spec fn names(absorption: Absorption, batch: [Queued], by: Int, reason: AbsorptionReason) -> Bool {
   0 <= by < batch.size and absorption.by == batch[by].id and absorption.reason == reason
+}
+
+spec fn cancels_delivered(state: State, undo: Content) -> Bool {
+  any id: Text {
+    state.commands.row(id) is some(command)
+      and command.content.device == undo.device
+      and command.delivery() is not none
+      and state.says(undo, :cancels, command.content)
+  }
+}
+
+spec fn has_types_handed_to(state: State, book: Rulebook, device: Str, handed: [Size]) -> Bool {
+  every id: Text {
+    if state.commands.row(id) is some(command)
+        and command.content.device == device
+        and command.delivery() is not none
+        and book.types.numbers.get(command.content.type_name) is some(number) {
+      handed.has(number)
+    }
+  }
 }

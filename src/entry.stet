@@ -27,6 +27,8 @@ pub fn entries_of(commands: [Described], book: Rulebook) -> List<Entry> {
     }
   }
 
+  claim every at in 0..commands.size { result[at].has_rules_of(commands[at].type_name, book) }
+
   var known = Map<Text, Frozen<Relations>>(), targets = Numbering(), entries = List<Entry>()
   for at, Described { type_name, target } in commands {
     invariant entries.size == at
@@ -59,7 +61,9 @@ pub fn Entry.undoes(self, other: Entry) -> Bool {
 pub fn Entry.matters_alone(self) -> Bool { @undoes_delivered or @relations.is_toggle }
 
 // Which commands of that type this one undoes.
-pub fn Entry.undo_scope(self, type_number: Size) -> Scope? { @relations.undoes[type_number] }
+pub fn Entry.undo_scope(self, type_number: Size) -> Scope? {
+  rulebook.wider(@relations.cancels[type_number], @relations.undoes[type_number])
+}
 
 // Whether the two have to run in the order that they were queued. An order that the definitions
 // only imply gives way to a `follows` that says otherwise.
@@ -78,5 +82,16 @@ pub spec fn says(book: Rulebook, a: Described, verb: Verb, b: Described) -> Bool
 spec fn Entry.is_for(self, command: Described, book: Rulebook, targets: Numbering) -> Bool {
   book.types.numbers.get(command.type_name) == @type_number
     and targets.numbers.get(command.target) == @target_number
-    and book.is_defined_as(command.type_name, @relations)
+    and @has_rules_of(command.type_name, book)
+}
+
+pub spec fn Entry.has_rules_of(self, type_name: Str, book: Rulebook) -> Bool {
+  book.is_defined_as(type_name, @relations)
+}
+
+// They differ at most in `undoes_delivered`.
+pub spec fn Entry.is_like(self, other: Entry) -> Bool {
+  @type_number == other.type_number
+    and @target_number == other.target_number
+    and identical(@relations, other.relations)
 }

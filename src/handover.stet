@@ -1,6 +1,6 @@
 // What has to be true of the steps that one change hands over. These compare every two commands,
 // which is too slow to do at each change, so `State.rules` has them proved and never runs them.
-import ./command { Command, Content }
+import ./command { Absorption, Command, Content }
 import ./state { State }
 
 pub spec fn is_handed_over(before: State, after: State, id: Str) -> Bool {
@@ -67,4 +67,27 @@ pub spec fn either_overrides(state: State, a: Content, b: Content) -> Bool {
 pub spec fn position_of(state: State, id: Str) -> Int {
   command = state.commands.row(id) else return -1
   command.delivery()?.position else -1
+}
+
+// An undo never vanishes if the device has been handed an earlier command that it cancels, whether
+// in this change or at any time before.
+pub spec fn keeps_needed_undos(before: State, after: State) -> Bool {
+  every id: Text {
+    every other_id: Text {
+      if before.commands.row(id)?.status == some(:queued)
+          and after.commands.row(id) is some(undo)
+          and undo.status is :absorbed(Absorption { reason: :nothing_left_to_undo, .. })
+          and after.commands.row(other_id) is some(other)
+          and other.content.device == undo.content.device
+          and other.delivery() is not none
+          and after.says(undo.content, :cancels, other.content) {
+        is_handed_over(before, after, other_id) and is_queued_later(other_id, other, id, undo)
+      }
+    }
+  }
+}
+
+spec fn is_queued_later(id: Str, command: Command, other_id: Str, other: Command) -> Bool {
+  is_across_a_barrier(other, command)
+    or (command.content.batch() == other.content.batch() and id > other_id)
 }

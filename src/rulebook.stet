@@ -100,6 +100,7 @@ fn Rulebook.numbered(self, rules: Rules) -> Scopes {
 
   var scopes = List<Scope?>.filled(@types.texts.size, none)
   for name, scope in rules {
+    invariant every done, _ in rules { _rest.has(done) or @types.numbers.has(done) }
     invariant scopes.size == @types.texts.size and every number, text in @types.texts {
       scopes[number] == if _rest.has(text) { none } else { rules.get(text) }
     }
@@ -129,7 +130,7 @@ fn Rulebook.add_stand_ins(self, edit scopes: Scopes) {
 
 fn merged(a: Scopes, b: Scopes) -> Scopes { List.filled_by(a.size, at => wider(a[at], b[at])) }
 
-fn wider(a: Scope?, b: Scope?) -> Scope? {
+pub fn wider(a: Scope?, b: Scope?) -> Scope? {
   if a is none or b == :any_target { b } else { a }
 }
 
@@ -141,6 +142,7 @@ pub spec fn Rulebook.is_defined_as(self, name: Str, relations: Relations) -> Boo
 }
 
 pub spec fn Rulebook.is_numbered_as(self, rules: Rules, scopes: [Scope?]) -> Bool {
-  scopes.size == @types.texts.size
+  (every name, _ in rules { @types.numbers.has(name) })
+    and scopes.size == @types.texts.size
     and every number in 0..scopes.size { scopes[number] == rules.get(@types.texts[number]) }
 }

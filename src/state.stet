@@ -81,13 +81,41 @@ pub fn State.ids_with_status(self, device: Str, status: StatusName) -> List<Text
   @commands.all_with_key(it => it.device_status, (device, status.name)).keys()
 }
 
-// A command that failed counts too, since it may have run in part. With no target, any will do.
-pub fn State.was_ever_delivered(self, device: Str, type_name: Str, target: Str?) -> Bool {
-  match target {
-    some(exact) => @commands.count_by(it => it.ever_delivered, (device, type_name, exact)) > 0
-    none =>
-      @commands.all_by(it => it.ever_delivered).under((device, type_name)).limit(1).count() > 0
+// A command that failed counts too, since it may have run in part.
+pub fn State.was_ever_delivered(self, device: Str, type_name: Str, target: Str) -> Bool {
+  claim every id: Text {
+    if @is_delivered_one(id, device, type_name) and @commands.row(id)?.content.target == target {
+      result
+    }
+  } by {
+    prove if @is_delivered_one(id, device, type_name)
+        and @commands.row(id)?.content.target == target {
+      @commands.rows_with(it => it.ever_delivered, (device, type_name, target)).has(id)
+    }
   }
+
+  @commands.count_by(it => it.ever_delivered, (device, type_name, target)) > 0
+}
+
+// The same, for any target.
+pub fn State.was_any_delivered(self, device: Str, type_name: Str) -> Bool {
+  claim every id: Text {
+    if @is_delivered_one(id, device, type_name) { result }
+  }
+
+  not @commands
+    .all_by(it => it.ever_delivered)
+    .under((device, type_name))
+    .limit(1)
+    .keys()
+    .is_empty()
+}
+
+pub spec fn State.is_delivered_one(self, id: Str, device: Str, type_name: Str) -> Bool {
+  @commands.row(id) is some(command)
+    and command.delivery() is not none
+    and command.content.device == device
+    and command.content.type_name == type_name
 }
 
 // Whether the stored definition of a's type says that a replaces, cancels or follows b.
@@ -219,6 +247,7 @@ pub State is saved_state.Stored {
     if not tx.skips_proof {
       proved require handover.waits_at_barriers(before, after)
       proved require handover.keeps_order(before, after)
+      proved require handover.keeps_needed_undos(before, after)
     }
   }
 }

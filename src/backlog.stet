@@ -270,7 +270,9 @@ fn entries_for(state: State, book: Rulebook, device: Str, batch: [Queued]) -> Li
   proved require every it in batch { it.content.device == device }
   claim result.size == batch.size
   claim every at in 0..batch.size {
-    if cancels_delivered(state, batch[at].content) { result[at].undoes_delivered }
+    if cancels_earlier(result, at) and cancels_delivered(state, batch[at].content) {
+      result[at].undoes_delivered
+    }
   }
 
   claim every a in 0..batch.size {
@@ -291,9 +293,13 @@ fn entries_for(state: State, book: Rulebook, device: Str, batch: [Queued]) -> Li
       and every i in 0..batch.size { entries[i].is_like(unmarked[i]) }
 
     invariant every done in 0..at {
-      if cancels_delivered(state, batch[done].content) { entries[done].undoes_delivered }
+      if cancels_earlier(unmarked, done) and cancels_delivered(state, batch[done].content) {
+        entries[done].undoes_delivered
+      }
     }
 
+    // The lookups are slow, and matter only to a command that might vanish with what it cancels.
+    if not entries[..at].any(earlier => entries[at].cancels(earlier)) { continue }
     entries[at].undoes_delivered =
       undoes_delivered(state, book, handed, batch[at].content, entries[at])
   }
@@ -443,6 +449,10 @@ spec fn is_as_planned(state: State, batch: [Queued], planned: Plan, at: Int) -> 
 
 spec fn names(absorption: Absorption, batch: [Queued], by: Int, reason: AbsorptionReason) -> Bool {
   0 <= by < batch.size and absorption.by == batch[by].id and absorption.reason == reason
+}
+
+spec fn cancels_earlier(entries: [Entry], at: Int) -> Bool {
+  any earlier in 0..at { entries[at].cancels(entries[earlier]) }
 }
 
 spec fn cancels_delivered(state: State, undo: Content) -> Bool {

@@ -9,7 +9,8 @@ pub type Entry {
   type_number: Size,
   target_number: Size,
   relations: Frozen<Relations>,
-  // Whether the device has ever been handed a command that this one undoes.
+  // Whether the device has ever been handed a command that this one undoes. It's looked up only if
+  // this one cancels an earlier entry.
   pub undoes_delivered: Bool = false,
 }
 

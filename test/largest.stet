@@ -84,6 +84,31 @@ fn fill_backlog(administrator: web.Client) {
   }
 }
 
+// The last command here can't be ordered with the rest, so the check-in has to search for the most
+// that can. It runs after the first backlog, so every lookup of earlier deliveries has work to do.
+fn check_conflict(administrator: web.Client, tablet: web.Client) {
+  define(administrator, "install", `{}`)
+  define(administrator, "backup", `{"follows":{"install":"any_target"}}`)
+  define(
+    administrator,
+    "remove",
+    `{"cancels":{"install":"same_target"},"follows":{"backup":"any_target"}}`,
+  )
+  for number in 3..max_queued {
+    _ = administrator.post("/devices/tablet/commands", :json(command(number)))
+  }
+
+  for type_name in ["remove", "backup", "install"] {
+    body = json.object().put("type", type_name).put("target", "maps").put("payload", "").finish()
+    _ = administrator.post("/devices/tablet/commands", :json(body))
+  }
+
+  started = Clock.monotonic()
+  next = tablet.post_json<NextSteps>("/check-in", `{}`)
+  Log.line("the check-in with a conflict took {Clock.monotonic() - started}")
+  if next.steps.size != max_queued - 1 or not next.more { panic("only the install should wait") }
+}
+
 fn main() {
   var server = start()
   administrator = client_with(administrator_token)
@@ -108,6 +133,7 @@ fn main() {
     panic("the results weren't all recorded")
   }
 
+  check_conflict(administrator, tablet)
   _ = administrator.get("/devices/tablet/commands?limit=200")
   _ = administrator.get("/commands?limit=200")
   _ = administrator.get("/command-types?limit=200")

@@ -1,12 +1,8 @@
-// What has to be true of the steps that one change hands over. These compare every two commands,
-// which is too slow to do at each change, so `State.rules` has them proved and never runs them.
-import ./command { Absorption, Command, Content }
+// What has to be true of a change that hands steps over. `waits_at_barriers`, `keeps_order` and
+// `keeps_needed_undos` compare every two commands, which is too slow to do at each change, so
+// `State.rules` has them proved and never run.
+import ./command { Absorption, Command, Content, StatusName }
 import ./state { State }
-
-pub spec fn is_handed_over(before: State, after: State, id: Str) -> Bool {
-  before.commands.row(id)?.status == some(:queued)
-    and after.commands.row(id)?.status is some(:delivered(_))
-}
 
 // No step is moved across a barrier.
 pub spec fn waits_at_barriers(before: State, after: State) -> Bool {
@@ -25,6 +21,11 @@ pub spec fn waits_at_barriers(before: State, after: State) -> Bool {
       }
     }
   }
+}
+
+pub spec fn is_handed_over(before: State, after: State, id: Str) -> Bool {
+  before.commands.row(id)?.status == some(:queued)
+    and after.commands.row(id)?.status is some(:delivered(_))
 }
 
 // The first was queued before the second, and either one is a barrier or there's one between them.
@@ -90,4 +91,50 @@ pub spec fn keeps_needed_undos(before: State, after: State) -> Bool {
 spec fn is_queued_later(id: Str, command: Command, other_id: Str, other: Command) -> Bool {
   is_across_a_barrier(other, command)
     or (command.content.batch() == other.content.batch() and id > other_id)
+}
+
+spec fn is_same_or_settled(was: Command?, now: Command?) -> Bool {
+  now == was
+    or (now?.content == was?.content
+      and now?.status is some(:delivered(_) | :expired | :absorbed(_)))
+}
+
+pub spec fn only_settles_queued(before: State, after: State) -> Bool {
+  every id: Text {
+    if before.commands.row(id)?.status == some(:queued) {
+      is_same_or_settled(before.commands.row(id), after.commands.row(id))
+    } else {
+      after.commands.row(id) == before.commands.row(id)
+    }
+  }
+}
+
+pub spec fn absorbs_within_batches(before: State, after: State) -> Bool {
+  every id: Text {
+    if after.commands.row(id) is some(command) and command.status is :absorbed(absorption) {
+      after.commands.row(id) == before.commands.row(id)
+        or (before.commands.row(absorption.by) is some(absorber)
+          and absorber.status is :queued
+          and absorber.content.batch() == command.content.batch())
+    }
+  }
+}
+
+pub spec fn absorbs_by_rules(before: State, after: State) -> Bool {
+  every id: Text {
+    if after.commands.row(id) is some(command) and command.status is :absorbed(absorption) {
+      after.commands.row(id) == before.commands.row(id)
+        or after.allows(id, command.content, absorption)
+    }
+  }
+}
+
+pub spec fn has_status(state: State, device: Str, id: Str, status: StatusName) -> Bool {
+  state.commands.row(id) is some(command)
+    and command.content.device == device
+    and command.status_name() == status
+}
+
+pub spec fn has_none(state: State, device: Str, status: StatusName) -> Bool {
+  every id: Text { not has_status(state, device, id, status) }
 }

@@ -62,6 +62,10 @@ pub fn State.command(self, id: Str) -> Command {
   @commands.get(id) else panic("commands are never removed")
 }
 
+pub fn State.set_status(edit self, id: Str, status: Status) {
+  @commands.put(id, Command { ..@command(id), status })
+}
+
 // The device's commands that have this status, oldest first.
 pub fn State.ids_with_status(self, device: Str, status: StatusName) -> List<Text> {
   claim every id in result {

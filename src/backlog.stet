@@ -63,6 +63,17 @@ pub type Refusal = unknown_command | not_delivered | has_no_expiry | already_rep
 
 // Saves what a device says about one of its steps. Repeating an outcome changes nothing.
 pub fn record(edit state: State, device: Str, id: Str, report: Report) -> Refusal? {
+  // Another device's command gets just the answer that a missing one does.
+  claim (result == :unknown_command) == ((old state).commands.row(id)?.content.device != device)
+
+  // A device's report on a step that it was handed is always saved.
+  claim if (old state).commands.row(id) is some(command)
+      and command.content.device == device
+      and command.status is :delivered(delivery)
+      and (report.outcome is not :expired or command.content.expires_at is not none) {
+    result is none and state.commands.row(id)?.status == some(:reported(delivery, report))
+  }
+
   command = state.commands.get(id) else return :unknown_command
   if command.content.device != device { return :unknown_command }
 

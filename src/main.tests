@@ -3,7 +3,8 @@ import json
 import tasks
 import server/access_test { Customer }
 import server/request_search
-import server/scenarios { Reply, TestClient }
+import server/scenarios { Reply, TestClient, anonymous }
+import server/two_worlds
 import ./scenes {
   add_device, add_staff, administrator, define_type, report, run_steps, send, set_up, status_of,
   steps_in, with_server,
@@ -103,6 +104,26 @@ fn set_up_customer(name: Str) -> Customer {
 test "a device reaches nothing but its own commands" {
   set_time_limit(5m)
   access_test.run(with_server, set_up_customer)
+}
+
+test "a device can't tell what another has been sent, or has run" {
+  two_worlds.run(with_server, worlds => {
+    (ann, tablet) = set_up()
+    phone = add_device("phone")
+    for type_name in ["install", "remove", "restart"] {
+      body = json.object().put("type", type_name).put("target", "maps").finish()
+      expect ann.post("/devices/phone/commands", body).status() == 201
+    }
+
+    secret = worlds.secretly(owner: ann, outsiders: [copy phone, anonymous()], () => {
+      queued = ann.post("/devices/tablet/commands", `{"type":"install","target":"maps"}`)
+      _ = tablet.post("/check-in", `{}`)
+      queued
+    })
+
+    reply = report(phone, secret.text_at("id"), "ran")
+    expect steps_in(reply) == ["restart maps"]
+  })
 }
 
 test "no sequence of requests breaks a rule" (seed: request_search.Seed) {

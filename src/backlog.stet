@@ -59,6 +59,23 @@ pub fn expire_if_due(edit state: State, id: Str, now: Moment) {
   }
 }
 
+fn expire_all_due(edit state: State, device: Str, now: Moment) {
+  claim every id: Text {
+    if (old state).commands.row(id) is some(was)
+        and was.content.device == device
+        and was.status is :queued
+        and was.content.has_expired(now) {
+      state.commands.row(id) is some(command)
+        and command.content == was.content
+        and command.status is :expired
+    } else {
+      state.commands.row(id) == (old state).commands.row(id)
+    }
+  }
+
+  for id in state.ids_with_status(device, :queued) { expire_if_due(edit state, id, now) }
+}
+
 pub type Refusal = unknown_command | not_delivered | has_no_expiry | already_reported
 
 // Saves what a device says about one of its steps. Repeating an outcome changes nothing.
@@ -95,6 +112,7 @@ pub fn next_steps(edit state: State, device: Str, now: Moment) -> List<Text> {
   claim handover.waits_at_barriers(old state, state)
   claim handover.keeps_order(old state, state)
   claim handover.keeps_needed_undos(old state, state)
+  claim handover.absorbs_within_batches(old state, state)
 
   // They're just this device's unreported steps, in the order that was saved with them.
   claim every id: Text {
@@ -137,11 +155,13 @@ fn hand_over(edit state: State, device: Str, now: Moment) {
   claim handover.only_settles_queued(old state, state)
   claim handover.absorbs_within_batches(old state, state)
   claim handover.absorbs_by_rules(old state, state)
+  claim handover.expires_on_time(old state, state, now)
 
   // The background job may be late, as after a restart.
-  for id in state.ids_with_status(device, :queued) { expire_if_due(edit state, id, now) }
+  expire_all_due(edit state, device, now)
 
   queued = batches.queue_of(state, device)
+  prove every it in queued { not it.content.has_expired(now) }
   if queued.is_empty() { return }
   book = Rulebook(state.types.all().to_map())
 
@@ -156,6 +176,7 @@ fn hand_over(edit state: State, device: Str, now: Moment) {
     invariant handover.only_settles_queued(old state, state)
     invariant handover.absorbs_within_batches(old state, state)
     invariant handover.absorbs_by_rules(old state, state)
+    invariant handover.expires_on_time(old state, state, now)
     invariant handover.keeps_needed_undos(old state, state)
     invariant every id: Text {
       if (old state).commands.row(id)?.status == some(:queued)

@@ -43,6 +43,7 @@ pub fn settle(
   proved require are_queued(state, batch) and history.is_up_to_date(book, state)
   proved require every it in batch { it.content.batch() == batch[0].content.batch() }
   proved require every it in batch { it.content.device == device }
+  proved require batch.size <= 1 or not batch[0].content.is_barrier
   claim result.fates.size <= batch.size
   claim changes_only(old state, state, batch, result.fates.size)
   claim every at in 0..result.fates.size { is_as_planned(state, batch, result, at) }

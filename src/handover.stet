@@ -115,7 +115,8 @@ pub spec fn absorbs_within_batches(before: State, after: State) -> Bool {
       after.commands.row(id) == before.commands.row(id)
         or (before.commands.row(absorption.by) is some(absorber)
           and absorber.status is :queued
-          and absorber.content.batch() == command.content.batch())
+          and absorber.content.device == command.content.device
+          and may_go_together(absorber, command))
     }
   }
 }
@@ -125,6 +126,17 @@ pub spec fn absorbs_by_rules(before: State, after: State) -> Bool {
     if after.commands.row(id) is some(command) and command.status is :absorbed(absorption) {
       after.commands.row(id) == before.commands.row(id)
         or after.allows(id, command.content, absorption)
+    }
+  }
+}
+
+// Of the commands that stopped being queued, just those whose time was up have expired.
+pub spec fn expires_on_time(before: State, after: State, now: Moment) -> Bool {
+  every id: Text {
+    if before.commands.row(id)?.status == some(:queued)
+        and after.commands.row(id) is some(command)
+        and command.status is not :queued {
+      (command.status is :expired) == command.content.has_expired(now)
     }
   }
 }

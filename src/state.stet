@@ -197,16 +197,22 @@ pub State is saved_state.Stored {
       command = now else return true
       was?.status != some(:queued)
         or command.status is :queued
-        or (command.status is :expired) == command.content.has_expired(tx.now)
+        or (command.status is :expired)
+          == (command.content.expires_at is some(deadline) and tx.now >= deadline)
     })
 
-    tx.guard_rule("a queued command expires when its time is up, and only then", expires_on_time)
+    kept_expiry =
+      tx.keeps_rule("a queued command expires when its time is up, and only then", expires_on_time)
+    proved require kept_expiry
 
     absorbed_nearby = commands.all_changes(before.commands, (_, _, now) => {
       command = now else return true
       :absorbed(absorption) = command.status else return true
       absorber = before.commands.get(absorption.by) else return false
-      absorber.status is :queued and command.content.batch() == absorber.content.batch()
+      absorber.status is :queued
+        and absorber.content.device == command.content.device
+        and absorber.content.stretch == command.content.stretch
+        and not (absorber.content.is_barrier or command.content.is_barrier)
     })
 
     kept_batches = tx.keeps_rule(

@@ -12,6 +12,7 @@ pub data Plan { fates: List<Fate>, steps: List<Int> }
 // about, just as if the device had checked in before it was queued.
 pub fn plan_for(entries: [Entry]) -> Plan {
   claim result.is_sound(entries)
+  claim result.fates == simplify.fates_of(entries[..result.fates.size])
   claim entries.is_empty() or not result.fates.is_empty()
   claim if ordering.is_in_order(entries) {
     result.fates.size == entries.size and result.is_oldest_first()
@@ -23,6 +24,7 @@ pub fn plan_for(entries: [Entry]) -> Plan {
   var too_many = entries.size
   while plan.fates.size + 1 < too_many {
     invariant plan.is_sound(entries) and plan.fates.size >= 1
+    invariant plan.fates == simplify.fates_of(entries[..plan.fates.size])
 
     size = (plan.fates.size + too_many) / 2
     if plan_for_all(entries[..size]) is some(longer) { plan = longer } else { too_many = size }
@@ -33,6 +35,7 @@ pub fn plan_for(entries: [Entry]) -> Plan {
 
 fn plan_for_all(entries: [Entry]) -> Plan? {
   claim if result is some(plan) { plan.fates.size == entries.size and plan.is_sound(entries) }
+  claim if result is some(plan) { plan.fates == simplify.fates_of(entries) }
   claim if ordering.is_in_order(entries) { result is some(plan) and plan.is_oldest_first() }
 
   fates = simplify.fates_of(entries)

@@ -12,7 +12,11 @@ SPEC.md is a short brief. These are the readings that were chosen, for the owner
 - **What if "must follow" would change the outcome?** Say that a removal follows a backup, and a
   backup follows installs. For "remove, backup, install", that order would leave the app removed. So
   the device gets "backup, remove" and, once it has reported, "install", as if it had checked in
-  before the install was queued. The backup then misses that install.
+  before the install was queued. The backup then misses that install, and so does any other command
+  in the first part that follows installs. Refusing such definitions instead would also refuse some
+  ordinary ones.
+- **What if the absorber then fails, or expires on the device?** The commands that it absorbed stay
+  absorbed, and their work isn't done. Rule 5 is read as counting them as failed too.
 - **Does a barrier that fails or expires still count?** Yes: nothing is combined or reordered across
   it. The commands behind it are still delivered.
 - **Who sees a command?** All support staff and administrators see every command, with its payload,
@@ -37,15 +41,14 @@ SPEC.md is a short brief. These are the readings that were chosen, for the owner
   turn, and the rules that apply are those in force then.
 - Only a command that survives absorbs others. If C replaces B and B replaces A, then A still runs,
   unless C replaces it too.
-- An absorbed command stays absorbed, even if its absorber then fails or expires on the device.
 - An install and the removal that cancels it name each other as their absorbers.
 - A command that's overridden still runs if one that's queued between it and its nearest absorber
   must follow it, and needn't follow that absorber. So "install, configure, remove" all run.
 - A type that replaces another, even by way of a third, stands in for it. If an upgrade replaces an
   install, a removal runs after an upgrade as it would after an install, and the two keep their
   order. A command that must follow installs stays behind an earlier upgrade.
-- If two types cancel each other, as a lock and an unlock may, the later command always runs. The
-  service can't know which way the device started out.
+- If two types cancel each other, as a lock and an unlock may, the later command never vanishes
+  with the one that it cancels. The service can't know which way the device started out.
 - A command that cancels one type and replaces another still runs if the device was ever handed
   either, or still will be.
 - "Was ever handed" counts commands that failed, and those from before a barrier. So a removal may
@@ -54,8 +57,8 @@ SPEC.md is a short brief. These are the readings that were chosen, for the owner
 - When a command is held back by `follows`, later ones that it replaces or cancels, or that replace
   or cancel it, stay behind it. If no order can do both, the check-in stops short of a command that
   causes the conflict. That one and all later ones stay `queued` for the next handover.
-- A command that follows a type with the `same_target` also keeps its order with commands that
-  replace or cancel that type. So in "install, configure, remove, install", the configure runs before
+- A command that follows a type with the `same_target` also keeps its order with other types that
+  replace or cancel that one. So in "install, configure, remove, install", the configure runs before
   the removal, and the last install comes in the next handover.
 - A definition gets 422 if it names an undefined type, names a type in two of its rules, cancels
   itself, would follow itself, or has a rule on or about a barrier. Types are never removed, and

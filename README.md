@@ -62,8 +62,8 @@ Every field is optional. A rule maps the names of types to `same_target` or `any
 | Field | Meaning |
 |-|-|
 | `replaces` | This command makes an earlier one of those pointless, and runs in its place |
-| `cancels` | This command undoes all earlier ones of those. If that leaves it nothing to undo, it doesn't run either |
-| `follows` | This command runs after those, even if it was queued first |
+| `cancels` | This command undoes all earlier ones of those. If that leaves it nothing to undo, it doesn't run either, unless the two types cancel each other |
+| `follows` | This command runs after those that it's handed over with, even if it was queued first |
 | `barrier` | Nothing is combined or reordered across this command, and it's handed over alone |
 | `needs_target` | A command with no target is refused |
 
@@ -77,33 +77,57 @@ A reply can be lost, so a step is sent again until it's reported, and no new one
 then. So a device should remember the ids that it has run, report `expired` for a step that's past
 its `expires_at`, and report a step that wipes its memory before it starts it.
 
+A check-in hands over the commands up to the next barrier. It stops sooner if `follows` would change
+the outcome, as by putting an old removal after a newer install (see NOTES.md).
+
 A command's `status` is `queued`, `delivered`, `ran`, `failed`, `expired` or `absorbed`. An absorbed
 one has `absorbed_by`, and `absorbed_because`: `replaced`, `canceled` or `nothing_left_to_undo`.
 
 ## What's proved, checked and tested
 
-**Proved of every change to the stored data,** taking the store library on trust:
+**Proved of every change to the stored data,** by any route or job, taking the store library on trust:
 - A command is never removed, and what was sent never changes. Its one status only moves forward.
   Once it's delivered, it can only gain a report, and a final status never changes.
 - A command is absorbed only by one that was still queued for the same device, with the same count
-  of barriers before it. A barrier and an ordinary command never absorb each other. Queuing a
-  barrier always raises that count.
+  of barriers before it. A barrier neither absorbs nor is absorbed. Queuing one raises that count.
+- A step isn't handed over while a command before an earlier barrier, or that barrier, is still
+  queued, or while a step from an earlier handover is unreported. A barrier goes out alone, and only
+  when nothing before it is queued.
+- A command is replaced or canceled only by a later one whose stored definition says so, for that
+  type and target, and the saved reason names the right rule. The absorber is delivered in the same
+  change, or it's an undo that vanishes. An undo that vanishes names a command that it canceled.
+- An undo doesn't vanish if a command that it cancels was delivered before, or is queued before it
+  and delivered now.
+- Of the steps that are handed over together, none comes before one that its stored definition says
+  it follows. If one replaces or cancels another, the two keep the order that they were queued in.
+- A command isn't first handed over once its time is up, and a queued one doesn't expire early.
 
-**Proved of the functions that shorten and order one batch:**
-- A command is replaced or canceled only by a later one whose rule says so, and one that replaces
-  another runs. A command that's overridden by a later one that runs is absorbed, unless a later
-  one must follow it.
-- An undo is dropped only if it canceled something and replaced nothing, no earlier command that it
-  cancels will run, and it isn't marked as undoing a delivered one.
-- No command is replaced or canceled if one that runs between it and its absorber must follow it,
-  unless that one must follow the absorber too.
-- Each remaining step comes exactly once, and never before one that it must follow.
+**Proved of the functions that a check-in calls,** up to the point where its reply is written:
+- A device's steps are just its own unreported ones, in their saved order. If it gets none, it has
+  none queued.
+- A report on a delivered step is saved, unless it says `expired` of one with no expiry. Another
+  device's command gets the same refusal as one that doesn't exist.
+- A command is absorbed by the nearest later one that overrides it and isn't replaced or canceled. The
+  only exception is for one between the two that must follow the first, needn't follow the second,
+  and isn't replaced or canceled itself.
+- An undo vanishes exactly when it canceled something and replaced nothing, no earlier command that
+  it undoes will run, and it isn't marked as having other work to do. So an install and its unmarked
+  removal both vanish, if nothing else in the backlog bears on them.
+- Each remaining step comes exactly once. A step is passed by a later one only while it waits for
+  one that it must follow, or for an earlier one that it clashes with.
+- If no command must follow a later one, the whole batch is settled, and its steps keep the order
+  that they were queued in. A set of steps is found to have no order only if some wait for each other.
 
-**Checked on every change,** which is refused if it fails: no command absorbs itself, only a
-command's own device takes it or reports on it, and a queued command is neither delivered late nor
-expired early.
+**Checked on every change,** which is refused if it fails: only a command's own device takes it or
+reports on it.
 
-**Only tested:** matching rules to types and targets, finding what a device was handed before,
-saving and sending what those functions decide, dropping an undo when it can be, delivering in the
-barriers' order, refusing cycles of `follows`, who may call each route, and races and crashes. A
-model of a tablet tests that a shortened backlog leaves it as the whole one would have.
+**Only tested:**
+- That a shortened backlog leaves a device as the whole one would have. A model tablet has installs,
+  upgrades, removals that may wipe settings, locks, chains of `follows`, and steps that fail or
+  expire. It lets a configure find an app that it would have missed, where the rules ask for that.
+- What the definitions only imply: which types stand in for others or cancel each other, and so which
+  undos are kept and which steps clash beyond those that a rule names.
+- That an undo isn't marked as having other work when it has none.
+- Where a check-in stops if its steps have no order.
+- Refusing definitions that contradict each other, who may call each route, the JSON that's sent, and
+  races and crashes. A device's replies are compared with and without another device's command.

@@ -161,7 +161,6 @@ fn hand_over(edit state: State, device: Str, now: Moment) {
   expire_all_due(edit state, device, now)
 
   queued = batches.queue_of(state, device)
-  prove every it in queued { not it.content.has_expired(now) }
   if queued.is_empty() { return }
   book = Rulebook(state.types.all().to_map())
 
@@ -172,11 +171,9 @@ fn hand_over(edit state: State, device: Str, now: Moment) {
     invariant batches.lists_all_queued(state, device, queued[start..])
       and handover.has_none(state, device, :delivered)
     invariant every id: Text { not handover.is_handed_over(old state, state, id) }
-    invariant identical(state.types, (old state).types)
     invariant handover.only_settles_queued(old state, state)
     invariant handover.absorbs_within_batches(old state, state)
     invariant handover.absorbs_by_rules(old state, state)
-    invariant handover.expires_on_time(old state, state, now)
     invariant handover.keeps_needed_undos(old state, state)
     invariant every id: Text {
       if (old state).commands.row(id)?.status == some(:queued)

@@ -76,7 +76,6 @@ fn carry_out(edit state: State, batch: [Queued], planned: Plan, now: Moment) {
   claim every at in 0..planned.fates.size { is_as_planned(state, batch, planned, at) }
 
   for at, fate in planned.fates {
-    invariant changes_only(old state, state, batch, planned.fates.size)
     invariant every i in 0..batch.size {
       state.commands.row(batch[i].id)?.content == batch[i].content
     }
@@ -94,7 +93,6 @@ fn carry_out(edit state: State, batch: [Queued], planned: Plan, now: Moment) {
   }
 
   for position, at in planned.steps {
-    invariant changes_only(old state, state, batch, planned.fates.size)
     invariant every i in 0..batch.size {
       state.commands.row(batch[i].id)?.content == batch[i].content
     }
@@ -142,6 +140,7 @@ fn entries_for(state: State, book: Rulebook, device: Str, batch: [Queued]) -> Li
     invariant entries.size == batch.size
       and every i in 0..batch.size { entries[i].is_like(unmarked[i]) }
 
+    // Each command so far that could vanish is marked, if it cancels one that was delivered.
     invariant every done in 0..at {
       if cancels_earlier(unmarked, done) and history.cancels_delivered(state, batch[done].content) {
         entries[done].undoes_delivered

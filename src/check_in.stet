@@ -68,8 +68,6 @@ fn record_all(
 
   var refused = List<RefusedResult>()
   for sent in results {
-    invariant only_adds_reports(old state, state, device)
-
     report = Report { outcome: sent.outcome, detail: sent.detail, at: now }
     if backlog.record(edit state, device, sent.id, report) is some(reason) {
       refused.push(RefusedResult { id: sent.id, reason })

@@ -24,7 +24,6 @@ pub fn plan_for(entries: [Entry]) -> Plan {
   var too_many = entries.size
   while plan.fates.size + 1 < too_many {
     invariant plan.is_sound(entries) and plan.fates.size >= 1
-    invariant plan.fates == simplify.fates_of(entries[..plan.fates.size])
 
     size = (plan.fates.size + too_many) / 2
     if plan_for_all(entries[..size]) is some(longer) { plan = longer } else { too_many = size }

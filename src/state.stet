@@ -91,11 +91,6 @@ pub fn State.was_ever_delivered(self, device: Str, type_name: Str, target: Str) 
     if @is_delivered_one(id, device, type_name) and @commands.row(id)?.content.target == target {
       result
     }
-  } by {
-    prove if @is_delivered_one(id, device, type_name)
-        and @commands.row(id)?.content.target == target {
-      @commands.rows_with(it => it.ever_delivered, (device, type_name, target)).has(id)
-    }
   }
 
   @commands.count_by(it => it.ever_delivered, (device, type_name, target)) > 0

@@ -250,3 +250,13 @@ test "a configure isn't carried past a removal, to the install after it" {
     expect run_steps(tablet) == "install maps, configure maps, remove maps | install maps"
   })
 }
+
+test "an upgrade stays for a configure that needs its app, as an install would" {
+  with_server(() => {
+    (ann, tablet) = set_up()
+    define_type("upgrade", `{"replaces":{"install":"same_target","upgrade":"same_target"}}`)
+    define_type("configure", `{"follows":{"install":"same_target"}}`)
+    for command in ["upgrade maps", "configure maps", "upgrade maps"] { _ = send(ann, command) }
+    expect run_steps(tablet) == "upgrade maps, configure maps, upgrade maps"
+  })
+}

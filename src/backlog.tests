@@ -79,6 +79,9 @@ table Removal            | wipes: Bool | is_in_rules: Bool {
 // Ways for `follows` to pull against the order in which an install and a removal were queued.
 type Pull = no_pull | backup_follows_install | install_follows_remove
 
+// A type that has a rule about earlier upgrades.
+type Overrider = upgrade | remove
+
 // Each choice is one that an administrator could rightly make about such a tablet.
 data Choices {
   remove_cancels: Bool = true,
@@ -88,6 +91,7 @@ data Choices {
   restart_comes_last: Bool = false,
   pull: Pull = :no_pull,
   upgrade_needs_wifi: Bool = false,
+  upgrade_gives_way_to: Overrider? = none,
 }
 
 fn state_for(choices: Choices) -> State {
@@ -133,9 +137,15 @@ fn state_for(choices: Choices) -> State {
     }
   }
 
-  // An upgrade installs its app if need be. No other rule names it.
+  // An upgrade installs its app if need be. No `follows` names it.
   var upgrade = CommandType { replaces: rule("install", :same_target) }
   if choices.upgrade_needs_wifi { upgrade.follows = rule("wifi", :any_target) }
+  match choices.upgrade_gives_way_to {
+    some(:upgrade) => upgrade.replaces["upgrade"] = :same_target
+    some(:remove) if choices.remove_cancels => remove.cancels["upgrade"] = :same_target
+    some(:remove) => remove.replaces["upgrade"] = :same_target
+    none => {}
+  }
 
   var state = State {}
   state.devices.insert("tablet", Device { token_hash: "t" })
@@ -410,6 +420,17 @@ test "so it does with upgrades, which stand in for installs" {
   for backlog in backlogs_of(about_maps + [:upgrade(:maps)], 4) {
     world.try_backlog(first, backlog + [last])
   }
+}
+
+test "so it does if upgrades may be absorbed" {
+  set_time_limit(120s)
+  world = World(Choices {
+    remove_cancels: each(true, false),
+    removal: each(Removal.all),
+    upgrade_gives_way_to: each(Overrider.all),
+  })
+
+  for backlog in backlogs_of(about_maps + [:upgrade(:maps)], 4) { world.try_backlog(none, backlog) }
 }
 
 test "so it does with a lock and an unlock, which cancel each other" {

@@ -43,7 +43,9 @@ SPEC.md is a short brief. These are the readings that were chosen, for the owner
   unless C replaces it too.
 - An install and the removal that cancels it name each other as their absorbers.
 - A command that's overridden still runs if one that's queued between it and its nearest absorber
-  must follow it, and needn't follow that absorber. So "install, configure, remove" all run.
+  relies on it, and needn't follow that absorber. A command relies on the types that it must
+  follow, and on their stand-ins. So "install, configure, remove" all run, and so do "upgrade,
+  configure, upgrade".
 - A type that replaces another, even by way of a third, stands in for it. If an upgrade replaces an
   install, a removal runs after an upgrade as it would after an install, and the two keep their
   order. A command that must follow installs stays behind an earlier upgrade.

@@ -108,8 +108,8 @@ one has `absorbed_by`, and `absorbed_because`: `replaced`, `canceled` or `nothin
 - A report on a delivered step is saved, unless it says `expired` of one with no expiry. Another
   device's command gets the same refusal as one that doesn't exist.
 - A command is absorbed by the nearest later one that overrides it and isn't replaced or canceled. The
-  only exception is for one between the two that must follow the first, needn't follow the second,
-  and isn't replaced or canceled itself.
+  only exception is for one between the two that relies on the first, needn't follow the second,
+  and isn't replaced or canceled itself. A command relies on at least those that it must follow.
 - An undo vanishes exactly when it canceled something and replaced nothing, no earlier command that
   it undoes will run, and it isn't marked as having other work to do. So an install and its unmarked
   removal both vanish, if nothing else in the backlog bears on them.

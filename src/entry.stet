@@ -58,6 +58,11 @@ pub fn Entry.undoes(self, other: Entry) -> Bool {
   @cancels(other) or @matches(@relations.undoes, other)
 }
 
+// Whether it must follow the other, or a type that the other stands in for.
+pub fn Entry.relies_on(self, other: Entry) -> Bool {
+  @follows(other) or @matches(@relations.relies_on, other)
+}
+
 // Whether it may have work to do on the device, whatever else is queued.
 pub fn Entry.matters_alone(self) -> Bool { @undoes_delivered or @relations.is_toggle }
 

@@ -14,6 +14,7 @@ pub data Relations {
   cancels: Scopes,
   follows: Scopes,
   undoes: Scopes,        // other types whose effect it would take away
+  relies_on: Scopes,     // earlier commands whose effect it may need
   stays_behind: Scopes,  // earlier commands that it mustn't pass
   stays_ahead: Scopes,   // later commands that mustn't pass it
   // Whether a type that it cancels also cancels it, as with a lock and an unlock. Neither is then
@@ -88,11 +89,12 @@ pub fn Rulebook.relations_of(self, name: Str) -> Relations {
 
   @add_stand_ins(edit stays_ahead)
 
-  var stays_behind = merged(stays_ahead, follows)
-  @add_stand_ins(edit stays_behind)
+  var relies_on = copy follows
+  @add_stand_ins(edit relies_on)
+  stays_behind = merged(stays_ahead, relies_on)
 
   is_toggle = @cancelers[own].any(link => cancels[link.type_number] is not none)
-  Relations { replaces, cancels, follows, undoes, stays_behind, stays_ahead, is_toggle }
+  Relations { replaces, cancels, follows, undoes, relies_on, stays_behind, stays_ahead, is_toggle }
 }
 
 fn Rulebook.numbered(self, rules: Rules) -> Scopes {

@@ -15,7 +15,7 @@ pub fn fates_of(entries: [Entry]) -> List<Fate> {
     if result[at] is :spent(_) { has_nothing_to_do(entries, result, at) }
   }
 
-  // No command loses one that it must follow, unless it must follow the absorber too.
+  // No command loses one that it relies on, unless it must follow the absorber.
   claim every at in 0..entries.size { strands_none(entries, result, at) }
 
   // The backlog does get shorter: all that may be absorbed is, and so is an undo with nothing to
@@ -94,7 +94,7 @@ fn is_needed_until(entries: [Entry], fates: [Fate], at: Int, later: Int) -> Bool
   for between in at + 1..later {
     follower = entries[between]
     if fates[between] is :runs
-        and follower.follows(entries[at])
+        and follower.relies_on(entries[at])
         and not follower.follows(entries[later]) {
       return true
     }
@@ -161,11 +161,11 @@ spec fn is_spent_unless_busy(entries: [Entry], fates: [Fate], at: Int) -> Bool {
   }
 }
 
-// An entry between the two must follow the first, and needn't follow the second.
+// An entry between the two relies on the first, and needn't follow the second.
 spec fn is_needed(entries: [Entry], fates: [Fate], at: Int, by: Int) -> Bool {
   any between in at + 1..by {
     stands(fates[between])
-      and entries[between].follows(entries[at])
+      and entries[between].relies_on(entries[at])
       and not entries[between].follows(entries[by])
   }
 }
@@ -204,7 +204,7 @@ spec fn is_lone_pair(entries: [Entry], install: Int, removal: Int) -> Bool {
     })
     and (every between in install + 1..removal {
       not entries[between].overrides(entries[install])
-        and not entries[between].follows(entries[install])
+        and not entries[between].relies_on(entries[install])
     })
     and every later in removal + 1..entries.size { not entries[later].overrides(entries[removal]) }
 }

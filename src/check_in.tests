@@ -1,4 +1,4 @@
-import server/scenarios { kill, move_clock, start, wait }
+import server/scenarios { TestClient, kill, move_clock, start, wait }
 import ./scenes {
   add_device, define_type, administrator, report, run_steps, send, set_up, status_of, steps_in,
   with_server,
@@ -251,12 +251,52 @@ test "a configure isn't carried past a removal, to the install after it" {
   })
 }
 
+fn run_backlog(sender: TestClient, tablet: TestClient, backlog: Str) -> Text {
+  for command in backlog.split(',') { _ = send(sender, command.trim()) }
+  run_steps(tablet)
+}
+
 test "an upgrade stays for a configure that needs its app, as an install would" {
   with_server(() => {
     (ann, tablet) = set_up()
     define_type("upgrade", `{"replaces":{"install":"same_target","upgrade":"same_target"}}`)
     define_type("configure", `{"follows":{"install":"same_target"}}`)
-    for command in ["upgrade maps", "configure maps", "upgrade maps"] { _ = send(ann, command) }
-    expect run_steps(tablet) == "upgrade maps, configure maps, upgrade maps"
+    backlog = "upgrade maps, configure maps, upgrade maps"
+    expect run_backlog(ann, tablet, backlog) == backlog
+  })
+}
+
+test "a purge that replaces removals undoes an install, and keeps its order with one" {
+  with_server(() => {
+    (ann, tablet) = set_up()
+    for plain in ["backup", "configure"] { define_type(plain, `{}`) }
+    define_type(
+      "purge",
+      `{"replaces":{"remove":"same_target"},"cancels":{"configure":"same_target"},`
+        + `"follows":{"backup":"any_target"}}`,
+    )
+
+    (backlog, steps) = each(
+      ("purge maps, install maps, backup", "backup, purge maps, install maps"),
+      ("install maps, configure maps, purge maps", "install maps, purge maps"),
+    )
+
+    expect run_backlog(ann, tablet, backlog) == steps
+  })
+}
+
+test "a reconfigure that replaces configures needs its app as they do" {
+  with_server(() => {
+    (ann, tablet) = set_up()
+    define_type("wifi", `{}`)
+    define_type("install", `{"follows":{"wifi":"any_target"}}`)
+    define_type("configure", `{"follows":{"install":"same_target"}}`)
+    define_type("reconfigure", `{"replaces":{"configure":"same_target"}}`)
+    (backlog, steps) = each(
+      ("install a, configure a, reconfigure a, wifi", "wifi, install a, reconfigure a"),
+      ("install a, reconfigure a, remove a", "install a, reconfigure a, remove a"),
+    )
+
+    expect run_backlog(ann, tablet, backlog) == steps
   })
 }

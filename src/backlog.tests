@@ -11,7 +11,9 @@ type Action =
   | install(App)
   | upgrade(App)
   | remove(App)
+  | purge(App)
   | configure(App)
+  | reconfigure(App)
   | lock
   | unlock
   | wifi
@@ -24,7 +26,9 @@ fn Action.draft(self, expires_at: Moment?) -> Draft {
     :install(app) => ("install", app.name)
     :upgrade(app) => ("upgrade", app.name)
     :remove(app) => ("remove", app.name)
+    :purge(app) => ("purge", app.name)
     :configure(app) => ("configure", app.name)
+    :reconfigure(app) => ("reconfigure", app.name)
     :lock => ("lock", "")
     :unlock => ("unlock", "")
     :wifi => ("wifi", "")
@@ -49,19 +53,30 @@ data Tablet {
 fn Tablet.run(edit self, id: Str, action: Action) {
   match action {
     :install(app) | :upgrade(app) => @contents.apps.add(app)
-    :remove(app) => {
+    :remove(app) | :purge(app) => {
       @contents.apps.retain(other => other != app)
-      if @removal_wipes_settings { @contents.settings.retain((_, other) => other != app) }
+      if @removal_wipes_settings { @wipe_settings(app) }
     }
-    :configure(app) => if @contents.apps.has(app) {
-      @contents.settings[id] = app
-      @configured.add(id)
+    :configure(app) => @configure(id, app)
+    :reconfigure(app) => {
+      @wipe_settings(app)
+      @configure(id, app)
     }
     :lock => @contents.is_locked = true
     :unlock => @contents.is_locked = false
     :reset => @before_resets.push(replace(edit @contents, Contents {}))
     :wifi | :backup | :restart => {}
   }
+}
+
+fn Tablet.wipe_settings(edit self, app: App) {
+  @contents.settings.retain((_, other) => other != app)
+}
+
+fn Tablet.configure(edit self, id: Str, app: App) {
+  if not @contents.apps.has(app) { return }
+  @contents.settings[id] = app
+  @configured.add(id)
 }
 
 fn Tablet.history(self) -> List<Contents> { @before_resets + [copy @contents] }
@@ -92,6 +107,7 @@ data Choices {
   pull: Pull = :no_pull,
   upgrade_needs_wifi: Bool = false,
   upgrade_gives_way_to: Overrider? = none,
+  purge_needs_backup: Bool = false,
 }
 
 fn state_for(choices: Choices) -> State {
@@ -147,11 +163,20 @@ fn state_for(choices: Choices) -> State {
     none => {}
   }
 
+  // A purge is a removal, and a reconfigure is a configure that starts afresh. No rule names them,
+  // and theirs don't name an install.
+  var purge = CommandType { replaces: rule("remove", :same_target) }
+  if choices.purge_needs_backup { purge.follows = rule("backup", :any_target) }
+  if choices.removal is :cancels_configure { purge.cancels = rule("configure", :same_target) }
+  reconfigure = CommandType { replaces: rule("configure", :same_target) }
+
   var state = State {}
   state.devices.insert("tablet", Device { token_hash: "t" })
   state.types.insert("install", install)
   state.types.insert("upgrade", upgrade)
   state.types.insert("remove", remove)
+  state.types.insert("purge", purge)
+  state.types.insert("reconfigure", reconfigure)
   state.types.insert("restart", restart)
   state.types.insert("configure", CommandType { follows: rule("install", :same_target) })
   state.types.insert("lock", CommandType { cancels: rule("unlock", :any_target) })
@@ -301,10 +326,7 @@ fn World.check_barriers(self) {
 }
 
 fn World.compare(self, expected: Tablet) {
-  for id in expected.configured {
-    was_absorbed = @state.command(id).status is :absorbed(_)
-    expect @tablet.configured.has(id) or (@removal.is_in_rules and was_absorbed)
-  }
+  for id in expected.configured { expect @tablet.configured.has(id) or @rules_let_it_go(id) }
 
   (history, expected_history) = (@tablet.history(), expected.history())
   expect history.size == expected_history.size
@@ -318,6 +340,12 @@ fn World.compare(self, expected: Tablet) {
   }
 }
 
+// A configure may be absorbed by a command that would have wiped its settings.
+fn World.rules_let_it_go(self, id: Str) -> Bool {
+  :absorbed(absorption) = @state.command(id).status else return false
+  @removal.is_in_rules or @action(absorption.by) is :reconfigure(_)
+}
+
 // A configure that would have found no app may find one, if the rules ask for that. It may have
 // waited for a later install, or a removal before it may have been replaced by a command after it.
 // But it never outlasts a later removal that reached the tablet and should have wiped it.
@@ -326,7 +354,7 @@ fn World.rules_let_it_find(self, id: Str, app: App) -> Bool {
   for other, action in @sent {
     if other > id and action is :reset { break }
     if other > id and action == :install(app) { may_find = true }
-    if action != :remove(app) { continue }
+    if action != :remove(app) and action != :purge(app) { continue }
     status = @state.command(other).status
     if other > id and @removal.wipes and @took_effect.has(other) { return false }
     if status is :absorbed(absorption) and other < id < absorption.by { may_find = true }
@@ -431,6 +459,22 @@ test "so it does if upgrades may be absorbed" {
   })
 
   for backlog in backlogs_of(about_maps + [:upgrade(:maps)], 4) { world.try_backlog(none, backlog) }
+}
+
+test "so it does with purges and reconfigures, which stand in for types that have rules" {
+  set_time_limit(120s)
+  world = World(Choices {
+    remove_cancels: each(true, false),
+    removal: each(Removal.all),
+    needs_wifi_and_backup: true,
+    purge_needs_backup: true,
+  })
+
+  first: Action? = each(none, some(:install(:maps)))
+  last = each(Action.wifi, Action.backup)
+  for backlog in backlogs_of(about_maps + [:purge(:maps), :reconfigure(:maps)], 3) {
+    world.try_backlog(first, backlog + [last])
+  }
 }
 
 test "so it does with a lock and an unlock, which cancel each other" {

@@ -49,6 +49,9 @@ SPEC.md is a short brief. These are the readings that were chosen, for the owner
 - A type that replaces another, even by way of a third, stands in for it. If an upgrade replaces an
   install, a removal runs after an upgrade as it would after an install, and the two keep their
   order. A command that must follow installs stays behind an earlier upgrade.
+- A stand-in also takes on the rules of the types that it stands in for, to keep a command or its
+  place. A purge that replaces removals undoes an install, and keeps its order with one. But a
+  command is absorbed, or waits for a later one, only where a rule names the two types.
 - If two types cancel each other, as a lock and an unlock may, the later command never vanishes
   with the one that it cancels. The service can't know which way the device started out.
 - A command that cancels one type and replaces another still runs if the device was ever handed

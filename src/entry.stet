@@ -58,7 +58,7 @@ pub fn Entry.undoes(self, other: Entry) -> Bool {
   @cancels(other) or @matches(@relations.undoes, other)
 }
 
-// Whether it must follow the other, or a type that the other stands in for.
+// Whether it must follow the other, counting each as any type that it stands in for.
 pub fn Entry.relies_on(self, other: Entry) -> Bool {
   @follows(other) or @matches(@relations.relies_on, other)
 }

@@ -8,7 +8,8 @@ pub type Scopes = List<Scope?>
 // How one type relates to the others. The first three are just what its definition says.
 //
 // A type that replaces another, even by way of a third, *stands in* for it, as an upgrade does for
-// an install. The rest take that into account, though no rule may name the upgrade.
+// an install. The rest take that into account on both sides: a rule about installs bears on an
+// upgrade, and so do an install's own rules.
 pub data Relations {
   replaces: Scopes,
   cancels: Scopes,
@@ -22,14 +23,21 @@ pub data Relations {
   is_toggle: Bool,
 }
 
-// The type whose rule names another.
 data Link { type_number: Size, scope: Scope }
+
+// For each type, by its number, the types at the other end of one kind of rule.
+type Links = List<List<Link>>
 
 pub type Rulebook {
   pub readonly definitions: Map<Text, CommandType>,
   pub readonly types: Numbering,
-  replacers: List<List<Link>>,  // by the type that they replace
-  cancelers: List<List<Link>>,  // by the type that they cancel
+  replacers: Links,
+  // These two leave out a type's link to itself, since it isn't its own stand-in.
+  stood_in_for: Links,
+  stand_ins: Links,
+  canceled: Links,
+  cancelers: Links,
+  followed: Links,
 }
 
 pub fn Rulebook.new(take definitions: Map<Text, CommandType>) -> Rulebook {
@@ -37,20 +45,30 @@ pub fn Rulebook.new(take definitions: Map<Text, CommandType>) -> Rulebook {
 
   var types = Numbering()
   for name, _ in definitions { _ = types.add(name) }
-  var replacers = List.filled(types.texts.size, List<Link>()), cancelers = copy replacers
-  for name, definition in definitions {
-    add_links(edit replacers, types, name, definition.replaces)
-    add_links(edit cancelers, types, name, definition.cancels)
-  }
+  replaced = definitions.map((_, definition) => links_of(types, definition.replaces))
+  canceled = definitions.map((_, definition) => links_of(types, definition.cancels))
+  followed = definitions.map((_, definition) => links_of(types, definition.follows))
+  stood_in_for =
+    List.filled_by(replaced.size, own => replaced[own].filter(link => link.type_number != own))
 
-  Rulebook { definitions, types, replacers, cancelers }
+  (replacers, stand_ins) = (turned_around(replaced), turned_around(stood_in_for))
+  cancelers = turned_around(canceled)
+  Rulebook { definitions, types, replacers, stood_in_for, stand_ins, canceled, cancelers, followed }
 }
 
-fn add_links(edit links: List<List<Link>>, types: Numbering, name: Str, rules: Rules) {
-  type_number = number_in(types, name)
-  for other, scope in rules {
-    links[number_in(types, other)].push(Link { type_number, scope })
+fn links_of(types: Numbering, rules: Rules) -> List<Link> {
+  rules.map((name, scope) => Link { type_number: number_in(types, name), scope })
+}
+
+fn turned_around(links: Links) -> Links {
+  var turned = List.filled(links.size, List<Link>())
+  for type_number, named in links {
+    for link in named {
+      turned[link.type_number].push(Link { type_number, scope: link.scope })
+    }
   }
+
+  turned
 }
 
 fn number_in(types: Numbering, name: Str) -> Size {
@@ -68,33 +86,42 @@ pub fn Rulebook.relations_of(self, name: Str) -> Relations {
   cancels = @numbered(definition.cancels)
   follows = @numbered(definition.follows)
 
+  // The type itself, and all that it stands in for.
+  var roles = List<Scope?>.filled(@types.texts.size, none)
+  roles[own] = :same_target
+  spread(edit roles, @stood_in_for)
+
   // An earlier removal leaves nothing for a later one to undo.
-  var undoes = merged(replaces, cancels)
+  var undoes = merged(roles, linked_from(roles, @canceled))
   undoes[own] = none
-  @add_stand_ins(edit undoes)
+  spread(edit undoes, @replacers)
   undoes[own] = none
 
-  var stays_ahead = copy undoes
-  stays_ahead[own] = :same_target
+  var stays_ahead = merged(undoes, @tied_to(roles))
+  stays_ahead[own] = wider(stays_ahead[own], :same_target)
+  spread(edit stays_ahead, @replacers)
 
-  // A configure belongs to the install before it, and mustn't be carried past a removal to the
-  // next.
-  for leader, scope in follows {
-    if scope != :same_target { continue }
-    stays_ahead[leader] = wider(stays_ahead[leader], scope)
-    for link in @cancelers[leader] {
-      stays_ahead[link.type_number] = wider(stays_ahead[link.type_number], link.scope)
-    }
-  }
-
-  @add_stand_ins(edit stays_ahead)
-
-  var relies_on = copy follows
-  @add_stand_ins(edit relies_on)
+  var relies_on = linked_from(roles, @followed)
+  spread(edit relies_on, @stand_ins)
   stays_behind = merged(stays_ahead, relies_on)
 
   is_toggle = @cancelers[own].any(link => cancels[link.type_number] is not none)
   Relations { replaces, cancels, follows, undoes, relies_on, stays_behind, stays_ahead, is_toggle }
+}
+
+// The types that these follow for the same target, and those that take their effect away. A
+// configure belongs to the install before it, and mustn't be carried past a removal to the next.
+fn Rulebook.tied_to(self, roles: Scopes) -> Scopes {
+  var leaders = List<Scope?>.filled(roles.size, none)
+  for role, scope in roles {
+    if scope is none { continue }
+    for link in @followed[role] {
+      if link.scope is :same_target { _ = widen(edit leaders, link, scope) }
+    }
+  }
+
+  spread(edit leaders, @stood_in_for)
+  merged(leaders, linked_from(leaders, @cancelers))
 }
 
 fn Rulebook.numbered(self, rules: Rules) -> Scopes {
@@ -113,21 +140,36 @@ fn Rulebook.numbered(self, rules: Rules) -> Scopes {
   scopes
 }
 
-fn Rulebook.add_stand_ins(self, edit scopes: Scopes) {
+// The types that are one link away from these.
+fn linked_from(scopes: Scopes, links: Links) -> Scopes {
+  var linked = List<Scope?>.filled(scopes.size, none)
+  for number, scope in scopes {
+    if scope is none { continue }
+    for link in links[number] { _ = widen(edit linked, link, scope) }
+  }
+
+  linked
+}
+
+// Adds the types that are any number of links away.
+fn spread(edit scopes: Scopes, links: Links) {
   var to_visit = List<Size>()
   for number, scope in scopes {
     if scope is not none { to_visit.push(number) }
   }
 
-  while to_visit.pop() is some(replaced) {
-    for link in @replacers[replaced] {
-      scope = wider(scopes[link.type_number], wider(scopes[replaced], link.scope))
-      if scope != scopes[link.type_number] {
-        scopes[link.type_number] = scope
-        to_visit.push(link.type_number)
-      }
+  while to_visit.pop() is some(number) {
+    scope = scopes[number]
+    for link in links[number] {
+      if widen(edit scopes, link, scope) { to_visit.push(link.type_number) }
     }
   }
+}
+
+// Adds the type that a link leads to, from one that has this scope. Returns whether that's news.
+fn widen(edit scopes: Scopes, link: Link, from: Scope?) -> Bool {
+  scope = wider(scopes[link.type_number], wider(from, link.scope))
+  replace(edit scopes[link.type_number], scope) != scope
 }
 
 fn merged(a: Scopes, b: Scopes) -> Scopes { List.filled_by(a.size, at => wider(a[at], b[at])) }

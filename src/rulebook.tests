@@ -5,6 +5,9 @@ const types = """
    "upgrade": \{"replaces": \{"install": "same_target"}},
    "sideload": \{"replaces": \{"upgrade": "same_target"}},
    "suite": \{"replaces": \{"sideload": "any_target"}},
+   "purge": \{"replaces": \{"remove": "same_target"}},
+   "migrate": \{"follows": \{"upgrade": "same_target"}},
+   "reconfigure": \{"replaces": \{"configure": "same_target"}},
    "configure": \{"follows": \{"install": "same_target"}},
    "restart": \{"follows": \{"install": "any_target"}}}
   """
@@ -19,6 +22,8 @@ test undoes {
   "upgrade maps, remove maps"  => true
   "sideload maps, remove maps" => true
   "suite, remove maps"         => true
+  "upgrade maps, purge maps"   => true
+  "upgrade mail, purge maps"   => false
   "install mail, remove maps"  => false
   "sideload mail, remove maps" => false
   "remove maps, remove maps"   => false
@@ -44,4 +49,9 @@ test clashes {
   "configure maps, install maps" => false
   "configure maps, remove mail"  => false
   "restart, remove maps"         => false
+  "purge maps, upgrade maps"     => true
+  "purge maps, upgrade mail"     => false
+  "reconfigure maps, purge maps" => true
+  "reconfigure maps, purge mail" => false
+  "migrate maps, remove maps"    => true
 }

@@ -73,3 +73,16 @@ test "it doesn't stay for one that must follow its absorber too" {
   expect fates_of(backlog_of(with_followers, "install maps, restart, remove maps"))
     == [:canceled(2), :runs, :spent(0)]
 }
+
+test "a type that replaces itself for any target doesn't keep the commands of other targets" {
+  types = """
+    \{"remove": \{"cancels": \{"install": "same_target"}},
+     "launch": \{"replaces": \{"launch": "any_target"}, "follows": \{"install": "same_target"}},
+     "pin": \{"follows": \{"launch": "same_target"}}}
+    """
+
+  expect fates_of(backlog_of(types, "install maps, launch mail, remove maps"))
+    == [:canceled(2), :runs, :spent(0)]
+  expect fates_of(backlog_of(types, "launch maps, pin mail, launch notes"))
+    == [:replaced(2), :runs, :runs]
+}

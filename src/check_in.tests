@@ -216,6 +216,16 @@ test "of a lock and an unlock that cancel each other, the later one runs" {
   })
 }
 
+test "so does a command that stands in for the lock" {
+  with_server(() => {
+    (ann, tablet) = set_up()
+    define_type("lock", `{}`)
+    define_type("unlock", `{"cancels":{"lock":"any_target"}}`)
+    define_type("lost_mode", `{"replaces":{"lock":"any_target"},"cancels":{"unlock":"any_target"}}`)
+    expect run_backlog(ann, tablet, "unlock, lost_mode") == "lost_mode"
+  })
+}
+
 test "a command is moved behind those that it must follow, but not across a barrier" {
   with_server(() => {
     (ann, tablet) = set_up()

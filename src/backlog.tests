@@ -15,7 +15,9 @@ type Action =
   | configure(App)
   | reconfigure(App)
   | lock
+  | lost_mode
   | unlock
+  | release
   | wifi
   | backup
   | restart
@@ -30,7 +32,9 @@ fn Action.draft(self, expires_at: Moment?) -> Draft {
     :configure(app) => ("configure", app.name)
     :reconfigure(app) => ("reconfigure", app.name)
     :lock => ("lock", "")
+    :lost_mode => ("lost_mode", "")
     :unlock => ("unlock", "")
+    :release => ("release", "")
     :wifi => ("wifi", "")
     :backup => ("backup", "")
     :restart => ("restart", "")
@@ -62,8 +66,8 @@ fn Tablet.run(edit self, id: Str, action: Action) {
       @wipe_settings(app)
       @configure(id, app)
     }
-    :lock => @contents.is_locked = true
-    :unlock => @contents.is_locked = false
+    :lock | :lost_mode => @contents.is_locked = true
+    :unlock | :release => @contents.is_locked = false
     :reset => @before_resets.push(replace(edit @contents, Contents {}))
     :wifi | :backup | :restart => {}
   }
@@ -181,10 +185,16 @@ fn state_for(choices: Choices) -> State {
   state.types.insert("configure", CommandType { follows: rule("install", :same_target) })
   state.types.insert("lock", CommandType { cancels: rule("unlock", :any_target) })
   state.types.insert("unlock", CommandType { cancels: rule("lock", :any_target) })
+  state.types.insert("lost_mode", stronger("lock", "unlock"))
+  state.types.insert("release", stronger("unlock", "lost_mode"))
   state.types.insert("reset", CommandType { is_barrier: true })
   state.types.insert("backup", backup)
   state.types.insert("wifi", CommandType {})
   state
+}
+
+fn stronger(than: Str, opposite: Str) -> CommandType {
+  CommandType { replaces: rule(than, :any_target), cancels: rule(opposite, :any_target) }
 }
 
 fn rule(other: Str, scope: Scope) -> Map<names.Name, Scope> {
@@ -477,11 +487,13 @@ test "so it does with purges and reconfigures, which stand in for types that hav
   }
 }
 
-test "so it does with a lock and an unlock, which cancel each other" {
+test "so it does with a lock and an unlock, which cancel each other, and with their stand-ins" {
+  set_time_limit(120s)
   var world = World(Choices {})
   world.mishaps = [each(none, some(Mishap.fails_at_once))]
   first: Action? = each(none, some(:lock), some(:unlock))
-  for backlog in backlogs_of([:lock, :unlock], each(1..=4)) { world.try_backlog(first, backlog) }
+  locks: List<Action> = [:lock, :unlock, :lost_mode, :release]
+  for backlog in backlogs_of(locks, each(1..=4)) { world.try_backlog(first, backlog) }
 }
 
 test "so it does if a step fails, whether or not it had done its work" {

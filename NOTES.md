@@ -53,7 +53,8 @@ SPEC.md is a short brief. These are the readings that were chosen, for the owner
   place. A purge that replaces removals undoes an install, and keeps its order with one. But a
   command is absorbed, or waits for a later one, only where a rule names the two types.
 - If two types cancel each other, as a lock and an unlock may, the later command never vanishes
-  with the one that it cancels. The service can't know which way the device started out.
+  with the one that it cancels. The service can't know which way the device started out. The same goes
+  for their stand-ins.
 - A command that cancels one type and replaces another still runs if the device was ever handed
   either, or still will be.
 - "Was ever handed" counts commands that failed, and those from before a barrier. So a removal may

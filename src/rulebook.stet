@@ -90,9 +90,10 @@ pub fn Rulebook.relations_of(self, name: Str) -> Relations {
   var roles = List<Scope?>.filled(@types.texts.size, none)
   roles[own] = :same_target
   spread(edit roles, @stood_in_for)
+  canceled_by_roles = linked_from(roles, @canceled)
 
   // An earlier removal leaves nothing for a later one to undo.
-  var undoes = merged(roles, linked_from(roles, @canceled))
+  var undoes = merged(roles, canceled_by_roles)
   undoes[own] = none
   spread(edit undoes, @replacers)
   undoes[own] = none
@@ -105,7 +106,11 @@ pub fn Rulebook.relations_of(self, name: Str) -> Relations {
   spread(edit relies_on, @stand_ins)
   stays_behind = merged(stays_ahead, relies_on)
 
-  is_toggle = @cancelers[own].any(link => cancels[link.type_number] is not none)
+  var opposites = linked_from(roles, @cancelers)
+  opposites[own] = none
+  spread(edit opposites, @stand_ins)
+  is_toggle = overlap(opposites, canceled_by_roles)
+
   Relations { replaces, cancels, follows, undoes, relies_on, stays_behind, stays_ahead, is_toggle }
 }
 
@@ -173,6 +178,14 @@ fn widen(edit scopes: Scopes, link: Link, from: Scope?) -> Bool {
 }
 
 fn merged(a: Scopes, b: Scopes) -> Scopes { List.filled_by(a.size, at => wider(a[at], b[at])) }
+
+fn overlap(a: Scopes, b: Scopes) -> Bool {
+  for at, scope in a {
+    if scope is not none and b[at] is not none { return true }
+  }
+
+  false
+}
 
 pub fn wider(a: Scope?, b: Scope?) -> Scope? {
   if a is none or b == :any_target { b } else { a }

@@ -77,6 +77,19 @@ test "a result may be repeated, but not changed, early or for another device" {
   })
 }
 
+test "a long error message doesn't hold up a device's results, or its next steps" {
+  with_server(() => {
+    (ann, tablet) = set_up()
+    id = send(ann, "install maps")
+    _ = tablet.post("/check-in", `{}`)
+    _ = send(ann, "reset")
+    failure = `{"results":[{"outcome":"failed","id":"` + id + `","detail":"` + "x".repeat(501)
+    reply = tablet.post("/check-in", failure + `"}]}`)
+    expect reply.status() == 200 and steps_in(reply) == ["reset"]
+    expect ann.get("/commands/{id}").text_at("detail") == "x".repeat(500)
+  })
+}
+
 test "only a device checks in" {
   with_server(() => {
     (ann, _) = set_up()

@@ -1,3 +1,4 @@
+import json { Json }
 import server/scenarios { TestClient, kill, move_clock, start, wait }
 import ./scenes {
   add_device, define_type, administrator, report, run_steps, send, set_up, status_of, steps_in,
@@ -87,6 +88,34 @@ test "a long error message doesn't hold up a device's results, or its next steps
     reply = tablet.post("/check-in", failure + `"}]}`)
     expect reply.status() == 200 and steps_in(reply) == ["reset"]
     expect ann.get("/commands/{id}").text_at("detail") == "x".repeat(500)
+  })
+}
+
+// The detail is `words`, as many times over as it says.
+data Said { outcome: Outcome, words: Text, times: u8 }
+data SentResult is Json { id: Text, outcome: Outcome, detail: Text }
+
+test "whatever a device says of one step, its other results are saved" (first: Said, second: Said) {
+  with_server(() => {
+    (ann, tablet) = set_up()
+    ids = [send(ann, "install maps"), send(ann, "install mail", 1h)]
+    _ = tablet.post("/check-in", `{}`)
+    results = List.filled_by(2, at => {
+      said = if at == 0 { first } else { second }
+      SentResult { id: ids[at], outcome: said.outcome, detail: said.words.repeat(said.times) }
+    })
+
+    reply = tablet.post("/check-in", json.object().put("results", results).finish())
+    expect reply.status() == 200
+
+    // The first step has no expiry, so it can't have expired.
+    refused_count = if first.outcome is :expired { 1 } else { 0 }
+    expect reply.int_at("refused.size") == refused_count
+    for sent in results[refused_count..] {
+      shown = ann.get("/commands/{sent.id}")
+      expect shown.text_at("status") == sent.outcome.name
+      expect shown.text_at("detail") == sent.detail.first_bytes(500)
+    }
   })
 }
 

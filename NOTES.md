@@ -72,6 +72,7 @@ SPEC.md is a short brief. These are the readings that were chosen, for the owner
 - A command expires at the very moment of its `expires_at`, and one that's already past gets 422.
   A device may report `expired` for any step that has an expiry, by its own clock.
 - Repeating a result is harmless. One that differs from the first is refused, and the rest of that
-  check-in goes ahead.
+  check-in goes ahead. But a check-in that can't be read, as with an unknown field or outcome or
+  invalid Unicode, gets 400, and none of its results is saved.
 - Commands outlast the member of staff who queued them. Someone who's later given the same name
   counts as their sender.

@@ -53,7 +53,7 @@ retried with the same `Idempotency-Key` header is done once.
 | `GET /healthz` | anyone | Says that the server is up |
 
 A device can have 1,000 commands queued. A payload can have 8,192 bytes and 32 levels, a target 255
-bytes and a result's `detail` 500, and each of a type's three rules can name 100 types.
+bytes and a check-in 4 MiB, and each of a type's three rules can name 100 types.
 
 ### Command types
 
@@ -70,8 +70,9 @@ Every field is optional. A rule maps the names of types to `same_target` or `any
 ### Checking in
 
 A device sends `{"results": [{"id": "…", "outcome": "ran"}]}`, or `{}`. An outcome is `ran`, `failed`
-or `expired`, and can have a `detail`. The reply has the `steps` to run in order, whether `more` are
-queued behind them, and any results that were `refused`, each with a `reason`.
+or `expired`, and can have a `detail`, of which the first 500 bytes are kept. The reply has the
+`steps` to run in order, whether `more` are queued behind them, and any results that were `refused`,
+each with a `reason`.
 
 A reply can be lost, so a step is sent again until it's reported, and no new ones are sent till
 then. So a device should remember the ids that it has run, report `expired` for a step that's past

@@ -5,7 +5,7 @@ import server/rules
 import server/verbs { Verbs }
 import ./access { DeviceCaller }
 import ./backlog { Refusal }
-import ./command { Content, Detail, Outcome, Report }
+import ./command { Content, Outcome, Report, max_detail_bytes }
 import ./state { database, State }
 
 pub fn add_routes(edit router: http.Router<Text>) {
@@ -15,7 +15,7 @@ pub fn add_routes(edit router: http.Router<Text>) {
   })
 }
 
-data StepResult { id: Text, outcome: Outcome, detail: Detail? }
+data StepResult { id: Text, outcome: Outcome, detail: Text? }
 data CheckIn is Json { results: List<StepResult> = [] }
 
 data Step {
@@ -68,7 +68,8 @@ fn record_all(
 
   var refused = List<RefusedResult>()
   for sent in results {
-    report = Report { outcome: sent.outcome, detail: sent.detail, at: now }
+    detail = sent.detail.map(text => copy text.first_bytes(max_detail_bytes))
+    report = Report { outcome: sent.outcome, detail, at: now }
     if backlog.record(edit state, device, sent.id, report) is some(reason) {
       refused.push(RefusedResult { id: sent.id, reason })
     }

@@ -36,7 +36,8 @@ pub data Delivery { at: Moment, position: Int }
 
 // A device says `expired` of a step whose time ran out before it could start it.
 pub type Outcome = ran | failed | expired
-pub type Detail = Text where it.size <= 500
+pub const max_detail_bytes = 500
+pub type Detail = Text where it.size <= max_detail_bytes
 pub data Report { outcome: Outcome, detail: Detail?, at: Moment }
 
 pub type AbsorptionReason = replaced | canceled | nothing_left_to_undo

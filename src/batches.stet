@@ -27,6 +27,11 @@ pub fn first_batch(queued: [Queued]) -> [Queued] {
   claim every it in result { it.content.batch() == result[0].content.batch() }
   claim if queued[0].content.is_barrier { result.size == 1 }
 
+  // It doesn't stop early, which would keep the rest from being combined with it.
+  claim if not queued[0].content.is_barrier and result.size < queued.size {
+    queued[result.size].content.batch() != queued[0].content.batch()
+  }
+
   if queued[0].content.is_barrier { return queued[..1] }
   end = queued.find_where(it => it.content.batch() != queued[0].content.batch())
   queued[..end else queued.size]

@@ -66,8 +66,24 @@ fn record_all(
 ) -> List<RefusedResult> {
   claim only_adds_reports(old state, state, device)
 
+  // No result is passed over, whatever came before it.
+  claim every sent in results {
+    if is_awaited(old state, device, sent) { is_reported_from(state, sent.id, results) }
+  }
+
   var refused = List<RefusedResult>()
-  for sent in results {
+  for at, sent in results {
+    invariant only_adds_reports(old state, state, device)
+    invariant every id: Text {
+      state.commands.row(id) == (old state).commands.row(id) or is_reported_from(state, id, results)
+    }
+
+    invariant every done in 0..at {
+      if is_awaited(old state, device, results[done]) {
+        state.commands.row(results[done].id)?.status is some(:reported(_, _))
+      }
+    }
+
     detail = sent.detail.map(text => copy text.first_bytes(max_detail_bytes))
     report = Report { outcome: sent.outcome, detail, at: now }
     if backlog.record(edit state, device, sent.id, report) is some(reason) {
@@ -76,6 +92,19 @@ fn record_all(
   }
 
   refused
+}
+
+// It's about a step that this device was handed, and has an outcome that the step can have.
+spec fn is_awaited(state: State, device: Str, sent: StepResult) -> Bool {
+  state.commands.row(sent.id) is some(command)
+    and command.content.device == device
+    and command.status is :delivered(_)
+    and (sent.outcome is not :expired or command.content.expires_at is not none)
+}
+
+spec fn is_reported_from(state: State, id: Str, results: [StepResult]) -> Bool {
+  state.commands.row(id)?.status is some(:reported(_, report))
+    and any sent in results { sent.id == id and sent.outcome == report.outcome }
 }
 
 // The only commands that changed had been delivered to this device, and now have a report.

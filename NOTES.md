@@ -6,9 +6,17 @@ SPEC.md is a short brief. These are the readings that were chosen, for the owner
 - **Does a command that cancels another still run?** Usually both vanish, as with installing an app
   and removing it. But the removal runs if the device was ever handed an install of that app, or
   still will be. The service knows nothing of what a device had before it was enrolled, so where
-  that matters, say `replaces` and not `cancels`.
+  that matters, say `replaces` and not `cancels`. The same goes for a type with work of its own: if
+  an upgrade cancels a download, "download, upgrade" can vanish, and nothing is upgraded.
 - **Is "must follow" an order, or a dependency?** It's an order among the commands that are handed
   over together. A command still runs if the one that it follows failed, expired or was never queued.
+  It waits for a later one only if that one runs: where a sync follows vpn_on, "sync, vpn_on,
+  vpn_off" is just the sync.
+- **May a command that's held back be passed by the undo of one that it follows?** Yes, if it follows
+  that type for `any_target`. Where a sync follows vpn_on and backup, "vpn_on, sync, vpn_off, backup"
+  runs the sync last, with the VPN off. Saying that vpn_off follows sync prevents that. Preventing it
+  always would instead hand over "restart, remove, install" with the restart first, though a restart
+  follows installs.
 - **What if "must follow" would change the outcome?** Say that a removal follows a backup, and a
   backup follows installs. For "remove, backup, install", that order would leave the app removed. So
   the device gets "backup, remove" and, once it has reported, "install", as if it had checked in
@@ -16,12 +24,23 @@ SPEC.md is a short brief. These are the readings that were chosen, for the owner
   in the first part that follows installs. Refusing such definitions instead would also refuse some
   ordinary ones.
 - **What if the absorber then fails, or expires on the device?** The commands that it absorbed stay
-  absorbed, and their work isn't done. Rule 5 is read as counting them as failed too.
+  absorbed, and their work isn't done. Rule 5 is read as counting them as failed too. So a restart
+  with no expiry is lost if one that expires absorbs it, and the device then goes away again. A
+  command could instead be kept whenever its absorber expires sooner.
 - **Does a barrier that fails or expires still count?** Yes: nothing is combined or reordered across
-  it. The commands behind it are still delivered.
+  it. The commands behind it are still delivered, even to a device that a reset failed to wipe.
 - **Who sees a command?** All support staff and administrators see every command, with its payload,
   since one person's command can be absorbed by another's.
 - **Can a sender take a command back?** No. SPEC.md lists no such status.
+- **Should an urgent command get past a stuck device?** It doesn't. A step that's never reported
+  holds up all later ones, and a full backlog refuses even a reset, though its 1,000 commands might
+  shorten to one. Staff could be given a way to give up on a step.
+- **Should the number of types have a limit?** It has none, but a check-in gets 2 s of CPU. With
+  2,000 types that each replace 100 others, a backlog of 1,000 different types takes longer, and that
+  device gets 422 until the rules are cut down. Half that catalog works. A limit of 500 types would
+  refuse the definition instead.
+- **Should old commands be removed?** They never are, and a sender has no quota, so the store fills
+  in the end.
 
 ## Rules that must always hold
 1. My command is never combined with one on the other side of a barrier, or moved across a barrier.

@@ -106,8 +106,10 @@ one has `absorbed_by`, and `absorbed_because`: `replaced`, `canceled` or `nothin
 **Proved of the functions that a check-in calls,** up to the point where its reply is written:
 - A device's steps are just its own unreported ones, in their saved order. If it gets none, it has
   none queued.
-- A report on a delivered step is saved, unless it says `expired` of one with no expiry. Another
-  device's command gets the same refusal as one that doesn't exist.
+- A report on a delivered step is saved, whatever else the check-in reports, unless it says `expired`
+  of one with no expiry. Another device's command gets the same refusal as one that doesn't exist.
+- The commands up to the next barrier are planned together. The rules below are about those of them
+  that one check-in settles.
 - A command is absorbed by the nearest later one that overrides it and isn't replaced or canceled. The
   only exception is for one between the two that relies on the first, needn't follow the second,
   and isn't replaced or canceled itself. A command relies on at least those that it must follow.
@@ -116,7 +118,7 @@ one has `absorbed_by`, and `absorbed_because`: `replaced`, `canceled` or `nothin
   removal both vanish, if nothing else in the backlog bears on them.
 - Each remaining step comes exactly once. A step is passed by a later one only while it waits for
   one that it must follow, or for an earlier one that it clashes with.
-- If no command must follow a later one, the whole batch is settled, and its steps keep the order
+- If no command must follow a later one, all of them are settled, and the steps keep the order
   that they were queued in. A set of steps is found to have no order only if some wait for each other.
 
 **Checked on every change,** which is refused if it fails: only a command's own device takes it or
@@ -124,10 +126,11 @@ reports on it.
 
 **Only tested:**
 - That a shortened backlog leaves a device as the whole one would have. A model tablet has installs,
-  upgrades, removals that may wipe settings, locks, chains of `follows`, and steps that fail or
-  expire. It lets a configure find an app that it would have missed, where the rules ask for that.
+  configures, removals that may wipe settings, locks, a stand-in for each of those, chains of
+  `follows`, and steps that fail or expire. It lets a configure find an app that it would have
+  missed, where the rules ask for that. NOTES.md's open questions give cases where the two differ.
 - What the definitions only imply: which types stand in for others or cancel each other, and so which
-  undos are kept and which steps clash beyond those that a rule names.
+  commands are relied on, which undos are kept and which steps clash beyond those that a rule names.
 - That an undo isn't marked as having other work when it has none.
 - Where a check-in stops if its steps have no order.
 - Refusing definitions that contradict each other, who may call each route, the JSON that's sent, and

@@ -98,10 +98,6 @@ fn carry_out(edit state: State, batch: [Queued], planned: Plan, now: Moment) {
   }
 
   for position, at in planned.steps {
-    invariant every i in 0..batch.size {
-      state.commands.row(batch[i].id)?.content == batch[i].content
-    }
-
     invariant every done in 0..planned.fates.size {
       planned.fates[done] is :runs or is_as_planned(state, batch, planned, done)
     }

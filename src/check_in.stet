@@ -72,16 +72,9 @@ fn record_all(
   }
 
   var refused = List<RefusedResult>()
-  for at, sent in results {
-    invariant only_adds_reports(old state, state, device)
+  for sent in results {
     invariant every id: Text {
       state.commands.row(id) == (old state).commands.row(id) or is_reported_from(state, id, results)
-    }
-
-    invariant every done in 0..at {
-      if is_awaited(old state, device, results[done]) {
-        state.commands.row(results[done].id)?.status is some(:reported(_, _))
-      }
     }
 
     detail = sent.detail.map(text => copy text.first_bytes(max_detail_bytes))

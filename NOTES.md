@@ -12,11 +12,11 @@ SPEC.md is a short brief. These are the readings that were chosen, for the owner
   over together. A command still runs if the one that it follows failed, expired or was never queued.
   It waits for a later one only if that one runs: where a sync follows vpn_on, "sync, vpn_on,
   vpn_off" is just the sync.
-- **May a command that's held back be passed by the undo of one that it follows?** Yes, if it follows
-  that type for `any_target`. Where a sync follows vpn_on and backup, "vpn_on, sync, vpn_off, backup"
-  runs the sync last, with the VPN off. Saying that vpn_off follows sync prevents that. Preventing it
-  always would instead hand over "restart, remove, install" with the restart first, though a restart
-  follows installs.
+- **May a command that's held back be passed by the undo of one that it follows?** Yes, if it
+  follows that type for `any_target`. Where a sync follows vpn_on and backup, "vpn_on, sync,
+  vpn_off, backup" runs the sync last, with the VPN off. Saying that vpn_off follows sync prevents
+  that. Preventing it always would instead hand over "restart, remove, install" with the restart
+  first, though a restart follows installs.
 - **What if "must follow" would change the outcome?** Say that a removal follows a backup, and a
   backup follows installs. For "remove, backup, install", that order would leave the app removed. So
   the device gets "backup, remove" and, once it has reported, "install", as if it had checked in
@@ -36,9 +36,9 @@ SPEC.md is a short brief. These are the readings that were chosen, for the owner
   holds up all later ones, and a full backlog refuses even a reset, though its 1,000 commands might
   shorten to one. Staff could be given a way to give up on a step.
 - **Should the number of types have a limit?** It has none, but a check-in gets 2 s of CPU. With
-  2,000 types that each replace 100 others, a backlog of 1,000 different types takes longer, and that
-  device gets 422 until the rules are cut down. Half that catalog works. A limit of 500 types would
-  refuse the definition instead.
+  2,000 types that each replace 100 others, a backlog of 1,000 different types takes longer, and
+  that device gets 422 until the rules are cut down. Half that catalog works. A limit of 500 types
+  would refuse the definition instead.
 - **Should old commands be removed?** They never are, and a sender has no quota, so the store fills
   in the end.
 
@@ -71,8 +71,8 @@ SPEC.md is a short brief. These are the readings that were chosen, for the owner
 - A stand-in also takes on the rules of the types that it stands in for, to keep a command or its
   place. A purge that replaces removals undoes an install, and keeps its order with one. But a
   command is absorbed, or waits for a later one, only where a rule names the two types.
-- If two types cancel each other, as a lock and an unlock may, the later command never vanishes
-  with the one that it cancels. The service can't know which way the device started out. The same goes
+- If two types cancel each other, as a lock and an unlock may, the later command never vanishes with
+  the one that it cancels. The service can't know which way the device started out. The same goes
   for their stand-ins.
 - A command that cancels one type and replaces another still runs if the device was ever handed
   either, or still will be.

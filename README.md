@@ -106,8 +106,9 @@ one has `absorbed_by`, and `absorbed_because`: `replaced`, `canceled` or `nothin
 **Proved of the functions that a check-in calls,** up to the point where its reply is written:
 - A device's steps are just its own unreported ones, in their saved order. If it gets none, it has
   none queued.
-- A report on a delivered step is saved, whatever else the check-in reports, unless it says `expired`
-  of one with no expiry. Another device's command gets the same refusal as one that doesn't exist.
+- A report on a delivered step is saved, whatever else the check-in reports, unless it says
+  `expired` of one with no expiry. Another device's command gets the same refusal as one that
+  doesn't exist.
 - The commands up to the next barrier are planned together. The rules below are about those of them
   that one check-in settles.
 - A command is absorbed by the nearest later one that overrides it and isn't replaced or canceled. The

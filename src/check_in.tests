@@ -1,8 +1,8 @@
 import json { Json }
 import server/scenarios { TestClient, kill, move_clock, start, wait }
 import ./scenes {
-  add_device, define_type, administrator, report, run_steps, send, set_up, status_of, steps_in,
-  with_server,
+  add_device, define_type, administrator, report, run_steps, send, send_until, set_up, status_of,
+  steps_in, with_server,
 }
 
 with scenarios
@@ -350,5 +350,66 @@ test "a reconfigure that replaces configures needs its app as they do" {
     )
 
     expect run_backlog(ann, tablet, backlog) == steps
+  })
+}
+
+fn define_locks() {
+  define_type("unlock", `{}`)
+  define_type("lock", `{"replaces":{"lock":"any_target"},"cancels":{"unlock":"any_target"}}`)
+  define_type("unlock", `{"cancels":{"lock":"any_target"}}`)
+}
+
+fn absorber_of(id: Str) -> Text { administrator().get("/commands/{id}").text_at("absorbed_by") }
+
+test "a lock with no expiry isn't lost to one that expires on the device" {
+  with_server(() => {
+    (ann, tablet) = set_up()
+    define_locks()
+    (lasting, brief) = (send(ann, "lock"), send(ann, "lock", 1h))
+    reply = tablet.post("/check-in", `{}`)
+    expect steps_in(reply) == ["lock", "lock"]
+    expect reply.text_at("steps.0.id") == lasting and reply.text_at("steps.1.id") == brief
+
+    move_clock(2h)
+    _ = report(tablet, lasting, "ran")
+    _ = report(tablet, brief, "expired")
+    expect status_of(lasting) == "ran" and status_of(brief) == "expired"
+  })
+}
+
+test "nor to an unlock that expires" {
+  with_server(() => {
+    (ann, tablet) = set_up()
+    define_locks()
+    _ = send(ann, "lock")
+    _ = send(ann, "unlock", 1h)
+    expect run_steps(tablet) == "lock, unlock"
+  })
+}
+
+test "a step absorbs the commands that expire no later than it does" {
+  with_server(() => {
+    (ann, tablet) = set_up()
+    now = Moment.from_ms(scenarios.checkpoint().at)
+    expiries: [Moment?; 3] =
+      each([some(now + 1h), some(now + 2h), some(now + 2h)], [none, some(now + 2h), none])
+
+    ids = expiries.map(expires_at => send_until(ann, "restart", expires_at))
+    expect run_steps(tablet) == "restart" and status_of(ids[2]) == "ran"
+    expect absorber_of(ids[0]) == ids[2] and absorber_of(ids[1]) == ids[2]
+  })
+}
+
+test "an install vanishes with a removal that expires, unless the removal has to run" {
+  with_server(() => {
+    (ann, tablet) = set_up()
+    expect run_backlog(ann, tablet, "install mail") == "install mail"
+    (install, remove) = (send(ann, "install maps"), send(ann, "remove maps", 1h))
+    expect run_steps(tablet) == ""
+    expect absorber_of(install) == remove and absorber_of(remove) == install
+
+    _ = send(ann, "install mail")
+    _ = send(ann, "remove mail", 1h)
+    expect run_steps(tablet) == "install mail, remove mail"
   })
 }

@@ -42,8 +42,12 @@ NewCommand is Json { type_name as "type" }
 
 // Queues a command such as "install maps" or "restart" for the tablet, and returns its id.
 pub fn send(sender: TestClient, command: Str, lifetime: Duration? = none) -> Text {
+  now = Moment.from_ms(scenarios.checkpoint().at)
+  send_until(sender, command, lifetime.map(span => now + span))
+}
+
+pub fn send_until(sender: TestClient, command: Str, expires_at: Moment?) -> Text {
   (type_name, target) = command.cut(' ')
-  expires_at = lifetime.map(span => Moment.from_ms(scenarios.checkpoint().at) + span)
   body = json.encode(NewCommand { type_name, target: target else "", expires_at })
   sender.post("/devices/tablet/commands", body).text_at("id")
 }

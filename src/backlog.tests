@@ -312,7 +312,13 @@ fn World.check_statuses(self) {
       :expired => expect not @reported.has(id) and command.content.expires_at is not none
       :absorbed(absorption) => {
         expect not @reported.has(id)
-        expect @state.command(absorption.by).status is :reported(_, _) | :absorbed(_)
+        absorber = @state.command(absorption.by)
+        expect absorber.status is :reported(_, _) | :absorbed(_)
+
+        // If the tablet was too late for the absorber, it would have been for this one too.
+        if absorber.status is :reported(_, report) and report.outcome is :expired {
+          expect command.content.has_expired(report.at)
+        }
       }
     }
   }
@@ -516,6 +522,31 @@ test "so it does if a step expires after it was delivered" {
     world.check_in(0)
     world.now += 1m
     for action in about_maps.first_items(later_count) { world.send(action) }
+    world.finish_and_compare()
+  }
+}
+
+test "so it does whichever commands expire, and however late the tablet is" {
+  set_time_limit(120s)
+  var start =
+    World(Choices { repeats_replace: true, removal: each(:keeps_settings, :cancels_configure) })
+  if each(false, true) {
+    start.send(:install(:maps))
+    start.check_in(0)
+    start.check_in(1)
+  }
+
+  lifetimes: [Duration?; 3] = [
+    each(none, some(2m)),
+    each(none, some(1m)),
+    each(none, some(1m), some(3m)),
+  ]
+  delay = each(1m, 2m)
+  for backlog in backlogs_of(about_maps, 3) + backlogs_of([:lock, :unlock, :lost_mode], 3) {
+    var world = copy start
+    for at, action in backlog { world.send(action, lifetimes[at]) }
+    world.check_in(0)
+    world.now += delay
     world.finish_and_compare()
   }
 }

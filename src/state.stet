@@ -137,6 +137,13 @@ pub fn State.allows(self, id: Str, content: Content, absorption: Absorption) -> 
   }
 }
 
+// Whether the absorber, if it was handed over, is good for as long as this command would have been.
+pub fn State.lasts_for(self, content: Content, absorption: Absorption) -> Bool {
+  absorber = @commands.get(absorption.by) else return false
+  deadline = absorber.content.expires_at else return true
+  absorber.delivery() is none or content.has_expired(deadline)
+}
+
 pub type TokenHolder = device(Text) | staff_member(Text)
 
 pub fn State.holder_of(self, token_hash: Str) -> TokenHolder? {
@@ -227,6 +234,16 @@ pub State is saved_state.Stored {
       absorbed_by_rule,
     )
     proved require kept_definitions
+
+    absorbed_for_good = commands.all_changes(before.commands, (_, _, now) => {
+      command = now else return true
+      :absorbed(absorption) = command.status else return true
+      after.lasts_for(command.content, absorption)
+    })
+
+    kept_lifetimes =
+      tx.keeps_rule("a step never absorbs a command that would outlast it", absorbed_for_good)
+    proved require kept_lifetimes
 
     // These two make a command's stretch mean what it says.
     counts_only_grow = devices.all_changes(before.devices, (_, was, now) => {

@@ -198,3 +198,27 @@ test "a command is canceled only as a stored rule allows, and an undo vanishes o
   expect not may_settle(with_removal(canceling), canceled, :queued)
   expect not may_settle(with_removal(canceling), each(:queued, delivered()), spent)
 }
+
+fn expiring(before: State, first: Duration?, second: Duration?) -> State {
+  var state = copy before
+  for (id, lifetime) in [("1", first), ("2", second)] {
+    expires_at = lifetime.map(span => Moment.epoch() + span)
+    _ = state.commands.update(id, it => { it.content.expires_at = expires_at })
+  }
+
+  state
+}
+
+test "a step never absorbs a command that would outlast it" {
+  (definition, absorbed) =
+    each((replacing, absorbed_by("2")), (canceling, absorbed_by("2", :canceled)))
+  before = with_removal(definition)
+  expect may_settle(expiring(before, 1h, each(some(1h), some(2h), none)), absorbed, delivered())
+  expect not may_settle(expiring(before, each(some(2h), none), 1h), absorbed, delivered())
+}
+
+test "but an undo that vanishes may" {
+  (canceled, spent) = (absorbed_by("2", :canceled), absorbed_by("1", :nothing_left_to_undo))
+  expect may_settle(expiring(with_removal(canceling), none, 1h), canceled, spent)
+  expect may_settle(expiring(with_removal(canceling), 1h, none), canceled, spent)
+}

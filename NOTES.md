@@ -24,9 +24,7 @@ SPEC.md is a short brief. These are the readings that were chosen, for the owner
   in the first part that follows installs. Refusing such definitions instead would also refuse some
   ordinary ones.
 - **What if the absorber then fails, or expires on the device?** The commands that it absorbed stay
-  absorbed, and their work isn't done. Rule 5 is read as counting them as failed too. So a restart
-  with no expiry is lost if one that expires absorbs it, and the device then goes away again. A
-  command could instead be kept whenever its absorber expires sooner.
+  absorbed, and their work isn't done. Rule 5 is read as counting them as failed too.
 - **Does a barrier that fails or expires still count?** Yes: nothing is combined or reordered across
   it. The commands behind it are still delivered, even to a device that a reset failed to wipe.
 - **Who sees a command?** All support staff and administrators see every command, with its payload,
@@ -54,6 +52,8 @@ SPEC.md is a short brief. These are the readings that were chosen, for the owner
 6. Steps come in the order that the administrators asked for, and none is first handed over after
    its expiry.
 7. A device gets, and reports on, only its own commands. Only administrators define types.
+8. My command is never absorbed by a step that can expire on the device while mine would still have
+   been good.
 
 ## Other rules
 - A check-in shortens only the commands before the next barrier. The rest stay `queued` until their
@@ -65,6 +65,11 @@ SPEC.md is a short brief. These are the readings that were chosen, for the owner
   relies on it, and needn't follow that absorber. A command relies on the types that it must
   follow, and on their stand-ins. So "install, configure, remove" all run, and so do "upgrade,
   configure, upgrade".
+- A command passes over later ones that expire too soon to absorb it, but not if anything that's
+  queued before one of those relies on it.
+- Where an undo that has to run makes another run, and that one a third, and so on, the check-in
+  stops following the chain. An undo that expires before a command that it cancels then vanishes
+  with it only if it undoes no other, and nothing between the two relies on that command.
 - A type that replaces another, even by way of a third, stands in for it. If an upgrade replaces an
   install, a removal runs after an upgrade as it would after an install, and the two keep their
   order. A command that must follow installs stays behind an earlier upgrade.

@@ -67,6 +67,10 @@ Every field is optional. A rule maps the names of types to `same_target` or `any
 | `barrier` | Nothing is combined or reordered across this command, and it's handed over alone |
 | `needs_target` | A command with no target is refused |
 
+A step absorbs a command only if it expires no sooner than that command, and no expiry counts as the
+latest. Otherwise both are handed over. But an undo that vanishes takes what it cancels with it,
+whatever their expiries.
+
 ### Checking in
 
 A device sends `{"results": [{"id": "…", "outcome": "ran"}]}`, or `{}`. An outcome is `ran`, `failed`
@@ -97,6 +101,7 @@ one has `absorbed_by`, and `absorbed_because`: `replaced`, `canceled` or `nothin
 - A command is replaced or canceled only by a later one whose stored definition says so, for that
   type and target, and the saved reason names the right rule. The absorber is delivered in the same
   change, or it's an undo that vanishes. An undo that vanishes names a command that it canceled.
+- A step never absorbs a command that expires later than it does, or never.
 - An undo doesn't vanish if a command that it cancels was delivered before, or is queued before it
   and delivered now.
 - Of the steps that are handed over together, none comes before one that its stored definition says
@@ -111,12 +116,13 @@ one has `absorbed_by`, and `absorbed_because`: `replaced`, `canceled` or `nothin
   doesn't exist.
 - The commands up to the next barrier are planned together. The rules below are about those of them
   that one check-in settles.
-- A command is absorbed by the nearest later one that overrides it and isn't replaced or canceled. The
-  only exception is for one between the two that relies on the first, needn't follow the second,
-  and isn't replaced or canceled itself. A command relies on at least those that it must follow.
+- A command is absorbed by the nearest later one that overrides it, lasts as long and isn't replaced
+  or canceled, or else by a nearer undo that vanishes. The only exception is for one between the two
+  that relies on the first and isn't replaced or canceled itself, if it needn't follow the second or
+  comes before another that overrides the first. A command relies on at least those it must follow.
 - An undo vanishes exactly when it canceled something and replaced nothing, no earlier command that
   it undoes will run, and it isn't marked as having other work to do. So an install and its unmarked
-  removal both vanish, if nothing else in the backlog bears on them.
+  removal both vanish, whatever their expiries, if nothing else in the backlog bears on them.
 - Each remaining step comes exactly once. A step is passed by a later one only while it waits for
   one that it must follow, or for an earlier one that it clashes with.
 - If no command must follow a later one, all of them are settled, and the steps keep the order

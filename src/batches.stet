@@ -66,9 +66,11 @@ pub fn settle(
     if state.commands.row(batch[at].id) is some(command)
         and command.status is :absorbed(absorption) {
       state.allows(batch[at].id, command.content, absorption)
+        and state.lasts_for(command.content, absorption)
     }
   } by {
     prove simplify.is_allowed(entries, planned.fates, at)
+    prove simplify.keeps_lifetime(entries, planned.fates, at)
   }
 
   planned
@@ -118,6 +120,7 @@ fn entries_for(state: State, book: Rulebook, device: Str, batch: [Queued]) -> Li
   proved require history.is_up_to_date(book, state)
   proved require every it in batch { it.content.device == device }
   claim result.size == batch.size
+  claim every at in 0..batch.size { result[at].expires_at == batch[at].content.expires_at }
   claim every at in 0..batch.size {
     if cancels_earlier(result, at) and history.cancels_delivered(state, batch[at].content) {
       result[at].undoes_delivered
@@ -132,8 +135,12 @@ fn entries_for(state: State, book: Rulebook, device: Str, batch: [Queued]) -> Li
     }
   }
 
-  commands =
-    batch.map(it => Described { type_name: it.content.type_name, target: it.content.target })
+  commands = batch.map(it => Described {
+    type_name: it.content.type_name,
+    target: it.content.target,
+    expires_at: it.content.expires_at,
+  })
+
   var entries = entry.entries_of(commands, book)
   handed = history.types_handed_to(state, book, device)
   spec unmarked = entries

@@ -9,12 +9,13 @@ pub type Entry {
   type_number: Size,
   target_number: Size,
   relations: Frozen<Relations>,
+  pub readonly expires_at: Moment?,
   // Whether the device has ever been handed a command that this one undoes. It's looked up only if
   // this one cancels an earlier entry.
   pub undoes_delivered: Bool = false,
 }
 
-pub data Described { type_name: Text, target: Text }
+pub data Described { type_name: Text, target: Text, expires_at: Moment? }
 
 pub fn entries_of(commands: [Described], book: Rulebook) -> List<Entry> {
   claim result.size == commands.size
@@ -29,16 +30,17 @@ pub fn entries_of(commands: [Described], book: Rulebook) -> List<Entry> {
   }
 
   claim every at in 0..commands.size { result[at].has_rules_of(commands[at].type_name, book) }
+  claim every at in 0..commands.size { result[at].expires_at == commands[at].expires_at }
 
   var known = Map<Text, Frozen<Relations>>(), targets = Numbering(), entries = List<Entry>()
-  for at, Described { type_name, target } in commands {
+  for at, Described { type_name, target, expires_at } in commands {
     invariant entries.size == at
     invariant every name, relations in known { book.is_defined_as(name, relations) }
     invariant every done in 0..at { entries[done].is_for(commands[done], book, targets) }
 
     relations = known.get_or_insert_by(type_name, () => Frozen.of(book.relations_of(type_name)))
     type_number = book.number_of(type_name)
-    entries.push(Entry { type_number, target_number: targets.add(target), relations })
+    entries.push(Entry { type_number, target_number: targets.add(target), relations, expires_at })
   }
 
   entries
@@ -61,6 +63,13 @@ pub fn Entry.undoes(self, other: Entry) -> Bool {
 // Whether it must follow the other, counting each as any type that it stands in for.
 pub fn Entry.relies_on(self, other: Entry) -> Bool {
   @follows(other) or @matches(@relations.relies_on, other)
+}
+
+// No expiry counts as the latest.
+pub fn Entry.expires_before(self, other: Entry) -> Bool {
+  deadline = @expires_at else return false
+  other_deadline = other.expires_at else return true
+  deadline < other_deadline
 }
 
 // Whether it may have work to do on the device, whatever else is queued.
@@ -88,6 +97,7 @@ pub spec fn says(book: Rulebook, a: Described, verb: Verb, b: Described) -> Bool
 spec fn Entry.is_for(self, command: Described, book: Rulebook, targets: Numbering) -> Bool {
   book.types.numbers.get(command.type_name) == @type_number
     and targets.numbers.get(command.target) == @target_number
+    and @expires_at == command.expires_at
     and @has_rules_of(command.type_name, book)
 }
 
@@ -99,5 +109,6 @@ pub spec fn Entry.has_rules_of(self, type_name: Str, book: Rulebook) -> Bool {
 pub spec fn Entry.is_like(self, other: Entry) -> Bool {
   @type_number == other.type_number
     and @target_number == other.target_number
+    and @expires_at == other.expires_at
     and identical(@relations, other.relations)
 }

@@ -5,7 +5,7 @@ import ./entry { Described, Entry }
 import ./rulebook { Rulebook }
 
 // `types` is a JSON object of definitions by name, and a type that it leaves out has no rules.
-// `backlog` is written as in "install maps, restart".
+// `backlog` is written as in "install maps, restart until 3", where 3 is the hour of an expiry.
 pub fn backlog_of(types: Str, backlog: Str) -> List<Entry> {
   var definitions = json.decode<Map<Text, CommandType>>(types), commands = List<Described>()
   for name in definitions.values().flat_map(definition => definition.named_types()) {
@@ -13,9 +13,11 @@ pub fn backlog_of(types: Str, backlog: Str) -> List<Entry> {
   }
 
   for command in backlog.split(',') {
-    (type_name, target) = command.trim().cut(' ')
+    (action, hour) = command.trim().cut_text(" until ")
+    (type_name, target) = action.cut(' ')
+    expires_at = hour.map(text => Moment.epoch() + 1h * (text.to_int() else panic("not an hour")))
     if not definitions.has(type_name) { definitions[type_name] = CommandType {} }
-    commands.push(Described { type_name, target: target else "" })
+    commands.push(Described { type_name, target: target else "", expires_at })
   }
 
   entry.entries_of(commands, Rulebook(definitions))

@@ -125,7 +125,8 @@ pub spec fn absorbs_by_rules(before: State, after: State) -> Bool {
   every id: Text {
     if after.commands.row(id) is some(command) and command.status is :absorbed(absorption) {
       after.commands.row(id) == before.commands.row(id)
-        or after.allows(id, command.content, absorption)
+        or (after.allows(id, command.content, absorption)
+          and after.lasts_for(command.content, absorption))
     }
   }
 }

@@ -66,6 +66,7 @@ fn plan_for_all(entries: [Entry]) -> Plan? {
 pub spec fn Plan.is_sound(self, entries: [Entry]) -> Bool {
   @fates.size <= entries.size
     and (every at in 0..@fates.size { simplify.is_allowed(entries, @fates, at) })
+    and (every at in 0..@fates.size { simplify.keeps_lifetime(entries, @fates, at) })
     and (every at in 0..@fates.size {
       if @fates[at] is :spent(_) { simplify.has_nothing_to_do(entries, @fates, at) }
     })

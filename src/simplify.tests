@@ -86,3 +86,45 @@ test "a type that replaces itself for any target doesn't keep the commands of ot
   expect fates_of(backlog_of(types, "launch maps, pin mail, launch notes"))
     == [:replaced(2), :runs, :runs]
 }
+
+test "a command is absorbed by the nearest step that lasts as long" {
+  types = `{"restart": {"replaces": {"restart": "any_target"}}}`
+  expect fates_of(backlog_of(types, "restart, restart until 2, restart until 1"))
+    == [:runs, :runs, :runs]
+  expect fates_of(backlog_of(types, "restart until 1, restart until 3, restart until 2"))
+    == [:replaced(1), :runs, :runs]
+
+  others = `{"b": {"replaces": {"a": "any_target"}}, "c": {"replaces": {"a": "any_target"}}}`
+  expect fates_of(backlog_of(others, "a, b until 1, c")) == [:replaced(2), :runs, :runs]
+}
+
+test "a removal that expires cancels a lasting install only if both vanish" {
+  expect fates_of(backlog_of(with_followers, "install maps, restart, remove maps until 1"))
+    == [:canceled(2), :runs, :spent(0)]
+
+  // The first install has to stay, so the removal runs. The last pair has nothing to do with that.
+  backlog = "install maps, configure maps, install maps, remove maps until 1"
+  expect fates_of(backlog_of(with_followers, backlog + ", install mail, remove mail until 1"))
+    == [:replaced(2), :runs, :runs, :runs, :canceled(5), :spent(4)]
+}
+
+test "an install that a removal can't absorb still stays for its configure" {
+  var entries =
+    backlog_of(with_followers, "install maps, configure maps, remove maps until 1, install maps")
+  entries[2].undoes_delivered = each(false, true)
+  expect fates_of(entries) == [:runs, :runs, :runs, :runs]
+}
+
+// Each `use` that has to stay keeps the `setup` before it, which gives the next undo work to do.
+test "no command is lost if each undo that runs makes another run, and a lone pair still vanishes" {
+  types = """
+    \{"use": \{"follows": \{"setup": "any_target"}},
+     "undo": \{"cancels": \{"setup": "same_target", "use": "same_target"}},
+     "remove": \{"cancels": \{"install": "same_target"}}}
+    """
+
+  var backlog = "install maps, remove maps until 1"
+  for at in 0..each(1..8) { backlog.add(", setup {at}, use {at + 1}, undo {at} until 1") }
+  fates = fates_of(backlog_of(types, backlog))
+  expect fates[..2] == [:canceled(1), :spent(0)] and fates[2..].all(fate => fate is :runs)
+}

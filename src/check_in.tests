@@ -413,3 +413,44 @@ test "an install vanishes with a removal that expires, unless the removal has to
     expect run_steps(tablet) == "install mail, remove mail"
   })
 }
+
+test "a tablet restarts once, however often the check-in has to stop short" {
+  with_server(() => {
+    (ann, tablet) = set_up()
+    define_type("configure", `{"follows":{"install":"same_target"}}`)
+    restarts = ["a", "b", "c", "d", "e"].map(app => {
+      for action in ["configure", "remove", "install"] { _ = send(ann, "{action} {app}") }
+      send(ann, "restart")
+    })
+
+    expect run_steps(tablet)
+      == "configure a, remove a | install a, configure b, remove b | "
+        + "install b, configure c, remove c | install c, configure d, remove d | "
+        + "install d, configure e, remove e | install e, restart"
+
+    expect status_of(restarts[4]) == "ran"
+    for id in restarts[..4] {
+      expect absorber_of(id) == restarts[4]
+      expect ann.get("/commands/{id}").text_at("absorbed_because") == "replaced"
+    }
+  })
+}
+
+test "but an install goes out for a configure that does, though a later one would replace it" {
+  with_server(() => {
+    (ann, tablet) = set_up()
+    define_type("configure", `{"follows":{"install":"same_target"}}`)
+    first = "install mail, configure mail, configure maps, remove maps"
+    expect run_backlog(ann, tablet, "{first}, install maps, install mail")
+      == "{first} | install maps, install mail"
+  })
+}
+
+test "an install and its removal vanish, though the check-in stops between them" {
+  with_server(() => {
+    (ann, tablet) = set_up()
+    define_type("configure", `{"follows":{"install":"same_target"}}`)
+    backlog = "install mail, configure maps, remove maps, install maps, remove mail"
+    expect run_backlog(ann, tablet, backlog) == "configure maps, remove maps | install maps"
+  })
+}

@@ -209,6 +209,7 @@ type Mishap = fails_at_once | fails_at_the_end
 type World {
   state: State,
   removal: Removal,
+  restarts_replace: Bool,
   tablet: Tablet,
   now: Moment = Moment.epoch(),
   sent: Map<Text, Action> = Map(),
@@ -220,7 +221,8 @@ type World {
 
 fn World.new(choices: Choices) -> World {
   tablet = Tablet { removal_wipes_settings: choices.removal.wipes }
-  World { state: state_for(choices), removal: choices.removal, tablet }
+  restarts_replace = choices.repeats_replace
+  World { state: state_for(choices), removal: choices.removal, restarts_replace, tablet }
 }
 
 // Makes a change as the server would, a second after the last, and tests it against the rules.
@@ -279,8 +281,25 @@ fn World.check_in(edit self, count: Size) {
     next_steps(edit state, "tablet", tx.now)
   })
 
-  if not left.is_empty() { expect @unreported == left }
+  if left.is_empty() { @check_restarts() } else { expect @unreported == left }
   if @unreported.any(id => @action(id) is :reset) { expect @unreported.size == 1 }
+}
+
+// A restart isn't handed over while one that would do for it is queued on its side of every reset.
+fn World.check_restarts(self) {
+  if not @restarts_replace { return }
+  for id in @unreported {
+    if @action(id) is not :restart { continue }
+    for other, action in @sent {
+      if other <= id { continue }
+      if action is :reset { break }
+      later = @state.command(other)
+      if action is :restart and later.status is :queued {
+        expect later.content.expires_at is some(deadline)
+          and not @state.command(id).content.has_expired(deadline)
+      }
+    }
+  }
 }
 
 // An absorbed command shares the luck of the step that was handed over in its place, if one was.
@@ -379,12 +398,16 @@ fn World.rules_let_it_find(self, id: Str, app: App) -> Bool {
   may_find
 }
 
+// The configure follows the install, and can't pass the removal, so a check-in has to stop short.
+fn conflict_over(app: App) -> List<Action> { [:configure(app), :remove(app), :install(app)] }
+
 type Few = Int where 0 <= it <= 3
 
 type Event =
   | send(Action)
   | send_brief(Action)
   | send_run(List<Action>)
+  | send_conflict(App)
   | check_in(Few)
   | mishap(Mishap?)
 
@@ -395,6 +418,7 @@ test "a tablet ends up as if it had run every command" (choices: Choices, events
       :send(action) => world.send(action)
       :send_brief(action) => world.send(action, 4s)
       :send_run(actions) => for action in actions.first_items(10) { world.send(action) }
+      :send_conflict(app) => for action in conflict_over(app) { world.send(action) }
       :check_in(count) => world.check_in(count)
       :mishap(mishap) => world.mishaps.push(mishap)
     }
@@ -548,5 +572,21 @@ test "so it does whichever commands expire, and however late the tablet is" {
     world.check_in(0)
     world.now += delay
     world.finish_and_compare()
+  }
+}
+
+test "so it does, with one restart, wherever a conflict over another app stops the check-in" {
+  set_time_limit(120s)
+  world = World(Choices {
+    repeats_replace: true,
+    removal: each(:wipes_settings, :cancels_configure),
+    restart_comes_last: true,
+  })
+
+  first: Action? = each(none, some(:install(:maps)))
+  stop = each(1..4)
+  others: List<Action> = [:restart, :lock, :unlock]
+  for backlog in backlogs_of(about_maps + [:reconfigure(:maps)], 4) + backlogs_of(others, 4) {
+    world.try_backlog(first, backlog[..stop] + conflict_over(:mail) + backlog[stop..])
   }
 }

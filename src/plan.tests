@@ -18,3 +18,37 @@ test "otherwise it stops just short of the command that leaves none" {
   plan = plan_for(backlog_of(types, backlog))
   expect plan.fates.size == before + 2 and plan.steps[before..] == [before + 1, before]
 }
+
+const everyday_types = """
+  \{"install": \{"replaces": \{"install": "same_target"}, "follows": \{"wifi": "any_target"}},
+   "remove": \{"cancels": \{"install": "same_target"}},
+   "configure": \{"follows": \{"install": "same_target"}},
+   "wifi": \{"replaces": \{"wifi": "any_target"}},
+   "restart": \{"replaces": \{"restart": "any_target"}, "follows": \{"install": "any_target"}},
+   "lock": \{"replaces": \{"lock": "any_target"}, "cancels": \{"unlock": "any_target"}},
+   "unlock": \{"cancels": \{"lock": "any_target"}}}
+  """
+
+type Kind = install | remove | configure | wifi | restart | lock | unlock
+data Drawn { kind: Kind, is_brief: Bool }
+
+fn written(commands: [Drawn]) -> List<Text> {
+  commands.first_items(8).map(it => "{it.kind} maps" + if it.is_brief { " until 1" } else { "" })
+}
+
+test "what a later command would absorb goes out only for the sake of another step" (
+  before: List<Drawn>,
+  after: List<Drawn>,
+) {
+  conflict: List<Text> = ["configure mail", "remove mail", "install mail"]
+  entries = backlog_of(everyday_types, (written(before) + conflict + written(after)).join(", "))
+  (fates, steps) = (simplify.fates_of(entries), plan_for(entries).steps)
+  expect not steps.is_empty()
+  for at in steps {
+    expect fates[at] is :runs or steps.any(other => {
+      other != at
+        and (entries[other].relies_on(entries[at])
+          or entries[max(at, other)].clashes_with(entries[min(at, other)]))
+    })
+  }
+}

@@ -87,6 +87,11 @@ SPEC.md is a short brief. These are the readings that were chosen, for the owner
 - When a command is held back by `follows`, later ones that it replaces or cancels, or that replace
   or cancel it, stay behind it. If no order can do both, the check-in stops short of a command that
   causes the conflict. That one and all later ones stay `queued` for the next handover.
+- A command that stays `queued` for a later absorber keeps those that it would absorb `queued` too.
+  If a step has to come after one of those, the command is handed over, and absorbs them. While they
+  wait, they can expire, and they run after all if their absorber is gone by then.
+- A check-in that stops short always hands over a step. If no command that survives the whole batch
+  can go, one that the oldest of them has to come after goes ahead, though it would be absorbed.
 - A command that follows a type with the `same_target` also keeps its order with other types that
   replace or cancel that one. So in "install, configure, remove, install", the configure runs before
   the removal, and the last install comes in the next handover.

@@ -83,7 +83,9 @@ then. So a device should remember the ids that it has run, report `expired` for 
 its `expires_at`, and report a step that wipes its memory before it starts it.
 
 A check-in hands over the commands up to the next barrier. It stops sooner if `follows` would change
-the outcome, as by putting an old removal after a newer install (see NOTES.md).
+the outcome, as by putting an old removal after a newer install (see NOTES.md). A command that
+one beyond that point would absorb then stays `queued` until its absorber's turn, unless a step
+relies on it or has to keep its order with it.
 
 A command's `status` is `queued`, `delivered`, `ran`, `failed`, `expired` or `absorbed`. An absorbed
 one has `absorbed_by`, and `absorbed_because`: `replaced`, `canceled` or `nothing_left_to_undo`.
@@ -115,7 +117,7 @@ one has `absorbed_by`, and `absorbed_because`: `replaced`, `canceled` or `nothin
   `expired` of one with no expiry. Another device's command gets the same refusal as one that
   doesn't exist.
 - The commands up to the next barrier are planned together. The rules below are about those of them
-  that one check-in settles.
+  that come before the point where the check-in stops, as if the rest weren't queued.
 - A command is absorbed by the nearest later one that overrides it, lasts as long and isn't replaced
   or canceled, or else by a nearer undo that vanishes. The only exception is for one between the two
   that relies on the first and isn't replaced or canceled itself, if it needn't follow the second or
@@ -123,8 +125,12 @@ one has `absorbed_by`, and `absorbed_because`: `replaced`, `canceled` or `nothin
 - An undo vanishes exactly when it canceled something and replaced nothing, no earlier command that
   it undoes will run, and it isn't marked as having other work to do. So an install and its unmarked
   removal both vanish, whatever their expiries, if nothing else in the backlog bears on them.
-- Each remaining step comes exactly once. A step is passed by a later one only while it waits for
-  one that it must follow, or for an earlier one that it clashes with.
+- Each remaining command that would also survive the whole batch is handed over, exactly once. One
+  that wouldn't is handed over only if another step waits for it, or for an earlier command that it
+  absorbs, or if it's the one command that may be sent ahead to make way for the oldest survivor.
+- No step passes an earlier command that it must follow or clashes with, and leaves it queued.
+- A step is passed by a later one only while it waits for one that it must follow, or for an earlier
+  one that it clashes with.
 - If no command must follow a later one, all of them are settled, and the steps keep the order
   that they were queued in. A set of steps is found to have no order only if some wait for each other.
 
@@ -139,6 +145,6 @@ reports on it.
 - What the definitions only imply: which types stand in for others or cancel each other, and so which
   commands are relied on, which undos are kept and which steps clash beyond those that a rule names.
 - That an undo isn't marked as having other work when it has none.
-- Where a check-in stops if its steps have no order.
+- Where a check-in stops if its steps have no order, and when a command is sent ahead.
 - Refusing definitions that contradict each other, who may call each route, the JSON that's sent, and
   races and crashes. A device's replies are compared with and without another device's command.

@@ -164,7 +164,7 @@ fn hand_over(edit state: State, device: Str, now: Moment) {
   if queued.is_empty() { return }
   book = Rulebook(state.types.all().to_map())
 
-  // What's planned may cancel out entirely, and then it's the turn of the commands behind it.
+  // A batch may cancel out entirely, and then it's the turn of the commands behind it.
   var start = 0
   while start < queued.size {
     invariant 0 <= start <= queued.size and batches.are_queued(state, queued[start..])

@@ -37,7 +37,7 @@ pub fn first_batch(queued: [Queued]) -> [Queued] {
   queued[..end else queued.size]
 }
 
-// Absorbs or delivers each of the batch's commands that the plan covers.
+// Absorbs or delivers each of the batch's commands that the plan settles.
 pub fn settle(
   edit state: State,
   book: Rulebook,
@@ -52,7 +52,11 @@ pub fn settle(
   claim result.fates.size <= batch.size
   claim changes_only(old state, state, batch, result.fates.size)
   claim every at in 0..result.fates.size { is_as_planned(state, batch, result, at) }
-  claim result.lists_those_that_run()
+  claim result.lists_some_that_run()
+  claim if result.steps.is_empty() {
+    result.fates.size == batch.size and every at in 0..batch.size { result.settles(at) }
+  }
+
   claim handover.keeps_order(old state, state)
   claim handover.keeps_needed_undos(old state, state)
   claim handover.only_settles_queued(old state, state)
@@ -78,7 +82,7 @@ pub fn settle(
 
 fn carry_out(edit state: State, batch: [Queued], planned: Plan, now: Moment) {
   proved require are_queued(state, batch)
-  proved require planned.fates.size <= batch.size and planned.lists_those_that_run()
+  proved require planned.fates.size <= batch.size and planned.lists_some_that_run()
   claim changes_only(old state, state, batch, planned.fates.size)
   claim every at in 0..planned.fates.size { is_as_planned(state, batch, planned, at) }
 
@@ -88,9 +92,14 @@ fn carry_out(edit state: State, batch: [Queued], planned: Plan, now: Moment) {
     }
 
     invariant every done in 0..at {
-      planned.fates[done] is :runs or is_as_planned(state, batch, planned, done)
+      planned.steps.has(done) or is_as_planned(state, batch, planned, done)
     }
 
+    invariant every rest in at..batch.size {
+      state.commands.row(batch[rest].id)?.status == some(:queued)
+    }
+
+    if not planned.settles(at) { continue }
     match fate {
       :runs => {}
       :replaced(by) => absorb(edit state, batch[at].id, batch[by].id, :replaced, now)
@@ -101,7 +110,7 @@ fn carry_out(edit state: State, batch: [Queued], planned: Plan, now: Moment) {
 
   for position, at in planned.steps {
     invariant every done in 0..planned.fates.size {
-      planned.fates[done] is :runs or is_as_planned(state, batch, planned, done)
+      planned.steps.has(done) or is_as_planned(state, batch, planned, done)
     }
 
     invariant every done in 0..position {
@@ -196,7 +205,9 @@ spec fn changes_only(before: State, after: State, batch: [Queued], count: Int) -
 
 spec fn is_as_planned(state: State, batch: [Queued], planned: Plan, at: Int) -> Bool {
   command = state.commands.row(batch[at].id) else return false
-  command.content == batch[at].content and match (planned.fates[at], command.status) {
+  if command.content != batch[at].content { return false }
+  if not planned.settles(at) { return command.status is :queued }
+  match (planned.fates[at], command.status) {
     (:runs, :delivered(delivery)) =>
       0 <= delivery.position < planned.steps.size and planned.steps[delivery.position] == at
     (:replaced(by), :absorbed(absorption)) => names(absorption, batch, by, :replaced)

@@ -104,13 +104,17 @@ fn blockers_of(entries: [Entry], at: Int) -> List<Int> {
 
   var found = List<Int>()
   for other in 0..entries.size {
-    if entries[at].follows(entries[other])
-        or (other < at and entries[at].clashes_with(entries[other])) {
-      found.push(other)
-    }
+    if has_to_wait(entries, at, other) { found.push(other) }
   }
 
   found
+}
+
+pub fn has_to_wait(entries: [Entry], at: Int, other: Int) -> Bool {
+  require 0 <= at < entries.size, 0 <= other < entries.size
+  claim result == waits_for(entries, at, other)
+
+  entries[at].follows(entries[other]) or (other < at and entries[at].clashes_with(entries[other]))
 }
 
 // Forgets the blockers that it finds placed, so that no later call looks at them again.

@@ -4,83 +4,295 @@ import ./ordering
 import ./simplify { Fate }
 
 // There's a fate for each of the first entries, and any others wait for a later check-in. `steps`
-// has the positions of those that run, in order.
+// has the positions of those that go out now, in order. One that runs but isn't among them stays
+// queued, and so do those that it absorbs.
 pub data Plan { fates: List<Fate>, steps: List<Int> }
+
+// Whether the entry is delivered or absorbed by this plan.
+pub fn Plan.settles(self, at: Int) -> Bool {
+  require 0 <= at < @fates.size
+
+  step = step_for(@fates, at) else return true
+  @steps.has(step)
+}
+
+// The entry that does this one's work, which may be itself. There's none if it vanishes.
+fn step_for(fates: [Fate], at: Int) -> Int? {
+  require 0 <= at < fates.size
+
+  match fates[at] {
+    :runs => at
+    :replaced(by) | :canceled(by) => if fates.get(by) is some(:runs) { by } else { none }
+    :spent(_) => none
+  }
+}
 
 // `follows` may call for an order that would change the outcome, as when a removal follows a
 // backup, which follows a newer install. The plan then stops short of an entry that brings that
-// about, just as if the device had checked in before it was queued.
+// about, as if the device had checked in before it was queued. But what the rest of the batch would
+// absorb stays queued, unless a step waits for it.
 pub fn plan_for(entries: [Entry]) -> Plan {
   claim result.is_sound(entries)
   claim result.fates == simplify.fates_of(entries[..result.fates.size])
-  claim entries.is_empty() or not result.fates.is_empty()
+  claim not result.steps.is_empty() or result.settles_all(entries)
   claim if ordering.is_in_order(entries) {
-    result.fates.size == entries.size and result.is_oldest_first()
+    result.settles_all(entries) and result.is_oldest_first()
   }
 
-  if plan_for_all(entries) is some(whole) { return whole }
-
-  var plan = plan_for_all(entries[..1]) else panic("no type follows itself")
-  var too_many = entries.size
-  while plan.fates.size + 1 < too_many {
-    invariant plan.is_sound(entries) and plan.fates.size >= 1
-
-    size = (plan.fates.size + too_many) / 2
-    if plan_for_all(entries[..size]) is some(longer) { plan = longer } else { too_many = size }
+  // What would survive the whole batch goes out. Anything else goes only for another's sake.
+  claim every at in 0..result.fates.size {
+    if result.fates[at] is :runs and simplify.fates_of(entries)[at] is :runs {
+      result.steps.has(at)
+    }
   }
 
-  plan
-}
-
-fn plan_for_all(entries: [Entry]) -> Plan? {
-  claim if result is some(plan) { plan.fates.size == entries.size and plan.is_sound(entries) }
-  claim if result is some(plan) { plan.fates == simplify.fates_of(entries) }
-  claim if ordering.is_in_order(entries) { result is some(plan) and plan.is_oldest_first() }
+  claim every at in result.steps {
+    simplify.fates_of(entries)[at] is :runs
+      or is_awaited(entries, result.fates, result.steps, at)
+      or is_first_in_line(entries, simplify.fates_of(entries), at)
+  }
 
   fates = simplify.fates_of(entries)
-  var running = List<Int>()
-  for at, fate in fates {
-    invariant every done in 0..at {
-      if fates[done] is :runs { running.has(done) }
-    }
+  var is_wanted = fates.map(fate => fate is :runs)
+  if plan_with(entries, fates, is_wanted) is some(whole) { return whole }
+  if longest_plan(entries, is_wanted, 0) is some(plan) { return plan }
 
-    invariant every done in running { 0 <= done < at and fates[done] is :runs }
-    invariant every i in 0..running.size {
-      every j in 0..i { running[j] < running[i] }
-    }
+  // No survivor can go yet. Something has to, or the device would never get any further.
+  first = first_in_line(entries, fates)
+  is_wanted[first] = true
+  if longest_plan(entries, is_wanted, first + 1) is some(plan) { return plan }
+  shortest = plan_for_first(entries, first + 1, is_wanted) else panic("no type follows itself")
+  prove shortest.steps.has(first)
+  shortest
+}
 
-    if fate is :runs { running.push(at) }
+// Starts from the oldest survivor, and goes back through the earlier entries that have to go before
+// it, to one that waits for no earlier entry.
+fn first_in_line(entries: [Entry], fates: [Fate]) -> Int {
+  require fates.size == entries.size
+  claim 0 <= result < entries.size and is_first_in_line(entries, fates, result)
+
+  survivor =
+    fates.find_where(fate => fate is :runs) else panic("a batch with no survivor has a plan")
+  var first = survivor
+  for earlier in reverse 0..survivor {
+    invariant earlier <= first <= survivor
+    invariant first == survivor
+      or any later in first + 1..=survivor { ordering.waits_for(entries, later, first) }
+    invariant every done in earlier..first { not ordering.waits_for(entries, first, done) }
+
+    if ordering.has_to_wait(entries, first, earlier) { first = earlier }
   }
 
-  survivors = running.map(at => copy entries[at])
+  first
+}
+
+// Looks for where to stop, after more than `from` entries. Returns none if it finds no steps.
+fn longest_plan(entries: [Entry], is_wanted: [Bool], from: Int) -> Plan? {
+  require is_wanted.size == entries.size, 0 <= from
+  claim if result is some(plan) {
+    not plan.steps.is_empty() and plan.is_for(entries, is_wanted)
+  }
+
+  claim if result is some(plan) { plan.fates == simplify.fates_of(entries[..plan.fates.size]) }
+
+  var longest: Plan? = none, enough = from, too_many = entries.size
+  while enough + 1 < too_many {
+    invariant 0 <= enough and too_many <= entries.size
+    invariant if longest is some(plan) {
+      not plan.steps.is_empty()
+        and plan.is_for(entries, is_wanted)
+        and plan.fates == simplify.fates_of(entries[..plan.fates.size])
+    }
+
+    size = (enough + too_many) / 2
+    if plan_for_first(entries, size, is_wanted) is some(plan) {
+      enough = size
+      if not plan.steps.is_empty() { longest = plan }
+    } else {
+      too_many = size
+    }
+  }
+
+  longest
+}
+
+fn plan_for_first(entries: [Entry], size: Int, is_wanted: [Bool]) -> Plan? {
+  require 0 <= size <= entries.size, is_wanted.size == entries.size
+  claim if result is some(plan) { plan.fates.size == size and plan.is_for(entries, is_wanted) }
+  claim if result is some(plan) { plan.fates == simplify.fates_of(entries[..size]) }
+
+  plan_with(entries, simplify.fates_of(entries[..size]), is_wanted)
+}
+
+// Returns none if the steps that would go have no order.
+fn plan_with(entries: [Entry], fates: [Fate], is_wanted: [Bool]) -> Plan? {
+  require fates.size <= entries.size, is_wanted.size == entries.size
+  proved require are_sound(entries, fates)
+  claim if result is some(plan) { plan.fates == fates and plan.is_for(entries, is_wanted) }
+  claim if ordering.is_in_order(entries) { result is some(plan) and plan.is_oldest_first() }
+
+  going = steps_to_go(entries, fates, is_wanted)
+  survivors = going.map(at => copy entries[at])
   prove if ordering.is_in_order(entries) { ordering.is_in_order(survivors) }
   order = try ordering.run_order(survivors)
-  steps = order.map(next => running[next])
-  prove every next in 0..running.size { steps.has(running[next]) } by { prove order.has(next) }
+  steps = order.map(next => going[next])
+  prove every next in 0..going.size { steps.has(going[next]) } by { prove order.has(next) }
+  prove every at: Int { steps.has(at) == going.has(at) }
 
   prove ordering.keeps_rules(entries, steps)
   prove ordering.passes_only_the_waiting(entries, steps)
   Plan { fates, steps }
 }
 
+// Returns the wanted entries that run, and any others that those wait for, oldest first.
+fn steps_to_go(entries: [Entry], fates: [Fate], is_wanted: [Bool]) -> List<Int> {
+  require fates.size <= entries.size, is_wanted.size == entries.size
+  claim every at in result { 0 <= at < fates.size and fates[at] is :runs }
+  claim are_just_enough(entries, fates, is_wanted, result)
+  claim leave_none_behind(entries, fates, result)
+  claim every i in 0..result.size {
+    every j in 0..i { result[j] < result[i] }
+  }
+
+  var goes = List.filled_by(fates.size, at => fates[at] is :runs and is_wanted[at])
+  var found = positions_of(goes), done = 0
+  while done < found.size {
+    invariant goes.size == fates.size and 0 <= done <= found.size
+    invariant every at in found { 0 <= at < fates.size and fates[at] is :runs }
+    invariant every at in 0..fates.size { goes[at] == found.has(at) }
+    invariant are_just_enough(entries, fates, is_wanted, found)
+    invariant every i in 0..done {
+      every other in 0..fates.size {
+        if needed_for(entries, fates, found[i], other) is some(needed) { goes[needed] }
+      }
+    }
+
+    step = found[done]
+    for other in 0..fates.size {
+      invariant goes.size == fates.size and done < found.size and found[done] == step
+      invariant every at in found { 0 <= at < fates.size and fates[at] is :runs }
+      invariant every at in 0..fates.size { goes[at] == found.has(at) }
+      invariant are_just_enough(entries, fates, is_wanted, found)
+      invariant every i in 0..=done {
+        every seen in 0..(if i < done { fates.size } else { other }) {
+          if needed_for(entries, fates, found[i], seen) is some(needed) { goes[needed] }
+        }
+      }
+
+      needed = step_for(fates, other) else continue
+      if not goes[needed]
+          and (needed == other or other < step)
+          and ordering.has_to_wait(entries, step, other) {
+        goes[needed] = true
+        found.push(needed)
+      }
+    }
+
+    done += 1
+  }
+
+  positions_of(goes)
+}
+
+fn positions_of(marks: [Bool]) -> List<Int> {
+  claim every at in result { 0 <= at < marks.size and marks[at] }
+  claim every at in 0..marks.size {
+    if marks[at] { result.has(at) }
+  }
+
+  claim every i in 0..result.size {
+    every j in 0..i { result[j] < result[i] }
+  }
+
+  var positions = List<Int>()
+  for at, is_marked in marks {
+    invariant every done in positions { 0 <= done < at and marks[done] }
+
+    if is_marked { positions.push(at) }
+  }
+
+  positions
+}
+
 pub spec fn Plan.is_sound(self, entries: [Entry]) -> Bool {
-  @fates.size <= entries.size
-    and (every at in 0..@fates.size { simplify.is_allowed(entries, @fates, at) })
-    and (every at in 0..@fates.size { simplify.keeps_lifetime(entries, @fates, at) })
-    and (every at in 0..@fates.size {
-      if @fates[at] is :spent(_) { simplify.has_nothing_to_do(entries, @fates, at) }
-    })
-    and @lists_those_that_run()
+  are_sound(entries, @fates)
+    and @lists_some_that_run()
+    and leave_none_behind(entries, @fates, @steps)
     and ordering.keeps_rules(entries, @steps)
     and ordering.passes_only_the_waiting(entries, @steps)
 }
 
-pub spec fn Plan.lists_those_that_run(self) -> Bool {
+spec fn Plan.is_for(self, entries: [Entry], is_wanted: [Bool]) -> Bool {
+  @is_sound(entries) and are_just_enough(entries, @fates, is_wanted, @steps)
+}
+
+spec fn are_sound(entries: [Entry], fates: [Fate]) -> Bool {
+  fates.size <= entries.size
+    and (every at in 0..fates.size { simplify.is_allowed(entries, fates, at) })
+    and (every at in 0..fates.size { simplify.keeps_lifetime(entries, fates, at) })
+    and every at in 0..fates.size {
+      if fates[at] is :spent(_) { simplify.has_nothing_to_do(entries, fates, at) }
+    }
+}
+
+pub spec fn Plan.lists_some_that_run(self) -> Bool {
   (every at in @steps { 0 <= at < @fates.size and @fates[at] is :runs })
-    and (every at in 0..@fates.size {
-      if @fates[at] is :runs { @steps.has(at) }
-    })
     and ordering.has_no_repeats(@steps)
+}
+
+pub spec fn Plan.settles_all(self, entries: [Entry]) -> Bool {
+  @fates.size == entries.size and every at in 0..@fates.size {
+    if @fates[at] is :runs { @steps.has(at) }
+  }
+}
+
+// What has to go out if `step` does, on account of `other`. An earlier entry that's absorbed counts
+// too: if it were left queued with its absorber, it might yet run, behind a step that had passed
+// it.
+spec fn needed_for(entries: [Entry], fates: [Fate], step: Int, other: Int) -> Int? {
+  if not ordering.waits_for(entries, step, other) { return none }
+  match fates[other] {
+    :runs => other
+    :replaced(by) | :canceled(by) => if other < step
+        and 0 <= by < fates.size
+        and fates[by] is :runs {
+      by
+    } else {
+      none
+    }
+    :spent(_) => none
+  }
+}
+
+spec fn is_awaited(entries: [Entry], fates: [Fate], steps: [Int], at: Int) -> Bool {
+  any step in steps {
+    step != at and any other in 0..fates.size { needed_for(entries, fates, step, other) == at }
+  }
+}
+
+// It's no later than the oldest survivor, and waits for no earlier entry. Unless it's that
+// survivor, one that's no later than that waits for it.
+spec fn is_first_in_line(entries: [Entry], fates: [Fate], at: Int) -> Bool {
+  (every earlier in 0..at { not ordering.waits_for(entries, at, earlier) })
+    and any later in at..fates.size {
+      (if later == at { fates[at] is :runs } else { ordering.waits_for(entries, later, at) })
+        and every earlier in 0..later { fates[earlier] is not :runs }
+    }
+}
+
+spec fn leave_none_behind(entries: [Entry], fates: [Fate], steps: [Int]) -> Bool {
+  every step in steps {
+    every other in 0..fates.size {
+      if needed_for(entries, fates, step, other) is some(needed) { steps.has(needed) }
+    }
+  }
+}
+
+spec fn are_just_enough(entries: [Entry], fates: [Fate], is_wanted: [Bool], steps: [Int]) -> Bool {
+  (every at in 0..fates.size {
+    if fates[at] is :runs and is_wanted[at] { steps.has(at) }
+  }) and every at in steps { is_wanted[at] or is_awaited(entries, fates, steps, at) }
 }
 
 pub spec fn Plan.is_oldest_first(self) -> Bool {

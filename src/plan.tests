@@ -40,8 +40,8 @@ test "what a later command would absorb goes out only for the sake of another st
   before: List<Drawn>,
   after: List<Drawn>,
 ) {
-  conflict: List<Text> = ["configure mail", "remove mail", "install mail"]
-  entries = backlog_of(everyday_types, (written(before) + conflict + written(after)).join(", "))
+  entries =
+    backlog_of(everyday_types, (written(before) + [copy conflict] + written(after)).join(", "))
   (fates, steps) = (simplify.fates_of(entries), plan_for(entries).steps)
   expect not steps.is_empty()
   for at in steps {
@@ -51,4 +51,38 @@ test "what a later command would absorb goes out only for the sake of another st
           or entries[max(at, other)].clashes_with(entries[min(at, other)]))
     })
   }
+}
+
+fn steps_of(backlog: Str) -> List<Int> {
+  plan_for(backlog_of(everyday_types, backlog.replace("STOP", conflict))).steps
+}
+
+const conflict = "configure mail, remove mail, install mail"
+
+test steps_of {
+  "lock, unlock, STOP, lock"                                    => [2, 3]
+  "lock, STOP, lock until 1"                                    => [0, 1, 2]
+  "install maps, STOP, remove maps until 1"                     => [1, 2]
+  "configure maps, install maps, STOP, install maps"            => [1, 0, 2, 3]
+  "wifi, wifi, install maps, configure maps, STOP, wifi"        => [1, 2, 3, 4, 5]
+  "wifi, install maps, configure maps, STOP, remove maps, wifi" => [0, 1, 2, 3, 4]
+  "wifi, install maps, STOP, remove maps, wifi"                 => [2, 3]
+}
+
+const repeating_types = """
+  \{"remove": \{"cancels": \{"install": "same_target"}, "replaces": \{"remove": "same_target"}},
+   "configure": \{"follows": \{"install": "same_target"}, "replaces": \{"configure": "same_target"}},
+   "purge": \{"replaces": \{"configure": "same_target", "remove": "same_target"},
+             "cancels": \{"install": "same_target"}},
+   "restart": \{"replaces": \{"restart": "any_target"}}}
+  """
+
+test "it doesn't stop at a conflict among commands that stay queued" {
+  backlog = "configure maps, remove maps, install maps, {conflict}, purge maps"
+  expect plan_for(backlog_of(repeating_types, backlog)).steps == [3, 4]
+}
+
+test "if no survivor can go yet, the command that holds up the oldest one goes first" {
+  round = "restart, configure maps, remove maps, install maps, {conflict}"
+  expect plan_for(backlog_of(repeating_types, "{round}, {round}")).steps == [1]
 }

@@ -61,3 +61,14 @@ test "a type can't follow itself by way of others" {
     expect put_type("a", `{"follows":{"d":"any_target"}}`).text_at("error") == "follows_itself"
   })
 }
+
+test "there may be 250 types, and any of them can still be redefined" {
+  set_time_limit(120s)
+  with_server(() => {
+    for number in 0..250 { expect put_type("type{number}", `{}`).status() == 201 }
+    one_more = put_type("type250", `{}`)
+    expect one_more.status() == 409 and one_more.text_at("error") == "too_many_types"
+    expect administrator().get("/command-types/type250").status() == 404
+    expect put_type("type0", `{"replaces":{"type249":"same_target"}}`).status() == 200
+  })
+}

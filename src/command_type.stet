@@ -2,6 +2,9 @@
 import json { Json }
 import ./names { Name }
 
+// A check-in works out what the whole catalog implies for each type that's queued.
+pub const max_types = 250
+
 // Whether a rule relates only commands that have the same target, such as one app, or any two.
 pub type Scope = same_target | any_target
 

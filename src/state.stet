@@ -4,7 +4,7 @@ import server/saved_state { Tx }
 import server/store
 import ./access
 import ./command { Absorption, Command, Content, Status, StatusName }
-import ./command_type { CommandType, Verb }
+import ./command_type { CommandType, Verb, max_types }
 import ./handover
 
 pub data Device { token_hash: Text, barrier_count: Int = 0 }
@@ -169,6 +169,11 @@ pub State is saved_state.Stored {
 
     kept_types = tx.keeps_rule("a type is never removed, and a barrier stays one", types_last)
     proved require kept_types
+
+    // Data that was saved before there was a limit may have more.
+    within_limit = types.size() <= max(max_types, before.types.size())
+    kept_limit = tx.keeps_rule("the catalog never grows beyond its limit", within_limit)
+    proved require kept_limit
 
     content_is_fixed = commands.all_changes(before.commands, (_, was, now) => {
       was is none or now?.content == was?.content

@@ -18,6 +18,16 @@ test "a type is never removed, and a barrier stays one" {
   expect not is_allowed(before, "root", state => state.types.remove("reset"))
 }
 
+test "the catalog never grows beyond its limit" {
+  var before = State {}
+  for number in 0..each(249, 250, 300) { before.types.insert("type{number}", CommandType {}) }
+  expect is_allowed(before, "root", state => state.types.put("one_more", CommandType {}))
+    == (before.types.size() == 249)
+  expect is_allowed(before, "root", state => {
+    state.types.put("type0", CommandType { needs_target: true })
+  })
+}
+
 // A command for the tablet. The type "reset" is a barrier.
 fn command_of(type_name: Str, stretch: Int) -> Command {
   content = Content {

@@ -33,10 +33,6 @@ SPEC.md is a short brief. These are the readings that were chosen, for the owner
 - **Should an urgent command get past a stuck device?** It doesn't. A step that's never reported
   holds up all later ones, and a full backlog refuses even a reset, though its 1,000 commands might
   shorten to one. Staff could be given a way to give up on a step.
-- **Should the number of types have a limit?** It has none, but a check-in gets 2 s of CPU. With
-  2,000 types that each replace 100 others, a backlog of 1,000 different types takes longer, and
-  that device gets 422 until the rules are cut down. Half that catalog works. A limit of 500 types
-  would refuse the definition instead.
 - **Should old commands be removed?** They never are, and a sender has no quota, so the store fills
   in the end.
 
@@ -54,6 +50,7 @@ SPEC.md is a short brief. These are the readings that were chosen, for the owner
 7. A device gets, and reports on, only its own commands. Only administrators define types.
 8. My command is never absorbed by a step that can expire on the device while mine would still have
    been good.
+9. Within the limits in README.md, no catalog and backlog get a device's check-in refused.
 
 ## Other rules
 - A check-in shortens only the commands before the next barrier. The rest stay `queued` until their

@@ -55,6 +55,9 @@ retried with the same `Idempotency-Key` header is done once.
 A device can have 1,000 commands queued. A payload can have 8,192 bytes and 32 levels, a target 255
 bytes and a check-in 4 MiB, and each of a type's three rules can name 100 types.
 
+There may be 250 types. Defining a new one beyond that gets 409 `too_many_types`, but any type can
+be redefined. Data that was saved with more types keeps them all.
+
 ### Command types
 
 Every field is optional. A rule maps the names of types to `same_target` or `any_target`.
@@ -109,6 +112,7 @@ one has `absorbed_by`, and `absorbed_because`: `replaced`, `canceled` or `nothin
 - Of the steps that are handed over together, none comes before one that its stored definition says
   it follows. If one replaces or cancels another, the two keep the order that they were queued in.
 - A command isn't first handed over once its time is up, and a queued one doesn't expire early.
+- No change adds a type beyond the 250th.
 
 **Proved of the functions that a check-in calls,** up to the point where its reply is written:
 - A device's steps are just its own unreported ones, in their saved order. If it gets none, it has
@@ -146,5 +150,6 @@ reports on it.
   commands are relied on, which undos are kept and which steps clash beyond those that a rule names.
 - That an undo isn't marked as having other work when it has none.
 - Where a check-in stops if its steps have no order, and when a command is sent ahead.
+- That a check-in fits its CPU time. test/largest.stet tries the costliest kinds that we know of.
 - Refusing definitions that contradict each other, who may call each route, the JSON that's sent, and
   races and crashes. A device's replies are compared with and without another device's command.

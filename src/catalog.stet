@@ -4,7 +4,7 @@ import json { Json }
 import server/http { Request, Response }
 import server/verbs { Verbs }
 import ./access { Administrator, Sender }
-import ./command_type { CommandType }
+import ./command_type { CommandType, max_types }
 import ./names { Name }
 import ./paging { Listing, Wanted }
 import ./state { database, State }
@@ -48,6 +48,10 @@ fn define(
 }
 
 fn check_definition(state: State, name: Str, new: CommandType) {
+  if not state.types.has(name) and state.types.size() >= max_types {
+    fail error.conflict("There may be {max_types} types at most.", code: "too_many_types")
+  }
+
   if state.types.get(name) is some(current) and current.is_barrier != new.is_barrier {
     fail error.conflict("Whether a type is a barrier can't be changed.", code: "barrier_changed")
   }

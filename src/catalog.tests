@@ -72,3 +72,10 @@ test "there may be 250 types, and any of them can still be redefined" {
     expect put_type("type0", `{"replaces":{"type249":"same_target"}}`).status() == 200
   })
 }
+
+test "so they can in a catalog that was larger before there was a limit" {
+  var state = State {}
+  for number in 0..300 { state.types.insert("type{number}", CommandType {}) }
+  expect check_definition(state, "type299", CommandType { needs_target: true }) succeeds
+  expect check_definition(state, "type300", CommandType {}) fails error.Error { status: 409, .. }
+}

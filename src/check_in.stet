@@ -9,8 +9,9 @@ import ./command { Content, Outcome, Report, max_detail_bytes }
 import ./state { database, State }
 
 pub fn add_routes(edit router: http.Router<Text>) {
-  // These allow for a full backlog, and for a result on each of its steps.
-  router.with(http.Options { max_body: 4 << 20, cpu: 2s }, group => {
+  // These allow for a full backlog, and for a result on each of its steps. The costliest check-in
+  // that we could build takes about a second, and a slower machine mustn't refuse it.
+  router.with(http.Options { max_body: 4 << 20, cpu: 5s }, group => {
     group.write("POST /check-in", check_in)
   })
 }

@@ -1,6 +1,5 @@
-// Runs the largest backlog that the limits allow through the built server, with the most rules, and
-// kills the server once the steps are delivered. The program's path is in PROGRAM, and its address
-// in URL.
+// Runs the largest catalogs and backlogs that the limits allow through the built server, and kills
+// it once the first steps are delivered. The program's path is in PROGRAM, and its address in URL.
 import exec
 import json { Json }
 import settings
@@ -9,6 +8,7 @@ import web
 const administrator_token: Literal = "a-token-for-tests-only"
 const max_queued = 1_000
 const max_rules = 100
+const max_types = 250
 
 data Enrolled is Json { token: Text }
 data Step is Json { id: Text, target: Text, payload: Text }
@@ -16,11 +16,14 @@ data NextSteps is Json { steps: List<Step>, more: Bool, refused: List<json.RawJs
 data StepResult is Json { id: Text, outcome: Text, detail: Text }
 
 // Returns once the server says that it's ready.
-fn start() -> exec.Child {
+fn start(data_folder: Setting) -> exec.Child {
   program = settings.program("PROGRAM") else panic("PROGRAM isn't set")
   options = exec.Start {
     output: :pipe,
-    settings: [exec.EnvVar { name: "ADMIN_TOKENS", value: "root:{administrator_token}" }],
+    settings: [
+      exec.EnvVar { name: "ADMIN_TOKENS", value: "root:{administrator_token}" },
+      exec.EnvVar { name: "DATA", value: data_folder },
+    ],
     overrides: exec.any_environment(),
   }
 
@@ -41,52 +44,12 @@ fn define(administrator: web.Client, name: Str, definition: json.Whole) {
   _ = administrator.request("/command-types/{name}", request)
 }
 
-// Defines as many plain types as one rule may name, and returns that rule.
-fn define_group(administrator: web.Client, group: Str, scope: Str) -> Map<Text, Text> {
-  var rule = Map<Text, Text>()
-  for number in 0..max_rules {
-    define(administrator, longest_name(group, number), "\{}")
-    rule[longest_name(group, number)] = scope
-  }
-
-  rule
+fn rule_on(group: Str, count: Int, scope: Str) -> Map<Text, Text> {
+  Map.of_pairs(List.filled_by(count, number => (longest_name(group, number), copy scope)))
 }
 
-// Every target is different, so nothing is absorbed, and the first half has to follow the second.
-fn command(number: Int) -> Text {
-  is_follower = number < max_queued / 2
-  json.object()
-    .put("type", longest_name(if is_follower { "follower" } else { "leader" }, number % max_rules))
-    .put("target", number.zero_pad(255))
-    .put("payload", "p".repeat(8_190))
-    .finish()
-}
-
-fn fill_backlog(administrator: web.Client) {
-  plain = json.object()
-    .put("replaces", define_group(administrator, "replaced", "same_target"))
-    .put("cancels", define_group(administrator, "canceled", "any_target"))
-
-  leader = (copy plain).finish()
-  follower = plain.put("follows", define_group(administrator, "leader", "any_target")).finish()
-  for number in 0..max_rules {
-    define(administrator, longest_name("leader", number), leader)
-    define(administrator, longest_name("follower", number), follower)
-  }
-
-  for number in 0..max_queued {
-    _ = administrator.post("/devices/tablet/commands", :json(command(number)))
-  }
-
-  one_more = web.Request { method: "POST", body: :json(command(0)) }
-  if administrator.send("/devices/tablet/commands", one_more).status() != some(409) {
-    panic("a full backlog took another command")
-  }
-}
-
-// The last command here can't be ordered with the rest, so the check-in has to search for the most
-// that can. It runs after the first backlog, so every lookup of earlier deliveries has work to do.
-fn check_conflict(administrator: web.Client, tablet: web.Client) {
+// Leaders stand in for each other, and so do followers, and both cancel every idle type.
+fn fill_catalog(administrator: web.Client) {
   define(administrator, "install", `{}`)
   define(administrator, "backup", `{"follows":{"install":"any_target"}}`)
   define(
@@ -94,48 +57,155 @@ fn check_conflict(administrator: web.Client, tablet: web.Client) {
     "remove",
     `{"cancels":{"install":"same_target"},"follows":{"backup":"any_target"}}`,
   )
-  for number in 3..max_queued {
-    _ = administrator.post("/devices/tablet/commands", :json(command(number)))
+
+  define(administrator, "setup", `{}`)
+  define(administrator, "use", `{"follows":{"setup":"any_target"}}`)
+  define(administrator, "undo", `{"cancels":{"setup":"same_target","use":"same_target"}}`)
+
+  idle_count = max_types - 2 * max_rules - 6
+  for (group, count) in [("idle", idle_count), ("leader", max_rules), ("follower", max_rules)] {
+    for number in 0..count { define(administrator, longest_name(group, number), "\{}") }
   }
 
-  for type_name in ["remove", "backup", "install"] {
-    body = json.object().put("type", type_name).put("target", "maps").put("payload", "").finish()
-    _ = administrator.post("/devices/tablet/commands", :json(body))
-  }
+  idle = rule_on("idle", idle_count, "any_target")
+  var canceled_by_leader = rule_on("follower", max_rules - idle_count, "same_target")
+  for name, scope in idle { canceled_by_leader[name] = scope }
+  leader = json.object()
+    .put("replaces", rule_on("leader", max_rules, "same_target"))
+    .put("cancels", canceled_by_leader)
+    .finish()
 
-  started = Clock.monotonic()
-  next = tablet.post_json<NextSteps>("/check-in", `{}`)
-  Log.line("the check-in with a conflict took {Clock.monotonic() - started}")
-  if next.steps.size != max_queued - 1 or not next.more { panic("only the install should wait") }
+  follower = json.object()
+    .put("replaces", rule_on("follower", max_rules, "same_target"))
+    .put("cancels", idle)
+    .put("follows", rule_on("leader", max_rules, "any_target"))
+    .finish()
+
+  for number in 0..max_rules {
+    define(administrator, longest_name("leader", number), leader)
+    define(administrator, longest_name("follower", number), follower)
+  }
 }
 
-fn main() {
-  var server = start()
-  administrator = client_with(administrator_token)
-  tablet = client_with(administrator.post_json<Enrolled>("/devices", `{"name":"tablet"}`).token)
-  fill_backlog(administrator)
+fn queue(administrator: web.Client, type_name: Str, target: Str, expires_at: Moment? = none) {
+  body = json.object()
+    .put("type", type_name)
+    .put("target", target)
+    .put("payload", "p".repeat(8_190))
+    .put("expires_at", expires_at)
+    .finish()
 
+  _ = administrator.post("/devices/tablet/commands", :json(body))
+}
+
+// Every target is different, so nothing is absorbed, and the first half has to follow the second.
+fn queue_unrelated(administrator: web.Client, count: Int, first_target: Int) {
+  for number in 0..count {
+    type_name =
+      longest_name(if number < count / 2 { "follower" } else { "leader" }, number % max_rules)
+    queue(administrator, type_name, (first_target + number).zero_pad(255))
+  }
+}
+
+fn expect_full_backlog(administrator: web.Client) {
+  one_more = web.Request { method: "POST", body: :json(`{"type":"backup"}`) }
+  if administrator.send("/devices/tablet/commands", one_more).status() != some(409) {
+    panic("a full backlog took another command")
+  }
+}
+
+// This gives a check-in all of its slow work at once.
+fn queue_costliest(administrator: web.Client) {
+  // Nearly every later command cancels this one, so each has the earlier deliveries looked up.
+  queue(administrator, longest_name("idle", 0), "")
+
+  // Each of these undos turns out to have to run only once the next one has.
+  for number in 0..6 {
+    queue(administrator, "setup", "{number}")
+    queue(administrator, "use", "{number + 1}")
+    queue(administrator, "undo", "{number}", Clock.now() + 1h)
+  }
+
+  queue_unrelated(administrator, max_queued - 22, max_queued)
+
+  // The install can't be ordered with the rest, so the check-in has to search for where to stop.
+  for type_name in ["remove", "backup", "install"] { queue(administrator, type_name, "maps") }
+}
+
+fn timed_check_in(tablet: web.Client, results: List<StepResult>) -> NextSteps {
   started = Clock.monotonic()
-  steps = tablet.post_json<NextSteps>("/check-in", `{}`).steps
-  Log.line("the check-in took {Clock.monotonic() - started}")
+  next = tablet.post_json<NextSteps>("/check-in", json.object().put("results", results).finish())
+  Log.line("a check-in with {next.steps.size} steps took {Clock.monotonic() - started}")
+  next
+}
+
+fn enroll(administrator: web.Client) -> web.Client {
+  client_with(administrator.post_json<Enrolled>("/devices", `{"name":"tablet"}`).token)
+}
+
+fn stop(take server: exec.Child) {
+  if exec.stop(server, :term, 10s) is not :exited(0) { panic("the server didn't stop cleanly") }
+}
+
+fn try_most_rules(administrator: web.Client) {
+  var server = start("most-rules")
+  tablet = enroll(administrator)
+  fill_catalog(administrator)
+  queue_unrelated(administrator, max_queued, 0)
+  expect_full_backlog(administrator)
+
+  steps = timed_check_in(tablet, []).steps
   expected = List.filled_by(max_queued, at => ((at + max_queued / 2) % max_queued).zero_pad(255))
   if steps.map(step => copy step.target) != expected { panic("the steps are out of order") }
 
   _ = exec.stop(server, :kill, 0s)
-  server = start()
-  if tablet.post_json<NextSteps>("/check-in", `{}`).steps != steps { panic("the steps changed") }
+  server = start("most-rules")
+  if timed_check_in(tablet, []).steps != steps { panic("the steps changed") }
 
-  // Each of these characters takes six bytes in JSON.
-  detail = "\u{1}".repeat(500)
-  results = steps.map(step => StepResult { id: step.id, outcome: "failed", detail })
-  last = tablet.post_json<NextSteps>("/check-in", json.object().put("results", results).finish())
-  if not last.steps.is_empty() or last.more or not last.refused.is_empty() {
-    panic("the results weren't all recorded")
+  queue_costliest(administrator)
+  expect_full_backlog(administrator)
+  next = timed_check_in(tablet, failures_of(steps))
+  if not next.refused.is_empty() { panic("the results weren't all recorded") }
+
+  // The idle command vanishes with the first that cancels it.
+  if next.steps.size != max_queued - 3 or not next.more { panic("only the install should wait") }
+  last = timed_check_in(tablet, failures_of(next.steps))
+  if last.steps.size != 1 or last.more or not last.refused.is_empty() {
+    panic("only the install should be left")
   }
 
-  check_conflict(administrator, tablet)
   _ = administrator.get("/devices/tablet/commands?limit=200")
   _ = administrator.get("/commands?limit=200")
   _ = administrator.get("/command-types?limit=200")
-  if exec.stop(server, :term, 10s) is not :exited(0) { panic("the server didn't stop cleanly") }
+  stop(server)
+}
+
+fn failures_of(steps: [Step]) -> List<StepResult> {
+  detail = "\u{1}".repeat(500)  // Each of these characters takes six bytes in JSON.
+  steps.map(step => StepResult { id: step.id, outcome: "failed", detail })
+}
+
+// Each type replaces the hundred after it, and they're all queued.
+fn try_every_type(administrator: web.Client) {
+  server = start("every-type")
+  tablet = enroll(administrator)
+  names = List.filled_by(max_types, number => longest_name("type", number))
+  for name in names { define(administrator, name, "\{}") }
+  for number, name in names {
+    replaced = List.filled_by(
+      max_rules,
+      at => (copy names[(number + at + 1) % max_types], copy "same_target"),
+    )
+    define(administrator, name, json.object().put("replaces", Map.of_pairs(replaced)).finish())
+  }
+
+  for number in 0..max_queued { queue(administrator, names[number % max_types], "{number}") }
+  if timed_check_in(tablet, []).steps.size != max_queued { panic("every command should go") }
+  stop(server)
+}
+
+fn main() {
+  administrator = client_with(administrator_token)
+  try_most_rules(administrator)
+  try_every_type(administrator)
 }

@@ -1,40 +1,16 @@
 # Notes
 
 ## Open questions
-SPEC.md is a short brief. These are the readings that were chosen, for the owner to confirm.
+When a check-in stops short, a command that a later one would absorb stays queued, unless a step
+relies on it or has to keep its order with it. Two rare cases stretch that exception.
 
-- **Does a command that cancels another still run?** Usually both vanish, as with installing an app
-  and removing it. But the removal runs if the device was ever handed an install of that app, or
-  still will be. The service knows nothing of what a device had before it was enrolled, so where
-  that matters, say `replaces` and not `cancels`. The same goes for a type with work of its own: if
-  an upgrade cancels a download, "download, upgrade" can vanish, and nothing is upgraded.
-- **Is "must follow" an order, or a dependency?** It's an order among the commands that are handed
-  over together. A command still runs if the one that it follows failed, expired or was never queued.
-  It waits for a later one only if that one runs: where a sync follows vpn_on, "sync, vpn_on,
-  vpn_off" is just the sync.
-- **May a command that's held back be passed by the undo of one that it follows?** Yes, if it
-  follows that type for `any_target`. Where a sync follows vpn_on and backup, "vpn_on, sync,
-  vpn_off, backup" runs the sync last, with the VPN off. Saying that vpn_off follows sync prevents
-  that. Preventing it always would instead hand over "restart, remove, install" with the restart
-  first, though a restart follows installs.
-- **What if "must follow" would change the outcome?** Say that a removal follows a backup, and a
-  backup follows installs. For "remove, backup, install", that order would leave the app removed. So
-  the device gets "backup, remove" and, once it has reported, "install", as if it had checked in
-  before the install was queued. The backup then misses that install, and so does any other command
-  in the first part that follows installs. Refusing such definitions instead would also refuse some
-  ordinary ones.
-- **What if the absorber then fails, or expires on the device?** The commands that it absorbed stay
-  absorbed, and their work isn't done. Rule 5 is read as counting them as failed too.
-- **Does a barrier that fails or expires still count?** Yes: nothing is combined or reordered across
-  it. The commands behind it are still delivered, even to a device that a reset failed to wipe.
-- **Who sees a command?** All support staff and administrators see every command, with its payload,
-  since one person's command can be absorbed by another's.
-- **Can a sender take a command back?** No. SPEC.md lists no such status.
-- **Should an urgent command get past a stuck device?** It doesn't. A step that's never reported
-  holds up all later ones, and a full backlog refuses even a reset, though its 1,000 commands might
-  shorten to one. Staff could be given a way to give up on a step.
-- **Should old commands be removed?** They never are, and a sender has no quota, so the store fills
-  in the end.
+- **May it go out for a step of a later handover?** It does if nothing else can go. Say that
+  configures and removals replace their own kind, and "configure, remove, install" is queued twice.
+  The first install has to come after the first configure and removal, but can't go with both. So
+  the configure goes ahead by itself, which can take a handover more than it used to.
+- **May it go out for the sake of a command that it absorbs?** It does. Where a sync follows locks,
+  and the check-in stops before the last of "lock, unlock, sync, lock", the unlock is handed over.
+  Otherwise the first lock would stay queued with it, and might run after the sync (rule 6).
 
 ## Rules that must always hold
 1. My command is never combined with one on the other side of a barrier, or moved across a barrier.
@@ -85,10 +61,8 @@ SPEC.md is a short brief. These are the readings that were chosen, for the owner
   or cancel it, stay behind it. If no order can do both, the check-in stops short of a command that
   causes the conflict. That one and all later ones stay `queued` for the next handover.
 - A command that stays `queued` for a later absorber keeps those that it would absorb `queued` too.
-  If a step has to come after one of those, the command is handed over, and absorbs them. While they
-  wait, they can expire, and they run after all if their absorber is gone by then.
-- A check-in that stops short always hands over a step. If no command that survives the whole batch
-  can go, one that the oldest of them has to come after goes ahead, though it would be absorbed.
+  While they wait, they can expire, and they run after all if their absorber is gone by then.
+- A check-in that stops short always hands over a step.
 - A command that follows a type with the `same_target` also keeps its order with other types that
   replace or cancel that one. So in "install, configure, remove, install", the configure runs before
   the removal, and the last install comes in the next handover.
@@ -102,3 +76,18 @@ SPEC.md is a short brief. These are the readings that were chosen, for the owner
   invalid Unicode, gets 400, and none of its results is saved.
 - Commands outlast the member of staff who queued them. Someone who's later given the same name
   counts as their sender.
+- A removal runs if the device was ever handed an install of that app, or still will be. The service
+  knows nothing of what a device had before it was enrolled.
+- `follows` is an order among the commands that are handed over together. A command still runs if
+  the one that it follows failed, expired or was never queued. It waits for a later one only if that
+  one runs: where a sync follows vpn_on, "sync, vpn_on, vpn_off" is just the sync.
+- Where a removal follows a backup, and a backup follows installs, "remove, backup, install" gives
+  "backup, remove" and, once that's reported, "install". The backup misses that install, and so does
+  any other command in the first part that follows installs.
+- If an absorber fails, or expires on the device, the commands that it absorbed stay absorbed, and
+  their work isn't done. Rule 5 counts them as having failed or expired too.
+- A barrier that fails or expires still counts. The commands behind it are still delivered, even to
+  a device that a reset failed to wipe.
+- All support staff and administrators see every command, with its payload.
+- A sender can't take a command back, and has no quota.
+- A step that's never reported holds up all later ones, and a full backlog refuses even a reset.

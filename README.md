@@ -74,6 +74,14 @@ A step absorbs a command only if it expires no sooner than that command, and no 
 latest. Otherwise both are handed over. But an undo that vanishes takes what it cancels with it,
 whatever their expiries.
 
+The rules have two limits that may surprise you:
+- **A command that's held back can be passed by the undo of one that it follows** for `any_target`.
+  Where `sync` follows `vpn_on` and `backup`, "vpn_on, sync, vpn_off, backup" runs the sync last,
+  with the VPN off. To avoid that, say that `vpn_off` follows `sync`.
+- **A type that cancels another can vanish although it has work of its own.** If `upgrade` cancels
+  `download`, "download, upgrade" can vanish, and nothing is upgraded. So can the removal of an app
+  that the device had before it was enrolled. To avoid that, say `replaces` and not `cancels`.
+
 ### Checking in
 
 A device sends `{"results": [{"id": "…", "outcome": "ran"}]}`, or `{}`. An outcome is `ran`, `failed`
@@ -106,7 +114,7 @@ one has `absorbed_by`, and `absorbed_because`: `replaced`, `canceled` or `nothin
 - A command is replaced or canceled only by a later one whose stored definition says so, for that
   type and target, and the saved reason names the right rule. The absorber is delivered in the same
   change, or it's an undo that vanishes. An undo that vanishes names a command that it canceled.
-- A step never absorbs a command that expires later than it does, or never.
+- A step absorbs a command only if it expires no sooner, where no expiry counts as the latest.
 - An undo doesn't vanish if a command that it cancels was delivered before, or is queued before it
   and delivered now.
 - Of the steps that are handed over together, none comes before one that its stored definition says
@@ -131,12 +139,13 @@ one has `absorbed_by`, and `absorbed_because`: `replaced`, `canceled` or `nothin
   removal both vanish, whatever their expiries, if nothing else in the backlog bears on them.
 - Each remaining command that would also survive the whole batch is handed over, exactly once. One
   that wouldn't is handed over only if another step waits for it, or for an earlier command that it
-  absorbs, or if it's the one command that may be sent ahead to make way for the oldest survivor.
+  absorbs. The exception is for one sent ahead: it's older than every survivor, waits for no earlier
+  command, and is waited for by the oldest survivor or by a command before that.
 - No step passes an earlier command that it must follow or clashes with, and leaves it queued.
 - A step is passed by a later one only while it waits for one that it must follow, or for an earlier
   one that it clashes with.
-- If no command must follow a later one, all of them are settled, and the steps keep the order
-  that they were queued in. A set of steps is found to have no order only if some wait for each other.
+- If no command must follow a later one, all of them are settled, and the steps keep the order that
+  they were queued in. A set of steps is found to have no order only if some wait for each other.
 
 **Checked on every change,** which is refused if it fails: only a command's own device takes it or
 reports on it.
@@ -145,11 +154,14 @@ reports on it.
 - That a shortened backlog leaves a device as the whole one would have. A model tablet has installs,
   configures, removals that may wipe settings, locks, a stand-in for each of those, chains of
   `follows`, and steps that fail or expire. It lets a configure find an app that it would have
-  missed, where the rules ask for that. NOTES.md's open questions give cases where the two differ.
-- What the definitions only imply: which types stand in for others or cancel each other, and so which
-  commands are relied on, which undos are kept and which steps clash beyond those that a rule names.
+  missed, where the rules ask for that. The two limits under Command types are cases where they
+  differ.
+- That an undo still vanishes with a command that outlasts it, where others bear on the two.
+- What the definitions only imply: which types stand in for others or cancel each other, and so
+  which commands are relied on, which undos are kept and which steps clash beyond those that a rule
+  names.
 - That an undo isn't marked as having other work when it has none.
 - Where a check-in stops if its steps have no order, and when a command is sent ahead.
 - That a check-in fits its CPU time. test/largest.stet tries the costliest kinds that we know of.
-- Refusing definitions that contradict each other, who may call each route, the JSON that's sent, and
-  races and crashes. A device's replies are compared with and without another device's command.
+- Refusing definitions that contradict each other, who may call each route, the JSON that's sent,
+  and races and crashes. A device's replies are compared with and without another device's command.

@@ -454,3 +454,32 @@ test "an install and its removal vanish, though the check-in stops between them"
     expect run_backlog(ann, tablet, backlog) == "configure maps, remove maps | install maps"
   })
 }
+
+test "a held-back sync is passed by vpn_off, unless that follows it" {
+  with_server(() => {
+    (ann, tablet) = set_up()
+    for plain in ["vpn_on", "backup"] { define_type(plain, `{}`) }
+    define_type("sync", `{"follows":{"vpn_on":"any_target","backup":"any_target"}}`)
+    (follows, steps) = each(
+      (`{}`, "vpn_on, vpn_off, backup, sync"),
+      (`{"sync":"any_target"}`, "vpn_on, backup, sync, vpn_off"),
+    )
+
+    define_type("vpn_off", `{"cancels":{"vpn_on":"any_target"},"follows":` + follows + "}")
+    expect run_backlog(ann, tablet, "vpn_on, sync, vpn_off, backup") == steps
+  })
+}
+
+test "an upgrade vanishes with a download that it cancels, but not with one that it replaces" {
+  with_server(() => {
+    (ann, tablet) = set_up()
+    define_type("download", `{}`)
+    (definition, steps) = each(
+      (`{"cancels":{"download":"same_target"}}`, ""),
+      (`{"replaces":{"download":"same_target"}}`, "upgrade maps"),
+    )
+
+    define_type("upgrade", definition)
+    expect run_backlog(ann, tablet, "download maps, upgrade maps") == steps
+  })
+}

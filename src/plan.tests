@@ -71,7 +71,8 @@ test steps_of {
 
 const repeating_types = """
   \{"remove": \{"cancels": \{"install": "same_target"}, "replaces": \{"remove": "same_target"}},
-   "configure": \{"follows": \{"install": "same_target"}, "replaces": \{"configure": "same_target"}},
+   "configure": \{"follows": \{"install": "same_target"},
+                 "replaces": \{"configure": "same_target"}},
    "purge": \{"replaces": \{"configure": "same_target", "remove": "same_target"},
              "cancels": \{"install": "same_target"}},
    "restart": \{"replaces": \{"restart": "any_target"}}}
@@ -85,4 +86,11 @@ test "it doesn't stop at a conflict among commands that stay queued" {
 test "if no survivor can go yet, the command that holds up the oldest one goes first" {
   round = "restart, configure maps, remove maps, install maps, {conflict}"
   expect plan_for(backlog_of(repeating_types, "{round}, {round}")).steps == [1]
+}
+
+test "a command goes out if a step would otherwise pass one that it absorbs" {
+  with_sync =
+    everyday_types.replace(`"wifi": {`, `"sync": {"follows": {"lock": "any_target"}}, "wifi": {`)
+  expect plan_for(backlog_of(with_sync, "lock, unlock, sync, {conflict}, lock")).steps
+    == [1, 2, 3, 4]
 }

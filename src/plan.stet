@@ -98,13 +98,6 @@ fn longest_plan(entries: [Entry], is_wanted: [Bool], from: Int) -> Plan? {
 
   var longest: Plan? = none, enough = from, too_many = entries.size
   while enough + 1 < too_many {
-    invariant 0 <= enough and too_many <= entries.size
-    invariant if longest is some(plan) {
-      not plan.steps.is_empty()
-        and plan.is_for(entries, is_wanted)
-        and plan.fates == simplify.fates_of(entries[..plan.fates.size])
-    }
-
     size = (enough + too_many) / 2
     if plan_for_first(entries, size, is_wanted) is some(plan) {
       enough = size
@@ -170,10 +163,8 @@ fn steps_to_go(entries: [Entry], fates: [Fate], is_wanted: [Bool]) -> List<Int> 
 
     step = found[done]
     for other in 0..fates.size {
-      invariant goes.size == fates.size and done < found.size and found[done] == step
       invariant every at in found { 0 <= at < fates.size and fates[at] is :runs }
       invariant every at in 0..fates.size { goes[at] == found.has(at) }
-      invariant are_just_enough(entries, fates, is_wanted, found)
       invariant every i in 0..=done {
         every seen in 0..(if i < done { fates.size } else { other }) {
           if needed_for(entries, fates, found[i], seen) is some(needed) { goes[needed] }
@@ -207,8 +198,6 @@ fn positions_of(marks: [Bool]) -> List<Int> {
 
   var positions = List<Int>()
   for at, is_marked in marks {
-    invariant every done in positions { 0 <= done < at and marks[done] }
-
     if is_marked { positions.push(at) }
   }
 

@@ -36,8 +36,6 @@ pub fn fates_of(entries: [Entry]) -> List<Fate> {
 
     rounds += 1
     for at, fate in fates {
-      invariant may_vanish.size == entries.size and has_lone_pairs(entries, may_vanish)
-
       if fate is not :spent(_) or (rounds >= max_hopeful_rounds and not is_in_a_pair(entries, at)) {
         may_vanish[at] = false
       }

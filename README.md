@@ -129,7 +129,8 @@ one has `absorbed_by`, and `absorbed_because`: `replaced`, `canceled` or `nothin
   `expired` of one with no expiry. Another device's command gets the same refusal as one that
   doesn't exist.
 - The commands up to the next barrier are planned together. The rules below are about those of them
-  that come before the point where the check-in stops, as if the rest weren't queued.
+  that come before the point where the check-in stops, as if the rest weren't queued. If an absorber
+  isn't handed over yet, the commands that it would absorb stay queued with it.
 - A command is absorbed by the nearest later one that overrides it, lasts as long and isn't replaced
   or canceled, or else by a nearer undo that vanishes. The only exception is for one between the two
   that relies on the first and isn't replaced or canceled itself, if it needn't follow the second or

@@ -12,6 +12,14 @@ pub data Plan { fates: List<Fate>, steps: List<Int> }
 pub fn Plan.settles(self, at: Int) -> Bool {
   require 0 <= at < @fates.size
 
+  // An absorbed entry stays queued only while its absorber does.
+  claim match @fates[at] {
+    :runs => result == @steps.has(at)
+    :replaced(by) | :canceled(by) =>
+      result or (@fates.get(by) is some(:runs) and not @steps.has(by))
+    :spent(_) => result
+  }
+
   step = step_for(@fates, at) else return true
   @steps.has(step)
 }

@@ -1,16 +1,15 @@
 # Notes
 
 ## Open questions
-When a check-in stops short, a command that a later one would absorb stays queued, unless a step
-relies on it or has to keep its order with it. Two rare cases stretch that exception.
+Both are about an install and its removal that would vanish together, while one of them has an unmet
+need.
 
-- **May it go out for a step of a later handover?** It does if nothing else can go. Say that
-  configures and removals replace their own kind, and "configure, remove, install" is queued twice.
-  The first install has to come after the first configure and removal, but can't go with both. So
-  the configure goes ahead by itself, which can take a handover more than it used to.
-- **May it go out for the sake of a command that it absorbs?** It does. Where a sync follows locks,
-  and the check-in stops before the last of "lock, unlock, sync, lock", the unlock is handed over.
-  Otherwise the first lock would stay queued with it, and might run after the sync (rule 6).
+- **Do they wait if it's the install that has the need?** They do. A command that waits can be
+  absorbed as usual, but it absorbs nothing and doesn't vanish, and these two would name each other
+  as their absorbers. So both stay `queued`, and if the install is skipped, the removal runs.
+- **Does the handover end at the removal?** It does if the removal has the need, since it doesn't
+  vanish yet. So "install, backup, remove, restart", where the removal needs the backup, gives
+  "backup" and then "restart". If only the install has a need, later steps may pass the two.
 
 ## Rules that must always hold
 1. My command is never combined with one on the other side of a barrier, or moved across a barrier.
@@ -21,12 +20,18 @@ relies on it or has to keep its order with it. Two rare cases stretch that excep
    allowed that.
 5. A shorter backlog leaves the device as the whole one would have: an undo is never dropped while
    there's something left for it to undo.
-6. Steps come in the order that the administrators asked for, and none is first handed over after
-   its expiry.
+6. Steps come in the order that the administrators asked for, except that a command comes after
+   those that it needs. None is first handed over after its expiry.
 7. A device gets, and reports on, only its own commands. Only administrators define types.
 8. My command is never absorbed by a step that can expire on the device while mine would still have
    been good.
 9. Within the limits in README.md, no catalog and backlog get a device's check-in refused.
+10. My command is never handed over unless every command that it needs has run.
+11. My command is skipped only if one that it needs failed, expired or was skipped, and it never
+    stays queued after that.
+12. Needs never leave a device stuck: with every step reported, a check-in hands over another or
+    leaves nothing queued.
+13. A command that a queued one needs is never absorbed, and one with an unmet need absorbs nothing.
 
 ## Other rules
 - A check-in shortens only the commands before the next barrier. The rest stay `queued` until their
@@ -62,7 +67,12 @@ relies on it or has to keep its order with it. Two rare cases stretch that excep
   causes the conflict. That one and all later ones stay `queued` for the next handover.
 - A command that stays `queued` for a later absorber keeps those that it would absorb `queued` too.
   While they wait, they can expire, and they run after all if their absorber is gone by then.
-- A check-in that stops short always hands over a step.
+- A check-in that stops short always hands over a step. If nothing else can go, a command that a
+  later one would absorb goes ahead by itself, for a step of a later handover.
+- Such a command also goes out for the sake of one that it absorbs. Where a sync follows locks, and
+  the check-in stops before the last of "lock, unlock, sync, lock", the unlock is handed over.
+  Otherwise the first lock would stay queued with it, and might run after the sync (rule 6).
+- A check-in may take five seconds of CPU time, while other writers wait.
 - A command that follows a type with the `same_target` also keeps its order with other types that
   replace or cancel that one. So in "install, configure, remove, install", the configure runs before
   the removal, and the last install comes in the next handover.
@@ -79,15 +89,28 @@ relies on it or has to keep its order with it. Two rare cases stretch that excep
 - A removal runs if the device was ever handed an install of that app, or still will be. The service
   knows nothing of what a device had before it was enrolled.
 - `follows` is an order among the commands that are handed over together. A command still runs if
-  the one that it follows failed, expired or was never queued. It waits for a later one only if that
-  one runs: where a sync follows vpn_on, "sync, vpn_on, vpn_off" is just the sync.
+  the one that it follows failed, expired, was skipped or was never queued. It waits for a later one
+  only if that one runs: where a sync follows vpn_on, "sync, vpn_on, vpn_off" is just the sync.
 - Where a removal follows a backup, and a backup follows installs, "remove, backup, install" gives
   "backup, remove" and, once that's reported, "install". The backup misses that install, and so does
   any other command in the first part that follows installs.
 - If an absorber fails, or expires on the device, the commands that it absorbed stay absorbed, and
   their work isn't done. Rule 5 counts them as having failed or expired too.
-- A barrier that fails or expires still counts. The commands behind it are still delivered, even to
-  a device that a reset failed to wipe.
+- A barrier that fails, expires or is skipped still counts. The commands behind it that don't need
+  it are still delivered, even to a device that a reset failed to wipe.
 - All support staff and administrators see every command, with its payload.
 - A sender can't take a command back, and has no quota.
 - A step that's never reported holds up all later ones, and a full backlog refuses even a reset.
+- A command doesn't follow one that needs it, even by way of others. It still follows the rest. If
+  needs and rules leave no order all the same, the check-in stops short.
+- A command with an unmet need that a later one would absorb isn't a step, so it doesn't end the
+  handover.
+- A check-in also stops short of an absorber that can't go yet, if a step relies on what that one
+  would absorb, or has to keep its order with it.
+- While a command waits for its needs, an undo doesn't vanish if it would have work to do once that
+  one was skipped. It stays `queued`, with what it cancels.
+- A command counts as needed if one that needs it is queued when the check-in plans its steps, even
+  if that check-in absorbs it.
+- A queued command whose time is up counts as expired when it's named as a need. A delivered one
+  doesn't until its device says so. If needs are wrong in both ways, 422 comes before 409.
+- Rule 5 counts a skipped command as one that didn't run.

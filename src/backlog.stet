@@ -4,13 +4,20 @@ import server/saved_state { Tx }
 import ./batches
 import ./command { Command, Content, Report }
 import ./handover
+import ./needs
 import ./rulebook { Rulebook }
 import ./state { State }
 
 // A check-in compares every pair of queued commands, and other writers wait for it.
 pub const max_queued = 1_000
 
-pub data Draft { type_name: Text, target: Text, payload: Text, expires_at: Moment? }
+pub data Draft {
+  type_name: Text,
+  target: Text,
+  payload: Text,
+  expires_at: Moment?,
+  needs: List<Text> = [],
+}
 
 // Returns the new command's id.
 pub fn queue(edit state: State, edit tx: Tx, device_name: Str, draft: Draft) -> Text {
@@ -25,6 +32,8 @@ pub fn queue(edit state: State, edit tx: Tx, device_name: Str, draft: Draft) -> 
   if draft.expires_at is some(deadline) and deadline <= tx.now {
     fail error.new(422, "The command would have expired already.", "already_expired")
   }
+
+  needs.check(state, device_name, draft.needs, tx.now)
 
   if state.ids_with_status(device_name, :queued).size >= max_queued {
     fail error.conflict("The device has {max_queued} commands queued already.", "backlog_full")
@@ -41,6 +50,7 @@ pub fn queue(edit state: State, edit tx: Tx, device_name: Str, draft: Draft) -> 
     expires_at: draft.expires_at,
     is_barrier: definition.is_barrier,
     stretch: device.barrier_count,
+    needs: draft.needs,
   }
 
   state.commands.insert(id, Command { content })

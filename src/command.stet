@@ -1,6 +1,8 @@
 // A command that was queued for a device, and what has become of it.
 import json
 
+pub const max_needs = 10
+
 // What the sender asked for. It never changes once it's queued.
 pub data Content {
   device: Text,
@@ -14,6 +16,8 @@ pub data Content {
   // How many barriers had been queued for the device before this command. So a barrier is the last
   // command of its stretch, and two commands in one stretch have no barrier between them.
   stretch: Int,
+  // The ids of the device's earlier commands that must have run before this one is handed over.
+  needs: List<Text> = [],
 }
 
 // Commands are combined, reordered and handed over only with others of the same batch.
@@ -70,6 +74,8 @@ pub fn Command.status_name(self) -> StatusName {
     :absorbed(_) => :absorbed
   }
 }
+
+pub fn Command.will_never_run(self) -> Bool { @status_name() is :failed | :expired | :absorbed }
 
 pub fn Command.delivery(self) -> Delivery? {
   match @status {

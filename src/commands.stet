@@ -7,7 +7,7 @@ import server/saved_state { Tx }
 import server/verbs { Verbs }
 import ./access { Sender }
 import ./backlog { Draft }
-import ./command { AbsorptionReason, Command, StatusName }
+import ./command { AbsorptionReason, Command, StatusName, max_needs }
 import ./names { Name }
 import ./paging { Listing, PageSize }
 import ./state { database, State }
@@ -39,6 +39,7 @@ data NewCommand {
   target: Target = "",
   payload: json.Tree = :null,
   expires_at: Expiry?,
+  needs: List<Text> = [],
 }
 
 NewCommand is Json { type_name as "type" }
@@ -52,6 +53,7 @@ data CommandView {
   sender: Text,
   queued_at: Moment,
   expires_at: Moment?,
+  needs: List<Text>,
   status: StatusName,
   delivered_at: Moment?,
   finished_at: Moment? = none,
@@ -73,6 +75,7 @@ fn view(id: Str, command: Command) -> CommandView {
     sender: content.sender,
     queued_at: content.queued_at,
     expires_at: content.expires_at,
+    needs: content.needs,
     status: command.status_name(),
     delivered_at: command.delivery()?.at,
   }
@@ -98,11 +101,17 @@ fn queue(sender: Sender, request: Request, name: Name, new: NewCommand) -> Respo
     )
   }
 
+  needs = Set.of(new.needs).keys()
+  if needs.size > max_needs {
+    fail error.bad_request("A command may need {max_needs} others at most.", "too_many_needs")
+  }
+
   draft = Draft {
     type_name: new.type_name,
     target: new.target,
     payload: new.payload.json(),
     expires_at: new.expires_at,
+    needs,
   }
 
   database.write(request, sender.caller, (state, tx) => {

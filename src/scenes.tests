@@ -37,7 +37,7 @@ pub fn set_up() -> (TestClient, TestClient) {
   (add_staff("ann"), add_device("tablet"))
 }
 
-data NewCommand { type_name: Text, target: Text, expires_at: Moment? }
+data NewCommand { type_name: Text, target: Text, expires_at: Moment?, needs: List<Text> }
 NewCommand is Json { type_name as "type" }
 
 // Queues a command such as "install maps" or "restart" for the tablet, and returns its id.
@@ -47,9 +47,18 @@ pub fn send(sender: TestClient, command: Str, lifetime: Duration? = none) -> Tex
 }
 
 pub fn send_until(sender: TestClient, command: Str, expires_at: Moment?) -> Text {
+  try_send(sender, command, [], expires_at).text_at("id")
+}
+
+pub fn try_send(
+  sender: TestClient,
+  command: Str,
+  needs: [Text],
+  expires_at: Moment? = none,
+) -> Reply {
   (type_name, target) = command.cut(' ')
-  body = json.encode(NewCommand { type_name, target: target else "", expires_at })
-  sender.post("/devices/tablet/commands", body).text_at("id")
+  body = json.encode(NewCommand { type_name, target: target else "", expires_at, needs })
+  sender.post("/devices/tablet/commands", body)
 }
 
 pub fn status_of(id: Str) -> Text { administrator().get("/commands/{id}").text_at("status") }

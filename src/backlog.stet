@@ -66,6 +66,7 @@ pub fn expire_if_due(edit state: State, id: Str, now: Moment) {
   command = state.command(id)
   if command.status is :queued and command.content.has_expired(now) {
     state.set_status(id, :expired)
+    needs.skip_dependents(edit state, id, now)
   }
 }
 
@@ -108,8 +109,11 @@ pub fn record(edit state: State, device: Str, id: Str, report: Report) -> Refusa
   if report.outcome is :expired and command.content.expires_at is none { return :has_no_expiry }
 
   match command.status {
-    :queued | :expired | :absorbed(_) => return :not_delivered
-    :delivered(delivery) => state.set_status(id, :reported(delivery, report))
+    :queued | :expired | :absorbed(_) | :skipped(_) => return :not_delivered
+    :delivered(delivery) => {
+      state.set_status(id, :reported(delivery, report))
+      needs.skip_dependents(edit state, id, report.at)
+    }
     :reported(_, earlier) => if earlier.outcome != report.outcome { return :already_reported }
   }
 

@@ -329,6 +329,7 @@ fn World.check_statuses(self) {
       :queued | :delivered(_) => panic("every command is settled")
       :reported(_, report) => expect @reported.get(id) == report.outcome
       :expired => expect not @reported.has(id) and command.content.expires_at is not none
+      :skipped(_) => panic("none has any needs")
       :absorbed(absorption) => {
         expect not @reported.has(id)
         absorber = @state.command(absorption.by)

@@ -49,17 +49,21 @@ pub type AbsorptionReason = replaced | canceled | nothing_left_to_undo
 // `by` is the id of the command that absorbed this one.
 pub data Absorption { by: Text, reason: AbsorptionReason, at: Moment }
 
+// `unmet_need` is one of the command's own needs, which failed, expired or was skipped.
+pub data Skip { unmet_need: Text, at: Moment }
+
 pub type Status =
   | queued
   | delivered(Delivery)
   | reported(Delivery, Report)
   | expired
   | absorbed(Absorption)
+  | skipped(Skip)
 
 pub data Command { content: Content, status: Status = :queued }
 
 // A status as callers see it.
-pub type StatusName = queued | delivered | ran | failed | expired | absorbed
+pub type StatusName = queued | delivered | ran | failed | expired | absorbed | skipped
 
 pub fn Command.status_name(self) -> StatusName {
   match @status {
@@ -72,14 +76,18 @@ pub fn Command.status_name(self) -> StatusName {
     }
     :expired => :expired
     :absorbed(_) => :absorbed
+    :skipped(_) => :skipped
   }
 }
 
-pub fn Command.will_never_run(self) -> Bool { @status_name() is :failed | :expired | :absorbed }
+// Whether it has ended in a way that skips the commands that need it.
+pub fn Command.fell_through(self) -> Bool { @status_name() is :failed | :expired | :skipped }
+
+pub fn Command.will_never_run(self) -> Bool { @fell_through() or @status is :absorbed(_) }
 
 pub fn Command.delivery(self) -> Delivery? {
   match @status {
     :delivered(delivery) | :reported(delivery, _) => delivery
-    :queued | :expired | :absorbed(_) => none
+    :queued | :expired | :absorbed(_) | :skipped(_) => none
   }
 }

@@ -60,6 +60,7 @@ data CommandView {
   detail: Text? = none,
   absorbed_by: Text? = none,
   absorbed_because: AbsorptionReason? = none,
+  unmet_need: Text? = none,
 }
 
 CommandView is Json { type_name as "type" }
@@ -90,6 +91,7 @@ fn view(id: Str, command: Command) -> CommandView {
       absorbed_by: absorption.by,
       absorbed_because: absorption.reason,
     }
+    :skipped(skip) => CommandView { ..shown, finished_at: skip.at, unmet_need: skip.unmet_need }
   }
 }
 

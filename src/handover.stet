@@ -16,7 +16,7 @@ pub spec fn waits_at_barriers(before: State, after: State) -> Bool {
         match other.status {
           :queued => not is_across_a_barrier(other, step)
           :delivered(_) => is_handed_over(before, after, other_id) and may_go_together(other, step)
-          :reported(_, _) | :expired | :absorbed(_) => true
+          :reported(_, _) | :expired | :absorbed(_) | :skipped(_) => true
         }
       }
     }
@@ -96,7 +96,7 @@ spec fn is_queued_later(id: Str, command: Command, other_id: Str, other: Command
 spec fn is_same_or_settled(was: Command?, now: Command?) -> Bool {
   now == was
     or (now?.content == was?.content
-      and now?.status is some(:delivered(_) | :expired | :absorbed(_)))
+      and now?.status is some(:delivered(_) | :expired | :absorbed(_) | :skipped(_)))
 }
 
 pub spec fn only_settles_queued(before: State, after: State) -> Bool {

@@ -1,6 +1,7 @@
-import server/scenarios { Reply, TestClient, move_clock }
+import server/scenarios { Reply, TestClient, move_clock, wait }
 import ./scenes {
   add_device, add_staff, define_type, report, run_steps, send, set_up, try_send, with_server,
+  administrator, send_until, status_of, steps_in,
 }
 
 with scenarios
@@ -61,5 +62,66 @@ test "a need that could never be met is refused, and nothing is queued" {
     }
 
     expect ann.get("/commands").int_at("items.size") == 5
+  })
+}
+
+fn send_needing(sender: TestClient, command: Str, need: Str, expires_at: Moment? = none) -> Text {
+  try_send(sender, command, [need], expires_at).text_at("id")
+}
+
+fn unmet_need_of(id: Str) -> Text {
+  shown = administrator().get("/commands/{id}")
+  expect shown.text_at("status") == "skipped" and shown.contains("finished_at")
+  shown.text_at("unmet_need")
+}
+
+test "a reset is skipped once its backup expires in the drawer, and still counts as a barrier" {
+  with_server(() => {
+    (ann, tablet) = set_up_backups()
+    deadline = Moment.from_ms(scenarios.checkpoint().at) + 4h
+    _ = send(ann, "restart")
+    backup = send_until(ann, "backup", deadline)
+    upload = send_needing(ann, "upload", backup, deadline)
+    reset = send_needing(ann, "reset", backup)
+    _ = send(ann, "restart")
+    wait(4h + 1m)
+
+    expect status_of(backup) == "expired" and status_of(upload) == "expired"
+    for path in ["/commands", "/devices/tablet/commands"] {
+      listed = ann.get("{path}?status=skipped")
+      expect listed.int_at("items.size") == 1 and listed.text_at("items.0.id") == reset
+    }
+
+    expect unmet_need_of(reset) == backup
+      and not ann.get("/commands/{reset}").contains("delivered_at")
+    expect refusal_in(try_send(ann, "upload", [reset])) == "409 need_not_met"
+    expect run_steps(tablet) == "restart | restart"
+  })
+}
+
+test "a report skips those that need its step at once, though other steps are unreported" {
+  with_server(() => {
+    (ann, tablet) = set_up_backups()
+    (backup, upload) = (send(ann, "backup", 1h), send(ann, "upload"))
+    _ = tablet.post("/check-in", `{}`)
+    reset = try_send(ann, "reset", [upload, copy backup]).text_at("id")
+    install = send_needing(ann, "install maps", reset)
+
+    expect steps_in(report(tablet, backup, each("failed", "expired"))) == ["upload"]
+    expect unmet_need_of(reset) == backup and unmet_need_of(install) == reset
+    expect report(tablet, reset, "ran").text_at("refused.0.reason") == "not_delivered"
+    expect run_steps(tablet) == "upload"
+  })
+}
+
+test "a check-in skips them too, if it's the first to notice an expiry" {
+  with_server(() => {
+    (ann, tablet) = set_up_backups()
+    backup = send(ann, "backup", 1h)
+    upload = send_needing(ann, "upload", backup, Moment.from_ms(scenarios.checkpoint().at) + 2h)
+    reset = send_needing(ann, "reset", upload)
+    move_clock(3h)
+    expect run_steps(tablet) == ""
+    expect status_of(upload) == "expired" and unmet_need_of(reset) == upload
   })
 }

@@ -41,6 +41,7 @@ pub data CommandIndexes {
   sender_status: store.Index<(Text, Text)>,
   expires: store.Due,
   ever_delivered: store.Index<(Text, Text, Text)>,  // by device, type and target
+  need: store.Index<Text>,                          // the queued commands, by each of their needs
 }
 
 CommandIndexes is store.Indexes<Text, Command> {
@@ -50,7 +51,11 @@ CommandIndexes is store.Indexes<Text, Command> {
     @device_status.add((content.device, status))
     @sender.add(content.sender)
     @sender_status.add((content.sender, status))
-    if command.status is :queued { @expires.add(content.expires_at) }
+    if command.status is :queued {
+      @expires.add(content.expires_at)
+      for id in content.needs { @need.add(id) }
+    }
+
     if command.delivery() is not none {
       @ever_delivered.add((content.device, content.type_name, content.target))
     }
@@ -84,6 +89,13 @@ pub fn State.ids_with_status(self, device: Str, status: StatusName) -> List<Text
 
   @commands.all_with_key(it => it.device_status, (device, status.name)).keys()
 }
+
+// The queued commands that need this one.
+pub fn State.ids_that_need(self, id: Str) -> List<Text> {
+  @commands.all_with_key(it => it.need, id).keys()
+}
+
+pub fn State.is_needed(self, id: Str) -> Bool { not @ids_that_need(id).is_empty() }
 
 // A command that failed counts too, since it may have run in part.
 pub fn State.was_ever_delivered(self, device: Str, type_name: Str, target: Str) -> Bool {
@@ -250,6 +262,36 @@ pub State is saved_state.Stored {
       tx.keeps_rule("a step never absorbs a command that would outlast it", absorbed_for_good)
     proved require kept_lifetimes
 
+    skipped_for_cause = commands.all_changes(before.commands, (_, _, now) => {
+      command = now else return true
+      :skipped(skip) = command.status else return true
+      command.content.needs.has(skip.unmet_need)
+        and commands.get(skip.unmet_need) is some(need)
+        and need.fell_through()
+    })
+
+    kept_causes = tx.keeps_rule(
+      "a command is skipped only if one that it needs failed, expired or was skipped",
+      skipped_for_cause,
+    )
+    proved require kept_causes
+
+    needs_can_be_met = commands.all_changes(before.commands, (id, _, now) => {
+      command = now else return true
+      if command.fell_through() { return not after.is_needed(id) }
+      command.status is not :queued or command.content.needs.all(need_id => {
+        before.commands.get(need_id)?.content.device == command.content.device
+          and commands.get(need_id) is some(need)
+          and not need.will_never_run()
+      })
+    })
+
+    kept_needs = tx.keeps_rule(
+      "a queued command needs only its device's earlier ones, which have run or still may",
+      needs_can_be_met,
+    )
+    proved require kept_needs
+
     // These two make a command's stretch mean what it says.
     counts_only_grow = devices.all_changes(before.devices, (_, was, now) => {
       old_device = was else return true
@@ -281,7 +323,7 @@ pub State is saved_state.Stored {
 
 fn may_become(before: Status, after: Status) -> Bool {
   match (before, after) {
-    (:queued, :delivered(_) | :expired | :absorbed(_)) => true
+    (:queued, :delivered(_) | :expired | :absorbed(_) | :skipped(_)) => true
     (:delivered(delivery), :reported(same_delivery, _)) => delivery == same_delivery
     else => before == after
   }

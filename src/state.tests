@@ -1,7 +1,7 @@
 // These tests break each rule in `State.rules` on purpose. The routes never do, so nothing else
 // would notice if a rule were weakened or removed.
 import json
-import ./command { AbsorptionReason, Delivery, Report }
+import ./command { AbsorptionReason, Delivery, Report, Skip }
 
 fn is_allowed(before: State, user_id: Str, make_edit: fn(edit State)) -> Bool {
   var after = copy before, tx = saved_state.fake_tx(user_id, Moment.epoch())
@@ -231,4 +231,62 @@ test "but an undo that vanishes may" {
   (canceled, spent) = (absorbed_by("2", :canceled), absorbed_by("1", :nothing_left_to_undo))
   expect may_settle(expiring(with_removal(canceling), none, 1h), canceled, spent)
   expect may_settle(expiring(with_removal(canceling), 1h, none), canceled, spent)
+}
+
+// Command 2 needs command 1, which has this status.
+fn with_need(status: Status) -> State {
+  var state = with_backlog()
+  set_status(edit state, "1", status)
+  _ = state.commands.update("2", it => { it.content.needs = ["1"] })
+  state
+}
+
+fn skipped_for(unmet_need: Str) -> Status { :skipped(Skip { unmet_need, at: Moment.epoch() }) }
+
+test "a command is skipped only if one that it needs failed, expired or was skipped" {
+  for cause in [reported(:failed), reported(:expired), :expired, skipped_for("0")] {
+    expect is_allowed(with_need(cause), "", state => set_status(edit state, "2", skipped_for("1")))
+    expect not is_allowed(
+      with_need(cause),
+      "",
+      state => set_status(edit state, "4", skipped_for("1")),
+    )
+  }
+
+  for status in [Status.queued, delivered(), reported(:ran), absorbed_by("4")] {
+    expect not is_allowed(
+      with_need(status),
+      "",
+      state => set_status(edit state, "2", skipped_for("1")),
+    )
+  }
+
+  expect not may_move(skipped_for("0"), each(:queued, delivered()))
+}
+
+test "it never stays queued after that" {
+  outcome = each(command.Outcome.all)
+  expect is_allowed(with_need(delivered()), "device:tablet", state => {
+    set_status(edit state, "1", reported(outcome))
+  }) == (outcome is :ran)
+}
+
+fn may_need(before: State, id: Str) -> Bool {
+  var new = command_of("restart", 1)
+  new.content.needs = [id]
+  is_allowed(before, "staff:ann", state => state.commands.insert("5", new))
+}
+
+test "a new command needs only its device's earlier ones, which have run or still may" {
+  for status in [Status.queued, delivered(), reported(:ran)] {
+    expect may_need(with_need(status), "1")
+  }
+
+  for status in [reported(:failed), :expired, skipped_for("0"), absorbed_by("4")] {
+    expect not may_need(with_need(status), "1")
+  }
+
+  var before = with_backlog()
+  _ = before.commands.update("1", it => { it.content.device = "phone" })
+  expect not may_need(before, each("1", "5", "6"))
 }

@@ -148,6 +148,7 @@ fn entries_for(state: State, book: Rulebook, device: Str, batch: [Queued]) -> Li
     type_name: it.content.type_name,
     target: it.content.target,
     expires_at: it.content.expires_at,
+    has_dependents: state.is_needed(it.id),
   })
 
   var entries = entry.entries_of(commands, book)

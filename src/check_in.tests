@@ -1,8 +1,8 @@
 import json { Json }
 import server/scenarios { TestClient, kill, move_clock, start, wait }
 import ./scenes {
-  add_device, define_type, administrator, report, run_steps, send, send_until, set_up, status_of,
-  steps_in, with_server,
+  absorber_of, add_device, define_type, administrator, report, run_steps, send, send_until, set_up,
+  status_of, steps_in, with_server,
 }
 
 with scenarios
@@ -358,8 +358,6 @@ fn define_locks() {
   define_type("lock", `{"replaces":{"lock":"any_target"},"cancels":{"unlock":"any_target"}}`)
   define_type("unlock", `{"cancels":{"lock":"any_target"}}`)
 }
-
-fn absorber_of(id: Str) -> Text { administrator().get("/commands/{id}").text_at("absorbed_by") }
 
 test "a lock with no expiry isn't lost to one that expires on the device" {
   with_server(() => {

@@ -10,12 +10,19 @@ pub type Entry {
   target_number: Size,
   relations: Frozen<Relations>,
   pub readonly expires_at: Moment?,
+  // Whether a queued command needs this one, from either side of a barrier.
+  pub readonly has_dependents: Bool,
   // Whether the device has ever been handed a command that this one undoes. It's looked up only if
   // this one cancels an earlier entry.
   pub undoes_delivered: Bool = false,
 }
 
-pub data Described { type_name: Text, target: Text, expires_at: Moment? }
+pub data Described {
+  type_name: Text,
+  target: Text,
+  expires_at: Moment?,
+  has_dependents: Bool = false,
+}
 
 pub fn entries_of(commands: [Described], book: Rulebook) -> List<Entry> {
   claim result.size == commands.size
@@ -30,17 +37,26 @@ pub fn entries_of(commands: [Described], book: Rulebook) -> List<Entry> {
   }
 
   claim every at in 0..commands.size { result[at].has_rules_of(commands[at].type_name, book) }
-  claim every at in 0..commands.size { result[at].expires_at == commands[at].expires_at }
+  claim every at in 0..commands.size {
+    result[at].expires_at == commands[at].expires_at
+      and result[at].has_dependents == commands[at].has_dependents
+  }
 
   var known = Map<Text, Frozen<Relations>>(), targets = Numbering(), entries = List<Entry>()
-  for at, Described { type_name, target, expires_at } in commands {
+  for at, Described { type_name, target, expires_at, has_dependents } in commands {
     invariant entries.size == at
     invariant every name, relations in known { book.is_defined_as(name, relations) }
     invariant every done in 0..at { entries[done].is_for(commands[done], book, targets) }
 
     relations = known.get_or_insert_by(type_name, () => Frozen.of(book.relations_of(type_name)))
     type_number = book.number_of(type_name)
-    entries.push(Entry { type_number, target_number: targets.add(target), relations, expires_at })
+    entries.push(Entry {
+      type_number,
+      target_number: targets.add(target),
+      relations,
+      expires_at,
+      has_dependents,
+    })
   }
 
   entries
@@ -72,8 +88,10 @@ pub fn Entry.expires_before(self, other: Entry) -> Bool {
   deadline < other_deadline
 }
 
-// Whether it may have work to do on the device, whatever else is queued.
-pub fn Entry.matters_alone(self) -> Bool { @undoes_delivered or @relations.is_toggle }
+// Whether it may have work to do, whatever becomes of the earlier entries.
+pub fn Entry.matters_alone(self) -> Bool {
+  @undoes_delivered or @relations.is_toggle or @has_dependents
+}
 
 // Which commands of that type this one undoes.
 pub fn Entry.undo_scope(self, type_number: Size) -> Scope? {
@@ -98,6 +116,7 @@ spec fn Entry.is_for(self, command: Described, book: Rulebook, targets: Numberin
   book.types.numbers.get(command.type_name) == @type_number
     and targets.numbers.get(command.target) == @target_number
     and @expires_at == command.expires_at
+    and @has_dependents == command.has_dependents
     and @has_rules_of(command.type_name, book)
 }
 
@@ -110,5 +129,6 @@ pub spec fn Entry.is_like(self, other: Entry) -> Bool {
   @type_number == other.type_number
     and @target_number == other.target_number
     and @expires_at == other.expires_at
+    and @has_dependents == other.has_dependents
     and identical(@relations, other.relations)
 }

@@ -1,7 +1,7 @@
 import server/scenarios { Reply, TestClient, move_clock, wait }
 import ./scenes {
-  add_device, add_staff, define_type, report, run_steps, send, set_up, try_send, with_server,
-  administrator, send_until, status_of, steps_in,
+  absorber_of, add_device, add_staff, define_type, report, run_steps, send, set_up, try_send,
+  with_server, administrator, send_until, status_of, steps_in,
 }
 
 with scenarios
@@ -123,5 +123,15 @@ test "a check-in skips them too, if it's the first to notice an expiry" {
     move_clock(3h)
     expect run_steps(tablet) == ""
     expect status_of(upload) == "expired" and unmet_need_of(reset) == upload
+  })
+}
+
+test "a backup isn't absorbed while a reset behind it needs it" {
+  with_server(() => {
+    (ann, tablet) = set_up_backups()
+    backups = List.filled_by(3, _ => send(ann, "backup"))
+    _ = send_needing(ann, "reset", backups[1])
+    expect run_steps(tablet) == "backup, backup | reset"
+    expect absorber_of(backups[0]) == backups[1]
   })
 }

@@ -63,6 +63,8 @@ pub fn try_send(
 
 pub fn status_of(id: Str) -> Text { administrator().get("/commands/{id}").text_at("status") }
 
+pub fn absorber_of(id: Str) -> Text { administrator().get("/commands/{id}").text_at("absorbed_by") }
+
 // The steps in the reply to a check-in, written as `send` takes them.
 pub fn steps_in(reply: Reply) -> List<Text> {
   List.filled_by(reply.int_at("steps.size"), at => {

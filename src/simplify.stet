@@ -105,6 +105,8 @@ fn fate_at(entries: [Entry], may_vanish: [Bool], fates: [Fate], at: Int) -> Fate
     }
   }
 
+  if entries[at].has_dependents { return :runs }
+
   for later in at + 1..entries.size {
     if fates[later] is not :runs or not entries[later].overrides(entries[at]) { continue }
     is_replaced = entries[later].replaces(entries[at])
@@ -295,6 +297,7 @@ spec fn strands_none(entries: [Entry], fates: [Fate], at: Int) -> Bool {
 
 spec fn can_absorb(entries: [Entry], fates: [Fate], at: Int, by: Int) -> Bool {
   stands(fates[by])
+    and not entries[at].has_dependents
     and entries[by].overrides(entries[at])
     and lasts_as_long(entries[by], entries[at])
 }
@@ -330,6 +333,7 @@ spec fn is_lone_pair(entries: [Entry], install: Int, removal: Int) -> Bool {
   entries[removal].cancels(entries[install])
     and not entries[removal].replaces(entries[install])
     and not entries[removal].matters_alone()
+    and not entries[install].has_dependents
     and (every earlier in 0..removal {
       earlier == install
         or not (entries[removal].undoes(entries[earlier])

@@ -128,3 +128,12 @@ test "no command is lost if each undo that runs makes another run, and a lone pa
   fates = fates_of(backlog_of(types, backlog))
   expect fates[..2] == [:canceled(1), :spent(0)] and fates[2..].all(fate => fate is :runs)
 }
+
+test "a command that another needs is never absorbed and never vanishes, but absorbs others" {
+  expect fates_of(backlog_of(with_followers, "install a, install a, install a, upload needs 1"))
+    == [:replaced(1), :runs, :runs, :runs]
+  expect fates_of(backlog_of(with_followers, "install a, remove a, upload needs 0"))
+    == [:runs, :runs, :runs]
+  expect fates_of(backlog_of(with_followers, "install a, remove a, upload needs 1"))
+    == [:canceled(1), :runs, :runs]
+}

@@ -278,7 +278,7 @@ pub State is saved_state.Stored {
 
     needs_can_be_met = commands.all_changes(before.commands, (id, _, now) => {
       command = now else return true
-      if command.fell_through() { return not after.is_needed(id) }
+      if command.will_never_run() { return not after.is_needed(id) }
       command.status is not :queued or command.content.needs.all(need_id => {
         before.commands.get(need_id)?.content.device == command.content.device
           and commands.get(need_id) is some(need)

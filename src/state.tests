@@ -290,3 +290,11 @@ test "a new command needs only its device's earlier ones, which have run or stil
   _ = before.commands.update("1", it => { it.content.device = "phone" })
   expect not may_need(before, each("1", "5", "6"))
 }
+
+test "a command that a queued one needs is never absorbed" {
+  var before = with_removal(replacing)
+  _ = before.commands.update("4", it => { it.content.needs = ["2"] })
+  expect may_replace(before, "1", "2")
+  _ = before.commands.update("4", it => { it.content.needs = ["1"] })
+  expect not may_replace(before, "1", "2")
+}

@@ -140,7 +140,9 @@ fn entries_for(state: State, book: Rulebook, device: Str, batch: [Queued]) -> Li
     every b in 0..batch.size {
       result[a].replaces(result[b]) == state.says(batch[a].content, :replaces, batch[b].content)
         and result[a].cancels(result[b]) == state.says(batch[a].content, :cancels, batch[b].content)
-        and result[a].follows(result[b]) == state.says(batch[a].content, :follows, batch[b].content)
+        and result[a].follows(result[b])
+          == (state.says(batch[a].content, :follows, batch[b].content)
+            and not result[b].needs(result[a]))
     }
   }
 
@@ -149,6 +151,7 @@ fn entries_for(state: State, book: Rulebook, device: Str, batch: [Queued]) -> Li
     target: it.content.target,
     expires_at: it.content.expires_at,
     has_dependents: state.is_needed(it.id),
+    unmet_needs: unmet_needs_of(state, batch, it.content),
   })
 
   var entries = entry.entries_of(commands, book)
@@ -172,6 +175,14 @@ fn entries_for(state: State, book: Rulebook, device: Str, batch: [Queued]) -> Li
   }
 
   entries
+}
+
+// Returns their positions in the batch. The commands before it are all settled by now, and one that
+// didn't run would have had this one skipped.
+fn unmet_needs_of(state: State, batch: [Queued], content: Content) -> List<Int> {
+  content.needs.filter(id => not state.has_run(id)).map(id => {
+    batch.find_where(it => it.id == id) else panic("a need that's unmet is in the same batch")
+  })
 }
 
 // They're stored as queued, and are listed by their turns, and then oldest first.

@@ -6,12 +6,16 @@ import ./rulebook { Relations, Rulebook, Scopes }
 // A check-in compares every pair of entries, so their types and targets are numbers and not text.
 // The numbers mean something only among the entries from one call of `entries_of`.
 pub type Entry {
+  position: Size,
   type_number: Size,
   target_number: Size,
   relations: Frozen<Relations>,
   pub readonly expires_at: Moment?,
   // Whether a queued command needs this one, from either side of a barrier.
   pub readonly has_dependents: Bool,
+  // By position, whether this one needs that earlier entry, even by way of others. It's empty if
+  // all of its needs are met.
+  needed: Frozen<List<Bool>>,
   // Whether the device has ever been handed a command that this one undoes. It's looked up only if
   // this one cancels an earlier entry.
   pub undoes_delivered: Bool = false,
@@ -22,6 +26,7 @@ pub data Described {
   target: Text,
   expires_at: Moment?,
   has_dependents: Bool = false,
+  unmet_needs: List<Int> = [],  // the positions of earlier commands
 }
 
 pub fn entries_of(commands: [Described], book: Rulebook) -> List<Entry> {
@@ -32,7 +37,8 @@ pub fn entries_of(commands: [Described], book: Rulebook) -> List<Entry> {
     every b in 0..commands.size {
       result[a].replaces(result[b]) == says(book, commands[a], :replaces, commands[b])
         and result[a].cancels(result[b]) == says(book, commands[a], :cancels, commands[b])
-        and result[a].follows(result[b]) == says(book, commands[a], :follows, commands[b])
+        and result[a].follows(result[b])
+          == (says(book, commands[a], :follows, commands[b]) and not result[b].needs(result[a]))
     }
   }
 
@@ -40,26 +46,46 @@ pub fn entries_of(commands: [Described], book: Rulebook) -> List<Entry> {
   claim every at in 0..commands.size {
     result[at].expires_at == commands[at].expires_at
       and result[at].has_dependents == commands[at].has_dependents
+      and result[at].has_unmet_need() != commands[at].unmet_needs.is_empty()
   }
 
   var known = Map<Text, Frozen<Relations>>(), targets = Numbering(), entries = List<Entry>()
-  for at, Described { type_name, target, expires_at, has_dependents } in commands {
+  for at, Described { type_name, target, expires_at, has_dependents, unmet_needs } in commands {
     invariant entries.size == at
     invariant every name, relations in known { book.is_defined_as(name, relations) }
     invariant every done in 0..at { entries[done].is_for(commands[done], book, targets) }
 
     relations = known.get_or_insert_by(type_name, () => Frozen.of(book.relations_of(type_name)))
     type_number = book.number_of(type_name)
+    needed = Frozen.of(needed_by(entries, unmet_needs))
     entries.push(Entry {
+      position: at,
       type_number,
       target_number: targets.add(target),
       relations,
       expires_at,
       has_dependents,
+      needed,
     })
   }
 
   entries
+}
+
+// Marks these of the earlier entries, and all that they need in turn.
+fn needed_by(earlier: [Entry], unmet_needs: [Int]) -> List<Bool> {
+  claim result.is_empty() == unmet_needs.is_empty()
+
+  if unmet_needs.is_empty() { return [] }
+  var needed = List.filled(earlier.size, false)
+  for need in unmet_needs {
+    needed[need] = true
+    for at, is_needed in earlier[need].needed {
+      if is_needed { needed[at] = true }
+    }
+  }
+
+  needed
 }
 
 fn Entry.matches(self, scopes: Scopes, other: Entry) -> Bool {
@@ -69,8 +95,15 @@ fn Entry.matches(self, scopes: Scopes, other: Entry) -> Bool {
 
 pub fn Entry.replaces(self, other: Entry) -> Bool { @matches(@relations.replaces, other) }
 pub fn Entry.cancels(self, other: Entry) -> Bool { @matches(@relations.cancels, other) }
-pub fn Entry.follows(self, other: Entry) -> Bool { @matches(@relations.follows, other) }
 pub fn Entry.overrides(self, other: Entry) -> Bool { @replaces(other) or @cancels(other) }
+
+pub fn Entry.needs(self, other: Entry) -> Bool { @needed.get(other.position) == some(true) }
+pub fn Entry.has_unmet_need(self) -> Bool { not @needed.is_empty() }
+
+// A command comes after those that it needs, whatever their definitions say.
+pub fn Entry.follows(self, other: Entry) -> Bool {
+  @matches(@relations.follows, other) and not other.needs(self)
+}
 
 pub fn Entry.undoes(self, other: Entry) -> Bool {
   @cancels(other) or @matches(@relations.undoes, other)
@@ -117,6 +150,7 @@ spec fn Entry.is_for(self, command: Described, book: Rulebook, targets: Numberin
     and targets.numbers.get(command.target) == @target_number
     and @expires_at == command.expires_at
     and @has_dependents == command.has_dependents
+    and @has_unmet_need() != command.unmet_needs.is_empty()
     and @has_rules_of(command.type_name, book)
 }
 
@@ -130,5 +164,7 @@ pub spec fn Entry.is_like(self, other: Entry) -> Bool {
     and @target_number == other.target_number
     and @expires_at == other.expires_at
     and @has_dependents == other.has_dependents
+    and @position == other.position
+    and identical(@needed, other.needed)
     and identical(@relations, other.relations)
 }

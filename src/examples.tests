@@ -21,7 +21,7 @@ pub fn backlog_of(types: Str, backlog: Str) -> List<Entry> {
     (type_name, target) = action.cut(' ')
     expires_at = hour.map(text => Moment.epoch() + 1h * (text.to_int() else panic("not an hour")))
     if not definitions.has(type_name) { definitions[type_name] = CommandType {} }
-    commands.push(Described { type_name, target: target else "", expires_at })
+    commands.push(Described { type_name, target: target else "", expires_at, unmet_needs: needs })
   }
 
   entry.entries_of(commands, Rulebook(definitions))

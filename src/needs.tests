@@ -135,3 +135,84 @@ test "a backup isn't absorbed while a reset behind it needs it" {
     expect absorber_of(backups[0]) == backups[1]
   })
 }
+
+test "a reset goes out only once its backup has run" {
+  with_server(() => {
+    (ann, tablet) = set_up_backups()
+    backup = send(ann, "backup")
+    reset = send_needing(ann, "reset", backup)
+    install = send_needing(ann, "install maps", reset)
+    _ = send(ann, "restart")
+    if each(true, false) {
+      expect run_steps(tablet) == "backup | reset | install maps, restart"
+      return
+    }
+
+    expect steps_in(tablet.post("/check-in", `{}`)) == ["backup"]
+    expect steps_in(report(tablet, backup, "failed")) == ["restart"]
+    expect unmet_need_of(reset) == backup and unmet_need_of(install) == reset
+  })
+}
+
+test "of restarts that each need an install, the last whose install ran absorbs the others" {
+  with_server(() => {
+    (ann, tablet) = set_up_backups()
+    var installs = List<Text>(), restarts = List<Text>()
+    for at, app in ["a", "b", "c", "d", "e"] {
+      installs.push(send(ann, "install {app}"))
+      restarts.push(send_needing(ann, "restart", installs[at]))
+    }
+
+    expect steps_in(tablet.post("/check-in", `{}`))
+      == ["install a", "install b", "install c", "install d", "install e"]
+    expect restarts.all(id => status_of(id) == "queued")
+    for id in installs[..4] { _ = report(tablet, id, "ran") }
+
+    (outcome, last) = each(("ran", 4), ("failed", 3))
+    reply = report(tablet, installs[4], outcome)
+    expect steps_in(reply) == ["restart"] and reply.text_at("steps.0.id") == restarts[last]
+    expect restarts[..last].all(id => absorber_of(id) == restarts[last])
+    if outcome == "failed" { expect unmet_need_of(restarts[4]) == installs[4] }
+  })
+}
+
+// Queues a backlog such as "backup, upload needs 0", where 0 is a position, and returns its ids.
+fn send_all(sender: TestClient, backlog: Str) -> List<Text> {
+  var ids = List<Text>()
+  for written in backlog.split(',') {
+    (command, position) = written.trim().cut_text(" needs ")
+    ids.push(match position {
+      some(at) => send_needing(sender, command, ids[at.to_int() else panic("not a position")])
+      none => send(sender, command)
+    })
+  }
+
+  ids
+}
+
+test "a command comes after those that it needs, and later steps don't pass it" {
+  with_server(() => {
+    (ann, tablet) = set_up_backups()
+    (backlog, steps) = each(
+      ("install maps, upload needs 0, remove maps", "install maps | upload, remove maps"),
+      ("backup 1, backup 2, backup 3, upload needs 1", "backup 2, backup 3 | upload"),
+      ("inventory, upload needs 0, install maps", "install maps, inventory | upload"),
+      ("inventory, install maps needs 0", "inventory | install maps"),
+    )
+
+    _ = send_all(ann, backlog)
+    expect run_steps(tablet) == steps
+  })
+}
+
+test "a command that waits can still expire, or be absorbed" {
+  with_server(() => {
+    (ann, tablet) = set_up_backups()
+    ids = send_all(ann, "backup, restart needs 0, restart")
+    upload = send_needing(ann, "upload", ids[0], Moment.from_ms(scenarios.checkpoint().at) + 1h)
+    expect steps_in(tablet.post("/check-in", `{}`)) == ["backup", "restart"]
+    wait(61m)
+    _ = report(tablet, ids[0], "failed")
+    expect absorber_of(ids[1]) == ids[2] and status_of(upload) == "expired"
+  })
+}

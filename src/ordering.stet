@@ -2,8 +2,8 @@
 import ./entry { Entry }
 
 // Returns the entries' positions, in the order that they should run. An entry is held back until
-// those that it must follow have gone. It holds back the later ones that it clashes with, so that
-// an old removal doesn't land after a newer install. Returns none if no order can do both.
+// those that it needs or must follow have gone. It holds back the later ones that it clashes with,
+// so that an old removal doesn't land after a newer install. Returns none if no order can do both.
 pub fn run_order(entries: [Entry]) -> List<Int>? {
   // Each entry comes exactly once.
   claim if result is some(order) {
@@ -114,7 +114,9 @@ pub fn has_to_wait(entries: [Entry], at: Int, other: Int) -> Bool {
   require 0 <= at < entries.size, 0 <= other < entries.size
   claim result == waits_for(entries, at, other)
 
-  entries[at].follows(entries[other]) or (other < at and entries[at].clashes_with(entries[other]))
+  entries[at].follows(entries[other])
+    or (other < at
+      and (entries[at].needs(entries[other]) or entries[at].clashes_with(entries[other])))
 }
 
 // Forgets the blockers that it finds placed, so that no later call looks at them again.
@@ -141,9 +143,11 @@ pub spec fn is_in_order(entries: [Entry]) -> Bool {
   }
 }
 
-// An entry waits for any that it must follow, and for the earlier ones that it clashes with.
+// An entry waits for any that it must follow, and for earlier ones that it needs or clashes with.
 pub spec fn waits_for(entries: [Entry], at: Int, other: Int) -> Bool {
-  entries[at].follows(entries[other]) or (other < at and entries[at].clashes_with(entries[other]))
+  entries[at].follows(entries[other])
+    or (other < at
+      and (entries[at].needs(entries[other]) or entries[at].clashes_with(entries[other])))
 }
 
 pub spec fn has_no_repeats(order: [Int]) -> Bool {

@@ -126,8 +126,26 @@ fn plan_for_first(entries: [Entry], size: Int, is_wanted: [Bool]) -> Plan? {
   plan_with(entries, simplify.fates_of(entries[..size]), is_wanted)
 }
 
-// Returns none if the steps that would go have no order.
+// Returns none if the steps that would go have no order, or can't go without one that has to wait.
 fn plan_with(entries: [Entry], fates: [Fate], is_wanted: [Bool]) -> Plan? {
+  require fates.size <= entries.size, is_wanted.size == entries.size
+
+  all = try plan_ignoring_waits(entries, fates, is_wanted)
+  if not entries[..fates.size].any(it => it.has_unmet_need()) { return all }
+
+  // The handover ends before the first step with an unmet need. What was to go only for the sake of
+  // the steps from there on stays queued with them.
+  end = all.steps.find_where(at => entries[at].has_unmet_need()) else all.steps.size
+  ready = all.steps[..end]
+  is_due = List.filled_by(entries.size, at => is_wanted[at] and ready.has(at))
+  plan = try plan_ignoring_waits(entries, fates, is_due)
+  if plan.steps.is_empty() or not plan.steps.all(at => ready.has(at)) { return none }
+  plan
+}
+
+// Plans as if each step could go as soon as those that it needs had been handed over. Returns none
+// if the steps have no order.
+fn plan_ignoring_waits(entries: [Entry], fates: [Fate], is_wanted: [Bool]) -> Plan? {
   require fates.size <= entries.size, is_wanted.size == entries.size
   proved require are_sound(entries, fates)
   claim if result is some(plan) { plan.fates == fates and plan.is_for(entries, is_wanted) }

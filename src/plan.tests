@@ -94,3 +94,30 @@ test "a command goes out if a step would otherwise pass one that it absorbs" {
   expect plan_for(backlog_of(with_sync, "lock, unlock, sync, {conflict}, lock")).steps
     == [1, 2, 3, 4]
 }
+
+const needy_types = """
+  \{"install": \{"replaces": \{"install": "same_target"}},
+   "remove": \{"cancels": \{"install": "same_target"}, "replaces": \{"remove": "same_target"}},
+   "restart": \{"replaces": \{"restart": "any_target"}},
+   "inventory": \{"follows": \{"install": "any_target"}}}
+  """
+
+fn first_steps_of(backlog: Str) -> List<Int> { plan_for(backlog_of(needy_types, backlog)).steps }
+
+test first_steps_of {
+  // The handover ends at a step with an unmet need, but not at a command that's absorbed.
+  "backup, upload needs 0, ring"                            => [0]
+  "backup, restart needs 0, ring, restart"                  => [0, 2, 3]
+  "restart, backup, upload needs 1, restart"                => [1]
+  "inventory, backup, install a needs 1"                    => [1]
+
+  // `follows` gives way to a need, even an indirect one, and to nothing else.
+  "inventory, install a needs 0, install b"                 => [2, 0]
+  "inventory, upload needs 0, install a needs 1, install b" => [3, 0]
+  "install a, inventory, install a needs 1, install b"      => [0, 3, 1]
+  "inventory, remove a needs 0, install a"                  => [0]
+
+  // The install mustn't pass the first removal, though the last would absorb that.
+  "remove a, install a, upload needs 1, remove a"           => [0, 1]
+  "remove a, install a, remove a needs 1"                   => [0, 1]
+}

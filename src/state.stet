@@ -97,6 +97,10 @@ pub fn State.ids_that_need(self, id: Str) -> List<Text> {
 
 pub fn State.is_needed(self, id: Str) -> Bool { not @ids_that_need(id).is_empty() }
 
+pub fn State.has_run(self, id: Str) -> Bool {
+  @commands.get(id) is some(command) and command.status_name() is :ran
+}
+
 // A command that failed counts too, since it may have run in part.
 pub fn State.was_ever_delivered(self, device: Str, type_name: Str, target: Str) -> Bool {
   claim every id: Text {
@@ -261,6 +265,19 @@ pub State is saved_state.Stored {
     kept_lifetimes =
       tx.keeps_rule("a step never absorbs a command that would outlast it", absorbed_for_good)
     proved require kept_lifetimes
+
+    needs_ran_first = commands.all_changes(before.commands, (_, was, now) => {
+      command = now else return true
+      was?.status != some(:queued)
+        or command.status is not :delivered(_)
+        or command.content.needs.all(id => after.has_run(id))
+    })
+
+    kept_waiting = tx.keeps_rule(
+      "a command is handed over only once all that it needs have run",
+      needs_ran_first,
+    )
+    proved require kept_waiting
 
     skipped_for_cause = commands.all_changes(before.commands, (_, _, now) => {
       command = now else return true

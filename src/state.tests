@@ -298,3 +298,12 @@ test "a command that a queued one needs is never absorbed" {
   _ = before.commands.update("4", it => { it.content.needs = ["1"] })
   expect not may_replace(before, "1", "2")
 }
+
+test "a command is handed over only once all that it needs have run" {
+  status = each(Status.queued, delivered(), reported(:ran), reported(:failed), absorbed_by("4"))
+  expect is_allowed(
+    with_need(status),
+    "device:tablet",
+    state => set_status(edit state, "2", delivered()),
+  ) == (status == reported(:ran))
+}

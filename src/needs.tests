@@ -216,3 +216,19 @@ test "a command that waits can still expire, or be absorbed" {
     expect absorber_of(ids[1]) == ids[2] and status_of(upload) == "expired"
   })
 }
+
+test "an install waits with a removal that needs a backup, and runs if that's skipped" {
+  with_server(() => {
+    (ann, tablet) = set_up_backups()
+    ids = send_all(ann, "install maps, backup, remove maps needs 1")
+    expect steps_in(tablet.post("/check-in", `{}`)) == ["backup"]
+    expect status_of(ids[0]) == "queued" and status_of(ids[2]) == "queued"
+    if each(true, false) {
+      expect steps_in(report(tablet, ids[1], "ran")).is_empty()
+      expect absorber_of(ids[0]) == ids[2] and absorber_of(ids[2]) == ids[0]
+    } else {
+      expect steps_in(report(tablet, ids[1], "failed")) == ["install maps"]
+      expect unmet_need_of(ids[2]) == ids[1]
+    }
+  })
+}

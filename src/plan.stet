@@ -2,11 +2,13 @@
 import ./entry { Entry }
 import ./ordering
 import ./simplify { Fate }
+import ./waiting
 
 // There's a fate for each of the first entries, and any others wait for a later check-in. `steps`
 // has the positions of those that go out now, in order. One that runs but isn't among them stays
-// queued, and so do those that it absorbs.
-pub data Plan { fates: List<Fate>, steps: List<Int> }
+// queued, and so do those that it absorbs. The `stalled` undos can't vanish until some need is met,
+// so they stay queued too, with those that they cancel.
+pub data Plan { fates: List<Fate>, steps: List<Int>, stalled: List<Int> = [] }
 
 // Whether the entry is delivered or absorbed by this plan.
 pub fn Plan.settles(self, at: Int) -> Bool {
@@ -15,13 +17,14 @@ pub fn Plan.settles(self, at: Int) -> Bool {
   // An absorbed entry stays queued only while its absorber does.
   claim match @fates[at] {
     :runs => result == @steps.has(at)
-    :replaced(by) | :canceled(by) =>
-      result or (@fates.get(by) is some(:runs) and not @steps.has(by))
-    :spent(_) => result
+    :replaced(by) | :canceled(by) => result
+      == if @fates.get(by) is some(:runs) { @steps.has(by) } else { not @stalled.has(by) }
+    :spent(_) => result != @stalled.has(at)
   }
 
-  step = step_for(@fates, at) else return true
-  @steps.has(step)
+  if step_for(@fates, at) is some(step) { return @steps.has(step) }
+  undo = if @fates[at] is :replaced(by) | :canceled(by) { by } else { at }
+  not @stalled.has(undo)
 }
 
 // The entry that does this one's work, which may be itself. There's none if it vanishes.
@@ -61,7 +64,7 @@ pub fn plan_for(entries: [Entry]) -> Plan {
   }
 
   fates = simplify.fates_of(entries)
-  var is_wanted = fates.map(fate => fate is :runs)
+  var is_wanted = List.filled_by(fates.size, at => keeps_its_place(entries[at], fates[at]))
   if plan_with(entries, fates, is_wanted) is some(whole) { return whole }
   if longest_plan(entries, is_wanted, 0) is some(plan) { return plan }
 
@@ -129,27 +132,38 @@ fn plan_for_first(entries: [Entry], size: Int, is_wanted: [Bool]) -> Plan? {
 // Returns none if the steps that would go have no order, or can't go without one that has to wait.
 fn plan_with(entries: [Entry], fates: [Fate], is_wanted: [Bool]) -> Plan? {
   require fates.size <= entries.size, is_wanted.size == entries.size
-
-  all = try plan_ignoring_waits(entries, fates, is_wanted)
-  if not entries[..fates.size].any(it => it.has_unmet_need()) { return all }
-
-  // The handover ends before the first step with an unmet need. What was to go only for the sake of
-  // the steps from there on stays queued with them.
-  end = all.steps.find_where(at => entries[at].has_unmet_need()) else all.steps.size
-  ready = all.steps[..end]
-  is_due = List.filled_by(entries.size, at => is_wanted[at] and ready.has(at))
-  plan = try plan_ignoring_waits(entries, fates, is_due)
-  if plan.steps.is_empty() or not plan.steps.all(at => ready.has(at)) { return none }
-  plan
-}
-
-// Plans as if each step could go as soon as those that it needs had been handed over. Returns none
-// if the steps have no order.
-fn plan_ignoring_waits(entries: [Entry], fates: [Fate], is_wanted: [Bool]) -> Plan? {
-  require fates.size <= entries.size, is_wanted.size == entries.size
   proved require are_sound(entries, fates)
   claim if result is some(plan) { plan.fates == fates and plan.is_for(entries, is_wanted) }
   claim if ordering.is_in_order(entries) { result is some(plan) and plan.is_oldest_first() }
+
+  if not entries[..fates.size].any(it => it.has_unmet_need()) {
+    return Plan { fates, steps: try steps_in_order(entries, fates, is_wanted) }
+  }
+
+  // The handover ends before the first step with an unmet need.
+  standing = List.filled_by(fates.size, at => {
+    if keeps_its_place(entries[at], fates[at]) { Fate.runs } else { fates[at] }
+  })
+
+  lined_up = try steps_in_order(entries, standing, is_wanted)
+  ready = lined_up[..lined_up.find_where(at => entries[at].has_unmet_need()) else lined_up.size]
+
+  // What was to go only for the sake of the steps from there on stays queued with them.
+  is_due = List.filled_by(entries.size, at => is_wanted[at] and ready.has(at))
+  steps = try steps_in_order(entries, fates, is_due)
+  if steps.is_empty() or not steps.all(at => ready.has(at)) { return none }
+  Plan { fates, steps, stalled: try waiting.stalled_undos(entries[..fates.size], fates, steps) }
+}
+
+// Whether the entry counts as a step. An undo with an unmet need does, since it can't vanish yet.
+fn keeps_its_place(entry: Entry, fate: Fate) -> Bool {
+  fate is :runs or (fate is :spent(_) and entry.has_unmet_need())
+}
+
+// Returns the wanted entries that run and any others that those wait for, unless they have no
+// order.
+fn steps_in_order(entries: [Entry], fates: [Fate], is_wanted: [Bool]) -> List<Int>? {
+  require fates.size <= entries.size, is_wanted.size == entries.size
 
   going = steps_to_go(entries, fates, is_wanted)
   survivors = going.map(at => copy entries[at])
@@ -161,7 +175,7 @@ fn plan_ignoring_waits(entries: [Entry], fates: [Fate], is_wanted: [Bool]) -> Pl
 
   prove ordering.keeps_rules(entries, steps)
   prove ordering.passes_only_the_waiting(entries, steps)
-  Plan { fates, steps }
+  steps
 }
 
 // Returns the wanted entries that run, and any others that those wait for, oldest first.

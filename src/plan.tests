@@ -121,3 +121,33 @@ test first_steps_of {
   "remove a, install a, upload needs 1, remove a"           => [0, 1]
   "remove a, install a, remove a needs 1"                   => [0, 1]
 }
+
+fn settled_in(definitions: Str, backlog: Str) -> List<Int> {
+  plan = plan_for(backlog_of(definitions, backlog))
+  List.filled_by(plan.fates.size, at => at).filter(at => plan.settles(at))
+}
+
+test "an install and its removal don't vanish while either has an unmet need" {
+  expect settled_in(needy_types, "install a, backup, remove a until 1 needs 1, ring") == [1]
+  expect settled_in(needy_types, "backup, install a needs 0, remove a, ring") == [0, 3]
+  expect settled_in(needy_types, "install a, backup, upload needs 1, remove a") == [0, 1, 3]
+}
+
+test "a step doesn't pass those two, if it has to keep its order with them" {
+  expect settled_in(needy_types, "backup, install a needs 0, remove a, install a") == [0]
+}
+
+const skippable_types = """
+  \{"remove": \{"cancels": \{"install": "same_target"}},
+   "vpn_off": \{"cancels": \{"vpn_on": "any_target"}},
+   "sync": \{"replaces": \{"sync": "any_target"}, "follows": \{"vpn_on": "any_target"}}}
+  """
+
+test "no pair vanishes that would be missed if a waiting command were skipped" {
+  backlog = each(
+    "backup, install a, remove a needs 0, install a, remove a",
+    "backup, vpn_on, sync, vpn_off, sync needs 0",
+  )
+
+  expect settled_in(skippable_types, backlog) == [0]
+}

@@ -124,7 +124,7 @@ fn fate_at(entries: [Entry], may_vanish: [Bool], fates: [Fate], at: Int) -> Fate
 // In "install, configure, remove", the install has to stay for the sake of the configure. But a
 // command that must follow both, as a restart may, runs after the later one in any case. That can't
 // be counted on if a removal comes in between, which expires too soon to absorb the install itself.
-fn is_needed_until(entries: [Entry], fates: [Fate], at: Int, later: Int) -> Bool {
+pub fn is_needed_until(entries: [Entry], fates: [Fate], at: Int, later: Int) -> Bool {
   require fates.size == entries.size, 0 <= at < later < entries.size
   proved require every between in at + 1..later { fates[between] is not :spent(_) }
   claim result == is_needed(entries, fates, at, later)
@@ -155,7 +155,7 @@ fn is_needed_until(entries: [Entry], fates: [Fate], at: Int, later: Int) -> Bool
 }
 
 // Returns the last entry that this one canceled, unless this one still has work to do.
-fn spent_on(entries: [Entry], fates: [Fate], at: Int) -> Int? {
+pub fn spent_on(entries: [Entry], fates: [Fate], at: Int) -> Int? {
   require fates.size == entries.size, 0 <= at < entries.size
   claim (result is not none) == (cancels_some(fates, at) and has_nothing_to_do(entries, fates, at))
   claim if result is some(canceled) { 0 <= canceled < at and fates[canceled] == :canceled(at) }

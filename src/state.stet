@@ -279,6 +279,17 @@ pub State is saved_state.Stored {
     )
     proved require kept_waiting
 
+    absorbers_are_ready = commands.all_changes(before.commands, (_, _, now) => {
+      command = now else return true
+      :absorbed(absorption) = command.status else return true
+      commands.get(absorption.by) is some(absorber)
+        and absorber.content.needs.all(id => after.has_run(id))
+    })
+
+    kept_absorbers =
+      tx.keeps_rule("a command with an unmet need absorbs nothing", absorbers_are_ready)
+    proved require kept_absorbers
+
     skipped_for_cause = commands.all_changes(before.commands, (_, _, now) => {
       command = now else return true
       :skipped(skip) = command.status else return true

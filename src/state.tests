@@ -307,3 +307,12 @@ test "a command is handed over only once all that it needs have run" {
     state => set_status(edit state, "2", delivered()),
   ) == (status == reported(:ran))
 }
+
+test "a command with an unmet need absorbs nothing, so it doesn't vanish" {
+  (canceled, spent) = (absorbed_by("2", :canceled), absorbed_by("1", :nothing_left_to_undo))
+  status = each(Status.queued, reported(:ran))
+  var before = with_removal(canceling)
+  before.commands.insert("0", Command { ..command_of("restart", 0), status })
+  _ = before.commands.update(each("1", "2"), it => { it.content.needs = ["0"] })
+  expect may_settle(before, canceled, spent) == (status is not :queued)
+}

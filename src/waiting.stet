@@ -1,0 +1,54 @@
+// A batch's fates suppose that the commands with unmet needs will run, but those may yet be
+// skipped. This finds what can be settled either way.
+import ./entry { Entry }
+import ./ordering
+import ./simplify { Fate }
+
+// Returns the spent undos that can't vanish yet, if these steps go out. Returns none if a step
+// would pass an entry that it waits for, whose absorption is put off.
+pub fn stalled_undos(entries: [Entry], fates: [Fate], steps: [Int]) -> List<Int>? {
+  require fates.size == entries.size
+
+  // The fates that are left if every command that stays queued runs after all.
+  var sure = fates.map(fate => {
+    if fate is :replaced(by) | :canceled(by) and steps.has(by) { fate } else { Fate.runs }
+  })
+
+  var stalled = List<Int>()
+  for undo, fate in fates {
+    if fate is not :spent(_) { continue }
+    with_undo = List.filled_by(fates.size, at => {
+      if fates[at] == :canceled(undo) { fates[at] } else { sure[at] }
+    })
+
+    if can_vanish(entries, with_undo, undo) { sure = with_undo } else { stalled.push(undo) }
+  }
+
+  for at, fate in fates {
+    is_left = match fate {
+      :runs => false
+      :replaced(_) | :canceled(_) => sure[at] is :runs
+      :spent(_) => stalled.has(at)
+    }
+
+    if is_left and steps.any(step => at < step and ordering.has_to_wait(entries, step, at)) {
+      return none
+    }
+  }
+
+  stalled
+}
+
+// An undo and those that it cancels absorb each other, so none of them may have an unmet need.
+fn can_vanish(entries: [Entry], fates: [Fate], undo: Int) -> Bool {
+  require fates.size == entries.size, 0 <= undo < entries.size
+
+  for at in 0..undo {
+    if fates[at] == :canceled(undo)
+        and (entries[at].has_unmet_need() or simplify.is_needed_until(entries, fates, at, undo)) {
+      return false
+    }
+  }
+
+  not entries[undo].has_unmet_need() and simplify.spent_on(entries, fates, undo) is not none
+}

@@ -213,6 +213,7 @@ type World {
   tablet: Tablet,
   now: Moment = Moment.epoch(),
   sent: Map<Text, Action> = Map(),
+  needs: Map<Text, List<Text>> = Map(),  // of the commands that have any
   unreported: List<Text> = [],
   mishaps: List<Mishap?> = [],  // for the next steps, in order
   reported: Map<Text, Outcome> = Map(),
@@ -240,10 +241,21 @@ fn World.change<T: Owned, E>(
   outcome
 }
 
-fn World.send(edit self, action: Action, lifetime: Duration? = none) {
-  draft = action.draft(lifetime.map(span => @now + span))
+// `needed` has the positions of commands that were sent before. Any that would be refused is left
+// out.
+fn World.send(edit self, action: Action, lifetime: Duration? = none, needed: [Int] = []) {
+  ids = @sent.keys()
+  needs = needed.filter_map(at => copy ids.get(at)).filter(id => @may_be_needed(id))
+  draft = Draft { ..action.draft(lifetime.map(span => @now + span)), needs }
   id = @change("staff:ann", (state, tx) => queue(edit state, edit tx, "tablet", draft))
   @sent[id] = action
+  if not needs.is_empty() { @needs[id] = needs }
+}
+
+fn World.may_be_needed(self, id: Str) -> Bool {
+  command = @state.command(id)
+  command.status_name() is :delivered | :ran
+    or (command.status is :queued and not command.content.has_expired(@now + 1s))
 }
 
 fn World.action(self, id: Str) -> Action { @sent.get(id) else panic("it was sent") }
@@ -281,15 +293,33 @@ fn World.check_in(edit self, count: Size) {
     next_steps(edit state, "tablet", tx.now)
   })
 
+  @check_needs()
   if left.is_empty() { @check_restarts() } else { expect @unreported == left }
   if @unreported.any(id => @action(id) is :reset) { expect @unreported.size == 1 }
 }
 
-// A restart isn't handed over while one that would do for it is queued on its side of every reset.
+fn World.has_fallen_through(self, id: Str) -> Bool {
+  @reported.get(id) is some(:failed | :expired)
+    or @state.command(id).status is :expired | :skipped(_)
+}
+
+fn World.check_needs(self) {
+  for id, needs in @needs {
+    match @state.command(id).status {
+      :queued => expect not needs.any(need => @has_fallen_through(need))
+      :delivered(_) | :reported(_, _) => expect needs.all(need => @reported.get(need) == :ran)
+      :skipped(skip) => expect needs.has(skip.unmet_need) and @has_fallen_through(skip.unmet_need)
+      :expired | :absorbed(_) => {}
+    }
+  }
+}
+
+// A restart that no command needs isn't handed over while one that would do for it is queued on its
+// side of every reset.
 fn World.check_restarts(self) {
   if not @restarts_replace { return }
   for id in @unreported {
-    if @action(id) is not :restart { continue }
+    if @action(id) is not :restart or @needs.any((_, needs) => needs.has(id)) { continue }
     for other, action in @sent {
       if other <= id { continue }
       if action is :reset { break }
@@ -329,7 +359,7 @@ fn World.check_statuses(self) {
       :queued | :delivered(_) => panic("every command is settled")
       :reported(_, report) => expect @reported.get(id) == report.outcome
       :expired => expect not @reported.has(id) and command.content.expires_at is not none
-      :skipped(_) => panic("none has any needs")
+      :skipped(_) => expect not @reported.has(id) and @needs.has(id)
       :absorbed(absorption) => {
         expect not @reported.has(id)
         absorber = @state.command(absorption.by)
@@ -409,6 +439,7 @@ type Event =
   | send_brief(Action)
   | send_run(List<Action>)
   | send_conflict(App)
+  | send_needing(Action, List<Few>)  // counted back from the latest command
   | check_in(Few)
   | mishap(Mishap?)
 
@@ -420,6 +451,8 @@ test "a tablet ends up as if it had run every command" (choices: Choices, events
       :send_brief(action) => world.send(action, 4s)
       :send_run(actions) => for action in actions.first_items(10) { world.send(action) }
       :send_conflict(app) => for action in conflict_over(app) { world.send(action) }
+      :send_needing(action, back) =>
+        world.send(action, needed: back.first_items(3).map(it => world.sent.size - 1 - it))
       :check_in(count) => world.check_in(count)
       :mishap(mishap) => world.mishaps.push(mishap)
     }
@@ -590,4 +623,38 @@ test "so it does, with one restart, wherever a conflict over another app stops t
   for backlog in backlogs_of(about_maps + [:reconfigure(:maps)], 4) + backlogs_of(others, 4) {
     world.try_backlog(first, backlog[..stop] + conflict_over(:mail) + backlog[stop..])
   }
+}
+
+test "so it does whichever commands need a backup, and whether or not that fails" {
+  set_time_limit(120s)
+  var start = World(Choices { repeats_replace: true, removal: each(Removal.all) })
+  start.mishaps = [each(none, some(Mishap.fails_at_once))]
+  start.send(:backup)
+  waiting = each(1..16)
+  for backlog in backlogs_of(about_maps, 4) {
+    var world = copy start
+    for at, action in backlog {
+      world.send(action, needed: if (waiting >> at) % 2 == 1 { [0] } else { [] })
+    }
+
+    world.finish_and_compare()
+  }
+}
+
+// A command, which needs the one that's this far back, if any.
+data Needy { action: Action, back: Few?, is_brief: Bool }
+
+test "so it does if commands need each other, among conflicts and failures" (
+  choices: Choices,
+  backlog: List<Needy>,
+  mishaps: List<Mishap?>,
+) {
+  var world = World(choices)
+  world.mishaps = mishaps
+  for it in backlog.first_items(12) {
+    needed: List<Int> = if it.back is some(back) { [world.sent.size - 1 - back] } else { [] }
+    world.send(it.action, if it.is_brief { some(12s) } else { none }, needed)
+  }
+
+  world.finish_and_compare()
 }

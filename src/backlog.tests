@@ -314,12 +314,17 @@ fn World.check_needs(self) {
   }
 }
 
-// A restart that no command needs isn't handed over while one that would do for it is queued on its
-// side of every reset.
+fn World.is_needed_restart(self, id: Str) -> Bool {
+  @action(id) is :restart and @needs.any((_, needs) => needs.has(id))
+}
+
+// A restart isn't handed over while one that would do for it is queued on its side of every reset,
+// unless it's needed, or has to stay ahead of a restart that is.
 fn World.check_restarts(self) {
   if not @restarts_replace { return }
   for id in @unreported {
-    if @action(id) is not :restart or @needs.any((_, needs) => needs.has(id)) { continue }
+    if @action(id) is not :restart { continue }
+    if @unreported.any(step => step >= id and @is_needed_restart(step)) { continue }
     for other, action in @sent {
       if other <= id { continue }
       if action is :reset { break }

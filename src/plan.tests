@@ -1,3 +1,5 @@
+import json
+import ./command_type { CommandType, Scope, Verb }
 import ./examples { backlog_of }
 
 const types = """
@@ -119,6 +121,7 @@ test first_steps_of {
 
   // The install mustn't pass the first removal, though the last would absorb that.
   "remove a, install a, upload needs 1, remove a"           => [0, 1]
+  "restart, restart until 1, restart needs 1"               => [0, 1]
   "remove a, install a, remove a needs 1"                   => [0, 1]
 }
 
@@ -150,4 +153,44 @@ test "no pair vanishes that would be missed if a waiting command were skipped" {
   )
 
   expect settled_in(skippable_types, backlog) == [0]
+}
+
+type Few = Int where 0 <= it <= 4
+data DrawnRule { of: Few, verb: Verb, other: Few, scope: Scope }
+data Needy { kind: Few, is_on_maps: Bool, is_brief: Bool, back: List<Few> }
+
+// A type follows only those with lower numbers, since a catalog has no cycles.
+fn catalog_of(rules: [DrawnRule]) -> Text {
+  var definitions = Map<Text, CommandType>()
+  for rule in rules {
+    edit definition = definitions.get_or_insert("t{rule.of}", CommandType {})
+    other = "t{rule.other}"
+    if definition.named_types().has(other) { continue }
+    match rule.verb {
+      :replaces => definition.replaces[other] = rule.scope
+      :cancels => if rule.other != rule.of { definition.cancels[other] = rule.scope }
+      :follows => if rule.other < rule.of { definition.follows[other] = rule.scope }
+    }
+  }
+
+  json.encode(definitions)
+}
+
+test "whatever the rules, needs leave a step to hand over, and it isn't one that waits" (
+  rules: List<DrawnRule>,
+  commands: List<Needy>,
+) {
+  var backlog = "t0"
+  for at, it in commands.first_items(12) {
+    needs = it.back.first_items(2).filter(back => back <= at).map(back => "{at - back}").join(" ")
+    backlog.add(", t{it.kind}")
+    if it.is_on_maps { backlog.add(" maps") }
+    if it.is_brief { backlog.add(" until 1") }
+    if not needs.is_empty() { backlog.add(" needs {needs}") }
+  }
+
+  entries = backlog_of(catalog_of(rules), backlog)
+  steps = plan_for(entries).steps
+  expect not (steps.is_empty() and entries.any(it => it.has_unmet_need()))
+  expect not steps.any(at => entries[at].has_unmet_need())
 }

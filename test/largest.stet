@@ -7,10 +7,12 @@ import web
 
 const administrator_token: Literal = "a-token-for-tests-only"
 const max_queued = 1_000
+const max_needs = 10
 const max_rules = 100
 const max_types = 250
 
 data Enrolled is Json { token: Text }
+data Shown is Json { id: Text, status: Text }
 data Step is Json { id: Text, target: Text, payload: Text }
 data NextSteps is Json { steps: List<Step>, more: Bool, refused: List<json.RawJson> }
 data StepResult is Json { id: Text, outcome: Text, detail: Text }
@@ -88,14 +90,26 @@ fn fill_catalog(administrator: web.Client) {
 }
 
 fn queue(administrator: web.Client, type_name: Str, target: Str, expires_at: Moment? = none) {
+  _ = queue_needing(administrator, type_name, target, [], expires_at)
+}
+
+// Returns the command's id.
+fn queue_needing(
+  administrator: web.Client,
+  type_name: Str,
+  target: Str,
+  needs: [Text],
+  expires_at: Moment? = none,
+) -> Text {
   body = json.object()
     .put("type", type_name)
     .put("target", target)
     .put("payload", "p".repeat(8_190))
     .put("expires_at", expires_at)
+    .put("needs", copy needs)
     .finish()
 
-  _ = administrator.post("/devices/tablet/commands", :json(body))
+  administrator.post_json<Shown>("/devices/tablet/commands", body).id
 }
 
 // Every target is different, so nothing is absorbed, and the first half has to follow the second.
@@ -115,7 +129,7 @@ fn expect_full_backlog(administrator: web.Client) {
 }
 
 // This gives a check-in all of its slow work at once.
-fn queue_costliest(administrator: web.Client) {
+fn queue_costliest(administrator: web.Client, unrelated_count: Int = max_queued - 22) {
   // Nearly every later command cancels this one, so each has the earlier deliveries looked up.
   queue(administrator, longest_name("idle", 0), "")
 
@@ -126,7 +140,7 @@ fn queue_costliest(administrator: web.Client) {
     queue(administrator, "undo", "{number}", Clock.now() + 1h)
   }
 
-  queue_unrelated(administrator, max_queued - 22, max_queued)
+  queue_unrelated(administrator, unrelated_count, max_queued)
 
   // The install can't be ordered with the rest, so the check-in has to search for where to stop.
   for type_name in ["remove", "backup", "install"] { queue(administrator, type_name, "maps") }
@@ -204,8 +218,60 @@ fn try_every_type(administrator: web.Client) {
   stop(server)
 }
 
+// With a command that waits, each place to stop that the check-in tries is ordered twice.
+fn try_costliest_with_needs(administrator: web.Client) {
+  server = start("costliest-needs")
+  tablet = enroll(administrator)
+  fill_catalog(administrator)
+
+  // The follower is held back behind every leader, and so is the backup that needs it.
+  follower = longest_name("follower", 0)
+  need = queue_needing(administrator, follower, "first", [])
+  _ = queue_needing(administrator, "backup", "", [need])
+  queue_costliest(administrator, max_queued - 24)
+  expect_full_backlog(administrator)
+  next = timed_check_in(tablet, [])
+  if next.steps.size < max_queued / 2 or not next.more { panic("the leaders should go") }
+  stop(server)
+}
+
+// Queues a full backlog in which each command needs the `count` before it, and returns its ids.
+fn queue_chain(administrator: web.Client, count: Size) -> List<Text> {
+  var ids = List<Text>()
+  while ids.size < max_queued {
+    ids.push(queue_needing(administrator, "upload", "", ids.last_items(count)))
+  }
+
+  ids
+}
+
+fn is_skipped(administrator: web.Client, id: Str) -> Bool {
+  administrator.get_json<Shown>("/commands/{id}").status == "skipped"
+}
+
+fn try_longest_chains(administrator: web.Client) {
+  var server = start("longest-chains")
+  tablet = enroll(administrator)
+  define(administrator, "upload", `{}`)
+  for count in [1, max_needs] {
+    ids = queue_chain(administrator, count)
+    steps = timed_check_in(tablet, []).steps
+    if steps.map(step => copy step.id) != ids[..1] { panic("only the first should go") }
+
+    stop(server)
+    server = start("longest-chains")
+    next = timed_check_in(tablet, failures_of(steps))
+    if not next.steps.is_empty() or next.more { panic("nothing should be left") }
+    if not ids[1..].all(id => is_skipped(administrator, id)) { panic("the rest should be skipped") }
+  }
+
+  stop(server)
+}
+
 fn main() {
   administrator = client_with(administrator_token)
   try_most_rules(administrator)
   try_every_type(administrator)
+  try_costliest_with_needs(administrator)
+  try_longest_chains(administrator)
 }

@@ -7,7 +7,7 @@ import server/scenarios { Reply, TestClient, anonymous }
 import server/two_worlds
 import ./scenes {
   add_device, add_staff, administrator, define_type, report, run_steps, send, set_up, status_of,
-  steps_in, with_server,
+  steps_in, try_send, with_server,
 }
 
 with scenarios
@@ -44,6 +44,44 @@ test "of two results for one step, only one is kept" {
     for at, reply in replies {
       expect (reply.int_at("refused.size") == 0) == (status_of(id) == outcomes[at])
     }
+  })
+}
+
+test "a reset that races its backup's failure is refused or skipped, and never left queued" {
+  with_server(() => {
+    (ann, tablet) = set_up()
+    backup = send(ann, "install backup")
+    _ = tablet.post("/check-in", `{}`)
+    (queued, _) = simulate(only: [], () => {
+      tasks.all(() => try_send(ann, "reset", [backup]), () => report(tablet, backup, "failed"))
+    })
+
+    expect queued.status() == 409 or status_of(queued.text_at("id")) == "skipped"
+    expect run_steps(tablet) == ""
+  })
+}
+
+test "a need that races a check-in either keeps its command from being absorbed, or is refused" {
+  with_server(() => {
+    (ann, tablet) = set_up()
+    (first, _) = (send(ann, "restart"), send(ann, "restart"))
+    (queued, _) = simulate(only: [], () => {
+      tasks.all(() => try_send(ann, "reset", [first]), () => tablet.post("/check-in", `{}`))
+    })
+
+    expect run_steps(tablet)
+      == if queued.status() == 409 { "restart" } else { "restart, restart | reset" }
+  })
+}
+
+test "whatever fails, a failure is saved together with the skips that it causes" {
+  with_server(() => {
+    (ann, tablet) = set_up()
+    backup = send(ann, "install backup")
+    reset = try_send(ann, "reset", [backup]).text_at("id")
+    _ = tablet.post("/check-in", `{}`)
+    _ = simulate(() => report(tablet, backup, "failed"))
+    expect status_of(reset) == if status_of(backup) == "failed" { "skipped" } else { "queued" }
   })
 }
 

@@ -63,6 +63,9 @@ pub fn queue(edit state: State, edit tx: Tx, device_name: Str, draft: Draft) -> 
 }
 
 pub fn expire_if_due(edit state: State, id: Str, now: Moment) {
+  claim needs.only_ends_queued(old state, state, now) and needs.strands_none(old state, state)
+  claim not is_overdue(state, id, now)
+
   command = state.command(id)
   if command.status is :queued and command.content.has_expired(now) {
     state.set_status(id, :expired)
@@ -71,20 +74,29 @@ pub fn expire_if_due(edit state: State, id: Str, now: Moment) {
 }
 
 fn expire_all_due(edit state: State, device: Str, now: Moment) {
+  claim needs.only_ends_queued(old state, state, now) and needs.strands_none(old state, state)
   claim every id: Text {
     if (old state).commands.row(id) is some(was)
         and was.content.device == device
         and was.status is :queued
         and was.content.has_expired(now) {
-      state.commands.row(id) is some(command)
-        and command.content == was.content
-        and command.status is :expired
-    } else {
-      state.commands.row(id) == (old state).commands.row(id)
+      state.commands.row(id)?.status == some(:expired)
     }
   }
 
-  for id in state.ids_with_status(device, :queued) { expire_if_due(edit state, id, now) }
+  queued = state.ids_with_status(device, :queued)
+  for done, id in queued {
+    invariant needs.only_ends_queued(old state, state, now) and needs.strands_none(old state, state)
+    invariant every at in 0..done { not is_overdue(state, queued[at], now) }
+
+    expire_if_due(edit state, id, now)
+  }
+}
+
+spec fn is_overdue(state: State, id: Str, now: Moment) -> Bool {
+  state.commands.row(id) is some(command)
+    and command.status is :queued
+    and command.content.has_expired(now)
 }
 
 pub type Refusal = unknown_command | not_delivered | has_no_expiry | already_reported
@@ -100,6 +112,18 @@ pub fn record(edit state: State, device: Str, id: Str, report: Report) -> Refusa
       and command.status is :delivered(delivery)
       and (report.outcome is not :expired or command.content.expires_at is not none) {
     result is none and state.commands.row(id)?.status == some(:reported(delivery, report))
+  }
+
+  // Other commands change only for a need that fell through.
+  claim needs.strands_none(old state, state)
+  claim every other: Text {
+    other == id
+      or state.commands.row(other) == (old state).commands.row(other)
+      or needs.is_ended(old state, state, other, report.at)
+  }
+
+  claim if result is not none or (old state).commands.row(id)?.status is not some(:delivered(_)) {
+    identical(state, old state)
   }
 
   command = state.commands.get(id) else return :unknown_command
@@ -127,6 +151,8 @@ pub fn next_steps(edit state: State, device: Str, now: Moment) -> List<Text> {
   claim handover.keeps_order(old state, state)
   claim handover.keeps_needed_undos(old state, state)
   claim handover.absorbs_within_batches(old state, state)
+  claim needs.holds_back_the_waiting(old state, state) and needs.strands_none(old state, state)
+  claim handover.only_settles_queued(old state, state)
 
   // They're just this device's unreported steps, in the order that was saved with them.
   claim every id: Text {
@@ -170,6 +196,8 @@ fn hand_over(edit state: State, device: Str, now: Moment) {
   claim handover.absorbs_within_batches(old state, state)
   claim handover.absorbs_by_rules(old state, state)
   claim handover.expires_on_time(old state, state, now)
+  claim needs.holds_back_the_waiting(old state, state) and needs.strands_none(old state, state)
+  claim needs.skips_for_cause(old state, state)
 
   // The background job may be late, as after a restart.
   expire_all_due(edit state, device, now)
@@ -189,6 +217,8 @@ fn hand_over(edit state: State, device: Str, now: Moment) {
     invariant handover.absorbs_within_batches(old state, state)
     invariant handover.absorbs_by_rules(old state, state)
     invariant handover.keeps_needed_undos(old state, state)
+    invariant needs.holds_back_the_waiting(old state, state)
+    invariant needs.strands_none(old state, state) and needs.skips_for_cause(old state, state)
     invariant every id: Text {
       if (old state).commands.row(id)?.status == some(:queued)
           and state.commands.row(id)?.status is some(:absorbed(_)) {

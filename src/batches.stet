@@ -3,6 +3,7 @@ import ./command { Absorption, AbsorptionReason, Content, Delivery }
 import ./entry { Described, Entry }
 import ./handover
 import ./history
+import ./needs
 import ./plan { Plan }
 import ./rulebook { Rulebook }
 import ./simplify
@@ -62,6 +63,7 @@ pub fn settle(
   claim handover.only_settles_queued(old state, state)
   claim handover.absorbs_within_batches(old state, state)
   claim handover.absorbs_by_rules(old state, state)
+  claim needs.holds_back_the_waiting(old state, state) and needs.strands_none(old state, state)
 
   entries = entries_for(state, book, device, batch)
   planned = plan.plan_for(entries)
@@ -131,6 +133,11 @@ fn entries_for(state: State, book: Rulebook, device: Str, batch: [Queued]) -> Li
   claim result.size == batch.size
   claim every at in 0..batch.size { result[at].expires_at == batch[at].content.expires_at }
   claim every at in 0..batch.size {
+    result[at].has_dependents != needs.is_unneeded(state, batch[at].id)
+      and result[at].has_unmet_need() != needs.are_met(state, batch[at].content.needs)
+  }
+
+  claim every at in 0..batch.size {
     if cancels_earlier(result, at) and history.cancels_delivered(state, batch[at].content) {
       result[at].undoes_delivered
     }
@@ -180,6 +187,8 @@ fn entries_for(state: State, book: Rulebook, device: Str, batch: [Queued]) -> Li
 // Returns their positions in the batch. The commands before it are all settled by now, and one that
 // didn't run would have had this one skipped.
 fn unmet_needs_of(state: State, batch: [Queued], content: Content) -> List<Int> {
+  claim result.is_empty() == needs.are_met(state, content.needs)
+
   content.needs.filter(id => not state.has_run(id)).map(id => {
     batch.find_where(it => it.id == id) else panic("a need that's unmet is in the same batch")
   })

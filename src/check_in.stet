@@ -6,6 +6,7 @@ import server/verbs { Verbs }
 import ./access { DeviceCaller }
 import ./backlog { Refusal }
 import ./command { Content, Outcome, Report, max_detail_bytes }
+import ./needs
 import ./state { database, State }
 
 pub fn add_routes(edit router: http.Router<Text>) {
@@ -50,12 +51,42 @@ fn step_for(id: Str, content: Content) -> Step {
 fn check_in(device: DeviceCaller, request: Request, sent: CheckIn) -> Response {
   // A check-in is safe to repeat, and a stored reply could hold steps that are long done.
   database.write(request, rules.caller(device.caller).ignore_idempotency_key(), (state, tx) => {
-    refused = record_all(edit state, device.name, sent.results, tx.now)
-    ids = backlog.next_steps(edit state, device.name, tx.now)
+    (refused, ids) = record_and_hand_over(edit state, device.name, sent.results, tx.now)
     steps = ids.map(id => step_for(id, state.command(id).content))
     more = not state.ids_with_status(device.name, :queued).is_empty()
     http.json_of(200, NextSteps { steps, more, refused })
   })
+}
+
+// Returns the results that were refused, and the ids of the next steps.
+fn record_and_hand_over(
+  edit state: State,
+  device: Str,
+  results: [StepResult],
+  now: Moment,
+) -> (List<RefusedResult>, List<Text>) {
+  claim needs.strands_none(old state, state)
+  claim every id: Text {
+    if state.commands.row(id) is some(command)
+        and state.commands.row(id) != (old state).commands.row(id) {
+      match command.status {
+        :queued => false
+        :delivered(_) => needs.are_met(state, command.content.needs)
+        :absorbed(absorption) => state.commands.row(absorption.by) is some(absorber)
+          and needs.are_met(state, absorber.content.needs)
+        else => true
+      }
+    }
+  }
+
+  refused = record_all(edit state, device, results, now)
+  spec recorded = state
+  ids = backlog.next_steps(edit state, device, now)
+  prove every id: Text {
+    if recorded.has_run(id) { state.has_run(id) }
+  }
+
+  (refused, ids)
 }
 
 // One bad result doesn't fail the request, since nobody may be there to help the device.
@@ -65,7 +96,7 @@ fn record_all(
   results: [StepResult],
   now: Moment,
 ) -> List<RefusedResult> {
-  claim only_adds_reports(old state, state, device)
+  claim only_adds_reports(old state, state, device, now) and needs.strands_none(old state, state)
 
   // No result is passed over, whatever came before it.
   claim every sent in results {
@@ -74,8 +105,12 @@ fn record_all(
 
   var refused = List<RefusedResult>()
   for sent in results {
+    invariant only_adds_reports(old state, state, device, now)
+      and needs.strands_none(old state, state)
     invariant every id: Text {
-      state.commands.row(id) == (old state).commands.row(id) or is_reported_from(state, id, results)
+      state.commands.row(id) == (old state).commands.row(id)
+        or is_reported_from(state, id, results)
+        or (old state).commands.row(id)?.status == some(:queued)
     }
 
     detail = sent.detail.map(text => copy text.first_bytes(max_detail_bytes))
@@ -101,10 +136,12 @@ spec fn is_reported_from(state: State, id: Str, results: [StepResult]) -> Bool {
     and any sent in results { sent.id == id and sent.outcome == report.outcome }
 }
 
-// The only commands that changed had been delivered to this device, and now have a report.
-spec fn only_adds_reports(before: State, after: State, device: Str) -> Bool {
+// The only commands that changed had been delivered to this device, and now have a report, or
+// were queued with a need that fell through.
+spec fn only_adds_reports(before: State, after: State, device: Str, at: Moment) -> Bool {
   every id: Text {
     before.commands.row(id) == after.commands.row(id)
+      or needs.is_ended(before, after, id, at)
       or (before.commands.row(id) is some(was)
         and after.commands.row(id) is some(now)
         and was.content.device == device

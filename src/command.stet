@@ -81,7 +81,13 @@ pub fn Command.status_name(self) -> StatusName {
 }
 
 // Whether it has ended in a way that skips the commands that need it.
-pub fn Command.fell_through(self) -> Bool { @status_name() is :failed | :expired | :skipped }
+pub fn Command.fell_through(self) -> Bool {
+  claim result
+    == (@status is :expired | :skipped(_)
+      or (@status is :reported(_, report) and report.outcome is not :ran))
+
+  @status_name() is :failed | :expired | :skipped
+}
 
 pub fn Command.will_never_run(self) -> Bool { @fell_through() or @status is :absorbed(_) }
 

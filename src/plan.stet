@@ -46,13 +46,17 @@ pub fn plan_for(entries: [Entry]) -> Plan {
   claim result.is_sound(entries)
   claim result.fates == simplify.fates_of(entries[..result.fates.size])
   claim not result.steps.is_empty() or result.settles_all(entries)
-  claim if ordering.is_in_order(entries) {
-    result.settles_all(entries) and result.is_oldest_first()
+  claim if ordering.is_in_order(entries) { result.is_oldest_first() }
+  claim if ordering.is_in_order(entries) and none_wait(entries, entries.size) {
+    result.settles_all(entries)
   }
 
-  // What would survive the whole batch goes out. Anything else goes only for another's sake.
+  // What would survive the whole batch goes out, unless a need is unmet. Anything else goes only
+  // for another's sake.
   claim every at in 0..result.fates.size {
-    if result.fates[at] is :runs and simplify.fates_of(entries)[at] is :runs {
+    if result.fates[at] is :runs
+        and simplify.fates_of(entries)[at] is :runs
+        and none_wait(entries, result.fates.size) {
       result.steps.has(at)
     }
   }
@@ -73,7 +77,7 @@ pub fn plan_for(entries: [Entry]) -> Plan {
   is_wanted[first] = true
   if longest_plan(entries, is_wanted, first + 1) is some(plan) { return plan }
   shortest = plan_for_first(entries, first + 1, is_wanted) else panic("no type follows itself")
-  prove shortest.steps.has(first)
+  prove if shortest.steps.is_empty() { shortest.steps.has(first) }
   shortest
 }
 
@@ -134,7 +138,7 @@ fn plan_with(entries: [Entry], fates: [Fate], is_wanted: [Bool]) -> Plan? {
   require fates.size <= entries.size, is_wanted.size == entries.size
   proved require are_sound(entries, fates)
   claim if result is some(plan) { plan.fates == fates and plan.is_for(entries, is_wanted) }
-  claim if ordering.is_in_order(entries) { result is some(plan) and plan.is_oldest_first() }
+  claim if ordering.is_in_order(entries) and none_wait(entries, fates.size) { result is not none }
 
   if not entries[..fates.size].any(it => it.has_unmet_need()) {
     return Plan { fates, steps: try steps_in_order(entries, fates, is_wanted) }
@@ -164,6 +168,14 @@ fn keeps_its_place(entry: Entry, fate: Fate) -> Bool {
 // order.
 fn steps_in_order(entries: [Entry], fates: [Fate], is_wanted: [Bool]) -> List<Int>? {
   require fates.size <= entries.size, is_wanted.size == entries.size
+  claim if result is some(steps) {
+    (every at in steps { 0 <= at < fates.size and fates[at] is :runs })
+      and are_just_enough(entries, fates, is_wanted, steps)
+      and leave_none_behind(entries, fates, steps)
+      and are_in_order(entries, steps)
+  }
+
+  claim if ordering.is_in_order(entries) { result is some(steps) and is_ascending(steps) }
 
   going = steps_to_go(entries, fates, is_wanted)
   survivors = going.map(at => copy entries[at])
@@ -248,12 +260,33 @@ pub spec fn Plan.is_sound(self, entries: [Entry]) -> Bool {
   are_sound(entries, @fates)
     and @lists_some_that_run()
     and leave_none_behind(entries, @fates, @steps)
-    and ordering.keeps_rules(entries, @steps)
-    and ordering.passes_only_the_waiting(entries, @steps)
+    and are_in_order(entries, @steps)
+    and (if ordering.is_in_order(entries) { @is_oldest_first() } else { true })
+    and (every at in @steps { not entries[at].has_unmet_need() })
+    and every undo in 0..@fates.size {
+      waiting.is_stalled_if_waiting(entries, @fates, @stalled, undo)
+    }
+}
+
+spec fn are_in_order(entries: [Entry], steps: [Int]) -> Bool {
+  ordering.has_no_repeats(steps)
+    and ordering.keeps_rules(entries, steps)
+    and ordering.passes_only_the_waiting(entries, steps)
+}
+
+// None of the first entries has an unmet need.
+spec fn none_wait(entries: [Entry], count: Int) -> Bool {
+  every at in 0..count { not entries[at].has_unmet_need() }
 }
 
 spec fn Plan.is_for(self, entries: [Entry], is_wanted: [Bool]) -> Bool {
-  @is_sound(entries) and are_just_enough(entries, @fates, is_wanted, @steps)
+  @is_sound(entries)
+    and if none_wait(entries, @fates.size) {
+      are_just_enough(entries, @fates, is_wanted, @steps) and @stalled.is_empty()
+    } else {
+      not @steps.is_empty()
+        and every at in @steps { is_wanted[at] or is_awaited(entries, @fates, @steps, at) }
+    }
 }
 
 spec fn are_sound(entries: [Entry], fates: [Fate]) -> Bool {
@@ -271,7 +304,7 @@ pub spec fn Plan.lists_some_that_run(self) -> Bool {
 }
 
 pub spec fn Plan.settles_all(self, entries: [Entry]) -> Bool {
-  @fates.size == entries.size and every at in 0..@fates.size {
+  @fates.size == entries.size and @stalled.is_empty() and every at in 0..@fates.size {
     if @fates[at] is :runs { @steps.has(at) }
   }
 }
@@ -324,8 +357,10 @@ spec fn are_just_enough(entries: [Entry], fates: [Fate], is_wanted: [Bool], step
   }) and every at in steps { is_wanted[at] or is_awaited(entries, fates, steps, at) }
 }
 
-pub spec fn Plan.is_oldest_first(self) -> Bool {
-  every i in 0..@steps.size {
-    every j in 0..i { @steps[j] < @steps[i] }
+pub spec fn Plan.is_oldest_first(self) -> Bool { is_ascending(@steps) }
+
+spec fn is_ascending(steps: [Int]) -> Bool {
+  every i in 0..steps.size {
+    every j in 0..i { steps[j] < steps[i] }
   }
 }

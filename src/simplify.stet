@@ -92,6 +92,7 @@ fn fate_at(entries: [Entry], may_vanish: [Bool], fates: [Fate], at: Int) -> Fate
     :spent(_) => false
   }
 
+  claim if entries[at].has_dependents { result is :runs }
   claim if result is :replaced(by) | :canceled(by) { not is_needed(entries, fates, at, by) }
   claim every by in at + 1..entries.size {
     if can_absorb(entries, fates, at, by) and not is_needed(entries, fates, at, by) {
@@ -221,8 +222,10 @@ spec fn are_right(entries: [Entry], fates: [Fate]) -> Bool {
     and every at in 0..entries.size { is_spent_unless_busy(entries, fates, at) }
 }
 
-// An absorbed entry names another, and a rule relates the two. One that replaces another runs.
+// An absorbed entry names another, and a rule relates the two. One that replaces another runs, and
+// so does one that's needed.
 pub spec fn is_allowed(entries: [Entry], fates: [Fate], at: Int) -> Bool {
+  if entries[at].has_dependents { return fates[at] is :runs }
   match fates[at] {
     :runs => true
     :replaced(by) =>

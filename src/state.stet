@@ -53,12 +53,24 @@ CommandIndexes is store.Indexes<Text, Command> {
     @sender_status.add((content.sender, status))
     if command.status is :queued {
       @expires.add(content.expires_at)
-      for id in content.needs { @need.add(id) }
+      add_each(edit @need, content.needs)
     }
 
     if command.delivery() is not none {
       @ever_delivered.add((content.device, content.type_name, content.target))
     }
+  }
+}
+
+fn add_each(edit index: store.Index<Text>, keys: [Text]) {
+  claim every key: Text { index.has(key) == ((old index).has(key) or keys.has(key)) }
+
+  for done, key in keys {
+    invariant every any_key: Text {
+      index.has(any_key) == ((old index).has(any_key) or keys[..done].has(any_key))
+    }
+
+    index.add(key)
   }
 }
 
@@ -92,12 +104,27 @@ pub fn State.ids_with_status(self, device: Str, status: StatusName) -> List<Text
 
 // The queued commands that need this one.
 pub fn State.ids_that_need(self, id: Str) -> List<Text> {
+  claim every other: Text { result.has(other) == @is_queued_needing(other, id) }
+
   @commands.all_with_key(it => it.need, id).keys()
 }
 
-pub fn State.is_needed(self, id: Str) -> Bool { not @ids_that_need(id).is_empty() }
+pub fn State.is_needed(self, id: Str) -> Bool {
+  claim result == any other: Text { @is_queued_needing(other, id) }
+
+  not @ids_that_need(id).is_empty()
+}
+
+pub spec fn State.is_queued_needing(self, id: Str, need: Str) -> Bool {
+  @commands.row(id) is some(command)
+    and command.status is :queued
+    and command.content.needs.has(need)
+}
 
 pub fn State.has_run(self, id: Str) -> Bool {
+  claim result
+    == (@commands.row(id)?.status is some(:reported(_, report)) and report.outcome is :ran)
+
   @commands.get(id) is some(command) and command.status_name() is :ran
 }
 

@@ -8,6 +8,9 @@ import ./simplify { Fate }
 // would pass an entry that it waits for, whose absorption is put off.
 pub fn stalled_undos(entries: [Entry], fates: [Fate], steps: [Int]) -> List<Int>? {
   require fates.size == entries.size
+  claim if result is some(stalled) {
+    every undo in 0..fates.size { is_stalled_if_waiting(entries, fates, stalled, undo) }
+  }
 
   // The fates that are left if every command that stays queued runs after all.
   var sure = fates.map(fate => {
@@ -16,6 +19,9 @@ pub fn stalled_undos(entries: [Entry], fates: [Fate], steps: [Int]) -> List<Int>
 
   var stalled = List<Int>()
   for undo, fate in fates {
+    invariant sure.size == fates.size
+      and every done in 0..undo { is_stalled_if_waiting(entries, fates, stalled, done) }
+
     if fate is not :spent(_) { continue }
     with_undo = List.filled_by(fates.size, at => {
       if fates[at] == :canceled(undo) { fates[at] } else { sure[at] }
@@ -42,6 +48,8 @@ pub fn stalled_undos(entries: [Entry], fates: [Fate], steps: [Int]) -> List<Int>
 // An undo and those that it cancels absorb each other, so none of them may have an unmet need.
 fn can_vanish(entries: [Entry], fates: [Fate], undo: Int) -> Bool {
   require fates.size == entries.size, 0 <= undo < entries.size
+  proved require every at in 0..fates.size { fates[at] is not :spent(_) }
+  claim if result { not has_waiting_member(entries, fates, undo) }
 
   for at in 0..undo {
     if fates[at] == :canceled(undo)
@@ -51,4 +59,23 @@ fn can_vanish(entries: [Entry], fates: [Fate], undo: Int) -> Bool {
   }
 
   not entries[undo].has_unmet_need() and simplify.spent_on(entries, fates, undo) is not none
+}
+
+spec fn has_waiting_member(entries: [Entry], fates: [Fate], undo: Int) -> Bool {
+  entries[undo].has_unmet_need() or any at in 0..undo {
+    fates[at] is :canceled(by) and by == undo and entries[at].has_unmet_need()
+  }
+}
+
+pub spec fn is_stalled_if_waiting(
+  entries: [Entry],
+  fates: [Fate],
+  stalled: [Int],
+  undo: Int,
+) -> Bool {
+  if fates[undo] is :spent(_) and has_waiting_member(entries, fates, undo) {
+    stalled.has(undo)
+  } else {
+    true
+  }
 }

@@ -46,6 +46,7 @@ pub fn plan_for(entries: [Entry]) -> Plan {
   claim result.is_sound(entries)
   claim result.fates == simplify.fates_of(entries[..result.fates.size])
   claim not result.steps.is_empty() or result.settles_all(entries)
+  claim if none_wait(entries, result.fates.size) { result.stalled.is_empty() }
   claim if ordering.is_in_order(entries) { result.is_oldest_first() }
   claim if ordering.is_in_order(entries) and none_wait(entries, entries.size) {
     result.settles_all(entries)
@@ -156,7 +157,24 @@ fn plan_with(entries: [Entry], fates: [Fate], is_wanted: [Bool]) -> Plan? {
   is_due = List.filled_by(entries.size, at => is_wanted[at] and ready.has(at))
   steps = try steps_in_order(entries, fates, is_due)
   if steps.is_empty() or not steps.all(at => ready.has(at)) { return none }
-  Plan { fates, steps, stalled: try waiting.stalled_undos(entries[..fates.size], fates, steps) }
+  plan = Plan { fates, steps, stalled: waiting.stalled_undos(entries[..fates.size], fates, steps) }
+  if passes_any_it_waits_for(entries, plan) { none } else { plan }
+}
+
+// Whether a step would pass an earlier entry that it waits for, and leave it queued.
+fn passes_any_it_waits_for(entries: [Entry], plan: Plan) -> Bool {
+  require plan.fates.size <= entries.size
+  proved require plan.lists_some_that_run()
+  claim result or plan.passes_none_it_waits_for(entries)
+
+  for at in 0..plan.fates.size {
+    if not plan.settles(at)
+        and plan.steps.any(step => at < step and ordering.has_to_wait(entries, step, at)) {
+      return true
+    }
+  }
+
+  false
 }
 
 // Whether the entry counts as a step. An undo with an unmet need does, since it can't vanish yet.
@@ -260,12 +278,19 @@ pub spec fn Plan.is_sound(self, entries: [Entry]) -> Bool {
   are_sound(entries, @fates)
     and @lists_some_that_run()
     and leave_none_behind(entries, @fates, @steps)
+    and @passes_none_it_waits_for(entries)
     and are_in_order(entries, @steps)
     and (if ordering.is_in_order(entries) { @is_oldest_first() } else { true })
     and (every at in @steps { not entries[at].has_unmet_need() })
     and every undo in 0..@fates.size {
       waiting.is_stalled_if_waiting(entries, @fates, @stalled, undo)
     }
+}
+
+spec fn Plan.passes_none_it_waits_for(self, entries: [Entry]) -> Bool {
+  every at in 0..@fates.size {
+    @settles(at) or every step in @steps { step <= at or not ordering.waits_for(entries, step, at) }
+  }
 }
 
 spec fn are_in_order(entries: [Entry], steps: [Int]) -> Bool {

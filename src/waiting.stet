@@ -1,16 +1,12 @@
 // A batch's fates suppose that the commands with unmet needs will run, but those may yet be
 // skipped. This finds what can be settled either way.
 import ./entry { Entry }
-import ./ordering
 import ./simplify { Fate }
 
-// Returns the spent undos that can't vanish yet, if these steps go out. Returns none if a step
-// would pass an entry that it waits for, whose absorption is put off.
-pub fn stalled_undos(entries: [Entry], fates: [Fate], steps: [Int]) -> List<Int>? {
+// Returns the spent undos that can't vanish yet, if these steps go out.
+pub fn stalled_undos(entries: [Entry], fates: [Fate], steps: [Int]) -> List<Int> {
   require fates.size == entries.size
-  claim if result is some(stalled) {
-    every undo in 0..fates.size { is_stalled_if_waiting(entries, fates, stalled, undo) }
-  }
+  claim every undo in 0..fates.size { is_stalled_if_waiting(entries, fates, result, undo) }
 
   // The fates that are left if every command that stays queued runs after all.
   var sure = fates.map(fate => {
@@ -28,18 +24,6 @@ pub fn stalled_undos(entries: [Entry], fates: [Fate], steps: [Int]) -> List<Int>
     })
 
     if can_vanish(entries, with_undo, undo) { sure = with_undo } else { stalled.push(undo) }
-  }
-
-  for at, fate in fates {
-    is_left = match fate {
-      :runs => false
-      :replaced(_) | :canceled(_) => sure[at] is :runs
-      :spent(_) => stalled.has(at)
-    }
-
-    if is_left and steps.any(step => at < step and ordering.has_to_wait(entries, step, at)) {
-      return none
-    }
   }
 
   stalled

@@ -33,6 +33,22 @@ call $tablet POST /check-in '{}'            # one step: a restart
 call $ann GET '/commands?status=absorbed'   # the other six, each with its absorbed_by
 ```
 
+A phone is to be reset, but only if its backup ran:
+
+```sh
+id() { sed 's/.*"id":"\([^"]*\)".*/\1/'; }
+call $root PUT /command-types/backup '{}'
+call $root PUT /command-types/reset '{"barrier": true}'
+phone=$(call $root POST /devices '{"name": "phone"}' | token)
+
+backup=$(call $ann POST /devices/phone/commands '{"type": "backup"}' | id)
+call $ann POST /devices/phone/commands '{"type": "reset", "needs": ["'$backup'"]}'
+
+call $phone POST /check-in '{}'             # one step: the backup
+call $phone POST /check-in '{"results": [{"id": "'$backup'", "outcome": "failed"}]}'   # no steps
+call $ann GET '/commands?status=skipped'    # the reset, with the backup as its unmet_need
+```
+
 ## Routes
 
 Callers send a bearer token. An administrator may do all that staff may. A list has `items`, oldest
@@ -46,7 +62,7 @@ retried with the same `Idempotency-Key` header is done once.
 | `GET /staff`, `DELETE /staff/:name` | administrator | Lists or removes staff |
 | `POST /devices/:name/token` | administrator | Replaces a device's token |
 | `GET /command-types`, `GET /command-types/:name`, `GET /devices` | staff | Shows them |
-| `POST /devices/:name/commands` | staff | Queues a `type`, with an optional `target`, `payload` (any JSON) and `expires_at` (RFC 3339) |
+| `POST /devices/:name/commands` | staff | Queues a `type`, with an optional `target`, `payload` (any JSON), `expires_at` (RFC 3339) and `needs` |
 | `GET /commands/:id` | staff | Shows a command and its status |
 | `GET /commands`, `GET /devices/:name/commands` | staff | Lists your own commands, or a device's. `?status=` filters them |
 | `POST /check-in` | device | Takes `results`, and returns `steps` |
@@ -77,33 +93,57 @@ whatever their expiries.
 The rules have two limits that may surprise you:
 - **A command that's held back can be passed by the undo of one that it follows** for `any_target`.
   Where `sync` follows `vpn_on` and `backup`, "vpn_on, sync, vpn_off, backup" runs the sync last,
-  with the VPN off. To avoid that, say that `vpn_off` follows `sync`.
+  with the VPN off. To avoid that, say that `vpn_off` follows `sync`. The same goes for a sync that
+  stays queued for the sake of a need.
 - **A type that cancels another can vanish although it has work of its own.** If `upgrade` cancels
   `download`, "download, upgrade" can vanish, and nothing is upgraded. So can the removal of an app
   that the device had before it was enrolled. To avoid that, say `replaces` and not `cancels`.
 
+### Needs
+
+`needs` has the ids of up to 10 earlier commands for the same device, from any sender and on either
+side of a barrier. A repeated id counts once. More get 400 `too_many_needs`, one that's unknown or
+another device's gets 422 `unknown_need`, and one that has failed, expired, or been skipped or
+absorbed gets 409 `need_not_met`. Staff see `needs` on every command, and devices never do.
+
+- **Waiting.** A command stays `queued` until all that it needs have `ran`, and can expire or be
+  absorbed meanwhile. It comes after them even where `follows` says otherwise. A handover ends
+  before the first step with an unmet need.
+- **Skipping.** When a command fails, expires or is skipped, each queued one that needs it is
+  `skipped` at once, or `expired` if its own time is up too. Other commands go on as usual.
+- **Shortening.** A command with an unmet need absorbs nothing yet, and doesn't vanish. What it
+  would absorb stays `queued`, unless a step relies on it or has to keep its order with it.
+
+Needs have a limit too:
+- **A command that a queued one needs is never absorbed, and never vanishes,** which can cost extra
+  steps. If an upload needs the first of two backups, both run. So do an install that it needs and a
+  later removal.
+
 ### Checking in
 
-A device sends `{"results": [{"id": "…", "outcome": "ran"}]}`, or `{}`. An outcome is `ran`, `failed`
-or `expired`, and can have a `detail`, of which the first 500 bytes are kept. The reply has the
-`steps` to run in order, whether `more` are queued behind them, and any results that were `refused`,
-each with a `reason`.
+A device sends `{"results": [{"id": "…", "outcome": "ran"}]}`, or `{}`. An outcome is `ran`,
+`failed` or `expired`, and can have a `detail`, of which the first 500 bytes are kept. The reply has
+the `steps` to run in order, whether `more` are queued behind them, and any results that were
+`refused`, each with a `reason`.
 
 A reply can be lost, so a step is sent again until it's reported, and no new ones are sent till
 then. So a device should remember the ids that it has run, report `expired` for a step that's past
 its `expires_at`, and report a step that wipes its memory before it starts it.
 
-A check-in hands over the commands up to the next barrier. It stops sooner if `follows` would change
-the outcome, as by putting an old removal after a newer install (see NOTES.md). A command that
-one beyond that point would absorb then stays `queued` until its absorber's turn, unless a step
-relies on it or has to keep its order with it.
+A check-in hands over the commands up to the next barrier. It stops sooner at a step with an unmet
+need, or if `follows` would change the outcome, as by putting an old removal after a newer install
+(see NOTES.md). A command that one beyond that point would absorb then stays `queued` until its
+absorber's turn, unless a step relies on it or has to keep its order with it.
 
-A command's `status` is `queued`, `delivered`, `ran`, `failed`, `expired` or `absorbed`. An absorbed
-one has `absorbed_by`, and `absorbed_because`: `replaced`, `canceled` or `nothing_left_to_undo`.
+A command's `status` is `queued`, `delivered`, `ran`, `failed`, `expired`, `absorbed` or `skipped`.
+An absorbed one has `absorbed_by`, and `absorbed_because`: `replaced`, `canceled` or
+`nothing_left_to_undo`. A skipped one has `finished_at`, and `unmet_need`, the id of one of its own
+needs that failed, expired or was skipped.
 
 ## What's proved, checked and tested
 
-**Proved of every change to the stored data,** by any route or job, taking the store library on trust:
+**Proved of every change to the stored data,** by any route or job, taking the store library on
+trust:
 - A command is never removed, and what was sent never changes. Its one status only moves forward.
   Once it's delivered, it can only gain a report, and a final status never changes.
 - A command is absorbed only by one that was still queued for the same device, with the same count
@@ -121,10 +161,14 @@ one has `absorbed_by`, and `absorbed_because`: `replaced`, `canceled` or `nothin
   it follows. If one replaces or cancels another, the two keep the order that they were queued in.
 - A command isn't first handed over once its time is up, and a queued one doesn't expire early.
 - No change adds a type beyond the 250th.
+- A command is handed over, or absorbs another, only once every command that it needs has run.
+- A command is skipped only if the need that it names is its own, and failed, expired or was
+  skipped. No change that ends a command so, or absorbs it, leaves one queued that needs it.
+- A new command needs only its own device's earlier ones, which have run or still may.
 
 **Proved of the functions that a check-in calls,** up to the point where its reply is written:
 - A device's steps are just its own unreported ones, in their saved order. If it gets none, it has
-  none queued.
+  none queued, whatever they need.
 - A report on a delivered step is saved, whatever else the check-in reports, unless it says
   `expired` of one with no expiry. Another device's command gets the same refusal as one that
   doesn't exist.
@@ -132,21 +176,26 @@ one has `absorbed_by`, and `absorbed_because`: `replaced`, `canceled` or `nothin
   that come before the point where the check-in stops, as if the rest weren't queued. If an absorber
   isn't handed over yet, the commands that it would absorb stay queued with it.
 - A command is absorbed by the nearest later one that overrides it, lasts as long and isn't replaced
-  or canceled, or else by a nearer undo that vanishes. The only exception is for one between the two
-  that relies on the first and isn't replaced or canceled itself, if it needn't follow the second or
-  comes before another that overrides the first. A command relies on at least those it must follow.
-- An undo vanishes exactly when it canceled something and replaced nothing, no earlier command that
-  it undoes will run, and it isn't marked as having other work to do. So an install and its unmarked
-  removal both vanish, whatever their expiries, if nothing else in the backlog bears on them.
-- Each remaining command that would also survive the whole batch is handed over, exactly once. One
-  that wouldn't is handed over only if another step waits for it, or for an earlier command that it
-  absorbs. The exception is for one sent ahead: it's older than every survivor, waits for no earlier
-  command, and is waited for by the oldest survivor or by a command before that.
+  or canceled, or else by a nearer undo that vanishes. One exception is for a command that a queued
+  one needs. The other is for one between the two that relies on the first and isn't replaced or
+  canceled itself, if it needn't follow the second or comes before another that overrides the first.
+  A command relies on at least the earlier ones that it must follow.
+- Where no need is unmet, an undo vanishes exactly when it canceled something and replaced nothing,
+  no earlier command that it undoes will run, and it isn't needed or marked as having other work to
+  do. So an install and its unmarked removal both vanish, whatever their expiries, if nothing else
+  in the backlog bears on them. Where a need is unmet, no others vanish, and those may stay queued.
+- Where no need is unmet, each remaining command that would also survive the whole batch is handed
+  over, exactly once.
+- One that wouldn't survive is handed over only if another step waits for it, or for an earlier
+  command that it absorbs. The exception is for one sent ahead: it's older than every survivor,
+  waits for no earlier command, and is waited for by the oldest survivor or by a command before
+  that.
 - No step passes an earlier command that it must follow or clashes with, and leaves it queued.
 - A step is passed by a later one only while it waits for one that it must follow, or for an earlier
   one that it clashes with.
-- If no command must follow a later one, all of them are settled, and the steps keep the order that
-  they were queued in. A set of steps is found to have no order only if some wait for each other.
+- If no command must follow a later one, the steps keep the order that they were queued in, and if
+  no need is unmet either, all of the commands are settled. A set of steps is found to have no order
+  only if some wait for each other.
 
 **Checked on every change,** which is refused if it fails: only a command's own device takes it or
 reports on it.
@@ -154,9 +203,12 @@ reports on it.
 **Only tested:**
 - That a shortened backlog leaves a device as the whole one would have. A model tablet has installs,
   configures, removals that may wipe settings, locks, a stand-in for each of those, chains of
-  `follows`, and steps that fail or expire. It lets a configure find an app that it would have
-  missed, where the rules ask for that. The two limits under Command types are cases where they
+  `follows`, needs, and steps that fail or expire. It lets a configure find an app that it would
+  have missed, where the rules ask for that. The two limits under Command types are cases where they
   differ.
+- That a check-in with needs always finds a step and returns, so that no device is stuck.
+- That a handover ends just before the first step with an unmet need, that `follows` gives way just
+  to needs, and which other undos stay queued in case a command is skipped.
 - That an undo still vanishes with a command that outlasts it, where others bear on the two.
 - What the definitions only imply: which types stand in for others or cancel each other, and so
   which commands are relied on, which undos are kept and which steps clash beyond those that a rule
@@ -164,5 +216,6 @@ reports on it.
 - That an undo isn't marked as having other work when it has none.
 - Where a check-in stops if its steps have no order, and when a command is sent ahead.
 - That a check-in fits its CPU time. test/largest.stet tries the costliest kinds that we know of.
-- Refusing definitions that contradict each other, who may call each route, the JSON that's sent,
-  and races and crashes. A device's replies are compared with and without another device's command.
+- Refusing definitions that contradict each other, the limit of 10 needs, who may call each route,
+  the JSON that's sent, and races and crashes. A device's replies are compared with and without
+  another device's command.

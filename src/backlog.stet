@@ -86,7 +86,6 @@ fn expire_all_due(edit state: State, device: Str, now: Moment) {
 
   queued = state.ids_with_status(device, :queued)
   for done, id in queued {
-    invariant needs.only_ends_queued(old state, state, now) and needs.strands_none(old state, state)
     invariant every at in 0..done { not is_overdue(state, queued[at], now) }
 
     expire_if_due(edit state, id, now)

@@ -39,7 +39,6 @@ pub fn skip_dependents(edit state: State, id: Str, now: Moment) {
 
   var ended: List<Text> = [id]
   while ended.pop() is some(unmet_need) {
-    invariant only_ends_queued(old state, state, now)
     invariant every need in ended { has_fallen_through(state, need) }
     invariant every need: Text {
       if need == id or state.commands.row(need) != (old state).commands.row(need) {
@@ -50,8 +49,6 @@ pub fn skip_dependents(edit state: State, id: Str, now: Moment) {
     dependents = state.ids_that_need(unmet_need)
     for done, dependent in dependents {
       invariant only_ends_queued(old state, state, now) and has_fallen_through(state, unmet_need)
-      invariant every need in ended { has_fallen_through(state, need) }
-      invariant every other in dependents { (old state).is_queued_needing(other, unmet_need) }
       invariant every other: Text {
         if state.is_queued_needing(other, unmet_need) {
           any at in done..dependents.size { dependents[at] == other }

@@ -65,13 +65,7 @@ CommandIndexes is store.Indexes<Text, Command> {
 fn add_each(edit index: store.Index<Text>, keys: [Text]) {
   claim every key: Text { index.has(key) == ((old index).has(key) or keys.has(key)) }
 
-  for done, key in keys {
-    invariant every any_key: Text {
-      index.has(any_key) == ((old index).has(any_key) or keys[..done].has(any_key))
-    }
-
-    index.add(key)
-  }
+  for key in keys { index.add(key) }
 }
 
 // For an id that came from this State. One from a caller may be missing.

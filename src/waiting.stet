@@ -15,9 +15,6 @@ pub fn stalled_undos(entries: [Entry], fates: [Fate], steps: [Int]) -> List<Int>
 
   var stalled = List<Int>()
   for undo, fate in fates {
-    invariant sure.size == fates.size
-      and every done in 0..undo { is_stalled_if_waiting(entries, fates, stalled, done) }
-
     if fate is not :spent(_) { continue }
     with_undo = List.filled_by(fates.size, at => {
       if fates[at] == :canceled(undo) { fates[at] } else { sure[at] }

@@ -1,15 +1,10 @@
 # Notes
 
 ## Open questions
-Both are about an install and its removal that would vanish together, while one of them has an unmet
-need.
-
-- **Do they wait if it's the install that has the need?** They do. A command that waits can be
-  absorbed as usual, but it absorbs nothing and doesn't vanish, and these two would name each other
-  as their absorbers. So both stay `queued`, and if the install is skipped, the removal runs.
-- **Does the handover end at the removal?** It does if the removal has the need, since it doesn't
-  vanish yet. So "install, backup, remove, restart", where the removal needs the backup, gives
-  "backup" and then "restart". If only the install has a need, later steps may pass the two.
+- **Can a command be withdrawn once it's `delivered`, but not yet reported?** It can't, and the
+  answer is 409 `too_late`. The ticket asks to withdraw "a command that hasn't finished", but rule 2
+  and SPEC.md say that a delivered one is never rewritten. The device may be running it already, so
+  `withdrawn` couldn't promise that it will never run.
 
 ## Rules that must always hold
 1. My command is never combined with one on the other side of a barrier, or moved across a barrier.
@@ -27,11 +22,13 @@ need.
    been good.
 9. Within the limits in README.md, no catalog and backlog get a device's check-in refused.
 10. My command is never handed over unless every command that it needs has run.
-11. My command is skipped only if one that it needs failed, expired or was skipped, and it never
-    stays queued after that.
+11. My command is skipped only if one that it needs failed, expired, or was skipped or withdrawn,
+    and it never stays queued after that.
 12. Needs never leave a device stuck: with every step reported, a check-in hands over another or
     leaves nothing queued.
 13. A command that a queued one needs is never absorbed, and one with an unmet need absorbs nothing.
+14. Once my command shows `withdrawn`, no check-in hands it over, and it absorbs nothing.
+15. Only I or an administrator can withdraw my command.
 
 ## Other rules
 - A check-in shortens only the commands before the next barrier. The rest stay `queued` until their
@@ -85,21 +82,22 @@ need.
   check-in goes ahead. But a check-in that can't be read, as with an unknown field or outcome or
   invalid Unicode, gets 400, and none of its results is saved.
 - Commands outlast the member of staff who queued them. Someone who's later given the same name
-  counts as their sender.
+  counts as their sender, and so may withdraw them.
 - A removal runs if the device was ever handed an install of that app, or still will be. The service
   knows nothing of what a device had before it was enrolled.
 - `follows` is an order among the commands that are handed over together. A command still runs if
-  the one that it follows failed, expired, was skipped or was never queued. It waits for a later one
-  only if that one runs: where a sync follows vpn_on, "sync, vpn_on, vpn_off" is just the sync.
+  the one that it follows failed, expired, was skipped or withdrawn, or was never queued. It waits
+  for a later one only if that one runs: where a sync follows vpn_on, "sync, vpn_on, vpn_off" is
+  just the sync.
 - Where a removal follows a backup, and a backup follows installs, "remove, backup, install" gives
   "backup, remove" and, once that's reported, "install". The backup misses that install, and so does
   any other command in the first part that follows installs.
 - If an absorber fails, or expires on the device, the commands that it absorbed stay absorbed, and
   their work isn't done. Rule 5 counts them as having failed or expired too.
-- A barrier that fails, expires or is skipped still counts. The commands behind it that don't need
-  it are still delivered, even to a device that a reset failed to wipe.
+- A barrier that fails, expires, or is skipped or withdrawn still counts. The commands behind it
+  that don't need it are still delivered, even to a device that a reset failed to wipe.
 - All support staff and administrators see every command, with its payload.
-- A sender can't take a command back, and has no quota.
+- A sender has no quota.
 - A step that's never reported holds up all later ones, and a full backlog refuses even a reset.
 - A command doesn't follow one that needs it, even by way of others. It still follows the rest. If
   needs and rules leave no order all the same, the check-in stops short.
@@ -107,10 +105,16 @@ need.
   handover.
 - A check-in also stops short of an absorber that can't go yet, if a step relies on what that one
   would absorb, or has to keep its order with it.
+- An install and its removal both stay `queued` while either has an unmet need. If the install is
+  skipped, the removal runs.
+- The handover ends at such a removal if it's the one with the need. So "install, backup, remove,
+  restart", where the removal needs the backup, gives "backup" and then "restart". If only the
+  install has a need, later steps may pass the two.
 - While a command waits for its needs, an undo doesn't vanish if it would have work to do once that
   one was skipped. It stays `queued`, with what it cancels.
 - A command counts as needed if one that needs it is queued when the check-in plans its steps, even
   if that check-in absorbs it.
-- A queued command whose time is up counts as expired when it's named as a need. A delivered one
-  doesn't until its device says so. If needs are wrong in both ways, 422 comes before 409.
-- Rule 5 counts a skipped command as one that didn't run.
+- A queued command whose time is up counts as expired when it's named as a need, or someone tries to
+  withdraw it. A delivered one doesn't until its device says so. If needs are wrong in both ways,
+  422 comes before 409.
+- Rule 5 counts a skipped or withdrawn command as one that didn't run.

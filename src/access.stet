@@ -16,6 +16,8 @@ pub type Administrator = verbs.HasRole<Text, administrator_role>
 // A member of the support staff, or an administrator.
 pub type Sender = verbs.HasRole<Text, staff_role>
 
+pub fn is_administrator(role: Int) -> Bool { role >= administrator_role }
+
 pub check DeviceCaller { pub caller: http.SignedIn<Text>, pub readonly name: Text }
 
 pub DeviceCaller is verbs.Caller<Text> {

@@ -1,8 +1,9 @@
 // The changes to a device's backlog. Each runs inside one change to the store.
 import error
 import server/saved_state { Tx }
+import ./access
 import ./batches
-import ./command { Command, Content, Report }
+import ./command { Command, Content, Report, Withdrawal }
 import ./handover
 import ./needs
 import ./rulebook { Rulebook }
@@ -60,6 +61,24 @@ pub fn queue(edit state: State, edit tx: Tx, device_name: Str, draft: Draft) -> 
   }
 
   id
+}
+
+// Takes back a command that's still queued. Withdrawing it again changes nothing.
+pub fn withdraw(edit state: State, tx: Tx, id: Str) {
+  command = error.found(state.commands.get(id))
+  if tx.user_id != command.content.sender and not access.is_administrator(tx.role) {
+    fail error.forbidden()
+  }
+
+  if command.status is :withdrawn(_) { return }
+
+  // A device may be running a delivered one already, and the job that expires commands may be late.
+  if command.status is not :queued or command.content.has_expired(tx.now) {
+    fail error.conflict("The command has been handed over, or has ended.", "too_late")
+  }
+
+  state.set_status(id, :withdrawn(Withdrawal { by: tx.user_id, at: tx.now }))
+  needs.skip_dependents(edit state, id, tx.now)
 }
 
 pub fn expire_if_due(edit state: State, id: Str, now: Moment) {
@@ -132,7 +151,7 @@ pub fn record(edit state: State, device: Str, id: Str, report: Report) -> Refusa
   if report.outcome is :expired and command.content.expires_at is none { return :has_no_expiry }
 
   match command.status {
-    :queued | :expired | :absorbed(_) | :skipped(_) => return :not_delivered
+    :queued | :expired | :absorbed(_) | :skipped(_) | :withdrawn(_) => return :not_delivered
     :delivered(delivery) => {
       state.set_status(id, :reported(delivery, report))
       needs.skip_dependents(edit state, id, report.at)

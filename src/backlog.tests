@@ -300,7 +300,7 @@ fn World.check_in(edit self, count: Size) {
 
 fn World.has_fallen_through(self, id: Str) -> Bool {
   @reported.get(id) is some(:failed | :expired)
-    or @state.command(id).status is :expired | :skipped(_)
+    or @state.command(id).status is :expired | :skipped(_) | :withdrawn(_)
 }
 
 fn World.check_needs(self) {
@@ -309,7 +309,7 @@ fn World.check_needs(self) {
       :queued => expect not needs.any(need => @has_fallen_through(need))
       :delivered(_) | :reported(_, _) => expect needs.all(need => @reported.get(need) == :ran)
       :skipped(skip) => expect needs.has(skip.unmet_need) and @has_fallen_through(skip.unmet_need)
-      :expired | :absorbed(_) => {}
+      :expired | :absorbed(_) | :withdrawn(_) => {}
     }
   }
 }
@@ -365,6 +365,7 @@ fn World.check_statuses(self) {
       :reported(_, report) => expect @reported.get(id) == report.outcome
       :expired => expect not @reported.has(id) and command.content.expires_at is not none
       :skipped(_) => expect not @reported.has(id) and @needs.has(id)
+      :withdrawn(_) => panic("none was withdrawn")
       :absorbed(absorption) => {
         expect not @reported.has(id)
         absorber = @state.command(absorption.by)

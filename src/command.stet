@@ -49,8 +49,11 @@ pub type AbsorptionReason = replaced | canceled | nothing_left_to_undo
 // `by` is the id of the command that absorbed this one.
 pub data Absorption { by: Text, reason: AbsorptionReason, at: Moment }
 
-// `unmet_need` is one of the command's own needs, which failed, expired or was skipped.
+// `unmet_need` is one of the command's own needs, which fell through.
 pub data Skip { unmet_need: Text, at: Moment }
+
+// `by` names the caller, as a command's `sender` does.
+pub data Withdrawal { by: Text, at: Moment }
 
 pub type Status =
   | queued
@@ -59,11 +62,12 @@ pub type Status =
   | expired
   | absorbed(Absorption)
   | skipped(Skip)
+  | withdrawn(Withdrawal)
 
 pub data Command { content: Content, status: Status = :queued }
 
 // A status as callers see it.
-pub type StatusName = queued | delivered | ran | failed | expired | absorbed | skipped
+pub type StatusName = queued | delivered | ran | failed | expired | absorbed | skipped | withdrawn
 
 pub fn Command.status_name(self) -> StatusName {
   match @status {
@@ -77,16 +81,17 @@ pub fn Command.status_name(self) -> StatusName {
     :expired => :expired
     :absorbed(_) => :absorbed
     :skipped(_) => :skipped
+    :withdrawn(_) => :withdrawn
   }
 }
 
 // Whether it has ended in a way that skips the commands that need it.
 pub fn Command.fell_through(self) -> Bool {
   claim result
-    == (@status is :expired | :skipped(_)
+    == (@status is :expired | :skipped(_) | :withdrawn(_)
       or (@status is :reported(_, report) and report.outcome is not :ran))
 
-  @status_name() is :failed | :expired | :skipped
+  @status_name() is :failed | :expired | :skipped | :withdrawn
 }
 
 pub fn Command.will_never_run(self) -> Bool { @fell_through() or @status is :absorbed(_) }
@@ -94,6 +99,6 @@ pub fn Command.will_never_run(self) -> Bool { @fell_through() or @status is :abs
 pub fn Command.delivery(self) -> Delivery? {
   match @status {
     :delivered(delivery) | :reported(delivery, _) => delivery
-    :queued | :expired | :absorbed(_) | :skipped(_) => none
+    :queued | :expired | :absorbed(_) | :skipped(_) | :withdrawn(_) => none
   }
 }

@@ -1,4 +1,4 @@
-// The routes by which staff queue commands, and see what became of them.
+// The routes by which staff queue and withdraw commands, and see what became of them.
 import error
 import json { Json }
 import server/http { Created, Reply, Request, Response }
@@ -17,6 +17,7 @@ pub fn add_routes(edit router: http.Router<Text>) {
   router.read("GET /devices/:name/commands", list_for_device)
   router.read("GET /commands", list_own)
   router.read("GET /commands/:id", show)
+  router.write("POST /commands/:id/withdraw", withdraw)
 
   // So that a sender sees a command expire while its device is still away.
   router.background(() => jobs.when_due(database, s => s.commands.times(it => it.expires), expire))
@@ -61,6 +62,7 @@ data CommandView {
   absorbed_by: Text? = none,
   absorbed_because: AbsorptionReason? = none,
   unmet_need: Text? = none,
+  withdrawn_by: Text? = none,
 }
 
 CommandView is Json { type_name as "type" }
@@ -92,6 +94,11 @@ fn view(id: Str, command: Command) -> CommandView {
       absorbed_because: absorption.reason,
     }
     :skipped(skip) => CommandView { ..shown, finished_at: skip.at, unmet_need: skip.unmet_need }
+    :withdrawn(withdrawal) => CommandView {
+      ..shown,
+      finished_at: withdrawal.at,
+      withdrawn_by: withdrawal.by,
+    }
   }
 }
 
@@ -119,6 +126,13 @@ fn queue(sender: Sender, request: Request, name: Name, new: NewCommand) -> Respo
   database.write(request, sender.caller, (state, tx) => {
     id = backlog.queue(edit state, edit tx, name, draft)
     Created(view(id, state.command(id))).respond()
+  })
+}
+
+fn withdraw(staff: Sender, request: Request, id: Str) -> Response {
+  database.write(request, staff.caller, (state, tx) => {
+    backlog.withdraw(edit state, tx, id)
+    http.json_of(200, view(id, state.command(id)))
   })
 }
 

@@ -16,7 +16,7 @@ pub spec fn waits_at_barriers(before: State, after: State) -> Bool {
         match other.status {
           :queued => not is_across_a_barrier(other, step)
           :delivered(_) => is_handed_over(before, after, other_id) and may_go_together(other, step)
-          :reported(_, _) | :expired | :absorbed(_) | :skipped(_) => true
+          :reported(_, _) | :expired | :absorbed(_) | :skipped(_) | :withdrawn(_) => true
         }
       }
     }

@@ -7,7 +7,7 @@ import server/scenarios { Reply, TestClient, anonymous }
 import server/two_worlds
 import ./scenes {
   add_device, add_staff, administrator, define_type, report, run_steps, send, set_up, status_of,
-  steps_in, try_send, with_server,
+  steps_in, try_send, with_server, withdraw,
 }
 
 with scenarios
@@ -130,6 +130,9 @@ fn set_up_customer(name: Str) -> Customer {
     body = json.object().put("type", type_name).put("target", "app of {name}").finish()
     expect sender.post("/devices/{name}/commands", body).status() == 201
   }
+
+  mistake = sender.post("/devices/{name}/commands", `{"type":"reset"}`).text_at("id")
+  expect withdraw(sender, mistake).status() == 200
 
   _ = report(device, device.post("/check-in", `{}`).text_at("steps.0.id"), "ran")
   Customer {

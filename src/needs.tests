@@ -1,7 +1,8 @@
-import server/scenarios { Reply, TestClient, move_clock, wait }
+import server/scenarios { TestClient, move_clock, wait }
 import ./scenes {
   absorber_of, add_device, add_staff, define_type, report, run_steps, send, set_up, try_send,
-  with_server, administrator, send_until, status_of, steps_in,
+  with_server, administrator, send_until, status_of, steps_in, refusal_in, send_all, send_needing,
+  unmet_need_of,
 }
 
 with scenarios
@@ -13,8 +14,6 @@ fn set_up_backups() -> (TestClient, TestClient) {
   define_type("upload", `{}`)
   clients
 }
-
-fn refusal_in(reply: Reply) -> Text { "{reply.status()} {reply.text_at("error")}" }
 
 test "staff see what each command needs, and a device doesn't" {
   with_server(() => {
@@ -63,16 +62,6 @@ test "a need that could never be met is refused, and nothing is queued" {
 
     expect ann.get("/commands").int_at("items.size") == 5
   })
-}
-
-fn send_needing(sender: TestClient, command: Str, need: Str, expires_at: Moment? = none) -> Text {
-  try_send(sender, command, [need], expires_at).text_at("id")
-}
-
-fn unmet_need_of(id: Str) -> Text {
-  shown = administrator().get("/commands/{id}")
-  expect shown.text_at("status") == "skipped" and shown.contains("finished_at")
-  shown.text_at("unmet_need")
 }
 
 test "a reset is skipped once its backup expires in the drawer, and still counts as a barrier" {
@@ -174,20 +163,6 @@ test "of restarts that each need an install, the last whose install ran absorbs 
     expect restarts[..last].all(id => absorber_of(id) == restarts[last])
     if outcome == "failed" { expect unmet_need_of(restarts[4]) == installs[4] }
   })
-}
-
-// Queues a backlog such as "backup, upload needs 0", where 0 is a position, and returns its ids.
-fn send_all(sender: TestClient, backlog: Str) -> List<Text> {
-  var ids = List<Text>()
-  for written in backlog.split(',') {
-    (command, position) = written.trim().cut_text(" needs ")
-    ids.push(match position {
-      some(at) => send_needing(sender, command, ids[at.to_int() else panic("not a position")])
-      none => send(sender, command)
-    })
-  }
-
-  ids
 }
 
 test "a command comes after those that it needs, and later steps don't pass it" {

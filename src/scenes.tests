@@ -61,9 +61,42 @@ pub fn try_send(
   sender.post("/devices/tablet/commands", body)
 }
 
+pub fn send_needing(
+  sender: TestClient,
+  command: Str,
+  need: Str,
+  expires_at: Moment? = none,
+) -> Text {
+  try_send(sender, command, [need], expires_at).text_at("id")
+}
+
+// Queues a backlog such as "backup, upload needs 0", where 0 is a position, and returns its ids.
+pub fn send_all(sender: TestClient, backlog: Str) -> List<Text> {
+  var ids = List<Text>()
+  for written in backlog.split(',') {
+    (command, position) = written.trim().cut_text(" needs ")
+    ids.push(match position {
+      some(at) => send_needing(sender, command, ids[at.to_int() else panic("not a position")])
+      none => send(sender, command)
+    })
+  }
+
+  ids
+}
+
+pub fn withdraw(caller: TestClient, id: Str) -> Reply { caller.post("/commands/{id}/withdraw", "") }
+
+pub fn refusal_in(reply: Reply) -> Text { "{reply.status()} {reply.text_at("error")}" }
+
 pub fn status_of(id: Str) -> Text { administrator().get("/commands/{id}").text_at("status") }
 
 pub fn absorber_of(id: Str) -> Text { administrator().get("/commands/{id}").text_at("absorbed_by") }
+
+pub fn unmet_need_of(id: Str) -> Text {
+  shown = administrator().get("/commands/{id}")
+  expect shown.text_at("status") == "skipped" and shown.contains("finished_at")
+  shown.text_at("unmet_need")
+}
 
 // The steps in the reply to a check-in, written as `send` takes them.
 pub fn steps_in(reply: Reply) -> List<Text> {

@@ -320,7 +320,7 @@ pub State is saved_state.Stored {
     })
 
     kept_causes = tx.keeps_rule(
-      "a command is skipped only if one that it needs failed, expired or was skipped",
+      "a command is skipped only if one that it needs failed, expired, or was skipped or withdrawn",
       skipped_for_cause,
     )
     proved require kept_causes
@@ -372,7 +372,7 @@ pub State is saved_state.Stored {
 
 fn may_become(before: Status, after: Status) -> Bool {
   match (before, after) {
-    (:queued, :delivered(_) | :expired | :absorbed(_) | :skipped(_)) => true
+    (:queued, :delivered(_) | :expired | :absorbed(_) | :skipped(_) | :withdrawn(_)) => true
     (:delivered(delivery), :reported(same_delivery, _)) => delivery == same_delivery
     else => before == after
   }

@@ -237,6 +237,20 @@ pub State is saved_state.Stored {
 
     tx.guard_rule("only its own device takes a command or reports on it", by_its_device)
 
+    by_its_sender = commands.all_changes(before.commands, (_, was, now) => {
+      command = now else return true
+      :withdrawn(withdrawal) = command.status else return true
+      was?.status == command.status
+        or (withdrawal.by == tx.user_id
+          and (tx.user_id == command.content.sender or access.is_administrator(tx.role)))
+    })
+
+    kept_senders = tx.keeps_rule(
+      "only its sender or an administrator withdraws a command, and in their own name",
+      by_its_sender,
+    )
+    proved require kept_senders
+
     expires_on_time = commands.all_changes(before.commands, (_, was, now) => {
       command = now else return true
       was?.status != some(:queued)

@@ -1,10 +1,11 @@
 // These tests break each rule in `State.rules` on purpose. The routes never do, so nothing else
 // would notice if a rule were weakened or removed.
 import json
-import ./command { AbsorptionReason, Delivery, Report, Skip }
+import ./command { AbsorptionReason, Delivery, Report, Skip, Withdrawal }
 
 fn is_allowed(before: State, user_id: Str, make_edit: fn(edit State)) -> Bool {
-  var after = copy before, tx = saved_state.fake_tx(user_id, Moment.epoch())
+  role = if user_id == "root" { 2 } else if user_id.starts_with("staff:") { 1 } else { 0 }
+  var after = copy before, tx = saved_state.fake_tx(user_id, Moment.epoch(), role)
   make_edit(edit after)
   saved_state.run_rules(before, after, edit tx)
   tx.broken_rule is none
@@ -243,8 +244,8 @@ fn with_need(status: Status) -> State {
 
 fn skipped_for(unmet_need: Str) -> Status { :skipped(Skip { unmet_need, at: Moment.epoch() }) }
 
-test "a command is skipped only if one that it needs failed, expired or was skipped" {
-  for cause in [reported(:failed), reported(:expired), :expired, skipped_for("0")] {
+test "a command is skipped only if one that it needs failed, expired, or was skipped or withdrawn" {
+  for cause in [reported(:failed), reported(:expired), :expired, skipped_for("0"), withdrawn()] {
     expect is_allowed(with_need(cause), "", state => set_status(edit state, "2", skipped_for("1")))
     expect not is_allowed(
       with_need(cause),
@@ -282,7 +283,7 @@ test "a new command needs only its device's earlier ones, which have run or stil
     expect may_need(with_need(status), "1")
   }
 
-  for status in [reported(:failed), :expired, skipped_for("0"), absorbed_by("4")] {
+  for status in [reported(:failed), :expired, skipped_for("0"), absorbed_by("4"), withdrawn()] {
     expect not may_need(with_need(status), "1")
   }
 
@@ -315,4 +316,43 @@ test "a command with an unmet need absorbs nothing, so it doesn't vanish" {
   before.commands.insert("0", Command { ..command_of("restart", 0), status })
   _ = before.commands.update(each("1", "2"), it => { it.content.needs = ["0"] })
   expect may_settle(before, canceled, spent) == (status is not :queued)
+}
+
+fn withdrawn(by: Str = "staff:ann") -> Status { :withdrawn(Withdrawal { by, at: Moment.epoch() }) }
+
+test "only its sender or an administrator withdraws a command, and in their own name" {
+  for caller in ["staff:ann", "root"] { expect may_move(:queued, withdrawn(caller), caller) }
+  for caller in ["staff:bob", "device:tablet", ""] {
+    expect not may_move(:queued, each(withdrawn(caller), withdrawn()), caller)
+  }
+
+  expect not may_move(:queued, withdrawn("staff:ann"), "root")
+}
+
+test "only a queued command is withdrawn, before its time is up" {
+  status = each(delivered(), reported(:ran), :expired, absorbed_by("2"), skipped_for("0"))
+  expect not may_move(status, withdrawn(), "staff:ann")
+  expect not is_allowed(expiring(with_backlog(), 0s, none), "staff:ann", state => {
+    set_status(edit state, "1", withdrawn())
+  })
+}
+
+test "a withdrawn command stays so, and absorbs nothing" {
+  expect not may_move(withdrawn(), each(:queued, delivered()))
+  expect not may_move(withdrawn(), withdrawn("root"), "root")
+
+  var before = with_removal(replacing)
+  if each(true, false) { set_status(edit before, "2", withdrawn()) }
+  expect not is_allowed(before, "staff:ann", state => {
+    set_status(edit state, "2", withdrawn())
+    set_status(edit state, "1", absorbed_by("2"))
+  })
+}
+
+test "no command stays queued that needs a withdrawn one" {
+  status = each(Status.queued, skipped_for("1"))
+  expect is_allowed(with_need(:queued), "staff:ann", state => {
+    set_status(edit state, "1", withdrawn())
+    set_status(edit state, "2", status)
+  }) == (status is not :queued)
 }

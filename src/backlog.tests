@@ -214,6 +214,7 @@ type World {
   now: Moment = Moment.epoch(),
   sent: Map<Text, Action> = Map(),
   needs: Map<Text, List<Text>> = Map(),  // of the commands that have any
+  withdrawn: Set<Text> = Set(),
   unreported: List<Text> = [],
   mishaps: List<Mishap?> = [],  // for the next steps, in order
   reported: Map<Text, Outcome> = Map(),
@@ -258,6 +259,23 @@ fn World.may_be_needed(self, id: Str) -> Bool {
     or (command.status is :queued and not command.content.has_expired(@now + 1s))
 }
 
+// Tries to withdraw the command that was sent at this position, if there is one.
+fn World.withdraw(edit self, position: Int) {
+  id = copy (@sent.keys().get(position) else return)
+  command = @state.command(id)
+  is_in_time =
+    @withdrawn.has(id) or (command.status is :queued and not command.content.has_expired(@now + 1s))
+
+  @change("staff:ann", (state, tx) => withdraw(edit state, tx, id)) catch e {
+    expect e.status == 409 and not is_in_time
+    return
+  }
+
+  expect is_in_time
+  @withdrawn.add(id)
+  @check_needs()
+}
+
 fn World.action(self, id: Str) -> Action { @sent.get(id) else panic("it was sent") }
 
 fn World.attempt(edit self, id: Str) -> Outcome {
@@ -300,7 +318,8 @@ fn World.check_in(edit self, count: Size) {
 
 fn World.has_fallen_through(self, id: Str) -> Bool {
   @reported.get(id) is some(:failed | :expired)
-    or @state.command(id).status is :expired | :skipped(_) | :withdrawn(_)
+    or @withdrawn.has(id)
+    or @state.command(id).status is :expired | :skipped(_)
 }
 
 fn World.check_needs(self) {
@@ -360,12 +379,13 @@ fn World.finish_and_compare(edit self) {
 fn World.check_statuses(self) {
   for id, _ in @sent {
     command = @state.command(id)
+    expect (command.status is :withdrawn(_)) == @withdrawn.has(id)
     match command.status {
       :queued | :delivered(_) => panic("every command is settled")
       :reported(_, report) => expect @reported.get(id) == report.outcome
       :expired => expect not @reported.has(id) and command.content.expires_at is not none
       :skipped(_) => expect not @reported.has(id) and @needs.has(id)
-      :withdrawn(_) => panic("none was withdrawn")
+      :withdrawn(_) => expect not @reported.has(id)
       :absorbed(absorption) => {
         expect not @reported.has(id)
         absorber = @state.command(absorption.by)
@@ -446,6 +466,7 @@ type Event =
   | send_run(List<Action>)
   | send_conflict(App)
   | send_needing(Action, List<Few>)  // counted back from the latest command
+  | withdraw(Few)                    // likewise
   | check_in(Few)
   | mishap(Mishap?)
 
@@ -459,6 +480,7 @@ test "a tablet ends up as if it had run every command" (choices: Choices, events
       :send_conflict(app) => for action in conflict_over(app) { world.send(action) }
       :send_needing(action, back) =>
         world.send(action, needed: back.first_items(3).map(it => world.sent.size - 1 - it))
+      :withdraw(back) => world.withdraw(world.sent.size - 1 - back)
       :check_in(count) => world.check_in(count)
       :mishap(mishap) => world.mishaps.push(mishap)
     }
@@ -663,4 +685,21 @@ test "so it does if commands need each other, among conflicts and failures" (
   }
 
   world.finish_and_compare()
+}
+
+test "so it does if a command is withdrawn while it waits, or while another waits for it" {
+  set_time_limit(120s)
+  var start = World(Choices { repeats_replace: true, removal: each(Removal.all) })
+  start.send(:backup)
+  (waiting, withdrawn) = (each(0..4), each(1..=4))
+  for backlog in backlogs_of(about_maps, 4) {
+    var world = copy start
+    for at, action in backlog {
+      world.send(action, needed: if at == waiting { [0] } else { [] })
+    }
+
+    world.check_in(0)
+    world.withdraw(withdrawn)
+    world.finish_and_compare()
+  }
 }

@@ -112,6 +112,7 @@ data Choices {
   upgrade_needs_wifi: Bool = false,
   upgrade_gives_way_to: Overrider? = none,
   purge_needs_backup: Bool = false,
+  reconfigures_replace: Bool = false,
 }
 
 fn state_for(choices: Choices) -> State {
@@ -167,12 +168,13 @@ fn state_for(choices: Choices) -> State {
     none => {}
   }
 
-  // A purge is a removal, and a reconfigure is a configure that starts afresh. No rule names them,
-  // and theirs don't name an install.
+  // A purge is a removal, and a reconfigure is a configure that starts afresh. No other type's
+  // rule names them, and theirs don't name an install.
   var purge = CommandType { replaces: rule("remove", :same_target) }
   if choices.purge_needs_backup { purge.follows = rule("backup", :any_target) }
   if choices.removal is :cancels_configure { purge.cancels = rule("configure", :same_target) }
-  reconfigure = CommandType { replaces: rule("configure", :same_target) }
+  var reconfigure = CommandType { replaces: rule("configure", :same_target) }
+  if choices.reconfigures_replace { reconfigure.replaces["reconfigure"] = :same_target }
 
   var state = State {}
   state.devices.insert("tablet", Device { token_hash: "t" })
@@ -701,5 +703,28 @@ test "so it does if a command is withdrawn while it waits, or while another wait
     world.check_in(0)
     world.withdraw(withdrawn)
     world.finish_and_compare()
+  }
+}
+
+test "so it does if a check-in stops short, and the absorbers that it left queued are withdrawn" {
+  set_time_limit(120s)
+  start = World(Choices {
+    repeats_replace: each(true, false),
+    removal: each(:is_replaced_by_install, :wipes_settings),
+    reconfigures_replace: true,
+  })
+
+  last = each(Action.remove(:maps), Action.purge(:maps), Action.reconfigure(:maps))
+  for backlog in backlogs_of(about_maps + [:reconfigure(:maps)], 4) {
+    var stopped = copy start
+    for action in backlog + conflict_over(:mail) + [last] { stopped.send(action) }
+    stopped.check_in(0)
+    for position, id in stopped.sent.keys()[..backlog.size] {
+      if stopped.state.command(id).status is not :queued { continue }
+      var world = copy stopped
+      world.withdraw(position)
+      world.withdraw(world.sent.size - 1)
+      world.finish_and_compare()
+    }
   }
 }

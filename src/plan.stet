@@ -6,8 +6,8 @@ import ./waiting
 
 // There's a fate for each of the first entries, and any others wait for a later check-in. `steps`
 // has the positions of those that go out now, in order. One that runs but isn't among them stays
-// queued, and so do those that it absorbs. The `stalled` undos can't vanish until some need is met,
-// so they stay queued too, with those that they cancel.
+// queued, and so do those that it absorbs. The `stalled` undos can't vanish until some need is met
+// or some absorber goes out, so they stay queued too, with those that they cancel.
 pub data Plan { fates: List<Fate>, steps: List<Int>, stalled: List<Int> = [] }
 
 // Whether the entry is delivered or absorbed by this plan.
@@ -46,7 +46,10 @@ pub fn plan_for(entries: [Entry]) -> Plan {
   claim result.is_sound(entries)
   claim result.fates == simplify.fates_of(entries[..result.fates.size])
   claim not result.steps.is_empty() or result.settles_all(entries)
-  claim if none_wait(entries, result.fates.size) { result.stalled.is_empty() }
+  claim if none_wait(entries, result.fates.size) and absorbers_all_go(result.fates, result.steps) {
+    result.stalled.is_empty()
+  }
+
   claim if ordering.is_in_order(entries) { result.is_oldest_first() }
   claim if ordering.is_in_order(entries) and none_wait(entries, entries.size) {
     result.settles_all(entries)
@@ -139,10 +142,18 @@ fn plan_with(entries: [Entry], fates: [Fate], is_wanted: [Bool]) -> Plan? {
   require fates.size <= entries.size, is_wanted.size == entries.size
   proved require are_sound(entries, fates)
   claim if result is some(plan) { plan.fates == fates and plan.is_for(entries, is_wanted) }
-  claim if ordering.is_in_order(entries) and none_wait(entries, fates.size) { result is not none }
+  claim if ordering.is_in_order(entries)
+      and none_wait(entries, fates.size)
+      and (every at in 0..fates.size { is_wanted[at] or fates[at] is not :runs }) {
+    result is not none
+  }
 
   if not entries[..fates.size].any(it => it.has_unmet_need()) {
-    return Plan { fates, steps: try steps_in_order(entries, fates, is_wanted) }
+    steps = try steps_in_order(entries, fates, is_wanted)
+
+    // An absorber that stays queued may yet be withdrawn.
+    if not leaves_an_absorber(fates, steps) { return Plan { fates, steps } }
+    return cautious_plan(entries, fates, steps)
   }
 
   // The handover ends before the first step with an unmet need.
@@ -157,6 +168,21 @@ fn plan_with(entries: [Entry], fates: [Fate], is_wanted: [Bool]) -> Plan? {
   is_due = List.filled_by(entries.size, at => is_wanted[at] and ready.has(at))
   steps = try steps_in_order(entries, fates, is_due)
   if steps.is_empty() or not steps.all(at => ready.has(at)) { return none }
+  cautious_plan(entries, fates, steps)
+}
+
+fn leaves_an_absorber(fates: [Fate], steps: [Int]) -> Bool {
+  claim result != absorbers_all_go(fates, steps)
+
+  fates.any(fate => {
+    fate is :replaced(by) | :canceled(by) and fates.get(by) is some(:runs) and not steps.has(by)
+  })
+}
+
+// Counts on no entry that stays queued. Returns none if a step would pass one that it waits for.
+fn cautious_plan(entries: [Entry], fates: [Fate], steps: [Int]) -> Plan? {
+  require fates.size <= entries.size
+
   plan = Plan { fates, steps, stalled: waiting.stalled_undos(entries[..fates.size], fates, steps) }
   if passes_any_it_waits_for(entries, plan) { none } else { plan }
 }
@@ -304,10 +330,18 @@ spec fn none_wait(entries: [Entry], count: Int) -> Bool {
   every at in 0..count { not entries[at].has_unmet_need() }
 }
 
+// Each entry that runs and absorbs another is among the steps.
+spec fn absorbers_all_go(fates: [Fate], steps: [Int]) -> Bool {
+  every fate in fates {
+    if fate is :replaced(by) | :canceled(by) and fates.get(by) is some(:runs) { steps.has(by) }
+  }
+}
+
 spec fn Plan.is_for(self, entries: [Entry], is_wanted: [Bool]) -> Bool {
   @is_sound(entries)
     and if none_wait(entries, @fates.size) {
-      are_just_enough(entries, @fates, is_wanted, @steps) and @stalled.is_empty()
+      are_just_enough(entries, @fates, is_wanted, @steps)
+        and (@stalled.is_empty() or not absorbers_all_go(@fates, @steps))
     } else {
       not @steps.is_empty()
         and every at in @steps { is_wanted[at] or is_awaited(entries, @fates, @steps, at) }

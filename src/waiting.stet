@@ -1,5 +1,5 @@
-// A batch's fates suppose that the commands with unmet needs will run, but those may yet be
-// skipped. This finds what can be settled either way.
+// A batch's fates suppose that the commands that stay queued will run, but those may yet be skipped
+// or withdrawn. This finds what can be settled either way.
 import ./entry { Entry }
 import ./simplify { Fate }
 

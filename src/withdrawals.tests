@@ -142,3 +142,25 @@ test "it's too late once its time is up, even before the background job has noti
     expect refusal_in(withdraw(ann, upload)) == "409 too_late"
   })
 }
+
+test "a removal doesn't vanish if it would have work to do once a queued command was withdrawn" {
+  with_server(() => {
+    (ann, tablet) = set_up_backups()
+    define_type("configure", `{"follows":{"install":"same_target"}}`)
+    define_type("wipe", `{"cancels":{"install":"same_target"},"replaces":{"wipe":"same_target"}}`)
+    define_type("install", `{}`)
+    ids = send_all(ann, "wipe a, install a, wipe a, install a, remove a")
+
+    // The check-in stops short of this install, so the wipes stay queued for the last to absorb.
+    last_wipe = send_all(ann, "configure b, remove b, install b, wipe a")[3]
+    expect steps_in(tablet.post("/check-in", `{}`)) == ["configure b", "remove b"]
+    if each(true, false) {
+      expect run_steps(tablet) == "configure b, remove b | install b, wipe a"
+      return
+    }
+
+    for id in [copy ids[2], last_wipe] { expect withdraw(ann, id).status() == 200 }
+    expect run_steps(tablet) == "configure b, remove b | wipe a, install b"
+    expect absorber_of(ids[1]) == ids[4]
+  })
+}

@@ -85,6 +85,53 @@ test "whatever fails, a failure is saved together with the skips that it causes"
   })
 }
 
+test "a reset whose withdrawal races a check-in is either withdrawn or handed over, never both" {
+  with_server(() => {
+    (ann, tablet) = set_up()
+    reset = send(ann, "reset")
+    (withdrawal, reply) = simulate(only: [], () => {
+      tasks.all(() => withdraw(ann, reset), () => tablet.post("/check-in", `{}`))
+    })
+
+    expect (withdrawal.status(), status_of(reset), run_steps(tablet))
+      == if steps_in(reply).is_empty() {
+        (200, "withdrawn", "")
+      } else {
+        (409, "delivered", "reset")
+      }
+  })
+}
+
+test "two who withdraw a command at once get the same reply, and nothing is left needing it" {
+  with_server(() => {
+    (ann, tablet) = set_up()
+    backup = send(ann, "install backup")
+    callers = [copy ann, administrator()]
+    (replies, queued) = simulate(only: [], () => {
+      tasks.all(
+        () => tasks.map_index(2, at => withdraw(callers[at], backup)),
+        () => try_send(ann, "reset", [backup]),
+      )
+    })
+
+    expect replies[0].status() == 200 and replies[0].body == replies[1].body
+    expect queued.status() == 409 or status_of(queued.text_at("id")) == "skipped"
+    expect run_steps(tablet) == ""
+  })
+}
+
+test "whatever fails, an acknowledged withdrawal is kept, together with the skips that it causes" {
+  with_server(() => {
+    (ann, _) = set_up()
+    backup = send(ann, "install backup")
+    reset = try_send(ann, "reset", [backup]).text_at("id")
+    reply = simulate(() => withdraw(ann, backup))
+    was_saved = status_of(backup) == "withdrawn"
+    expect was_saved or reply.end is not :status(200)
+    expect status_of(reset) == if was_saved { "skipped" } else { "queued" }
+  })
+}
+
 fn queue_reset(sender: TestClient, number: Int) -> Reply {
   sender.with_header("idempotency-key", "key-{number}")
     .post("/devices/tablet/commands", `{"type":"reset"}`)

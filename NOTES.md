@@ -69,7 +69,7 @@
 - Such a command also goes out for the sake of one that it absorbs. Where a sync follows locks, and
   the check-in stops before the last of "lock, unlock, sync, lock", the unlock is handed over.
   Otherwise the first lock would stay queued with it, and might run after the sync (rule 6).
-- A check-in may take five seconds of CPU time, while other writers wait.
+- A check-in or a withdrawal may take five seconds of CPU time, while other writers wait.
 - A command that follows a type with the `same_target` also keeps its order with other types that
   replace or cancel that one. So in "install, configure, remove, install", the configure runs before
   the removal, and the last install comes in the next handover.

@@ -17,7 +17,11 @@ pub fn add_routes(edit router: http.Router<Text>) {
   router.read("GET /devices/:name/commands", list_for_device)
   router.read("GET /commands", list_own)
   router.read("GET /commands/:id", show)
-  router.write("POST /commands/:id/withdraw", withdraw)
+
+  // Skipping the rest of a full backlog comes close to the usual limit.
+  router.with(http.Options { cpu: 5s }, group => {
+    group.write("POST /commands/:id/withdraw", withdraw)
+  })
 
   // So that a sender sees a command expire while its device is still away.
   router.background(() => jobs.when_due(database, s => s.commands.times(it => it.expires), expire))

@@ -268,10 +268,42 @@ fn try_longest_chains(administrator: web.Client) {
   stop(server)
 }
 
+fn withdraw(sender: web.Client, id: Str) {
+  started = Clock.monotonic()
+  shown = sender.post_json<Shown>("/commands/{id}/withdraw", `{}`)
+  Log.line("a withdrawal took {Clock.monotonic() - started}")
+  if shown.status != "withdrawn" { panic("the command should be withdrawn") }
+}
+
+fn try_withdrawing_chains(administrator: web.Client) {
+  server = start("withdrawn-chains")
+  tablet = enroll(administrator)
+  ann = client_with(administrator.post_json<Enrolled>("/staff", `{"name":"ann"}`).token)
+  for plain in ["upload", "backup"] { define(administrator, plain, `{}`) }
+  define(administrator, "restart", `{"replaces":{"restart":"any_target"}}`)
+  for count in [1, max_needs] {
+    ids = queue_chain(ann, count)
+    expect_full_backlog(ann)
+    withdraw(ann, ids[max_queued - 1])
+    restart = queue_needing(ann, "restart", "", [])
+    withdraw(ann, ids[0])
+    if not ids[1..max_queued - 1].all(id => is_skipped(ann, id)) {
+      panic("those between the two should be skipped")
+    }
+
+    steps = timed_check_in(tablet, []).steps
+    if steps.map(step => copy step.id) != [restart] { panic("only the restart should go") }
+    if timed_check_in(tablet, failures_of(steps)).more { panic("nothing should be left") }
+  }
+
+  stop(server)
+}
+
 fn main() {
   administrator = client_with(administrator_token)
   try_most_rules(administrator)
   try_every_type(administrator)
   try_costliest_with_needs(administrator)
   try_longest_chains(administrator)
+  try_withdrawing_chains(administrator)
 }

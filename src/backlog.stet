@@ -65,6 +65,28 @@ pub fn queue(edit state: State, edit tx: Tx, device_name: Str, draft: Draft) -> 
 
 // Takes back a command that's still queued. Withdrawing it again changes nothing.
 pub fn withdraw(edit state: State, tx: Tx, id: Str) {
+  claim succeeds
+    == ((old state).commands.row(id) is some(was)
+      and (tx.user_id == was.content.sender or access.is_administrator(tx.role))
+      and (was.status is :withdrawn(_)
+        or (was.status is :queued and not was.content.has_expired(tx.now))))
+
+  claim if succeeds and (old state).commands.row(id)?.status == some(:queued) {
+    state.commands.row(id)?.status is some(:withdrawn(withdrawal))
+      and withdrawal.by == tx.user_id
+      and withdrawal.at == tx.now
+  } else {
+    identical(state, old state)
+  }
+
+  // Other commands change only for a need that fell through.
+  claim needs.strands_none(old state, state)
+  claim every other: Text {
+    other == id
+      or state.commands.row(other) == (old state).commands.row(other)
+      or needs.is_ended(old state, state, other, tx.now)
+  }
+
   command = error.found(state.commands.get(id))
   if tx.user_id != command.content.sender and not access.is_administrator(tx.role) {
     fail error.forbidden()

@@ -67,6 +67,18 @@ pub fn settle(
 
   entries = entries_for(state, book, device, batch)
   planned = plan.plan_for(entries)
+
+  // An absorber is settled together with what it absorbs, so it has no unmet need.
+  prove every at in 0..planned.fates.size {
+    if planned.settles(at) and planned.fates[at] is :replaced(by) | :canceled(by) | :spent(by) {
+      simplify.is_allowed(entries, planned.fates, by)
+        and planned.settles(by)
+        and not entries[by].has_unmet_need()
+    }
+  } by {
+    prove simplify.is_allowed(entries, planned.fates, at)
+  }
+
   carry_out(edit state, batch, planned, now)
   prove every at in 0..planned.fates.size {
     if state.commands.row(batch[at].id) is some(command)

@@ -182,6 +182,8 @@ fn leaves_an_absorber(fates: [Fate], steps: [Int]) -> Bool {
 // Counts on no entry that stays queued. Returns none if a step would pass one that it waits for.
 fn cautious_plan(entries: [Entry], fates: [Fate], steps: [Int]) -> Plan? {
   require fates.size <= entries.size
+  proved require every at in steps { 0 <= at < fates.size and fates[at] is :runs }
+  proved require ordering.has_no_repeats(steps)
 
   plan = Plan { fates, steps, stalled: waiting.stalled_undos(entries[..fates.size], fates, steps) }
   if passes_any_it_waits_for(entries, plan) { none } else { plan }

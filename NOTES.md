@@ -110,8 +110,9 @@
 - The handover ends at such a removal if it's the one with the need. So "install, backup, remove,
   restart", where the removal needs the backup, gives "backup" and then "restart". If only the
   install has a need, later steps may pass the two.
-- While a command waits for its needs, an undo doesn't vanish if it would have work to do once that
-  one was skipped. It stays `queued`, with what it cancels.
+- While a command waits for its needs, or an absorber stays `queued`, an undo doesn't vanish if it
+  would have work to do once that one was skipped or withdrawn. It stays `queued`, with what it
+  cancels.
 - A command counts as needed if one that needs it is queued when the check-in plans its steps, even
   if that check-in absorbs it.
 - A queued command whose time is up counts as expired when it's named as a need, or someone tries to

@@ -49,6 +49,14 @@ call $phone POST /check-in '{"results": [{"id": "'$backup'", "outcome": "failed"
 call $ann GET '/commands?status=skipped'    # the reset, with the backup as its unmet_need
 ```
 
+A reset is queued for the wrong device, and taken back:
+
+```sh
+reset=$(call $ann POST /devices/phone/commands '{"type": "reset"}' | id)
+call $ann POST /commands/$reset/withdraw    # withdrawn, with ann as its withdrawn_by
+call $phone POST /check-in '{}'             # no steps
+```
+
 ## Routes
 
 Callers send a bearer token. An administrator may do all that staff may. A list has `items`, oldest
@@ -64,6 +72,7 @@ retried with the same `Idempotency-Key` header is done once.
 | `GET /command-types`, `GET /command-types/:name`, `GET /devices` | staff | Shows them |
 | `POST /devices/:name/commands` | staff | Queues a `type`, with an optional `target`, `payload` (any JSON), `expires_at` (RFC 3339) and `needs` |
 | `GET /commands/:id` | staff | Shows a command and its status |
+| `POST /commands/:id/withdraw` | its sender, or an administrator | Takes back a queued command, and returns it. It needs no body |
 | `GET /commands`, `GET /devices/:name/commands` | staff | Lists your own commands, or a device's. `?status=` filters them |
 | `POST /check-in` | device | Takes `results`, and returns `steps` |
 | `GET /healthz` | anyone | Says that the server is up |
@@ -94,7 +103,7 @@ The rules have two limits that may surprise you:
 - **A command that's held back can be passed by the undo of one that it follows** for `any_target`.
   Where `sync` follows `vpn_on` and `backup`, "vpn_on, sync, vpn_off, backup" runs the sync last,
   with the VPN off. To avoid that, say that `vpn_off` follows `sync`. The same goes for a sync that
-  stays queued for the sake of a need.
+  stays queued for the sake of a need, or of an absorber that's then withdrawn.
 - **A type that cancels another can vanish although it has work of its own.** If `upgrade` cancels
   `download`, "download, upgrade" can vanish, and nothing is upgraded. So can the removal of an app
   that the device had before it was enrolled. To avoid that, say `replaces` and not `cancels`.
@@ -103,14 +112,16 @@ The rules have two limits that may surprise you:
 
 `needs` has the ids of up to 10 earlier commands for the same device, from any sender and on either
 side of a barrier. A repeated id counts once. More get 400 `too_many_needs`, one that's unknown or
-another device's gets 422 `unknown_need`, and one that has failed, expired, or been skipped or
-absorbed gets 409 `need_not_met`. Staff see `needs` on every command, and devices never do.
+another device's gets 422 `unknown_need`, and one that has failed, expired, or been skipped,
+absorbed or withdrawn gets 409 `need_not_met`. Staff see `needs` on every command, and devices never
+do.
 
 - **Waiting.** A command stays `queued` until all that it needs have `ran`, and can expire or be
   absorbed meanwhile. It comes after them even where `follows` says otherwise. A handover ends
   before the first step with an unmet need.
-- **Skipping.** When a command fails, expires or is skipped, each queued one that needs it is
-  `skipped` at once, or `expired` if its own time is up too. Other commands go on as usual.
+- **Skipping.** When a command fails, expires, or is skipped or withdrawn, each queued one that
+  needs it is `skipped` at once, or `expired` if its own time is up too. Other commands go on as
+  usual.
 - **Shortening.** A command with an unmet need absorbs nothing yet, and doesn't vanish. What it
   would absorb stays `queued`, unless a step relies on it or has to keep its order with it.
 
@@ -118,6 +129,16 @@ Needs have a limit too:
 - **A command that a queued one needs is never absorbed, and never vanishes,** which can cost extra
   steps. If an upload needs the first of two backups, both run. So do an install that it needs and a
   later removal.
+
+### Withdrawing
+
+A command can be withdrawn while it's `queued` and its time isn't up. After that the answer is 409
+`too_late`, **even for one that's `delivered` and not yet reported,** since the device may be
+running it. Withdrawing it again gets 200 and changes nothing. Other staff and devices get 403,
+whatever its status.
+
+The rest of the backlog is shortened and ordered without it, and has room for another command. But a
+withdrawn barrier still counts as a barrier.
 
 ### Checking in
 
@@ -135,10 +156,11 @@ need, or if `follows` would change the outcome, as by putting an old removal aft
 (see NOTES.md). A command that one beyond that point would absorb then stays `queued` until its
 absorber's turn, unless a step relies on it or has to keep its order with it.
 
-A command's `status` is `queued`, `delivered`, `ran`, `failed`, `expired`, `absorbed` or `skipped`.
-An absorbed one has `absorbed_by`, and `absorbed_because`: `replaced`, `canceled` or
+A command's `status` is `queued`, `delivered`, `ran`, `failed`, `expired`, `absorbed`, `skipped` or
+`withdrawn`. An absorbed one has `absorbed_by`, and `absorbed_because`: `replaced`, `canceled` or
 `nothing_left_to_undo`. A skipped one has `finished_at`, and `unmet_need`, the id of one of its own
-needs that failed, expired or was skipped.
+needs that failed, expired, or was skipped or withdrawn. A withdrawn one has `finished_at`, and
+`withdrawn_by`, which names the caller as `sender` would.
 
 ## What's proved, checked and tested
 
@@ -162,9 +184,17 @@ trust:
 - A command isn't first handed over once its time is up, and a queued one doesn't expire early.
 - No change adds a type beyond the 250th.
 - A command is handed over, or absorbs another, only once every command that it needs has run.
-- A command is skipped only if the need that it names is its own, and failed, expired or was
-  skipped. No change that ends a command so, or absorbs it, leaves one queued that needs it.
+- A command is skipped only if the need that it names is its own, and failed, expired, or was
+  skipped or withdrawn. No change that ends a command so, or absorbs it, leaves one queued that
+  needs it.
 - A new command needs only its own device's earlier ones, which have run or still may.
+- A command is withdrawn only while it's queued and its time isn't up, by its sender or by a caller
+  with an administrator's role, and it names that caller. It's then never handed over, and absorbs
+  nothing.
+
+**Proved of the function that withdraws:** such a caller is never refused in that time, and a repeat
+changes nothing. No other command changes, except for queued ones that are skipped or expire. Which
+callers have an administrator's role is only tested.
 
 **Proved of the functions that a check-in calls,** up to the point where its reply is written:
 - A device's steps are just its own unreported ones, in their saved order. If it gets none, it has
@@ -180,10 +210,11 @@ trust:
   one needs. The other is for one between the two that relies on the first and isn't replaced or
   canceled itself, if it needn't follow the second or comes before another that overrides the first.
   A command relies on at least the earlier ones that it must follow.
-- Where no need is unmet, an undo vanishes exactly when it canceled something and replaced nothing,
-  no earlier command that it undoes will run, and it isn't needed or marked as having other work to
-  do. So an install and its unmarked removal both vanish, whatever their expiries, if nothing else
-  in the backlog bears on them. Where a need is unmet, no others vanish, and those may stay queued.
+- Where no need is unmet and no absorber stays queued, an undo vanishes exactly when it canceled
+  something and replaced nothing, no earlier command that it undoes will run, and it isn't needed or
+  marked as having other work to do. So an install and its unmarked removal both vanish there,
+  whatever their expiries, if nothing else in the backlog bears on them. Elsewhere no others vanish,
+  and those may stay queued.
 - Where no need is unmet, each remaining command that would also survive the whole batch is handed
   over, exactly once.
 - One that wouldn't survive is handed over only if another step waits for it, or for an earlier
@@ -203,19 +234,20 @@ reports on it.
 **Only tested:**
 - That a shortened backlog leaves a device as the whole one would have. A model tablet has installs,
   configures, removals that may wipe settings, locks, a stand-in for each of those, chains of
-  `follows`, needs, and steps that fail or expire. It lets a configure find an app that it would
-  have missed, where the rules ask for that. The two limits under Command types are cases where they
-  differ.
+  `follows`, needs, withdrawals, and steps that fail or expire. It lets a configure find an app that
+  it would have missed, where the rules ask for that. The two limits under Command types are cases
+  where they differ.
 - That a check-in with needs always finds a step and returns, so that no device is stuck.
 - That a handover ends just before the first step with an unmet need, that `follows` gives way just
-  to needs, and which other undos stay queued in case a command is skipped.
+  to needs, and which other undos stay queued in case a command is skipped or withdrawn.
 - That an undo still vanishes with a command that outlasts it, where others bear on the two.
 - What the definitions only imply: which types stand in for others or cancel each other, and so
   which commands are relied on, which undos are kept and which steps clash beyond those that a rule
   names.
 - That an undo isn't marked as having other work when it has none.
 - Where a check-in stops if its steps have no order, and when a command is sent ahead.
-- That a check-in fits its CPU time. test/largest.stet tries the costliest kinds that we know of.
+- That a check-in or a withdrawal fits its CPU time. test/largest.stet tries the costliest kinds
+  that we know of.
 - Refusing definitions that contradict each other, the limit of 10 needs, who may call each route,
   the JSON that's sent, and races and crashes. A device's replies are compared with and without
   another device's command.

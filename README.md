@@ -164,69 +164,83 @@ needs that failed, expired, or was skipped or withdrawn. A withdrawn one has `fi
 
 ## What's proved, checked and tested
 
+A *handover* is the new steps of one check-in, and an *undo* is a command that cancels another. It
+*vanishes* if it's absorbed along with what it cancels, so that neither runs.
+
+The proofs are about commands as they're stored. **That a command is stored with the type, target,
+payload, expiry and needs that were sent, and with its caller as the sender, is only tested.**
+
 **Proved of every change to the stored data,** by any route or job, taking the store library on
 trust:
-- A command is never removed, and what was sent never changes. Its one status only moves forward.
-  Once it's delivered, it can only gain a report, and a final status never changes.
-- A command is absorbed only by one that was still queued for the same device, with the same count
-  of barriers before it. A barrier neither absorbs nor is absorbed. Queuing one raises that count.
-- A step isn't handed over while a command before an earlier barrier, or that barrier, is still
-  queued, or while a step from an earlier handover is unreported. A barrier goes out alone, and only
-  when nothing before it is queued.
+- A command is never removed or rewritten. Its one status only moves forward. Once it's delivered,
+  it can only gain a report, and a final status never changes.
+- A command is absorbed only by one that was still queued for the same device, with no barrier
+  between the two. A barrier neither absorbs nor is absorbed.
+- No step passes a barrier, and a barrier passes no command. A barrier is handed over alone.
+- Nothing new is handed to a device until it has reported on all of its last steps.
 - A command is replaced or canceled only by a later one whose stored definition says so, for that
   type and target, and the saved reason names the right rule. The absorber is delivered in the same
   change, or it's an undo that vanishes. An undo that vanishes names a command that it canceled.
 - A step absorbs a command only if it expires no sooner, where no expiry counts as the latest.
 - An undo doesn't vanish if a command that it cancels was delivered before, or is queued before it
   and delivered now.
-- Of the steps that are handed over together, none comes before one that its stored definition says
-  it follows. If one replaces or cancels another, the two keep the order that they were queued in.
+- Within one handover, no step comes before one that its stored definition says it follows. If one
+  replaces or cancels another, the two keep the order that they were queued in. **A step can still
+  go out before a later command that it follows,** if the check-in stops between the two.
 - A command isn't first handed over once its time is up, and a queued one doesn't expire early.
 - No change adds a type beyond the 250th.
 - A command is handed over, or absorbs another, only once every command that it needs has run.
 - A command is skipped only if the need that it names is its own, and failed, expired, or was
-  skipped or withdrawn. No change that ends a command so, or absorbs it, leaves one queued that
-  needs it.
+  skipped or withdrawn. No command stays queued once one that it needs has ended in any of those
+  ways, or has been absorbed.
 - A new command needs only its own device's earlier ones, which have run or still may.
 - A command is withdrawn only while it's queued and its time isn't up, by its sender or by a caller
   with an administrator's role, and it names that caller. It's then never handed over, and absorbs
   nothing.
 
-**Proved of the function that withdraws:** such a caller is never refused in that time, and a repeat
-changes nothing. No other command changes, except for queued ones that are skipped or expire. Which
-callers have an administrator's role is only tested.
+**Proved of the function that withdraws:** it never refuses the sender or an administrator while the
+command is queued and its time isn't up, and a repeat changes nothing. No other command changes,
+except for queued ones that are skipped or expire.
 
 **Proved of the functions that a check-in calls,** up to the point where its reply is written:
 - A device's steps are just its own unreported ones, in their saved order. If it gets none, it has
   none queued, whatever they need.
-- A report on a delivered step is saved, whatever else the check-in reports, unless it says
-  `expired` of one with no expiry. Another device's command gets the same refusal as one that
-  doesn't exist.
-- The commands up to the next barrier are planned together. The rules below are about those of them
-  that come before the point where the check-in stops, as if the rest weren't queued. If an absorber
-  isn't handed over yet, the commands that it would absorb stay queued with it.
-- A command is absorbed by the nearest later one that overrides it, lasts as long and isn't replaced
-  or canceled, or else by a nearer undo that vanishes. One exception is for a command that a queued
-  one needs. The other is for one between the two that relies on the first and isn't replaced or
-  canceled itself, if it needn't follow the second or comes before another that overrides the first.
-  A command relies on at least the earlier ones that it must follow.
-- Where no need is unmet and no absorber stays queued, an undo vanishes exactly when it canceled
-  something and replaced nothing, no earlier command that it undoes will run, and it isn't needed or
-  marked as having other work to do. So an install and its unmarked removal both vanish there,
-  whatever their expiries, if nothing else in the backlog bears on them. Elsewhere no others vanish,
-  and those may stay queued.
-- Where no need is unmet, each remaining command that would also survive the whole batch is handed
-  over, exactly once.
-- One that wouldn't survive is handed over only if another step waits for it, or for an earlier
-  command that it absorbs. The exception is for one sent ahead: it's older than every survivor,
-  waits for no earlier command, and is waited for by the oldest survivor or by a command before
-  that.
-- No step passes an earlier command that it must follow or clashes with, and leaves it queued.
-- A step is passed by a later one only while it waits for one that it must follow, or for an earlier
-  one that it clashes with.
-- If no command must follow a later one, the steps keep the order that they were queued in, and if
-  no need is unmet either, all of the commands are settled. A set of steps is found to have no order
-  only if some wait for each other.
+- The outcome that a device reports for a delivered step is saved, even if its other results are
+  refused. The exception is `expired` for a step with no expiry. If a check-in has two outcomes for
+  one step, one of them is saved.
+- A report on another device's command gets the same refusal as one on a command that doesn't exist.
+
+**Proved of the functions that shorten and order a backlog.** They take the commands up to the next
+barrier, and may stop sooner. They're proved not to stop sooner if no need is unmet and no command
+must follow a later one. Otherwise, **where they stop is only tested,** and these rules cover just
+the commands before that point, as if the rest weren't queued.
+
+Here a command *overrides* one that it replaces or cancels, and *survives* if it isn't absorbed. It
+*relies on* the earlier ones that it must follow. Two commands *clash* if one overrides the other.
+The definitions can imply that others rely on or clash with each other too (see NOTES.md).
+- A command is absorbed by the nearest later one that overrides it, expires no sooner and isn't
+  replaced or canceled itself, or else by a nearer undo that vanishes. If its absorber stays queued,
+  so does it.
+- But a command isn't absorbed if a queued one needs it. Nor is it if one that's between it and its
+  absorber relies on it, as in "install, configure, remove". That doesn't apply if the one between
+  is replaced or canceled itself, or if it must follow the absorber too and nothing else that's left
+  between those two overrides the first.
+- An undo vanishes only if it canceled something and replaced nothing, no earlier command that it
+  undoes will run, nothing needs it, and the check-in found no other work for it, such as an install
+  that was delivered before.
+- Such an undo does vanish, if no need is unmet and no absorber stays queued. So an install and its
+  removal then both vanish, whatever their expiries, if nothing else bears on them.
+- If no need is unmet, each survivor is handed over exactly once, unless a command beyond the stop
+  would absorb it.
+- A command that one beyond the stop would absorb is handed over only if another step has to wait
+  for it, or for an earlier command that it absorbs. The exception is one that's sent ahead to get
+  the backlog moving: it's older than every survivor and waits for no earlier command, and the
+  oldest survivor or a command before that waits for it.
+- No step leaves an earlier command queued that it must follow or clashes with.
+- Within one handover, a step is passed by a later one only while it waits for one that it must
+  follow, or for an earlier one that it clashes with. So if no command must follow a later one, the
+  steps keep the order that they were queued in.
+- Steps are found to have no order only if some wait for each other.
 
 **Checked on every change,** which is refused if it fails: only a command's own device takes it or
 reports on it.
@@ -244,10 +258,11 @@ reports on it.
 - What the definitions only imply: which types stand in for others or cancel each other, and so
   which commands are relied on, which undos are kept and which steps clash beyond those that a rule
   names.
-- That an undo isn't marked as having other work when it has none.
-- Where a check-in stops if its steps have no order, and when a command is sent ahead.
+- That a check-in doesn't find other work for an undo that has none.
+- When a command is sent ahead.
+- That a command expires on time while its device is away, so that those that need it are skipped.
 - That a check-in or a withdrawal fits its CPU time. test/largest.stet tries the costliest kinds
   that we know of.
-- Refusing definitions that contradict each other, the limit of 10 needs, who may call each route,
-  the JSON that's sent, and races and crashes. A device's replies are compared with and without
-  another device's command.
+- Refusing definitions that contradict each other, the limit of 10 needs, who has an administrator's
+  role, who may call each route, the JSON that's sent, and races and crashes. A device's replies are
+  compared with and without another device's command.

@@ -78,3 +78,82 @@ All of it ran against the built server, over HTTP.
 - Full backlogs with the largest and deepest payloads, a dense catalog of 250 types, 500 pairs
   between withdrawn barriers, and an expiry that skips 999 commands. No check-in took over about a
   second.
+
+## 2027-01-07, of f52147a
+
+A second look at the same code. One more bug was found, and the one above is still there. The cases
+use the types above, and these:
+
+    configure   {"follows": {"install": "same_target"}}
+    full_backup {"replaces": {"backup": "any_target"}}
+    lock        {"cancels": {"unlock": "any_target"}}
+    unlock      {"cancels": {"lock": "any_target"}}
+
+### Bug: a removal that never runs sends a configure out before its install
+
+Queue these for a fresh device:
+
+1. configure maps
+2. install maps
+3. upload
+4. remove maps, which needs the upload
+
+Check in, and report the upload as `failed`, so that the removal is skipped. Or withdraw the removal
+after that first check-in, and report every step as `ran`.
+
+**The right answer** has the install before the configure, as in "upload | install maps, configure
+maps". Rule 6 in NOTES.md asks for that order, and neither command needs anything or is needed.
+README.md says that a command with an unmet need "absorbs nothing yet", and that after a withdrawal
+the rest is "shortened and ordered without it". Without command 4, the device gets "install maps,
+configure maps, upload".
+
+**The program gave** "configure maps, upload | install maps", both ways. So the app is configured
+before it's there, and both commands show `ran`, with no warning. Likewise "wipe, backup, upload,
+full_backup", where the last needs the upload and is skipped or withdrawn, gave "wipe, upload |
+backup".
+
+As with the bug above, the words that `follows` orders only commands that are handed over together
+could be read as allowing this. But here the check-in doesn't stop between the two, since the upload
+goes out. And NOTES.md excuses a command from waiting only for one that doesn't run, while this
+install does.
+
+### Another input for the bug above
+
+It takes no pair that vanishes. "wipe, lock, lock, unlock, backup", where the unlock needs the
+second lock, gave "wipe, lock, lock | unlock, backup". With one lock, or no need, the backup comes
+before the wipe.
+
+### For the owner to decide
+
+Each of these was seen, could hurt a user, and follows from README.md or NOTES.md.
+
+- **Queuing a better backup can put the wipe before any backup.** "wipe, backup" gives "backup,
+  wipe". But "wipe, backup, full_backup" gives "wipe, full_backup", since the backup is absorbed and
+  no rule has the wipe follow its stand-in. In the same way, a `secure_wipe` that replaces wipes
+  runs first in "wipe, secure_wipe, backup". Both definitions are accepted with no warning.
+- **A need on a reset is met before the reset starts.** README.md tells a device to report a step
+  that wipes its memory before it starts it. The reply to that report already has the commands that
+  need the reset. If the reset then fails, saying so gets `already_reported`, and it stays `ran`.
+- **Full memory can stop check-ins, and no route frees it.** With `STET_MEMORY` at 256 MiB, one
+  member of staff filled it with about 20,000 commands of 8 KB. A device with a full backlog then
+  got 507 for its check-in, even after a restart. Withdrawing one command and removing that member
+  still worked. Rule 9 has to be read with this limit.
+
+### What was tried, with no other bug found
+
+All of it ran against the built server, over HTTP.
+
+- 125,000 random backlogs with needs, failures and unequal expiries, judged by their order and by
+  steps that could have been spared. None got stuck, or turned around two commands of which one
+  overrides the other. In the shortest cases of each kind, every broken `follows` involved a need.
+- Data saved by 97ca280, bca241f and 1667878, each killed with work under way, and opened by this
+  build. Statuses, tokens, idempotency keys, expiries and delivery history all carried over.
+- Each data file cut short, changed or missing, a second server on one folder, and a linked folder.
+  The server refused to start or lost nothing, except that a journal that's cut short after a kill
+  opens without its lost writes, and logs that it dropped a torn line.
+- Real expiries: behind one in the year 9999, while the server was down, and 10,000 at one moment
+  with a kill just after. Those and the 10,000 that needed them were settled within two seconds.
+- 200 races of two check-ins, a new token for the device and a redefined type.
+- One idempotency key for two devices, and repeats of the routes that give out tokens.
+- 272 full backlogs under random catalogs of up to 250 types, whose first three check-ins took 0.3
+  seconds at most. A chain of 1,000 needs ran to its end in 10 seconds.

@@ -1,0 +1,106 @@
+// A command runs after one that it follows, even if the two aren't handed over together.
+import server/scenarios { TestClient }
+import ./scenes {
+  define_type, report, run_steps, send_all, set_up, status_of, steps_in, with_server, withdraw,
+}
+
+with scenarios
+
+fn set_up_wipes() -> (TestClient, TestClient) {
+  clients = set_up()
+  for plain in ["install", "upload", "backup", "lock"] { define_type(plain, `{}`) }
+  define_type("configure", `{"follows":{"install":"same_target"}}`)
+  define_type("upgrade", `{"replaces":{"install":"same_target"}}`)
+  define_type("wipe", `{"follows":{"backup":"any_target"}}`)
+  define_type("full_backup", `{"replaces":{"backup":"any_target"}}`)
+  define_type("secure_wipe", `{"replaces":{"wipe":"any_target"}}`)
+  define_type("unlock", `{"cancels":{"lock":"any_target"}}`)
+  define_type("lock", `{"cancels":{"unlock":"any_target"}}`)
+  clients
+}
+
+fn expect_steps(backlog: Str, steps: Str) {
+  with_server(() => {
+    (ann, tablet) = set_up_wipes()
+    _ = send_all(ann, backlog)
+    expect run_steps(tablet) == steps
+  })
+}
+
+test "a need among other commands doesn't send a wipe before its backup" {
+  expect_steps(
+    "wipe, upload, install maps needs 1, remove maps, install maps, backup",
+    "upload | install maps, backup, wipe",
+  )
+}
+
+test "nor does a need on one of two locks" {
+  expect_steps("wipe, lock, lock, unlock needs 2, backup", "lock, lock | unlock, backup, wipe")
+}
+
+test "nor does a conflict over an app" {
+  expect_steps(
+    "wipe, configure maps, remove maps, install maps, backup",
+    "configure maps, remove maps | install maps, backup, wipe",
+  )
+}
+
+test "a configure waits to see whether its install is removed" {
+  with_server(() => {
+    (ann, tablet) = set_up_wipes()
+    ids = send_all(ann, "configure maps, install maps, upload, remove maps needs 2")
+    expect steps_in(tablet.post("/check-in", `{}`)) == ["upload"]
+    (outcome, removal, steps) = each(
+      ("failed", "skipped", "install maps, configure maps"),
+      ("ran", "withdrawn", "install maps, configure maps"),
+      ("ran", "absorbed", "configure maps"),
+    )
+
+    if removal == "withdrawn" { expect withdraw(ann, ids[3]).status() == 200 }
+    expect steps_in(report(tablet, ids[2], outcome)).join(", ") == steps
+    expect status_of(ids[3]) == removal
+  })
+}
+
+test "the install goes out first if the removal has to wait for the configure" {
+  with_server(() => {
+    (ann, tablet) = set_up_wipes()
+    ids = send_all(ann, "configure maps, install maps, upload needs 0, remove maps needs 2")
+    expect steps_in(tablet.post("/check-in", `{}`)) == ["install maps"]
+    expect steps_in(report(tablet, ids[1], "ran")) == ["configure maps"]
+    expect steps_in(report(tablet, ids[0], "ran")) == ["upload"]
+    expect steps_in(report(tablet, ids[2], "failed")).is_empty() and status_of(ids[3]) == "skipped"
+  })
+}
+
+test "a wipe runs after its backup, if the full backup that was to replace that is skipped" {
+  with_server(() => {
+    (ann, tablet) = set_up_wipes()
+    ids = send_all(ann, "wipe, backup, upload, full_backup needs 2")
+    expect steps_in(tablet.post("/check-in", `{}`)) == ["upload"]
+    expect steps_in(report(tablet, ids[2], "failed")) == ["backup", "wipe"]
+  })
+}
+
+test "a wipe doesn't wait for a backup that waits for it, or that no rule names" {
+  (backlog, steps) = each(
+    ("wipe, upload needs 0, backup needs 1", "wipe | upload | backup"),
+    ("wipe, upload needs 0, upload, backup needs 2", "wipe | upload, upload | backup"),
+    ("wipe, full_backup", "wipe, full_backup"),
+  )
+
+  expect_steps(backlog, steps)
+}
+
+test "a configure still runs if its install vanishes" {
+  expect_steps("configure maps, install maps, remove maps", "configure maps")
+}
+
+test "a wipe still runs if its backup fails" {
+  with_server(() => {
+    (ann, tablet) = set_up_wipes()
+    ids = send_all(ann, "wipe, backup")
+    expect steps_in(tablet.post("/check-in", `{}`)) == ["backup", "wipe"]
+    expect steps_in(report(tablet, ids[1], "failed")) == ["wipe"]
+  })
+}

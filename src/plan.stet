@@ -44,6 +44,7 @@ fn step_for(fates: [Fate], at: Int) -> Int? {
 // absorb stays queued, unless a step waits for it.
 pub fn plan_for(entries: [Entry]) -> Plan {
   claim result.is_sound(entries)
+  claim result.passes_none_it_follows(entries)
   claim result.fates == simplify.fates_of(entries[..result.fates.size])
   claim not result.steps.is_empty() or result.settles_all(entries)
   claim if none_wait(entries, result.fates.size) and absorbers_all_go(result.fates, result.steps) {
@@ -318,6 +319,18 @@ pub spec fn Plan.is_sound(self, entries: [Entry]) -> Bool {
 spec fn Plan.passes_none_it_waits_for(self, entries: [Entry]) -> Bool {
   every at in 0..@fates.size {
     @settles(at) or every step in @steps { step <= at or not ordering.waits_for(entries, step, at) }
+  }
+}
+
+// No step leaves an entry queued that it must follow, wherever that is in the batch, unless that one
+// has to wait for the step.
+spec fn Plan.passes_none_it_follows(self, entries: [Entry]) -> Bool {
+  every step in @steps {
+    every leader in 0..entries.size {
+      if entries[step].follows(entries[leader]) {
+        (leader < @fates.size and @settles(leader)) or ordering.is_behind(entries, leader, step)
+      }
+    }
   }
 }
 

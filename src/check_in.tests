@@ -434,13 +434,13 @@ test "a tablet restarts once, however often the check-in has to stop short" {
   })
 }
 
-test "but an install goes out for a configure that does, though a later one would replace it" {
+test "a configure waits for the later install that would replace its own" {
   with_server(() => {
     (ann, tablet) = set_up()
     define_type("configure", `{"follows":{"install":"same_target"}}`)
     first = "install mail, configure mail, configure maps, remove maps"
     expect run_backlog(ann, tablet, "{first}, install maps, install mail")
-      == "{first} | install maps, install mail"
+      == "configure maps, remove maps | install maps, install mail, configure mail"
   })
 }
 

@@ -150,8 +150,8 @@ pub spec fn waits_for(entries: [Entry], at: Int, other: Int) -> Bool {
       and (entries[at].needs(entries[other]) or entries[at].clashes_with(entries[other])))
 }
 
-// The entry waits for the other, directly or by way of others. So any group that has it, and all that
-// its members wait for, has the other too.
+// The entry waits for the other, directly or by way of others. So any group that has it, and all
+// that its members wait for, has the other too.
 pub spec fn is_behind(entries: [Entry], at: Int, other: Int) -> Bool {
   every group: List<Int> {
     if group.has(at) and waits_for_no_outsider(entries, group) { group.has(other) }

@@ -1,4 +1,7 @@
 // Decides what one check-in does with a batch. The entries are in the order that they were queued.
+part leaders
+
+import ./chains { Chains }
 import ./entry { Entry }
 import ./ordering
 import ./simplify { Fate }
@@ -38,13 +41,51 @@ fn step_for(fates: [Fate], at: Int) -> Int? {
   }
 }
 
+// Goes as far through the batch as it can. But a step that would leave one of its leaders queued,
+// an entry that it must follow, stays queued too, unless that leader has to wait for it.
+pub fn plan_for(entries: [Entry]) -> Plan {
+  claim result.is_sound(entries)
+  claim result.passes_none_it_follows(entries)
+  claim result.fates == simplify.fates_of(entries[..result.fates.size])
+  claim not result.steps.is_empty() or result.settles_all(entries)
+  claim if none_wait(entries, result.fates.size) and absorbers_all_go(result.fates, result.steps) {
+    result.stalled.is_empty()
+  }
+
+  claim if ordering.is_in_order(entries) { result.is_oldest_first() }
+  claim if ordering.is_in_order(entries) and none_wait(entries, entries.size) {
+    result.settles_all(entries)
+  }
+
+  // Nothing is held back without cause.
+  claim if furthest_plan(entries).leaves_no_leader(entries) { result == furthest_plan(entries) }
+
+  // Working out the chains is slow, and most plans need no excuse.
+  furthest = furthest_plan(entries)
+  if early_steps(entries, furthest, Chains {}).is_empty() { return furthest }
+
+  fates = simplify.fates_of(entries)
+  is_wanted = List.filled_by(fates.size, at => keeps_its_place(entries[at], fates[at]))
+  chains = Chains(entries, lasting(entries, fates))
+  if without_early_steps(entries, chains, furthest, is_wanted) is some(plan) { return plan }
+
+  // Every step is held back, so the check-in goes on past them to a leader.
+  is_due = way_to_a_leader(entries, chains, is_wanted)
+  if plan_up_to_last(entries, is_due) is some(further)
+      and without_early_steps(entries, chains, further, is_due) is some(plan) {
+    return plan
+  }
+
+  // Something has to go, or the device would never get any further.
+  plan_for_one(entries, first_unhindered(entries, is_due.find(true) else furthest.steps[0]))
+}
+
 // `follows` may call for an order that would change the outcome, as when a removal follows a
 // backup, which follows a newer install. The plan then stops short of an entry that brings that
 // about, as if the device had checked in before it was queued. But what the rest of the batch would
 // absorb stays queued, unless a step waits for it.
-pub fn plan_for(entries: [Entry]) -> Plan {
+fn furthest_plan(entries: [Entry]) -> Plan {
   claim result.is_sound(entries)
-  claim result.passes_none_it_follows(entries)
   claim result.fates == simplify.fates_of(entries[..result.fates.size])
   claim not result.steps.is_empty() or result.settles_all(entries)
   claim if none_wait(entries, result.fates.size) and absorbers_all_go(result.fates, result.steps) {
@@ -75,30 +116,32 @@ pub fn plan_for(entries: [Entry]) -> Plan {
   fates = simplify.fates_of(entries)
   var is_wanted = List.filled_by(fates.size, at => keeps_its_place(entries[at], fates[at]))
   if plan_with(entries, fates, is_wanted) is some(whole) { return whole }
-  if longest_plan(entries, is_wanted, 0) is some(plan) { return plan }
+  if longest_plan(entries, is_wanted, 0, entries.size) is some(plan) { return plan }
 
   // No survivor can go yet. Something has to, or the device would never get any further.
-  first = first_in_line(entries, fates)
+  survivor =
+    fates.find_where(fate => fate is :runs) else panic("a batch with no survivor has a plan")
+  first = first_in_line(entries, survivor)
   is_wanted[first] = true
-  if longest_plan(entries, is_wanted, first + 1) is some(plan) { return plan }
+  if longest_plan(entries, is_wanted, first + 1, entries.size) is some(plan) { return plan }
   shortest = plan_for_first(entries, first + 1, is_wanted) else panic("no type follows itself")
   prove if shortest.steps.is_empty() { shortest.steps.has(first) }
   shortest
 }
 
-// Starts from the oldest survivor, and goes back through the earlier entries that have to go before
-// it, to one that waits for no earlier entry.
-fn first_in_line(entries: [Entry], fates: [Fate]) -> Int {
-  require fates.size == entries.size
-  claim 0 <= result < entries.size and is_first_in_line(entries, fates, result)
+// Starts from an entry, and goes back through the earlier ones that have to go before it, to one
+// that waits for no earlier entry.
+fn first_in_line(entries: [Entry], start: Int) -> Int {
+  require 0 <= start < entries.size
+  claim 0 <= result <= start and waits_for_no_earlier(entries, result)
+  claim result == start
+    or any later in result + 1..=start { ordering.waits_for(entries, later, result) }
 
-  survivor =
-    fates.find_where(fate => fate is :runs) else panic("a batch with no survivor has a plan")
-  var first = survivor
-  for earlier in reverse 0..survivor {
-    invariant earlier <= first <= survivor
-    invariant first == survivor
-      or any later in first + 1..=survivor { ordering.waits_for(entries, later, first) }
+  var first = start
+  for earlier in reverse 0..start {
+    invariant earlier <= first <= start
+    invariant first == start
+      or any later in first + 1..=start { ordering.waits_for(entries, later, first) }
     invariant every done in earlier..first { not ordering.waits_for(entries, first, done) }
 
     if ordering.has_to_wait(entries, first, earlier) { first = earlier }
@@ -107,16 +150,17 @@ fn first_in_line(entries: [Entry], fates: [Fate]) -> Int {
   first
 }
 
-// Looks for where to stop, after more than `from` entries. Returns none if it finds no steps.
-fn longest_plan(entries: [Entry], is_wanted: [Bool], from: Int) -> Plan? {
-  require is_wanted.size == entries.size, 0 <= from
+// Looks for where to stop, after more than `from` entries and fewer than `to`. Returns none if it
+// finds no steps.
+fn longest_plan(entries: [Entry], is_wanted: [Bool], from: Int, to: Int) -> Plan? {
+  require is_wanted.size == entries.size, 0 <= from, to <= entries.size
   claim if result is some(plan) {
     not plan.steps.is_empty() and plan.is_for(entries, is_wanted)
   }
 
   claim if result is some(plan) { plan.fates == simplify.fates_of(entries[..plan.fates.size]) }
 
-  var longest: Plan? = none, enough = from, too_many = entries.size
+  var longest: Plan? = none, enough = from, too_many = to
   while enough + 1 < too_many {
     size = (enough + too_many) / 2
     if plan_for_first(entries, size, is_wanted) is some(plan) {
@@ -322,18 +366,6 @@ spec fn Plan.passes_none_it_waits_for(self, entries: [Entry]) -> Bool {
   }
 }
 
-// No step leaves an entry queued that it must follow, wherever that is in the batch, unless that one
-// has to wait for the step.
-spec fn Plan.passes_none_it_follows(self, entries: [Entry]) -> Bool {
-  every step in @steps {
-    every leader in 0..entries.size {
-      if entries[step].follows(entries[leader]) {
-        (leader < @fates.size and @settles(leader)) or ordering.is_behind(entries, leader, step)
-      }
-    }
-  }
-}
-
 spec fn are_in_order(entries: [Entry], steps: [Int]) -> Bool {
   ordering.has_no_repeats(steps)
     and ordering.keeps_rules(entries, steps)
@@ -410,11 +442,14 @@ spec fn is_awaited(entries: [Entry], fates: [Fate], steps: [Int], at: Int) -> Bo
 // It's no later than the oldest survivor, and waits for no earlier entry. Unless it's that
 // survivor, one that's no later than that waits for it.
 spec fn is_first_in_line(entries: [Entry], fates: [Fate], at: Int) -> Bool {
-  (every earlier in 0..at { not ordering.waits_for(entries, at, earlier) })
-    and any later in at..fates.size {
-      (if later == at { fates[at] is :runs } else { ordering.waits_for(entries, later, at) })
-        and every earlier in 0..later { fates[earlier] is not :runs }
-    }
+  waits_for_no_earlier(entries, at) and any later in at..fates.size {
+    (if later == at { fates[at] is :runs } else { ordering.waits_for(entries, later, at) })
+      and every earlier in 0..later { fates[earlier] is not :runs }
+  }
+}
+
+spec fn waits_for_no_earlier(entries: [Entry], at: Int) -> Bool {
+  every earlier in 0..at { not ordering.waits_for(entries, at, earlier) }
 }
 
 spec fn leave_none_behind(entries: [Entry], fates: [Fate], steps: [Int]) -> Bool {

@@ -62,13 +62,21 @@ fn steps_of(backlog: Str) -> List<Int> {
 const conflict = "configure mail, remove mail, install mail"
 
 test steps_of {
-  "lock, unlock, STOP, lock"                                    => [2, 3]
-  "lock, STOP, lock until 1"                                    => [0, 1, 2]
-  "install maps, STOP, remove maps until 1"                     => [1, 2]
-  "configure maps, install maps, STOP, install maps"            => [1, 0, 2, 3]
-  "wifi, wifi, install maps, configure maps, STOP, wifi"        => [1, 2, 3, 4, 5]
-  "wifi, install maps, configure maps, STOP, remove maps, wifi" => [0, 1, 2, 3, 4]
-  "wifi, install maps, STOP, remove maps, wifi"                 => [2, 3]
+  "lock, unlock, STOP, lock"                                      => [2, 3]
+  "lock, STOP, lock until 1"                                      => [0, 1, 2]
+  "install maps, STOP, remove maps until 1"                       => [1, 2]
+  "configure maps, install maps, STOP, remove maps"               => [1, 0, 2, 3]
+  "wifi, install maps, STOP, remove maps, wifi"                   => [2, 3]
+
+  // A step stays queued with a leader that's beyond the stop, and so do those that wait for it.
+  "configure maps, install maps, STOP, install maps"              => [2, 3]
+  "wifi, wifi, install maps, configure maps, STOP, wifi"          => [4, 5]
+  "wifi, install maps, configure maps, STOP, remove maps, wifi"   => [3, 4]
+  "configure maps, STOP, install maps, remove maps"               => [1, 2]
+
+  // A removal that vanishes is no reason for the last install to wait for the configure.
+  "configure maps, install maps, remove maps, STOP, install maps" => [3, 4]
+  "configure maps, STOP, install maps, remove maps, install maps" => [1, 2]
 }
 
 const repeating_types = """
@@ -91,10 +99,36 @@ test "if no survivor can go yet, the command that holds up the oldest one goes f
 }
 
 test "a command goes out if a step would otherwise pass one that it absorbs" {
-  with_sync =
-    everyday_types.replace(`"wifi": {`, `"sync": {"follows": {"lock": "any_target"}}, "wifi": {`)
-  expect plan_for(backlog_of(with_sync, "lock, unlock, sync, {conflict}, lock")).steps
+  with_sync = everyday_types.replace(
+    `"wifi": {`,
+    `"sync": {"follows": {"lock": "any_target"}}, "seal": {"cancels": {"unlock": "any_target"}}, `
+      + `"wifi": {`,
+  )
+
+  expect plan_for(backlog_of(with_sync, "lock, unlock, sync, {conflict}, seal")).steps
     == [1, 2, 3, 4]
+
+  // Here the sync waits for the last lock.
+  expect plan_for(backlog_of(with_sync, "lock, unlock, sync, {conflict}, lock")).steps == [3, 4]
+}
+
+const wifi_types = """
+  \{"remove": \{"cancels": \{"install": "same_target"}},
+   "configure": \{"follows": \{"install": "same_target", "wifi": "any_target"}},
+   "wifi": \{"replaces": \{"wifi": "same_target"}}}
+  """
+
+fn steps_towards_wifi(backlog: Str) -> List<Int> {
+  plan_for(backlog_of(wifi_types, "{conflict}, {backlog}")).steps
+}
+
+// All before the stop is held back, so the check-in goes on as far as the configure's last leader.
+test steps_towards_wifi {
+  "ring, wifi a, wifi b, ring"                            => [3, 4, 5]
+  "wifi, wifi, wifi"                                      => [5]
+  "wifi, wifi, wifi needs 0"                              => [4]
+  "ring, upload needs 3, wifi"                            => [3]
+  "configure maps, install maps, remove maps, ring, wifi" => [6, 7]
 }
 
 const needy_types = """

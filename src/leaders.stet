@@ -1,0 +1,134 @@
+// Keeps an entry from going out before its *leaders*, the entries that it must follow, where a plan
+// would leave one of those queued.
+part of plan
+
+// The steps that would leave a leader queued, with no excuse among these chains.
+fn early_steps(entries: [Entry], plan: Plan, chains: Chains) -> List<Int> {
+  require plan.fates.size <= entries.size
+  proved require plan.lists_some_that_run()
+
+  left = positions_of(List.filled_by(entries.size, at => {
+    at >= plan.fates.size or not plan.settles(at)
+  }))
+
+  plan.steps.filter(step => left.any(leader => chains.must_follow(entries, step, leader)))
+}
+
+// Marks the entries that others may really have to wait for. The rest are absorbed when their turn
+// comes, so in "configure, install, remove, install" the removal doesn't hold up the last install.
+fn lasting(entries: [Entry], fates: [Fate]) -> List<Bool> {
+  require fates.size == entries.size
+  claim result.size == entries.size
+
+  steps = positions_of(List.filled_by(fates.size, at => {
+    fates[at] is :runs and not entries[at].has_unmet_need()
+  }))
+
+  ready = Plan { fates, steps, stalled: waiting.stalled_undos(entries, fates, steps) }
+  List.filled_by(fates.size, at => fates[at] is :runs or not ready.settles(at))
+}
+
+// Leaves out the early steps, and those that wait for them. Returns none if no step can go then.
+fn without_early_steps(entries: [Entry], chains: Chains, plan: Plan, is_wanted: [Bool]) -> Plan? {
+  require is_wanted.size == entries.size
+  proved require plan.is_sound(entries) and chains.are_true_of(entries)
+
+  if plan.steps.is_empty() { return none }
+  var held = early_steps(entries, plan, chains)
+  if held.is_empty() { return plan }
+
+  var is_due = List.filled(entries.size, false)
+  for step in plan.steps {
+    if held.has(step) { continue }
+    if held.any(other => ordering.has_to_wait(entries, step, other)) {
+      held.push(step)
+    } else {
+      is_due[step] = is_wanted[step]
+    }
+  }
+
+  // What was to go only for their sake stays queued with them, and may be another step's leader.
+  shorter = try plan_with(entries, plan.fates, is_due)
+  if shorter.steps.is_empty() or not early_steps(entries, shorter, chains).is_empty() {
+    return none
+  }
+
+  shorter
+}
+
+// Marks the wanted entries that no later leader holds up, even by way of others, as far as the
+// first of them that's some entry's last such leader. Going further would pass that entry for no
+// reason. A leader that would be absorbed is marked only if no other will do.
+fn way_to_a_leader(entries: [Entry], chains: Chains, is_wanted: [Bool]) -> List<Bool> {
+  require is_wanted.size == entries.size
+  claim result.size == entries.size
+
+  leaders = List.filled_by(entries.size, at => later_leaders(entries, chains, at))
+  followers = positions_of(leaders.map(it => not it.is_empty()))
+  is_free = List.filled_by(entries.size, at => {
+    not followers.any(follower => follower == at or chains.hold(at, behind: follower))
+  })
+
+  last = leaders
+      .filter_map(it => it.last_where(leader => is_free[leader]))
+      .min_by(leader => (not is_wanted[leader], leader))
+    else -1
+
+  List.filled_by(entries.size, at => at == last or (at < last and is_free[at] and is_wanted[at]))
+}
+
+fn later_leaders(entries: [Entry], chains: Chains, at: Int) -> List<Int> {
+  require 0 <= at < entries.size
+
+  positions_of(List.filled_by(entries.size, other => {
+    other > at and chains.must_follow(entries, at, other)
+  }))
+}
+
+// Stops after the last of the entries that are due, or sooner if it has to.
+fn plan_up_to_last(entries: [Entry], is_due: [Bool]) -> Plan? {
+  require is_due.size == entries.size
+
+  size = (try is_due.find_last_where(it => it)) + 1
+  plan_for_first(entries, size, is_due) else longest_plan(entries, is_due, 0, size)
+}
+
+// Starts from an entry, and goes on through those that have to go before it, to one that can go by
+// itself. Here every entry counts as a link, so no leader leads back to an entry that's been tried.
+fn first_unhindered(entries: [Entry], start: Int) -> Int {
+  require 0 <= start < entries.size
+
+  chains = Chains(entries, List.filled(entries.size, true))
+  var first = start
+  loop {
+    first = first_in_line(entries, first)
+    first = later_leaders(entries, chains, first).first() else return first
+  }
+}
+
+fn plan_for_one(entries: [Entry], step: Int) -> Plan {
+  require 0 <= step < entries.size
+
+  is_wanted = List.filled_by(entries.size, at => at == step)
+  plan_for_first(entries, step + 1, is_wanted) else panic("no type follows itself")
+}
+
+spec fn Plan.leaves_no_leader(self, entries: [Entry]) -> Bool {
+  every step in @steps {
+    every leader in 0..entries.size {
+      if entries[step].follows(entries[leader]) { leader < @fates.size and @settles(leader) }
+    }
+  }
+}
+
+// No step leaves an entry queued that it must follow, wherever that is in the batch, unless that
+// one has to wait for the step.
+spec fn Plan.passes_none_it_follows(self, entries: [Entry]) -> Bool {
+  every step in @steps {
+    every leader in 0..entries.size {
+      if entries[step].follows(entries[leader]) {
+        (leader < @fates.size and @settles(leader)) or ordering.is_behind(entries, leader, step)
+      }
+    }
+  }
+}

@@ -11,6 +11,7 @@ fn set_up_wipes() -> (TestClient, TestClient) {
   for plain in ["install", "upload", "backup", "lock"] { define_type(plain, `{}`) }
   define_type("configure", `{"follows":{"install":"same_target"}}`)
   define_type("upgrade", `{"replaces":{"install":"same_target"}}`)
+  define_type("reconfigure", `{"replaces":{"configure":"same_target"}}`)
   define_type("wipe", `{"follows":{"backup":"any_target"}}`)
   define_type("full_backup", `{"replaces":{"backup":"any_target"}}`)
   define_type("secure_wipe", `{"replaces":{"wipe":"any_target"}}`)
@@ -103,4 +104,37 @@ test "a wipe still runs if its backup fails" {
     expect steps_in(tablet.post("/check-in", `{}`)) == ["backup", "wipe"]
     expect steps_in(report(tablet, ids[1], "failed")) == ["wipe"]
   })
+}
+
+test "a replacement keeps the place of a backup, or of a wipe" {
+  (backlog, steps) = each(
+    ("wipe, backup, full_backup", "full_backup, wipe"),
+    ("wipe, secure_wipe, backup", "backup, secure_wipe"),
+    ("wipe, secure_wipe, backup, full_backup", "full_backup, secure_wipe"),
+    ("wipe, backup, full_backup, install maps", "full_backup, wipe, install maps"),
+    ("configure maps, reconfigure maps, install maps", "install maps, reconfigure maps"),
+  )
+
+  expect_steps(backlog, steps)
+}
+
+test "and does so across handovers" {
+  conflict = "configure maps, remove maps, install maps"
+  expect_steps(
+    "wipe, secure_wipe, {conflict}, backup, full_backup",
+    "configure maps, remove maps | install maps, full_backup, secure_wipe",
+  )
+}
+
+test "a replaced command runs after all, if its replacement has to wait for its follower" {
+  (backlog, steps) = each(
+    ("wipe, backup, full_backup needs 0", "backup, wipe | full_backup"),
+    ("configure maps, install maps, upgrade maps", "install maps, configure maps | upgrade maps"),
+  )
+
+  expect_steps(backlog, steps)
+}
+
+test "a replacement doesn't wait for a backup that needs it" {
+  expect_steps("wipe, secure_wipe, backup needs 1", "secure_wipe | backup")
 }

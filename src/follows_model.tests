@@ -1,10 +1,10 @@
 // A model of the order that senders count on, with its own account of the rules. Whatever else is
 // queued, fails or is withdrawn, a command runs after one that it follows, unless that one has to
-// wait for it.
+// wait for it. If either is replaced, what runs in its place keeps that order.
 import json
 import server/saved_state
 import ./backlog { Draft }
-import ./command { Outcome, Report }
+import ./command { Absorption, Outcome, Report }
 import ./command_type { CommandType }
 import ./state { Device, State }
 
@@ -46,12 +46,6 @@ fn follows(a: Sent, b: Sent) -> Bool {
     or ((a.kind, b.kind) is (:configure, :install) and a.target == b.target)
 }
 
-fn keep_their_order(earlier: Sent, later: Sent) -> Bool {
-  if follows(earlier, later) { return false }
-  (earlier.kind.subject == later.kind.subject and earlier.target == later.target)
-    or (earlier.kind.subject, later.kind.subject) is ("backups", "wipes")
-}
-
 // Commands go by the positions that they were sent in.
 type Model {
   state: State,
@@ -87,6 +81,19 @@ fn Model.queued(self) -> List<Int> {
   @state.ids_with_status("tablet", :queued).map(id => @position_of(id))
 }
 
+fn Model.keep_their_order(self, earlier_at: Int, later_at: Int, queued: [Int]) -> Bool {
+  (earlier, later) = (@sent[earlier_at], @sent[later_at])
+  if follows(earlier, later) { return false }
+  if earlier.kind is :reconfigure
+      and later.kind is :install
+      and queued.any(at => at < earlier_at and follows(@sent[at], later)) {
+    return false
+  }
+
+  (earlier.kind.subject == later.kind.subject and earlier.target == later.target)
+    or (earlier.kind.subject, later.kind.subject) is ("backups", "wipes")
+}
+
 // The queued commands that this one has to wait for, even by way of others.
 fn Model.awaited_by(self, first: Int, queued: [Int]) -> Set<Int> {
   var awaited = Set<Int>(), to_visit: List<Int> = [first]
@@ -94,7 +101,7 @@ fn Model.awaited_by(self, first: Int, queued: [Int]) -> Set<Int> {
     for other in queued {
       waits = follows(@sent[at], @sent[other])
         or @sent[at].needs.has(other)
-        or (other < at and keep_their_order(@sent[other], @sent[at]))
+        or (other < at and @keep_their_order(other, at, queued))
 
       if waits and not awaited.has(other) {
         awaited.add(other)
@@ -108,6 +115,10 @@ fn Model.awaited_by(self, first: Int, queued: [Int]) -> Set<Int> {
 
 // The command that was handed over for this one, if any was.
 fn Model.step_for(self, at: Int) -> Int? {
+  if @state.command(@sent[at].id).status is :absorbed(Absorption { reason: :replaced, by, .. }) {
+    return @position_of(by)
+  }
+
   if @handed.has(at) { at } else { none }
 }
 

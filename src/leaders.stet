@@ -113,21 +113,51 @@ fn plan_for_one(entries: [Entry], step: Int) -> Plan {
   plan_for_first(entries, step + 1, is_wanted) else panic("no type follows itself")
 }
 
+// The entry that runs in this one's place, which may be itself.
+fn place_of(fates: [Fate], at: Int) -> Int? {
+  match fates.get(at) {
+    some(:runs) => at
+    some(:replaced(by)) => by
+    some(:canceled(_) | :spent(_)) | none => none
+  }
+}
+
+// The first follows the second, and is handed over or has its place taken by a step.
+spec fn Plan.sends_follower(self, entries: [Entry], at: Int, leader: Int) -> Bool {
+  entries[at].follows(entries[leader]) and place_of(@fates, at) is some(step) and @steps.has(step)
+}
+
 spec fn Plan.leaves_no_leader(self, entries: [Entry]) -> Bool {
-  every step in @steps {
+  every at in 0..@fates.size {
     every leader in 0..entries.size {
-      if entries[step].follows(entries[leader]) { leader < @fates.size and @settles(leader) }
+      if @sends_follower(entries, at, leader) { leader < @fates.size and @settles(leader) }
     }
   }
 }
 
-// No step leaves an entry queued that it must follow, wherever that is in the batch, unless that
-// one has to wait for the step.
-spec fn Plan.passes_none_it_follows(self, entries: [Entry]) -> Bool {
-  every step in @steps {
+// No entry goes out, itself or by its replacement, while one that it must follow stays queued,
+// wherever that is in the batch. The exception is a leader that has to wait for it.
+spec fn Plan.passes_no_leader(self, entries: [Entry]) -> Bool {
+  every at in 0..@fates.size {
     every leader in 0..entries.size {
-      if entries[step].follows(entries[leader]) {
-        (leader < @fates.size and @settles(leader)) or ordering.is_behind(entries, leader, step)
+      if @sends_follower(entries, at, leader) {
+        (leader < @fates.size and @settles(leader)) or ordering.is_behind(entries, leader, at)
+      }
+    }
+  }
+}
+
+// Among the steps, what runs in a leader's place comes before what runs in its follower's, with the
+// same exception.
+spec fn Plan.keeps_places(self, entries: [Entry]) -> Bool {
+  every at in 0..@fates.size {
+    every leader in 0..@fates.size {
+      if entries[at].follows(entries[leader]) and not ordering.is_behind(entries, leader, at) {
+        every i in 0..@steps.size {
+          every j in 0..i {
+            not (place_of(@fates, at) == @steps[j] and place_of(@fates, leader) == @steps[i])
+          }
+        }
       }
     }
   }

@@ -45,7 +45,8 @@ fn step_for(fates: [Fate], at: Int) -> Int? {
 // an entry that it must follow, stays queued too, unless that leader has to wait for it.
 pub fn plan_for(entries: [Entry]) -> Plan {
   claim result.is_sound(entries)
-  claim result.passes_none_it_follows(entries)
+  claim result.passes_no_leader(entries)
+  claim result.keeps_places(entries)
   claim result.fates == simplify.fates_of(entries[..result.fates.size])
   claim not result.steps.is_empty() or result.settles_all(entries)
   claim if none_wait(entries, result.fates.size) and absorbers_all_go(result.fates, result.steps) {

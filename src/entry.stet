@@ -1,4 +1,5 @@
 // A queued command as the rules see it, and how the rules relate two of them.
+import bitset { BitSet }
 import ./command_type { Scope, Verb }
 import ./numbering { Numbering }
 import ./rulebook { Relations, Rulebook, Scopes }
@@ -16,6 +17,8 @@ pub type Entry {
   // By position, whether this one needs that earlier entry, even by way of others. It's empty if
   // all of its needs are met.
   needed: Frozen<List<Bool>>,
+  // The positions of the later entries that must be followed by an earlier one that this replaces.
+  leaders_of_replaced: BitSet = BitSet.new(),
   // Whether the device has ever been handed a command that this one undoes. It's looked up only if
   // this one cancels an earlier entry.
   pub undoes_delivered: Bool = false,
@@ -69,7 +72,27 @@ pub fn entries_of(commands: [Described], book: Rulebook) -> List<Entry> {
     })
   }
 
+  for at, leaders in take leaders_of_replaced(entries) { entries[at].leaders_of_replaced = leaders }
   entries
+}
+
+fn leaders_of_replaced(entries: [Entry]) -> List<BitSet> {
+  claim result.size == entries.size
+
+  var found = List.filled(entries.size, BitSet.new())
+  for at, follower in entries {
+    var leaders = BitSet.new()
+    for later in at + 1..entries.size {
+      if follower.follows(entries[later]) { leaders.add(later) }
+    }
+
+    if leaders.is_empty() { continue }
+    for later in at + 1..entries.size {
+      if entries[later].replaces(follower) { found[later].add_all(leaders) }
+    }
+  }
+
+  found
 }
 
 // Marks these of the earlier entries, and all that they need in turn.
@@ -136,8 +159,14 @@ pub fn Entry.undo_scope(self, type_number: Size) -> Scope? {
 pub fn Entry.clashes_with(self, earlier: Entry) -> Bool {
   if @overrides(earlier) or earlier.overrides(self) { return true }
   is_implied = @matches(@relations.stays_behind, earlier)
-    or earlier.matches(earlier.relations.stays_ahead, self)
+    or (earlier.matches(earlier.relations.stays_ahead, self) and not earlier.gives_way_to(self))
   is_implied and not earlier.follows(self)
+}
+
+// In "configure, reconfigure, install", the reconfigure waits for the install as the configure
+// would. But a purge that replaces the configure stays ahead, since it would undo the install.
+fn Entry.gives_way_to(self, later: Entry) -> Bool {
+  @leaders_of_replaced.has(later.position) and not @undoes(later)
 }
 
 pub spec fn says(book: Rulebook, a: Described, verb: Verb, b: Described) -> Bool {
@@ -166,5 +195,6 @@ pub spec fn Entry.is_like(self, other: Entry) -> Bool {
     and @has_dependents == other.has_dependents
     and @position == other.position
     and identical(@needed, other.needed)
+    and identical(@leaders_of_replaced, other.leaders_of_replaced)
     and identical(@relations, other.relations)
 }

@@ -2,8 +2,9 @@
 // would leave one of those queued.
 part of plan
 
-// The steps that would leave a leader queued, with no excuse among these chains.
-fn early_steps(entries: [Entry], plan: Plan, chains: Chains) -> List<Int> {
+// The steps that would leave a leader queued, with no excuse among these chains. It may be their
+// own leader, or that of an entry that they replace.
+fn early_steps(entries: [Entry], plan: Plan, chains: Chains) -> BitSet {
   require plan.fates.size <= entries.size
   proved require plan.lists_some_that_run()
 
@@ -11,7 +12,15 @@ fn early_steps(entries: [Entry], plan: Plan, chains: Chains) -> List<Int> {
     at >= plan.fates.size or not plan.settles(at)
   }))
 
-  plan.steps.filter(step => left.any(leader => chains.must_follow(entries, step, leader)))
+  var early = BitSet.new()
+  for at in 0..plan.fates.size {
+    step = places.place_of(plan.fates, at) else continue
+    if left.any(leader => chains.must_follow(entries, at, leader)) and plan.steps.has(step) {
+      early.add(step)
+    }
+  }
+
+  early
 }
 
 // Marks the entries that others may really have to wait for. The rest are absorbed when their turn
@@ -37,17 +46,19 @@ fn without_early_steps(entries: [Entry], chains: Chains, plan: Plan, is_wanted: 
   var held = early_steps(entries, plan, chains)
   if held.is_empty() { return plan }
 
-  var is_due = List.filled(entries.size, false)
+  inherited = places.inherited_leaders(entries, plan.fates)
   for step in plan.steps {
-    if held.has(step) { continue }
-    if held.any(other => ordering.has_to_wait(entries, step, other)) {
-      held.push(step)
-    } else {
-      is_due[step] = is_wanted[step]
+    if inherited[step].has_any(held)
+        or held.iter().any(other => ordering.has_to_wait(entries, step, other)) {
+      held.add(step)
     }
   }
 
   // What was to go only for their sake stays queued with them, and may be another step's leader.
+  is_due = List.filled_by(entries.size, at => {
+    is_wanted[at] and plan.steps.has(at) and not held.has(at)
+  })
+
   shorter = try plan_with(entries, plan.fates, is_due)
   if shorter.steps.is_empty() or not early_steps(entries, shorter, chains).is_empty() {
     return none
@@ -113,18 +124,11 @@ fn plan_for_one(entries: [Entry], step: Int) -> Plan {
   plan_for_first(entries, step + 1, is_wanted) else panic("no type follows itself")
 }
 
-// The entry that runs in this one's place, which may be itself.
-fn place_of(fates: [Fate], at: Int) -> Int? {
-  match fates.get(at) {
-    some(:runs) => at
-    some(:replaced(by)) => by
-    some(:canceled(_) | :spent(_)) | none => none
-  }
-}
-
 // The first follows the second, and is handed over or has its place taken by a step.
 spec fn Plan.sends_follower(self, entries: [Entry], at: Int, leader: Int) -> Bool {
-  entries[at].follows(entries[leader]) and place_of(@fates, at) is some(step) and @steps.has(step)
+  entries[at].follows(entries[leader])
+    and places.place_of(@fates, at) is some(step)
+    and @steps.has(step)
 }
 
 spec fn Plan.leaves_no_leader(self, entries: [Entry]) -> Bool {
@@ -155,7 +159,8 @@ spec fn Plan.keeps_places(self, entries: [Entry]) -> Bool {
       if entries[at].follows(entries[leader]) and not ordering.is_behind(entries, leader, at) {
         every i in 0..@steps.size {
           every j in 0..i {
-            not (place_of(@fates, at) == @steps[j] and place_of(@fates, leader) == @steps[i])
+            not (places.place_of(@fates, at) == @steps[j]
+              and places.place_of(@fates, leader) == @steps[i])
           }
         }
       }

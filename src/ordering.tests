@@ -6,19 +6,24 @@ const types = """
    "remove": \{"cancels": \{"install": "same_target"}, "follows": \{"backup": "any_target"}}}
   """
 
+fn order_of(entries: [Entry]) -> List<Int>? {
+  positions = List.filled_by(entries.size, at => at)
+  run_order(positions.map(at => positions.filter(other => has_to_wait(entries, at, other))))
+}
+
 test "commands stay in the order they were queued, if no rule objects" {
-  expect run_order([]) == some([])
-  expect run_order(backlog_of(types, "lock, wifi, install maps, configure maps")) == [0, 1, 2, 3]
-  expect run_order(backlog_of(types, "configure maps, install mail")) == [0, 1]
+  expect order_of([]) == some([])
+  expect order_of(backlog_of(types, "lock, wifi, install maps, configure maps")) == [0, 1, 2, 3]
+  expect order_of(backlog_of(types, "configure maps, install mail")) == [0, 1]
 }
 
 test "a command waits for those that it must follow, and others pass it" {
-  expect run_order(backlog_of(types, "configure maps, lock, install maps, wifi, ring"))
+  expect order_of(backlog_of(types, "configure maps, lock, install maps, wifi, ring"))
     == [1, 3, 2, 0, 4]
 }
 
 test "a removal that's held back isn't passed by a newer install" {
-  expect run_order(backlog_of(types, "remove maps, install maps, install mail, backup"))
+  expect order_of(backlog_of(types, "remove maps, install maps, install mail, backup"))
     == [2, 3, 0, 1]
 }
 
@@ -28,5 +33,5 @@ test "where the rules pull both ways, there's no order" {
      "b": \{"follows": \{"c": "any_target"}}}
     """
 
-  expect run_order(backlog_of(contrary, "a, b, c")) is none
+  expect order_of(backlog_of(contrary, "a, b, c")) is none
 }

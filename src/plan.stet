@@ -1,9 +1,11 @@
 // Decides what one check-in does with a batch. The entries are in the order that they were queued.
 part leaders
 
+import bitset { BitSet }
 import ./chains { Chains }
 import ./entry { Entry }
 import ./ordering
+import ./places
 import ./simplify { Fate }
 import ./waiting
 
@@ -53,8 +55,9 @@ pub fn plan_for(entries: [Entry]) -> Plan {
     result.stalled.is_empty()
   }
 
-  claim if ordering.is_in_order(entries) { result.is_oldest_first() }
-  claim if ordering.is_in_order(entries) and none_wait(entries, entries.size) {
+  claim if places.is_in_order(entries, result.fates) { result.is_oldest_first() }
+  claim if places.is_in_order(entries, simplify.fates_of(entries))
+      and none_wait(entries, entries.size) {
     result.settles_all(entries)
   }
 
@@ -93,8 +96,9 @@ fn furthest_plan(entries: [Entry]) -> Plan {
     result.stalled.is_empty()
   }
 
-  claim if ordering.is_in_order(entries) { result.is_oldest_first() }
-  claim if ordering.is_in_order(entries) and none_wait(entries, entries.size) {
+  claim if places.is_in_order(entries, result.fates) { result.is_oldest_first() }
+  claim if places.is_in_order(entries, simplify.fates_of(entries))
+      and none_wait(entries, entries.size) {
     result.settles_all(entries)
   }
 
@@ -188,7 +192,7 @@ fn plan_with(entries: [Entry], fates: [Fate], is_wanted: [Bool]) -> Plan? {
   require fates.size <= entries.size, is_wanted.size == entries.size
   proved require are_sound(entries, fates)
   claim if result is some(plan) { plan.fates == fates and plan.is_for(entries, is_wanted) }
-  claim if ordering.is_in_order(entries)
+  claim if places.is_in_order(entries, fates)
       and none_wait(entries, fates.size)
       and (every at in 0..fates.size { is_wanted[at] or fates[at] is not :runs }) {
     result is not none
@@ -264,27 +268,45 @@ fn steps_in_order(entries: [Entry], fates: [Fate], is_wanted: [Bool]) -> List<In
     (every at in steps { 0 <= at < fates.size and fates[at] is :runs })
       and are_just_enough(entries, fates, is_wanted, steps)
       and leave_none_behind(entries, fates, steps)
-      and are_in_order(entries, steps)
+      and are_in_order(entries, fates, steps)
   }
 
-  claim if ordering.is_in_order(entries) { result is some(steps) and is_ascending(steps) }
+  claim if places.is_in_order(entries, fates) { result is some(steps) and is_ascending(steps) }
 
-  going = steps_to_go(entries, fates, is_wanted)
-  survivors = going.map(at => copy entries[at])
-  prove if ordering.is_in_order(entries) { ordering.is_in_order(survivors) }
-  order = try ordering.run_order(survivors)
+  inherited = places.inherited_leaders(entries, fates)
+  going = steps_to_go(entries, fates, inherited, is_wanted)
+  order = try ordering.run_order(going.map(at => blockers_of(entries, inherited[at], at, going)))
   steps = order.map(next => going[next])
   prove every next in 0..going.size { steps.has(going[next]) } by { prove order.has(next) }
   prove every at: Int { steps.has(at) == going.has(at) }
-
-  prove ordering.keeps_rules(entries, steps)
-  prove ordering.passes_only_the_waiting(entries, steps)
   steps
 }
 
+// Returns where in `going` the entries are that this one has to go after.
+fn blockers_of(entries: [Entry], inherited: BitSet, at: Int, going: [Int]) -> List<Int> {
+  claim every next: Int {
+    result.has(next)
+      == (0 <= next < going.size
+        and (inherited.has(going[next]) or ordering.waits_for(entries, at, going[next])))
+  }
+
+  var found = List<Int>()
+  for next, other in going {
+    if inherited.has(other) or ordering.has_to_wait(entries, at, other) { found.push(next) }
+  }
+
+  found
+}
+
 // Returns the wanted entries that run, and any others that those wait for, oldest first.
-fn steps_to_go(entries: [Entry], fates: [Fate], is_wanted: [Bool]) -> List<Int> {
+fn steps_to_go(
+  entries: [Entry],
+  fates: [Fate],
+  inherited: [BitSet],
+  is_wanted: [Bool],
+) -> List<Int> {
   require fates.size <= entries.size, is_wanted.size == entries.size
+  proved require places.are_inherited(entries, fates, inherited)
   claim every at in result { 0 <= at < fates.size and fates[at] is :runs }
   claim are_just_enough(entries, fates, is_wanted, result)
   claim leave_none_behind(entries, fates, result)
@@ -318,7 +340,7 @@ fn steps_to_go(entries: [Entry], fates: [Fate], is_wanted: [Bool]) -> List<Int> 
       needed = step_for(fates, other) else continue
       if not goes[needed]
           and (needed == other or other < step)
-          and ordering.has_to_wait(entries, step, other) {
+          and (inherited[step].has(other) or ordering.has_to_wait(entries, step, other)) {
         goes[needed] = true
         found.push(needed)
       }
@@ -353,8 +375,8 @@ pub spec fn Plan.is_sound(self, entries: [Entry]) -> Bool {
     and @lists_some_that_run()
     and leave_none_behind(entries, @fates, @steps)
     and @passes_none_it_waits_for(entries)
-    and are_in_order(entries, @steps)
-    and (if ordering.is_in_order(entries) { @is_oldest_first() } else { true })
+    and are_in_order(entries, @fates, @steps)
+    and (if places.is_in_order(entries, @fates) { @is_oldest_first() } else { true })
     and (every at in @steps { not entries[at].has_unmet_need() })
     and every undo in 0..@fates.size {
       waiting.is_stalled_if_waiting(entries, @fates, @stalled, undo)
@@ -367,10 +389,20 @@ spec fn Plan.passes_none_it_waits_for(self, entries: [Entry]) -> Bool {
   }
 }
 
-spec fn are_in_order(entries: [Entry], steps: [Int]) -> Bool {
+// None comes before one that it has to go after. Otherwise they keep the order that they were
+// queued in: a step is passed by a later one only while it's still waiting for another.
+spec fn are_in_order(entries: [Entry], fates: [Fate], steps: [Int]) -> Bool {
   ordering.has_no_repeats(steps)
-    and ordering.keeps_rules(entries, steps)
-    and ordering.passes_only_the_waiting(entries, steps)
+    and (every i in 0..steps.size {
+      every j in 0..i { not places.goes_after(entries, fates, steps[j], steps[i]) }
+    })
+    and every i in 0..steps.size {
+      every j in 0..i {
+        if steps[j] > steps[i] {
+          any k in j..i { places.goes_after(entries, fates, steps[i], steps[k]) }
+        }
+      }
+    }
 }
 
 // None of the first entries has an unmet need.
@@ -420,7 +452,7 @@ pub spec fn Plan.settles_all(self, entries: [Entry]) -> Bool {
 // too: if it were left queued with its absorber, it might yet run, behind a step that had passed
 // it.
 spec fn needed_for(entries: [Entry], fates: [Fate], step: Int, other: Int) -> Int? {
-  if not ordering.waits_for(entries, step, other) { return none }
+  if not places.goes_after(entries, fates, step, other) { return none }
   match fates[other] {
     :runs => other
     :replaced(by) | :canceled(by) => if other < step

@@ -13,7 +13,8 @@ const max_types = 250
 
 data Enrolled is Json { token: Text }
 data Shown is Json { id: Text, status: Text }
-data Step is Json { id: Text, target: Text, payload: Text }
+data Step { id: Text, type_name: Text, target: Text, payload: Text }
+Step is Json { type_name as "type" }
 data NextSteps is Json { steps: List<Step>, more: Bool, refused: List<json.RawJson> }
 data StepResult is Json { id: Text, outcome: Text, detail: Text }
 
@@ -112,11 +113,16 @@ fn queue_needing(
   administrator.post_json<Shown>("/devices/tablet/commands", body).id
 }
 
-// Every target is different, so nothing is absorbed, and the first half has to follow the second.
-fn queue_unrelated(administrator: web.Client, count: Int, first_target: Int) {
-  for number in 0..count {
+// Every target is different, so nothing is absorbed, and the followers are queued first.
+fn queue_unrelated(
+  administrator: web.Client,
+  follower_count: Int,
+  leader_count: Int,
+  first_target: Int,
+) {
+  for number in 0..follower_count + leader_count {
     type_name =
-      longest_name(if number < count / 2 { "follower" } else { "leader" }, number % max_rules)
+      longest_name(if number < follower_count { "follower" } else { "leader" }, number % max_rules)
     queue(administrator, type_name, (first_target + number).zero_pad(255))
   }
 }
@@ -128,8 +134,9 @@ fn expect_full_backlog(administrator: web.Client) {
   }
 }
 
-// This gives a check-in all of its slow work at once.
-fn queue_costliest(administrator: web.Client, unrelated_count: Int = max_queued - 22) {
+// This gives a check-in all of its slow work at once. It queues 22 commands more than those
+// counted.
+fn queue_costliest(administrator: web.Client, follower_count: Int, leader_count: Int) {
   // Nearly every later command cancels this one, so each has the earlier deliveries looked up.
   queue(administrator, longest_name("idle", 0), "")
 
@@ -140,7 +147,7 @@ fn queue_costliest(administrator: web.Client, unrelated_count: Int = max_queued 
     queue(administrator, "undo", "{number}", Clock.now() + 1h)
   }
 
-  queue_unrelated(administrator, unrelated_count, max_queued)
+  queue_unrelated(administrator, follower_count, leader_count, max_queued)
 
   // The install can't be ordered with the rest, so the check-in has to search for where to stop.
   for type_name in ["remove", "backup", "install"] { queue(administrator, type_name, "maps") }
@@ -165,7 +172,7 @@ fn try_most_rules(administrator: web.Client) {
   var server = start("most-rules")
   tablet = enroll(administrator)
   fill_catalog(administrator)
-  queue_unrelated(administrator, max_queued, 0)
+  queue_unrelated(administrator, max_queued / 2, max_queued / 2, 0)
   expect_full_backlog(administrator)
 
   steps = timed_check_in(tablet, []).steps
@@ -176,7 +183,7 @@ fn try_most_rules(administrator: web.Client) {
   server = start("most-rules")
   if timed_check_in(tablet, []).steps != steps { panic("the steps changed") }
 
-  queue_costliest(administrator)
+  queue_costliest(administrator, max_queued / 2 - 11, max_queued / 2 - 11)
   expect_full_backlog(administrator)
   next = timed_check_in(tablet, failures_of(steps))
   if not next.refused.is_empty() { panic("the results weren't all recorded") }
@@ -228,11 +235,88 @@ fn try_costliest_with_needs(administrator: web.Client) {
   follower = longest_name("follower", 0)
   need = queue_needing(administrator, follower, "first", [])
   _ = queue_needing(administrator, "backup", "", [need])
-  queue_costliest(administrator, max_queued - 24)
+  queue_costliest(administrator, max_queued / 2 - 12, max_queued / 2 - 12)
   expect_full_backlog(administrator)
   next = timed_check_in(tablet, [])
   if next.steps.size < max_queued / 2 or not next.more { panic("the leaders should go") }
   stop(server)
+}
+
+// All before the stop must follow a leader beyond it, so the check-in has to search a second time.
+// Some commands are replaced too, so each place that it tries has the inherited order worked out.
+fn try_costliest_held_back(administrator: web.Client) {
+  server = start("costliest-held")
+  tablet = enroll(administrator)
+  fill_catalog(administrator)
+  leader = longest_name("leader", 0)
+  for (name, first) in [("setup", leader), ("backup", "install")] {
+    follows = Map.of_pairs([first, leader].map(it => (copy it, copy "any_target")))
+    define(administrator, name, json.object().put("follows", follows).finish())
+  }
+
+  for _ in 0..2 {
+    queue(administrator, longest_name("follower", 0), "repeated")
+  }
+
+  queue_costliest(administrator, follower_count: max_queued - 100, leader_count: 0)
+  queue_unrelated(administrator, follower_count: 0, leader_count: 74, first_target: 0)
+  need = queue_needing(administrator, longest_name("leader", 1), "needed", [])
+  _ = queue_needing(administrator, leader, "last", [need])
+  expect_full_backlog(administrator)
+
+  steps = all_steps(tablet)
+  last_leader = steps.find_where(step => step.target == "last") else panic("the leader should go")
+  followers = rule_on("follower", max_rules, "")
+  if steps[..last_leader].any(step => followers.has(step.type_name)) {
+    panic("a follower went before its last leader")
+  }
+
+  stop(server)
+}
+
+// Checks in until no steps come, and reports each as having run.
+fn all_steps(tablet: web.Client) -> List<Step> {
+  var steps = List<Step>(), next = timed_check_in(tablet, [])
+  while not next.steps.is_empty() {
+    steps.extend(next.steps)
+    results = next.steps.map(step => StepResult { id: step.id, outcome: "ran", detail: "" })
+    next = timed_check_in(tablet, results)
+  }
+
+  if next.more { panic("nothing should be left") }
+  steps
+}
+
+// The check-in stops at each app's conflict, and the wipe waits for the backup through them all.
+fn try_most_conflicts(administrator: web.Client) {
+  server = start("most-conflicts")
+  tablet = enroll(administrator)
+  for plain in ["install", "backup"] { define(administrator, plain, `{}`) }
+  define(administrator, "remove", `{"cancels":{"install":"same_target"}}`)
+  define(administrator, "configure", `{"follows":{"install":"same_target"}}`)
+  define(administrator, "wipe", `{"follows":{"backup":"any_target"}}`)
+  define(administrator, "restart", `{"replaces":{"restart":"any_target"}}`)
+
+  app_count = 249
+  for_each_app: List<Text> = ["configure", "remove", "install"]
+  queue(administrator, "wipe", "")
+  for app in 0..app_count {
+    for type_name in for_each_app { queue(administrator, type_name, "{app}") }
+    queue(administrator, "restart", "")
+  }
+
+  queue(administrator, "backup", "")
+  steps = all_steps(tablet)
+  for app in 0..app_count {
+    if types_on("{app}", steps) != for_each_app { panic("an app's steps are out of order") }
+  }
+
+  if types_on("", steps) != ["restart", "backup", "wipe"] { panic("the wipe should go last") }
+  stop(server)
+}
+
+fn types_on(target: Str, steps: [Step]) -> List<Text> {
+  steps.filter(step => step.target == target).map(step => copy step.type_name)
 }
 
 // Queues a full backlog in which each command needs the `count` before it, and returns its ids.
@@ -304,6 +388,8 @@ fn main() {
   try_most_rules(administrator)
   try_every_type(administrator)
   try_costliest_with_needs(administrator)
+  try_costliest_held_back(administrator)
+  try_most_conflicts(administrator)
   try_longest_chains(administrator)
   try_withdrawing_chains(administrator)
 }

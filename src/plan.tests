@@ -131,6 +131,23 @@ test steps_towards_wifi {
   "configure maps, install maps, remove maps, ring, wifi" => [6, 7]
 }
 
+const pinging_types = """
+  \{"connect": \{"replaces": \{"ping": "same_target"}, "cancels": \{"reconnect": "same_target"}},
+   "reconnect": \{"replaces": \{"connect": "any_target"}},
+   "sync": \{"follows": \{"connect": "any_target"}, "replaces": \{"ping": "any_target"}}}
+  """
+
+// The connect stays behind the first ping, and that stays behind the first sync.
+test "if nothing else can go, a command that would be absorbed is an excuse to pass a leader" {
+  backlog = "sync a, ping a, reconnect b, sync a, connect a, ping a"
+  expect plan_for(backlog_of(pinging_types, backlog)).steps == [0]
+}
+
+test "a replacement doesn't wait for a leader that it would undo" {
+  expect plan_for(backlog_of(repeating_types, "configure maps, purge maps, install maps")).steps
+    == [1, 2]
+}
+
 const needy_types = """
   \{"install": \{"replaces": \{"install": "same_target"}},
    "remove": \{"cancels": \{"install": "same_target"}, "replaces": \{"remove": "same_target"}},

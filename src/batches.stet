@@ -79,7 +79,39 @@ pub fn settle(
     prove simplify.is_allowed(entries, planned.fates, at)
   }
 
+  prove every at in 0..planned.fates.size {
+    if planned.fates[at] is :replaced(by) | :canceled(by) | :spent(by) {
+      0 <= by < batch.size and by != at and needs.is_unneeded(state, batch[at].id)
+    }
+  } by {
+    prove simplify.is_allowed(entries, planned.fates, at)
+  }
+
+  prove every at in 0..planned.fates.size {
+    if planned.fates[at] is :spent(_) {
+      not history.cancels_delivered(state, batch[at].content) and every step in planned.steps {
+        step > at or not state.says(batch[at].content, :cancels, batch[step].content)
+      }
+    }
+  } by {
+    prove simplify.is_allowed(entries, planned.fates, at)
+    prove simplify.has_nothing_to_do(entries, planned.fates, at)
+    if planned.fates[at] is :spent(by) { prove simplify.is_allowed(entries, planned.fates, by) }
+    prove cancels_earlier(entries, at)
+  }
+
   carry_out(edit state, batch, planned, now)
+  prove every at in 0..planned.fates.size {
+    match state.commands.row(batch[at].id)?.status {
+      some(:delivered(_)) => needs.are_met(old state, batch[at].content.needs)
+      some(:absorbed(absorption)) => (old state).commands.row(absorption.by) is some(absorber)
+        and needs.are_met(old state, absorber.content.needs)
+      else => true
+    }
+  } by {
+    prove is_as_planned(state, batch, planned, at)
+  }
+
   prove every at in 0..planned.fates.size {
     if state.commands.row(batch[at].id) is some(command)
         and command.status is :absorbed(absorption) {

@@ -7,6 +7,7 @@ part of plan
 fn early_steps(entries: [Entry], plan: Plan, chains: Chains) -> BitSet {
   require plan.fates.size <= entries.size
   proved require plan.lists_some_that_run()
+  claim result.is_empty() == plan.has_excuses(entries, chains)
 
   left = positions_of(List.filled_by(entries.size, at => {
     at >= plan.fates.size or not plan.settles(at)
@@ -14,6 +15,9 @@ fn early_steps(entries: [Entry], plan: Plan, chains: Chains) -> BitSet {
 
   var early = BitSet.new()
   for at in 0..plan.fates.size {
+    invariant early.is_empty()
+      == every done in 0..at { plan.has_excuses_for(entries, chains, done) }
+
     step = places.place_of(plan.fates, at) else continue
     if left.any(leader => chains.must_follow(entries, at, leader)) and plan.steps.has(step) {
       early.add(step)
@@ -40,7 +44,14 @@ fn lasting(entries: [Entry], fates: [Fate]) -> List<Bool> {
 // Leaves out the early steps, and those that wait for them. Returns none if no step can go then.
 fn without_early_steps(entries: [Entry], chains: Chains, plan: Plan, is_wanted: [Bool]) -> Plan? {
   require is_wanted.size == entries.size
-  proved require plan.is_sound(entries) and chains.are_true_of(entries)
+  proved require plan.is_sound(entries) and plan.stalls_for_cause(entries)
+  claim if result is some(shorter) {
+    shorter.fates == plan.fates
+      and not shorter.steps.is_empty()
+      and shorter.is_sound(entries)
+      and shorter.stalls_for_cause(entries)
+      and shorter.has_excuses(entries, chains)
+  }
 
   if plan.steps.is_empty() { return none }
   var held = early_steps(entries, plan, chains)
@@ -90,6 +101,10 @@ fn way_to_a_leader(entries: [Entry], chains: Chains, is_wanted: [Bool]) -> List<
 
 fn later_leaders(entries: [Entry], chains: Chains, at: Int) -> List<Int> {
   require 0 <= at < entries.size
+  claim every other in result { at < other < entries.size }
+  claim every other in at + 1..entries.size {
+    if chains.must_follow(entries, at, other) { result.has(other) }
+  }
 
   positions_of(List.filled_by(entries.size, other => {
     other > at and chains.must_follow(entries, at, other)
@@ -99,6 +114,8 @@ fn later_leaders(entries: [Entry], chains: Chains, at: Int) -> List<Int> {
 // Stops after the last of the entries that are due, or sooner if it has to.
 fn plan_up_to_last(entries: [Entry], is_due: [Bool]) -> Plan? {
   require is_due.size == entries.size
+  claim if result is some(plan) { plan.is_sound(entries) and plan.stalls_for_cause(entries) }
+  claim if result is some(plan) { plan.fates == simplify.fates_of(entries[..plan.fates.size]) }
 
   size = (try is_due.find_last_where(it => it)) + 1
   plan_for_first(entries, size, is_due) else longest_plan(entries, is_due, 0, size)
@@ -108,20 +125,69 @@ fn plan_up_to_last(entries: [Entry], is_due: [Bool]) -> Plan? {
 // itself. Here every entry counts as a link, so no leader leads back to an entry that's been tried.
 fn first_unhindered(entries: [Entry], start: Int) -> Int {
   require 0 <= start < entries.size
+  claim 0 <= result < entries.size and is_unhindered(entries, result)
 
   chains = Chains(entries, List.filled(entries.size, true))
   var first = start
   loop {
+    invariant 0 <= first < entries.size
+
     first = first_in_line(entries, first)
     first = later_leaders(entries, chains, first).first() else return first
   }
 }
 
 fn plan_for_one(entries: [Entry], step: Int) -> Plan {
-  require 0 <= step < entries.size
+  require 0 <= step < entries.size, not entries[step].has_unmet_need()
+  proved require is_unhindered(entries, step)
+  claim result.steps == [step] and result.fates == simplify.fates_of(entries[..result.fates.size])
+  claim result.is_sound(entries) and result.stalls_for_cause(entries)
+  claim result.passes_no_leader(entries)
 
-  is_wanted = List.filled_by(entries.size, at => at == step)
-  plan_for_first(entries, step + 1, is_wanted) else panic("no type follows itself")
+  first = entries[..step + 1]
+  fates = simplify.fates_of(first)
+  steps: List<Int> = [step]
+
+  // It would have to wait for any entry that it absorbed.
+  prove simplify.is_allowed(first, fates, step)
+  prove fates[step] is :runs by {
+    if fates[step] is :spent(by) { prove simplify.is_allowed(first, fates, by) }
+  }
+
+  prove every at in 0..step { places.place_of(fates, at) != step } by {
+    prove simplify.is_allowed(first, fates, at)
+  }
+
+  prove every at in 0..=step { not places.inherits(entries, fates, step, at) }
+  prove are_sound(entries, fates)
+  prove leave_none_behind(entries, fates, steps)
+
+  is_sure = not first.any(it => it.has_unmet_need()) and not leaves_an_absorber(fates, steps)
+  Plan {
+    fates,
+    steps,
+    stalled: if is_sure { [] } else { waiting.stalled_undos(first, fates, steps) },
+  }
+}
+
+// It waits for no earlier entry, and any later one that it follows has to wait for it.
+spec fn is_unhindered(entries: [Entry], at: Int) -> Bool {
+  waits_for_no_earlier(entries, at) and every later in at + 1..entries.size {
+    if entries[at].follows(entries[later]) { ordering.is_behind(entries, later, at) }
+  }
+}
+
+spec fn Plan.has_excuses(self, entries: [Entry], chains: Chains) -> Bool {
+  every at in 0..@fates.size { @has_excuses_for(entries, chains, at) }
+}
+
+// If the entry goes out, the chains have each leader that it leaves queued waiting for it.
+spec fn Plan.has_excuses_for(self, entries: [Entry], chains: Chains, at: Int) -> Bool {
+  every leader in 0..entries.size {
+    if @sends_follower(entries, at, leader) {
+      (leader < @fates.size and @settles(leader)) or chains.hold(leader, at)
+    }
+  }
 }
 
 // The first follows the second, and is handed over or has its place taken by a step.
@@ -132,6 +198,7 @@ spec fn Plan.sends_follower(self, entries: [Entry], at: Int, leader: Int) -> Boo
 }
 
 spec fn Plan.leaves_no_leader(self, entries: [Entry]) -> Bool {
+  opaque
   every at in 0..@fates.size {
     every leader in 0..entries.size {
       if @sends_follower(entries, at, leader) { leader < @fates.size and @settles(leader) }
@@ -142,6 +209,7 @@ spec fn Plan.leaves_no_leader(self, entries: [Entry]) -> Bool {
 // No entry goes out, itself or by its replacement, while one that it must follow stays queued,
 // wherever that is in the batch. The exception is a leader that has to wait for it.
 spec fn Plan.passes_no_leader(self, entries: [Entry]) -> Bool {
+  opaque
   every at in 0..@fates.size {
     every leader in 0..entries.size {
       if @sends_follower(entries, at, leader) {
@@ -154,6 +222,7 @@ spec fn Plan.passes_no_leader(self, entries: [Entry]) -> Bool {
 // Among the steps, what runs in a leader's place comes before what runs in its follower's, with the
 // same exception.
 spec fn Plan.keeps_places(self, entries: [Entry]) -> Bool {
+  opaque
   every at in 0..@fates.size {
     every leader in 0..@fates.size {
       if entries[at].follows(entries[leader]) and not ordering.is_behind(entries, leader, at) {
@@ -164,6 +233,26 @@ spec fn Plan.keeps_places(self, entries: [Entry]) -> Bool {
           }
         }
       }
+    }
+  }
+}
+
+proof fn sound_plans_keep_places(entries: [Entry], plan: Plan) {
+  claim if plan.is_sound(entries) { plan.keeps_places(entries) }
+
+  if plan.is_sound(entries) {
+    prove every at in 0..plan.fates.size {
+      every leader in 0..plan.fates.size {
+        if entries[at].follows(entries[leader])
+            and not ordering.is_behind(entries, leader, at)
+            and places.place_of(plan.fates, at) is some(step)
+            and places.place_of(plan.fates, leader) is some(ahead)
+            and ahead != step {
+          places.goes_after(entries, plan.fates, step, ahead)
+        }
+      }
+    } by {
+      places.goes_after_its_leader(entries, plan.fates, at, leader)
     }
   }
 }

@@ -133,8 +133,20 @@ pub spec fn waits_for(entries: [Entry], at: Int, other: Int) -> Bool {
 // The entry waits for the other, directly or by way of others. So any group that has it, and all
 // that its members wait for, has the other too.
 pub spec fn is_behind(entries: [Entry], at: Int, other: Int) -> Bool {
+  opaque
   every group: List<Int> {
     if group.has(at) and waits_for_no_outsider(entries, group) { group.has(other) }
+  }
+}
+
+pub proof fn is_behind_what_it_waits_for(entries: [Entry], at: Int, other: Int) {
+  require 0 <= at < entries.size, 0 <= other < entries.size
+  claim if waits_for(entries, at, other) { is_behind(entries, at, other) }
+}
+
+pub proof fn is_behind_by_way_of(entries: [Entry], at: Int, link: Int, other: Int) {
+  claim if is_behind(entries, at, link) and is_behind(entries, link, other) {
+    is_behind(entries, at, other)
   }
 }
 

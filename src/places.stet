@@ -23,14 +23,19 @@ pub fn inherited_leaders(entries: [Entry], fates: [Fate]) -> List<BitSet> {
   if not fates.any(fate => fate is :replaced(_)) { return inherited }
 
   for at in 0..fates.size {
+    invariant has_inherited_so_far(entries, fates, inherited, at, 0)
+
     step = place_of(fates, at) else continue
     for leader in 0..fates.size {
+      invariant has_inherited_so_far(entries, fates, inherited, at, leader)
+
       ahead = place_of(fates, leader) else continue
       if (step != at or ahead != leader)
           and ahead != step
           and entries[at].follows(entries[leader])
           and not ordering.has_to_wait(entries, leader, at)
           and not ordering.has_to_wait(entries, leader, step) {
+        prove hands_down(entries, fates, at, leader, step, ahead)
         inherited[step].add(ahead)
       }
     }
@@ -39,18 +44,52 @@ pub fn inherited_leaders(entries: [Entry], fates: [Fate]) -> List<BitSet> {
   inherited
 }
 
-// One of the two replaces another, and the first takes the place of one that must follow the one
-// whose place the second takes. That doesn't hold where the leader itself waits for the follower,
-// or for its replacement.
 pub spec fn inherits(entries: [Entry], fates: [Fate], step: Int, ahead: Int) -> Bool {
-  ahead != step and any at in 0..fates.size {
-    any leader in 0..fates.size {
-      place_of(fates, at) == step
-        and place_of(fates, leader) == ahead
-        and (step != at or ahead != leader)
-        and entries[at].follows(entries[leader])
-        and not ordering.waits_for(entries, leader, at)
-        and not ordering.waits_for(entries, leader, step)
+  opaque
+  any at in 0..fates.size {
+    any leader in 0..fates.size { hands_down(entries, fates, at, leader, step, ahead) }
+  }
+}
+
+// `step` takes the place of one that must follow the leader, `ahead` takes the leader's, and at
+// least one of the two is a replacement. That doesn't hold where the leader itself waits for the
+// follower, or for its replacement.
+pub spec fn hands_down(
+  entries: [Entry],
+  fates: [Fate],
+  at: Int,
+  leader: Int,
+  step: Int,
+  ahead: Int,
+) -> Bool {
+  place_of(fates, at) == step
+    and place_of(fates, leader) == ahead
+    and ahead != step
+    and (step != at or ahead != leader)
+    and entries[at].follows(entries[leader])
+    and not ordering.waits_for(entries, leader, at)
+    and not ordering.waits_for(entries, leader, step)
+}
+
+// It has just what's inherited, and all that's handed down by the pairs before this one.
+spec fn has_inherited_so_far(
+  entries: [Entry],
+  fates: [Fate],
+  inherited: [BitSet],
+  at: Int,
+  leader: Int,
+) -> Bool {
+  inherited.size == fates.size and every step in 0..fates.size {
+    every ahead in 0..fates.size {
+      if inherited[step].has(ahead) {
+        inherits(entries, fates, step, ahead)
+      } else {
+        every done in 0..=at {
+          every seen in 0..(if done < at { fates.size } else { leader }) {
+            not hands_down(entries, fates, done, seen, step, ahead)
+          }
+        }
+      }
     }
   }
 }
@@ -71,5 +110,28 @@ pub spec fn goes_after(entries: [Entry], fates: [Fate], at: Int, other: Int) -> 
 pub spec fn is_in_order(entries: [Entry], fates: [Fate]) -> Bool {
   ordering.is_in_order(entries) and every at in 0..fates.size {
     every later in at..fates.size { not inherits(entries, fates, at, later) }
+  }
+}
+
+// A leader that waits for a replacement also waits, by way of that, for the one that it replaces.
+pub proof fn goes_after_its_leader(entries: [Entry], fates: [Fate], at: Int, leader: Int) {
+  require 0 <= at < fates.size <= entries.size, 0 <= leader < fates.size
+  require simplify.is_allowed(entries, fates, at), simplify.is_allowed(entries, fates, leader)
+  claim if entries[at].follows(entries[leader])
+      and not ordering.is_behind(entries, leader, at)
+      and place_of(fates, at) is some(step)
+      and place_of(fates, leader) is some(ahead)
+      and ahead != step {
+    goes_after(entries, fates, step, ahead)
+  }
+
+  if place_of(fates, at) is some(step) and place_of(fates, leader) is some(ahead) {
+    ordering.is_behind_what_it_waits_for(entries, leader, step)
+    ordering.is_behind_what_it_waits_for(entries, leader, at)
+    ordering.is_behind_what_it_waits_for(entries, step, at)
+    ordering.is_behind_by_way_of(entries, leader, step, at)
+    prove if hands_down(entries, fates, at, leader, step, ahead) {
+      inherits(entries, fates, step, ahead)
+    }
   }
 }

@@ -48,13 +48,10 @@ fn step_for(fates: [Fate], at: Int) -> Int? {
 pub fn plan_for(entries: [Entry]) -> Plan {
   claim result.is_sound(entries)
   claim result.passes_no_leader(entries)
-  claim result.keeps_places(entries)
+  claim result.keeps_places(entries) by { sound_plans_keep_places(entries, result) }
   claim result.fates == simplify.fates_of(entries[..result.fates.size])
   claim not result.steps.is_empty() or result.settles_all(entries)
-  claim if none_wait(entries, result.fates.size) and absorbers_all_go(result.fates, result.steps) {
-    result.stalled.is_empty()
-  }
-
+  claim result.stalls_for_cause(entries)
   claim if places.is_in_order(entries, result.fates) { result.is_oldest_first() }
   claim if places.is_in_order(entries, simplify.fates_of(entries))
       and none_wait(entries, entries.size) {
@@ -92,10 +89,7 @@ fn furthest_plan(entries: [Entry]) -> Plan {
   claim result.is_sound(entries)
   claim result.fates == simplify.fates_of(entries[..result.fates.size])
   claim not result.steps.is_empty() or result.settles_all(entries)
-  claim if none_wait(entries, result.fates.size) and absorbers_all_go(result.fates, result.steps) {
-    result.stalled.is_empty()
-  }
-
+  claim result.stalls_for_cause(entries)
   claim if places.is_in_order(entries, result.fates) { result.is_oldest_first() }
   claim if places.is_in_order(entries, simplify.fates_of(entries))
       and none_wait(entries, entries.size) {
@@ -275,7 +269,21 @@ fn steps_in_order(entries: [Entry], fates: [Fate], is_wanted: [Bool]) -> List<In
 
   inherited = places.inherited_leaders(entries, fates)
   going = steps_to_go(entries, fates, inherited, is_wanted)
-  order = try ordering.run_order(going.map(at => blockers_of(entries, inherited[at], at, going)))
+  blockers = going.map(at => blockers_of(entries, inherited[at], at, going))
+  prove every i in 0..going.size {
+    every j in 0..going.size {
+      blockers[i].has(j) == places.goes_after(entries, fates, going[i], going[j])
+    }
+  }
+
+  prove ordering.are_in_range(blockers)
+  prove if places.is_in_order(entries, fates) { ordering.are_all_earlier(blockers) } by {
+    prove every i in 0..going.size {
+      every j in i..going.size { not blockers[i].has(j) }
+    }
+  }
+
+  order = try ordering.run_order(blockers)
   steps = order.map(next => going[next])
   prove every next in 0..going.size { steps.has(going[next]) } by { prove order.has(next) }
   prove every at: Int { steps.has(at) == going.has(at) }
@@ -349,7 +357,9 @@ fn steps_to_go(
     done += 1
   }
 
-  positions_of(goes)
+  going = positions_of(goes)
+  prove every at: Int { going.has(at) == found.has(at) }
+  going
 }
 
 fn positions_of(marks: [Bool]) -> List<Int> {
@@ -415,6 +425,11 @@ spec fn absorbers_all_go(fates: [Fate], steps: [Int]) -> Bool {
   every fate in fates {
     if fate is :replaced(by) | :canceled(by) and fates.get(by) is some(:runs) { steps.has(by) }
   }
+}
+
+// No undo is kept from vanishing unless a need is unmet, or an absorber stays queued.
+spec fn Plan.stalls_for_cause(self, entries: [Entry]) -> Bool {
+  @stalled.is_empty() or not (none_wait(entries, @fates.size) and absorbers_all_go(@fates, @steps))
 }
 
 spec fn Plan.is_for(self, entries: [Entry], is_wanted: [Bool]) -> Bool {

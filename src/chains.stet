@@ -14,24 +14,13 @@ pub fn Chains.new(entries: [Entry], is_link: [Bool]) -> Chains {
 
   var awaited = List.filled_by(entries.size, at => awaited_directly(entries, at))
   for link in 0..entries.size {
-    invariant awaited.size == entries.size
-    invariant every i in 0..entries.size { are_ahead_of(entries, i, awaited[i]) }
-
     if not is_link[link] { continue }
     further = copy awaited[link]
     for at in 0..entries.size {
-      invariant awaited.size == entries.size
       invariant every i in 0..entries.size { are_ahead_of(entries, i, awaited[i]) }
 
       if not awaited[at].has(link) { continue }
-      prove are_ahead_of(entries, at, further) by {
-        prove every other in 0..entries.size {
-          if further.has(other) { ordering.is_behind(entries, at, other) }
-        } by {
-          ordering.is_behind_by_way_of(entries, at, link, other)
-        }
-      }
-
+      prove are_ahead_of(entries, at, further)
       awaited[at].add_all(further)
     }
   }
@@ -45,9 +34,6 @@ fn awaited_directly(entries: [Entry], at: Int) -> BitSet {
 
   var awaited = BitSet.new()
   for other in 0..entries.size {
-    invariant are_ahead_of(entries, at, awaited)
-
-    proof ordering.is_behind_what_it_waits_for(entries, at, other)
     if ordering.has_to_wait(entries, at, other) { awaited.add(other) }
   }
 

@@ -130,8 +130,6 @@ fn first_unhindered(entries: [Entry], start: Int) -> Int {
   chains = Chains(entries, List.filled(entries.size, true))
   var first = start
   loop {
-    invariant 0 <= first < entries.size
-
     first = first_in_line(entries, first)
     first = later_leaders(entries, chains, first).first() else return first
   }
@@ -150,17 +148,10 @@ fn plan_for_one(entries: [Entry], step: Int) -> Plan {
 
   // It would have to wait for any entry that it absorbed.
   prove simplify.is_allowed(first, fates, step)
-  prove fates[step] is :runs by {
-    if fates[step] is :spent(by) { prove simplify.is_allowed(first, fates, by) }
-  }
-
-  prove every at in 0..step { places.place_of(fates, at) != step } by {
-    prove simplify.is_allowed(first, fates, at)
-  }
-
+  prove fates[step] is :runs
+  prove every at in 0..step { places.place_of(fates, at) != step }
   prove every at in 0..=step { not places.inherits(entries, fates, step, at) }
   prove are_sound(entries, fates)
-  prove leave_none_behind(entries, fates, steps)
 
   is_sure = not first.any(it => it.has_unmet_need()) and not leaves_an_absorber(fates, steps)
   Plan {

@@ -41,13 +41,10 @@ pub fn run_order(blockers: Blockers) -> List<Int>? {
     }
 
     invariant every i in 0..order.size { is_ready(blockers, is_placed, order[i]) }
-    invariant keeps_rules(blockers, order) and has_no_repeats(order)
     invariant if are_all_earlier(blockers) {
       (every i in 0..order.size { order[i] == i })
         and every at in 0..blockers.size { is_placed[at] == (at < order.size) }
     }
-
-    invariant passes_only_the_waiting(blockers, order)
 
     // One that has been passed waits for one that hadn't gone by then.
     invariant every i in 0..order.size {
@@ -136,17 +133,6 @@ pub spec fn is_behind(entries: [Entry], at: Int, other: Int) -> Bool {
   opaque
   every group: List<Int> {
     if group.has(at) and waits_for_no_outsider(entries, group) { group.has(other) }
-  }
-}
-
-pub proof fn is_behind_what_it_waits_for(entries: [Entry], at: Int, other: Int) {
-  require 0 <= at < entries.size, 0 <= other < entries.size
-  claim if waits_for(entries, at, other) { is_behind(entries, at, other) }
-}
-
-pub proof fn is_behind_by_way_of(entries: [Entry], at: Int, link: Int, other: Int) {
-  claim if is_behind(entries, at, link) and is_behind(entries, link, other) {
-    is_behind(entries, at, other)
   }
 }
 

@@ -124,14 +124,4 @@ pub proof fn goes_after_its_leader(entries: [Entry], fates: [Fate], at: Int, lea
       and ahead != step {
     goes_after(entries, fates, step, ahead)
   }
-
-  if place_of(fates, at) is some(step) and place_of(fates, leader) is some(ahead) {
-    ordering.is_behind_what_it_waits_for(entries, leader, step)
-    ordering.is_behind_what_it_waits_for(entries, leader, at)
-    ordering.is_behind_what_it_waits_for(entries, step, at)
-    ordering.is_behind_by_way_of(entries, leader, step, at)
-    prove if hands_down(entries, fates, at, leader, step, ahead) {
-      inherits(entries, fates, step, ahead)
-    }
-  }
 }

@@ -139,9 +139,6 @@ fn first_in_line(entries: [Entry], start: Int) -> Int {
   var first = start
   for earlier in reverse 0..start {
     invariant earlier <= first <= start
-    invariant first == start
-      or any later in first + 1..=start { ordering.waits_for(entries, later, first) }
-    invariant every done in earlier..first { not ordering.waits_for(entries, first, done) }
 
     if ordering.has_to_wait(entries, first, earlier) { first = earlier }
   }

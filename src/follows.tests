@@ -93,6 +93,17 @@ test "a wipe doesn't wait for a backup that waits for it, or that no rule names"
   expect_steps(backlog, steps)
 }
 
+test "two backups keep their order, even if only the first has to wait for the wipe" {
+  expect_steps("wipe, backup needs 0, backup", "wipe | backup, backup")
+}
+
+test "a removal that vanishes doesn't keep an install behind its configure" {
+  expect_steps(
+    "configure maps, install maps, remove maps, install maps",
+    "install maps, configure maps",
+  )
+}
+
 test "a configure still runs if its install vanishes" {
   expect_steps("configure maps, install maps, remove maps", "configure maps")
 }

@@ -1,10 +1,7 @@
 # Notes
 
 ## Open questions
-- **Can a command be withdrawn once it's `delivered`, but not yet reported?** It can't, and the
-  answer is 409 `too_late`. The ticket asks to withdraw "a command that hasn't finished", but rule 2
-  and SPEC.md say that a delivered one is never rewritten. The device may be running it already, so
-  `withdrawn` couldn't promise that it will never run.
+None.
 
 ## Rules that must always hold
 1. My command is never combined with one on the other side of a barrier, or moved across a barrier.
@@ -29,6 +26,10 @@
 13. A command that a queued one needs is never absorbed, and one with an unmet need absorbs nothing.
 14. Once my command shows `withdrawn`, no check-in hands it over, and it absorbs nothing.
 15. Only I or an administrator can withdraw my command.
+16. Between barriers, my command never runs ahead of a queued one that it follows, unless that one
+    has to wait for mine. Replacing either doesn't lose that order.
+17. Waiting for a command that mine follows never leaves a device stuck, or gets its check-in
+    refused.
 
 ## Other rules
 - A check-in shortens only the commands before the next barrier. The rest stay `queued` until their
@@ -50,7 +51,10 @@
   order. A command that must follow installs stays behind an earlier upgrade.
 - A stand-in also takes on the rules of the types that it stands in for, to keep a command or its
   place. A purge that replaces removals undoes an install, and keeps its order with one. But a
-  command is absorbed, or waits for a later one, only where a rule names the two types.
+  command is absorbed only where a rule names the two types. It waits for a later one only where a
+  rule names those two, or the commands that they replace.
+- A replacement doesn't wait for a command that it undoes. So "configure, purge, install", where the
+  purge replaces the configure and cancels installs, gives "purge, install".
 - If two types cancel each other, as a lock and an unlock may, the later command never vanishes with
   the one that it cancels. The service can't know which way the device started out. The same goes
   for their stand-ins.
@@ -62,13 +66,19 @@
 - When a command is held back by `follows`, later ones that it replaces or cancels, or that replace
   or cancel it, stay behind it. If no order can do both, the check-in stops short of a command that
   causes the conflict. That one and all later ones stay `queued` for the next handover.
+- A step that follows a command beyond the stop stays `queued` too, with those that wait for it,
+  and the rest go out. If that leaves none, the check-in goes on past them, as far as the last
+  command that one of them follows. It hands over just those that aren't held back.
+- A command that's going to be absorbed is no excuse for a follower to go first, unless nothing else
+  can go. In "configure, install, remove, install", the first install and the removal vanish, so
+  the removal doesn't keep the last install behind the configure.
 - A command that stays `queued` for a later absorber keeps those that it would absorb `queued` too.
   While they wait, they can expire, and they run after all if their absorber is gone by then.
 - A check-in that stops short always hands over a step. If nothing else can go, a command that a
   later one would absorb goes ahead by itself, for a step of a later handover.
-- Such a command also goes out for the sake of one that it absorbs. Where a sync follows locks, and
-  the check-in stops before the last of "lock, unlock, sync, lock", the unlock is handed over.
-  Otherwise the first lock would stay queued with it, and might run after the sync (rule 6).
+- Such a command also goes out for the sake of one that it absorbs. Where a sync follows locks, a
+  seal cancels unlocks, and the check-in stops before the last of "lock, unlock, sync, seal", the
+  unlock is handed over. Otherwise the lock would stay queued with it, and might run after the sync.
 - A check-in or a withdrawal may take five seconds of CPU time, while other writers wait.
 - A command that follows a type with the `same_target` also keeps its order with other types that
   replace or cancel that one. So in "install, configure, remove, install", the configure runs before
@@ -85,13 +95,11 @@
   counts as their sender, and so may withdraw them.
 - A removal runs if the device was ever handed an install of that app, or still will be. The service
   knows nothing of what a device had before it was enrolled.
-- `follows` is an order among the commands that are handed over together. A command still runs if
-  the one that it follows failed, expired, was skipped or withdrawn, or was never queued. It waits
-  for a later one only if that one runs: where a sync follows vpn_on, "sync, vpn_on, vpn_off" is
-  just the sync.
+- A command doesn't wait for one that vanishes in the same check-in. Where a sync follows vpn_on,
+  "sync, vpn_on, vpn_off" is just the sync.
 - Where a removal follows a backup, and a backup follows installs, "remove, backup, install" gives
-  "backup, remove" and, once that's reported, "install". The backup misses that install, and so does
-  any other command in the first part that follows installs.
+  "backup, remove" and, once that's reported, "install". The backup misses that install, which has
+  to wait for it by way of the removal.
 - If an absorber fails, or expires on the device, the commands that it absorbed stay absorbed, and
   their work isn't done. Rule 5 counts them as having failed or expired too.
 - A barrier that fails, expires, or is skipped or withdrawn still counts. The commands behind it

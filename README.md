@@ -63,6 +63,9 @@ Callers send a bearer token. An administrator may do all that staff may. A list 
 or alphabetically first, and takes `limit` and, from the last page's `next`, `from`. A write that's
 retried with the same `Idempotency-Key` header is done once.
 
+Lists have a limit: **one whose `from` isn't one of its own `next` values starts again at its first
+page,** and gives no error.
+
 | Route | Caller | What it does |
 |-|-|-|
 | `PUT /command-types/:name` | administrator | Defines or redefines a type |
@@ -91,7 +94,7 @@ Every field is optional. A rule maps the names of types to `same_target` or `any
 |-|-|
 | `replaces` | This command makes an earlier one of those pointless, and runs in its place |
 | `cancels` | This command undoes all earlier ones of those. If that leaves it nothing to undo, it doesn't run either, unless the two types cancel each other |
-| `follows` | This command runs after those that it's handed over with, even if it was queued first |
+| `follows` | This command runs after any of those that are queued with no barrier in between, even if it was queued first |
 | `barrier` | Nothing is combined or reordered across this command, and it's handed over alone |
 | `needs_target` | A command with no target is refused |
 
@@ -99,14 +102,39 @@ A step absorbs a command only if it expires no sooner than that command, and no 
 latest. Otherwise both are handed over. But an undo that vanishes takes what it cancels with it,
 whatever their expiries.
 
-The rules have two limits that may surprise you:
+The rules have four limits that may surprise you:
 - **A command that's held back can be passed by the undo of one that it follows** for `any_target`.
   Where `sync` follows `vpn_on` and `backup`, "vpn_on, sync, vpn_off, backup" runs the sync last,
   with the VPN off. To avoid that, say that `vpn_off` follows `sync`. The same goes for a sync that
-  stays queued for the sake of a need, or of an absorber that's then withdrawn.
+  stays queued for the sake of its backup or a need, or of an absorber that's then withdrawn.
 - **A type that cancels another can vanish although it has work of its own.** If `upgrade` cancels
   `download`, "download, upgrade" can vanish, and nothing is upgraded. So can the removal of an app
   that the device had before it was enrolled. To avoid that, say `replaces` and not `cancels`.
+- **`follows` doesn't extend to a type that could replace the one that it names.** Where `wipe`
+  follows `backup` and `full_backup` replaces `backup`, "wipe, full_backup" runs the wipe first,
+  since nothing is replaced and no rule names the two. To avoid that, name both kinds of backup.
+- **Two commands of one type and target keep their order, even at the cost of `follows`.** In "wipe,
+  backup, backup", where the first backup needs the wipe, both backups run after the wipe.
+
+### Following
+
+`follows` holds across handovers. Where `wipe` follows `backup`, a wipe is never handed over ahead
+of a queued backup with no barrier between them. It stays `queued` until the backup goes out, and
+later commands may pass it. It still runs if the backup fails, expires, vanishes, or is skipped or
+withdrawn. In these examples a bar separates handovers.
+
+- **The one exception** is a backup that has itself to wait for the wipe, directly or by way of
+  other queued commands, through needs, `follows` or an order that two commands must keep. So "wipe,
+  upload (needs the wipe), backup (needs the upload)" gives "wipe | upload | backup".
+- **A replacement takes the place in the order of the command that it replaces.** So "wipe, backup,
+  full_backup" gives "full_backup, wipe", and "wipe, secure_wipe, backup" gives "backup,
+  secure_wipe". If it can't, as when it has to wait for the follower, the replaced command runs
+  after all. So "wipe, backup, full_backup (needs the wipe)" gives "backup, wipe | full_backup", and
+  "configure, install, upgrade" gives "install, configure | upgrade".
+- **If it isn't yet known whether a command will run, its follower waits to see.** So "configure,
+  install, upload, remove (needs the upload)" starts with just the upload. If that fails, the
+  install and the configure come next. The command goes out first only where waiting would get no
+  further, as when the upload needs the configure. That gives "install | configure | upload".
 
 ### Needs
 
@@ -154,7 +182,8 @@ its `expires_at`, and report a step that wipes its memory before it starts it.
 A check-in hands over the commands up to the next barrier. It stops sooner at a step with an unmet
 need, or if `follows` would change the outcome, as by putting an old removal after a newer install
 (see NOTES.md). A command that one beyond that point would absorb then stays `queued` until its
-absorber's turn, unless a step relies on it or has to keep its order with it.
+absorber's turn, unless a step relies on it or has to keep its order with it. So does a command that
+follows one beyond that point, as Following says.
 
 A command's `status` is `queued`, `delivered`, `ran`, `failed`, `expired`, `absorbed`, `skipped` or
 `withdrawn`. An absorbed one has `absorbed_by`, and `absorbed_because`: `replaced`, `canceled` or
@@ -185,8 +214,7 @@ trust:
 - An undo doesn't vanish if a command that it cancels was delivered before, or is queued before it
   and delivered now.
 - Within one handover, no step comes before one that its stored definition says it follows. If one
-  replaces or cancels another, the two keep the order that they were queued in. **A step can still
-  go out before a later command that it follows,** if the check-in stops between the two.
+  replaces or cancels another, the two keep the order that they were queued in.
 - A command isn't first handed over once its time is up, and a queued one doesn't expire early.
 - No change adds a type beyond the 250th.
 - A command is handed over, or absorbs another, only once every command that it needs has run.
@@ -211,13 +239,20 @@ except for queued ones that are skipped or expire.
 - A report on another device's command gets the same refusal as one on a command that doesn't exist.
 
 **Proved of the functions that shorten and order a backlog.** They take the commands up to the next
-barrier, and may stop sooner. They're proved not to stop sooner if no need is unmet and no command
-must follow a later one. Otherwise, **where they stop is only tested,** and these rules cover just
-the commands before that point, as if the rest weren't queued.
+barrier. Here a command *overrides* one that it replaces or cancels, and *survives* if it isn't
+absorbed. It *relies on* the earlier ones that it must follow. Two commands *clash* if one overrides
+the other. The definitions can imply that others rely on or clash with each other too (see
+NOTES.md). A command *waits for* those that it must follow, and for earlier ones that it needs or
+clashes with.
+- No command is handed over, or replaced by a step, while one that it must follow stays queued,
+  unless that one waits for it, directly or by way of others.
+- With the same exception, if either of the two is replaced in a handover, what runs in their places
+  keeps their order.
 
-Here a command *overrides* one that it replaces or cancels, and *survives* if it isn't absorbed. It
-*relies on* the earlier ones that it must follow. Two commands *clash* if one overrides the other.
-The definitions can imply that others rely on or clash with each other too (see NOTES.md).
+The functions may stop short of the barrier. They're proved not to if no need is unmet and no
+command must follow a later one, even by taking a replaced one's place. Otherwise, **where they stop
+is only tested,** and these rules cover just the commands before that point, as if the rest weren't
+queued.
 - A command is absorbed by the nearest later one that overrides it, expires no sooner and isn't
   replaced or canceled itself, or else by a nearer undo that vanishes. If its absorber stays queued,
   so does it.
@@ -230,17 +265,20 @@ The definitions can imply that others rely on or clash with each other too (see 
   that was delivered before.
 - Such an undo does vanish, if no need is unmet and no absorber stays queued. So an install and its
   removal then both vanish, whatever their expiries, if nothing else bears on them.
+- No step leaves an earlier command queued that it must follow or clashes with.
+- Within one handover, a step is passed by a later one only while it waits for another, or has to go
+  after one on account of a replacement. So if no command must follow a later one, in either way,
+  the steps keep the order that they were queued in.
+- Steps are found to have no order only if some have to go after each other.
+
+These two are proved only where the first steps that are found leave no command queued that one of
+them, or a command that it replaces, must follow. Otherwise **which steps go is only tested.**
 - If no need is unmet, each survivor is handed over exactly once, unless a command beyond the stop
   would absorb it.
-- A command that one beyond the stop would absorb is handed over only if another step has to wait
-  for it, or for an earlier command that it absorbs. The exception is one that's sent ahead to get
-  the backlog moving: it's older than every survivor and waits for no earlier command, and the
+- A command that one beyond the stop would absorb is handed over only if another step has to go
+  after it, or after an earlier command that it absorbs. The exception is one that's sent ahead to
+  get the backlog moving: it's older than every survivor and waits for no earlier command, and the
   oldest survivor or a command before that waits for it.
-- No step leaves an earlier command queued that it must follow or clashes with.
-- Within one handover, a step is passed by a later one only while it waits for one that it must
-  follow, or for an earlier one that it clashes with. So if no command must follow a later one, the
-  steps keep the order that they were queued in.
-- Steps are found to have no order only if some wait for each other.
 
 **Checked on every change,** which is refused if it fails: only a command's own device takes it or
 reports on it.
@@ -249,9 +287,13 @@ reports on it.
 - That a shortened backlog leaves a device as the whole one would have. A model tablet has installs,
   configures, removals that may wipe settings, locks, a stand-in for each of those, chains of
   `follows`, needs, withdrawals, and steps that fail or expire. It lets a configure find an app that
-  it would have missed, where the rules ask for that. The two limits under Command types are cases
-  where they differ.
-- That a check-in with needs always finds a step and returns, so that no device is stuck.
+  it would have missed, where the rules ask for that. The first two limits under Command types are
+  cases where they differ.
+- That a command runs after one that it follows from the first check-in to the last, as the stored
+  commands show it. A model tries that with replacements, conflicts, needs, failures and
+  withdrawals.
+- That a check-in always finds a step and returns, where commands have needs or wait for those that
+  they follow, so that no device is stuck.
 - That a handover ends just before the first step with an unmet need, that `follows` gives way just
   to needs, and which other undos stay queued in case a command is skipped or withdrawn.
 - That an undo still vanishes with a command that outlasts it, where others bear on the two.
@@ -259,7 +301,8 @@ reports on it.
   which commands are relied on, which undos are kept and which steps clash beyond those that a rule
   names.
 - That a check-in doesn't find other work for an undo that has none.
-- When a command is sent ahead.
+- When a command is sent ahead, when a replaced one runs after all, and when a follower waits to
+  see.
 - That a command expires on time while its device is away, so that those that need it are skipped.
 - That a check-in or a withdrawal fits its CPU time. test/largest.stet tries the costliest kinds
   that we know of.

@@ -58,7 +58,7 @@ pub fn plan_for(entries: [Entry]) -> Plan {
     result.settles_all(entries)
   }
 
-  // Nothing is held back without cause.
+  // A plan that leaves no leader queued isn't changed.
   claim if furthest_plan(entries).leaves_no_leader(entries) { result == furthest_plan(entries) }
 
   // Working out the chains is slow, and most plans need no excuse.

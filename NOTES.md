@@ -1,35 +1,31 @@
 # Notes
 
-## Open questions
-None.
-
 ## Rules that must always hold
-1. My command is never combined with one on the other side of a barrier, or moved across a barrier.
-2. Once my command has been delivered, it's never rewritten, absorbed or expired behind the device's
-   back. Only the device's report settles it.
-3. My command is never lost. It has exactly one status, and a final status never changes.
-4. If my command was absorbed, it names the one that absorbed it, and an administrator's rule
-   allowed that.
-5. A shorter backlog leaves the device as the whole one would have: an undo is never dropped while
-   there's something left for it to undo.
-6. Steps come in the order that the administrators asked for, except that a command comes after
-   those that it needs. None is first handed over after its expiry.
-7. A device gets, and reports on, only its own commands. Only administrators define types.
-8. My command is never absorbed by a step that can expire on the device while mine would still have
-   been good.
-9. Within the limits in README.md, no catalog and backlog get a device's check-in refused.
-10. My command is never handed over unless every command that it needs has run.
-11. My command is skipped only if one that it needs failed, expired, or was skipped or withdrawn,
-    and it never stays queued after that.
-12. Needs never leave a device stuck: with every step reported, a check-in hands over another or
-    leaves nothing queued.
-13. A command that a queued one needs is never absorbed, and one with an unmet need absorbs nothing.
-14. Once my command shows `withdrawn`, no check-in hands it over, and it absorbs nothing.
-15. Only I or an administrator can withdraw my command.
-16. Between barriers, my command never runs ahead of a queued one that it follows, unless that one
-    has to wait for mine. Replacing either doesn't lose that order.
-17. Waiting for a command that mine follows never leaves a device stuck, or gets its check-in
-    refused.
+1. **Barriers.** My command is never combined with one on the other side of a barrier, or moved
+   across a barrier.
+2. **Statuses.** My command is never lost. It has exactly one status, and a final status never
+   changes. Once it's delivered, it's never rewritten, absorbed or expired behind the device's back,
+   and only the device's report settles it.
+3. **Expiry.** My command is never first handed over after its expiry.
+4. **Absorbing.** If my command was absorbed, it names the one that absorbed it, and an
+   administrator's rule allowed that. It's never absorbed by a step that can expire on the device
+   while mine would still have been good.
+5. **The same outcome.** A shorter backlog leaves the device as the whole one would have, so an undo
+   is never dropped while there's something left for it to undo. Here a skipped or withdrawn command
+   counts as one that didn't run, and an absorbed one fails or expires with its absorber.
+6. **Order.** Steps come in the order that the administrators asked for, except that a command comes
+   after those that it needs. Between barriers, my command never runs ahead of a queued one that it
+   follows, unless that one has to wait for mine. Replacing either doesn't lose that order.
+7. **Needs.** My command is never handed over, and absorbs nothing, until every command that it
+   needs has run. None of those is absorbed while mine is queued. Mine is skipped only if one of
+   them failed, expired, or was skipped or withdrawn, and it never stays queued after that.
+8. **Withdrawing.** Only I or an administrator can withdraw my command. Once it shows `withdrawn`,
+   no check-in hands it over, and it absorbs nothing.
+9. **Access.** A device gets, and reports on, only its own commands. Only administrators define
+   types.
+10. **No device is stuck.** Within the limits in README.md, no catalog and backlog get a check-in
+    refused. With every step reported, a check-in hands over another or leaves nothing queued,
+    whatever the commands need or follow.
 
 ## Other rules
 - A check-in shortens only the commands before the next barrier. The rest stay `queued` until their
@@ -101,7 +97,7 @@ None.
   "backup, remove" and, once that's reported, "install". The backup misses that install, which has
   to wait for it by way of the removal.
 - If an absorber fails, or expires on the device, the commands that it absorbed stay absorbed, and
-  their work isn't done. Rule 5 counts them as having failed or expired too.
+  their work isn't done.
 - A barrier that fails, expires, or is skipped or withdrawn still counts. The commands behind it
   that don't need it are still delivered, even to a device that a reset failed to wipe.
 - All support staff and administrators see every command, with its payload.
@@ -126,4 +122,3 @@ None.
 - A queued command whose time is up counts as expired when it's named as a need, or someone tries to
   withdraw it. A delivered one doesn't until its device says so. If needs are wrong in both ways,
   422 comes before 409.
-- Rule 5 counts a skipped or withdrawn command as one that didn't run.

@@ -1,8 +1,8 @@
 import json { Json }
-import server/scenarios { TestClient, kill, move_clock, start, wait }
+import server/scenarios { kill, move_clock, start, wait }
 import ./scenes {
-  absorber_of, add_device, define_type, administrator, report, run_steps, send, send_until, set_up,
-  status_of, steps_in, with_server,
+  absorber_of, add_device, define_type, administrator, report, now, run_backlog, run_steps, send,
+  send_all, send_until, set_up, status_of, steps_in, with_server,
 }
 
 with scenarios
@@ -41,15 +41,15 @@ test "steps are sent again, and nothing new is, until the device has reported on
 test "a barrier is handed over alone, between the commands on either side" {
   with_server(() => {
     (ann, tablet) = set_up()
-    for command in ["restart", "reset", "reset", "restart"] { _ = send(ann, command) }
-    expect run_steps(tablet) == "restart | reset | reset | restart"
+    expect run_backlog(ann, tablet, "restart, reset, reset, restart")
+      == "restart | reset | reset | restart"
   })
 }
 
 test "nothing passes a barrier, or a step before one, until the device has reported on it" {
   with_server(() => {
     (ann, tablet) = set_up()
-    ids = ["install maps", "install mail", "reset", "restart"].map(command => send(ann, command))
+    ids = send_all(ann, "install maps, install mail, reset, restart")
     _ = tablet.post("/check-in", `{}`)
     expect steps_in(report(tablet, ids[1], "ran")) == ["install maps"]
     expect steps_in(report(tablet, ids[0], "failed")) == ["reset"]
@@ -168,9 +168,9 @@ test "five restarts become one, which the others name" {
 test "nothing is combined across a barrier, even one that has expired" {
   with_server(() => {
     (ann, tablet) = set_up()
-    for _ in 0..2 { _ = send(ann, "restart") }
+    _ = send_all(ann, "restart, restart")
     _ = send(ann, "reset", 1m)
-    for _ in 0..2 { _ = send(ann, "restart") }
+    _ = send_all(ann, "restart, restart")
     move_clock(1m)
     expect run_steps(tablet) == "restart | restart"
   })
@@ -208,9 +208,7 @@ test "a removal still runs if the device was ever handed the app" {
     (ann, tablet) = set_up()
     first = send(ann, "install maps")
     _ = tablet.post("/check-in", `{}`)
-    for command in ["install maps", "install mail", "remove maps", "remove mail"] {
-      _ = send(ann, command)
-    }
+    _ = send_all(ann, "install maps, install mail, remove maps, remove mail")
 
     expect steps_in(report(tablet, first, each("ran", "failed"))) == ["remove maps"]
   })
@@ -220,14 +218,10 @@ test "so it does after an upgrade that ran in an install's place" {
   with_server(() => {
     (ann, tablet) = set_up()
     define_type("upgrade", `{"replaces":{"install":"same_target"}}`)
-    for command in ["install maps", "upgrade maps"] { _ = send(ann, command) }
-    expect run_steps(tablet) == "upgrade maps"
+    expect run_backlog(ann, tablet, "install maps, upgrade maps") == "upgrade maps"
 
-    for command in ["install maps", "install mail", "remove maps", "remove mail"] {
-      _ = send(ann, command)
-    }
-
-    expect run_steps(tablet) == "remove maps"
+    expect run_backlog(ann, tablet, "install maps, install mail, remove maps, remove mail")
+      == "remove maps"
   })
 }
 
@@ -235,14 +229,10 @@ test "so does a command that cancels the installs of any app" {
   with_server(() => {
     (ann, tablet) = set_up()
     define_type("remove_all", `{"cancels":{"install":"any_target"}}`)
-    for command in ["install maps", "remove_all", "reset", "install mail"] {
-      _ = send(ann, command)
-    }
+    expect run_backlog(ann, tablet, "install maps, remove_all, reset, install mail")
+      == "reset | install mail"
 
-    expect run_steps(tablet) == "reset | install mail"
-
-    for command in ["install maps", "remove_all"] { _ = send(ann, command) }
-    expect run_steps(tablet) == "remove_all"
+    expect run_backlog(ann, tablet, "install maps, remove_all") == "remove_all"
   })
 }
 
@@ -272,7 +262,7 @@ test "a command is moved behind those that it must follow, but not across a barr
   with_server(() => {
     (ann, tablet) = set_up()
     define_type("restart", `{"follows":{"install":"any_target"}}`)
-    for command in ["restart", "install maps", "reset", "install mail"] { _ = send(ann, command) }
+    _ = send_all(ann, "restart, install maps, reset, install mail")
     expect steps_in(tablet.post("/check-in", `{}`)) == ["install maps", "restart"]
 
     // New rules don't touch what has been delivered.
@@ -286,8 +276,8 @@ test "where `follows` would put an old removal after a newer install, the instal
     (ann, tablet) = set_up()
     define_type("backup", `{"follows":{"install":"any_target"}}`)
     define_type("remove", `{"cancels":{"install":"same_target"},"follows":{"backup":"any_target"}}`)
-    for command in ["remove maps", "backup", "install maps", "restart"] { _ = send(ann, command) }
-    expect run_steps(tablet) == "backup, remove maps | install maps, restart"
+    expect run_backlog(ann, tablet, "remove maps, backup, install maps, restart")
+      == "backup, remove maps | install maps, restart"
   })
 }
 
@@ -295,17 +285,9 @@ test "a configure isn't carried past a removal, to the install after it" {
   with_server(() => {
     (ann, tablet) = set_up()
     define_type("configure", `{"follows":{"install":"same_target"}}`)
-    for command in ["install maps", "configure maps", "remove maps", "install maps"] {
-      _ = send(ann, command)
-    }
-
-    expect run_steps(tablet) == "install maps, configure maps, remove maps | install maps"
+    expect run_backlog(ann, tablet, "install maps, configure maps, remove maps, install maps")
+      == "install maps, configure maps, remove maps | install maps"
   })
-}
-
-fn run_backlog(sender: TestClient, tablet: TestClient, backlog: Str) -> Text {
-  for command in backlog.split(',') { _ = send(sender, command.trim()) }
-  run_steps(tablet)
 }
 
 test "an upgrade stays for a configure that needs its app, as an install would" {
@@ -321,7 +303,7 @@ test "an upgrade stays for a configure that needs its app, as an install would" 
 test "a purge that replaces removals undoes an install, and keeps its order with one" {
   with_server(() => {
     (ann, tablet) = set_up()
-    for plain in ["backup", "configure"] { define_type(plain, `{}`) }
+    define_type("configure", `{}`)
     define_type(
       "purge",
       `{"replaces":{"remove":"same_target"},"cancels":{"configure":"same_target"},`
@@ -388,9 +370,9 @@ test "nor to an unlock that expires" {
 test "a step absorbs the commands that expire no later than it does" {
   with_server(() => {
     (ann, tablet) = set_up()
-    now = Moment.from_ms(scenarios.checkpoint().at)
+    (sooner, later) = (now() + 1h, now() + 2h)
     expiries: [Moment?; 3] =
-      each([some(now + 1h), some(now + 2h), some(now + 2h)], [none, some(now + 2h), none])
+      each([some(sooner), some(later), some(later)], [none, some(later), none])
 
     ids = expiries.map(expires_at => send_until(ann, "restart", expires_at))
     expect run_steps(tablet) == "restart" and status_of(ids[2]) == "ran"
@@ -417,7 +399,7 @@ test "a tablet restarts once, however often the check-in has to stop short" {
     (ann, tablet) = set_up()
     define_type("configure", `{"follows":{"install":"same_target"}}`)
     restarts = ["a", "b", "c", "d", "e"].map(app => {
-      for action in ["configure", "remove", "install"] { _ = send(ann, "{action} {app}") }
+      _ = send_all(ann, "configure {app}, remove {app}, install {app}")
       send(ann, "restart")
     })
 
@@ -456,7 +438,7 @@ test "an install and its removal vanish, though the check-in stops between them"
 test "a held-back sync is passed by vpn_off, unless that follows it" {
   with_server(() => {
     (ann, tablet) = set_up()
-    for plain in ["vpn_on", "backup"] { define_type(plain, `{}`) }
+    define_type("vpn_on", `{}`)
     define_type("sync", `{"follows":{"vpn_on":"any_target","backup":"any_target"}}`)
     (follows, steps) = each(
       (`{}`, "vpn_on, vpn_off, backup, sync"),

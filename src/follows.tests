@@ -1,14 +1,14 @@
 // A command runs after one that it follows, even if the two aren't handed over together.
 import server/scenarios { TestClient }
 import ./scenes {
-  define_type, report, run_steps, send_all, set_up, status_of, steps_in, with_server, withdraw,
+  define_type, report, run_backlog, send_all, set_up, status_of, steps_in, with_server, withdraw,
 }
 
 with scenarios
 
 fn set_up_wipes() -> (TestClient, TestClient) {
   clients = set_up()
-  for plain in ["install", "upload", "backup", "lock"] { define_type(plain, `{}`) }
+  for plain in ["install", "lock"] { define_type(plain, `{}`) }
   define_type("configure", `{"follows":{"install":"same_target"}}`)
   define_type("upgrade", `{"replaces":{"install":"same_target"}}`)
   define_type("reconfigure", `{"replaces":{"configure":"same_target"}}`)
@@ -20,30 +20,28 @@ fn set_up_wipes() -> (TestClient, TestClient) {
   clients
 }
 
-fn expect_steps(backlog: Str, steps: Str) {
+test "a need among other commands doesn't send a wipe before its backup" {
   with_server(() => {
     (ann, tablet) = set_up_wipes()
-    _ = send_all(ann, backlog)
-    expect run_steps(tablet) == steps
+    backlog = "wipe, upload, install maps needs 1, remove maps, install maps, backup"
+    expect run_backlog(ann, tablet, backlog) == "upload | install maps, backup, wipe"
   })
 }
 
-test "a need among other commands doesn't send a wipe before its backup" {
-  expect_steps(
-    "wipe, upload, install maps needs 1, remove maps, install maps, backup",
-    "upload | install maps, backup, wipe",
-  )
-}
-
 test "nor does a need on one of two locks" {
-  expect_steps("wipe, lock, lock, unlock needs 2, backup", "lock, lock | unlock, backup, wipe")
+  with_server(() => {
+    (ann, tablet) = set_up_wipes()
+    expect run_backlog(ann, tablet, "wipe, lock, lock, unlock needs 2, backup")
+      == "lock, lock | unlock, backup, wipe"
+  })
 }
 
 test "nor does a conflict over an app" {
-  expect_steps(
-    "wipe, configure maps, remove maps, install maps, backup",
-    "configure maps, remove maps | install maps, backup, wipe",
-  )
+  with_server(() => {
+    (ann, tablet) = set_up_wipes()
+    expect run_backlog(ann, tablet, "wipe, configure maps, remove maps, install maps, backup")
+      == "configure maps, remove maps | install maps, backup, wipe"
+  })
 }
 
 test "a configure waits to see whether its install is removed" {
@@ -84,28 +82,38 @@ test "a wipe runs after its backup, if the full backup that was to replace that 
 }
 
 test "a wipe doesn't wait for a backup that waits for it, or that no rule names" {
-  (backlog, steps) = each(
-    ("wipe, upload needs 0, backup needs 1", "wipe | upload | backup"),
-    ("wipe, upload needs 0, upload, backup needs 2", "wipe | upload, upload | backup"),
-    ("wipe, full_backup", "wipe, full_backup"),
-  )
+  with_server(() => {
+    (ann, tablet) = set_up_wipes()
+    (backlog, steps) = each(
+      ("wipe, upload needs 0, backup needs 1", "wipe | upload | backup"),
+      ("wipe, upload needs 0, upload, backup needs 2", "wipe | upload, upload | backup"),
+      ("wipe, full_backup", "wipe, full_backup"),
+    )
 
-  expect_steps(backlog, steps)
+    expect run_backlog(ann, tablet, backlog) == steps
+  })
 }
 
 test "two backups keep their order, even if only the first has to wait for the wipe" {
-  expect_steps("wipe, backup needs 0, backup", "wipe | backup, backup")
+  with_server(() => {
+    (ann, tablet) = set_up_wipes()
+    expect run_backlog(ann, tablet, "wipe, backup needs 0, backup") == "wipe | backup, backup"
+  })
 }
 
 test "a removal that vanishes doesn't keep an install behind its configure" {
-  expect_steps(
-    "configure maps, install maps, remove maps, install maps",
-    "install maps, configure maps",
-  )
+  with_server(() => {
+    (ann, tablet) = set_up_wipes()
+    expect run_backlog(ann, tablet, "configure maps, install maps, remove maps, install maps")
+      == "install maps, configure maps"
+  })
 }
 
 test "a configure still runs if its install vanishes" {
-  expect_steps("configure maps, install maps, remove maps", "configure maps")
+  with_server(() => {
+    (ann, tablet) = set_up_wipes()
+    expect run_backlog(ann, tablet, "configure maps, install maps, remove maps") == "configure maps"
+  })
 }
 
 test "a wipe still runs if its backup fails" {
@@ -118,34 +126,44 @@ test "a wipe still runs if its backup fails" {
 }
 
 test "a replacement keeps the place of a backup, or of a wipe" {
-  (backlog, steps) = each(
-    ("wipe, backup, full_backup", "full_backup, wipe"),
-    ("wipe, secure_wipe, backup", "backup, secure_wipe"),
-    ("wipe, secure_wipe, backup, full_backup", "full_backup, secure_wipe"),
-    ("wipe, backup, full_backup, install maps", "full_backup, wipe, install maps"),
-    ("configure maps, reconfigure maps, install maps", "install maps, reconfigure maps"),
-  )
+  with_server(() => {
+    (ann, tablet) = set_up_wipes()
+    (backlog, steps) = each(
+      ("wipe, backup, full_backup", "full_backup, wipe"),
+      ("wipe, secure_wipe, backup", "backup, secure_wipe"),
+      ("wipe, secure_wipe, backup, full_backup", "full_backup, secure_wipe"),
+      ("wipe, backup, full_backup, install maps", "full_backup, wipe, install maps"),
+      ("configure maps, reconfigure maps, install maps", "install maps, reconfigure maps"),
+    )
 
-  expect_steps(backlog, steps)
+    expect run_backlog(ann, tablet, backlog) == steps
+  })
 }
 
 test "and does so across handovers" {
-  conflict = "configure maps, remove maps, install maps"
-  expect_steps(
-    "wipe, secure_wipe, {conflict}, backup, full_backup",
-    "configure maps, remove maps | install maps, full_backup, secure_wipe",
-  )
+  with_server(() => {
+    (ann, tablet) = set_up_wipes()
+    conflict = "configure maps, remove maps, install maps"
+    expect run_backlog(ann, tablet, "wipe, secure_wipe, {conflict}, backup, full_backup")
+      == "configure maps, remove maps | install maps, full_backup, secure_wipe"
+  })
 }
 
 test "a replaced command runs after all, if its replacement has to wait for its follower" {
-  (backlog, steps) = each(
-    ("wipe, backup, full_backup needs 0", "backup, wipe | full_backup"),
-    ("configure maps, install maps, upgrade maps", "install maps, configure maps | upgrade maps"),
-  )
+  with_server(() => {
+    (ann, tablet) = set_up_wipes()
+    (backlog, steps) = each(
+      ("wipe, backup, full_backup needs 0", "backup, wipe | full_backup"),
+      ("configure maps, install maps, upgrade maps", "install maps, configure maps | upgrade maps"),
+    )
 
-  expect_steps(backlog, steps)
+    expect run_backlog(ann, tablet, backlog) == steps
+  })
 }
 
 test "a replacement doesn't wait for a backup that needs it" {
-  expect_steps("wipe, secure_wipe, backup needs 1", "secure_wipe | backup")
+  with_server(() => {
+    (ann, tablet) = set_up_wipes()
+    expect run_backlog(ann, tablet, "wipe, secure_wipe, backup needs 1") == "secure_wipe | backup"
+  })
 }

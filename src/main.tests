@@ -6,8 +6,8 @@ import server/request_search
 import server/scenarios { Reply, TestClient, anonymous }
 import server/two_worlds
 import ./scenes {
-  add_device, add_staff, administrator, define_type, report, run_steps, send, set_up, status_of,
-  steps_in, try_send, with_server, withdraw,
+  add_device, add_staff, administrator, define_type, report, run_steps, send, send_all, set_up,
+  status_of, steps_in, try_send, with_server, withdraw,
 }
 
 with scenarios
@@ -15,7 +15,7 @@ with scenarios
 test "check-ins at the same time get the same steps" {
   with_server(() => {
     (ann, tablet) = set_up()
-    for command in ["restart", "install maps", "restart", "reset"] { _ = send(ann, command) }
+    _ = send_all(ann, "restart, install maps, restart, reset")
     replies = simulate(only: [], () => tasks.map_index(3, _ => tablet.post("/check-in", `{}`)))
     expect replies.all(reply => steps_in(reply) == ["install maps", "restart"])
   })
@@ -153,7 +153,7 @@ test "whatever fails, an acknowledged command is kept, and a retry doesn't queue
 test "whatever fails in a check-in, steps that the device has seen aren't rewritten" {
   with_server(() => {
     (ann, tablet) = set_up()
-    ids = ["restart", "restart", "install maps"].map(command => send(ann, command))
+    ids = send_all(ann, "restart, restart, install maps")
     reply = simulate(() => tablet.post("/check-in", `{}`))
 
     // A check-in that got no reply was saved whole, or not at all.

@@ -2,22 +2,22 @@ import server/scenarios { TestClient, move_clock, wait }
 import ./scenes {
   absorber_of, add_device, add_staff, define_type, report, run_steps, send, set_up, try_send,
   with_server, administrator, send_until, status_of, steps_in, refusal_in, send_all, send_needing,
-  unmet_need_of,
+  unmet_need_of, now, run_backlog,
 }
 
 with scenarios
 
-fn set_up_backups() -> (TestClient, TestClient) {
+// Here a backup replaces earlier ones, and an inventory follows installs.
+fn set_up_replacing_backups() -> (TestClient, TestClient) {
   clients = set_up()
   define_type("backup", `{"replaces":{"backup":"any_target"}}`)
   define_type("inventory", `{"follows":{"install":"any_target"}}`)
-  define_type("upload", `{}`)
   clients
 }
 
 test "staff see what each command needs, and a device doesn't" {
   with_server(() => {
-    (ann, tablet) = set_up_backups()
+    (ann, tablet) = set_up_replacing_backups()
     backup = send(add_staff("bo"), "backup")
     expect ann.get("/commands/{backup}").json_at("needs") == "[]"
     expect run_steps(tablet) == "backup"
@@ -33,7 +33,7 @@ test "staff see what each command needs, and a device doesn't" {
 
 test "a command may need ten others, but not eleven" {
   with_server(() => {
-    (ann, _) = set_up_backups()
+    (ann, _) = set_up_replacing_backups()
     ids = List.filled_by(11, _ => send(ann, "upload"))
     expect try_send(ann, "reset", ids).status() == 400
     expect try_send(ann, "reset", ids[1..] + ids[1..]).int_at("needs.size") == 10
@@ -43,7 +43,7 @@ test "a command may need ten others, but not eleven" {
 
 test "a need that could never be met is refused, and nothing is queued" {
   with_server(() => {
-    (ann, tablet) = set_up_backups()
+    (ann, tablet) = set_up_replacing_backups()
     _ = add_device("phone")
     elsewhere = ann.post("/devices/phone/commands", `{"type":"backup"}`).text_at("id")
     (absorbed, failed) = (send(ann, "backup"), send(ann, "backup"))
@@ -66,8 +66,8 @@ test "a need that could never be met is refused, and nothing is queued" {
 
 test "a reset is skipped once its backup expires in the drawer, and still counts as a barrier" {
   with_server(() => {
-    (ann, tablet) = set_up_backups()
-    deadline = Moment.from_ms(scenarios.checkpoint().at) + 4h
+    (ann, tablet) = set_up_replacing_backups()
+    deadline = now() + 4h
     _ = send(ann, "restart")
     backup = send_until(ann, "backup", deadline)
     upload = send_needing(ann, "upload", backup, deadline)
@@ -90,7 +90,7 @@ test "a reset is skipped once its backup expires in the drawer, and still counts
 
 test "a report skips those that need its step at once, though other steps are unreported" {
   with_server(() => {
-    (ann, tablet) = set_up_backups()
+    (ann, tablet) = set_up_replacing_backups()
     (backup, upload) = (send(ann, "backup", 1h), send(ann, "upload"))
     _ = tablet.post("/check-in", `{}`)
     reset = try_send(ann, "reset", [upload, copy backup]).text_at("id")
@@ -105,9 +105,9 @@ test "a report skips those that need its step at once, though other steps are un
 
 test "a check-in skips them too, if it's the first to notice an expiry" {
   with_server(() => {
-    (ann, tablet) = set_up_backups()
+    (ann, tablet) = set_up_replacing_backups()
     backup = send(ann, "backup", 1h)
-    upload = send_needing(ann, "upload", backup, Moment.from_ms(scenarios.checkpoint().at) + 2h)
+    upload = send_needing(ann, "upload", backup, now() + 2h)
     reset = send_needing(ann, "reset", upload)
     move_clock(3h)
     expect run_steps(tablet) == ""
@@ -117,7 +117,7 @@ test "a check-in skips them too, if it's the first to notice an expiry" {
 
 test "a backup isn't absorbed while a reset behind it needs it" {
   with_server(() => {
-    (ann, tablet) = set_up_backups()
+    (ann, tablet) = set_up_replacing_backups()
     backups = List.filled_by(3, _ => send(ann, "backup"))
     _ = send_needing(ann, "reset", backups[1])
     expect run_steps(tablet) == "backup, backup | reset"
@@ -127,7 +127,7 @@ test "a backup isn't absorbed while a reset behind it needs it" {
 
 test "a reset goes out only once its backup has run" {
   with_server(() => {
-    (ann, tablet) = set_up_backups()
+    (ann, tablet) = set_up_replacing_backups()
     backup = send(ann, "backup")
     reset = send_needing(ann, "reset", backup)
     install = send_needing(ann, "install maps", reset)
@@ -145,7 +145,7 @@ test "a reset goes out only once its backup has run" {
 
 test "of restarts that each need an install, the last whose install ran absorbs the others" {
   with_server(() => {
-    (ann, tablet) = set_up_backups()
+    (ann, tablet) = set_up_replacing_backups()
     var installs = List<Text>(), restarts = List<Text>()
     for at, app in ["a", "b", "c", "d", "e"] {
       installs.push(send(ann, "install {app}"))
@@ -167,7 +167,7 @@ test "of restarts that each need an install, the last whose install ran absorbs 
 
 test "a command comes after those that it needs, and later steps don't pass it" {
   with_server(() => {
-    (ann, tablet) = set_up_backups()
+    (ann, tablet) = set_up_replacing_backups()
     (backlog, steps) = each(
       ("install maps, upload needs 0, remove maps", "install maps | upload, remove maps"),
       ("backup 1, backup 2, backup 3, upload needs 1", "backup 2, backup 3 | upload"),
@@ -175,16 +175,15 @@ test "a command comes after those that it needs, and later steps don't pass it" 
       ("inventory, install maps needs 0", "inventory | install maps"),
     )
 
-    _ = send_all(ann, backlog)
-    expect run_steps(tablet) == steps
+    expect run_backlog(ann, tablet, backlog) == steps
   })
 }
 
 test "a command that waits can still expire, or be absorbed" {
   with_server(() => {
-    (ann, tablet) = set_up_backups()
+    (ann, tablet) = set_up_replacing_backups()
     ids = send_all(ann, "backup, restart needs 0, restart")
-    upload = send_needing(ann, "upload", ids[0], Moment.from_ms(scenarios.checkpoint().at) + 1h)
+    upload = send_needing(ann, "upload", ids[0], now() + 1h)
     expect steps_in(tablet.post("/check-in", `{}`)) == ["backup", "restart"]
     wait(61m)
     _ = report(tablet, ids[0], "failed")
@@ -194,7 +193,7 @@ test "a command that waits can still expire, or be absorbed" {
 
 test "an install waits with a removal that needs a backup, and runs if that's skipped" {
   with_server(() => {
-    (ann, tablet) = set_up_backups()
+    (ann, tablet) = set_up_replacing_backups()
     ids = send_all(ann, "install maps, backup, remove maps needs 1")
     expect steps_in(tablet.post("/check-in", `{}`)) == ["backup"]
     expect status_of(ids[0]) == "queued" and status_of(ids[2]) == "queued"

@@ -2,6 +2,17 @@ import json
 import ./command_type { CommandType, Scope, Verb }
 import ./examples { backlog_of }
 
+// The configure follows the install, and can't pass the removal, so a plan stops short of the
+// install.
+const conflict = "configure mail, remove mail, install mail"
+
+// STOP in a backlog stands for the three commands of `conflict`.
+fn plan_in(definitions: Str, backlog: Str) -> Plan {
+  plan_for(backlog_of(definitions, backlog.replace("STOP", conflict)))
+}
+
+fn steps_of(definitions: Str, backlog: Str) -> List<Int> { plan_in(definitions, backlog).steps }
+
 const types = """
   \{"remove": \{"cancels": \{"install": "same_target"}, "follows": \{"backup": "any_target"}},
    "backup": \{"follows": \{"install": "any_target"}}}
@@ -9,15 +20,15 @@ const types = """
 
 test "a plan covers the whole batch, if the rules allow an order for it" {
   expect plan_for([]) == Plan { fates: [], steps: [] }
-  expect plan_for(backlog_of(types, "remove maps, backup, install mail")).steps == [2, 1, 0]
-  expect plan_for(backlog_of(types, "remove maps, backup, install maps, remove maps"))
+  expect steps_of(types, "remove maps, backup, install mail") == [2, 1, 0]
+  expect plan_in(types, "remove maps, backup, install maps, remove maps")
     == Plan { fates: [:runs, :runs, :canceled(3), :spent(2)], steps: [1, 0] }
 }
 
 test "otherwise it stops just short of the command that leaves none" {
   (before, after) = (each(0..4), each(0..4))
   backlog = "ring, ".repeat(before) + "remove maps, backup, install maps" + ", ring".repeat(after)
-  plan = plan_for(backlog_of(types, backlog))
+  plan = plan_in(types, backlog)
   expect plan.fates.size == before + 2 and plan.steps[before..] == [before + 1, before]
 }
 
@@ -55,28 +66,27 @@ test "what a later command would absorb goes out only for the sake of another st
   }
 }
 
-fn steps_of(backlog: Str) -> List<Int> {
-  plan_for(backlog_of(everyday_types, backlog.replace("STOP", conflict))).steps
+test "a command that one beyond the stop would absorb stays queued, unless a step waits for it" {
+  expect steps_of(everyday_types, "lock, unlock, STOP, lock") == [2, 3]
+  expect steps_of(everyday_types, "lock, STOP, lock until 1") == [0, 1, 2]
+  expect steps_of(everyday_types, "install maps, STOP, remove maps until 1") == [1, 2]
+  expect steps_of(everyday_types, "configure maps, install maps, STOP, remove maps") == [1, 0, 2, 3]
+  expect steps_of(everyday_types, "wifi, install maps, STOP, remove maps, wifi") == [2, 3]
 }
 
-const conflict = "configure mail, remove mail, install mail"
+test "a step stays queued with a leader that's beyond the stop, and so do those that wait for it" {
+  expect steps_of(everyday_types, "configure maps, install maps, STOP, install maps") == [2, 3]
+  expect steps_of(everyday_types, "wifi, wifi, install maps, configure maps, STOP, wifi") == [4, 5]
+  expect steps_of(everyday_types, "wifi, install maps, configure maps, STOP, remove maps, wifi")
+    == [3, 4]
+  expect steps_of(everyday_types, "configure maps, STOP, install maps, remove maps") == [1, 2]
+}
 
-test steps_of {
-  "lock, unlock, STOP, lock"                                      => [2, 3]
-  "lock, STOP, lock until 1"                                      => [0, 1, 2]
-  "install maps, STOP, remove maps until 1"                       => [1, 2]
-  "configure maps, install maps, STOP, remove maps"               => [1, 0, 2, 3]
-  "wifi, install maps, STOP, remove maps, wifi"                   => [2, 3]
-
-  // A step stays queued with a leader that's beyond the stop, and so do those that wait for it.
-  "configure maps, install maps, STOP, install maps"              => [2, 3]
-  "wifi, wifi, install maps, configure maps, STOP, wifi"          => [4, 5]
-  "wifi, install maps, configure maps, STOP, remove maps, wifi"   => [3, 4]
-  "configure maps, STOP, install maps, remove maps"               => [1, 2]
-
-  // A removal that vanishes is no reason for the last install to wait for the configure.
-  "configure maps, install maps, remove maps, STOP, install maps" => [3, 4]
-  "configure maps, STOP, install maps, remove maps, install maps" => [1, 2]
+test "a removal that vanishes doesn't keep an install beyond the stop behind its configure" {
+  expect steps_of(everyday_types, "configure maps, install maps, remove maps, STOP, install maps")
+    == [3, 4]
+  expect steps_of(everyday_types, "configure maps, STOP, install maps, remove maps, install maps")
+    == [1, 2]
 }
 
 const repeating_types = """
@@ -89,13 +99,13 @@ const repeating_types = """
   """
 
 test "it doesn't stop at a conflict among commands that stay queued" {
-  backlog = "configure maps, remove maps, install maps, {conflict}, purge maps"
-  expect plan_for(backlog_of(repeating_types, backlog)).steps == [3, 4]
+  backlog = "configure maps, remove maps, install maps, STOP, purge maps"
+  expect steps_of(repeating_types, backlog) == [3, 4]
 }
 
 test "if no survivor can go yet, the command that holds up the oldest one goes first" {
-  round = "restart, configure maps, remove maps, install maps, {conflict}"
-  expect plan_for(backlog_of(repeating_types, "{round}, {round}")).steps == [1]
+  round = "restart, configure maps, remove maps, install maps, STOP"
+  expect steps_of(repeating_types, "{round}, {round}") == [1]
 }
 
 test "a command goes out if a step would otherwise pass one that it absorbs" {
@@ -105,11 +115,10 @@ test "a command goes out if a step would otherwise pass one that it absorbs" {
       + `"wifi": {`,
   )
 
-  expect plan_for(backlog_of(with_sync, "lock, unlock, sync, {conflict}, seal")).steps
-    == [1, 2, 3, 4]
+  expect steps_of(with_sync, "lock, unlock, sync, STOP, seal") == [1, 2, 3, 4]
 
   // Here the sync waits for the last lock.
-  expect plan_for(backlog_of(with_sync, "lock, unlock, sync, {conflict}, lock")).steps == [3, 4]
+  expect steps_of(with_sync, "lock, unlock, sync, STOP, lock") == [3, 4]
 }
 
 const wifi_types = """
@@ -118,17 +127,13 @@ const wifi_types = """
    "wifi": \{"replaces": \{"wifi": "same_target"}}}
   """
 
-fn steps_towards_wifi(backlog: Str) -> List<Int> {
-  plan_for(backlog_of(wifi_types, "{conflict}, {backlog}")).steps
-}
-
-// All before the stop is held back, so the check-in goes on as far as the configure's last leader.
-test steps_towards_wifi {
-  "ring, wifi a, wifi b, ring"                            => [3, 4, 5]
-  "wifi, wifi, wifi"                                      => [5]
-  "wifi, wifi, wifi needs 0"                              => [4]
-  "ring, upload needs 3, wifi"                            => [3]
-  "configure maps, install maps, remove maps, ring, wifi" => [6, 7]
+test "if all before the stop is held back, a plan goes on as far as the configure's last leader" {
+  expect steps_of(wifi_types, "STOP, ring, wifi a, wifi b, ring") == [3, 4, 5]
+  expect steps_of(wifi_types, "STOP, wifi, wifi, wifi") == [5]
+  expect steps_of(wifi_types, "STOP, wifi, wifi, wifi needs 0") == [4]
+  expect steps_of(wifi_types, "STOP, ring, upload needs 3, wifi") == [3]
+  expect steps_of(wifi_types, "STOP, configure maps, install maps, remove maps, ring, wifi")
+    == [6, 7]
 }
 
 const pinging_types = """
@@ -140,12 +145,11 @@ const pinging_types = """
 // The connect stays behind the first ping, and that stays behind the first sync.
 test "if nothing else can go, a command that would be absorbed is an excuse to pass a leader" {
   backlog = "sync a, ping a, reconnect b, sync a, connect a, ping a"
-  expect plan_for(backlog_of(pinging_types, backlog)).steps == [0]
+  expect steps_of(pinging_types, backlog) == [0]
 }
 
 test "a replacement doesn't wait for a leader that it would undo" {
-  expect plan_for(backlog_of(repeating_types, "configure maps, purge maps, install maps")).steps
-    == [1, 2]
+  expect steps_of(repeating_types, "configure maps, purge maps, install maps") == [1, 2]
 }
 
 const needy_types = """
@@ -155,29 +159,28 @@ const needy_types = """
    "inventory": \{"follows": \{"install": "any_target"}}}
   """
 
-fn first_steps_of(backlog: Str) -> List<Int> { plan_for(backlog_of(needy_types, backlog)).steps }
+test "a handover ends at a step with an unmet need, but not at a command that's absorbed" {
+  expect steps_of(needy_types, "backup, upload needs 0, ring") == [0]
+  expect steps_of(needy_types, "backup, restart needs 0, ring, restart") == [0, 2, 3]
+  expect steps_of(needy_types, "restart, backup, upload needs 1, restart") == [1]
+  expect steps_of(needy_types, "inventory, backup, install a needs 1") == [1]
+}
 
-test first_steps_of {
-  // The handover ends at a step with an unmet need, but not at a command that's absorbed.
-  "backup, upload needs 0, ring"                            => [0]
-  "backup, restart needs 0, ring, restart"                  => [0, 2, 3]
-  "restart, backup, upload needs 1, restart"                => [1]
-  "inventory, backup, install a needs 1"                    => [1]
+test "`follows` gives way to a need, even an indirect one, and to nothing else" {
+  expect steps_of(needy_types, "inventory, install a needs 0, install b") == [2, 0]
+  expect steps_of(needy_types, "inventory, upload needs 0, install a needs 1, install b") == [3, 0]
+  expect steps_of(needy_types, "install a, inventory, install a needs 1, install b") == [0, 3, 1]
+  expect steps_of(needy_types, "inventory, remove a needs 0, install a") == [0]
+}
 
-  // `follows` gives way to a need, even an indirect one, and to nothing else.
-  "inventory, install a needs 0, install b"                 => [2, 0]
-  "inventory, upload needs 0, install a needs 1, install b" => [3, 0]
-  "install a, inventory, install a needs 1, install b"      => [0, 3, 1]
-  "inventory, remove a needs 0, install a"                  => [0]
-
-  // The install mustn't pass the first removal, though the last would absorb that.
-  "remove a, install a, upload needs 1, remove a"           => [0, 1]
-  "restart, restart until 1, restart needs 1"               => [0, 1]
-  "remove a, install a, remove a needs 1"                   => [0, 1]
+test "a step doesn't pass a command that it clashes with, though a later one would absorb that" {
+  expect steps_of(needy_types, "remove a, install a, upload needs 1, remove a") == [0, 1]
+  expect steps_of(needy_types, "restart, restart until 1, restart needs 1") == [0, 1]
+  expect steps_of(needy_types, "remove a, install a, remove a needs 1") == [0, 1]
 }
 
 fn settled_in(definitions: Str, backlog: Str) -> List<Int> {
-  plan = plan_for(backlog_of(definitions, backlog))
+  plan = plan_in(definitions, backlog)
   List.filled_by(plan.fates.size, at => at).filter(at => plan.settles(at))
 }
 

@@ -30,6 +30,7 @@ pub fn define_type(name: Str, definition: Str) {
 
 // Defines the types that most scenes use, and returns a member of staff and a device.
 pub fn set_up() -> (TestClient, TestClient) {
+  for plain in ["backup", "upload"] { define_type(plain, `{}`) }
   define_type("reset", `{"barrier":true}`)
   define_type("restart", `{"replaces":{"restart":"any_target"}}`)
   define_type("install", `{"needs_target":true,"replaces":{"install":"same_target"}}`)
@@ -37,13 +38,16 @@ pub fn set_up() -> (TestClient, TestClient) {
   (add_staff("ann"), add_device("tablet"))
 }
 
+// The time on the scene's clock.
+pub fn now() -> Moment { Moment.from_ms(scenarios.checkpoint().at) }
+
 data NewCommand { type_name: Text, target: Text, expires_at: Moment?, needs: List<Text> }
 NewCommand is Json { type_name as "type" }
 
 // Queues a command such as "install maps" or "restart" for the tablet, and returns its id.
 pub fn send(sender: TestClient, command: Str, lifetime: Duration? = none) -> Text {
-  now = Moment.from_ms(scenarios.checkpoint().at)
-  send_until(sender, command, lifetime.map(span => now + span))
+  sent_at = now()
+  send_until(sender, command, lifetime.map(span => sent_at + span))
 }
 
 pub fn send_until(sender: TestClient, command: Str, expires_at: Moment?) -> Text {
@@ -117,9 +121,9 @@ pub fn report(device: TestClient, id: Str, outcome: Str) -> Reply {
 
 // Checks in and runs steps until there are none. Returns them, with a bar between check-ins.
 pub fn run_steps(device: TestClient) -> Text {
-  var batches = List<Text>(), reply = device.post("/check-in", `{}`)
+  var handovers = List<Text>(), reply = device.post("/check-in", `{}`)
   while reply.int_at("steps.size") > 0 {
-    batches.push(steps_in(reply).join(", "))
+    handovers.push(steps_in(reply).join(", "))
     results = List.filled_by(reply.int_at("steps.size"), at => {
       StepResult { id: reply.text_at("steps.{at}.id"), outcome: "ran" }
     })
@@ -128,5 +132,11 @@ pub fn run_steps(device: TestClient) -> Text {
   }
 
   expect reply.json_at("more") == "false"
-  batches.join(" | ")
+  handovers.join(" | ")
+}
+
+// Queues a backlog as `send_all` does, and returns its steps as `run_steps` does.
+pub fn run_backlog(sender: TestClient, tablet: TestClient, backlog: Str) -> Text {
+  _ = send_all(sender, backlog)
+  run_steps(tablet)
 }

@@ -92,14 +92,10 @@ fn reported(outcome: command.Outcome, position: Int = 0) -> Status {
   :reported(Delivery { at, position }, Report { outcome, detail: none, at })
 }
 
-fn set_status(edit state: State, id: Str, status: Status) {
-  _ = state.commands.update(id, it => { it.status = status })
-}
-
 fn may_move(from: Status, to: Status, user_id: Str = "device:tablet") -> Bool {
   var before = with_backlog()
-  set_status(edit before, "1", from)
-  is_allowed(before, user_id, state => set_status(edit state, "1", to))
+  before.set_status("1", from)
+  is_allowed(before, user_id, state => state.set_status("1", to))
 }
 
 test "a status only moves forward" {
@@ -121,8 +117,8 @@ test "a queued command expires when its time is up, and only then" {
 
   var before = with_backlog()
   _ = before.commands.update("1", it => { it.content.expires_at = Moment.epoch() })
-  expect is_allowed(before, "", state => set_status(edit state, "1", :expired))
-  expect not is_allowed(before, "device:tablet", state => set_status(edit state, "1", delivered()))
+  expect is_allowed(before, "", state => state.set_status("1", :expired))
+  expect not is_allowed(before, "device:tablet", state => state.set_status("1", delivered()))
 }
 
 fn absorbed_by(id: Str, reason: AbsorptionReason = :replaced) -> Status {
@@ -136,8 +132,8 @@ fn define(edit state: State, name: Str, definition: Str) {
 // Whether one check-in may absorb the first command, and deliver the second in its place.
 fn may_replace(before: State, id: Str, by: Str) -> Bool {
   is_allowed(before, "device:tablet", state => {
-    set_status(edit state, by, delivered())
-    set_status(edit state, id, absorbed_by(by))
+    state.set_status(by, delivered())
+    state.set_status(id, absorbed_by(by))
   })
 }
 
@@ -147,19 +143,20 @@ test "a command is absorbed only by another that's queued on its side of every b
   define(edit before, "restart", `{"replaces":{"restart":"any_target","reset":"any_target"}}`)
   define(edit before, "reset", `{"barrier":true,"replaces":{"restart":"any_target"}}`)
   expect may_replace(before, "1", "2")
-  expect not may_replace(before, "1", each("1", "3", "4", "5"))
+  expect not may_replace(before, "1", each("1", "3", "4"))
+  expect not is_allowed(before, "device:tablet", state => state.set_status("1", absorbed_by("5")))
   expect not may_replace(before, "3", each("2", "4"))
 
   var changed = copy before
   match each(0..3) {
-    0 => set_status(edit changed, "1", delivered())
-    1 => set_status(edit changed, "2", delivered())
+    0 => changed.set_status("1", delivered())
+    1 => changed.set_status("2", delivered())
     else => _ = changed.commands.update("2", it => { it.content.device = "phone" })
   }
 
   expect not is_allowed(changed, each("device:tablet", "device:phone"), state => {
-    set_status(edit state, "2", delivered())
-    set_status(edit state, "1", absorbed_by("2"))
+    state.set_status("2", delivered())
+    state.set_status("1", absorbed_by("2"))
   })
 }
 
@@ -180,8 +177,8 @@ fn with_removal(definition: Str, target: Str = "maps") -> State {
 
 fn may_settle(before: State, install: Status, removal: Status) -> Bool {
   is_allowed(before, "device:tablet", state => {
-    set_status(edit state, "1", install)
-    set_status(edit state, "2", removal)
+    state.set_status("1", install)
+    state.set_status("2", removal)
   })
 }
 
@@ -237,7 +234,7 @@ test "but an undo that vanishes may" {
 // Command 2 needs command 1, which has this status.
 fn with_need(status: Status) -> State {
   var state = with_backlog()
-  set_status(edit state, "1", status)
+  state.set_status("1", status)
   _ = state.commands.update("2", it => { it.content.needs = ["1"] })
   state
 }
@@ -246,20 +243,12 @@ fn skipped_for(unmet_need: Str) -> Status { :skipped(Skip { unmet_need, at: Mome
 
 test "a command is skipped only if one that it needs failed, expired, or was skipped or withdrawn" {
   for cause in [reported(:failed), reported(:expired), :expired, skipped_for("0"), withdrawn()] {
-    expect is_allowed(with_need(cause), "", state => set_status(edit state, "2", skipped_for("1")))
-    expect not is_allowed(
-      with_need(cause),
-      "",
-      state => set_status(edit state, "4", skipped_for("1")),
-    )
+    expect is_allowed(with_need(cause), "", state => state.set_status("2", skipped_for("1")))
+    expect not is_allowed(with_need(cause), "", state => state.set_status("4", skipped_for("1")))
   }
 
   for status in [Status.queued, delivered(), reported(:ran), absorbed_by("4")] {
-    expect not is_allowed(
-      with_need(status),
-      "",
-      state => set_status(edit state, "2", skipped_for("1")),
-    )
+    expect not is_allowed(with_need(status), "", state => state.set_status("2", skipped_for("1")))
   }
 
   expect not may_move(skipped_for("0"), each(:queued, delivered()))
@@ -268,7 +257,7 @@ test "a command is skipped only if one that it needs failed, expired, or was ski
 test "it never stays queued after that" {
   outcome = each(command.Outcome.all)
   expect is_allowed(with_need(delivered()), "device:tablet", state => {
-    set_status(edit state, "1", reported(outcome))
+    state.set_status("1", reported(outcome))
   }) == (outcome is :ran)
 }
 
@@ -302,11 +291,8 @@ test "a command that a queued one needs is never absorbed" {
 
 test "a command is handed over only once all that it needs have run" {
   status = each(Status.queued, delivered(), reported(:ran), reported(:failed), absorbed_by("4"))
-  expect is_allowed(
-    with_need(status),
-    "device:tablet",
-    state => set_status(edit state, "2", delivered()),
-  ) == (status == reported(:ran))
+  expect is_allowed(with_need(status), "device:tablet", state => state.set_status("2", delivered()))
+    == (status == reported(:ran))
 }
 
 test "a command with an unmet need absorbs nothing, so it doesn't vanish" {
@@ -333,7 +319,7 @@ test "only a queued command is withdrawn, before its time is up" {
   status = each(delivered(), reported(:ran), :expired, absorbed_by("2"), skipped_for("0"))
   expect not may_move(status, withdrawn(), "staff:ann")
   expect not is_allowed(expiring(with_backlog(), 0s, none), "staff:ann", state => {
-    set_status(edit state, "1", withdrawn())
+    state.set_status("1", withdrawn())
   })
 }
 
@@ -342,17 +328,17 @@ test "a withdrawn command stays so, and absorbs nothing" {
   expect not may_move(withdrawn(), withdrawn("root"), "root")
 
   var before = with_removal(replacing)
-  if each(true, false) { set_status(edit before, "2", withdrawn()) }
+  if each(true, false) { before.set_status("2", withdrawn()) }
   expect not is_allowed(before, "staff:ann", state => {
-    set_status(edit state, "2", withdrawn())
-    set_status(edit state, "1", absorbed_by("2"))
+    state.set_status("2", withdrawn())
+    state.set_status("1", absorbed_by("2"))
   })
 }
 
 test "no command stays queued that needs a withdrawn one" {
   status = each(Status.queued, skipped_for("1"))
   expect is_allowed(with_need(:queued), "staff:ann", state => {
-    set_status(edit state, "1", withdrawn())
-    set_status(edit state, "2", status)
+    state.set_status("1", withdrawn())
+    state.set_status("2", status)
   }) == (status is not :queued)
 }

@@ -1,4 +1,4 @@
-import server/scenarios { TestClient, anonymous, kill, move_clock, start }
+import server/scenarios { anonymous, kill, move_clock, start }
 import ./scenes {
   absorber_of, add_staff, administrator, define_type, refusal_in, report, run_steps, send, send_all,
   send_needing, set_up, status_of, steps_in, try_send, unmet_need_of, with_server, withdraw,
@@ -6,15 +6,9 @@ import ./scenes {
 
 with scenarios
 
-fn set_up_backups() -> (TestClient, TestClient) {
-  clients = set_up()
-  for plain in ["backup", "upload"] { define_type(plain, `{}`) }
-  clients
-}
-
 test "a withdrawn reset isn't handed over, but still counts as a barrier" {
   with_server(() => {
-    (ann, tablet) = set_up_backups()
+    (ann, tablet) = set_up()
     reset = send_all(ann, "restart, reset, restart")[1]
     move_clock(1h)
     reply = withdraw(ann, reset)
@@ -33,7 +27,7 @@ test "a withdrawn reset isn't handed over, but still counts as a barrier" {
 
 test "if an install or its removal is withdrawn, the other runs" {
   with_server(() => {
-    (ann, tablet) = set_up_backups()
+    (ann, tablet) = set_up()
     (at, steps) = each((1, "install maps"), (0, "remove maps"))
     expect withdraw(ann, send_all(ann, "install maps, remove maps")[at]).status() == 200
     expect run_steps(tablet) == steps
@@ -42,7 +36,7 @@ test "if an install or its removal is withdrawn, the other runs" {
 
 test "if the last of three restarts is withdrawn, the second absorbs the first" {
   with_server(() => {
-    (ann, tablet) = set_up_backups()
+    (ann, tablet) = set_up()
     ids = send_all(ann, "restart, restart, restart")
     expect withdraw(ann, ids[2]).status() == 200
     expect run_steps(tablet) == "restart"
@@ -52,7 +46,7 @@ test "if the last of three restarts is withdrawn, the second absorbs the first" 
 
 test "those that need a withdrawn command are skipped at once, whoever sent them" {
   with_server(() => {
-    (ann, tablet) = set_up_backups()
+    (ann, tablet) = set_up()
     (backup, bob) = (send(ann, "backup"), add_staff("bob"))
     reset = send_needing(bob, "reset", backup)
     install = send_needing(bob, "install maps", reset)
@@ -68,7 +62,7 @@ test "those that need a withdrawn command are skipped at once, whoever sent them
 
 test "an install vanishes with its removal once the upload that needed it is withdrawn" {
   with_server(() => {
-    (ann, tablet) = set_up_backups()
+    (ann, tablet) = set_up()
     ids = send_all(ann, "install maps, upload needs 0, remove maps")
     expect withdraw(ann, ids[1]).status() == 200
     expect run_steps(tablet) == ""
@@ -79,7 +73,7 @@ test "an install vanishes with its removal once the upload that needed it is wit
 
 test "an install that waited with its removal runs once that's withdrawn" {
   with_server(() => {
-    (ann, tablet) = set_up_backups()
+    (ann, tablet) = set_up()
     ids = send_all(ann, "install maps, backup, remove maps needs 1")
     expect steps_in(tablet.post("/check-in", `{}`)) == ["backup"]
     expect withdraw(ann, ids[2]).status() == 200
@@ -90,7 +84,7 @@ test "an install that waited with its removal runs once that's withdrawn" {
 
 test "only its sender or an administrator withdraws a command, and doing so again changes nothing" {
   with_server(() => {
-    (ann, tablet) = set_up_backups()
+    (ann, tablet) = set_up()
     (upload, bob) = (send(ann, "upload", 1h), add_staff("bob"))
     expect withdraw(bob, upload).status() == 403 and withdraw(tablet, upload).status() == 403
     expect withdraw(anonymous(), upload).status() == 401 and status_of(upload) == "queued"
@@ -110,14 +104,14 @@ test "only its sender or an administrator withdraws a command, and doing so agai
 
 test "staff don't count as the administrator whose name they have" {
   with_server(() => {
-    _ = set_up_backups()
+    _ = set_up()
     expect withdraw(add_staff("root"), send(administrator(), "upload")).status() == 403
   })
 }
 
 test "it's too late once a command is handed over, even if its device hasn't reported" {
   with_server(() => {
-    (ann, tablet) = set_up_backups()
+    (ann, tablet) = set_up()
     ids = send_all(ann, "reset, upload needs 0")
     steps = tablet.post("/check-in", `{}`).json_at("steps")
     for caller in [ann, administrator()] {
@@ -134,7 +128,7 @@ test "it's too late once a command is handed over, even if its device hasn't rep
 
 test "it's too late once its time is up, even before the background job has noticed" {
   with_server(() => {
-    (ann, tablet) = set_up_backups()
+    (ann, tablet) = set_up()
     upload = send(ann, "upload", 1h)
     move_clock(1h)
     expect refusal_in(withdraw(ann, upload)) == "409 too_late"
@@ -145,7 +139,7 @@ test "it's too late once its time is up, even before the background job has noti
 
 test "a removal doesn't vanish if it would have work to do once a queued command was withdrawn" {
   with_server(() => {
-    (ann, tablet) = set_up_backups()
+    (ann, tablet) = set_up()
     define_type("configure", `{"follows":{"install":"same_target"}}`)
     define_type("wipe", `{"cancels":{"install":"same_target"},"replaces":{"wipe":"same_target"}}`)
     define_type("install", `{}`)

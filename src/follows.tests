@@ -1,10 +1,104 @@
-// A command runs after one that it follows, even if the two aren't handed over together.
+// The order of a device's steps. A command runs after one that it follows, even if the two aren't
+// handed over together.
 import server/scenarios { TestClient }
 import ./scenes {
-  define_type, report, run_backlog, send_all, set_up, status_of, steps_in, with_server, withdraw,
+  define_type, report, run_backlog, run_steps, send_all, set_up, status_of, steps_in, with_server,
+  withdraw,
 }
 
 with scenarios
+
+test "a command is moved behind those that it must follow, but not across a barrier" {
+  with_server(() => {
+    (ann, tablet) = set_up()
+    define_type("restart", `{"follows":{"install":"any_target"}}`)
+    _ = send_all(ann, "restart, install maps, reset, install mail")
+    expect steps_in(tablet.post("/check-in", `{}`)) == ["install maps", "restart"]
+
+    // New rules don't touch what has been delivered.
+    define_type("restart", `{}`)
+    expect run_steps(tablet) == "install maps, restart | reset | install mail"
+  })
+}
+
+test "where `follows` would put an old removal after a newer install, the install waits" {
+  with_server(() => {
+    (ann, tablet) = set_up()
+    define_type("backup", `{"follows":{"install":"any_target"}}`)
+    define_type("remove", `{"cancels":{"install":"same_target"},"follows":{"backup":"any_target"}}`)
+    expect run_backlog(ann, tablet, "remove maps, backup, install maps, restart")
+      == "backup, remove maps | install maps, restart"
+  })
+}
+
+test "a configure isn't carried past a removal, to the install after it" {
+  with_server(() => {
+    (ann, tablet) = set_up()
+    define_type("configure", `{"follows":{"install":"same_target"}}`)
+    expect run_backlog(ann, tablet, "install maps, configure maps, remove maps, install maps")
+      == "install maps, configure maps, remove maps | install maps"
+  })
+}
+
+test "a purge that replaces removals undoes an install, and keeps its order with one" {
+  with_server(() => {
+    (ann, tablet) = set_up()
+    define_type("configure", `{}`)
+    define_type(
+      "purge",
+      `{"replaces":{"remove":"same_target"},"cancels":{"configure":"same_target"},`
+        + `"follows":{"backup":"any_target"}}`,
+    )
+
+    (backlog, steps) = each(
+      ("purge maps, install maps, backup", "backup, purge maps, install maps"),
+      ("install maps, configure maps, purge maps", "install maps, purge maps"),
+    )
+
+    expect run_backlog(ann, tablet, backlog) == steps
+  })
+}
+
+test "a reconfigure that replaces configures needs its app as they do" {
+  with_server(() => {
+    (ann, tablet) = set_up()
+    define_type("wifi", `{}`)
+    define_type("install", `{"follows":{"wifi":"any_target"}}`)
+    define_type("configure", `{"follows":{"install":"same_target"}}`)
+    define_type("reconfigure", `{"replaces":{"configure":"same_target"}}`)
+    (backlog, steps) = each(
+      ("install a, configure a, reconfigure a, wifi", "wifi, install a, reconfigure a"),
+      ("install a, reconfigure a, remove a", "install a, reconfigure a, remove a"),
+    )
+
+    expect run_backlog(ann, tablet, backlog) == steps
+  })
+}
+
+test "a configure waits for the later install that would replace its own" {
+  with_server(() => {
+    (ann, tablet) = set_up()
+    define_type("configure", `{"follows":{"install":"same_target"}}`)
+    first = "install mail, configure mail, configure maps, remove maps"
+    expect run_backlog(ann, tablet, "{first}, install maps, install mail")
+      == "configure maps, remove maps | install maps, install mail, configure mail"
+  })
+}
+
+test "a held-back sync is passed by vpn_off, unless that follows it" {
+  with_server(() => {
+    (ann, tablet) = set_up()
+    define_type("vpn_on", `{}`)
+    define_type("sync", `{"follows":{"vpn_on":"any_target","backup":"any_target"}}`)
+    (follows, steps) = each(
+      (`{}`, "vpn_on, vpn_off, backup, sync"),
+      (`{"sync":"any_target"}`, "vpn_on, backup, sync, vpn_off"),
+    )
+
+    define_type("vpn_off", `{"cancels":{"vpn_on":"any_target"},"follows":` + follows + "}")
+    expect run_backlog(ann, tablet, "vpn_on, sync, vpn_off, backup") == steps
+  })
+}
 
 fn set_up_wipes() -> (TestClient, TestClient) {
   clients = set_up()

@@ -511,7 +511,7 @@ fn World.try_backlog(self, first: Action?, backlog: [Action]) {
 
 const about_maps: List<Action> = [:install(:maps), :remove(:maps), :configure(:maps)]
 
-test "so it does after any four commands about one app" {
+test "a tablet ends up right after any four commands about one app" {
   set_time_limit(120s)
   world = World(Choices {
     remove_cancels: each(true, false),
@@ -525,7 +525,7 @@ test "so it does after any four commands about one app" {
   for backlog in backlogs_of(about_maps, 4) { world.try_backlog(first, backlog + [last]) }
 }
 
-test "so it does if `follows` would turn an install and a removal around" {
+test "a tablet ends up right if `follows` would turn an install and a removal around" {
   set_time_limit(120s)
   world = World(Choices {
     remove_cancels: each(true, false),
@@ -538,7 +538,7 @@ test "so it does if `follows` would turn an install and a removal around" {
   for backlog in backlogs_of(about_maps + [:backup], 4) { world.try_backlog(first, backlog) }
 }
 
-test "so it does with upgrades, which stand in for installs" {
+test "a tablet ends up right with upgrades, which stand in for installs" {
   set_time_limit(120s)
   world = World(Choices {
     remove_cancels: each(true, false),
@@ -554,7 +554,7 @@ test "so it does with upgrades, which stand in for installs" {
   }
 }
 
-test "so it does if upgrades may be absorbed" {
+test "a tablet ends up right if upgrades may be absorbed" {
   set_time_limit(120s)
   world = World(Choices {
     remove_cancels: each(true, false),
@@ -565,7 +565,7 @@ test "so it does if upgrades may be absorbed" {
   for backlog in backlogs_of(about_maps + [:upgrade(:maps)], 4) { world.try_backlog(none, backlog) }
 }
 
-test "so it does with purges and reconfigures, which stand in for types that have rules" {
+test "a tablet ends up right with purges and reconfigures, which stand in for types with rules" {
   set_time_limit(120s)
   world = World(Choices {
     remove_cancels: each(true, false),
@@ -581,7 +581,7 @@ test "so it does with purges and reconfigures, which stand in for types that hav
   }
 }
 
-test "so it does with a lock and an unlock, which cancel each other, and with their stand-ins" {
+test "a tablet ends up right with locks and unlocks that cancel each other, and their stand-ins" {
   set_time_limit(120s)
   var world = World(Choices {})
   world.mishaps = [each(none, some(Mishap.fails_at_once))]
@@ -590,14 +590,14 @@ test "so it does with a lock and an unlock, which cancel each other, and with th
   for backlog in backlogs_of(locks, each(1..=4)) { world.try_backlog(first, backlog) }
 }
 
-test "so it does if a step fails, whether or not it had done its work" {
+test "a tablet ends up right if a step fails, whether or not it had done its work" {
   set_time_limit(120s)
   var world = World(Choices { repeats_replace: true, removal: each(Removal.all) })
   world.mishaps = List<Mishap?>.filled(each(0..4), none) + [some(each(Mishap.all))]
   for backlog in backlogs_of(about_maps, 3) { world.try_backlog(:install(:maps), backlog) }
 }
 
-test "so it does if a step expires after it was delivered" {
+test "a tablet ends up right if a step expires after it was delivered" {
   set_time_limit(120s)
   start = World(Choices { repeats_replace: true, removal: each(Removal.all) })
   (brief_at, later_count) = (each(0..3), each(0, 2))
@@ -614,7 +614,7 @@ test "so it does if a step expires after it was delivered" {
   }
 }
 
-test "so it does whichever commands expire, and however late the tablet is" {
+test "a tablet ends up right whichever commands expire, and however late it is" {
   set_time_limit(120s)
   var start =
     World(Choices { repeats_replace: true, removal: each(:keeps_settings, :cancels_configure) })
@@ -639,7 +639,7 @@ test "so it does whichever commands expire, and however late the tablet is" {
   }
 }
 
-test "so it does, with one restart, wherever a conflict over another app stops the check-in" {
+test "a tablet ends up right, with one restart, wherever a conflict stops the check-in" {
   set_time_limit(120s)
   world = World(Choices {
     repeats_replace: true,
@@ -655,7 +655,7 @@ test "so it does, with one restart, wherever a conflict over another app stops t
   }
 }
 
-test "so it does whichever commands need a backup, and whether or not that fails" {
+test "a tablet ends up right whichever commands need a backup, and whether or not that fails" {
   set_time_limit(120s)
   var start = World(Choices { repeats_replace: true, removal: each(Removal.all) })
   start.mishaps = [each(none, some(Mishap.fails_at_once))]
@@ -674,7 +674,7 @@ test "so it does whichever commands need a backup, and whether or not that fails
 // A command, which needs the one that's this far back, if any.
 data Needy { action: Action, back: Few?, is_brief: Bool }
 
-test "so it does if commands need each other, among conflicts and failures" (
+test "a tablet ends up right if commands need each other, among conflicts and failures" (
   choices: Choices,
   backlog: List<Needy>,
   mishaps: List<Mishap?>,
@@ -689,7 +689,7 @@ test "so it does if commands need each other, among conflicts and failures" (
   world.finish_and_compare()
 }
 
-test "so it does if a command is withdrawn while it waits, or while another waits for it" {
+test "a tablet ends up right if a command is withdrawn while it waits, or is waited for" {
   set_time_limit(120s)
   var start = World(Choices { repeats_replace: true, removal: each(Removal.all) })
   start.send(:backup)
@@ -706,7 +706,7 @@ test "so it does if a command is withdrawn while it waits, or while another wait
   }
 }
 
-test "so it does if a check-in stops short, and the absorbers that it left queued are withdrawn" {
+test "a tablet ends up right if the absorbers that a check-in left queued are withdrawn" {
   set_time_limit(120s)
   start = World(Choices {
     repeats_replace: each(true, false),

@@ -73,7 +73,7 @@ test "there may be 250 types, and any of them can still be redefined" {
   })
 }
 
-test "so they can in a catalog that was larger before there was a limit" {
+test "types can be redefined, but not added, in a catalog that was larger before the limit" {
   var state = State {}
   for number in 0..300 { state.types.insert("type{number}", CommandType {}) }
   expect check_definition(state, "type299", CommandType { needs_target: true }) succeeds

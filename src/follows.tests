@@ -122,7 +122,7 @@ test "a need among other commands doesn't send a wipe before its backup" {
   })
 }
 
-test "nor does a need on one of two locks" {
+test "a need on one of two locks doesn't send a wipe before its backup" {
   with_server(() => {
     (ann, tablet) = set_up_wipes()
     expect run_backlog(ann, tablet, "wipe, lock, lock, unlock needs 2, backup")
@@ -130,7 +130,7 @@ test "nor does a need on one of two locks" {
   })
 }
 
-test "nor does a conflict over an app" {
+test "a conflict over an app doesn't send a wipe before its backup" {
   with_server(() => {
     (ann, tablet) = set_up_wipes()
     expect run_backlog(ann, tablet, "wipe, configure maps, remove maps, install maps, backup")
@@ -234,7 +234,7 @@ test "a replacement keeps the place of a backup, or of a wipe" {
   })
 }
 
-test "and does so across handovers" {
+test "a replacement keeps the place of a backup and of a wipe across handovers" {
   with_server(() => {
     (ann, tablet) = set_up_wipes()
     conflict = "configure maps, remove maps, install maps"

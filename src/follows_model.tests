@@ -197,7 +197,7 @@ test "a command runs after one that it follows, whatever is queued among them" (
 }
 
 // Drawn events seldom pile up on one subject.
-test "so it does whichever commands about its subject come next, and whatever they need" {
+test "a command runs after one that it follows, whichever commands on its subject come next" {
   set_time_limit(120s)
   (follower, leader, kinds) = each(
     (Kind.wipe, Kind.backup, [Kind.backup, :full_backup, :secure_wipe, :wipe]),

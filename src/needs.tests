@@ -103,7 +103,7 @@ test "a report skips those that need its step at once, though other steps are un
   })
 }
 
-test "a check-in skips them too, if it's the first to notice an expiry" {
+test "a check-in that's the first to notice an expiry skips the commands that need that one" {
   with_server(() => {
     (ann, tablet) = set_up_replacing_backups()
     backup = send(ann, "backup", 1h)

@@ -25,7 +25,7 @@ test "a plan covers the whole batch, if the rules allow an order for it" {
     == Plan { fates: [:runs, :runs, :canceled(3), :spent(2)], steps: [1, 0] }
 }
 
-test "otherwise it stops just short of the command that leaves none" {
+test "a plan stops just short of the command that leaves the batch with no order" {
   (before, after) = (each(0..4), each(0..4))
   backlog = "ring, ".repeat(before) + "remove maps, backup, install maps" + ", ring".repeat(after)
   plan = plan_in(types, backlog)
@@ -98,7 +98,7 @@ const repeating_types = """
    "restart": \{"replaces": \{"restart": "any_target"}}}
   """
 
-test "it doesn't stop at a conflict among commands that stay queued" {
+test "a plan doesn't stop at a conflict among commands that stay queued" {
   backlog = "configure maps, remove maps, install maps, STOP, purge maps"
   expect steps_of(repeating_types, backlog) == [3, 4]
 }
@@ -190,7 +190,7 @@ test "an install and its removal don't vanish while either has an unmet need" {
   expect settled_in(needy_types, "install a, backup, upload needs 1, remove a") == [0, 1, 3]
 }
 
-test "a step doesn't pass those two, if it has to keep its order with them" {
+test "a step doesn't pass an install and a removal that can't vanish yet, if it clashes" {
   expect settled_in(needy_types, "backup, install a needs 0, remove a, install a") == [0]
 }
 

@@ -69,7 +69,7 @@ test "a removal still runs if the device was ever handed the app" {
   })
 }
 
-test "so it does after an upgrade that ran in an install's place" {
+test "a removal still runs after an upgrade that ran in an install's place" {
   with_server(() => {
     (ann, tablet) = set_up()
     define_type("upgrade", `{"replaces":{"install":"same_target"}}`)
@@ -80,7 +80,7 @@ test "so it does after an upgrade that ran in an install's place" {
   })
 }
 
-test "so does a command that cancels the installs of any app" {
+test "a command that cancels the installs of any app still runs if the device was handed one" {
   with_server(() => {
     (ann, tablet) = set_up()
     define_type("remove_all", `{"cancels":{"install":"any_target"}}`)
@@ -103,7 +103,7 @@ test "of a lock and an unlock that cancel each other, the later one runs" {
   })
 }
 
-test "so does a command that stands in for the lock" {
+test "a command that stands in for a lock doesn't vanish with the unlock that it cancels" {
   with_server(() => {
     (ann, tablet) = set_up()
     define_type("lock", `{}`)
@@ -145,7 +145,7 @@ test "a lock with no expiry isn't lost to one that expires on the device" {
   })
 }
 
-test "nor to an unlock that expires" {
+test "a lock with no expiry isn't lost to an unlock that expires" {
   with_server(() => {
     (ann, tablet) = set_up()
     define_locks()

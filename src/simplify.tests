@@ -66,7 +66,7 @@ test "an install stays for a command that must follow it, and so does its remova
   ) == [:runs, :runs, :canceled(3), :runs]
 }
 
-test "it doesn't stay for one that must follow its absorber too" {
+test "an install doesn't stay for a command that must follow its absorber too" {
   expect fates_of(backlog_of(with_followers, "install maps, configure maps, install maps"))
     == [:replaced(2), :runs, :runs]
 

@@ -225,7 +225,7 @@ test "a step never absorbs a command that would outlast it" {
   expect not may_settle(expiring(before, each(some(2h), none), 1h), absorbed, delivered())
 }
 
-test "but an undo that vanishes may" {
+test "an undo that vanishes may absorb a command that would outlast it" {
   (canceled, spent) = (absorbed_by("2", :canceled), absorbed_by("1", :nothing_left_to_undo))
   expect may_settle(expiring(with_removal(canceling), none, 1h), canceled, spent)
   expect may_settle(expiring(with_removal(canceling), 1h, none), canceled, spent)
@@ -254,7 +254,7 @@ test "a command is skipped only if one that it needs failed, expired, or was ski
   expect not may_move(skipped_for("0"), each(:queued, delivered()))
 }
 
-test "it never stays queued after that" {
+test "no command stays queued that needs a step which failed or expired" {
   outcome = each(command.Outcome.all)
   expect is_allowed(with_need(delivered()), "device:tablet", state => {
     state.set_status("1", reported(outcome))

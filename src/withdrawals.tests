@@ -109,7 +109,7 @@ test "staff don't count as the administrator whose name they have" {
   })
 }
 
-test "it's too late once a command is handed over, even if its device hasn't reported" {
+test "a command can't be withdrawn once it's handed over, even if its device hasn't reported" {
   with_server(() => {
     (ann, tablet) = set_up()
     ids = send_all(ann, "reset, upload needs 0")
@@ -126,7 +126,7 @@ test "it's too late once a command is handed over, even if its device hasn't rep
   })
 }
 
-test "it's too late once its time is up, even before the background job has noticed" {
+test "a command can't be withdrawn once its time is up, even before the job has noticed" {
   with_server(() => {
     (ann, tablet) = set_up()
     upload = send(ann, "upload", 1h)

@@ -51,21 +51,22 @@ fn rule_on(group: Str, count: Int, scope: Str) -> Map<Text, Text> {
   Map.of_pairs(List.filled_by(count, number => (longest_name(group, number), copy scope)))
 }
 
-// Leaders stand in for each other, and so do followers, and both cancel every idle type.
+// The types of the commands that `queue_costliest` adds for its conflict and its undos.
+const special_types: List<(Text, Text)> = [
+  ("install", `{}`),
+  ("backup", `{"follows":{"install":"any_target"}}`),
+  ("remove", `{"cancels":{"install":"same_target"},"follows":{"backup":"any_target"}}`),
+  ("setup", `{}`),
+  ("use", `{"follows":{"setup":"any_target"}}`),
+  ("undo", `{"cancels":{"setup":"same_target","use":"same_target"}}`),
+]
+
+// Leaders stand in for each other, and so do followers, and both cancel every idle type. A rule can
+// name all of the leaders or all of the followers, and idle types fill the room that's left.
 fn fill_catalog(administrator: web.Client) {
-  define(administrator, "install", `{}`)
-  define(administrator, "backup", `{"follows":{"install":"any_target"}}`)
-  define(
-    administrator,
-    "remove",
-    `{"cancels":{"install":"same_target"},"follows":{"backup":"any_target"}}`,
-  )
+  for (name, definition) in special_types { define(administrator, name, definition) }
 
-  define(administrator, "setup", `{}`)
-  define(administrator, "use", `{"follows":{"setup":"any_target"}}`)
-  define(administrator, "undo", `{"cancels":{"setup":"same_target","use":"same_target"}}`)
-
-  idle_count = max_types - 2 * max_rules - 6
+  idle_count = max_types - 2 * max_rules - special_types.size
   for (group, count) in [("idle", idle_count), ("leader", max_rules), ("follower", max_rules)] {
     for number in 0..count { define(administrator, longest_name(group, number), "\{}") }
   }
@@ -134,14 +135,20 @@ fn expect_full_backlog(administrator: web.Client) {
   }
 }
 
-// This gives a check-in all of its slow work at once. It queues 22 commands more than those
-// counted.
+const undo_count = 6
+const conflict = ["remove", "backup", "install"]
+
+// What `queue_costliest` queues besides its followers and leaders: an idle command, each undo with
+// its setup and its use, and the conflict.
+const extra_count = 1 + 3 * undo_count + conflict.size
+
+// This gives a check-in all of its slow work at once.
 fn queue_costliest(administrator: web.Client, follower_count: Int, leader_count: Int) {
   // Nearly every later command cancels this one, so each has the earlier deliveries looked up.
   queue(administrator, longest_name("idle", 0), "")
 
   // Each of these undos turns out to have to run only once the next one has.
-  for number in 0..6 {
+  for number in 0..undo_count {
     queue(administrator, "setup", "{number}")
     queue(administrator, "use", "{number + 1}")
     queue(administrator, "undo", "{number}", Clock.now() + 1h)
@@ -150,7 +157,7 @@ fn queue_costliest(administrator: web.Client, follower_count: Int, leader_count:
   queue_unrelated(administrator, follower_count, leader_count, max_queued)
 
   // The install can't be ordered with the rest, so the check-in has to search for where to stop.
-  for type_name in ["remove", "backup", "install"] { queue(administrator, type_name, "maps") }
+  for type_name in conflict { queue(administrator, type_name, "maps") }
 }
 
 fn timed_check_in(tablet: web.Client, results: List<StepResult>) -> NextSteps {
@@ -183,13 +190,18 @@ fn try_most_rules(administrator: web.Client) {
   server = start("most-rules")
   if timed_check_in(tablet, []).steps != steps { panic("the steps changed") }
 
-  queue_costliest(administrator, max_queued / 2 - 11, max_queued / 2 - 11)
+  room = max_queued - extra_count
+  queue_costliest(administrator, follower_count: room / 2, leader_count: room / 2)
   expect_full_backlog(administrator)
   next = timed_check_in(tablet, failures_of(steps))
   if not next.refused.is_empty() { panic("the results weren't all recorded") }
 
   // The idle command vanishes with the first that cancels it.
-  if next.steps.size != max_queued - 3 or not next.more { panic("only the install should wait") }
+  (vanished_count, waiting_count) = (2, 1)
+  if next.steps.size != max_queued - vanished_count - waiting_count or not next.more {
+    panic("only the install should wait")
+  }
+
   last = timed_check_in(tablet, failures_of(next.steps))
   if last.steps.size != 1 or last.more or not last.refused.is_empty() {
     panic("only the install should be left")
@@ -235,7 +247,9 @@ fn try_costliest_with_needs(administrator: web.Client) {
   follower = longest_name("follower", 0)
   need = queue_needing(administrator, follower, "first", [])
   _ = queue_needing(administrator, "backup", "", [need])
-  queue_costliest(administrator, max_queued / 2 - 12, max_queued / 2 - 12)
+  queued_count = 2
+  room = max_queued - queued_count - extra_count
+  queue_costliest(administrator, follower_count: room / 2, leader_count: room / 2)
   expect_full_backlog(administrator)
   next = timed_check_in(tablet, [])
   if next.steps.size < max_queued / 2 or not next.more { panic("the leaders should go") }
@@ -254,12 +268,15 @@ fn try_costliest_held_back(administrator: web.Client) {
     define(administrator, name, json.object().put("follows", follows).finish())
   }
 
-  for _ in 0..2 {
+  // Followers take most of the backlog, and leaders fill it up, but for the two that come last.
+  (repeat_count, follower_count, last_count) = (2, max_queued * 9 / 10, 2)
+  leader_count = max_queued - repeat_count - follower_count - extra_count - last_count
+  for _ in 0..repeat_count {
     queue(administrator, longest_name("follower", 0), "repeated")
   }
 
-  queue_costliest(administrator, follower_count: max_queued - 100, leader_count: 0)
-  queue_unrelated(administrator, follower_count: 0, leader_count: 74, first_target: 0)
+  queue_costliest(administrator, follower_count, leader_count: 0)
+  queue_unrelated(administrator, follower_count: 0, leader_count: leader_count, first_target: 0)
   need = queue_needing(administrator, longest_name("leader", 1), "needed", [])
   _ = queue_needing(administrator, leader, "last", [need])
   expect_full_backlog(administrator)
@@ -297,8 +314,9 @@ fn try_most_conflicts(administrator: web.Client) {
   define(administrator, "wipe", `{"follows":{"backup":"any_target"}}`)
   define(administrator, "restart", `{"replaces":{"restart":"any_target"}}`)
 
-  app_count = 249
+  // Each app has a restart too, and the wipe and the backup come on either side of them all.
   for_each_app: List<Text> = ["configure", "remove", "install"]
+  app_count = (max_queued - ["wipe", "backup"].size) / (for_each_app.size + 1)
   queue(administrator, "wipe", "")
   for app in 0..app_count {
     for type_name in for_each_app { queue(administrator, type_name, "{app}") }

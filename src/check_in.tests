@@ -1,9 +1,9 @@
 // What a device and the service say to each other: steps, results, repeats and refusals.
 import json { Json }
-import server/scenarios { kill, move_clock, start, wait }
+import server/scenarios { as_user, kill, move_clock, start, wait }
 import ./scenes {
-  add_device, administrator, report, run_backlog, run_steps, send, send_all, set_up, status_of,
-  steps_in, with_server,
+  add_device, administrator, report, report_all, run_backlog, run_steps, send, send_all, set_up,
+  status_of, steps_in, with_server,
 }
 
 with scenarios
@@ -150,5 +150,29 @@ test "once a command is delivered, only its device can call it expired" {
     expect report(tablet, mail, "expired").text_at("refused.0.reason") == "has_no_expiry"
     _ = report(tablet, maps, "expired")
     expect status_of(maps) == "expired" and status_of(mail) == "delivered"
+  })
+}
+
+test "a check-in with an unknown outcome is refused, and none of its results is saved" {
+  with_server(() => {
+    (ann, tablet) = set_up()
+    ids = send_all(ann, "upload, backup")
+    expect steps_in(tablet.post("/check-in", `{}`)) == ["upload", "backup"]
+    expect report_all(tablet, [(ids[0], "ran"), (ids[1], "done")]).status() == 400
+    expect ids.all(id => status_of(id) == "delivered")
+  })
+}
+
+test "a device whose token is replaced gets its unreported steps with the new one" {
+  with_server(() => {
+    (ann, old_tablet) = set_up()
+    ids = send_all(ann, "reset, upload")
+    first = old_tablet.post("/check-in", `{}`)
+    expect steps_in(first) == ["reset"]
+
+    tablet = as_user("tablet").with_login(administrator().post("/devices/tablet/token", ""))
+    expect old_tablet.post("/check-in", `{}`).status() == 401
+    expect tablet.post("/check-in", `{}`).json_at("steps") == first.json_at("steps")
+    expect steps_in(report(tablet, ids[0], "ran")) == ["upload"]
   })
 }

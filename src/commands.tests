@@ -1,5 +1,8 @@
 import server/scenarios { wait }
-import ./scenes { add_device, add_staff, administrator, send, set_up, status_of, with_server }
+import ./scenes {
+  add_device, add_staff, administrator, ids_in, send, send_all, set_up, status_of, try_send,
+  with_server,
+}
 
 with scenarios
 
@@ -51,8 +54,30 @@ test "commands are listed by device and by sender, oldest first" {
   })
 }
 
-fn ids_in(reply: scenarios.Reply) -> List<Text> {
-  List.filled_by(reply.int_at("items.size"), at => reply.text_at("items.{at}.id"))
+test "a device's commands with one status are listed a page at a time" {
+  with_server(() => {
+    (ann, _) = set_up()
+    ids = send_all(ann, "upload, upload, upload, upload")
+    expect scenes.withdraw(ann, ids[1]).status() == 200
+
+    queued = "/devices/tablet/commands?status=queued"
+    first = ann.get("{queued}&limit=2")
+    expect ids_in(first) == [copy ids[0], copy ids[2]]
+    last = ann.get("{queued}&limit=2&from={first.text_at("next")}")
+    expect ids_in(last) == ids[3..] and not last.body.contains("next")
+    expect ann.get("{queued}&limit=2&from=nonsense").body == first.body
+
+    expect ann.get("{queued}&limit=200").status() == 200
+    expect ann.get("{queued}&limit={each(0, 201)}").status() == 400
+  })
+}
+
+test "a target may have 255 bytes, however few characters that is" {
+  with_server(() => {
+    (ann, _) = set_up()
+    expect try_send(ann, "upload " + "é".repeat(127) + "x", []).status() == 201
+    expect try_send(ann, "upload " + "é".repeat(128), []).status() == 400
+  })
 }
 
 test "a device can't queue or read commands" {

@@ -1,9 +1,9 @@
 // The order of a device's steps. A command runs after one that it follows, even if the two aren't
 // handed over together.
-import server/scenarios { TestClient }
+import server/scenarios { TestClient, move_clock }
 import ./scenes {
-  define_type, report, run_backlog, run_steps, send_all, set_up, status_of, steps_in, with_server,
-  withdraw,
+  define_type, report, run_backlog, run_steps, send, send_all, set_up, status_of, steps_in,
+  with_server, withdraw,
 }
 
 with scenarios
@@ -259,5 +259,37 @@ test "a replacement doesn't wait for a backup that needs it" {
   with_server(() => {
     (ann, tablet) = set_up_wipes()
     expect run_backlog(ann, tablet, "wipe, secure_wipe, backup needs 1") == "secure_wipe | backup"
+  })
+}
+
+test "a wipe that waits for its backup goes out once that's skipped or withdrawn" {
+  with_server(() => {
+    (ann, tablet) = set_up_wipes()
+    ids = send_all(ann, "wipe, upload, backup needs 1")
+    expect steps_in(tablet.post("/check-in", `{}`)) == ["upload"]
+    (outcome, backup) = each(("failed", "skipped"), ("ran", "withdrawn"))
+    if backup == "withdrawn" { expect withdraw(ann, ids[2]).status() == 200 }
+    expect steps_in(report(tablet, ids[1], outcome)) == ["wipe"] and status_of(ids[2]) == backup
+  })
+}
+
+test "a wipe can expire while it waits for its backup" {
+  with_server(() => {
+    (ann, tablet) = set_up_wipes()
+    wipe = send(ann, "wipe", 1h)
+    upload = send_all(ann, "upload, backup needs 0")[0]
+    expect steps_in(tablet.post("/check-in", `{}`)) == ["upload"]
+    move_clock(1h)
+    expect steps_in(report(tablet, upload, "ran")) == ["backup"] and status_of(wipe) == "expired"
+  })
+}
+
+test "a wipe stops waiting for its backup if its type is redefined with no rules" {
+  with_server(() => {
+    (ann, tablet) = set_up_wipes()
+    ids = send_all(ann, "wipe, upload, backup needs 1")
+    expect steps_in(tablet.post("/check-in", `{}`)) == ["upload"]
+    define_type("wipe", `{}`)
+    expect steps_in(report(tablet, ids[1], "ran")) == ["wipe", "backup"]
   })
 }

@@ -102,6 +102,11 @@ pub fn unmet_need_of(id: Str) -> Text {
   shown.text_at("unmet_need")
 }
 
+// The ids in one of a reply's lists.
+pub fn ids_in(reply: Reply, list: Str = "items") -> List<Text> {
+  List.filled_by(reply.int_at("{list}.size"), at => reply.text_at("{list}.{at}.id"))
+}
+
 // The steps in the reply to a check-in, written as `send` takes them.
 pub fn steps_in(reply: Reply) -> List<Text> {
   List.filled_by(reply.int_at("steps.size"), at => {
@@ -111,12 +116,14 @@ pub fn steps_in(reply: Reply) -> List<Text> {
 
 data StepResult is Json { id: Text, outcome: Text }
 
-fn report_all(device: TestClient, results: List<StepResult>) -> Reply {
+// Checks in with an outcome for each of these ids.
+pub fn report_all(device: TestClient, outcomes: [(Text, Text)]) -> Reply {
+  results = outcomes.map(((id, outcome)) => StepResult { id, outcome })
   device.post("/check-in", json.object().put("results", results).finish())
 }
 
 pub fn report(device: TestClient, id: Str, outcome: Str) -> Reply {
-  report_all(device, [StepResult { id, outcome }])
+  report_all(device, [(id, outcome)])
 }
 
 // Checks in and runs steps until there are none. Returns them, with a bar between check-ins.
@@ -124,11 +131,7 @@ pub fn run_steps(device: TestClient) -> Text {
   var handovers = List<Text>(), reply = device.post("/check-in", `{}`)
   while reply.int_at("steps.size") > 0 {
     handovers.push(steps_in(reply).join(", "))
-    results = List.filled_by(reply.int_at("steps.size"), at => {
-      StepResult { id: reply.text_at("steps.{at}.id"), outcome: "ran" }
-    })
-
-    reply = report_all(device, results)
+    reply = report_all(device, ids_in(reply, "steps").map(id => (copy id, copy "ran")))
   }
 
   expect reply.json_at("more") == "false"

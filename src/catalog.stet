@@ -21,11 +21,7 @@ data NamedType is Json { name: Text, definition: CommandType }
 
 fn list(_: Sender, request: Request, wanted: Wanted) -> Listing<NamedType> {
   database.read(request, state => {
-    page = state.types.all().page(wanted.from, wanted.limit, (name, definition) => {
-      some(NamedType { name, definition })
-    })
-
-    Listing { items: page.items, next: page.next }
+    wanted.page_of(state.types.all(), (name, definition) => NamedType { name, definition })
   })
 }
 

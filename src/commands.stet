@@ -1,5 +1,6 @@
 // The routes by which staff queue and withdraw commands, and see what became of them.
 import error
+import format
 import json { Json }
 import server/http { Created, Reply, Request, Response }
 import server/jobs
@@ -9,7 +10,7 @@ import ./access { Sender }
 import ./backlog { Draft }
 import ./command { AbsorptionReason, Command, StatusName, max_needs }
 import ./names { Name }
-import ./paging { Listing, PageSize }
+import ./paging { Listing, Wanted }
 import ./state { database, State }
 
 pub fn add_routes(edit router: http.Router<Text>) {
@@ -144,35 +145,36 @@ fn show(_: Sender, request: Request, id: Str) -> CommandView {
   view(id, error.found(database.read(request, state => state.commands.get(id))))
 }
 
-data Wanted is http.Query { status: StatusName?, from: Text = "", limit: PageSize = 50 }
+data Filter is http.Query { status: StatusName?, wanted: format.Flat<Wanted> }
+
+// Whose commands a list has.
+type Owner = device(Text) | sender(Text)
 
 fn list_for_device(
   _: Sender,
   request: Request,
   name: Name,
-  wanted: Wanted,
+  filter: Filter,
 ) -> Listing<CommandView> {
   database.read(request, state => {
     if not state.devices.has(name) { fail error.not_found() }
-    rows = match wanted.status {
-      some(status) => state.commands.all_with_key(it => it.device_status, (name, status.name))
-      none => state.commands.all_with_key(it => it.device, name)
-    }
-
-    page = rows.page(wanted.from, wanted.limit, (id, command) => some(view(id, command)))
-    Listing { items: page.items, next: page.next }
+    list(state, :device(name), filter)
   })
 }
 
-fn list_own(sender: Sender, request: Request, wanted: Wanted) -> Listing<CommandView> {
-  database.read(request, state => {
-    own_id = sender.caller.id
-    rows = match wanted.status {
-      some(status) => state.commands.all_with_key(it => it.sender_status, (own_id, status.name))
-      none => state.commands.all_with_key(it => it.sender, own_id)
-    }
+fn list_own(sender: Sender, request: Request, filter: Filter) -> Listing<CommandView> {
+  database.read(request, state => list(state, :sender(sender.caller.id), filter))
+}
 
-    page = rows.page(wanted.from, wanted.limit, (id, command) => some(view(id, command)))
-    Listing { items: page.items, next: page.next }
-  })
+fn list(state: State, owner: Owner, filter: Filter) -> Listing<CommandView> {
+  commands = state.commands
+  rows = match (owner, filter.status) {
+    (:device(name), none) => commands.all_with_key(it => it.device, name)
+    (:device(name), some(status)) =>
+      commands.all_with_key(it => it.device_status, (name, status.name))
+    (:sender(id), none) => commands.all_with_key(it => it.sender, id)
+    (:sender(id), some(status)) => commands.all_with_key(it => it.sender_status, (id, status.name))
+  }
+
+  filter.wanted.value.page_of(rows, view)
 }

@@ -16,10 +16,7 @@ pub fn add_routes(edit router: http.Router<Text>) {
 }
 
 fn list(_: Administrator, request: Request, wanted: Wanted) -> Listing<Text> {
-  database.read(request, state => {
-    page = state.staff.all().page(wanted.from, wanted.limit, (name, _) => some(copy name))
-    Listing { items: page.items, next: page.next }
-  })
+  database.read(request, state => wanted.page_of(state.staff.all(), (name, _) => copy name))
 }
 
 fn add(administrator: Administrator, request: Request, new: Named) -> Response {

@@ -1,4 +1,6 @@
 // The stored data, and the rules that every change to it has to pass.
+part state_rules
+
 import error
 import server/saved_state { Tx }
 import server/store
@@ -196,198 +198,55 @@ pub State is saved_state.Stored {
     if @holder_of(token_hash) is none { fail error.new(401, code: "token_revoked") }
   }
 
+  // The headings are the rules of NOTES.md. Each call is to a rule in state_rules.stet, and those
+  // from handover.stet are proved and never run. Only tests skip the proof, since package.stet lets
+  // no route do so.
   fn rules(before: State, after: State, edit tx: Tx) {
     // A new table won't compile until it's listed here.
-    State { types, devices, staff: _, commands } = after
+    State { types: _, devices: _, staff: _, commands: _ } = after
 
-    types_last = types.all_changes(before.types, (_, was, now) => {
-      was is none or now?.is_barrier == was?.is_barrier
-    })
-
-    kept_types = tx.keeps_rule("a type is never removed, and a barrier stays one", types_last)
-    proved require kept_types
-
-    // Data that was saved before there was a limit may have more.
-    within_limit = types.size() <= max(max_types, before.types.size())
-    kept_limit = tx.keeps_rule("the catalog never grows beyond its limit", within_limit)
-    proved require kept_limit
-
-    content_is_fixed = commands.all_changes(before.commands, (_, was, now) => {
-      was is none or now?.content == was?.content
-    })
-
-    kept_content = tx.keeps_rule("a command is never removed or rewritten", content_is_fixed)
-    proved require kept_content
-
-    status_moves_on = commands.all_changes(before.commands, (_, was, now) => {
-      command = now else return true
-      old_command = was else return command.status is :queued
-      may_become(old_command.status, command.status)
-    })
-
-    kept_status = tx.keeps_rule("a status only moves forward", status_moves_on)
-    proved require kept_status
-
-    by_its_device = commands.all_changes(before.commands, (_, was, now) => {
-      command = now else return true
-      was?.status == command.status
-        or command.delivery() is none
-        or tx.user_id == access.device_id(command.content.device)
-    })
-
-    tx.guard_rule("only its own device takes a command or reports on it", by_its_device)
-
-    by_its_sender = commands.all_changes(before.commands, (_, was, now) => {
-      command = now else return true
-      :withdrawn(withdrawal) = command.status else return true
-      was?.status == command.status
-        or (withdrawal.by == tx.user_id
-          and (tx.user_id == command.content.sender or access.is_administrator(tx.role)))
-    })
-
-    kept_senders = tx.keeps_rule(
-      "only its sender or an administrator withdraws a command, and in their own name",
-      by_its_sender,
-    )
-    proved require kept_senders
-
-    expires_on_time = commands.all_changes(before.commands, (_, was, now) => {
-      command = now else return true
-      was?.status != some(:queued)
-        or command.status is :queued
-        or (command.status is :expired)
-          == (command.content.expires_at is some(deadline) and tx.now >= deadline)
-    })
-
-    kept_expiry =
-      tx.keeps_rule("a queued command expires when its time is up, and only then", expires_on_time)
-    proved require kept_expiry
-
-    absorbed_nearby = commands.all_changes(before.commands, (_, _, now) => {
-      command = now else return true
-      :absorbed(absorption) = command.status else return true
-      absorber = before.commands.get(absorption.by) else return false
-      absorber.status is :queued
-        and absorber.content.device == command.content.device
-        and absorber.content.stretch == command.content.stretch
-        and not (absorber.content.is_barrier or command.content.is_barrier)
-    })
-
-    kept_batches = tx.keeps_rule(
-      "a command is absorbed only by one that's queued on its side of every barrier",
-      absorbed_nearby,
-    )
-    proved require kept_batches
-
-    absorbed_by_rule = commands.all_changes(before.commands, (id, _, now) => {
-      command = now else return true
-      :absorbed(absorption) = command.status else return true
-      after.allows(id, command.content, absorption)
-    })
-
-    kept_definitions = tx.keeps_rule(
-      "a command is absorbed only by another, as a stored rule allows",
-      absorbed_by_rule,
-    )
-    proved require kept_definitions
-
-    absorbed_for_good = commands.all_changes(before.commands, (_, _, now) => {
-      command = now else return true
-      :absorbed(absorption) = command.status else return true
-      after.lasts_for(command.content, absorption)
-    })
-
-    kept_lifetimes =
-      tx.keeps_rule("a step never absorbs a command that would outlast it", absorbed_for_good)
-    proved require kept_lifetimes
-
-    needs_ran_first = commands.all_changes(before.commands, (_, was, now) => {
-      command = now else return true
-      was?.status != some(:queued)
-        or command.status is not :delivered(_)
-        or command.content.needs.all(id => after.has_run(id))
-    })
-
-    kept_waiting = tx.keeps_rule(
-      "a command is handed over only once all that it needs have run",
-      needs_ran_first,
-    )
-    proved require kept_waiting
-
-    absorbers_are_ready = commands.all_changes(before.commands, (_, _, now) => {
-      command = now else return true
-      :absorbed(absorption) = command.status else return true
-      commands.get(absorption.by) is some(absorber)
-        and absorber.content.needs.all(id => after.has_run(id))
-    })
-
-    kept_absorbers =
-      tx.keeps_rule("a command with an unmet need absorbs nothing", absorbers_are_ready)
-    proved require kept_absorbers
-
-    skipped_for_cause = commands.all_changes(before.commands, (_, _, now) => {
-      command = now else return true
-      :skipped(skip) = command.status else return true
-      command.content.needs.has(skip.unmet_need)
-        and commands.get(skip.unmet_need) is some(need)
-        and need.fell_through()
-    })
-
-    kept_causes = tx.keeps_rule(
-      "a command is skipped only if one that it needs failed, expired, or was skipped or withdrawn",
-      skipped_for_cause,
-    )
-    proved require kept_causes
-
-    needs_can_be_met = commands.all_changes(before.commands, (id, _, now) => {
-      command = now else return true
-      if command.will_never_run() { return not after.is_needed(id) }
-      command.status is not :queued or command.content.needs.all(need_id => {
-        before.commands.get(need_id)?.content.device == command.content.device
-          and commands.get(need_id) is some(need)
-          and not need.will_never_run()
-      })
-    })
-
-    kept_needs = tx.keeps_rule(
-      "a queued command needs only its device's earlier ones, which have run or still may",
-      needs_can_be_met,
-    )
-    proved require kept_needs
-
-    // These two make a command's stretch mean what it says.
-    counts_only_grow = devices.all_changes(before.devices, (_, was, now) => {
-      old_device = was else return true
-      now is some(device) and device.barrier_count >= old_device.barrier_count
-    })
-
-    in_latest_stretch = commands.all_changes(before.commands, (_, was, now) => {
-      if was is not none { return true }
-      content = now?.content else return true
-      old_device = before.devices.get(content.device) else return false
-      device = devices.get(content.device) else return false
-      content.stretch == old_device.barrier_count
-        and content.is_barrier == types.get(content.type_name)?.is_barrier
-        and (not content.is_barrier or device.barrier_count > content.stretch)
-    })
-
-    kept_stretches =
-      tx.keeps_rule("a barrier ends its stretch", counts_only_grow and in_latest_stretch)
-    proved require kept_stretches
-
-    // Only tests skip the proof, since package.stet lets no route do so.
+    // 1. Barriers
+    a_barrier_stays_one(before, after, edit tx)
+    a_barrier_ends_its_stretch(before, after, edit tx)
+    absorbed_only_on_its_side_of_barriers(before, after, edit tx)
     if not tx.skips_proof {
       proved require handover.waits_at_barriers(before, after)
-      proved require handover.keeps_order(before, after)
+    }
+
+    // 2. Statuses
+    never_removed_or_rewritten(before, after, edit tx)
+    status_only_moves_forward(before, after, edit tx)
+
+    // 3. Expiry
+    expires_when_its_time_is_up(before, after, edit tx)
+
+    // 4. Absorbing
+    absorbed_only_as_a_rule_allows(before, after, edit tx)
+    never_absorbs_what_would_outlast_it(before, after, edit tx)
+
+    // 5. The same outcome. This is one part of it, and backlog.tests tries the whole on a model.
+    if not tx.skips_proof {
       proved require handover.keeps_needed_undos(before, after)
     }
-  }
-}
 
-fn may_become(before: Status, after: Status) -> Bool {
-  match (before, after) {
-    (:queued, :delivered(_) | :expired | :absorbed(_) | :skipped(_) | :withdrawn(_)) => true
-    (:delivered(delivery), :reported(same_delivery, _)) => delivery == same_delivery
-    else => before == after
+    // 6. Order, within one handover. `plan.plan_for` has the claims about what stays queued.
+    if not tx.skips_proof {
+      proved require handover.keeps_order(before, after)
+    }
+
+    // 7. Needs
+    handed_over_only_once_needs_have_run(before, after, edit tx)
+    absorbs_nothing_with_an_unmet_need(before, after, edit tx)
+    skipped_only_if_a_need_fell_through(before, after, edit tx)
+    needs_only_what_ran_or_still_may(before, after, edit tx)
+
+    // 8. Withdrawing. By those under 1 and 2, a withdrawn command never absorbs or is handed over.
+    only_sender_or_administrator_withdraws(before, after, edit tx)
+
+    // 9. Access. Each route's first parameter, from access.stet, says who may call it.
+    only_its_device_takes_or_reports(before, after, edit tx)
+
+    // 10. No device is stuck. This bounds the work, and `backlog.next_steps` has the claim.
+    catalog_never_grows_beyond_its_limit(before, after, edit tx)
   }
 }

@@ -100,7 +100,7 @@ pub fn withdraw(edit state: State, tx: Tx, id: Str) {
   }
 
   state.set_status(id, :withdrawn(Withdrawal { by: tx.user_id, at: tx.now }))
-  needs.skip_dependents(edit state, id, tx.now)
+  needs.skip_those_that_need(edit state, id, tx.now)
 }
 
 pub fn expire_if_due(edit state: State, id: Str, now: Moment) {
@@ -110,7 +110,7 @@ pub fn expire_if_due(edit state: State, id: Str, now: Moment) {
   command = state.command(id)
   if command.status is :queued and command.content.has_expired(now) {
     state.set_status(id, :expired)
-    needs.skip_dependents(edit state, id, now)
+    needs.skip_those_that_need(edit state, id, now)
   }
 }
 
@@ -176,7 +176,7 @@ pub fn record(edit state: State, device: Str, id: Str, report: Report) -> Refusa
     :queued | :expired | :absorbed(_) | :skipped(_) | :withdrawn(_) => return :not_delivered
     :delivered(delivery) => {
       state.set_status(id, :reported(delivery, report))
-      needs.skip_dependents(edit state, id, report.at)
+      needs.skip_those_that_need(edit state, id, report.at)
     }
     :reported(_, earlier) => if earlier.outcome != report.outcome { return :already_reported }
   }
@@ -189,9 +189,9 @@ pub fn record(edit state: State, device: Str, id: Str, report: Report) -> Refusa
 pub fn next_steps(edit state: State, device: Str, now: Moment) -> List<Text> {
   claim handover.waits_at_barriers(old state, state)
   claim handover.keeps_order(old state, state)
-  claim handover.keeps_needed_undos(old state, state)
+  claim handover.keeps_undos_with_work(old state, state)
   claim handover.absorbs_within_batches(old state, state)
-  claim needs.holds_back_the_waiting(old state, state) and needs.strands_none(old state, state)
+  claim needs.waits_for_needs(old state, state) and needs.strands_none(old state, state)
   claim handover.only_settles_queued(old state, state)
 
   // They're just this device's unreported steps, in the order that was saved with them.
@@ -227,7 +227,7 @@ fn hand_over(edit state: State, device: Str, now: Moment) {
   proved require handover.has_none(state, device, :delivered)
   claim handover.waits_at_barriers(old state, state)
   claim handover.keeps_order(old state, state)
-  claim handover.keeps_needed_undos(old state, state)
+  claim handover.keeps_undos_with_work(old state, state)
   claim if handover.has_none(state, device, :delivered) {
     handover.has_none(state, device, :queued)
   }
@@ -236,7 +236,7 @@ fn hand_over(edit state: State, device: Str, now: Moment) {
   claim handover.absorbs_within_batches(old state, state)
   claim handover.absorbs_by_rules(old state, state)
   claim handover.expires_on_time(old state, state, now)
-  claim needs.holds_back_the_waiting(old state, state) and needs.strands_none(old state, state)
+  claim needs.waits_for_needs(old state, state) and needs.strands_none(old state, state)
   claim needs.skips_for_cause(old state, state)
 
   // The background job may be late, as after a restart.
@@ -256,8 +256,8 @@ fn hand_over(edit state: State, device: Str, now: Moment) {
     invariant handover.only_settles_queued(old state, state)
     invariant handover.absorbs_within_batches(old state, state)
     invariant handover.absorbs_by_rules(old state, state)
-    invariant handover.keeps_needed_undos(old state, state)
-    invariant needs.holds_back_the_waiting(old state, state)
+    invariant handover.keeps_undos_with_work(old state, state)
+    invariant needs.waits_for_needs(old state, state)
     invariant needs.strands_none(old state, state) and needs.skips_for_cause(old state, state)
     invariant every id: Text {
       if (old state).commands.row(id)?.status == some(:queued)

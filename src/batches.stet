@@ -59,11 +59,11 @@ pub fn settle(
   }
 
   claim handover.keeps_order(old state, state)
-  claim handover.keeps_needed_undos(old state, state)
+  claim handover.keeps_undos_with_work(old state, state)
   claim handover.only_settles_queued(old state, state)
   claim handover.absorbs_within_batches(old state, state)
   claim handover.absorbs_by_rules(old state, state)
-  claim needs.holds_back_the_waiting(old state, state) and needs.strands_none(old state, state)
+  claim needs.waits_for_needs(old state, state) and needs.strands_none(old state, state)
 
   entries = entries_for(state, book, device, batch)
   planned = plan.plan_for(entries)
@@ -177,7 +177,7 @@ fn entries_for(state: State, book: Rulebook, device: Str, batch: [Queued]) -> Li
   claim result.size == batch.size
   claim every at in 0..batch.size { result[at].expires_at == batch[at].content.expires_at }
   claim every at in 0..batch.size {
-    result[at].has_dependents != needs.is_unneeded(state, batch[at].id)
+    result[at].is_needed != needs.is_unneeded(state, batch[at].id)
       and result[at].has_unmet_need() != needs.are_met(state, batch[at].content.needs)
   }
 
@@ -201,7 +201,7 @@ fn entries_for(state: State, book: Rulebook, device: Str, batch: [Queued]) -> Li
     type_name: it.content.type_name,
     target: it.content.target,
     expires_at: it.content.expires_at,
-    has_dependents: state.is_needed(it.id),
+    is_needed: state.is_needed(it.id),
     unmet_needs: unmet_needs_of(state, batch, it.content),
   })
 

@@ -37,7 +37,7 @@ Step is Json {
 data RefusedResult { id: Text, reason: Refusal }
 data NextSteps is Json { steps: List<Step>, more: Bool, refused: List<RefusedResult> }
 
-fn step_for(id: Str, content: Content) -> Step {
+fn view(id: Str, content: Content) -> Step {
   Step {
     id,
     type_name: content.type_name,
@@ -52,7 +52,7 @@ fn check_in(device: DeviceCaller, request: Request, sent: CheckIn) -> Response {
   // A check-in is safe to repeat, and a stored reply could hold steps that are long done.
   database.write(request, rules.caller(device.caller).ignore_idempotency_key(), (state, tx) => {
     (refused, ids) = record_and_hand_over(edit state, device.name, sent.results, tx.now)
-    steps = ids.map(id => step_for(id, state.command(id).content))
+    steps = ids.map(id => view(id, state.command(id).content))
     more = not state.ids_with_status(device.name, :queued).is_empty()
     http.json_of(200, NextSteps { steps, more, refused })
   })
@@ -100,7 +100,7 @@ fn record_all(
 
   // No result is passed over, whatever came before it.
   claim every sent in results {
-    if is_awaited(old state, device, sent) { is_reported_from(state, sent.id, results) }
+    if fits_a_delivered_step(old state, device, sent) { is_reported_from(state, sent.id, results) }
   }
 
   var refused = List<RefusedResult>()
@@ -124,7 +124,7 @@ fn record_all(
 }
 
 // It's about a step that this device was handed, and has an outcome that the step can have.
-spec fn is_awaited(state: State, device: Str, sent: StepResult) -> Bool {
+spec fn fits_a_delivered_step(state: State, device: Str, sent: StepResult) -> Bool {
   state.commands.row(sent.id) is some(command)
     and command.content.device == device
     and command.status is :delivered(_)

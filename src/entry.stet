@@ -13,7 +13,7 @@ pub type Entry {
   relations: Frozen<Relations>,
   pub readonly expires_at: Moment?,
   // Whether a queued command needs this one, from either side of a barrier.
-  pub readonly has_dependents: Bool,
+  pub readonly is_needed: Bool,
   // By position, whether this one needs that earlier entry, even by way of others. It's empty if
   // all of its needs are met.
   needed: Frozen<List<Bool>>,
@@ -28,7 +28,7 @@ pub data Described {
   type_name: Text,
   target: Text,
   expires_at: Moment?,
-  has_dependents: Bool = false,
+  is_needed: Bool = false,
   unmet_needs: List<Int> = [],  // the positions of earlier commands
 }
 
@@ -48,12 +48,12 @@ pub fn entries_of(commands: [Described], book: Rulebook) -> List<Entry> {
   claim every at in 0..commands.size { result[at].has_rules_of(commands[at].type_name, book) }
   claim every at in 0..commands.size {
     result[at].expires_at == commands[at].expires_at
-      and result[at].has_dependents == commands[at].has_dependents
+      and result[at].is_needed == commands[at].is_needed
       and result[at].has_unmet_need() != commands[at].unmet_needs.is_empty()
   }
 
   var known = Map<Text, Frozen<Relations>>(), targets = Numbering(), entries = List<Entry>()
-  for at, Described { type_name, target, expires_at, has_dependents, unmet_needs } in commands {
+  for at, Described { type_name, target, expires_at, is_needed, unmet_needs } in commands {
     invariant entries.size == at
     invariant every name, relations in known { book.is_defined_as(name, relations) }
     invariant every done in 0..at { entries[done].is_for(commands[done], book, targets) }
@@ -67,7 +67,7 @@ pub fn entries_of(commands: [Described], book: Rulebook) -> List<Entry> {
       target_number: targets.add(target),
       relations,
       expires_at,
-      has_dependents,
+      is_needed,
       needed,
     })
   }
@@ -145,9 +145,7 @@ pub fn Entry.expires_before(self, other: Entry) -> Bool {
 }
 
 // Whether it may have work to do, whatever becomes of the earlier entries.
-pub fn Entry.matters_alone(self) -> Bool {
-  @undoes_delivered or @relations.is_toggle or @has_dependents
-}
+pub fn Entry.matters_alone(self) -> Bool { @undoes_delivered or @relations.is_toggle or @is_needed }
 
 // Which commands of that type this one undoes.
 pub fn Entry.undo_scope(self, type_number: Size) -> Scope? {
@@ -178,7 +176,7 @@ spec fn Entry.is_for(self, command: Described, book: Rulebook, targets: Numberin
   book.types.numbers.get(command.type_name) == @type_number
     and targets.numbers.get(command.target) == @target_number
     and @expires_at == command.expires_at
-    and @has_dependents == command.has_dependents
+    and @is_needed == command.is_needed
     and @has_unmet_need() != command.unmet_needs.is_empty()
     and @has_rules_of(command.type_name, book)
 }
@@ -192,7 +190,7 @@ pub spec fn Entry.is_like(self, other: Entry) -> Bool {
   @type_number == other.type_number
     and @target_number == other.target_number
     and @expires_at == other.expires_at
-    and @has_dependents == other.has_dependents
+    and @is_needed == other.is_needed
     and @position == other.position
     and identical(@needed, other.needed)
     and identical(@leaders_of_replaced, other.leaders_of_replaced)

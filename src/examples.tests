@@ -16,7 +16,7 @@ pub fn backlog_of(types: Str, backlog: Str) -> List<Entry> {
   for command in backlog.split(',') {
     (timed, needed) = command.trim().cut_text(" needs ")
     needs = (needed else "").words().map(word => word.to_int() else panic("not a position"))
-    for at in needs { commands[at].has_dependents = true }
+    for at in needs { commands[at].is_needed = true }
     (action, hour) = timed.cut_text(" until ")
     (type_name, target) = action.cut(' ')
     expires_at = hour.map(text => Moment.epoch() + 1h * (text.to_int() else panic("not an hour")))

@@ -114,7 +114,7 @@ fn Model.awaited_by(self, first: Int, queued: [Int]) -> Set<Int> {
 }
 
 // The command that was handed over for this one, if any was.
-fn Model.step_for(self, at: Int) -> Int? {
+fn Model.handed_over_for(self, at: Int) -> Int? {
   if @state.command(@sent[at].id).status is :absorbed(Absorption { reason: :replaced, by, .. }) {
     return @position_of(by)
   }
@@ -128,7 +128,7 @@ fn Model.check_in(edit self) -> List<Int> {
   steps = backlog.next_steps(edit @state, "tablet", Moment.epoch()).map(id => @position_of(id))
   @handed.extend(steps)
   for follower in queued {
-    if @step_for(follower) is none { continue }
+    if @handed_over_for(follower) is none { continue }
     for leader in queued {
       if follows(@sent[follower], @sent[leader]) and not @awaited_by(leader, queued).has(follower) {
         @promised.push((follower, leader))
@@ -158,7 +158,7 @@ fn Model.finish(edit self, failing: [Int], withdrawn: Int?) {
 
   expect @queued().is_empty()
   for (follower, leader) in @promised {
-    if @step_for(leader) is some(first) and @step_for(follower) is some(second) {
+    if @handed_over_for(leader) is some(first) and @handed_over_for(follower) is some(second) {
       expect not @handed[..@handed.find(first) else panic("it was handed over")].has(second)
     }
   }

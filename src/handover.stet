@@ -1,5 +1,5 @@
 // What has to be true of a change that hands steps over. `waits_at_barriers`, `keeps_order` and
-// `keeps_needed_undos` compare every two commands, which is too slow to do at each change, so
+// `keeps_undos_with_work` compare every two commands, which is too slow to do at each change, so
 // `State.rules` has them proved and never run.
 import ./command { Absorption, Command, Content, StatusName }
 import ./state { State }
@@ -72,7 +72,7 @@ pub spec fn position_of(state: State, id: Str) -> Int {
 
 // An undo never vanishes if the device has been handed an earlier command that it cancels, whether
 // in this change or at any time before.
-pub spec fn keeps_needed_undos(before: State, after: State) -> Bool {
+pub spec fn keeps_undos_with_work(before: State, after: State) -> Bool {
   every id: Text {
     every other_id: Text {
       if before.commands.row(id)?.status == some(:queued)

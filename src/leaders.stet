@@ -37,13 +37,13 @@ fn lasting(entries: [Entry], fates: [Fate]) -> List<Bool> {
     fates[at] is :runs and not entries[at].has_unmet_need()
   }))
 
-  ready = Plan { fates, steps, stalled: waiting.stalled_undos(entries, fates, steps) }
+  ready = Plan { fates, steps, stalled: stalls.stalled_undos(entries, fates, steps) }
   List.filled_by(fates.size, at => fates[at] is :runs or not ready.settles(at))
 }
 
 // Leaves out the early steps, and those that wait for them. Returns none if no step can go then.
-fn without_early_steps(entries: [Entry], chains: Chains, plan: Plan, is_wanted: [Bool]) -> Plan? {
-  require is_wanted.size == entries.size
+fn without_early_steps(entries: [Entry], chains: Chains, plan: Plan, is_goal: [Bool]) -> Plan? {
+  require is_goal.size == entries.size
   proved require plan.is_sound(entries) and plan.stalls_for_cause(entries)
   claim if result is some(shorter) {
     shorter.fates == plan.fates
@@ -66,11 +66,10 @@ fn without_early_steps(entries: [Entry], chains: Chains, plan: Plan, is_wanted: 
   }
 
   // What was to go only for their sake stays queued with them, and may be another step's leader.
-  is_due = List.filled_by(entries.size, at => {
-    is_wanted[at] and plan.steps.has(at) and not held.has(at)
-  })
+  is_still_goal =
+    List.filled_by(entries.size, at => { is_goal[at] and plan.steps.has(at) and not held.has(at) })
 
-  shorter = try plan_with(entries, plan.fates, is_due)
+  shorter = try plan_with(entries, plan.fates, is_still_goal)
   if shorter.steps.is_empty() or not early_steps(entries, shorter, chains).is_empty() {
     return none
   }
@@ -78,11 +77,11 @@ fn without_early_steps(entries: [Entry], chains: Chains, plan: Plan, is_wanted: 
   shorter
 }
 
-// Marks the wanted entries that no later leader holds up, even by way of others, as far as the
+// Marks the goals that no later leader holds up, even by way of others, as far as the
 // first of them that's some entry's last such leader. Going further would pass that entry for no
 // reason. A leader that would be absorbed is marked only if no other will do.
-fn way_to_a_leader(entries: [Entry], chains: Chains, is_wanted: [Bool]) -> List<Bool> {
-  require is_wanted.size == entries.size
+fn way_to_a_leader(entries: [Entry], chains: Chains, is_goal: [Bool]) -> List<Bool> {
+  require is_goal.size == entries.size
   claim result.size == entries.size
 
   leaders = List.filled_by(entries.size, at => later_leaders(entries, chains, at))
@@ -93,10 +92,10 @@ fn way_to_a_leader(entries: [Entry], chains: Chains, is_wanted: [Bool]) -> List<
 
   last = leaders
       .filter_map(it => it.last_where(leader => is_free[leader]))
-      .min_by(leader => (not is_wanted[leader], leader))
+      .min_by(leader => (not is_goal[leader], leader))
     else -1
 
-  List.filled_by(entries.size, at => at == last or (at < last and is_free[at] and is_wanted[at]))
+  List.filled_by(entries.size, at => at == last or (at < last and is_free[at] and is_goal[at]))
 }
 
 fn later_leaders(entries: [Entry], chains: Chains, at: Int) -> List<Int> {
@@ -111,14 +110,14 @@ fn later_leaders(entries: [Entry], chains: Chains, at: Int) -> List<Int> {
   }))
 }
 
-// Stops after the last of the entries that are due, or sooner if it has to.
-fn plan_up_to_last(entries: [Entry], is_due: [Bool]) -> Plan? {
-  require is_due.size == entries.size
+// Stops after the last of the goals, or sooner if it has to.
+fn plan_up_to_last(entries: [Entry], is_goal: [Bool]) -> Plan? {
+  require is_goal.size == entries.size
   claim if result is some(plan) { plan.is_sound(entries) and plan.stalls_for_cause(entries) }
   claim if result is some(plan) { plan.fates == simplify.fates_of(entries[..plan.fates.size]) }
 
-  size = (try is_due.find_last_where(it => it)) + 1
-  plan_for_first(entries, size, is_due) else longest_plan(entries, is_due, 0, size)
+  size = (try is_goal.find_last_where(it => it)) + 1
+  plan_for_first(entries, size, is_goal) else longest_plan(entries, is_goal, 0, size)
 }
 
 // Starts from an entry, and goes on through those that have to go before it, to one that can go by
@@ -157,7 +156,7 @@ fn plan_for_one(entries: [Entry], step: Int) -> Plan {
   Plan {
     fates,
     steps,
-    stalled: if is_sure { [] } else { waiting.stalled_undos(first, fates, steps) },
+    stalled: if is_sure { [] } else { stalls.stalled_undos(first, fates, steps) },
   }
 }
 

@@ -27,7 +27,7 @@ pub fn check(state: State, device: Str, needs: [Text], now: Moment) {
 }
 
 // If this command fell through, ends the queued ones that need it, and those that need them.
-pub fn skip_dependents(edit state: State, id: Str, now: Moment) {
+pub fn skip_those_that_need(edit state: State, id: Str, now: Moment) {
   claim only_ends_queued(old state, state, now) and strands_none(old state, state)
   claim if has_fallen_through(old state, id) {
     is_unneeded(state, id)
@@ -46,12 +46,12 @@ pub fn skip_dependents(edit state: State, id: Str, now: Moment) {
       }
     }
 
-    dependents = state.ids_that_need(unmet_need)
-    for done, dependent in dependents {
+    needing = state.ids_that_need(unmet_need)
+    for done, next in needing {
       invariant only_ends_queued(old state, state, now) and has_fallen_through(state, unmet_need)
       invariant every other: Text {
         if state.is_queued_needing(other, unmet_need) {
-          any at in done..dependents.size { dependents[at] == other }
+          any at in done..needing.size { needing[at] == other }
         }
       }
 
@@ -61,12 +61,12 @@ pub fn skip_dependents(edit state: State, id: Str, now: Moment) {
         }
       }
 
-      is_due = state.command(dependent).content.has_expired(now)
+      has_expired = state.command(next).content.has_expired(now)
       state.set_status(
-        dependent,
-        if is_due { :expired } else { :skipped(Skip { unmet_need, at: now }) },
+        next,
+        if has_expired { :expired } else { :skipped(Skip { unmet_need, at: now }) },
       )
-      ended.push(dependent)
+      ended.push(next)
     }
   }
 }
@@ -112,7 +112,7 @@ pub spec fn strands_none(before: State, after: State) -> Bool {
 }
 
 // A command that this change hands over, or that absorbs another in it, has no unmet need.
-pub spec fn holds_back_the_waiting(before: State, after: State) -> Bool {
+pub spec fn waits_for_needs(before: State, after: State) -> Bool {
   every id: Text {
     if before.commands.row(id)?.status == some(:queued)
         and after.commands.row(id) is some(command) {

@@ -114,7 +114,7 @@ pub fn has_to_wait(entries: [Entry], at: Int, other: Int) -> Bool {
 }
 
 // No entry has to follow itself or a later one.
-pub spec fn is_in_order(entries: [Entry]) -> Bool {
+pub spec fn leaders_come_first(entries: [Entry]) -> Bool {
   every at in 0..entries.size {
     every later in at..entries.size { not entries[at].follows(entries[later]) }
   }

@@ -107,8 +107,8 @@ pub spec fn goes_after(entries: [Entry], fates: [Fate], at: Int, other: Int) -> 
 }
 
 // No entry has to follow itself or a later one, even on account of a replacement.
-pub spec fn is_in_order(entries: [Entry], fates: [Fate]) -> Bool {
-  ordering.is_in_order(entries) and every at in 0..fates.size {
+pub spec fn all_leaders_come_first(entries: [Entry], fates: [Fate]) -> Bool {
+  ordering.leaders_come_first(entries) and every at in 0..fates.size {
     every later in at..fates.size { not inherits(entries, fates, at, later) }
   }
 }

@@ -1,4 +1,5 @@
 // Decides what one check-in does with a batch. The entries are in the order that they were queued.
+// A search's *goals* are the entries that it tries to hand over for their own sake.
 part leaders
 
 import bitset { BitSet }
@@ -7,7 +8,7 @@ import ./entry { Entry }
 import ./ordering
 import ./places
 import ./simplify { Fate }
-import ./waiting
+import ./stalls
 
 // There's a fate for each of the first entries, and any others wait for a later check-in. `steps`
 // has the positions of those that go out now, in order. One that runs but isn't among them stays
@@ -27,13 +28,13 @@ pub fn Plan.settles(self, at: Int) -> Bool {
     :spent(_) => result != @stalled.has(at)
   }
 
-  if step_for(@fates, at) is some(step) { return @steps.has(step) }
+  if settling_step(@fates, at) is some(step) { return @steps.has(step) }
   undo = if @fates[at] is :replaced(by) | :canceled(by) { by } else { at }
   not @stalled.has(undo)
 }
 
 // The entry that does this one's work, which may be itself. There's none if it vanishes.
-fn step_for(fates: [Fate], at: Int) -> Int? {
+fn settling_step(fates: [Fate], at: Int) -> Int? {
   require 0 <= at < fates.size
 
   match fates[at] {
@@ -52,9 +53,9 @@ pub fn plan_for(entries: [Entry]) -> Plan {
   claim result.fates == simplify.fates_of(entries[..result.fates.size])
   claim not result.steps.is_empty() or result.settles_all(entries)
   claim result.stalls_for_cause(entries)
-  claim if places.is_in_order(entries, result.fates) { result.is_oldest_first() }
-  claim if places.is_in_order(entries, simplify.fates_of(entries))
-      and none_wait(entries, entries.size) {
+  claim if places.all_leaders_come_first(entries, result.fates) { result.is_oldest_first() }
+  claim if places.all_leaders_come_first(entries, simplify.fates_of(entries))
+      and no_need_is_unmet(entries, entries.size) {
     result.settles_all(entries)
   }
 
@@ -66,19 +67,19 @@ pub fn plan_for(entries: [Entry]) -> Plan {
   if early_steps(entries, furthest, Chains {}).is_empty() { return furthest }
 
   fates = simplify.fates_of(entries)
-  is_wanted = List.filled_by(fates.size, at => keeps_its_place(entries[at], fates[at]))
+  is_goal = List.filled_by(fates.size, at => counts_as_step(entries[at], fates[at]))
   chains = Chains(entries, lasting(entries, fates))
-  if without_early_steps(entries, chains, furthest, is_wanted) is some(plan) { return plan }
+  if without_early_steps(entries, chains, furthest, is_goal) is some(plan) { return plan }
 
   // Every step is held back, so the check-in goes on past them to a leader.
-  is_due = way_to_a_leader(entries, chains, is_wanted)
-  if plan_up_to_last(entries, is_due) is some(further)
-      and without_early_steps(entries, chains, further, is_due) is some(plan) {
+  is_on_the_way = way_to_a_leader(entries, chains, is_goal)
+  if plan_up_to_last(entries, is_on_the_way) is some(further)
+      and without_early_steps(entries, chains, further, is_on_the_way) is some(plan) {
     return plan
   }
 
   // Something has to go, or the device would never get any further.
-  plan_for_one(entries, first_unhindered(entries, is_due.find(true) else furthest.steps[0]))
+  plan_for_one(entries, first_unhindered(entries, is_on_the_way.find(true) else furthest.steps[0]))
 }
 
 // `follows` may call for an order that would change the outcome, as when a removal follows a
@@ -90,9 +91,9 @@ fn furthest_plan(entries: [Entry]) -> Plan {
   claim result.fates == simplify.fates_of(entries[..result.fates.size])
   claim not result.steps.is_empty() or result.settles_all(entries)
   claim result.stalls_for_cause(entries)
-  claim if places.is_in_order(entries, result.fates) { result.is_oldest_first() }
-  claim if places.is_in_order(entries, simplify.fates_of(entries))
-      and none_wait(entries, entries.size) {
+  claim if places.all_leaders_come_first(entries, result.fates) { result.is_oldest_first() }
+  claim if places.all_leaders_come_first(entries, simplify.fates_of(entries))
+      and no_need_is_unmet(entries, entries.size) {
     result.settles_all(entries)
   }
 
@@ -101,7 +102,7 @@ fn furthest_plan(entries: [Entry]) -> Plan {
   claim every at in 0..result.fates.size {
     if result.fates[at] is :runs
         and simplify.fates_of(entries)[at] is :runs
-        and none_wait(entries, result.fates.size) {
+        and no_need_is_unmet(entries, result.fates.size) {
       result.steps.has(at)
     }
   }
@@ -113,17 +114,17 @@ fn furthest_plan(entries: [Entry]) -> Plan {
   }
 
   fates = simplify.fates_of(entries)
-  var is_wanted = List.filled_by(fates.size, at => keeps_its_place(entries[at], fates[at]))
-  if plan_with(entries, fates, is_wanted) is some(whole) { return whole }
-  if longest_plan(entries, is_wanted, 0, entries.size) is some(plan) { return plan }
+  var is_goal = List.filled_by(fates.size, at => counts_as_step(entries[at], fates[at]))
+  if plan_with(entries, fates, is_goal) is some(whole) { return whole }
+  if longest_plan(entries, is_goal, 0, entries.size) is some(plan) { return plan }
 
   // No survivor can go yet. Something has to, or the device would never get any further.
   survivor =
     fates.find_where(fate => fate is :runs) else panic("a batch with no survivor has a plan")
   first = first_in_line(entries, survivor)
-  is_wanted[first] = true
-  if longest_plan(entries, is_wanted, first + 1, entries.size) is some(plan) { return plan }
-  shortest = plan_for_first(entries, first + 1, is_wanted) else panic("no type follows itself")
+  is_goal[first] = true
+  if longest_plan(entries, is_goal, first + 1, entries.size) is some(plan) { return plan }
+  shortest = plan_for_first(entries, first + 1, is_goal) else panic("no type follows itself")
   prove if shortest.steps.is_empty() { shortest.steps.has(first) }
   shortest
 }
@@ -148,18 +149,16 @@ fn first_in_line(entries: [Entry], start: Int) -> Int {
 
 // Looks for where to stop, after more than `from` entries and fewer than `to`. Returns none if it
 // finds no steps.
-fn longest_plan(entries: [Entry], is_wanted: [Bool], from: Int, to: Int) -> Plan? {
-  require is_wanted.size == entries.size, 0 <= from, to <= entries.size
-  claim if result is some(plan) {
-    not plan.steps.is_empty() and plan.is_for(entries, is_wanted)
-  }
+fn longest_plan(entries: [Entry], is_goal: [Bool], from: Int, to: Int) -> Plan? {
+  require is_goal.size == entries.size, 0 <= from, to <= entries.size
+  claim if result is some(plan) { not plan.steps.is_empty() and plan.is_for(entries, is_goal) }
 
   claim if result is some(plan) { plan.fates == simplify.fates_of(entries[..plan.fates.size]) }
 
   var longest: Plan? = none, enough = from, too_many = to
   while enough + 1 < too_many {
     size = (enough + too_many) / 2
-    if plan_for_first(entries, size, is_wanted) is some(plan) {
+    if plan_for_first(entries, size, is_goal) is some(plan) {
       enough = size
       if not plan.steps.is_empty() { longest = plan }
     } else {
@@ -170,27 +169,27 @@ fn longest_plan(entries: [Entry], is_wanted: [Bool], from: Int, to: Int) -> Plan
   longest
 }
 
-fn plan_for_first(entries: [Entry], size: Int, is_wanted: [Bool]) -> Plan? {
-  require 0 <= size <= entries.size, is_wanted.size == entries.size
-  claim if result is some(plan) { plan.fates.size == size and plan.is_for(entries, is_wanted) }
+fn plan_for_first(entries: [Entry], size: Int, is_goal: [Bool]) -> Plan? {
+  require 0 <= size <= entries.size, is_goal.size == entries.size
+  claim if result is some(plan) { plan.fates.size == size and plan.is_for(entries, is_goal) }
   claim if result is some(plan) { plan.fates == simplify.fates_of(entries[..size]) }
 
-  plan_with(entries, simplify.fates_of(entries[..size]), is_wanted)
+  plan_with(entries, simplify.fates_of(entries[..size]), is_goal)
 }
 
 // Returns none if the steps that would go have no order, or can't go without one that has to wait.
-fn plan_with(entries: [Entry], fates: [Fate], is_wanted: [Bool]) -> Plan? {
-  require fates.size <= entries.size, is_wanted.size == entries.size
+fn plan_with(entries: [Entry], fates: [Fate], is_goal: [Bool]) -> Plan? {
+  require fates.size <= entries.size, is_goal.size == entries.size
   proved require are_sound(entries, fates)
-  claim if result is some(plan) { plan.fates == fates and plan.is_for(entries, is_wanted) }
-  claim if places.is_in_order(entries, fates)
-      and none_wait(entries, fates.size)
-      and (every at in 0..fates.size { is_wanted[at] or fates[at] is not :runs }) {
+  claim if result is some(plan) { plan.fates == fates and plan.is_for(entries, is_goal) }
+  claim if places.all_leaders_come_first(entries, fates)
+      and no_need_is_unmet(entries, fates.size)
+      and (every at in 0..fates.size { is_goal[at] or fates[at] is not :runs }) {
     result is not none
   }
 
   if not entries[..fates.size].any(it => it.has_unmet_need()) {
-    steps = try steps_in_order(entries, fates, is_wanted)
+    steps = try steps_in_order(entries, fates, is_goal)
 
     // An absorber that stays queued may yet be withdrawn.
     if not leaves_an_absorber(fates, steps) { return Plan { fates, steps } }
@@ -199,15 +198,15 @@ fn plan_with(entries: [Entry], fates: [Fate], is_wanted: [Bool]) -> Plan? {
 
   // The handover ends before the first step with an unmet need.
   standing = List.filled_by(fates.size, at => {
-    if keeps_its_place(entries[at], fates[at]) { Fate.runs } else { fates[at] }
+    if counts_as_step(entries[at], fates[at]) { Fate.runs } else { fates[at] }
   })
 
-  lined_up = try steps_in_order(entries, standing, is_wanted)
+  lined_up = try steps_in_order(entries, standing, is_goal)
   ready = lined_up[..lined_up.find_where(at => entries[at].has_unmet_need()) else lined_up.size]
 
   // What was to go only for the sake of the steps from there on stays queued with them.
-  is_due = List.filled_by(entries.size, at => is_wanted[at] and ready.has(at))
-  steps = try steps_in_order(entries, fates, is_due)
+  is_still_goal = List.filled_by(entries.size, at => is_goal[at] and ready.has(at))
+  steps = try steps_in_order(entries, fates, is_still_goal)
   if steps.is_empty() or not steps.all(at => ready.has(at)) { return none }
   cautious_plan(entries, fates, steps)
 }
@@ -226,7 +225,7 @@ fn cautious_plan(entries: [Entry], fates: [Fate], steps: [Int]) -> Plan? {
   proved require every at in steps { 0 <= at < fates.size and fates[at] is :runs }
   proved require ordering.has_no_repeats(steps)
 
-  plan = Plan { fates, steps, stalled: waiting.stalled_undos(entries[..fates.size], fates, steps) }
+  plan = Plan { fates, steps, stalled: stalls.stalled_undos(entries[..fates.size], fates, steps) }
   if passes_any_it_waits_for(entries, plan) { none } else { plan }
 }
 
@@ -247,25 +246,27 @@ fn passes_any_it_waits_for(entries: [Entry], plan: Plan) -> Bool {
 }
 
 // Whether the entry counts as a step. An undo with an unmet need does, since it can't vanish yet.
-fn keeps_its_place(entry: Entry, fate: Fate) -> Bool {
+fn counts_as_step(entry: Entry, fate: Fate) -> Bool {
   fate is :runs or (fate is :spent(_) and entry.has_unmet_need())
 }
 
-// Returns the wanted entries that run and any others that those wait for, unless they have no
+// Returns the goals that run and any others that those wait for, unless they have no
 // order.
-fn steps_in_order(entries: [Entry], fates: [Fate], is_wanted: [Bool]) -> List<Int>? {
-  require fates.size <= entries.size, is_wanted.size == entries.size
+fn steps_in_order(entries: [Entry], fates: [Fate], is_goal: [Bool]) -> List<Int>? {
+  require fates.size <= entries.size, is_goal.size == entries.size
   claim if result is some(steps) {
     (every at in steps { 0 <= at < fates.size and fates[at] is :runs })
-      and are_just_enough(entries, fates, is_wanted, steps)
+      and are_just_enough(entries, fates, is_goal, steps)
       and leave_none_behind(entries, fates, steps)
       and are_in_order(entries, fates, steps)
   }
 
-  claim if places.is_in_order(entries, fates) { result is some(steps) and is_ascending(steps) }
+  claim if places.all_leaders_come_first(entries, fates) {
+    result is some(steps) and is_ascending(steps)
+  }
 
   inherited = places.inherited_leaders(entries, fates)
-  going = steps_to_go(entries, fates, inherited, is_wanted)
+  going = steps_to_go(entries, fates, inherited, is_goal)
   blockers = going.map(at => blockers_of(entries, inherited[at], at, going))
   prove every i in 0..going.size {
     every j in 0..going.size {
@@ -274,7 +275,7 @@ fn steps_in_order(entries: [Entry], fates: [Fate], is_wanted: [Bool]) -> List<In
   }
 
   prove ordering.are_in_range(blockers)
-  prove if places.is_in_order(entries, fates) { ordering.are_all_earlier(blockers) } by {
+  prove if places.all_leaders_come_first(entries, fates) { ordering.are_all_earlier(blockers) } by {
     prove every i in 0..going.size {
       every j in i..going.size { not blockers[i].has(j) }
     }
@@ -303,32 +304,27 @@ fn blockers_of(entries: [Entry], inherited: BitSet, at: Int, going: [Int]) -> Li
   found
 }
 
-// Returns the wanted entries that run, and any others that those wait for, oldest first.
-fn steps_to_go(
-  entries: [Entry],
-  fates: [Fate],
-  inherited: [BitSet],
-  is_wanted: [Bool],
-) -> List<Int> {
-  require fates.size <= entries.size, is_wanted.size == entries.size
+// Returns the goals that run, and any others that those wait for, oldest first.
+fn steps_to_go(entries: [Entry], fates: [Fate], inherited: [BitSet], is_goal: [Bool]) -> List<Int> {
+  require fates.size <= entries.size, is_goal.size == entries.size
   proved require places.are_inherited(entries, fates, inherited)
   claim every at in result { 0 <= at < fates.size and fates[at] is :runs }
-  claim are_just_enough(entries, fates, is_wanted, result)
+  claim are_just_enough(entries, fates, is_goal, result)
   claim leave_none_behind(entries, fates, result)
   claim every i in 0..result.size {
     every j in 0..i { result[j] < result[i] }
   }
 
-  var goes = List.filled_by(fates.size, at => fates[at] is :runs and is_wanted[at])
+  var goes = List.filled_by(fates.size, at => fates[at] is :runs and is_goal[at])
   var found = positions_of(goes), done = 0
   while done < found.size {
     invariant goes.size == fates.size and 0 <= done <= found.size
     invariant every at in found { 0 <= at < fates.size and fates[at] is :runs }
     invariant every at in 0..fates.size { goes[at] == found.has(at) }
-    invariant are_just_enough(entries, fates, is_wanted, found)
+    invariant are_just_enough(entries, fates, is_goal, found)
     invariant every i in 0..done {
       every other in 0..fates.size {
-        if needed_for(entries, fates, found[i], other) is some(needed) { goes[needed] }
+        if awaited_step(entries, fates, found[i], other) is some(awaited) { goes[awaited] }
       }
     }
 
@@ -338,16 +334,16 @@ fn steps_to_go(
       invariant every at in 0..fates.size { goes[at] == found.has(at) }
       invariant every i in 0..=done {
         every seen in 0..(if i < done { fates.size } else { other }) {
-          if needed_for(entries, fates, found[i], seen) is some(needed) { goes[needed] }
+          if awaited_step(entries, fates, found[i], seen) is some(awaited) { goes[awaited] }
         }
       }
 
-      needed = step_for(fates, other) else continue
-      if not goes[needed]
-          and (needed == other or other < step)
+      awaited = settling_step(fates, other) else continue
+      if not goes[awaited]
+          and (awaited == other or other < step)
           and (inherited[step].has(other) or ordering.has_to_wait(entries, step, other)) {
-        goes[needed] = true
-        found.push(needed)
+        goes[awaited] = true
+        found.push(awaited)
       }
     }
 
@@ -383,10 +379,10 @@ pub spec fn Plan.is_sound(self, entries: [Entry]) -> Bool {
     and leave_none_behind(entries, @fates, @steps)
     and @passes_none_it_waits_for(entries)
     and are_in_order(entries, @fates, @steps)
-    and (if places.is_in_order(entries, @fates) { @is_oldest_first() } else { true })
+    and (if places.all_leaders_come_first(entries, @fates) { @is_oldest_first() } else { true })
     and (every at in @steps { not entries[at].has_unmet_need() })
     and every undo in 0..@fates.size {
-      waiting.is_stalled_if_waiting(entries, @fates, @stalled, undo)
+      stalls.is_stalled_if_a_need_is_unmet(entries, @fates, @stalled, undo)
     }
 }
 
@@ -413,7 +409,7 @@ spec fn are_in_order(entries: [Entry], fates: [Fate], steps: [Int]) -> Bool {
 }
 
 // None of the first entries has an unmet need.
-spec fn none_wait(entries: [Entry], count: Int) -> Bool {
+spec fn no_need_is_unmet(entries: [Entry], count: Int) -> Bool {
   every at in 0..count { not entries[at].has_unmet_need() }
 }
 
@@ -426,17 +422,18 @@ spec fn absorbers_all_go(fates: [Fate], steps: [Int]) -> Bool {
 
 // No undo is kept from vanishing unless a need is unmet, or an absorber stays queued.
 spec fn Plan.stalls_for_cause(self, entries: [Entry]) -> Bool {
-  @stalled.is_empty() or not (none_wait(entries, @fates.size) and absorbers_all_go(@fates, @steps))
+  @stalled.is_empty()
+    or not (no_need_is_unmet(entries, @fates.size) and absorbers_all_go(@fates, @steps))
 }
 
-spec fn Plan.is_for(self, entries: [Entry], is_wanted: [Bool]) -> Bool {
+spec fn Plan.is_for(self, entries: [Entry], is_goal: [Bool]) -> Bool {
   @is_sound(entries)
-    and if none_wait(entries, @fates.size) {
-      are_just_enough(entries, @fates, is_wanted, @steps)
+    and if no_need_is_unmet(entries, @fates.size) {
+      are_just_enough(entries, @fates, is_goal, @steps)
         and (@stalled.is_empty() or not absorbers_all_go(@fates, @steps))
     } else {
       not @steps.is_empty()
-        and every at in @steps { is_wanted[at] or is_awaited(entries, @fates, @steps, at) }
+        and every at in @steps { is_goal[at] or is_awaited(entries, @fates, @steps, at) }
     }
 }
 
@@ -463,7 +460,7 @@ pub spec fn Plan.settles_all(self, entries: [Entry]) -> Bool {
 // What has to go out if `step` does, on account of `other`. An earlier entry that's absorbed counts
 // too: if it were left queued with its absorber, it might yet run, behind a step that had passed
 // it.
-spec fn needed_for(entries: [Entry], fates: [Fate], step: Int, other: Int) -> Int? {
+spec fn awaited_step(entries: [Entry], fates: [Fate], step: Int, other: Int) -> Int? {
   if not places.goes_after(entries, fates, step, other) { return none }
   match fates[other] {
     :runs => other
@@ -480,7 +477,7 @@ spec fn needed_for(entries: [Entry], fates: [Fate], step: Int, other: Int) -> In
 
 spec fn is_awaited(entries: [Entry], fates: [Fate], steps: [Int], at: Int) -> Bool {
   any step in steps {
-    step != at and any other in 0..fates.size { needed_for(entries, fates, step, other) == at }
+    step != at and any other in 0..fates.size { awaited_step(entries, fates, step, other) == at }
   }
 }
 
@@ -500,15 +497,15 @@ spec fn waits_for_no_earlier(entries: [Entry], at: Int) -> Bool {
 spec fn leave_none_behind(entries: [Entry], fates: [Fate], steps: [Int]) -> Bool {
   every step in steps {
     every other in 0..fates.size {
-      if needed_for(entries, fates, step, other) is some(needed) { steps.has(needed) }
+      if awaited_step(entries, fates, step, other) is some(awaited) { steps.has(awaited) }
     }
   }
 }
 
-spec fn are_just_enough(entries: [Entry], fates: [Fate], is_wanted: [Bool], steps: [Int]) -> Bool {
+spec fn are_just_enough(entries: [Entry], fates: [Fate], is_goal: [Bool], steps: [Int]) -> Bool {
   (every at in 0..fates.size {
-    if fates[at] is :runs and is_wanted[at] { steps.has(at) }
-  }) and every at in steps { is_wanted[at] or is_awaited(entries, fates, steps, at) }
+    if fates[at] is :runs and is_goal[at] { steps.has(at) }
+  }) and every at in steps { is_goal[at] or is_awaited(entries, fates, steps, at) }
 }
 
 pub spec fn Plan.is_oldest_first(self) -> Bool { is_ascending(@steps) }

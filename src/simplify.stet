@@ -62,8 +62,8 @@ fn fates_supposing(entries: [Entry], may_vanish: [Bool]) -> List<Fate> {
       is_allowed(entries, fates, done) and fates[done] is not :spent(_)
     }
 
-    invariant every done in at..entries.size { is_absorbed_unless_needed(entries, fates, done) }
-    invariant every done in at..entries.size { strands_none(entries, fates, done) }
+    invariant every done in at..entries.size { is_absorbed_unless_relied_on(entries, fates, done) }
+    invariant every done in at..entries.size { spares_the_relied_on(entries, fates, done) }
     invariant cancels_lone_pairs(entries, may_vanish, fates, at)
 
     fates[at] = fate_at(entries, may_vanish, fates, at)
@@ -92,10 +92,10 @@ fn fate_at(entries: [Entry], may_vanish: [Bool], fates: [Fate], at: Int) -> Fate
     :spent(_) => false
   }
 
-  claim if entries[at].has_dependents { result is :runs }
-  claim if result is :replaced(by) | :canceled(by) { not is_needed(entries, fates, at, by) }
+  claim if entries[at].is_needed { result is :runs }
+  claim if result is :replaced(by) | :canceled(by) { not is_relied_on(entries, fates, at, by) }
   claim every by in at + 1..entries.size {
-    if can_absorb(entries, fates, at, by) and not is_needed(entries, fates, at, by) {
+    if can_absorb(entries, fates, at, by) and not is_relied_on(entries, fates, at, by) {
       is_absorbed_no_later(result, by)
     }
   }
@@ -106,7 +106,7 @@ fn fate_at(entries: [Entry], may_vanish: [Bool], fates: [Fate], at: Int) -> Fate
     }
   }
 
-  if entries[at].has_dependents { return :runs }
+  if entries[at].is_needed { return :runs }
 
   for later in at + 1..entries.size {
     if fates[later] is not :runs or not entries[later].overrides(entries[at]) { continue }
@@ -115,7 +115,7 @@ fn fate_at(entries: [Entry], may_vanish: [Bool], fates: [Fate], at: Int) -> Fate
       continue
     }
 
-    if is_needed_until(entries, fates, at, later) { return :runs }
+    if is_relied_on_before(entries, fates, at, later) { return :runs }
     return if is_replaced { :replaced(later) } else { :canceled(later) }
   }
 
@@ -125,14 +125,14 @@ fn fate_at(entries: [Entry], may_vanish: [Bool], fates: [Fate], at: Int) -> Fate
 // In "install, configure, remove", the install has to stay for the sake of the configure. But a
 // command that must follow both, as a restart may, runs after the later one in any case. That can't
 // be counted on if a removal comes in between, which expires too soon to absorb the install itself.
-pub fn is_needed_until(entries: [Entry], fates: [Fate], at: Int, later: Int) -> Bool {
+pub fn is_relied_on_before(entries: [Entry], fates: [Fate], at: Int, later: Int) -> Bool {
   require fates.size == entries.size, 0 <= at < later < entries.size
   proved require every between in at + 1..later { fates[between] is not :spent(_) }
-  claim result == is_needed(entries, fates, at, later)
+  claim result == is_relied_on(entries, fates, at, later)
 
-  var is_relied_on = false
+  var was_relied_on = false
   for between in at + 1..later {
-    invariant is_relied_on == any done in at + 1..between {
+    invariant was_relied_on == any done in at + 1..between {
       stands(fates[done]) and entries[done].relies_on(entries[at])
     }
 
@@ -145,10 +145,10 @@ pub fn is_needed_until(entries: [Entry], fates: [Fate], at: Int, later: Int) -> 
     }
 
     if fates[between] is not :runs { continue }
-    if is_relied_on and entries[between].overrides(entries[at]) { return true }
+    if was_relied_on and entries[between].overrides(entries[at]) { return true }
     if entries[between].relies_on(entries[at]) {
       if not entries[between].follows(entries[later]) { return true }
-      is_relied_on = true
+      was_relied_on = true
     }
   }
 
@@ -215,17 +215,17 @@ spec fn are_right(entries: [Entry], fates: [Fate]) -> Bool {
       if fates[at] is :spent(_) { has_nothing_to_do(entries, fates, at) }
     })
     // No command loses one that it relies on, unless it must follow the absorber.
-    and (every at in 0..entries.size { strands_none(entries, fates, at) })
+    and (every at in 0..entries.size { spares_the_relied_on(entries, fates, at) })
     // The backlog does get shorter: all that may be absorbed is, and so is an undo with nothing to
     // do.
-    and (every at in 0..entries.size { is_absorbed_unless_needed(entries, fates, at) })
+    and (every at in 0..entries.size { is_absorbed_unless_relied_on(entries, fates, at) })
     and every at in 0..entries.size { is_spent_unless_busy(entries, fates, at) }
 }
 
 // An absorbed entry names another, and a rule relates the two. One that replaces another runs, and
 // so does one that's needed.
 pub spec fn is_allowed(entries: [Entry], fates: [Fate], at: Int) -> Bool {
-  if entries[at].has_dependents { return fates[at] is :runs }
+  if entries[at].is_needed { return fates[at] is :runs }
   match fates[at] {
     :runs => true
     :replaced(by) =>
@@ -280,7 +280,7 @@ spec fn is_spent_unless_busy(entries: [Entry], fates: [Fate], at: Int) -> Bool {
 
 // An entry between the two relies on the first. It needn't follow the second, or else the first is
 // overridden again between it and the second.
-spec fn is_needed(entries: [Entry], fates: [Fate], at: Int, by: Int) -> Bool {
+spec fn is_relied_on(entries: [Entry], fates: [Fate], at: Int, by: Int) -> Bool {
   any between in at + 1..by {
     stands(fates[between])
       and entries[between].relies_on(entries[at])
@@ -290,9 +290,9 @@ spec fn is_needed(entries: [Entry], fates: [Fate], at: Int, by: Int) -> Bool {
   }
 }
 
-spec fn strands_none(entries: [Entry], fates: [Fate], at: Int) -> Bool {
+spec fn spares_the_relied_on(entries: [Entry], fates: [Fate], at: Int) -> Bool {
   if fates[at] is :replaced(by) | :canceled(by) {
-    not is_needed(entries, fates, at, by)
+    not is_relied_on(entries, fates, at, by)
   } else {
     true
   }
@@ -300,14 +300,14 @@ spec fn strands_none(entries: [Entry], fates: [Fate], at: Int) -> Bool {
 
 spec fn can_absorb(entries: [Entry], fates: [Fate], at: Int, by: Int) -> Bool {
   stands(fates[by])
-    and not entries[at].has_dependents
+    and not entries[at].is_needed
     and entries[by].overrides(entries[at])
     and lasts_as_long(entries[by], entries[at])
 }
 
-spec fn is_absorbed_unless_needed(entries: [Entry], fates: [Fate], at: Int) -> Bool {
+spec fn is_absorbed_unless_relied_on(entries: [Entry], fates: [Fate], at: Int) -> Bool {
   every by in at + 1..fates.size {
-    if can_absorb(entries, fates, at, by) and not is_needed(entries, fates, at, by) {
+    if can_absorb(entries, fates, at, by) and not is_relied_on(entries, fates, at, by) {
       is_absorbed_no_later(fates[at], by)
     }
   }
@@ -336,7 +336,7 @@ spec fn is_lone_pair(entries: [Entry], install: Int, removal: Int) -> Bool {
   entries[removal].cancels(entries[install])
     and not entries[removal].replaces(entries[install])
     and not entries[removal].matters_alone()
-    and not entries[install].has_dependents
+    and not entries[install].is_needed
     and (every earlier in 0..removal {
       earlier == install
         or not (entries[removal].undoes(entries[earlier])

@@ -226,7 +226,7 @@ pub State is saved_state.Stored {
 
     // 5. The same outcome. This is one part of it, and backlog.tests tries the whole on a model.
     if not tx.skips_proof {
-      proved require handover.keeps_needed_undos(before, after)
+      proved require handover.keeps_undos_with_work(before, after)
     }
 
     // 6. Order, within one handover. `plan.plan_for` has the claims about what stays queued.

@@ -221,8 +221,10 @@ fn position_in(state: State, id: Str) -> Int {
   state.command(id).delivery()?.position else panic("a delivered command has a delivery")
 }
 
-// Delivers the commands before the next barrier, or that barrier alone if it comes first. Those
-// further on are left as they are, since a command that would absorb another may yet expire.
+// Expires the commands whose time is up, and settles the rest a batch at a time, until one gives a
+// step. A batch is the commands before the next barrier, or that barrier alone if it comes first.
+// Its plan may leave some of them queued, for a need, a leader or a conflict of order. Later
+// batches are left as they are, since a command that would absorb another may yet expire.
 fn hand_over(edit state: State, device: Str, now: Moment) {
   proved require handover.has_none(state, device, :delivered)
   claim handover.waits_at_barriers(old state, state)

@@ -2,12 +2,13 @@
 import bitset { BitSet }
 import ./command_type { Scope, Verb }
 import ./numbering { Numbering }
+import ./places
 import ./rulebook { Relations, Rulebook, Scopes }
 
 // A check-in compares every pair of entries, so their types and targets are numbers and not text.
 // The numbers mean something only among the entries from one call of `entries_of`.
 pub type Entry {
-  position: Size,
+  pub readonly position: Size,
   type_number: Size,
   target_number: Size,
   relations: Frozen<Relations>,
@@ -17,8 +18,8 @@ pub type Entry {
   // By position, whether this one needs that earlier entry, even by way of others. It's empty if
   // all of its needs are met.
   needed: Frozen<List<Bool>>,
-  // The positions of the later entries that must be followed by an earlier one that this replaces.
-  leaders_of_replaced: BitSet = BitSet.new(),
+  // The later entries that it may have to go after, if it takes another's place (see places.stet).
+  pub readonly inheritable_leaders: BitSet = BitSet.new(),
   // Whether the device has ever been handed a command that this one undoes. It's looked up only if
   // this one cancels an earlier entry.
   pub undoes_delivered: Bool = false,
@@ -72,27 +73,11 @@ pub fn entries_of(commands: [Described], book: Rulebook) -> List<Entry> {
     })
   }
 
-  for at, leaders in take leaders_of_replaced(entries) { entries[at].leaders_of_replaced = leaders }
-  entries
-}
-
-fn leaders_of_replaced(entries: [Entry]) -> List<BitSet> {
-  claim result.size == entries.size
-
-  var found = List.filled(entries.size, BitSet.new())
-  for at, follower in entries {
-    var leaders = BitSet.new()
-    for later in at + 1..entries.size {
-      if follower.follows(entries[later]) { leaders.add(later) }
-    }
-
-    if leaders.is_empty() { continue }
-    for later in at + 1..entries.size {
-      if entries[later].replaces(follower) { found[later].add_all(leaders) }
-    }
+  for at, leaders in take places.inheritable_leaders(entries) {
+    entries[at].inheritable_leaders = leaders
   }
 
-  found
+  entries
 }
 
 // Marks these of the earlier entries, and all that they need in turn.
@@ -156,15 +141,13 @@ pub fn Entry.undo_scope(self, type_number: Size) -> Scope? {
 // only imply gives way to a `follows` that says otherwise.
 pub fn Entry.clashes_with(self, earlier: Entry) -> Bool {
   if @overrides(earlier) or earlier.overrides(self) { return true }
-  is_implied = @matches(@relations.stays_behind, earlier)
-    or (earlier.matches(earlier.relations.stays_ahead, self) and not earlier.gives_way_to(self))
-  is_implied and not earlier.follows(self)
+  (@stays_behind(earlier) or earlier.stays_ahead_of(self)) and not earlier.follows(self)
 }
 
-// In "configure, reconfigure, install", the reconfigure waits for the install as the configure
-// would. But a purge that replaces the configure stays ahead, since it would undo the install.
-fn Entry.gives_way_to(self, later: Entry) -> Bool {
-  @leaders_of_replaced.has(later.position) and not @undoes(later)
+fn Entry.stays_behind(self, earlier: Entry) -> Bool { @matches(@relations.stays_behind, earlier) }
+
+fn Entry.stays_ahead_of(self, later: Entry) -> Bool {
+  @matches(@relations.stays_ahead, later) and not places.gives_way_to(self, later)
 }
 
 pub spec fn says(book: Rulebook, a: Described, verb: Verb, b: Described) -> Bool {
@@ -193,6 +176,6 @@ pub spec fn Entry.is_like(self, other: Entry) -> Bool {
     and @is_needed == other.is_needed
     and @position == other.position
     and identical(@needed, other.needed)
-    and identical(@leaders_of_replaced, other.leaders_of_replaced)
+    and identical(@inheritable_leaders, other.inheritable_leaders)
     and identical(@relations, other.relations)
 }

@@ -102,8 +102,9 @@ fn is_held(edit blockers: List<Int>, is_placed: [Bool]) -> Bool {
   false
 }
 
-// An entry holds back the later ones that it clashes with, so that an old removal doesn't land
-// after a newer install.
+// An entry waits for any that it must follow, and for the earlier ones that it needs. It also waits
+// for the earlier ones that it clashes with, so that an old removal doesn't land after a newer
+// install. This doesn't hang on any plan, and `places.inherited_leaders` adds what does.
 pub fn has_to_wait(entries: [Entry], at: Int, other: Int) -> Bool {
   require 0 <= at < entries.size, 0 <= other < entries.size
   claim result == waits_for(entries, at, other)

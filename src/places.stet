@@ -1,11 +1,47 @@
 // A replacement takes the place in the order of the commands that it absorbs. It follows what they
 // would have followed, and comes before those that would have followed them.
+//
+// In "configure, reconfigure, install", where a configure follows installs, that takes two moves:
+// 1. `gives_way_to` lets the install pass the reconfigure, which would otherwise stay ahead of it.
+//    This is part of who waits for whom, which has to be the same for each stop that a plan tries.
+//    So it goes by the rules alone, and holds even if the configure turns out not to be replaced.
+// 2. `inherited_leaders` puts the reconfigure after the install. This goes by one plan's fates, so
+//    it holds only if the configure is replaced. It gives up on a leader that waits for the
+//    replacement, which is why the first move has to clear the way.
 import bitset { BitSet }
 import ./entry { Entry }
 import ./ordering
 import ./simplify { Fate }
 
-// The entry that runs in this one's place, which may be itself.
+// By position, the later leaders of the earlier entries that each one could replace.
+pub fn inheritable_leaders(entries: [Entry]) -> List<BitSet> {
+  claim result.size == entries.size
+
+  var found = List.filled(entries.size, BitSet.new())
+  for at, follower in entries {
+    var leaders = BitSet.new()
+    for later in at + 1..entries.size {
+      if follower.follows(entries[later]) { leaders.add(later) }
+    }
+
+    if leaders.is_empty() { continue }
+    for later in at + 1..entries.size {
+      if entries[later].replaces(follower) { found[later].add_all(leaders) }
+    }
+  }
+
+  found
+}
+
+// Whether a replacement lets a later entry pass it. A purge that replaces a configure doesn't let
+// the install pass, since it would then undo it.
+pub fn gives_way_to(replacement: Entry, later: Entry) -> Bool {
+  replacement.inheritable_leaders.has(later.position) and not replacement.undoes(later)
+}
+
+// The entry that does this one's work, and so has its place in the order. That may be itself. A
+// canceled entry has none, since an undo doesn't do its work, though the undo is still the step
+// that settles it (see `plan.settling_step`).
 pub fn place_of(fates: [Fate], at: Int) -> Int? {
   match fates.get(at) {
     some(:runs) => at

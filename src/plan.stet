@@ -33,7 +33,8 @@ pub fn Plan.settles(self, at: Int) -> Bool {
   not @stalled.has(undo)
 }
 
-// The entry that does this one's work, which may be itself. There's none if it vanishes.
+// The step whose handover settles this entry: itself, or the one that replaces or cancels it.
+// There's none if it vanishes. For the order of the steps, see `places.place_of`.
 fn settling_step(fates: [Fate], at: Int) -> Int? {
   require 0 <= at < fates.size
 

@@ -27,18 +27,23 @@ fn early_steps(entries: [Entry], plan: Plan, chains: Chains) -> BitSet {
   early
 }
 
-// Marks the entries that others may really have to wait for. The rest are absorbed when their turn
-// comes, so in "configure, install, remove, install" the removal doesn't hold up the last install.
-fn lasting(entries: [Entry], fates: [Fate]) -> List<Bool> {
+// Marks the entries that others may really have to wait for: the survivors, and those that can't be
+// absorbed until some need is met. The rest are absorbed when their turn comes, so in "configure,
+// install, remove, install" the removal doesn't hold up the last install.
+fn may_still_run(entries: [Entry], fates: [Fate]) -> List<Bool> {
   require fates.size == entries.size
   claim result.size == entries.size
 
-  steps = positions_of(List.filled_by(fates.size, at => {
+  ready = positions_of(List.filled_by(fates.size, at => {
     fates[at] is :runs and not entries[at].has_unmet_need()
   }))
 
-  ready = Plan { fates, steps, stalled: stalls.stalled_undos(entries, fates, steps) }
-  List.filled_by(fates.size, at => fates[at] is :runs or not ready.settles(at))
+  stalled = stalls.stalled_undos(entries, fates, ready)
+  List.filled_by(fates.size, at => match fates[at] {
+    :runs => true
+    :replaced(by) | :canceled(by) => entries[by].has_unmet_need() or stalled.has(by)
+    :spent(_) => stalled.has(at)
+  })
 }
 
 // Leaves out the early steps, and those that wait for them. Returns none if no step can go then.
@@ -152,12 +157,7 @@ fn plan_for_one(entries: [Entry], step: Int) -> Plan {
   prove every at in 0..=step { not places.inherits(entries, fates, step, at) }
   prove are_sound(entries, fates)
 
-  is_sure = not first.any(it => it.has_unmet_need()) and not leaves_an_absorber(fates, steps)
-  Plan {
-    fates,
-    steps,
-    stalled: if is_sure { [] } else { stalls.stalled_undos(first, fates, steps) },
-  }
+  plan_of(entries, fates, steps)
 }
 
 // It waits for no earlier entry, and any later one that it follows has to wait for it.

@@ -69,7 +69,7 @@ pub fn plan_for(entries: [Entry]) -> Plan {
 
   fates = simplify.fates_of(entries)
   is_goal = List.filled_by(fates.size, at => counts_as_step(entries[at], fates[at]))
-  chains = Chains(entries, lasting(entries, fates))
+  chains = Chains(entries, may_still_run(entries, fates))
   if without_early_steps(entries, chains, furthest, is_goal) is some(plan) { return plan }
 
   // Every step is held back, so the check-in goes on past them to a leader.
@@ -178,7 +178,8 @@ fn plan_for_first(entries: [Entry], size: Int, is_goal: [Bool]) -> Plan? {
   plan_with(entries, simplify.fates_of(entries[..size]), is_goal)
 }
 
-// Returns none if the steps that would go have no order, or can't go without one that has to wait.
+// Hands over the goals among the entries that have these fates, as far as needs allow. Returns none
+// if those steps have no order, or can't go without one that has to wait.
 fn plan_with(entries: [Entry], fates: [Fate], is_goal: [Bool]) -> Plan? {
   require fates.size <= entries.size, is_goal.size == entries.size
   proved require are_sound(entries, fates)
@@ -189,28 +190,65 @@ fn plan_with(entries: [Entry], fates: [Fate], is_goal: [Bool]) -> Plan? {
     result is not none
   }
 
-  if not entries[..fates.size].any(it => it.has_unmet_need()) {
-    steps = try steps_in_order(entries, fates, is_goal)
-
-    // An absorber that stays queued may yet be withdrawn.
-    if not leaves_an_absorber(fates, steps) { return Plan { fates, steps } }
-    return cautious_plan(entries, fates, steps)
+  steps = if has_an_unmet_need(entries[..fates.size]) {
+    try steps_before_unmet_need(entries, fates, is_goal)
+  } else {
+    try steps_in_order(entries, fates, is_goal)
   }
 
-  // The handover ends before the first step with an unmet need.
-  standing = List.filled_by(fates.size, at => {
+  // The steps bring along all that they wait for, but for a stalled undo and what it cancels.
+  plan = plan_of(entries, fates, steps)
+  if plan.stalled.is_empty() or not passes_any_it_waits_for(entries, plan) { plan } else { none }
+}
+
+// Lines the goals up, and ends the handover before the first with an unmet need. Returns none if
+// that leaves no step, or if one has to go after an entry from there on.
+fn steps_before_unmet_need(entries: [Entry], fates: [Fate], is_goal: [Bool]) -> List<Int>? {
+  require fates.size <= entries.size, is_goal.size == entries.size
+  claim if result is some(steps) {
+    not steps.is_empty()
+      and (every at in steps { 0 <= at < fates.size and fates[at] is :runs })
+      and (every at in steps { not entries[at].has_unmet_need() })
+      and (every at in steps { is_goal[at] or is_awaited(entries, fates, steps, at) })
+      and leave_none_behind(entries, fates, steps)
+      and are_in_order(entries, fates, steps)
+  }
+
+  claim if result is some(steps) and places.all_leaders_come_first(entries, fates) {
+    is_ascending(steps)
+  }
+
+  as_lined_up = List.filled_by(fates.size, at => {
     if counts_as_step(entries[at], fates[at]) { Fate.runs } else { fates[at] }
   })
 
-  lined_up = try steps_in_order(entries, standing, is_goal)
-  ready = lined_up[..lined_up.find_where(at => entries[at].has_unmet_need()) else lined_up.size]
+  line = try steps_in_order(entries, as_lined_up, is_goal)
+  ready = line[..line.find_where(at => entries[at].has_unmet_need()) else line.size]
 
   // What was to go only for the sake of the steps from there on stays queued with them.
   is_still_goal = List.filled_by(entries.size, at => is_goal[at] and ready.has(at))
   steps = try steps_in_order(entries, fates, is_still_goal)
-  if steps.is_empty() or not steps.all(at => ready.has(at)) { return none }
-  cautious_plan(entries, fates, steps)
+  if steps.is_empty() or not steps.all(at => ready.has(at)) { none } else { steps }
 }
+
+// The plan that hands these steps over. An entry that stays queued for a need or an absorber may
+// yet be skipped or withdrawn, so the undos that count on one are stalled.
+fn plan_of(entries: [Entry], fates: [Fate], steps: [Int]) -> Plan {
+  require fates.size <= entries.size
+  claim result.fates == fates and result.steps == steps and result.stalls_for_cause(entries)
+  claim every undo in 0..fates.size {
+    stalls.is_stalled_if_a_need_is_unmet(entries, fates, result.stalled, undo)
+  }
+
+  covered = entries[..fates.size]
+  if has_an_unmet_need(covered) or leaves_an_absorber(fates, steps) {
+    Plan { fates, steps, stalled: stalls.stalled_undos(covered, fates, steps) }
+  } else {
+    Plan { fates, steps }
+  }
+}
+
+fn has_an_unmet_need(entries: [Entry]) -> Bool { entries.any(it => it.has_unmet_need()) }
 
 fn leaves_an_absorber(fates: [Fate], steps: [Int]) -> Bool {
   claim result != absorbers_all_go(fates, steps)
@@ -218,16 +256,6 @@ fn leaves_an_absorber(fates: [Fate], steps: [Int]) -> Bool {
   fates.any(fate => {
     fate is :replaced(by) | :canceled(by) and fates.get(by) is some(:runs) and not steps.has(by)
   })
-}
-
-// Counts on no entry that stays queued. Returns none if a step would pass one that it waits for.
-fn cautious_plan(entries: [Entry], fates: [Fate], steps: [Int]) -> Plan? {
-  require fates.size <= entries.size
-  proved require every at in steps { 0 <= at < fates.size and fates[at] is :runs }
-  proved require ordering.has_no_repeats(steps)
-
-  plan = Plan { fates, steps, stalled: stalls.stalled_undos(entries[..fates.size], fates, steps) }
-  if passes_any_it_waits_for(entries, plan) { none } else { plan }
 }
 
 // Whether a step would pass an earlier entry that it waits for, and leave it queued.

@@ -139,12 +139,13 @@ fn first_unhindered(entries: [Entry], start: Int) -> Int {
   }
 }
 
+// The last resort. Something has to go, or the device would never get any further.
 fn plan_for_one(entries: [Entry], step: Int) -> Plan {
   require 0 <= step < entries.size, not entries[step].has_unmet_need()
-  proved require is_unhindered(entries, step)
+  proved require waits_for_no_earlier(entries, step)
   claim result.steps == [step] and result.fates == simplify.fates_of(entries[..result.fates.size])
   claim result.is_sound(entries) and result.stalls_for_cause(entries)
-  claim result.passes_no_leader(entries)
+  claim if is_unhindered(entries, step) { result.passes_no_leader(entries) }
 
   first = entries[..step + 1]
   fates = simplify.fates_of(first)

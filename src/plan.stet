@@ -45,8 +45,8 @@ fn settling_step(fates: [Fate], at: Int) -> Int? {
   }
 }
 
-// Goes as far through the batch as it can. But a step that would leave one of its leaders queued,
-// an entry that it must follow, stays queued too, unless that leader has to wait for it.
+// The stages of a plan. It goes as far through the batch as it can, but a step that would leave one
+// of its leaders queued stays queued too, unless that leader has to wait for it.
 pub fn plan_for(entries: [Entry]) -> Plan {
   claim result.is_sound(entries)
   claim result.passes_no_leader(entries)
@@ -54,46 +54,62 @@ pub fn plan_for(entries: [Entry]) -> Plan {
   claim result.fates == simplify.fates_of(entries[..result.fates.size])
   claim not result.steps.is_empty() or result.settles_all(entries)
   claim result.stalls_for_cause(entries)
-  claim if places.all_leaders_come_first(entries, result.fates) { result.is_oldest_first() }
   claim if places.all_leaders_come_first(entries, simplify.fates_of(entries))
       and no_need_is_unmet(entries, entries.size) {
     result.settles_all(entries)
   }
 
-  // A plan that leaves no leader queued isn't changed.
-  claim if furthest_plan(entries).leaves_no_leader(entries) { result == furthest_plan(entries) }
+  // Stages 3 to 5 don't change a plan that leaves no leader queued.
+  claim if after_stage_2(entries).leaves_no_leader(entries) { result == after_stage_2(entries) }
 
-  // Working out the chains is slow, and most plans need no excuse.
-  furthest = furthest_plan(entries)
-  if early_steps(entries, furthest, Chains {}).is_empty() { return furthest }
-
+  // 1. Shorten the whole batch. What's left of it are the goals.
   fates = simplify.fates_of(entries)
-  is_goal = List.filled_by(fates.size, at => counts_as_step(entries[at], fates[at]))
+  is_goal = goals_of(entries, fates)
+
+  // 2. Put as many of them in order as needs and conflicts allow.
+  furthest = furthest_plan(entries, fates, is_goal)
+
+  // 3. Hold back the steps that would leave a leader queued. Most plans have none, even without the
+  // excuses that the chains give, which are slow to work out.
+  if early_steps(entries, furthest, Chains {}).is_empty() { return furthest }
   chains = Chains(entries, may_still_run(entries, fates))
   if without_early_steps(entries, chains, furthest, is_goal) is some(plan) { return plan }
 
-  // Every step is held back, so the check-in goes on past them to a leader.
+  // 4. If that holds back every step, go on past them to a leader.
   is_on_the_way = way_to_a_leader(entries, chains, is_goal)
   if plan_up_to_last(entries, is_on_the_way) is some(further)
       and without_early_steps(entries, chains, further, is_on_the_way) is some(plan) {
     return plan
   }
 
-  // Something has to go, or the device would never get any further.
+  // 5. If that finds none either, send one entry by itself.
   plan_for_one(entries, first_unhindered(entries, is_on_the_way.find(true) else furthest.steps[0]))
+}
+
+spec fn after_stage_2(entries: [Entry]) -> Plan {
+  fates = simplify.fates_of(entries)
+  furthest_plan(entries, fates, goals_of(entries, fates))
+}
+
+fn goals_of(entries: [Entry], fates: [Fate]) -> List<Bool> {
+  require fates.size == entries.size
+
+  List.filled_by(fates.size, at => counts_as_step(entries[at], fates[at]))
 }
 
 // `follows` may call for an order that would change the outcome, as when a removal follows a
 // backup, which follows a newer install. The plan then stops short of an entry that brings that
 // about, as if the device had checked in before it was queued. But what the rest of the batch would
 // absorb stays queued, unless a step waits for it.
-fn furthest_plan(entries: [Entry]) -> Plan {
+fn furthest_plan(entries: [Entry], fates: [Fate], is_goal: [Bool]) -> Plan {
+  require fates.size == entries.size, is_goal.size == entries.size
+  proved require are_sound(entries, fates)
+  proved require every at in 0..fates.size { is_goal[at] == counts_as_step(entries[at], fates[at]) }
   claim result.is_sound(entries)
-  claim result.fates == simplify.fates_of(entries[..result.fates.size])
+  claim result.fates == fates or result.fates == simplify.fates_of(entries[..result.fates.size])
   claim not result.steps.is_empty() or result.settles_all(entries)
   claim result.stalls_for_cause(entries)
-  claim if places.all_leaders_come_first(entries, result.fates) { result.is_oldest_first() }
-  claim if places.all_leaders_come_first(entries, simplify.fates_of(entries))
+  claim if places.all_leaders_come_first(entries, fates)
       and no_need_is_unmet(entries, entries.size) {
     result.settles_all(entries)
   }
@@ -102,32 +118,27 @@ fn furthest_plan(entries: [Entry]) -> Plan {
   // for another's sake.
   claim every at in 0..result.fates.size {
     if result.fates[at] is :runs
-        and simplify.fates_of(entries)[at] is :runs
+        and fates[at] is :runs
         and no_need_is_unmet(entries, result.fates.size) {
       result.steps.has(at)
     }
   }
 
   claim every at in result.steps {
-    simplify.fates_of(entries)[at] is :runs
+    fates[at] is :runs
       or is_awaited(entries, result.fates, result.steps, at)
-      or is_first_in_line(entries, simplify.fates_of(entries), at)
+      or is_first_in_line(entries, fates, at)
   }
 
-  fates = simplify.fates_of(entries)
-  var is_goal = List.filled_by(fates.size, at => counts_as_step(entries[at], fates[at]))
   if plan_with(entries, fates, is_goal) is some(whole) { return whole }
   if longest_plan(entries, is_goal, 0, entries.size) is some(plan) { return plan }
 
-  // No survivor can go yet. Something has to, or the device would never get any further.
+  // No survivor can go yet, so an entry that holds up the oldest one is sent ahead.
   survivor =
     fates.find_where(fate => fate is :runs) else panic("a batch with no survivor has a plan")
   first = first_in_line(entries, survivor)
-  is_goal[first] = true
-  if longest_plan(entries, is_goal, first + 1, entries.size) is some(plan) { return plan }
-  shortest = plan_for_first(entries, first + 1, is_goal) else panic("no type follows itself")
-  prove if shortest.steps.is_empty() { shortest.steps.has(first) }
-  shortest
+  with_first = List.filled_by(entries.size, at => is_goal[at] or at == first)
+  longest_plan(entries, with_first, first + 1, entries.size) else plan_for_one(entries, first)
 }
 
 // Starts from an entry, and goes back through the earlier ones that have to go before it, to one
@@ -408,7 +419,7 @@ pub spec fn Plan.is_sound(self, entries: [Entry]) -> Bool {
     and leave_none_behind(entries, @fates, @steps)
     and @passes_none_it_waits_for(entries)
     and are_in_order(entries, @fates, @steps)
-    and (if places.all_leaders_come_first(entries, @fates) { @is_oldest_first() } else { true })
+    and (if places.all_leaders_come_first(entries, @fates) { is_ascending(@steps) } else { true })
     and (every at in @steps { not entries[at].has_unmet_need() })
     and every undo in 0..@fates.size {
       stalls.is_stalled_if_a_need_is_unmet(entries, @fates, @stalled, undo)
@@ -536,8 +547,6 @@ spec fn are_just_enough(entries: [Entry], fates: [Fate], is_goal: [Bool], steps:
     if fates[at] is :runs and is_goal[at] { steps.has(at) }
   }) and every at in steps { is_goal[at] or is_awaited(entries, fates, steps, at) }
 }
-
-pub spec fn Plan.is_oldest_first(self) -> Bool { is_ascending(@steps) }
 
 spec fn is_ascending(steps: [Int]) -> Bool {
   every i in 0..steps.size {

@@ -1,5 +1,4 @@
-// Keeps an entry from going out before its *leaders*, the entries that it must follow, where a plan
-// would leave one of those queued.
+// Keeps an entry from going out before its leaders, where a plan would leave one of those queued.
 part of plan
 
 // The steps that would leave a leader queued, with no excuse among these chains. It may be their
@@ -113,59 +112,6 @@ fn later_leaders(entries: [Entry], chains: Chains, at: Int) -> List<Int> {
   positions_of(List.filled_by(entries.size, other => {
     other > at and chains.must_follow(entries, at, other)
   }))
-}
-
-// Stops after the last of the goals, or sooner if it has to.
-fn plan_up_to_last(entries: [Entry], is_goal: [Bool]) -> Plan? {
-  require is_goal.size == entries.size
-  claim if result is some(plan) { plan.is_sound(entries) and plan.stalls_for_cause(entries) }
-  claim if result is some(plan) { plan.fates == simplify.fates_of(entries[..plan.fates.size]) }
-
-  size = (try is_goal.find_last_where(it => it)) + 1
-  plan_for_first(entries, size, is_goal) else longest_plan(entries, is_goal, 0, size)
-}
-
-// Starts from an entry, and goes on through those that have to go before it, to one that can go by
-// itself. Here every entry counts as a link, so no leader leads back to an entry that's been tried.
-fn first_unhindered(entries: [Entry], start: Int) -> Int {
-  require 0 <= start < entries.size
-  claim 0 <= result < entries.size and is_unhindered(entries, result)
-
-  chains = Chains(entries, List.filled(entries.size, true))
-  var first = start
-  loop {
-    first = first_in_line(entries, first)
-    first = later_leaders(entries, chains, first).first() else return first
-  }
-}
-
-// The last resort. Something has to go, or the device would never get any further.
-fn plan_for_one(entries: [Entry], step: Int) -> Plan {
-  require 0 <= step < entries.size, not entries[step].has_unmet_need()
-  proved require waits_for_no_earlier(entries, step)
-  claim result.steps == [step] and result.fates == simplify.fates_of(entries[..result.fates.size])
-  claim result.is_sound(entries) and result.stalls_for_cause(entries)
-  claim if is_unhindered(entries, step) { result.passes_no_leader(entries) }
-
-  first = entries[..step + 1]
-  fates = simplify.fates_of(first)
-  steps: List<Int> = [step]
-
-  // It would have to wait for any entry that it absorbed.
-  prove simplify.is_allowed(first, fates, step)
-  prove fates[step] is :runs
-  prove every at in 0..step { places.place_of(fates, at) != step }
-  prove every at in 0..=step { not places.inherits(entries, fates, step, at) }
-  prove are_sound(entries, fates)
-
-  plan_of(entries, fates, steps)
-}
-
-// It waits for no earlier entry, and any later one that it follows has to wait for it.
-spec fn is_unhindered(entries: [Entry], at: Int) -> Bool {
-  waits_for_no_earlier(entries, at) and every later in at + 1..entries.size {
-    if entries[at].follows(entries[later]) { ordering.is_behind(entries, later, at) }
-  }
 }
 
 spec fn Plan.has_excuses(self, entries: [Entry], chains: Chains) -> Bool {

@@ -75,7 +75,6 @@
 - Such a command also goes out for the sake of one that it absorbs. Where a sync follows locks, a
   seal cancels unlocks, and the check-in stops before the last of "lock, unlock, sync, seal", the
   unlock is handed over. Otherwise the lock would stay queued with it, and might run after the sync.
-- A check-in or a withdrawal may take five seconds of CPU time, while other writers wait.
 - A command that follows a type with the `same_target` also keeps its order with other types that
   replace or cancel that one. So in "install, configure, remove, install", the configure runs before
   the removal, and the last install comes in the next handover.
@@ -87,8 +86,6 @@
 - Repeating a result is harmless. One that differs from the first is refused, and the rest of that
   check-in goes ahead. But a check-in that can't be read, as with an unknown field or outcome or
   invalid Unicode, gets 400, and none of its results is saved.
-- Commands outlast the member of staff who queued them. Someone who's later given the same name
-  counts as their sender, and so may withdraw them.
 - A removal runs if the device was ever handed an install of that app, or still will be. The service
   knows nothing of what a device had before it was enrolled.
 - A command doesn't wait for one that vanishes in the same check-in. Where a sync follows vpn_on,
@@ -96,13 +93,6 @@
 - Where a removal follows a backup, and a backup follows installs, "remove, backup, install" gives
   "backup, remove" and, once that's reported, "install". The backup misses that install, which has
   to wait for it by way of the removal.
-- If an absorber fails, or expires on the device, the commands that it absorbed stay absorbed, and
-  their work isn't done.
-- A barrier that fails, expires, or is skipped or withdrawn still counts. The commands behind it
-  that don't need it are still delivered, even to a device that a reset failed to wipe.
-- All support staff and administrators see every command, with its payload.
-- A sender has no quota.
-- A step that's never reported holds up all later ones, and a full backlog refuses even a reset.
 - A command doesn't follow one that needs it, even by way of others. It still follows the rest. If
   needs and rules leave no order all the same, the check-in stops short.
 - A command with an unmet need that a later one would absorb isn't a step, so it doesn't end the

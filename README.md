@@ -9,8 +9,7 @@ service shortens its backlog by the administrators' rules, and hands over the ne
     ADMIN_TOKENS=root:choose-a-long-secret tmp/main
 
 `ADMIN_TOKENS` is a list of `name:token` pairs, with commas between them. `HOST` and `PORT` default
-to 127.0.0.1 and 8080, and `DATA`, the folder for its data, to `data`. Every command is kept for
-good, in memory as well as on disk, and writes get 507 once either is full.
+to 127.0.0.1 and 8080, and `DATA`, the folder for its data, to `data`.
 
 A tablet comes out of a drawer:
 
@@ -63,9 +62,6 @@ Callers send a bearer token. An administrator may do all that staff may. A list 
 or alphabetically first, and takes `limit` and, from the last page's `next`, `from`. A write that's
 retried with the same `Idempotency-Key` header is done once.
 
-Lists have a limit: **one whose `from` isn't one of its own `next` values starts again at its first
-page,** and gives no error.
-
 | Route | Caller | What it does |
 |-|-|-|
 | `PUT /command-types/:name` | administrator | Defines or redefines a type |
@@ -79,12 +75,6 @@ page,** and gives no error.
 | `GET /commands`, `GET /devices/:name/commands` | staff | Lists your own commands, or a device's. `?status=` filters them |
 | `POST /check-in` | device | Takes `results`, and returns `steps` |
 | `GET /healthz` | anyone | Says that the server is up |
-
-A device can have 1,000 commands queued. A payload can have 8,192 bytes and 32 levels, a target 255
-bytes and a check-in 4 MiB, and each of a type's three rules can name 100 types.
-
-There may be 250 types. Defining a new one beyond that gets 409 `too_many_types`, but any type can
-be redefined. Data that was saved with more types keeps them all.
 
 ### Command types
 
@@ -101,20 +91,6 @@ Every field is optional. A rule maps the names of types to `same_target` or `any
 A step absorbs a command only if it expires no sooner than that command, and no expiry counts as the
 latest. Otherwise both are handed over. But an undo that vanishes takes what it cancels with it,
 whatever their expiries.
-
-The rules have four limits that may surprise you:
-- **A command that's held back can be passed by the undo of one that it follows** for `any_target`.
-  Where `sync` follows `vpn_on` and `backup`, "vpn_on, sync, vpn_off, backup" runs the sync last,
-  with the VPN off. To avoid that, say that `vpn_off` follows `sync`. The same goes for a sync that
-  stays queued for the sake of its backup or a need, or of an absorber that's then withdrawn.
-- **A type that cancels another can vanish although it has work of its own.** If `upgrade` cancels
-  `download`, "download, upgrade" can vanish, and nothing is upgraded. So can the removal of an app
-  that the device had before it was enrolled. To avoid that, say `replaces` and not `cancels`.
-- **`follows` doesn't extend to a type that could replace the one that it names.** Where `wipe`
-  follows `backup` and `full_backup` replaces `backup`, "wipe, full_backup" runs the wipe first,
-  since nothing is replaced and no rule names the two. To avoid that, name both kinds of backup.
-- **Two commands of one type and target keep their order, even at the cost of `follows`.** In "wipe,
-  backup, backup", where the first backup needs the wipe, both backups run after the wipe.
 
 ### Following
 
@@ -153,11 +129,6 @@ do.
 - **Shortening.** A command with an unmet need absorbs nothing yet, and doesn't vanish. What it
   would absorb stays `queued`, unless a step relies on it or has to keep its order with it.
 
-Needs have a limit too:
-- **A command that a queued one needs is never absorbed, and never vanishes,** which can cost extra
-  steps. If an upload needs the first of two backups, both run. So do an install that it needs and a
-  later removal.
-
 ### Withdrawing
 
 A command can be withdrawn while it's `queued` and its time isn't up. After that the answer is 409
@@ -165,8 +136,7 @@ A command can be withdrawn while it's `queued` and its time isn't up. After that
 running it. Withdrawing it again gets 200 and changes nothing. Other staff and devices get 403,
 whatever its status.
 
-The rest of the backlog is shortened and ordered without it, and has room for another command. But a
-withdrawn barrier still counts as a barrier.
+The rest of the backlog is shortened and ordered without it, and has room for another command.
 
 ### Checking in
 
@@ -190,6 +160,63 @@ A command's `status` is `queued`, `delivered`, `ran`, `failed`, `expired`, `abso
 `nothing_left_to_undo`. A skipped one has `finished_at`, and `unmet_need`, the id of one of its own
 needs that failed, expired, or was skipped or withdrawn. A withdrawn one has `finished_at`, and
 `withdrawn_by`, which names the caller as `sender` would.
+
+## Limits
+
+### Sizes
+
+| What | Limit |
+|-|-|
+| A device's queued commands | 1,000. One more gets 409 `backlog_full`, even if it's a reset |
+| A command's needs | 10 |
+| A target | 255 bytes |
+| A payload | 8,192 bytes and 32 levels |
+| A check-in | 4 MiB |
+| A check-in's or a withdrawal's CPU time | 5 seconds, during which other writers wait |
+| A page of a list | 1 to 200 items, and 50 by default |
+| The types that one rule names | 100 |
+| Command types | 250. A new one beyond that gets 409 `too_many_types`, but any can be redefined, and data that was saved with more keeps them all |
+
+### Running the service
+
+- **Full memory can stop check-ins, and no route frees it.** Every command is kept for good, in
+  memory as well as on disk, and writes get 507 once either is full. A check-in is a write, and a
+  restart doesn't help. A sender has no quota, and about 20,000 commands of 8 KB fill 256 MiB.
+- **All staff and administrators see every command,** with its payload.
+- **A removed member's commands stay, and pass to whoever is given that name,** who counts as their
+  sender and so may withdraw them.
+- **A list whose `from` isn't one of its own `next` values starts again at its first page,** and
+  gives no error.
+
+### Steps that go wrong
+
+- **A step that's never reported holds up all later ones,** even after its expiry.
+- **If an absorber fails, or expires on the device, the commands that it absorbed stay absorbed,**
+  and their work isn't done.
+- **A barrier that fails, expires, or is skipped or withdrawn still counts as a barrier.** The
+  commands behind it that don't need it are still delivered, even to a device that a reset failed to
+  wipe.
+- **A need on a reset is met before the reset starts.** A device reports a step that wipes its
+  memory before it starts it, and the reply to that report already has the commands that need it. If
+  the reset then fails, saying so is refused as `already_reported`, and it stays `ran`.
+
+### Rules and needs
+
+- **A command that's held back can be passed by the undo of one that it follows** for `any_target`.
+  Where `sync` follows `vpn_on` and `backup`, "vpn_on, sync, vpn_off, backup" runs the sync last,
+  with the VPN off. To avoid that, say that `vpn_off` follows `sync`. The same goes for a sync that
+  stays queued for the sake of its backup or a need, or of an absorber that's then withdrawn.
+- **A type that cancels another can vanish although it has work of its own.** If `upgrade` cancels
+  `download`, "download, upgrade" can vanish, and nothing is upgraded. So can the removal of an app
+  that the device had before it was enrolled. To avoid that, say `replaces` and not `cancels`.
+- **`follows` doesn't extend to a type that could replace the one that it names.** Where `wipe`
+  follows `backup` and `full_backup` replaces `backup`, "wipe, full_backup" runs the wipe first,
+  since nothing is replaced and no rule names the two. To avoid that, name both kinds of backup.
+- **Two commands of one type and target keep their order, even at the cost of `follows`.** In "wipe,
+  backup, backup", where the first backup needs the wipe, both backups run after the wipe.
+- **A command that a queued one needs is never absorbed, and never vanishes,** which can cost extra
+  steps. If an upload needs the first of two backups, both run. So do an install that it needs and a
+  later removal.
 
 ## What's proved, checked and tested
 
@@ -287,7 +314,7 @@ reports on it.
 - That a shortened backlog leaves a device as the whole one would have. A model tablet has installs,
   configures, removals that may wipe settings, locks, a stand-in for each of those, chains of
   `follows`, needs, withdrawals, and steps that fail or expire. It lets a configure find an app that
-  it would have missed, where the rules ask for that. The first two limits under Command types are
+  it would have missed, where the rules ask for that. The first two limits under Rules and needs are
   cases where they differ.
 - That a command runs after one that it follows from the first check-in to the last, as the stored
   commands show it. A model tries that with replacements, conflicts, needs, failures and

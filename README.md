@@ -1,9 +1,22 @@
 # Commands for Absent Devices
 
-An HTTP service that holds commands for rarely connected devices. When a device checks in, the
-service shortens its backlog by the administrators' rules, and hands over the next steps.
+A tablet that spent a month in a drawer shouldn't install an app, remove it and restart five times.
+This HTTP service holds commands for devices that are rarely connected, and shortens each backlog
+when its device comes back.
+
+Administrators define the types of command, and say which replace, cancel or must follow others.
+Support staff queue commands for devices, and can see what became of each one. When a device checks
+in, the service hands it the commands that still make sense, in order.
+
+These pages use a few words in their own way. A *step* is a command that's handed to a device, and a
+*handover* is the new steps of one check-in. A command is *absorbed* if it doesn't run because
+another makes it pointless. An *undo* is a command that cancels another, and the two *vanish* if
+neither has to run. Examples list a backlog in the order that it was queued, with a bar between
+handovers.
 
 ## Running it
+
+Build the service, and start it with a token for one administrator:
 
     stet build
     ADMIN_TOKENS=root:choose-a-long-secret tmp/main
@@ -11,7 +24,7 @@ service shortens its backlog by the administrators' rules, and hands over the ne
 `ADMIN_TOKENS` is a list of `name:token` pairs, with commas between them. `HOST` and `PORT` default
 to 127.0.0.1 and 8080, and `DATA`, the folder for its data, to `data`.
 
-A tablet comes out of a drawer:
+In another shell, queue seven commands for a tablet, and have it check in:
 
 ```sh
 call() { curl -s -X "$2" "127.0.0.1:8080$3" -H "Authorization: Bearer $1" ${4:+--json "$4"}; echo; }
@@ -58,9 +71,10 @@ call $phone POST /check-in '{}'             # no steps
 
 ## Routes
 
-Callers send a bearer token. An administrator may do all that staff may. A list has `items`, oldest
-or alphabetically first, and takes `limit` and, from the last page's `next`, `from`. A write that's
-retried with the same `Idempotency-Key` header is done once.
+Callers send a bearer token, and an administrator may do all that staff may. A list comes a page at
+a time, with its `items` oldest or alphabetically first. Pass `limit` to set a page's size, and pass
+a page's `next` as `from` to get the one after it. A write that's retried with the same
+`Idempotency-Key` header is done once.
 
 | Route | Caller | What it does |
 |-|-|-|
@@ -97,7 +111,7 @@ whatever their expiries.
 `follows` holds across handovers. Where `wipe` follows `backup`, a wipe is never handed over ahead
 of a queued backup with no barrier between them. It stays `queued` until the backup goes out, and
 later commands may pass it. It still runs if the backup fails, expires, vanishes, or is skipped or
-withdrawn. In these examples a bar separates handovers.
+withdrawn.
 
 - **The one exception** is a backup that has itself to wait for the wipe, directly or by way of
   other queued commands, through needs, `follows` or an order that two commands must keep. So "wipe,
@@ -127,7 +141,8 @@ do.
   needs it is `skipped` at once, or `expired` if its own time is up too. Other commands go on as
   usual.
 - **Shortening.** A command with an unmet need absorbs nothing yet, and doesn't vanish. What it
-  would absorb stays `queued`, unless a step relies on it or has to keep its order with it.
+  would absorb stays `queued`, unless a step relies on it, as a configure does on its install, or
+  has to keep its order with it.
 
 ### Withdrawing
 
@@ -150,10 +165,10 @@ then. So a device should remember the ids that it has run, report `expired` for 
 its `expires_at`, and report a step that wipes its memory before it starts it.
 
 A check-in hands over the commands up to the next barrier. It stops sooner at a step with an unmet
-need, or if `follows` would change the outcome, as by putting an old removal after a newer install
-(see NOTES.md). A command that one beyond that point would absorb then stays `queued` until its
-absorber's turn, unless a step relies on it or has to keep its order with it. So does a command that
-follows one beyond that point, as Following says.
+need, or where `follows` would change the outcome, as by putting an old removal after a newer
+install. The rest stay `queued` for a later handover, and NOTES.md has the details.
+
+### Statuses
 
 A command's `status` is `queued`, `delivered`, `ran`, `failed`, `expired`, `absorbed`, `skipped` or
 `withdrawn`. An absorbed one has `absorbed_by`, and `absorbed_because`: `replaced`, `canceled` or
@@ -218,121 +233,64 @@ needs that failed, expired, or was skipped or withdrawn. A withdrawn one has `fi
   steps. If an upload needs the first of two backups, both run. So do an install that it needs and a
   later removal.
 
-## What's proved, checked and tested
+## What's proved and what's only tested
 
-A *handover* is the new steps of one check-in, and an *undo* is a command that cancels another. It
-*vanishes* if it's absorbed along with what it cancels, so that neither runs.
+`stet prove` checks the proofs, and `stet test --scripts` runs the tests. The proofs take the store
+library on trust, and `stet prove --list-claims` gives their exact conditions.
 
-The proofs are about commands as they're stored. **That a command is stored with the type, target,
-payload, expiry and needs that were sent, and with its caller as the sender, is only tested.**
-
-**Proved of every change to the stored data,** by any route or job, taking the store library on
-trust:
-- A command is never removed or rewritten. Its one status only moves forward. Once it's delivered,
-  it can only gain a report, and a final status never changes.
-- A command is absorbed only by one that was still queued for the same device, with no barrier
-  between the two. A barrier neither absorbs nor is absorbed.
-- No step passes a barrier, and a barrier passes no command. A barrier is handed over alone.
-- Nothing new is handed to a device until it has reported on all of its last steps.
-- A command is replaced or canceled only by a later one whose stored definition says so, for that
-  type and target, and the saved reason names the right rule. The absorber is delivered in the same
-  change, or it's an undo that vanishes. An undo that vanishes names a command that it canceled.
-- A step absorbs a command only if it expires no sooner, where no expiry counts as the latest.
-- An undo doesn't vanish if a command that it cancels was delivered before, or is queued before it
-  and delivered now.
-- Within one handover, no step comes before one that its stored definition says it follows. If one
-  replaces or cancels another, the two keep the order that they were queued in.
+**These are proved of every change to the stored data,** whichever route or job makes it:
+- A command is never removed or rewritten, and its one status only moves forward. Once it's
+  delivered, it can only gain a report.
+- Nothing is absorbed or handed over across a barrier, and a barrier is handed over alone.
+- A device is handed nothing new until it has reported on all of its last steps.
 - A command isn't first handed over once its time is up, and a queued one doesn't expire early.
+- An absorbed command names its absorber, and a stored rule relates the two. A step never absorbs a
+  command that would outlast it.
+- An undo doesn't vanish if the device has been handed an earlier command that it cancels, even in
+  the same check-in.
+- Within a handover, a step comes after those that it follows. If one step replaces or cancels
+  another, the two keep the order that they were queued in.
+- A command is handed over, or absorbs another, only once all that it needs have run. It's skipped
+  only if one of those failed, expired, or was skipped or withdrawn, and never stays queued after
+  that. A command that a queued one needs is never absorbed.
+- Only its sender or an administrator withdraws a command, and only while it's queued and its time
+  isn't up. It's then never handed over, and absorbs nothing.
 - No change adds a type beyond the 250th.
-- A command is handed over, or absorbs another, only once every command that it needs has run.
-- A command is skipped only if the need that it names is its own, and failed, expired, or was
-  skipped or withdrawn. No command stays queued once one that it needs has ended in any of those
-  ways, or has been absorbed.
-- A new command needs only its own device's earlier ones, which have run or still may.
-- A command is withdrawn only while it's queued and its time isn't up, by its sender or by a caller
-  with an administrator's role, and it names that caller. It's then never handed over, and absorbs
-  nothing.
 
-**Proved of the function that withdraws:** it never refuses the sender or an administrator while the
-command is queued and its time isn't up, and a repeat changes nothing. No other command changes,
-except for queued ones that are skipped or expire.
+**These are proved of the functions that check in and withdraw,** whenever they return:
+- A device gets just its own unreported steps, in their saved order. If it gets none, it has none
+  queued.
+- A step with a valid result gets its report, even if the device's other results are refused. A
+  result for another device's command gets the same refusal as one for a command that doesn't exist.
+- A withdrawal that's made in time by the sender or an administrator is never refused. It changes no
+  other command, except for queued ones that are skipped or expire.
 
-**Proved of the functions that a check-in calls,** up to the point where its reply is written:
-- A device's steps are just its own unreported ones, in their saved order. If it gets none, it has
-  none queued, whatever they need.
-- The outcome that a device reports for a delivered step is saved, even if its other results are
-  refused. The exception is `expired` for a step with no expiry. If a check-in has two outcomes for
-  one step, one of them is saved.
-- A report on another device's command gets the same refusal as one on a command that doesn't exist.
+**These are proved of the planner,** which is given the commands up to the next barrier and picks a
+handover from them:
+- A command doesn't go out, itself or by its replacement, while one that it follows stays queued,
+  unless that one has to wait for it. With the same exception, replacements keep that order within a
+  handover.
+- If no need is unmet, and no command or replacement has to follow a later one, none stays queued,
+  and the steps keep the order that they were queued in. A command that a later step replaces or
+  cancels is then absorbed, unless it would outlast that step, or another command needs it or relies
+  on it. An install and its removal then vanish, if nothing else bears on them.
 
-**Proved of the functions that shorten and order a backlog.** They take the commands up to the next
-barrier. Here a command *overrides* one that it replaces or cancels, and *survives* if it isn't
-absorbed. It *relies on* the earlier ones that it must follow. Two commands *clash* if one overrides
-the other. The definitions can imply that others rely on or clash with each other too (see
-NOTES.md). A command *waits for* those that it must follow, and for earlier ones that it needs or
-clashes with.
-- No command is handed over, or replaced by a step, while one that it must follow stays queued,
-  unless that one waits for it, directly or by way of others.
-- With the same exception, if either of the two is replaced in a handover, what runs in their places
-  keeps their order.
+**One rule is checked on every change,** which is refused if it fails: only a command's own device
+takes it or reports on it.
 
-The functions may stop short of the barrier. They're proved not to if no need is unmet and no
-command must follow a later one, even by taking a replaced one's place. Otherwise, **where they stop
-is only tested,** and these rules cover just the commands before that point, as if the rest weren't
-queued.
-- A command is absorbed by the nearest later one that overrides it, expires no sooner and isn't
-  replaced or canceled itself, or else by a nearer undo that vanishes. If its absorber stays queued,
-  so does it.
-- But a command isn't absorbed if a queued one needs it. Nor is it if one that's between it and its
-  absorber relies on it, as in "install, configure, remove". That doesn't apply if the one between
-  is replaced or canceled itself, or if it must follow the absorber too and nothing else that's left
-  between those two overrides the first.
-- An undo vanishes only if it canceled something and replaced nothing, no earlier command that it
-  undoes will run, nothing needs it, and the check-in found no other work for it, such as an install
-  that was delivered before.
-- Such an undo does vanish, if no need is unmet and no absorber stays queued. So an install and its
-  removal then both vanish, whatever their expiries, if nothing else bears on them.
-- No step leaves an earlier command queued that it must follow or clashes with.
-- Within one handover, a step is passed by a later one only while it waits for another, or has to go
-  after one on account of a replacement. So if no command must follow a later one, in either way,
-  the steps keep the order that they were queued in.
-- Steps are found to have no order only if some have to go after each other.
-
-These two are proved only where the first steps that are found leave no command queued that one of
-them, or a command that it replaces, must follow. Otherwise **which steps go is only tested.**
-- If no need is unmet, each survivor is handed over exactly once, unless a command beyond the stop
-  would absorb it.
-- A command that one beyond the stop would absorb is handed over only if another step has to go
-  after it, or after an earlier command that it absorbs. The exception is one that's sent ahead to
-  get the backlog moving: it's older than every survivor and waits for no earlier command, and the
-  oldest survivor or a command before that waits for it.
-
-**Checked on every change,** which is refused if it fails: only a command's own device takes it or
-reports on it.
-
-**Only tested:**
-- That a shortened backlog leaves a device as the whole one would have. A model tablet has installs,
-  configures, removals that may wipe settings, locks, a stand-in for each of those, chains of
-  `follows`, needs, withdrawals, and steps that fail or expire. It lets a configure find an app that
-  it would have missed, where the rules ask for that. The first two limits under Rules and needs are
-  cases where they differ.
-- That a command runs after one that it follows from the first check-in to the last, as the stored
-  commands show it. A model tries that with replacements, conflicts, needs, failures and
-  withdrawals.
-- That a check-in always finds a step and returns, where commands have needs or wait for those that
-  they follow, so that no device is stuck.
-- That a handover ends just before the first step with an unmet need, that `follows` gives way just
-  to needs, and which other undos stay queued in case a command is skipped or withdrawn.
-- That an undo still vanishes with a command that outlasts it, where others bear on the two.
-- What the definitions only imply: which types stand in for others or cancel each other, and so
-  which commands are relied on, which undos are kept and which steps clash beyond those that a rule
-  names.
-- That a check-in doesn't find other work for an undo that has none.
-- When a command is sent ahead, when a replaced one runs after all, and when a follower waits to
-  see.
-- That a command expires on time while its device is away, so that those that need it are skipped.
-- That a check-in or a withdrawal fits its CPU time. test/largest.stet tries the costliest kinds
-  that we know of.
-- Refusing definitions that contradict each other, the limit of 10 needs, who has an administrator's
-  role, who may call each route, the JSON that's sent, and races and crashes. A device's replies are
-  compared with and without another device's command.
+**The rest is only tested,** including these:
+- A shortened backlog leaves a device as the whole one would have. The tests compare the two on a
+  model tablet, with needs, withdrawals, failures and expiries. The first two limits under "Rules
+  and needs" are cases where they differ.
+- A command runs after one that it follows over a whole run of check-ins.
+- A check-in always returns, within its CPU time, so that no device is stuck. test/largest.stet
+  tries the costliest backlogs that we know of.
+- Where a need or a conflict of order cuts a handover short, it ends where these pages say, and has
+  the steps that they say.
+- The planner is told rightly which commands rely on or have to wait for others, and which undos
+  have other work to do, where that's only implied by the definitions (see NOTES.md) or by a chain
+  of needs. Its proofs take that as given.
+- A command is stored as it was sent, with its caller as the sender, and it expires on time while
+  its device is away.
+- Each caller has the right role, and each route refuses what it should and sends the right JSON.
+- Races and crashes lose nothing that was acknowledged.

@@ -28,87 +28,82 @@
     whatever the commands need or follow.
 
 ## Other rules
-- A check-in shortens only the commands before the next barrier. The rest stay `queued` until their
-  turn, and the rules that apply are those in force then.
-- Only a command that survives absorbs others. If C replaces B and B replaces A, then A still runs,
-  unless C replaces it too.
-- An install and the removal that cancels it name each other as their absorbers.
-- A command that's overridden still runs if one that's queued between it and its nearest absorber
-  relies on it, and needn't follow that absorber. A command relies on the types that it must
-  follow, and on their stand-ins. So "install, configure, remove" all run, and so do "upgrade,
-  configure, upgrade".
-- A command passes over later ones that expire too soon to absorb it, but not if anything that's
-  queued before one of those relies on it.
-- Where an undo that has to run makes another run, and that one a third, and so on, the check-in
-  stops following the chain. An undo that expires before a command that it cancels then vanishes
-  with it only if it undoes no other, and nothing between the two relies on that command.
-- A type that replaces another, even by way of a third, stands in for it. If an upgrade replaces an
-  install, a removal runs after an upgrade as it would after an install, and the two keep their
-  order. A command that must follow installs stays behind an earlier upgrade.
-- A stand-in also takes on the rules of the types that it stands in for, to keep a command or its
-  place. A purge that replaces removals undoes an install, and keeps its order with one. But a
-  command is absorbed only where a rule names the two types. It waits for a later one only where a
-  rule names those two, or the commands that they replace.
-- A replacement doesn't wait for a command that it undoes. So "configure, purge, install", where the
-  purge replaces the configure and cancels installs, gives "purge, install".
-- If two types cancel each other, as a lock and an unlock may, the later command never vanishes with
-  the one that it cancels. The service can't know which way the device started out. The same goes
-  for their stand-ins.
-- A command that cancels one type and replaces another still runs if the device was ever handed
-  either, or still will be.
-- "Was ever handed" counts commands that failed, and those from before a barrier. So a removal may
-  be sent that turns out to have nothing to remove.
-- `follows` relates only the types that it names, and not the types that those follow.
-- When a command is held back by `follows`, later ones that it replaces or cancels, or that replace
-  or cancel it, stay behind it. If no order can do both, the check-in stops short of a command that
-  causes the conflict. That one and all later ones stay `queued` for the next handover.
-- A step that follows a command beyond the stop stays `queued` too, with those that wait for it,
-  and the rest go out. If that leaves none, the check-in goes on past them, as far as the last
-  command that one of them follows. It hands over just those that aren't held back.
-- A command that's going to be absorbed is no excuse for a follower to go first, unless nothing else
-  can go. In "configure, install, remove, install", the first install and the removal vanish, so
-  the removal doesn't keep the last install behind the configure.
-- A command that stays `queued` for a later absorber keeps those that it would absorb `queued` too.
-  While they wait, they can expire, and they run after all if their absorber is gone by then.
-- A check-in that stops short always hands over a step. If nothing else can go, a command that a
-  later one would absorb goes ahead by itself, for a step of a later handover.
-- Such a command also goes out for the sake of one that it absorbs. Where a sync follows locks, a
-  seal cancels unlocks, and the check-in stops before the last of "lock, unlock, sync, seal", the
-  unlock is handed over. Otherwise the lock would stay queued with it, and might run after the sync.
-- A command that follows a type with the `same_target` also keeps its order with other types that
-  replace or cancel that one. So in "install, configure, remove, install", the configure runs before
-  the removal, and the last install comes in the next handover.
+
+### Definitions, commands and results
 - A definition gets 422 if it names an undefined type, names a type in two of its rules, cancels
   itself, would follow itself, or has a rule on or about a barrier. Types are never removed, and
   changing whether one is a barrier gets 409.
+- A queued command goes by the definitions that are in force when a check-in reaches it. Those
+  beyond the next barrier aren't shortened until their turn.
 - A command expires at the very moment of its `expires_at`, and one that's already past gets 422.
-  A device may report `expired` for any step that has an expiry, by its own clock.
+  From then on a queued one can't be needed, but a delivered one can until its device reports it. A
+  device may report `expired` for any step that has an expiry, by its own clock.
+- If a new command's needs are wrong in both ways, 422 comes before 409.
 - Repeating a result is harmless. One that differs from the first is refused, and the rest of that
   check-in goes ahead. But a check-in that can't be read, as with an unknown field or outcome or
   invalid Unicode, gets 400, and none of its results is saved.
-- A removal runs if the device was ever handed an install of that app, or still will be. The service
-  knows nothing of what a device had before it was enrolled.
-- A command doesn't wait for one that vanishes in the same check-in. Where a sync follows vpn_on,
-  "sync, vpn_on, vpn_off" is just the sync.
-- Where a removal follows a backup, and a backup follows installs, "remove, backup, install" gives
-  "backup, remove" and, once that's reported, "install". The backup misses that install, which has
-  to wait for it by way of the removal.
-- A command doesn't follow one that needs it, even by way of others. It still follows the rest. If
-  needs and rules leave no order all the same, the check-in stops short.
-- A command with an unmet need that a later one would absorb isn't a step, so it doesn't end the
-  handover.
-- A check-in also stops short of an absorber that can't go yet, if a step relies on what that one
-  would absorb, or has to keep its order with it.
-- An install and its removal both stay `queued` while either has an unmet need. If the install is
-  skipped, the removal runs.
-- The handover ends at such a removal if it's the one with the need. So "install, backup, remove,
-  restart", where the removal needs the backup, gives "backup" and then "restart". If only the
-  install has a need, later steps may pass the two.
-- While a command waits for its needs, or an absorber stays `queued`, an undo doesn't vanish if it
-  would have work to do once that one was skipped or withdrawn. It stays `queued`, with what it
-  cancels.
+
+### Absorbing
+- Only a command that survives absorbs others. If C replaces B and B replaces A, then A still runs,
+  unless C replaces it too. An install and a removal that vanish name each other as their absorbers.
+- A command *relies on* the types that it must follow, and on their stand-ins. One that's replaced
+  or canceled still runs if a command between it and its nearest absorber relies on it, and needn't
+  follow that absorber. So "install, configure, remove" all run, and so do "upgrade, configure,
+  upgrade".
+- A command passes over later ones that expire too soon to absorb it, but not if anything that's
+  queued before one of those relies on it.
+- An undo doesn't vanish if the device was ever handed, or still will be, a command that it cancels
+  or one of another type that it replaces. That counts commands that failed, and those from before a
+  barrier, so a removal may be sent that turns out to have nothing to remove.
+- If two types cancel each other, as a lock and an unlock may, the later command never vanishes with
+  the one that it cancels, since the device may have started out either way. The same goes for their
+  stand-ins.
+- Where an undo that has to run makes another run, and that one a third, and so on, the check-in
+  stops following the chain. An undo that expires before a command that it cancels then vanishes
+  with it only if it undoes no other, and nothing between the two relies on that command.
 - A command counts as needed if one that needs it is queued when the check-in plans its steps, even
   if that check-in absorbs it.
-- A queued command whose time is up counts as expired when it's named as a need, or someone tries to
-  withdraw it. A delivered one doesn't until its device says so. If needs are wrong in both ways,
-  422 comes before 409.
+- An undo is *stalled* while it or a command that it cancels has an unmet need, or if it would have
+  work to do once a command that stays `queued`, for a need or an absorber, was skipped or
+  withdrawn. It stays `queued`, with what it cancels. So if an install is skipped, its removal runs.
+
+### Stand-ins
+- A type that replaces another, even by way of a third, *stands in* for it, and the rules about that
+  one bear on it too. If an upgrade replaces installs, a removal runs after an upgrade as it would
+  after an install, and a command that must follow installs stays behind an earlier upgrade.
+- A stand-in also takes on that type's own rules, to keep a command or its place. So a purge that
+  replaces removals undoes an install, and keeps its order with one.
+- But a command is absorbed only where a rule names the two types. It waits for a later one only
+  where a rule names those two, or the commands that they replace.
+
+### Order
+- `follows` relates only the types that it names, and not the types that those follow. A command
+  doesn't follow one that needs it, even by way of others, and it still follows the rest.
+- Two commands *clash* if one replaces or cancels the other, and then they keep their order, even
+  while the first is held back. One that follows a type for the `same_target` also clashes with the
+  other types that replace or cancel that one. So a configure isn't carried past a removal.
+- A replacement doesn't wait for a command that it undoes. So "configure, purge, install", where the
+  purge replaces the configure and cancels installs, gives "purge, install".
+- A command that's going to be absorbed is no excuse for a follower to go first, unless nothing else
+  can go. In "configure, install, remove, install", the first install and the removal vanish, so
+  the removal doesn't keep the last install behind the configure.
+
+### Stopping short
+- If clashes, needs and `follows` leave no order, the check-in stops short of a command that causes
+  the conflict, and that one and all later ones stay `queued`. Where a removal follows a backup, and
+  a backup follows installs, "remove, backup, install" gives "backup, remove | install", and the
+  backup misses that install.
+- A command that one beyond the stop would absorb stays `queued`, with those that it would absorb
+  itself. They can expire meanwhile, and they run after all if their absorber is gone by then.
+- Such a command goes out if a step relies on it or clashes with it, or with one that it absorbs.
+  Where a sync follows locks, a seal cancels unlocks, and the check-in stops before the last of
+  "lock, unlock, sync, seal", the unlock goes out, or the lock might run after the sync. If nothing
+  else can go, such a command goes ahead by itself.
+- A step that follows a command beyond the stop stays `queued`, with those that wait for it, and the
+  rest go out. If that leaves none, the check-in goes on past them, as far as the last command that
+  one of them follows. It hands over just those that aren't held back.
+- A check-in stops short of an absorber that has an unmet need, if a step relies on or clashes with
+  what that one would absorb.
+- A command with an unmet need doesn't end the handover if a later one would absorb it, but an undo
+  that would vanish does. So "install, backup, remove, restart", where the removal needs the backup,
+  gives "backup | restart". If only the install has a need, later steps may pass the two.
